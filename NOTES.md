@@ -1,0 +1,43 @@
+# Notes
+
+## Open questions
+The brief is silent on these. Each says what the app does today.
+
+- **May a performer lower their limit below what they've already accepted?** Yes, since a tired voice can't wait for a gap. The accepted jobs stand, the stretches that are now over the limit are marked for them and for the managers, and nothing more can be accepted there.
+- **May a performer take a day off on which they've accepted a job?** Only after withdrawing from the job, so that its manager finds out.
+- **Whose midnight starts a day?** The agency's. An admin chooses its time zone, which is UTC until then.
+- **Who sets the scores?** Each kind of work has a fixed rate per hour, and the manager adds points for a job that's harder than usual. The rates are our guess, and are in share/scoring.stet.
+
+## Rules that always hold
+Who may do what:
+- Only a performer can choose or change their own limit, or mark and clear their own days off. A manager or an admin can't.
+- Only the performer whom a job was proposed to can accept it, decline it or withdraw from it.
+- Only managers and admins propose jobs. Only the manager who proposed a job, or an admin, can change or cancel it.
+- Only admins invite people, give roles, disable accounts and choose the time zone. Nobody joins without an invitation.
+
+Who may see what:
+- A performer sees their own limit, days off and jobs, and nothing of another performer's.
+- Managers and admins see every performer's limit, days off and jobs, whichever manager proposed them.
+- The note on a day off is seen only by the performer who wrote it.
+- Only admins see email addresses, since a performer's may give away who is behind the character.
+
+The voice:
+- Nobody accepts a job that takes any three days in a row over their limit, counting the accepted work from every manager. Reaching the limit exactly is allowed.
+- Nobody has an accepted job on a day off.
+- A performer is only ever booked for the job that they read and accepted. If a manager changes anything about it, it's a proposal again.
+- Singing scores more than talking for the same time.
+- The date that's offered in place of one that doesn't fit is the nearest on which the job does fit, and is never in the past.
+
+The record:
+- No job is proposed or accepted for a day that has passed, and accepted work on such a day can't be changed. It still counts toward the days after it.
+- No job is ever deleted or handed to someone else. Each step in it is recorded, and that record is never changed.
+
+## Other rules that a user would notice
+- There's no default limit. A performer isn't on the board, and can't be proposed a job, until they've chosen one. It may be 0, for complete rest.
+- A proposal holds no room. If two compete for the same room, the one that's accepted first gets it.
+- A manager may send a proposal that doesn't fit, since the performer may make room. Both are shown why it doesn't.
+- Jobs and days off can be from today to 365 days ahead, and the nearest date is looked for in that time.
+- If an earlier and a later date are equally near, the later one is offered, since it gives more notice.
+- A performer who declines may ask for another date, and needn't give a reason. What they write there is seen by the managers.
+- A job that was declined, withdrawn from or never answered can be proposed again. One that was canceled can't.
+- A performer who is disabled or given another role leaves the board. Their jobs stay in the list.
