@@ -1,0 +1,25 @@
+import editing { Draft }
+import widgets/toasts
+import ../../src/limits { Limit }
+
+pub view LimitForm(limit: Limit?) {
+  var draft = Draft.of(limit)
+
+  <form
+    class="limit-form"
+    edits={edit @draft}
+    key={1}
+    on.submit={
+      await Server.limits.set(form)
+      toasts.show("Your limit is saved.", kind: :success)
+    }
+  >
+    <div>
+      <label>
+        "Points in any three days"
+        <input type="number" min="0" value={edit @draft} required/>
+      </label>
+    </div>
+    <button>"Save limit"</button>
+  </form>
+}

@@ -1,0 +1,22 @@
+// A performer's own limit. No export takes a performer's id, so there's no way to ask for a change
+// to someone else's.
+import calls { Edit }
+import server/backend { User }
+import ./access
+import ./state { State }
+
+pub type Limit = state.Limit
+
+// It's none until they've chosen one.
+export query mine(user: User, db: State) -> Limit? {
+  access.check_is_performer(user)
+  db.limits.get(user.id)
+}
+
+// An Edit keeps a form that was left open on one device from undoing a change made on another.
+export mutation set(user: User, edit db: State, change: Edit<Limit?>) -> Limit? {
+  access.check_is_performer(user)
+  limit = change.over(db.limits.get(user.id)) else fail calls.invalid("Enter a number of points.")
+  db.limits.put(user.id, limit)
+  limit
+}

@@ -1,0 +1,58 @@
+import test_tabs
+import server/scenarios { TestClient, anonymous }
+import ./account { signed_in }
+import ./main { play }
+import ./people { invited }
+
+pub fn set_limit(performer: TestClient, limit: Limit) {
+  was = performer.send(Server.limits.mine())
+  _ = performer.send(Server.limits.set(Edit.of(was, some(limit))))
+}
+
+test "each performer has a limit of their own, and none until they choose it" with scenarios {
+  play(() => {
+    ((luna, _), (kai, _)) = (invited("luna"), invited("kai"))
+    set_limit(luna, 12)
+    expect luna.send(Server.limits.mine()) == 12
+    expect kai.send(Server.limits.mine()) is none
+  })
+}
+
+test "a manager, an admin or a visitor can't set a limit" with scenarios {
+  play(() => {
+    setting = Server.limits.set(Edit.of(none, some(50)))
+    for boss in [invited("mori", :manager).0, signed_in("admin")] {
+      expect boss.send(setting) fails e and e.kind is :forbidden
+    }
+
+    expect anonymous().send(setting) fails e and e.kind is :signed_out
+  })
+}
+
+test "a form that's out of date doesn't undo a lower limit, and a limit can't be removed"
+    with scenarios {
+  play(() => {
+    (luna, _) = invited("luna")
+    set_limit(luna, 12)
+    set_limit(luna, 4)
+    expect luna.send(Server.limits.set(Edit.of(some(12), some(14)))) fails e
+      and e.code == "changed_elsewhere"
+    expect luna.send(Server.limits.set(Edit.of(some(4), none))) fails e
+      and e.message == "Enter a number of points."
+    expect luna.send(Server.limits.mine()) == 4
+  })
+}
+
+test "a performer chooses their limit on the page, and is told of a mistake"
+    with scenarios, test_tabs {
+  play(() => {
+    (luna, _) = invited("luna")
+    tab = luna.open_tab("/")
+    tab.type("Points in any three days", "1000")
+    tab.click("Save limit")
+    expect tab.is_visible("Choose a whole number from 0 to 999.")
+    tab.type("Points in any three days", "12")
+    tab.click("Save limit")
+    expect luna.send(Server.limits.mine()) == 12
+  })
+}
