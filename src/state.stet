@@ -4,6 +4,7 @@ import server/saved_state
 import server/store
 import ./roles { Role }
 import ./rules
+import ./schedule
 
 // A form shows the message that follows each `where`.
 pub type UserName = Text

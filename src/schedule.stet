@@ -1,0 +1,80 @@
+// The arithmetic of the rolling limit, for one performer. A *stretch* is three days in a row, so
+// each day is in three of them.
+import time { DayNumber }
+import ../share/scoring { Points }
+import ./state { Limit }
+
+// `booked` has the points of the accepted work on each day, from every manager.
+pub data Schedule { limit: Limit, booked: Map<Int, Size> = Map(), days_off: Set<Int> = Set() }
+
+pub fn Schedule.booked_on(self, day: Int) -> Size { @booked.get(day) else 0 }
+
+pub fn Schedule.stretch_from(self, first: Int) -> Int {
+  @booked_on(first) + @booked_on(first + 1) + @booked_on(first + 2)
+}
+
+// The points in the fullest of the stretches that have this day in them.
+pub fn Schedule.fullest_around(self, day: DayNumber) -> Int {
+  max(@stretch_from(day - 2), max(@stretch_from(day - 1), @stretch_from(day)))
+}
+
+// The size of the largest job that could be accepted on this day.
+pub fn Schedule.room_on(self, day: DayNumber) -> Int {
+  claim every points: Points { (points <= result) == @fits(day, points) }
+
+  if @days_off.has(day) { 0 } else { max(0, @limit - @fullest_around(day)) }
+}
+
+pub fn Schedule.fits(self, day: DayNumber, points: Points) -> Bool {
+  claim result
+    == (not @days_off.has(day)
+      and every first in day - 2..=day { @total_with(first, day, points) <= @limit })
+
+  // The harm to avoid: a job that fits never takes any stretch at all over the limit.
+  claim if result {
+    every first: Int {
+      if @total_with(first, day, 0) <= @limit { @total_with(first, day, points) <= @limit }
+    }
+  }
+
+  not @days_off.has(day) and @fullest_around(day) + points <= @limit
+}
+
+// What the stretch from `first` would come to if `points` were added on `day`. The claims go by
+// this, and share no arithmetic with the code.
+spec fn Schedule.total_with(self, first: Int, day: Int, points: Int) -> Int {
+  (@booked.get(first) else 0)
+    + (@booked.get(first + 1) else 0)
+    + (@booked.get(first + 2) else 0)
+    + (if first <= day <= first + 2 { points } else { 0 })
+}
+
+// Returns the day from `first` to `last` that has room for the job and is nearest to `wanted`. Of
+// two that are equally near it's the later, which gives more notice.
+pub fn Schedule.nearest_fit(
+  self,
+  wanted: DayNumber,
+  points: Points,
+  first: DayNumber,
+  last: DayNumber,
+) -> DayNumber? {
+  claim (result is none) == every day in first..=last { not @fits(day, points) }
+  claim if result is some(found) {
+    first <= found <= last and @fits(found, points) and every day in first..=last {
+      if @fits(day, points) { is_as_good(found, day, wanted) }
+    }
+  }
+
+  var nearest: DayNumber? = none
+  for day in first..=last {
+    is_nearer = nearest is not some(found) or (day - wanted).abs() <= (found - wanted).abs()
+    if is_nearer and @fits(day, points) { nearest = day }
+  }
+
+  nearest
+}
+
+spec fn is_as_good(found: Int, other: Int, wanted: Int) -> Bool {
+  (found_gap, other_gap) = ((found - wanted).abs(), (other - wanted).abs())
+  found_gap < other_gap or (found_gap == other_gap and found >= other)
+}
