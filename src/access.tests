@@ -3,8 +3,9 @@ import server/scenarios { anonymous }
 import server/two_worlds
 import ./account { joined, signed_in }
 import ./limits { set_limit }
-import ./main { play }
+import ./main { march, play }
 import ./people { invited }
+import ./days_off
 
 // This fails if a user can see or change what's another's, or use what's only for staff. It finds
 // each export by itself.
@@ -31,7 +32,7 @@ test "only an admin can tell what a member's email address is" with scenarios {
   })
 }
 
-const not_for_managers = "/_calls/people/* /_calls/limits/*"
+const not_for_managers = "/_calls/people/* /_calls/limits/* /_calls/days_off/* /_calls/agency/*"
 
 // This is called for each of two performers, on one server.
 fn set_up_users(name: Str) -> Customer {
@@ -40,10 +41,11 @@ fn set_up_users(name: Str) -> Customer {
   ((manager, _), (leaver, leaver_id)) =
     (invited("manager-{name}", :manager), invited("left-{name}", :admin))
   set_limit(performer, 12)
+  performer.send(Server.days_off.mark(march(9), march(9), "{name} rests"))
   Customer {
     people: [performer],
     staff: [copy admin, copy manager],  // They may see every performer's work.
-    staff_only: ["/_calls/people/*"],
+    staff_only: ["/_calls/people/*", "/_calls/agency/*"],
     refused: [(signed_out, "/_calls/account/me"), (manager, not_for_managers)],
     leavers: [(leaver, admin.new_call(Server.people.set_disabled(leaver_id, true)))],
   }

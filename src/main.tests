@@ -1,4 +1,5 @@
 // Scenes run the real main on a simulated network, disk and clock.
+import time
 import server/scenarios
 import ./account { joined }  // so that stet eval has it
 
@@ -14,3 +15,6 @@ pub fn play(scene: fn()) {
 
   scenarios.run(main, settings: settings, scene)
 }
+
+// Every scene starts on Monday, March 1, 2027, just after 09:00 UTC.
+pub fn march(day: Int) -> time.Date { time.Date.of(2027, 3, day) else panic("it's not in March") }

@@ -1,5 +1,6 @@
 // What the server saves. rules.stet says what every change to it has to follow.
 import server/members
+import server/private_rows { Private }
 import server/saved_state
 import server/store
 import ./roles { Role }
@@ -13,12 +14,22 @@ pub type UserName = Text
 // The most effort points that a performer takes on in any three days in a row.
 pub type Limit = Int where 0 <= it <= 999, "Choose a whole number from 0 to 999."
 
+pub type Note = Text where it.char_count() <= 500, "Keep the note to 500 characters."
+
+pub data DayOff { note: Note }
+
 pub type State {
+  // The agency's days begin at midnight in this zone.
+  pub time_zone: Text = "UTC",
+
   // By user id. These are shown to others, and email addresses aren't.
   pub names: store.Table<Text, UserName> = store.Table(),
 
   // By performer. One who hasn't chosen a limit has no row.
   pub limits: store.Table<Text, Limit> = store.Table(),
+
+  // By performer and day. Managers may know that a day is off, but not the note that says why.
+  pub days_off: store.Table<(Text, Int), Private<DayOff>> = store.Table(),
 }
 
 pub State is store.Tables
@@ -43,7 +54,7 @@ pub State is saved_state.Stored {
   // saved.
   fn rules(before: State, after: State, edit tx: saved_state.Tx) {
     // A new table won't compile until it's listed here, as a reminder to give it a rule.
-    State { names: _, limits: _ } = after
+    State { time_zone: _, names: _, limits: _, days_off: _ } = after
 
     tx.guard_rule("only an admin sets someone else's name", rules.names_are_own(before, after, tx))
 
@@ -52,5 +63,17 @@ pub State is saved_state.Stored {
       rules.limits_are_own(before, after, tx),
     )
     proved require kept_limits
+
+    kept_days_off = tx.keeps_rule(
+      "only a performer changes their own days off",
+      rules.days_off_are_own(before, after, tx),
+    )
+    proved require kept_days_off
+
+    kept_time_zone = tx.keeps_rule(
+      "only an admin chooses the time zone",
+      after.time_zone == before.time_zone or roles.is_admin(tx.role),
+    )
+    proved require kept_time_zone
   }
 }

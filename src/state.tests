@@ -1,11 +1,16 @@
 // These tests break each rule in `State.rules` on purpose. The mutations never do, so nothing else
 // would notice if a rule were weakened or removed.
 
-// Luna is a performer, with a limit of 10.
+// Luna is a performer, with a limit of 10, and has day 15 off.
 fn sample_state() -> State {
   var sample = State {}
   sample.limits.put("luna", 10)
+  take_off(edit sample, 15)
   sample
+}
+
+fn take_off(edit db: State, day: Int) {
+  db.days_off.put(("luna", day), Private("luna", DayOff { note: "" }))
 }
 
 table role_of(user_id: Str) -> Role {
@@ -36,4 +41,19 @@ test "only a performer changes their own limit" {
   expect broken_by(each("kai", "mori", "admin"), db => db.limits.put("luna", 20)) == rule
   expect broken_by("admin", db => db.limits.remove("luna")) == rule
   expect broken_by("mori", db => db.limits.put("mori", 20)) == rule
+}
+
+test "only a performer changes their own days off" {
+  rule = "only a performer changes their own days off"
+  expect broken_by("luna", db => take_off(edit db, 20)) == ""
+  expect broken_by(each("kai", "mori", "admin"), db => take_off(edit db, 20)) == rule
+  expect broken_by("mori", db => db.days_off.remove(("luna", 15))) == rule
+  expect broken_by("luna", db => db.days_off.put(("luna", 20), Private("kai", DayOff { note: "" })))
+    == rule
+}
+
+test "only an admin chooses the time zone" {
+  expect broken_by("admin", db => db.time_zone = "Asia/Tokyo") == ""
+  expect broken_by(each("luna", "mori"), db => db.time_zone = "Asia/Tokyo")
+    == "only an admin chooses the time zone"
 }

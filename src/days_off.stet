@@ -1,0 +1,38 @@
+// A performer's own days off. As with limits, no export takes a performer's id.
+import calls
+import time { Date }
+import server/backend { Now, User }
+import server/private_rows { Private }
+import ./access
+import ./calendar
+import ./state { DayOff, State }
+
+pub type Note = state.Note
+
+// Marks every day from `first` to `last`. One that's already off keeps its note, unless there's a
+// new one.
+export mutation mark(user: User, edit db: State, now: Now, first: Date, last: Date, note: Note) {
+  access.check_is_performer(user)
+  open = calendar.open_days(db.time_zone, now)
+  open.check(first, "first")
+  open.check(last, "last")
+  if last < first {
+    fail calls.invalid("The last day can't be before the first.", field: "last")
+  }
+
+  for day in first.day_number()..=last.day_number() {
+    invariant every key: (Text, Int) {
+      identical(db.days_off.row(key), (old db).days_off.row(key))
+        or (key.0 == user.id and db.days_off.row(key)?.owner == user.id)
+    }
+
+    if note.is_blank() and db.days_off.has((user.id, day)) { continue }
+    db.days_off.put((user.id, day), Private(user.id, DayOff { note }))
+  }
+}
+
+export mutation clear(user: User, edit db: State, now: Now, date: Date) {
+  access.check_is_performer(user)
+  calendar.open_days(db.time_zone, now).check(date, "date")
+  db.days_off.remove((user.id, date.day_number()))
+}

@@ -1,0 +1,46 @@
+import server/scenarios { wait }
+import ./account { signed_in }
+import ./agency
+import ./main { march, play }
+import ./people { invited }
+
+with scenarios
+
+test "days off are from today to a year ahead, and in order" {
+  play(() => {
+    (luna, _) = invited("luna")
+    wait(24h)
+    a_year_on = march(2).plus_days(365) else never
+    too_far = march(2).plus_days(366) else never
+    luna.send(Server.days_off.mark(march(2), a_year_on, ""))
+    expect luna.send(Server.days_off.mark(march(1), march(3), "")) fails e
+      and e.message == "That day has passed."
+    expect luna.send(Server.days_off.mark(march(3), too_far, "")) fails e
+      and e.message == "Choose a day within a year from now."
+    expect luna.send(Server.days_off.mark(march(4), march(3), "")) fails e
+      and e.message == "The last day can't be before the first."
+  })
+}
+
+test "a manager or an admin can't mark or clear a day off" {
+  play(() => {
+    for boss in [invited("mori", :manager).0, signed_in("admin")] {
+      expect boss.send(Server.days_off.mark(march(3), march(3), "")) fails e
+        and e.kind is :forbidden
+      expect boss.send(Server.days_off.clear(march(3))) fails e and e.kind is :forbidden
+    }
+  })
+}
+
+test "a day passes at the agency's midnight" {
+  play(() => {
+    (admin, (luna, _)) = (signed_in("admin"), invited("luna"))
+    expect admin.send(Server.agency.set_time_zone("Moon/Base")) fails e and e.kind is :invalid
+    admin.send(Server.agency.set_time_zone("Asia/Tokyo"))
+    wait(5h)  // It's 23:00 in Tokyo.
+    luna.send(Server.days_off.mark(march(1), march(1), ""))
+    wait(1h)
+    expect luna.send(Server.days_off.clear(march(1))) fails e
+      and e.message == "That day has passed."
+  })
+}
