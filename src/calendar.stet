@@ -28,6 +28,12 @@ pub fn OpenDays.check(self, date: Date, field: Str) {
   }
 }
 
+// A day as it's written in a refusal, such as "March 4".
+pub fn words_for(day: DayNumber) -> Text {
+  date = Date.from_day_number(day)
+  "{time.month_names[date.month - 1]} {date.day}"
+}
+
 test "today is the agency's, and not UTC's" {
   evening = time.parse("2027-03-01T16:00:00Z") else never
   expect "{Date.from_day_number(today("UTC", evening))}" == "2027-03-01"

@@ -23,7 +23,16 @@ export mutation mark(user: User, edit db: State, now: Now, first: Date, last: Da
   for day in first.day_number()..=last.day_number() {
     invariant every key: (Text, Int) {
       identical(db.days_off.row(key), (old db).days_off.row(key))
-        or (key.0 == user.id and db.days_off.row(key)?.owner == user.id)
+        or (key.0 == user.id
+          and db.days_off.row(key)?.owner == user.id
+          and (db.booked.row(key) else 0) == 0)
+    }
+
+    if (db.booked.get((user.id, day)) else 0) > 0 {
+      date = calendar.words_for(day)
+      fail calls.invalid(
+        "You've accepted a job on {date}. Withdraw from it first, so that its manager knows."
+      )
     }
 
     if note.is_blank() and db.days_off.has((user.id, day)) { continue }

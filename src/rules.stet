@@ -1,6 +1,8 @@
 // What each rule in `State.rules` means. Each function looks at one change, from `before` to
 // `after`.
 import server/saved_state { Tx }
+import ./calendar
+import ./job { Job }
 import ./roles
 import ./state { State }
 
@@ -16,6 +18,102 @@ pub fn days_off_are_own(before: State, after: State, tx: Tx) -> Bool {
   after.days_off.all_changes(before.days_off, (key, _, day_off) => {
     is_made_by(tx, key.0) and (day_off is not some(row) or row.owner == key.0)
   })
+}
+
+// This does its own sums, and not by schedule.stet, so that a mistake there can't get past it.
+pub fn accepted_jobs_have_room(before: State, after: State) -> Bool {
+  after.jobs.all_changes(before.jobs, (_, _, changed) => {
+    job = changed else return true
+    if job.status != :accepted { return true }
+    limit = after.limits.get(job.performer_id) else return false
+    stretch_total(after, job.performer_id, job.day() - 2) <= limit
+      and stretch_total(after, job.performer_id, job.day() - 1) <= limit
+      and stretch_total(after, job.performer_id, job.day()) <= limit
+  })
+}
+
+fn stretch_total(db: State, performer_id: Str, first: Int) -> Int {
+  (db.booked.get((performer_id, first)) else 0)
+    + (db.booked.get((performer_id, first + 1)) else 0)
+    + (db.booked.get((performer_id, first + 2)) else 0)
+}
+
+// This also keeps an accepted job from being edited, since the edit would leave it accepted.
+pub fn answers_are_own(before: State, after: State, tx: Tx) -> Bool {
+  after.jobs.all_changes(before.jobs, (_, previous, changed) => {
+    job = changed else return true
+    if job.status is :proposed | :canceled { return true }
+    was = previous else return false
+    is_made_by(tx, was.performer_id)
+      and (job.terms, job.points) == (was.terms, was.points)
+      and was.status == if job.status == :withdrawn { :accepted } else { :proposed }
+  })
+}
+
+pub fn proposals_are_own(before: State, after: State, tx: Tx) -> Bool {
+  after.jobs.all_changes(before.jobs, (_, previous, changed) => {
+    job = changed else return true
+    if job.status is not (:proposed | :canceled) { return true }
+    roles.is_manager(tx.role)
+      and (job.manager_id == tx.user_id or (roles.is_admin(tx.role) and previous is not none))
+  })
+}
+
+pub fn jobs_last(before: State, after: State) -> Bool {
+  after.jobs.all_changes(before.jobs, (_, previous, changed) => {
+    was = previous else return true
+    job = changed else return false
+    was.status != :canceled
+      and job.performer_id == was.performer_id
+      and job.manager_id == was.manager_id
+  })
+}
+
+pub fn scores_match(before: State, after: State) -> Bool {
+  after.jobs.all_changes(before.jobs, (_, _, changed) => {
+    changed is not some(job) or job.status != :proposed or job.points == job.terms.points()
+  })
+}
+
+// Work that's done still tires the voice, so taking it back would make room that isn't there.
+pub fn past_is_fixed(before: State, after: State, tx: Tx) -> Bool {
+  after.jobs.all_changes(before.jobs, (_, previous, changed) => {
+    today = calendar.today(before.time_zone, tx.now)
+    was_done = previous is some(was) and was.status == :accepted and was.day() < today
+    is_late = changed is some(job) and job.status is :proposed | :accepted and job.day() < today
+    not was_done and not is_late
+  })
+}
+
+pub fn steps_are_recorded(before: State, after: State) -> Bool {
+  after.history.all_old_rows(before.history, _ => false)
+    and after.jobs.all_changes(
+      before.jobs,
+      (id, _, _) => step_count(after, id) > step_count(before, id),
+    )
+}
+
+fn step_count(db: State, job_id: Str) -> Int { db.history.count_by(it => it.job, job_id) }
+
+pub fn totals_add_up(before: State, after: State) -> Bool {
+  after.jobs.totals_match(
+    before.jobs,
+    key: job => (job.performer_id, Int(job.day())),
+    amount: job => job.booked_points(),
+    totals: after.booked,
+    totals_before: before.booked,
+    total: points => points,
+  )
+}
+
+// This can be broken from either side, by booking work or by taking the day off.
+pub fn days_off_are_free(before: State, after: State) -> Bool {
+  after.booked.all_changes(before.booked, (key, old_points, new_points) => {
+    (new_points else 0) <= (old_points else 0) or not after.days_off.has(key)
+  })
+    and after.days_off.all_changes(before.days_off, (key, _, day_off) => {
+      day_off is none or (after.booked.get(key) else 0) == 0
+    })
 }
 
 fn is_made_by(tx: Tx, performer_id: Str) -> Bool {

@@ -3,6 +3,7 @@ import server/members
 import server/private_rows { Private }
 import server/saved_state
 import server/store
+import ./job { Job, Step }
 import ./roles { Role }
 import ./rules
 import ./schedule
@@ -18,6 +19,24 @@ pub type Note = Text where it.char_count() <= 500, "Keep the note to 500 charact
 
 pub data DayOff { note: Note }
 
+pub data JobIndexes { day: store.Index<Int>, performer_and_day: store.Index<(Text, Int)> }
+
+pub JobIndexes is store.Indexes<Text, Job> {
+  fn add_keys(edit self, _id: Text, job: Job) {
+    @day.add(job.day())
+    @performer_and_day.add((job.performer_id, job.day()))
+  }
+}
+
+pub data StepIndexes { job: store.Index<Text> }
+
+pub StepIndexes is store.Indexes<(Text, Text), Private<Step>> {
+  fn add_keys(edit self, _key: (Text, Text), step: Private<Step>) {
+    job_id = copy step.read_for_index(@job).job_id
+    @job.add(job_id)
+  }
+}
+
 pub type State {
   // The agency's days begin at midnight in this zone.
   pub time_zone: Text = "UTC",
@@ -30,6 +49,16 @@ pub type State {
 
   // By performer and day. Managers may know that a day is off, but not the note that says why.
   pub days_off: store.Table<(Text, Int), Private<DayOff>> = store.Table(),
+
+  pub jobs: store.Table<Text, Job, store.InMemory, JobIndexes> = store.Table(),  // by id
+
+  // The points of the accepted jobs, by performer and day.
+  pub booked: store.Table<(Text, Int), Size> = store.Table(),
+
+  // By performer, and then in the order that the steps were taken. A note here may be about
+  // someone's health, so each row is private to its performer and the managers.
+  pub history: store.Table<(Text, Text), Private<Step>, store.InMemory, StepIndexes> =
+    store.Table(),
 }
 
 pub State is store.Tables
@@ -54,7 +83,7 @@ pub State is saved_state.Stored {
   // saved.
   fn rules(before: State, after: State, edit tx: saved_state.Tx) {
     // A new table won't compile until it's listed here, as a reminder to give it a rule.
-    State { time_zone: _, names: _, limits: _, days_off: _ } = after
+    State { time_zone: _, names: _, limits: _, days_off: _, jobs: _, booked: _, history: _ } = after
 
     tx.guard_rule("only an admin sets someone else's name", rules.names_are_own(before, after, tx))
 
@@ -75,5 +104,50 @@ pub State is saved_state.Stored {
       after.time_zone == before.time_zone or roles.is_admin(tx.role),
     )
     proved require kept_time_zone
+
+    kept_room = tx.keeps_rule(
+      "no job is accepted that takes three days in a row over the limit",
+      rules.accepted_jobs_have_room(before, after),
+    )
+    proved require kept_room
+
+    kept_answers = tx.keeps_rule(
+      "only its performer answers a job, and only as it was proposed",
+      rules.answers_are_own(before, after, tx),
+    )
+    proved require kept_answers
+
+    kept_proposals = tx.keeps_rule(
+      "only its manager or an admin proposes, changes or cancels a job",
+      rules.proposals_are_own(before, after, tx),
+    )
+    proved require kept_proposals
+
+    kept_jobs = tx.keeps_rule(
+      "a job is never deleted, handed to someone else or brought back once it's canceled",
+      rules.jobs_last(before, after),
+    )
+    proved require kept_jobs
+
+    kept_scores = tx.keeps_rule("a job is scored by its terms", rules.scores_match(before, after))
+    proved require kept_scores
+
+    kept_past = tx.keeps_rule("the past isn't changed", rules.past_is_fixed(before, after, tx))
+    proved require kept_past
+
+    tx.guard_rule("each step is recorded for good", rules.steps_are_recorded(before, after))
+  }
+
+  // These are true of all the rows, and a release tests them on the rows that it starts with.
+  fn invariants(before: State, after: State, edit checks: saved_state.Checks) {
+    kept_totals = checks.keeps_rule(
+      "a day's points are the sum of its accepted jobs",
+      rules.totals_add_up(before, after),
+    )
+    proved require kept_totals
+
+    kept_rest =
+      checks.keeps_rule("nobody works on a day off", rules.days_off_are_free(before, after))
+    proved require kept_rest
   }
 }
