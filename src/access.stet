@@ -1,15 +1,92 @@
-// Who may see and do what. Queries and mutations ask these functions, and don't test the user
-// themselves.
+// Who may see and do what. Queries and mutations get their rows from these functions, and don't
+// test the user themselves.
 import calls
+import time { DayNumber }
 import server/backend { User }
 import server/private_rows
+import ./job { Action, Job, Stage, Step }
 import ./roles
 import ./state { State }
+
+// ## Roles
 
 pub fn check_is_performer(user: User) {
   if not roles.is_performer(user.role) {
     fail calls.forbidden("Only performers have a limit and days off, and each sets their own.")
   }
+}
+
+pub fn check_is_manager(user: User) {
+  if not roles.is_manager(user.role) { fail calls.forbidden("That's only for managers.") }
+}
+
+fn may_see_work_of(user: User, performer_id: Str) -> Bool {
+  user.id == performer_id or roles.is_manager(user.role)
+}
+
+// ## Jobs
+
+// Another performer's job looks just like one that doesn't exist.
+pub fn job(db: State, user: User, id: Str) -> Job {
+  claim if succeeds { result.performer_id == user.id or user.role >= 1 }
+
+  if db.jobs.get(id) is some(found) and may_see_work_of(user, found.performer_id) { return found }
+  fail calls.not_found("There's no such job.")
+}
+
+// Returns the job if `user` may do `action` to it now. Otherwise the page shows why they may not.
+pub fn job_to(db: State, user: User, id: Str, action: Action, today: DayNumber) -> Job {
+  found = job(db, user, id)
+  if refusal(user, found, action, today) is some(reason) { fail calls.forbidden(reason) }
+  found
+}
+
+// The page offers just these, so it never shows a button that the server would refuse.
+pub fn allowed_actions(user: User, saved: Job, today: DayNumber) -> List<Action> {
+  Action.all.filter(action => refusal(user, saved, action, today) is none)
+}
+
+fn refusal(user: User, saved: Job, action: Action, today: DayNumber) -> Str? {
+  is_performer = user.id == saved.performer_id and roles.is_performer(user.role)
+  is_in_charge =
+    roles.is_admin(user.role) or (user.id == saved.manager_id and roles.is_manager(user.role))
+  if who_may(action, is_performer, is_in_charge) is some(reason) { return reason }
+  when_they_may(action, saved.stage(today))
+}
+
+// In each table, the first row that matches wins.
+table who_may(action: Action, is_performer: Bool, is_in_charge: Bool) -> Str? {
+  :accept or :decline or :withdraw | true | _    => none
+  :accept or :decline or :withdraw | _    | _    => "Only its performer can answer a job."
+  :change or :cancel               | _    | true => none
+  :change or :cancel               | _    | _    => "Only its manager or an admin can change a job."
+  :propose                         | _    | _    => "This job has been proposed already."
+}
+
+table when_they_may(action: Action, stage: Stage) -> Str? {
+  _                   | :canceled => "This job has been canceled."
+  _                   | :done     => "This job's day has passed, so it can't be changed."
+  :change or :cancel  | _         => none
+  _                   | :missed   => "This job's day has passed. Ask its manager for a new date."
+  :accept or :decline | :waiting  => none
+  :withdraw           | :accepted => none
+  _                   | :waiting  => "You haven't accepted this job as it now stands."
+  _                   | :accepted => "You've already accepted this job."
+  _                   | _         => "You've already turned this job down."
+}
+
+// ## Private rows
+
+// A job's history, oldest step first.
+pub fn steps_of(db: State, user: User, job_id: Str) -> List<Step> {
+  db.history.all_with_key(it => it.job, job_id).values().filter_map(row => open_step(user, row))
+}
+
+pub fn open_step(user: User, stored: private_rows.Private<Step>) -> Step? {
+  claim if result is not none { stored.owner == user.id or user.role >= 1 }
+
+  if not may_see_work_of(user, stored.owner) { return none }
+  copy try stored.read(private_rows.read_as(stored.owner))
 }
 
 // Only its writer gets the note on a day off. Anyone else gets none.

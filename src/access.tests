@@ -4,6 +4,7 @@ import server/two_worlds
 import ./account { joined, signed_in }
 import ./limits { set_limit }
 import ./main { march, play }
+import ./helpers { offer_job }
 import ./people { invited }
 import ./days_off
 
@@ -42,10 +43,11 @@ fn set_up_users(name: Str) -> Customer {
     (invited("manager-{name}", :manager), invited("left-{name}", :admin))
   set_limit(performer, 12)
   performer.send(Server.days_off.mark(march(9), march(9), "{name} rests"))
+  _ = offer_job(manager, performer, 4, 3, title: "{name} sings")
   Customer {
     people: [performer],
     staff: [copy admin, copy manager],  // They may see every performer's work.
-    staff_only: ["/_calls/people/*", "/_calls/agency/*"],
+    staff_only: ["/_calls/people/*", "/_calls/agency/*", "/_calls/proposals/*"],
     refused: [(signed_out, "/_calls/account/me"), (manager, not_for_managers)],
     leavers: [(leaver, admin.new_call(Server.people.set_disabled(leaver_id, true)))],
   }

@@ -39,6 +39,21 @@ pub fn Job.booked_points(self) -> Int {
   }
 }
 
+// A job's status as people are shown it, which also depends on whether its day has passed.
+pub type Stage = waiting | missed | accepted | done | declined | withdrawn | canceled
+
+pub fn Job.stage(self, today: DayNumber) -> Stage { stage_of(@status, has_passed: @day() < today) }
+
+table stage_of(status: Status, has_passed: Bool) -> Stage {
+  :proposed  | false => :waiting
+  :proposed  | true  => :missed
+  :accepted  | false => :accepted
+  :accepted  | true  => :done
+  :declined  | _     => :declined
+  :withdrawn | _     => :withdrawn
+  :canceled  | _     => :canceled
+}
+
 pub type Action = propose | change | cancel | accept | decline | withdraw
 
 // One step in a job's history, with the date and the points that the job then had.

@@ -5,6 +5,8 @@ import ./account
 import ./account_mail
 import ./agency
 import ./days_off
+import ./jobs
+import ./proposals
 import ./limits
 import ./people
 import ./reset
@@ -22,8 +24,10 @@ pub fn add(edit router: backend.Router) {
   account.add_routes(edit router)
   agency.add_routes(edit router)
   days_off.add_routes(edit router)
+  jobs.add_routes(edit router)
   limits.add_routes(edit router)
   people.add_routes(edit router)
+  proposals.add_routes(edit router)
   reset.add_routes(edit router)
   backend.add_sign_out(edit router, database)
   router.background(() => account_mail.send_codes(database))

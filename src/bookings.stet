@@ -1,0 +1,29 @@
+// The one place where a job is saved, so that the totals and the history always follow it.
+import server/backend { Tx }
+import server/private_rows { Private }
+import ./job { Action, Job, Step }
+import ./state { Note, State }
+
+pub fn save(edit db: State, edit tx: Tx, id: Str, job: Job, action: Action, note: Note = "") {
+  if db.jobs.get(id) is some(previous) { add_points(edit db, previous, -previous.booked_points()) }
+  add_points(edit db, job, job.booked_points())
+  db.jobs.put(id, job)
+
+  step = Step {
+    job_id: id,
+    actor_id: tx.user_id,
+    at: tx.now,
+    action,
+    date: job.terms.date,
+    points: job.points,
+    note,
+  }
+
+  db.history.insert((job.performer_id, tx.new_id()), Private(job.performer_id, step))
+}
+
+fn add_points(edit db: State, job: Job, points: Int) {
+  if points == 0 { return }
+  key = (job.performer_id, Int(job.day()))
+  db.booked.put(key, (db.booked.get(key) else 0) + points)
+}

@@ -1,0 +1,68 @@
+// Jobs as the page is shown them.
+import time { Date }
+import server/backend { Now, User }
+import ./access
+import ./account
+import ./calendar
+import ./calendar { OpenDays }
+import ./job { Job, Status }
+import ./state { State }
+
+pub type Terms = job.Terms
+pub type Stage = job.Stage
+pub type Action = job.Action
+
+// All that a decision about a job depends on. The page sends this back in place of an id, and the
+// mutation refuses if any of it has changed since the person saw it.
+pub data Offer { key id: Text, terms: Terms, points: Int, status: Status }
+
+pub fn Offer.new(id: Str, saved: Job) -> Offer {
+  Offer { id, terms: saved.terms, points: saved.points, status: saved.status }
+}
+
+// `actions` are those that this user may take.
+pub data JobCard {
+  offer: Offer,
+  performer_id: Text,
+  performer: Text,
+  manager: Text,
+  stage: Stage,
+  asked_date: Date?,
+  actions: List<Action>,
+}
+
+pub fn card(db: State, user: User, open: OpenDays, id: Str, saved: Job) -> JobCard {
+  JobCard {
+    offer: Offer(id, saved),
+    performer_id: saved.performer_id,
+    performer: account.name_of(db, saved.performer_id),
+    manager: account.name_of(db, saved.manager_id),
+    stage: saved.stage(open.today),
+    asked_date: saved.asked_date,
+    actions: access.allowed_actions(user, saved, open.today),
+  }
+}
+
+pub data Event {
+  job_id: Text,
+  actor: Text,
+  at: Moment,
+  action: Action,
+  date: Date,
+  points: Int,
+  note: Text,
+}
+
+pub fn event(db: State, step: job.Step) -> Event {
+  job.Step { job_id, actor_id, at, action, date, points, note } = step
+  Event { job_id, actor: account.name_of(db, actor_id), at, action, date, points, note }
+}
+
+export query one(user: User, db: State, now: Now, id: Text) -> JobCard {
+  card(db, user, calendar.open_days(db.time_zone, now), id, access.job(db, user, id))
+}
+
+export query history(user: User, db: State, id: Text) -> List<Event> {
+  _ = access.job(db, user, id)
+  access.steps_of(db, user, id).map(step => event(db, step))
+}

@@ -1,0 +1,85 @@
+// What managers do. A proposal needn't fit, since it books nothing until it's accepted.
+import calls { Edit, Seen }
+import time { Date }
+import server/backend { Tx, User }
+import ./access
+import ./bookings
+import ./calendar
+import ./job { Job, Status }
+import ./jobs { Offer, Terms }
+import ./roles
+import ./state { Note, State }
+
+// Returns the new job's id.
+export mutation propose(
+  user: User,
+  edit db: State,
+  edit tx: Tx,
+  performer_id: Text,
+  terms: Terms,
+) -> Text {
+  access.check_is_manager(user)
+  check_can_be_asked(db, tx, performer_id, terms.date)
+  id = tx.new_id()
+  if db.jobs.has(id) { panic("a new id is never in use") }
+  proposal = Job { performer_id, manager_id: user.id, terms, points: terms.points() }
+  bookings.save(edit db, edit tx, id, proposal, :propose)
+  id
+}
+
+// Any change makes the job a proposal again. `seen_status` keeps a manager from undoing an answer
+// that they haven't seen.
+export mutation change(
+  user: User,
+  edit db: State,
+  edit tx: Tx,
+  id: Text,
+  seen_status: Seen<Status>,
+  edited: Edit<Terms>,
+) -> Terms {
+  access.check_is_manager(user)
+  saved = access.job_to(db, user, id, :change, calendar.today(db.time_zone, tx.now))
+  seen_status.check_unchanged(saved.status)
+  terms = edited.over(saved.terms)
+  propose_again(edit db, edit tx, id, saved, terms)
+  terms
+}
+
+export mutation move(user: User, edit db: State, edit tx: Tx, seen: Seen<Offer>, date: Date) {
+  access.check_is_manager(user)
+  id = seen.value.id
+  saved = access.job_to(db, user, id, :change, calendar.today(db.time_zone, tx.now))
+  seen.check_unchanged(Offer(id, saved))
+  propose_again(edit db, edit tx, id, saved, job.Terms { ..saved.terms, date })
+}
+
+export mutation cancel(user: User, edit db: State, edit tx: Tx, seen: Seen<Offer>, note: Note) {
+  access.check_is_manager(user)
+  id = seen.value.id
+  saved = access.job_to(db, user, id, :cancel, calendar.today(db.time_zone, tx.now))
+  seen.check_unchanged(Offer(id, saved))
+  canceled = Job { ..saved, status: :canceled, asked_date: none }
+  bookings.save(edit db, edit tx, id, canceled, :cancel, note: note)
+}
+
+fn propose_again(edit db: State, edit tx: Tx, id: Str, saved: Job, terms: Terms) {
+  check_can_be_asked(db, tx, saved.performer_id, terms.date)
+
+  // Saving the form as it was mustn't undo an acceptance.
+  if terms == saved.terms and saved.status is :proposed | :accepted { return }
+  proposal = Job { ..saved, terms, points: terms.points(), status: :proposed, asked_date: none }
+  bookings.save(edit db, edit tx, id, proposal, :change)
+}
+
+fn check_can_be_asked(db: State, tx: Tx, performer_id: Str, date: Date) {
+  calendar.open_days(db.time_zone, tx.now).check(date, "date")
+  is_active = tx.members.get(performer_id) is some(member)
+    and roles.is_performer(member.role)
+    and not member.disabled
+
+  if not is_active {
+    fail calls.invalid("That person isn't one of the agency's performers.")
+  }
+
+  if not db.limits.has(performer_id) { fail calls.invalid("They haven't chosen a limit yet.") }
+}

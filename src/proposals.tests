@@ -1,0 +1,88 @@
+import server/scenarios { kill, start, wait }
+import ./account { signed_in }
+import ./helpers { chat, id_of, new_manager, new_performer, offer_job, seen_by, stage_of }
+import ./main { march, play }
+import ./people { invited }
+
+with scenarios
+
+test "the server scores a proposal, and its performer and every manager can see it" {
+  play(() => {
+    (mori, sato, luna) = (new_manager("mori"), new_manager("sato"), new_performer("luna", 10))
+    terms = job.Terms { ..chat(4, 2), kind: :karaoke, extra: 3 }
+    id = mori.send(Server.proposals.propose(id_of(luna), terms))
+    for person in [luna, sato] {
+      shown = person.send(Server.jobs.one(id))
+      expect (shown.offer.points, shown.manager, shown.stage) == (11, "mori", :waiting)
+    }
+
+    kai = new_performer("kai", 10)
+    expect kai.send(Server.jobs.one(id)) fails e and e.kind is :not_found
+    expect kai.send(Server.jobs.history(id)) fails e and e.kind is :not_found
+  })
+}
+
+test "a job is only proposed by a manager, to a performer who is here and has a limit" {
+  play(() => {
+    (mori, luna, (kai, _)) = (new_manager("mori"), new_performer("luna", 10), invited("kai"))
+    expect offer_job(luna, luna, 4, 1) fails e and e.kind is :forbidden
+    expect offer_job(mori, kai, 4, 1) fails e and e.message == "They haven't chosen a limit yet."
+
+    luna_id = id_of(luna)
+    signed_in("admin").send(Server.people.set_disabled(luna_id, true))
+    for id in [luna_id, id_of(mori), "nobody"] {
+      expect mori.send(Server.proposals.propose(id, chat(4, 1))) fails e
+        and e.message == "That person isn't one of the agency's performers."
+    }
+  })
+}
+
+test "a job can't be proposed for a day that has passed, or moved to one" {
+  play(() => {
+    (mori, luna) = (new_manager("mori"), new_performer("luna", 10))
+    id = offer_job(mori, luna, 1, 1)
+    wait(48h)
+    expect stage_of(mori, id) == :missed
+    expect offer_job(mori, luna, 2, 1) fails e and e.message == "That day has passed."
+    expect mori.send(Server.proposals.move(seen_by(mori, id), march(2))) fails e
+      and e.message == "That day has passed."
+    mori.send(Server.proposals.move(seen_by(mori, id), march(3)))
+    expect stage_of(mori, id) == :waiting
+  })
+}
+
+test "only its manager or an admin changes or cancels a job, and canceling is final" {
+  play(() => {
+    (mori, sato, luna) = (new_manager("mori"), new_manager("sato"), new_performer("luna", 10))
+    id = offer_job(mori, luna, 4, 1)
+    seen = seen_by(mori, id)
+    changing = Server.proposals.change(id, Seen.of(:proposed), Edit.of(chat(4, 1), chat(4, 2)))
+    for other in [sato, luna] {
+      expect other.send(changing) fails e and e.kind is :forbidden
+      expect other.send(Server.proposals.move(seen, march(5))) fails e and e.kind is :forbidden
+      expect other.send(Server.proposals.cancel(seen, "")) fails e and e.kind is :forbidden
+    }
+
+    _ = mori.send(changing)
+    admin = signed_in("admin")
+    expect admin.send(Server.proposals.cancel(seen, "")) fails e and e.code == "changed_elsewhere"
+    admin.send(Server.proposals.cancel(seen_by(admin, id), "The sponsor left"))
+    expect mori.send(Server.proposals.move(seen_by(mori, id), march(5))) fails e
+      and e.message == "This job has been canceled."
+    expect mori.send(Server.jobs.history(id))
+        .map(step => "{step.actor} {step.action.name} {step.points}")
+      == ["mori propose 1", "mori change 2", "Admin cancel 2"]
+  })
+}
+
+test "a proposal is saved once, even if it's sent again after a restart" {
+  play(() => {
+    (mori, luna) = (new_manager("mori"), new_performer("luna", 10))
+    proposing = Server.proposals.propose(id_of(luna), chat(4, 1))
+    same_call = mori.with_header("idempotency-key", "k1")
+    id = same_call.send(proposing)
+    kill()
+    start([])
+    expect same_call.send(proposing) == id and stage_of(luna, id) == :waiting
+  })
+}
