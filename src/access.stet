@@ -6,6 +6,7 @@ import server/backend { User }
 import server/private_rows
 import ./job { Action, Job, Stage, Step }
 import ./roles
+import ./schedule { Schedule }
 import ./state { State }
 
 // ## Roles
@@ -23,6 +24,47 @@ pub fn check_is_manager(user: User) {
 fn may_see_work_of(user: User, performer_id: Str) -> Bool {
   user.id == performer_id or roles.is_manager(user.role)
 }
+
+// ## Schedules
+
+// Reads all that bears on the days from `first` to `last`, which takes in two more on each side.
+pub fn schedule(
+  db: State,
+  user: User,
+  performer_id: Str,
+  first: DayNumber,
+  last: DayNumber,
+) -> Schedule {
+  claim if succeeds {
+    (performer_id == user.id or user.role >= 1)
+      and db.limits.row(performer_id) == some(result.limit)
+      and every day in first - 2..last + 3 { has_saved_day(result, db, performer_id, day) }
+  }
+
+  if not may_see_work_of(user, performer_id) { fail no_such_performer() }
+  var found = Schedule { limit: db.limits.get(performer_id) else fail no_such_performer() }
+  for day in first - 2..last + 3 {
+    invariant db.limits.row(performer_id) == some(found.limit)
+    invariant every earlier in first - 2..day { has_saved_day(found, db, performer_id, earlier) }
+    invariant every later: Int {
+      if later >= day {
+        not found.booked.has(later) and not found.days_off.has(later)
+      }
+    }
+
+    if db.booked.get((performer_id, day)) is some(points) { found.booked[day] = points }
+    if db.days_off.has((performer_id, day)) { found.days_off.add(day) }
+  }
+
+  found
+}
+
+spec fn has_saved_day(found: Schedule, db: State, performer_id: Str, day: Int) -> Bool {
+  found.booked.get(day) == db.booked.row((performer_id, day))
+    and found.days_off.has(day) == (db.days_off.row((performer_id, day)) is not none)
+}
+
+fn no_such_performer() -> calls.CallError { calls.not_found("There's no such performer.") }
 
 // ## Jobs
 

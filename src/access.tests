@@ -4,8 +4,9 @@ import server/two_worlds
 import ./account { joined, signed_in }
 import ./limits { set_limit }
 import ./main { march, play }
-import ./helpers { offer_job }
+import ./helpers { book, offer_job, seen_by }
 import ./people { invited }
+import ./answers
 import ./days_off
 
 // This fails if a user can see or change what's another's, or use what's only for staff. It finds
@@ -33,7 +34,8 @@ test "only an admin can tell what a member's email address is" with scenarios {
   })
 }
 
-const not_for_managers = "/_calls/people/* /_calls/limits/* /_calls/days_off/* /_calls/agency/*"
+const not_for_managers =
+  "/_calls/people/* /_calls/limits/* /_calls/days_off/* /_calls/agency/* /_calls/answers/*"
 
 // This is called for each of two performers, on one server.
 fn set_up_users(name: Str) -> Customer {
@@ -44,10 +46,13 @@ fn set_up_users(name: Str) -> Customer {
   set_limit(performer, 12)
   performer.send(Server.days_off.mark(march(9), march(9), "{name} rests"))
   _ = offer_job(manager, performer, 4, 3, title: "{name} sings")
+  _ = book(manager, performer, 6, 3, title: "{name} talks")
+  declined_id = offer_job(manager, performer, 12, 3, title: "{name} plays")
+  performer.send(Server.answers.decline(seen_by(performer, declined_id), none, "{name} is ill"))
   Customer {
     people: [performer],
     staff: [copy admin, copy manager],  // They may see every performer's work.
-    staff_only: ["/_calls/people/*", "/_calls/agency/*", "/_calls/proposals/*"],
+    staff_only: ["/_calls/people/*", "/_calls/agency/*", "/_calls/proposals/*", "/_calls/fit/*"],
     refused: [(signed_out, "/_calls/account/me"), (manager, not_for_managers)],
     leavers: [(leaver, admin.new_call(Server.people.set_disabled(leaver_id, true)))],
   }

@@ -18,9 +18,11 @@ pub fn open_days(time_zone: Str, now: Moment) -> OpenDays {
   OpenDays { today: first, last: first + days_ahead }
 }
 
+pub fn OpenDays.has(self, date: Date) -> Bool { @today <= date.day_number() <= @last }
+
 // Refuses a date that isn't open, with a message for the form's field.
 pub fn OpenDays.check(self, date: Date, field: Str) {
-  claim succeeds == (@today <= date.day_number() <= @last)
+  claim succeeds == @has(date)
 
   if date.day_number() < @today { fail calls.invalid("That day has passed.", field: field) }
   if date.day_number() > @last {
@@ -29,10 +31,7 @@ pub fn OpenDays.check(self, date: Date, field: Str) {
 }
 
 // A day as it's written in a refusal, such as "March 4".
-pub fn words_for(day: DayNumber) -> Text {
-  date = Date.from_day_number(day)
-  "{time.month_names[date.month - 1]} {date.day}"
-}
+pub fn words_for(date: Date) -> Text { "{time.month_names[date.month - 1]} {date.day}" }
 
 test "today is the agency's, and not UTC's" {
   evening = time.parse("2027-03-01T16:00:00Z") else never

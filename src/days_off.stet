@@ -29,7 +29,7 @@ export mutation mark(user: User, edit db: State, now: Now, first: Date, last: Da
     }
 
     if (db.booked.get((user.id, day)) else 0) > 0 {
-      date = calendar.words_for(day)
+      date = calendar.words_for(Date.from_day_number(day))
       fail calls.invalid(
         "You've accepted a job on {date}. Withdraw from it first, so that its manager knows."
       )

@@ -2,6 +2,7 @@
 import calls { Seen }
 import server/scenarios { TestClient }
 import ./account
+import ./answers
 import ./job
 import ./jobs { Offer, Terms }
 import ./limits { set_limit }
@@ -32,6 +33,23 @@ pub fn offer_job(
   title: Str = "Chat",
 ) -> Text {
   manager.send(Server.proposals.propose(id_of(performer), chat(day, points, title: title)))
+}
+
+pub fn accept_job(performer: TestClient, id: Str) {
+  performer.send(Server.answers.accept(seen_by(performer, id)))
+}
+
+// Proposes a job and accepts it.
+pub fn book(
+  manager: TestClient,
+  performer: TestClient,
+  day: Int,
+  points: Int,
+  title: Str = "Chat",
+) -> Text {
+  id = offer_job(manager, performer, day, points, title: title)
+  accept_job(performer, id)
+  id
 }
 
 pub fn seen_by(person: TestClient, id: Str) -> Seen<Offer> {

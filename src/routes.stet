@@ -4,7 +4,9 @@ import server/http
 import ./account
 import ./account_mail
 import ./agency
+import ./answers
 import ./days_off
+import ./fit
 import ./jobs
 import ./proposals
 import ./limits
@@ -23,7 +25,9 @@ pub fn config() -> http.Config {
 pub fn add(edit router: backend.Router) {
   account.add_routes(edit router)
   agency.add_routes(edit router)
+  answers.add_routes(edit router)
   days_off.add_routes(edit router)
+  fit.add_routes(edit router)
   jobs.add_routes(edit router)
   limits.add_routes(edit router)
   people.add_routes(edit router)

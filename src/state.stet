@@ -6,7 +6,6 @@ import server/store
 import ./job { Job, Step }
 import ./roles { Role }
 import ./rules
-import ./schedule
 
 // A form shows the message that follows each `where`.
 pub type UserName = Text

@@ -1,0 +1,68 @@
+// What performers do with the jobs that are proposed to them.
+import calls { Seen }
+import time { Date }
+import server/backend { Tx, User }
+import ./access
+import ./bookings
+import ./calendar
+import ./calendar { OpenDays }
+import ./fit { Fit }
+import ./job { Action, Job }
+import ./jobs { Offer }
+import ./schedule { Schedule }
+import ./state { Note, State }
+
+// The room is worked out in the same transaction that takes it, so two jobs can't both get it.
+export mutation accept(user: User, edit db: State, edit tx: Tx, seen: Seen<Offer>) {
+  open = calendar.open_days(db.time_zone, tx.now)
+  proposal = job_as_seen(db, user, seen, :accept, open)
+
+  // The job's day is only past the last open one if the time zone has changed.
+  schedule = access.schedule(db, user, user.id, open.today, max(open.last, proposal.day()))
+  check_room(schedule, open, proposal)
+  bookings.save(edit db, edit tx, seen.value.id, Job { ..proposal, status: :accepted }, :accept)
+}
+
+// The rules would all hold if every job were refused, so this claims exactly when one isn't.
+fn check_room(schedule: Schedule, open: OpenDays, proposal: Job) {
+  claim succeeds == schedule.fits(proposal.day(), proposal.points)
+
+  if schedule.fits(proposal.day(), proposal.points) { return }
+  fail calls.invalid(Fit(schedule, open, proposal.day(), proposal.points).refusal())
+}
+
+export mutation decline(
+  user: User,
+  edit db: State,
+  edit tx: Tx,
+  seen: Seen<Offer>,
+  asked_date: Date?,
+  note: Note,
+) {
+  open = calendar.open_days(db.time_zone, tx.now)
+  proposal = job_as_seen(db, user, seen, :decline, open)
+  if asked_date is some(date) { open.check(date, "asked_date") }
+  declined = Job { ..proposal, status: :declined, asked_date }
+  bookings.save(edit db, edit tx, seen.value.id, declined, :decline, note: note)
+}
+
+export mutation withdraw(
+  user: User,
+  edit db: State,
+  edit tx: Tx,
+  seen: Seen<Offer>,
+  asked_date: Date?,
+  note: Note,
+) {
+  open = calendar.open_days(db.time_zone, tx.now)
+  accepted = job_as_seen(db, user, seen, :withdraw, open)
+  if asked_date is some(date) { open.check(date, "asked_date") }
+  withdrawn = Job { ..accepted, status: :withdrawn, asked_date }
+  bookings.save(edit db, edit tx, seen.value.id, withdrawn, :withdraw, note: note)
+}
+
+fn job_as_seen(db: State, user: User, seen: Seen<Offer>, action: Action, open: OpenDays) -> Job {
+  saved = access.job_to(db, user, seen.value.id, action, open.today)
+  seen.check_unchanged(Offer(seen.value.id, saved))
+  saved
+}

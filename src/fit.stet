@@ -1,0 +1,112 @@
+// Whether a job fits, which stretches it would overload, and the nearest date on which it wouldn't.
+import time { Date, DayNumber }
+import server/backend { Now, User }
+import ../share/scoring { Points }
+import ./access
+import ./calendar
+import ./calendar { OpenDays }
+import ./schedule { Schedule }
+import ./state { State }
+
+// `booked` leaves the job out, and `total` counts it.
+pub data NearbyDay { date: Date, booked: Int, is_off: Bool }
+pub data Stretch { first: Date, last: Date, total: Int }
+
+pub type Verdict = fits | day_off | overloads
+
+// `days` are the five around the job's, and `stretches` the three that it's in. `nearest` is only
+// looked for if it doesn't fit.
+pub data Fit {
+  verdict: Verdict,
+  date: Date,
+  points: Int,
+  limit: Int,
+  days: List<NearbyDay>,
+  stretches: List<Stretch>,
+  nearest: Date?,
+}
+
+// `schedule` has to have been read for all of the open days.
+pub fn Fit.new(schedule: Schedule, open: OpenDays, day: DayNumber, points: Points) -> Fit {
+  claim (result.verdict == :fits) == schedule.fits(day, points)
+
+  verdict: Verdict = if schedule.fits(day, points) {
+    :fits
+  } else if schedule.days_off.has(day) {
+    :day_off
+  } else {
+    :overloads
+  }
+
+  nearest = if verdict == :fits {
+    none
+  } else {
+    schedule.nearest_fit(day, points, open.today, open.last)
+  }
+
+  Fit {
+    verdict,
+    date: Date.from_day_number(day),
+    points,
+    limit: schedule.limit,
+    days: List.filled_by(5, i => nearby_day(schedule, day - 2 + i)),
+    stretches: List.filled_by(3, i => stretch_with(schedule, day - 2 + i, points)),
+    nearest: nearest.map(found => Date.from_day_number(found)),
+  }
+}
+
+fn nearby_day(schedule: Schedule, day: DayNumber) -> NearbyDay {
+  NearbyDay {
+    date: Date.from_day_number(day),
+    booked: schedule.booked_on(day),
+    is_off: schedule.days_off.has(day),
+  }
+}
+
+fn stretch_with(schedule: Schedule, first: DayNumber, points: Points) -> Stretch {
+  Stretch {
+    first: Date.from_day_number(first),
+    last: Date.from_day_number(first + 2),
+    total: schedule.stretch_from(first) + points,
+  }
+}
+
+// Says why a performer can't accept a job that doesn't fit.
+pub fn Fit.refusal(self) -> Text {
+  worst = @stretches.max_by(stretch => stretch.total) else panic("there are three")
+  reason: Text = if @verdict == :day_off {
+    "{calendar.words_for(@date)} is one of your days off."
+  } else {
+    (first, last) = (calendar.words_for(worst.first), calendar.words_for(worst.last))
+    "That would make {worst.total} points from {first} to {last}, and your limit is {@limit}."
+  }
+
+  nearest = @nearest else return "{reason} No day in the next year has room for it."
+  "{reason} The nearest day with room is {calendar.words_for(nearest)}."
+}
+
+// For a job that a manager is still writing. If it takes the place of one that's accepted, that
+// one's points are free again. It's none for a date on which no job can be put.
+export query preview(
+  user: User,
+  db: State,
+  now: Now,
+  performer_id: Text,
+  date: Date,
+  points: Points,
+  replaced_id: Text?,
+) -> Fit? {
+  access.check_is_manager(user)
+  open = calendar.open_days(db.time_zone, now)
+  if not open.has(date) { return none }
+  var schedule = access.schedule(db, user, performer_id, open.today, open.last)
+  if replaced_id is some(id) {
+    replaced = access.job(db, user, id)
+    if replaced.performer_id == performer_id and schedule.booked.has(replaced.day()) {
+      schedule.booked[replaced.day()] =
+        schedule.booked_on(replaced.day()) - replaced.booked_points()
+    }
+  }
+
+  Fit(schedule, open, date.day_number(), points)
+}
