@@ -3,7 +3,9 @@
 import calls
 import time { DayNumber }
 import server/backend { User }
+import server/members
 import server/private_rows
+import ./account
 import ./job { Action, Job, Stage, Step }
 import ./roles
 import ./schedule { Schedule }
@@ -26,6 +28,17 @@ fn may_see_work_of(user: User, performer_id: Str) -> Bool {
 }
 
 // ## Schedules
+
+// The ids of the agency's performers, in the order of their names.
+pub fn roster(db: State, accounts: members.Members, user: User) -> List<Text> {
+  check_is_manager(user)
+  ids = accounts.list().items.filter(member => is_active_performer(member)).map(member => member.id)
+  ids.sorted_by(id => account.name_of(db, id).lower_ascii())
+}
+
+pub fn is_active_performer(member: members.Member) -> Bool {
+  roles.is_performer(member.role) and not member.disabled
+}
 
 // Reads all that bears on the days from `first` to `last`, which takes in two more on each side.
 pub fn schedule(
@@ -74,6 +87,13 @@ pub fn job(db: State, user: User, id: Str) -> Job {
 
   if db.jobs.get(id) is some(found) and may_see_work_of(user, found.performer_id) { return found }
   fail calls.not_found("There's no such job.")
+}
+
+// A performer's jobs on those days, by id and in the order of their days.
+pub fn jobs_of(db: State, user: User, performer_id: Str, first: Int, last: Int) -> Map<Text, Job> {
+  if not may_see_work_of(user, performer_id) { fail no_such_performer() }
+  by_day = db.jobs.all_by(it => it.performer_and_day)
+  by_day.from((performer_id, first)).through((performer_id, last)).to_map()
 }
 
 // Returns the job if `user` may do `action` to it now. Otherwise the page shows why they may not.

@@ -7,7 +7,6 @@ import ./bookings
 import ./calendar
 import ./job { Job, Status }
 import ./jobs { Offer, Terms }
-import ./roles
 import ./state { Note, State }
 
 // Returns the new job's id.
@@ -73,10 +72,7 @@ fn propose_again(edit db: State, edit tx: Tx, id: Str, saved: Job, terms: Terms)
 
 fn check_can_be_asked(db: State, tx: Tx, performer_id: Str, date: Date) {
   calendar.open_days(db.time_zone, tx.now).check(date, "date")
-  is_active = tx.members.get(performer_id) is some(member)
-    and roles.is_performer(member.role)
-    and not member.disabled
-
+  is_active = tx.members.get(performer_id) is some(member) and access.is_active_performer(member)
   if not is_active {
     fail calls.invalid("That person isn't one of the agency's performers.")
   }

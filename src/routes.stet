@@ -5,6 +5,7 @@ import ./account
 import ./account_mail
 import ./agency
 import ./answers
+import ./board
 import ./days_off
 import ./fit
 import ./jobs
@@ -26,6 +27,7 @@ pub fn add(edit router: backend.Router) {
   account.add_routes(edit router)
   agency.add_routes(edit router)
   answers.add_routes(edit router)
+  board.add_routes(edit router)
   days_off.add_routes(edit router)
   fit.add_routes(edit router)
   jobs.add_routes(edit router)

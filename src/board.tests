@@ -1,0 +1,55 @@
+import server/scenarios { TestClient }
+import ./account { signed_in }
+import ./days_off
+import ./helpers { book, id_of, new_manager, new_performer, offer_job }
+import ./main { march, play }
+import ./people { invited }
+
+with scenarios
+
+fn days_of(viewer: TestClient, performer: TestClient) -> List<lanes.Day> {
+  viewer.send(Server.board.four_weeks(id_of(performer), 0)).lane.days
+}
+
+test "a week's figures count work from just outside it" {
+  play(() => {
+    (mori, luna) = (new_manager("mori"), new_performer("luna", 10))
+    for (day, points) in [(7, 6), (10, 3), (15, 8)] { _ = book(mori, luna, day, points) }
+    _ = offer_job(mori, luna, 11, 5)
+    days = mori.send(Server.board.week(1)).lanes[0].days
+    expect days[0].date == march(8)
+    expect days.map(day => day.booked) == [0, 0, 3, 0, 0, 0, 0]
+    expect days.map(day => day.rolling) == [6, 6, 3, 3, 3, 0, 0]
+    expect days.map(day => day.room) == [4, 4, 7, 7, 7, 2, 2]
+  })
+}
+
+test "the board has the performers who are here, by name, and only managers see it" {
+  play(() => {
+    (mori, luna, kai) = (new_manager("mori"), new_performer("Luna", 10), new_performer("kai", 10))
+    (gone, promoted, _) = (new_performer("gone", 10), new_performer("boss", 10), invited("nia"))
+    admin = signed_in("admin")
+    admin.send(Server.people.set_disabled(id_of(gone), true))
+    admin.send(Server.people.set_role(id_of(promoted), :manager))
+    shown = mori.send(Server.board.week(0))
+    expect shown.lanes.map(lane => lane.name) == ["kai", "Luna"] and shown.newcomers == ["nia"]
+    expect mori.send(Server.board.performers()).map(one => one.name) == ["kai", "Luna"]
+    expect luna.send(Server.board.week(0)) fails e and e.kind is :forbidden
+    expect luna.send(Server.board.performers()) fails e and e.kind is :forbidden
+    expect days_of(kai, luna) fails e and e.kind is :not_found
+  })
+}
+
+test "a manager sees that a day is off, and only the performer sees why" {
+  play(() => {
+    (mori, luna) = (new_manager("mori"), new_performer("luna", 10))
+    luna.send(Server.days_off.mark(march(3), march(3), "Throat clinic"))
+    luna.send(Server.days_off.mark(march(2), march(4), ""))
+    expect days_of(luna, luna)[..5].map(day => day.is_off) == [false, true, true, true, false]
+    expect days_of(luna, luna)[2].note == "Throat clinic"
+    for boss in [mori, signed_in("admin")] {
+      day = copy days_of(boss, luna)[2]
+      expect day.is_off and day.note == ""
+    }
+  })
+}
