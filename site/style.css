@@ -3,6 +3,15 @@
 /* The build works out the page's colors from this one, the violet of a stage light. */
 @palette { color: #7c3aed }
 
+:root {
+  --talking: light-dark(#0e6f8a, #6fd0ea);
+  --singing: light-dark(#b01777, #f79ad3);
+  --full: light-dark(#d97706, #fbbf24);
+  --over: light-dark(#c81e1e, #ff8f8f);
+  --today: color-mix(in oklab, var(--primary) 6%, var(--card));
+  --resting: repeating-linear-gradient(135deg, var(--muted) 0 6px, transparent 6px 12px);
+}
+
 .sign-in { width: 100%; max-width: 24rem; margin-inline: auto }
 .signed-out { visibility: hidden }
 .sign-in-again { width: 26rem; border: 0; background: none; box-shadow: none }
@@ -12,3 +21,15 @@
 fieldset[name=code] { display: contents }
 
 .me { display: flex; align-items: center; gap: .5rem; color: inherit; font-weight: 500; text-decoration: none }
+
+/* The board's table is drawn by extra/data_table, so it's restyled from here. */
+.board table { table-layout: fixed; min-width: 62rem }
+.board tbody td { height: 1px; padding: 0; border-inline-start: 1px solid var(--border); vertical-align: top }
+.board tbody td:first-child { border-inline-start: 0 }
+.board tbody tr:hover { --row-background: var(--card) }
+.board .day { height: 100%; min-height: 5.5rem }
+.board td.today { background: var(--today) }
+.performer { display: flex; align-items: center; gap: .5rem; padding: .75rem; color: inherit; text-decoration: none; white-space: normal }
+.performer b { font-weight: 600; line-height: 1.2 }
+.performer small { display: block; color: var(--muted-foreground) }
+.performer:hover b { color: var(--primary-text) }

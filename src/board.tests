@@ -1,9 +1,12 @@
-import server/scenarios { TestClient }
+import test_tabs { css }
+import server/scenarios { TestClient, becomes_true, wait }
 import ./account { signed_in }
 import ./days_off
 import ./helpers { book, id_of, new_manager, new_performer, offer_job }
 import ./main { march, play }
 import ./people { invited }
+import ./limits { set_limit }
+import ./sample { busy_week }
 
 with scenarios
 
@@ -51,5 +54,57 @@ test "a manager sees that a day is off, and only the performer sees why" {
       day = copy days_of(boss, luna)[2]
       expect day.is_off and day.note == ""
     }
+  })
+}
+
+// ## Through the page
+
+test "the board shows each day's jobs and room" with test_tabs {
+  play(() => {
+    tab = busy_week().mori.open_tab("/")
+    expect tab.is_visible("Mar 1 – Mar 7, 2027")
+    expect tab.texts(css(".performer small")) == ["Limit 10", "Limit 14"]
+    expect tab.texts(css("tbody tr:first-child .room")) == [
+      "Room for 4", "Room for 4", "Room for 4", "Room for 4", "Room for 7", "Room for 7",
+      "Room for 7",
+    ]
+    expect tab.texts(css("tbody tr:last-child .room")) == [
+      "Room for 4", "Room for 2", "Room for 2", "Room for 2", "Room for 2", "Day off", "Room for 8",
+    ]
+    expect tab.texts(css("tbody tr:last-child .job-meta b")) == ["2", "8", "4", "5", "2"]
+    expect tab.texts(css("tbody tr:last-child .job-meta span"))
+      == ["Mori", "Mori", "Sato", "Won't fit", "Proposed"]
+    expect tab.texts(css("tbody td:nth-child(6) .job-title"))
+      == ["Drama CD pickups", "Debut single vocals"]
+    expect not tab.has_text(css("body"), "Throat clinic")
+
+    tab.click("Later")
+    expect tab.is_visible("Mar 8 – Mar 14, 2027")
+    expect tab.texts(css(".job-title")) == ["Spring voice pack"]
+  })
+}
+
+test "an open board follows a lower limit, and offers nothing on days that have passed"
+    with test_tabs {
+  play(() => {
+    agency = busy_week()
+    wait(24h)
+    tab = agency.mori.open_tab("/board")
+    expect tab.count(css("tbody td:nth-child(2) .day-foot > *")) == 0
+    set_limit(agency.luna, 10)
+    expect becomes_true(
+      15s,
+      () => tab.texts(css("tbody tr:last-child .room"))
+        == ["Over by 2", "Over by 2", "Over by 2", "Over by 2", "Day off", "Room for 4"],
+    )
+  })
+}
+
+test "an empty board says what it's waiting for" with test_tabs {
+  play(() => {
+    _ = invited("Nia")
+    tab = signed_in("admin").open_tab("/board")
+    expect tab.has_text(css("main"), "Performers appear here once")
+    expect tab.is_visible("Still to choose a limit: Nia.")
   })
 }

@@ -1,4 +1,5 @@
 // One performer's days, as the board and their calendar show them.
+import fields
 import time { Date, DayNumber }
 import server/backend { User }
 import ../share/scoring { Kind }
@@ -34,6 +35,8 @@ pub data Day {
 }
 
 pub data Lane { key id: Text, name: Text, limit: Int, days: List<Day> }
+
+pub Lane is fields.Fields
 
 pub data Span { today: DayNumber, first: DayNumber, last: DayNumber }
 

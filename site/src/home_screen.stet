@@ -1,4 +1,5 @@
-// The first screen, which depends on who is looking.
+// The first screen depends on who is looking.
+import router
 import ../../src/account
 import ../../src/limits
 import ./layout { Shell }
@@ -7,7 +8,10 @@ import ./limit_form { LimitForm }
 view Home() at "/" in Shell {
   live me = await Server.account.me()
 
-  <h1>"Hello, {@me.name}"</h1>
+  task go_to_board {
+    if @me.role is not :performer { router.replace("/board") }
+  }
+
   if @me.role is :performer { <OwnLimit/> }
 }
 

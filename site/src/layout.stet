@@ -4,6 +4,7 @@ import icons { Icon }
 import router
 import widgets/dialog
 import widgets/toasts
+import widgets/tooltips
 import ../../src/account
 import ./sign_in { SignInAgain }
 
@@ -17,6 +18,7 @@ pub view Layout(children: view()) {
     children()
     <dialog.ConfirmDialog/>
     <toasts.ToastList/>
+    <tooltips.Tooltips/>
   </div>
 
   // The last title wins, and the screen's may be private.
@@ -37,7 +39,15 @@ pub view Shell(children: view()) in Layout {
     <header>
       <a class="brand" href="/"><Icon name={icons.mic_vocal}/>"Room for the Voice"</a>
       <nav>
-        <a href="/" aria-current={current_if("")}><Icon name={icons.calendar_days}/>"Home"</a>
+        if @me.role is :performer {
+          <a href="/" aria-current={current_if("")}>
+            <Icon name={icons.calendar_days}/>"My schedule"
+          </a>
+        } else {
+          <a href="/board" aria-current={current_if("board")}>
+            <Icon name={icons.calendar_days}/>"Board"
+          </a>
+        }
         if @me.role is :admin {
           <a href="/people" aria-current={current_if("people")}>
             <Icon name={icons.users}/>"People"
