@@ -6,6 +6,8 @@
 :root {
   --talking: light-dark(#0e6f8a, #6fd0ea);
   --singing: light-dark(#b01777, #f79ad3);
+  --fits: light-dark(#157347, #6ee7a8);
+  --faded: color-mix(in oklab, var(--primary) 30%, var(--card));
   --full: light-dark(#d97706, #fbbf24);
   --over: light-dark(#c81e1e, #ff8f8f);
   --today: color-mix(in oklab, var(--primary) 6%, var(--card));
@@ -33,3 +35,6 @@ fieldset[name=code] { display: contents }
 .performer b { font-weight: 600; line-height: 1.2 }
 .performer small { display: block; color: var(--muted-foreground) }
 .performer:hover b { color: var(--primary-text) }
+
+.job-form { display: grid; grid-template-columns: minmax(0, 1.25fr) minmax(0, 1fr); align-items: start; gap: 1.25rem 2.5rem; max-width: none }
+@media (width < 52rem) { .job-form { grid-template-columns: minmax(0, 1fr) } }

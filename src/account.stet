@@ -1,8 +1,10 @@
 // Joining, signing in, and a user's own account.
 import calls
-import server/backend { Password, Session, User }
+import time { Date }
+import server/backend { Now, Password, Session, User }
 import ../share/joining { anyone_may_join }
 import ./account_mail
+import ./calendar
 import ./roles
 import ./roles { Role }
 import ./state { database, State }
@@ -11,10 +13,12 @@ pub type UserName = state.UserName
 
 pub fn name_of(db: State, user_id: Str) -> Text { db.names.get(user_id) else "" }
 
-pub data Me { id: Text, name: Text, role: Role }
+// `today` is the agency's, which may not be the one on the person's own device.
+pub data Me { id: Text, name: Text, role: Role, today: Date }
 
-export query me(user: User, db: State) -> Me {
-  Me { id: user.id, name: name_of(db, user.id), role: roles.with_rank(user.role) }
+export query me(user: User, db: State, now: Now) -> Me {
+  today = Date.from_day_number(calendar.today(db.time_zone, now))
+  Me { id: user.id, name: name_of(db, user.id), role: roles.with_rank(user.role), today }
 }
 
 // The page calls this twice: the first call mails a code, and the second brings it. Without that, a

@@ -1,0 +1,93 @@
+// The parts of the form in which a manager writes a job.
+import calls
+import editing { Draft }
+import time
+import ../../share/scoring { Kind, Points }
+import ../../src/fit
+import ../../src/jobs { Terms }
+import ./fit_view { FitDiagram, FitSummary }
+import ./kind_icon { KindIcon }
+import ./layout { Field }
+import ./words
+
+pub view JobFields(edit draft: Draft<Terms>) {
+  <Field label="Title" value={edit @draft.title} required autocomplete="off"/>
+  <fieldset class="kinds">
+    <legend>"Kind of work"</legend>
+    for kind in Kind.all {
+      <label class="kind" class.singing={kind.is_singing}>
+        <input type="radio" aria-label={kind.label} value={kind.name} checked={edit @draft.kind}/>
+        <KindIcon kind={kind}/>
+        <span>{kind.label}<small>"{words.points(kind.rate)} an hour"</small></span>
+      </label>
+    }
+  </fieldset>
+  <div class="figures">
+    <Field label="Date" type="date" value={edit @draft.date} required/>
+    <Field label="Hours" type="number" min="1" value={edit @draft.hours} required/>
+    <Field label="Extra points" type="number" min="0" value={edit @draft.extra} required/>
+  </div>
+  <small class="muted">
+    "Add extra points for screaming, high notes or a demanding character voice."
+  </small>
+  <div>
+    <label>"Brief (optional)" <textarea rows="3" value={edit @draft.brief}></textarea></label>
+  </div>
+}
+
+// The job's score and how it would fit, which follow the form as it's filled in.
+pub view Preview(edit draft: Draft<Terms>, performer_id: Str, replaced_id: Text? = none) {
+  live points = points_of(@draft)
+
+  <aside class="card stack" aria-label="Effort">
+    if @points is some(points) {
+      <p class="score">
+        <b>"{points}"</b>{if points == 1 { "effort point" } else { "effort points" }}
+      </p>
+    }
+    if @points is some(points)
+        and @draft.date.value() is some(date)
+        and not performer_id.is_empty() {
+      <FitPreview
+        performer_id={performer_id}
+        date={date}
+        points={points}
+        replaced_id={replaced_id}
+        on.pick={@draft.date.set(value)}
+      />
+    } else {
+      <p class="muted">"Choose a performer, a date and the hours, to see whether the job fits."</p>
+    }
+  </aside>
+}
+
+fn points_of(draft: Draft<Terms>) -> Points? {
+  scoring.points(try draft.kind.value(), try draft.hours.value(), try draft.extra.value())
+}
+
+view FitPreview(
+  performer_id: Str,
+  date: time.Date,
+  points: Points,
+  replaced_id: Text?,
+  on.pick: time.Date,
+) {
+  live latest = Server.fit.preview(performer_id, date, points, replaced_id)
+  live kept = calls.keep_previous(@latest)
+
+  <div class="stack" aria-busy={@kept.is_stale}>
+    if @kept.value is some(some(shown)) {
+      <FitSummary fit={shown}>
+        if shown.nearest is some(nearest) {
+          <button type="button" class="small" on.click={on.pick(nearest)}>
+            "Use {words.day(nearest)}"
+          </button>
+        }
+      </FitSummary>
+      <FitDiagram fit={shown}/>
+      <small class="muted">"This counts the work that's been accepted from every manager."</small>
+    } else if @kept.value is not none {
+      <p class="muted">"Choose a date from today to a year ahead."</p>
+    }
+  </div>
+}

@@ -1,0 +1,78 @@
+import test_tabs { BrowserTab, css }
+import server/scenarios { becomes_true }
+import ./helpers { book, id_of, new_manager, new_performer }
+import ./main { march, play }
+import ./sample { busy_week }
+import ./board
+
+with scenarios
+
+test "a preview leaves out the job that's being changed, and no other" {
+  play(() => {
+    (mori, luna, kai) = (new_manager("mori"), new_performer("luna", 10), new_performer("kai", 10))
+    (own, _, kais) = (book(mori, luna, 4, 6), book(mori, luna, 4, 1), book(mori, kai, 4, 6))
+    (replaced, total) = each((some(copy own), 7), (some(copy kais), 13), (none, 13))
+    shown = mori.send(Server.fit.preview(id_of(luna), march(5), 6, replaced)) else never
+    expect shown.stretches.map(stretch => stretch.total) == [total, total, 6]
+  })
+}
+
+// ## Through the page
+
+fn verdict_in(tab: BrowserTab) -> Text { tab.texts(css(".verdict b, .verdict span")).join(" ") }
+
+test "a manager sees which stretch is overloaded, and takes the nearest date" with test_tabs {
+  play(() => {
+    agency = busy_week()
+    tab = agency.mori.open_tab("/board")
+    tab.click("Propose to Luna on Thu, Mar 4")
+    tab.type("Title", "Anime songs")
+    tab.click("Singing stream")
+    tab.type("Hours", "1")
+    tab.type("Extra points", "1")
+    expect tab.texts(css(".score b")) == ["5"]
+    expect verdict_in(tab)
+      == "Overloads Tue 2 – Thu 4 by 3 points. The nearest date that fits is Sun, Mar 7."
+    expect tab.texts(css(".fit-day b")) == ["0", "8", "4 + 5", "0", "Off"]
+    expect tab.texts(css(".stretch b")) == ["17 of 14", "17 of 14", "9 of 14"]
+    expect tab.texts(css(".stretch.over span")) == ["Tue 2 – Thu 4", "Wed 3 – Fri 5"]
+
+    tab.click("Use Sun, Mar 7")
+    expect verdict_in(tab) == "Fits, with 3 points to spare."
+    tab.click("Send proposal")
+    sunday = copy agency.mori.send(Server.board.week(0)).lanes[1].days[6]
+    expect sunday.jobs.any(job => (job.title, job.points) == ("Anime songs", 5))
+  })
+}
+
+test "the preview explains a day off, a job that's too big and a day that has passed"
+    with test_tabs {
+  play(() => {
+    tab = busy_week().mori.open_tab("/propose")
+    tab.type("Performer", "Luna")
+    tab.type("Date", "2027-03-06")
+    expect verdict_in(tab) == "Sat, Mar 6 is a day off. The nearest date that fits is Sun, Mar 7."
+    tab.type("Date", "2027-03-05")
+    expect verdict_in(tab) == "Fits, and reaches the limit."
+    tab.type("Hours", "15")
+    expect verdict_in(tab).ends_with("At 15 points, it's over the limit of 14 by itself.")
+    tab.type("Date", "2027-02-28")
+    expect tab.is_visible("Choose a date from today to a year ahead.")
+    tab.type("Title", "Too late")
+    tab.click("Send proposal")
+    expect tab.is_visible("That day has passed.") and tab.value("Title") == "Too late"
+  })
+}
+
+test "the preview follows what another manager books meanwhile" with test_tabs {
+  play(() => {
+    agency = busy_week()
+    tab = agency.mori.open_tab("/propose?performer={id_of(agency.kai)}&date=2027-03-20")
+    expect verdict_in(tab) == "Fits, with 8 points to spare."
+    _ = book(agency.sato, agency.kai, 22, 9)
+    expect becomes_true(
+      10s,
+      () => verdict_in(tab).starts_with("Overloads Sat 20 – Mon 22 by 1 point."),
+    )
+  })
+}
