@@ -16,10 +16,7 @@ import ./state { Note, State }
 export mutation accept(user: User, edit db: State, edit tx: Tx, seen: Seen<Offer>) {
   open = calendar.open_days(db.time_zone, tx.now)
   proposal = job_as_seen(db, user, seen, :accept, open)
-
-  // The job's day is only past the last open one if the time zone has changed.
-  schedule = access.schedule(db, user, user.id, open.today, max(open.last, proposal.day()))
-  check_room(schedule, open, proposal)
+  check_room(fit.schedule_for(db, user, open, proposal), open, proposal)
   bookings.save(edit db, edit tx, seen.value.id, Job { ..proposal, status: :accepted }, :accept)
 }
 

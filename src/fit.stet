@@ -5,6 +5,7 @@ import ../share/scoring { Points }
 import ./access
 import ./calendar
 import ./calendar { OpenDays }
+import ./job { Job }
 import ./schedule { Schedule }
 import ./state { State }
 
@@ -53,6 +54,15 @@ pub fn Fit.new(schedule: Schedule, open: OpenDays, day: DayNumber, points: Point
     stretches: List.filled_by(3, i => stretch_with(schedule, day - 2 + i, points)),
     nearest: nearest.map(found => Date.from_day_number(found)),
   }
+}
+
+pub fn of_job(db: State, user: User, open: OpenDays, proposal: Job) -> Fit {
+  Fit(schedule_for(db, user, open, proposal), open, proposal.day(), proposal.points)
+}
+
+// A job's day is only past the last open one if the time zone has changed.
+pub fn schedule_for(db: State, user: User, open: OpenDays, proposal: Job) -> Schedule {
+  access.schedule(db, user, proposal.performer_id, open.today, max(open.last, proposal.day()))
 }
 
 fn nearby_day(schedule: Schedule, day: DayNumber) -> NearbyDay {

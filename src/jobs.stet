@@ -5,6 +5,7 @@ import ./access
 import ./account
 import ./calendar
 import ./calendar { OpenDays }
+import ./fit { Fit }
 import ./job { Job, Status }
 import ./state { State }
 
@@ -20,7 +21,7 @@ pub fn Offer.new(id: Str, saved: Job) -> Offer {
   Offer { id, terms: saved.terms, points: saved.points, status: saved.status }
 }
 
-// `actions` are those that this user may take.
+// `actions` are those that this user may take. Only a job that waits for an answer has a `fit`.
 pub data JobCard {
   offer: Offer,
   performer_id: Text,
@@ -29,17 +30,20 @@ pub data JobCard {
   stage: Stage,
   asked_date: Date?,
   actions: List<Action>,
+  fit: Fit?,
 }
 
 pub fn card(db: State, user: User, open: OpenDays, id: Str, saved: Job) -> JobCard {
+  stage = saved.stage(open.today)
   JobCard {
     offer: Offer(id, saved),
     performer_id: saved.performer_id,
     performer: account.name_of(db, saved.performer_id),
     manager: account.name_of(db, saved.manager_id),
-    stage: saved.stage(open.today),
-    asked_date: saved.asked_date,
+    stage,
+    asked_date: if saved.asked_date is some(date) and open.has(date) { date } else { none },
     actions: access.allowed_actions(user, saved, open.today),
+    fit: if stage == :waiting { fit.of_job(db, user, open, saved) } else { none },
   }
 }
 

@@ -5,7 +5,9 @@ import site
 import ./layout { Lobby }
 import ./account_screen
 import ./board_screen
+import ./edit_screen
 import ./home_screen
+import ./job_screen
 import ./people_screen
 import ./propose_screen
 import ./reset_screens

@@ -1,0 +1,52 @@
+// The pieces that show a job, wherever it appears.
+import ../../src/job { Stage }
+import ../../src/jobs { Event, JobCard }
+import ./kind_icon { KindIcon }
+import ./words
+
+pub table stage_label(stage: Stage) -> Str {
+  :waiting   => "Proposed"
+  :missed    => "Not answered"
+  :accepted  => "Accepted"
+  :done      => "Done"
+  :declined  => "Declined"
+  :withdrawn => "Withdrawn"
+  :canceled  => "Canceled"
+}
+
+table stage_tone(stage: Stage) -> Literal {
+  :waiting                => "primary"
+  :accepted               => "success"
+  :declined or :withdrawn => "warning"
+  else                    => ""
+}
+
+pub view StageBadge(stage: Stage) {
+  <span class="badge {stage_tone(stage)}">{stage_label(stage)}</span>
+}
+
+// A job's kind, date, length and points, on one line.
+pub view JobFacts(card: JobCard) {
+  live terms = card.offer.terms
+
+  <p class="facts">
+    <span class="kind" class.singing={@terms.kind.is_singing}>
+      <KindIcon kind={@terms.kind}/>{@terms.kind.label}
+    </span>
+    <span>{words.day(@terms.date)}</span>
+    <span>{@terms.hours.with_noun("hour", "hours")}</span>
+    <b>{words.points(card.offer.points)}</b>
+  </p>
+}
+
+pub fn event_text(event: Event) -> Text {
+  terms: Text = "{words.day(event.date)}, at {words.points(event.points)}"
+  match event.action {
+    :propose => "{event.actor} proposed it for {terms}"
+    :change => "{event.actor} proposed it again for {terms}"
+    :cancel => "{event.actor} canceled it"
+    :accept => "{event.actor} accepted it"
+    :decline => "{event.actor} declined it"
+    :withdraw => "{event.actor} withdrew from it"
+  }
+}

@@ -1,0 +1,52 @@
+// One job, with its history.
+import widgets/relative_time { RelativeTime }
+import ../../src/jobs { Event }
+import ./fit_view { FitDiagram, FitSummary }
+import ./job_actions { JobActions }
+import ./job_parts { JobFacts, StageBadge }
+import ./layout { Shell }
+import ./words
+
+view JobScreen(id: Text) at "/jobs/{id}" in Shell {
+  live card = await Server.jobs.one(id)
+  live history = await Server.jobs.history(id)
+  live terms = @card.offer.terms
+
+  <title>{@terms.title}</title>
+  <div class="job-page">
+    <article class="stack">
+      <div class="row"><h1>{@terms.title}</h1><StageBadge stage={@card.stage}/></div>
+      <JobFacts card={@card}/>
+      <p>
+        "For "
+        <a href="/performers/{@card.performer_id}">{@card.performer}</a>
+        ", from {@card.manager}."
+        if @terms.extra > 0 {
+          " The score includes {words.points(@terms.extra)} for extra effort."
+        }
+      </p>
+      if not @terms.brief.is_blank() { <p class="brief">{@terms.brief}</p> }
+      if @card.asked_date is some(date) {
+        <p class="alert warning">"{@card.performer} has asked for {words.day(date)} instead."</p>
+      }
+      <JobActions card={@card}/>
+    </article>
+    <aside class="stack">
+      if @card.fit is some(fit) {
+        <div class="card stack"><FitSummary fit={fit}/><FitDiagram fit={fit}/></div>
+      }
+      <h2>"History"</h2>
+      <ol class="history">
+        for i, event in @history key i { <HistoryRow event={event}/> }
+      </ol>
+    </aside>
+  </div>
+}
+
+view HistoryRow(event: Event) {
+  <li>
+    <p>{job_parts.event_text(event)}</p>
+    if not event.note.is_blank() { <q>{event.note}</q> }
+    <small class="muted"><RelativeTime at={event.at} is_past={true}/></small>
+  </li>
+}

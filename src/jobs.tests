@@ -1,0 +1,108 @@
+import test_tabs { BrowserTab, css }
+import server/scenarios { becomes_true, wait }
+import ./helpers { accept_job, book, new_manager, new_performer, offer_job, seen_by, stage_of }
+import ./main { march, play }
+import ./proposals
+
+with scenarios, test_tabs
+
+fn buttons(tab: BrowserTab) -> List<Text> { tab.texts(css("article button, article .button")) }
+
+test "each person is offered just what they may do, as a job goes from proposed to done" {
+  play(() => {
+    (mori, sato, luna) = (new_manager("Mori"), new_manager("Sato"), new_performer("Luna", 10))
+    address: Text = "/jobs/{offer_job(mori, luna, 1, 3)}"
+    (own, other, tab) = (mori.open_tab(address), sato.open_tab(address), luna.open_tab(address))
+    expect buttons(own) == ["Change", "Cancel job"] and buttons(other) == []
+    expect buttons(tab) == ["Accept", "Decline"]
+    expect tab.texts(css(".facts > *")) == ["Chat stream", "Mon, Mar 1", "3 hours", "3 points"]
+    tab.click("Accept Chat")
+    expect buttons(tab) == ["Withdraw"]
+
+    for open in [own, other, tab] { open.close() }
+    wait(24h)
+    later = each(mori, luna).open_tab(address)
+    expect later.is_visible("Done") and buttons(later) == []
+  })
+}
+
+test "a performer withdraws and asks for a date, and the manager proposes that" {
+  play(() => {
+    (mori, luna) = (new_manager("Mori"), new_performer("Luna", 10))
+    address: Text = "/jobs/{book(mori, luna, 4, 3)}"
+    tab = luna.open_tab(address)
+    tab.click("Withdraw")
+    tab.type("Ask for another date (optional)", "2027-03-09")
+    tab.type("Note for the managers (optional)", "I'm hoarse")
+    tab.click("Withdraw from job")
+
+    office = mori.open_tab(address)
+    expect office.is_visible("Luna has asked for Tue, Mar 9 instead.")
+    office.click("Propose for Tue, Mar 9")
+    expect office.texts(css(".history p, .history q")) == [
+      "Mori proposed it for Thu, Mar 4, at 3 points",
+      "Luna accepted it",
+      "Luna withdrew from it",
+      "I'm hoarse",
+      "Mori proposed it again for Tue, Mar 9, at 3 points",
+    ]
+    expect becomes_true(10s, () => buttons(tab) == ["Accept", "Decline"])
+  })
+}
+
+test "a manager changes an accepted job, which doesn't count against itself, and then cancels it" {
+  play(() => {
+    (mori, luna) = (new_manager("Mori"), new_performer("Luna", 10))
+    id = book(mori, luna, 4, 8)
+    tab = mori.open_tab("/jobs/{id}")
+    tab.click("Change Chat")
+    expect tab.has_text(css("main"), "Luna has accepted this job.")
+    tab.type("Hours", "9")
+    expect tab.is_visible("Fits, with 1 point to spare.")
+    tab.click("Propose again")
+    expect tab.texts(css(".badge")) == ["Proposed"] and tab.is_visible("9 points")
+    tab.click("Cancel Chat")
+    tab.click("Cancel it")
+    expect stage_of(luna, id) == :canceled and buttons(tab) == []
+  })
+}
+
+test "Accept is refused once if the job was moved while the performer looked away" {
+  play(() => {
+    (mori, luna) = (new_manager("Mori"), new_performer("Luna", 10))
+    id = offer_job(mori, luna, 4, 3)
+    tab = luna.open_tab("/jobs/{id}")
+    tab.hide()
+    mori.send(Server.proposals.move(seen_by(mori, id), march(9)))
+    tab.show()
+    tab.click("Accept Chat")
+    expect tab.has_text(css("body"), "has changed since") and stage_of(luna, id) == :waiting
+    tab.click("Accept Chat")
+    expect stage_of(luna, id) == :accepted
+  })
+}
+
+test "a slow Accept that's overtaken by another is refused, and says why" {
+  play(() => {
+    (mori, luna) = (new_manager("Mori"), new_performer("Luna", 10))
+    (slow, quick) = (offer_job(mori, luna, 4, 6), offer_job(mori, luna, 5, 6))
+    tab = luna.open_tab("/jobs/{slow}")
+    tab.set_network(:late_request(2s))
+    tab.click("Accept Chat")
+    accept_job(luna, quick)
+    expect becomes_true(10s, () => tab.has_text(css("body"), "That would make 12 points"))
+    expect becomes_true(10s, () => buttons(tab) == ["Ask for Tue, Mar 2", "Decline"])
+  })
+}
+
+test "a job is accepted once, whatever the network does" {
+  play(() => {
+    (mori, luna) = (new_manager("Mori"), new_performer("Luna", 10))
+    tab = luna.open_tab("/jobs/{offer_job(mori, luna, 4, 6)}")
+    tab.set_network(each(:lost_request(1), :lost_reply(1), :repeat(5s)))
+    tab.click("Accept Chat")
+    wait(45s)
+    expect tab.count(css(".history li")) == 2 and buttons(tab) == ["Withdraw"]
+    expect not tab.has_text(css("body"), "already accepted")
+  })
+}
