@@ -38,3 +38,6 @@ fieldset[name=code] { display: contents }
 
 .job-form { display: grid; grid-template-columns: minmax(0, 1.25fr) minmax(0, 1fr); align-items: start; gap: 1.25rem 2.5rem; max-width: none }
 @media (width < 52rem) { .job-form { grid-template-columns: minmax(0, 1fr) } }
+
+.first-limit { width: 100%; max-width: 34rem; margin-inline: auto }
+.limit-form { display: grid; grid-template-columns: minmax(0, 1fr) auto; align-items: end; gap: .5rem }

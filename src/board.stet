@@ -25,6 +25,17 @@ export query week(user: User, now: Now, offset: WeekOffset) -> Board {
 
 pub data Calendar { today: Date, lane: Lane }
 
+fn Calendar.new(
+  db: State,
+  user: User,
+  now: Now,
+  performer_id: Str,
+  offset: WeekOffset,
+) -> Calendar {
+  span = Span(calendar.today(db.time_zone, now), offset, 4)
+  Calendar { today: Date.from_day_number(span.today), lane: Lane(db, user, performer_id, span) }
+}
+
 export query four_weeks(
   user: User,
   db: State,
@@ -32,8 +43,13 @@ export query four_weeks(
   performer_id: Text,
   offset: WeekOffset,
 ) -> Calendar {
-  span = Span(calendar.today(db.time_zone, now), offset, 4)
-  Calendar { today: Date.from_day_number(span.today), lane: Lane(db, user, performer_id, span) }
+  Calendar(db, user, now, performer_id, offset)
+}
+
+// It's none until the performer has chosen a limit.
+export query own_weeks(user: User, db: State, now: Now, offset: WeekOffset) -> Calendar? {
+  access.check_is_performer(user)
+  if db.limits.has(user.id) { Calendar(db, user, now, user.id, offset) } else { none }
 }
 
 pub data Performer { key id: Text, name: Text }

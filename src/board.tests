@@ -108,3 +108,22 @@ test "an empty board says what it's waiting for" with test_tabs {
     expect tab.is_visible("Still to choose a limit: Nia.")
   })
 }
+
+test "a performer's chart has each three days' total, and marks those over the limit"
+    with test_tabs {
+  play(() => {
+    agency = busy_week()
+    set_limit(agency.luna, 10)
+    tab = agency.sato.open_tab("/board")
+    tab.click("Luna's calendar")
+    expect tab.is_visible("Mar 1 – Mar 28, 2027")
+    expect tab.texts(css(".bar b")) == ["2", "2", "10", "12", "12", "4", "6", "6", "6"]
+    expect tab.texts(css(".slot.over small")) == ["4", "5"]
+    expect tab.attribute(css(".limit-line"), "style") == "bottom: 83%;"
+    expect tab.attribute(css(".slot.today .bar"), "style") == "height: 16%;"
+    expect tab.texts(css(".calendar li:nth-child(8) .job-title")) == ["Spring voice pack"]
+    expect not tab.has_text(css("body"), "Throat clinic")
+    tab.click("Later")
+    expect tab.is_visible("Mar 29 – Apr 25, 2027")
+  })
+}

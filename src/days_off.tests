@@ -1,8 +1,10 @@
+import test_tabs { css }
 import server/scenarios { wait }
 import ./account { signed_in }
 import ./agency
 import ./main { march, play }
 import ./people { invited }
+import ./sample { busy_week }
 
 with scenarios
 
@@ -42,5 +44,26 @@ test "a day passes at the agency's midnight" {
     wait(1h)
     expect luna.send(Server.days_off.clear(march(1))) fails e
       and e.message == "That day has passed."
+  })
+}
+
+// ## Through the page
+
+test "a performer marks a break, is told of a job in the way, and clears a day" with test_tabs {
+  play(() => {
+    tab = busy_week().luna.open_tab("/")
+    expect not tab.is_visible("Take Mon, Mar 8 off")
+    tab.click("Take Sun, Mar 7 off")
+    tab.type("Last day (if it's more than one)", "2027-03-11")
+    tab.type("Note to yourself (optional)", "Trip")
+    tab.click("Mark as off")
+    expect tab.has_text(css("dialog"), "You've accepted a job on March 8.")
+    tab.type("First day", "2027-03-09")
+    tab.click("Mark as off")
+    tab.click("Clear the day off on Wed, Mar 10")
+    tab.click("Take Sat, Mar 20 off")
+    tab.click("Mark as off")
+    expect tab.texts(css(".slot.off small")) == ["6", "9", "11", "20"]
+    expect tab.texts(css(".day.off .day-note")) == ["Throat clinic", "Trip", "Trip"]
   })
 }

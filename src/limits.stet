@@ -7,12 +7,6 @@ import ./state { State }
 
 pub type Limit = state.Limit
 
-// It's none until they've chosen one.
-export query mine(user: User, db: State) -> Limit? {
-  access.check_is_performer(user)
-  db.limits.get(user.id)
-}
-
 // An Edit keeps a form that was left open on one device from undoing a change made on another.
 export mutation set(user: User, edit db: State, change: Edit<Limit?>) -> Limit? {
   access.check_is_performer(user)

@@ -1,11 +1,16 @@
 import test_tabs
 import server/scenarios { TestClient, anonymous }
 import ./account { signed_in }
+import ./board
 import ./main { play }
 import ./people { invited }
 
+fn limit_of(performer: TestClient) -> Limit? {
+  performer.send(Server.board.own_weeks(0))?.lane.limit
+}
+
 pub fn set_limit(performer: TestClient, limit: Limit) {
-  was = performer.send(Server.limits.mine())
+  was = limit_of(performer)
   _ = performer.send(Server.limits.set(Edit.of(was, some(limit))))
 }
 
@@ -13,8 +18,8 @@ test "each performer has a limit of their own, and none until they choose it" wi
   play(() => {
     ((luna, _), (kai, _)) = (invited("luna"), invited("kai"))
     set_limit(luna, 12)
-    expect luna.send(Server.limits.mine()) == 12
-    expect kai.send(Server.limits.mine()) is none
+    expect limit_of(luna) == 12
+    expect limit_of(kai) is none
   })
 }
 
@@ -39,7 +44,7 @@ test "a form that's out of date doesn't undo a lower limit, and a limit can't be
       and e.code == "changed_elsewhere"
     expect luna.send(Server.limits.set(Edit.of(some(4), none))) fails e
       and e.message == "Enter a number of points."
-    expect luna.send(Server.limits.mine()) == 4
+    expect limit_of(luna) == 4
   })
 }
 
@@ -53,6 +58,9 @@ test "a performer chooses their limit on the page, and is told of a mistake"
     expect tab.is_visible("Choose a whole number from 0 to 999.")
     tab.type("Points in any three days", "12")
     tab.click("Save limit")
-    expect luna.send(Server.limits.mine()) == 12
+    expect limit_of(luna) == 12 and tab.is_visible("Limit 12")
+    tab.type("Points in any three days", "8")
+    tab.click("Save limit")
+    expect limit_of(luna) == 8 and tab.is_visible("Limit 8")
   })
 }

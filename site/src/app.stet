@@ -9,8 +9,10 @@ import ./edit_screen
 import ./home_screen
 import ./job_screen
 import ./people_screen
+import ./performer_screen
 import ./propose_screen
 import ./reset_screens
+import ./schedule_screen
 import ./sign_in { SignInForm }
 
 // The page's settings, which an ordinary app leaves as they are.

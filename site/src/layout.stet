@@ -40,7 +40,7 @@ pub view Shell(children: view()) in Layout {
       <a class="brand" href="/"><Icon name={icons.mic_vocal}/>"Room for the Voice"</a>
       <nav>
         if @me.role is :performer {
-          <a href="/" aria-current={current_if("")}>
+          <a href="/schedule" aria-current={current_if("schedule")}>
             <Icon name={icons.calendar_days}/>"My schedule"
           </a>
         } else {
