@@ -14,6 +14,8 @@
   --resting: repeating-linear-gradient(135deg, var(--muted) 0 6px, transparent 6px 12px);
 }
 
+main > section { border-top: 1px solid var(--border) }
+
 .sign-in { width: 100%; max-width: 24rem; margin-inline: auto }
 .signed-out { visibility: hidden }
 .sign-in-again { width: 26rem; border: 0; background: none; box-shadow: none }
@@ -31,6 +33,7 @@ fieldset[name=code] { display: contents }
 .board tbody tr:hover { --row-background: var(--card) }
 .board .day { height: 100%; min-height: 5.5rem }
 .board td.today { background: var(--today) }
+a.badge { text-decoration: none }
 .performer { display: flex; align-items: center; gap: .5rem; padding: .75rem; color: inherit; text-decoration: none; white-space: normal }
 .performer b { font-weight: 600; line-height: 1.2 }
 .performer small { display: block; color: var(--muted-foreground) }
@@ -41,3 +44,6 @@ fieldset[name=code] { display: contents }
 
 .first-limit { width: 100%; max-width: 34rem; margin-inline: auto }
 .limit-form { display: grid; grid-template-columns: minmax(0, 1fr) auto; align-items: end; gap: .5rem }
+.desk { display: grid; grid-template-columns: minmax(0, 1fr) 21rem; align-items: start; gap: 1.5rem }
+@media (width < 52rem) { .desk { grid-template-columns: minmax(0, 1fr) } }
+.limit-form > button { align-self: end }

@@ -96,6 +96,20 @@ pub fn jobs_of(db: State, user: User, performer_id: Str, first: Int, last: Int) 
   by_day.from((performer_id, first)).through((performer_id, last)).to_map()
 }
 
+// The same for all the performers whom the user may see.
+pub fn visible_jobs(db: State, user: User, first: Int, last: Int) -> Map<Text, Job> {
+  if not roles.is_manager(user.role) { return jobs_of(db, user, user.id, first, last) }
+  db.jobs.all_by(it => it.day).from(first).through(last).to_map()
+}
+
+// The jobs that this manager proposed for `first` or later.
+pub fn jobs_managed_by(db: State, user: User, first: Int) -> Map<Text, Job> {
+  check_is_manager(user)
+  var found = db.jobs.all_by(it => it.day).from(first).to_map()
+  found.retain((_, saved) => saved.manager_id == user.id)
+  found
+}
+
 // Returns the job if `user` may do `action` to it now. Otherwise the page shows why they may not.
 pub fn job_to(db: State, user: User, id: Str, action: Action, today: DayNumber) -> Job {
   found = job(db, user, id)
@@ -142,6 +156,18 @@ table when_they_may(action: Action, stage: Stage) -> Str? {
 // A job's history, oldest step first.
 pub fn steps_of(db: State, user: User, job_id: Str) -> List<Step> {
   db.history.all_with_key(it => it.job, job_id).values().filter_map(row => open_step(user, row))
+}
+
+// The steps in all of the user's own jobs, newest first.
+pub fn own_steps_since(db: State, user: User, since: Moment) -> List<Step> {
+  var steps = List<Step>()
+  for row in db.history.all().under(user.id).reversed() {
+    step = open_step(user, row.value()) else continue
+    if step.at < since { break }
+    steps.push(step)
+  }
+
+  steps
 }
 
 pub fn open_step(user: User, stored: private_rows.Private<Step>) -> Step? {

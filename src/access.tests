@@ -54,7 +54,7 @@ fn set_up_users(name: Str) -> Customer {
     staff: [copy admin, copy manager],  // They may see every performer's work.
     staff_only: [
       "/_calls/people/*", "/_calls/agency/*", "/_calls/proposals/*", "/_calls/fit/*",
-      "/_calls/board/week", "/_calls/board/performers",
+      "/_calls/inbox/follow_ups", "/_calls/board/week", "/_calls/board/performers",
     ],
     refused: [(signed_out, "/_calls/account/me"), (manager, not_for_managers)],
     leavers: [(leaver, admin.new_call(Server.people.set_disabled(leaver_id, true)))],

@@ -8,6 +8,8 @@ import ./answers
 import ./board
 import ./days_off
 import ./fit
+import ./inbox
+import ./job_list
 import ./jobs
 import ./proposals
 import ./limits
@@ -30,6 +32,8 @@ pub fn add(edit router: backend.Router) {
   board.add_routes(edit router)
   days_off.add_routes(edit router)
   fit.add_routes(edit router)
+  inbox.add_routes(edit router)
+  job_list.add_routes(edit router)
   jobs.add_routes(edit router)
   limits.add_routes(edit router)
   people.add_routes(edit router)

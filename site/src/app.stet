@@ -8,6 +8,7 @@ import ./board_screen
 import ./edit_screen
 import ./home_screen
 import ./job_screen
+import ./jobs_screen
 import ./people_screen
 import ./performer_screen
 import ./propose_screen

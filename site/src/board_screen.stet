@@ -5,14 +5,17 @@ import locale
 import time { Date }
 import extra/data_table
 import ../../src/board { Board }
+import ../../src/inbox
 import ../../src/lanes { Lane }
 import ./day_cell { DayCell, Legend, ProposeLink }
+import ./inbox_views { FollowUps }
 import ./layout { Shell }
 import ./week_nav { WeekNav }
 import ./words
 
 view BoardScreen(edit week: Int = 0) at "/board" in Shell {
   live shown = await Server.board.week(@week)
+  live follow_ups = await Server.inbox.follow_ups()
   live columns = columns_of(@shown)
   live table = data_table.table(@shown.lanes, lane => lane.id, @columns, default_sort: "name")
 
@@ -22,6 +25,11 @@ view BoardScreen(edit week: Int = 0) at "/board" in Shell {
       <h1>"Board"</h1>
       <p>{words.date_range(@shown.dates[0], @shown.dates[6])}</p>
     </hgroup>
+    if not @follow_ups.is_empty() {
+      <a class="badge warning" href="#follow-ups">
+        {@follow_ups.size.with_noun("job needs you", "jobs need you")}
+      </a>
+    }
     <WeekNav offset={edit @week} step={1}/>
     <a class="button primary" href="/propose"><Icon name={icons.plus}/>"Propose a job"</a>
   </header>
@@ -50,6 +58,7 @@ view BoardScreen(edit week: Int = 0) at "/board" in Shell {
   if not @shown.newcomers.is_empty() {
     <p class="muted">"Still to choose a limit: {locale.list(@shown.newcomers)}."</p>
   }
+  if not @follow_ups.is_empty() { <FollowUps items={@follow_ups}/> }
 }
 
 fn columns_of(shown: Board) -> List<data_table.Column> {

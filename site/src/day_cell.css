@@ -1,7 +1,7 @@
 .day { display: flex; flex-direction: column; gap: .25rem; flex: 1; min-width: 0; padding: .375rem; white-space: normal }
 .day.off { background: var(--resting) }
 .day.past .job-chip { filter: saturate(.35) }
-.day-note { font-size: .75rem; color: var(--muted-foreground); overflow-wrap: anywhere }
+.day-note { margin: 0; font-size: .75rem; color: var(--muted-foreground); overflow-wrap: anywhere }
 .day-foot { display: flex; align-items: center; gap: .25rem; min-height: 1.875rem; margin-top: auto }
 
 .room { display: flex; flex: 1; flex-wrap: wrap; align-items: center; gap: .125rem .25rem; padding-inline: .125rem; font-size: .75rem; color: var(--muted-foreground) }

@@ -1,3 +1,4 @@
+p { margin: 0 }
 .verdict {
   --tone: var(--over);
   display: flex; flex-wrap: wrap; align-items: center; gap: .5rem .625rem; padding: .625rem .75rem;
@@ -5,6 +6,8 @@
 }
 .verdict.fits { --tone: var(--fits) }
 .verdict p { display: grid; flex: 1 1 13rem }
+.verdict :global(.row) { color: var(--foreground) }
+.verdict :global(button:not(.primary)) { background: var(--card); color: var(--foreground); box-shadow: inset 0 0 0 1px var(--border) }
 .verdict b { font-weight: 600 }
 .verdict p > span { color: var(--foreground) }
 

@@ -5,13 +5,13 @@ import ./words
 
 // `children` are any buttons to offer beside the words.
 pub view FitSummary(fit: Fit, children: view()) {
-  <div class="verdict" class.fits={fit.verdict == :fits} role="status">
+  <div class="verdict" class.fits={fit.verdict == :fits}>
     if fit.verdict == :fits {
       <Icon name={icons.circle_check}/>
     } else {
       <Icon name={icons.triangle_alert}/>
     }
-    <p>
+    <p role="status">
       <b>{headline(fit)}</b>
       if fit.verdict != :fits { <span>{way_out(fit)}</span> }
     </p>

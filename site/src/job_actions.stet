@@ -14,7 +14,9 @@ pub view JobActions(card: JobCard) {
   <div class="row">
     if card.actions.has(:accept) { <Answer card={card}/> }
     if card.actions.has(:withdraw) { <Withdraw card={card}/> }
-    if card.actions.has(:change) { <Manage card={card}/> }
+
+    // An answer starts these afresh, since the manager's next press is a reply to it.
+    if card.actions.has(:change) { <Manage key={card.offer.status} card={card}/> }
   </div>
 }
 

@@ -1,4 +1,5 @@
 // The pieces that show a job, wherever it appears.
+import ../../share/scoring { Kind }
 import ../../src/job { Stage }
 import ../../src/jobs { Event, JobCard }
 import ./kind_icon { KindIcon }
@@ -25,14 +26,16 @@ pub view StageBadge(stage: Stage) {
   <span class="badge {stage_tone(stage)}">{stage_label(stage)}</span>
 }
 
+pub view KindLabel(kind: Kind) {
+  <span class="kind" class.singing={kind.is_singing}><KindIcon kind={kind}/>{kind.label}</span>
+}
+
 // A job's kind, date, length and points, on one line.
 pub view JobFacts(card: JobCard) {
   live terms = card.offer.terms
 
   <p class="facts">
-    <span class="kind" class.singing={@terms.kind.is_singing}>
-      <KindIcon kind={@terms.kind}/>{@terms.kind.label}
-    </span>
+    <KindLabel kind={@terms.kind}/>
     <span>{words.day(@terms.date)}</span>
     <span>{@terms.hours.with_noun("hour", "hours")}</span>
     <b>{words.points(card.offer.points)}</b>

@@ -30,16 +30,14 @@ view JobScreen(id: Text) at "/jobs/{id}" in Shell {
         <p class="alert warning">"{@card.performer} has asked for {words.day(date)} instead."</p>
       }
       <JobActions card={@card}/>
-    </article>
-    <aside class="stack">
-      if @card.fit is some(fit) {
-        <div class="card stack"><FitSummary fit={fit}/><FitDiagram fit={fit}/></div>
-      }
       <h2>"History"</h2>
       <ol class="history">
         for i, event in @history key i { <HistoryRow event={event}/> }
       </ol>
-    </aside>
+    </article>
+    if @card.fit is some(fit) {
+      <aside class="card stack"><FitSummary fit={fit}/><FitDiagram fit={fit}/></aside>
+    }
   </div>
 }
 

@@ -48,6 +48,7 @@ pub view Shell(children: view()) in Layout {
             <Icon name={icons.calendar_days}/>"Board"
           </a>
         }
+        <a href="/jobs" aria-current={current_if("jobs")}><Icon name={icons.list_music}/>"Jobs"</a>
         if @me.role is :admin {
           <a href="/people" aria-current={current_if("people")}>
             <Icon name={icons.users}/>"People"

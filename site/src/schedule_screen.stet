@@ -3,7 +3,9 @@ import icons { Icon }
 import time { Date }
 import ../../share/scoring { Kind }
 import ../../src/board
+import ../../src/inbox
 import ./calendar_view { CalendarView }
+import ./inbox_views { Proposals, RecentChanges }
 import ./kind_icon { KindIcon }
 import ./layout { Shell }
 import ./limit_form { LimitForm }
@@ -12,6 +14,8 @@ import ./words
 
 view ScheduleScreen(edit week: Int = 0) at "/schedule" in Shell {
   live own = await Server.board.own_weeks(@week)
+  live waiting = await Server.inbox.waiting()
+  live news = await Server.inbox.news()
   var time_off_from: Date? = none
 
   <title>"Your schedule"</title>
@@ -22,12 +26,12 @@ view ScheduleScreen(edit week: Int = 0) at "/schedule" in Shell {
         <Icon name={icons.moon}/>"Take time off"
       </button>
     </header>
-    <div class="card stack">
-      <h2>"Your limit"</h2>
-      <LimitForm limit={calendar.lane.limit}/>
-      <small class="muted">
-        "Only you can change it. Lowering it keeps the jobs that you've accepted."
-      </small>
+    <div class="desk">
+      <Proposals cards={@waiting}/>
+      <aside class="stack">
+        <LimitCard limit={calendar.lane.limit}/>
+        if not @news.is_empty() { <RecentChanges news={@news}/> }
+      </aside>
     </div>
     <CalendarView calendar={calendar} week={edit @week}>
       view corner(day) {
@@ -40,6 +44,16 @@ view ScheduleScreen(edit week: Int = 0) at "/schedule" in Shell {
   } else {
     <FirstLimit/>
   }
+}
+
+view LimitCard(limit: Int) {
+  <div class="card stack">
+    <h2>"Your limit"</h2>
+    <LimitForm limit={limit}/>
+    <small class="muted">
+      "Only you can change it. Lowering it keeps the jobs that you've accepted."
+    </small>
+  </div>
 }
 
 view FirstLimit() {
