@@ -42,8 +42,9 @@ a.badge { text-decoration: none }
 .job-form { display: grid; grid-template-columns: minmax(0, 1.25fr) minmax(0, 1fr); align-items: start; gap: 1.25rem 2.5rem; max-width: none }
 @media (width < 52rem) { .job-form { grid-template-columns: minmax(0, 1fr) } }
 
+.zone-form { max-width: 30rem }
 .first-limit { width: 100%; max-width: 34rem; margin-inline: auto }
-.limit-form { display: grid; grid-template-columns: minmax(0, 1fr) auto; align-items: end; gap: .5rem }
+.field-and-button { display: grid; grid-template-columns: minmax(0, 1fr) auto; align-items: end; gap: .5rem }
 .desk { display: grid; grid-template-columns: minmax(0, 1fr) 21rem; align-items: start; gap: 1.5rem }
 @media (width < 52rem) { .desk { grid-template-columns: minmax(0, 1fr) } }
-.limit-form > button { align-self: end }
+.field-and-button > button { align-self: end }

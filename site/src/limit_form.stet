@@ -6,7 +6,7 @@ pub view LimitForm(limit: Limit?) {
   var draft = Draft.of(limit)
 
   <form
-    class="limit-form"
+    class="field-and-button"
     edits={edit @draft}
     key={1}
     on.submit={
