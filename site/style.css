@@ -17,6 +17,10 @@
 main > section { border-top: 1px solid var(--border) }
 
 .sign-in { width: 100%; max-width: 24rem; margin-inline: auto }
+.sign-in hgroup { text-align: center }
+.sign-in .mark { display: inline-grid; margin-bottom: .75rem; padding: .75rem; border-radius: 1rem; background: linear-gradient(135deg, #7c3aed, #db2777); color: white }
+.sign-in .mark svg { width: 2rem; height: 2rem }
+main > .sign-in { margin-top: 8vh }
 .signed-out { visibility: hidden }
 .sign-in-again { width: 26rem; border: 0; background: none; box-shadow: none }
 .sign-in-again[open] { display: grid; gap: 1rem }
@@ -43,7 +47,7 @@ a.badge { text-decoration: none }
 @media (width < 52rem) { .job-form { grid-template-columns: minmax(0, 1fr) } }
 
 .zone-form { max-width: 30rem }
-.first-limit { width: 100%; max-width: 34rem; margin-inline: auto }
+.narrow-column { width: 100%; max-width: 34rem; margin-inline: auto }
 .field-and-button { display: grid; grid-template-columns: minmax(0, 1fr) auto; align-items: end; gap: .5rem }
 .desk { display: grid; grid-template-columns: minmax(0, 1fr) 21rem; align-items: start; gap: 1.5rem }
 @media (width < 52rem) { .desk { grid-template-columns: minmax(0, 1fr) } }

@@ -58,7 +58,7 @@ pub view Shell(children: view()) in Layout {
           <Avatar name={@me.name}/>
           <span class="wide-only">{@me.name}</span>
         </a>
-        <button class="ghost small" on.click={Server.sign_out("/")}>"Sign out"</button>
+        <button class="ghost small wide-only" on.click={Server.sign_out("/")}>"Sign out"</button>
       </div>
     </header>
     <main class="flow">children()</main>

@@ -57,7 +57,7 @@ view LimitCard(limit: Int) {
 }
 
 view FirstLimit() {
-  <div class="card stack first-limit">
+  <div class="card stack narrow-column">
     <h1>"How much can your voice take?"</h1>
     <p>
       "Every job has a score in effort points. Choose the most that you'll take on in any three days in a row, from all your managers together. Only you can change it, and you can at any time."
