@@ -52,3 +52,5 @@ a.badge { text-decoration: none }
 .desk { display: grid; grid-template-columns: minmax(0, 1fr) 21rem; align-items: start; gap: 1.5rem }
 @media (width < 52rem) { .desk { grid-template-columns: minmax(0, 1fr) } }
 .field-and-button > button { align-self: end }
+.field-and-button input { width: 100% }
+dialog form > p { margin: 0 }

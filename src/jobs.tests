@@ -15,7 +15,8 @@ test "each person is offered just what they may do, as a job goes from proposed 
     (own, other, tab) = (mori.open_tab(address), sato.open_tab(address), luna.open_tab(address))
     expect buttons(own) == ["Change", "Cancel job"] and buttons(other) == []
     expect buttons(tab) == ["Accept", "Decline"]
-    expect tab.texts(css(".facts > *")) == ["Chat stream", "Mon, Mar 1", "3 hours", "3 points"]
+    expect tab.texts(css(".facts > *"))
+      == ["Chat stream", "Mon, Mar 1, 2027", "3 hours", "3 points"]
     tab.click("Accept Chat")
     expect buttons(tab) == ["Withdraw"]
 

@@ -1,5 +1,6 @@
 p { margin: 0 }
 .proposal { display: flex; flex-direction: column; gap: .75rem; overflow-wrap: anywhere }
+.proposal > :global(*) { margin: 0 }
 .proposal h3 { margin-bottom: .125rem; font-size: 1.0625rem }
 .proposal h3 a, .news a { color: inherit; font-weight: 600; text-decoration: none }
 .proposal h3 a:hover, .news a:hover { color: var(--primary-text); text-decoration: underline }

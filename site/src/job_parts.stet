@@ -36,7 +36,7 @@ pub view JobFacts(card: JobCard) {
 
   <p class="facts">
     <KindLabel kind={@terms.kind}/>
-    <span>{words.day(@terms.date)}</span>
+    <span>{words.full_day(@terms.date)}</span>
     <span>{@terms.hours.with_noun("hour", "hours")}</span>
     <b>{words.points(card.offer.points)}</b>
   </p>

@@ -1,5 +1,4 @@
 // A table of jobs: all of them for a manager, and their own for a performer.
-import locale
 import extra/data_table { DataTable, FilterOption, Query }
 import widgets/tabs
 import ../../share/scoring { Kind }
@@ -7,6 +6,7 @@ import ../../src/job { Stage }
 import ../../src/job_list { JobRow, Period }
 import ./job_parts { KindLabel, StageBadge, stage_label }
 import ./layout { Shell }
+import ./words
 
 view JobsScreen(
   edit period: Period = :upcoming,
@@ -78,7 +78,7 @@ fn columns() -> List<data_table.Column> {
 view JobCell(row: JobRow, field: Text) {
   match field {
     "title" => <a class="row-link" href="/jobs/{row.id}">{row.title}</a>
-    "date" => "{locale.date(row.date, :short_weekday)}, {locale.date(row.date)}"
+    "date" => "{words.full_day(row.date)}"
     "performer" => "{row.performer}"
     "manager" => "{row.manager}"
     "kind" => <KindLabel kind={row.kind}/>

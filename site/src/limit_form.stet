@@ -20,6 +20,6 @@ pub view LimitForm(limit: Limit?) {
         <input type="number" min="0" value={edit @draft} required/>
       </label>
     </div>
-    <button>"Save limit"</button>
+    <button class.primary={limit is none}>"Save limit"</button>
   </form>
 }

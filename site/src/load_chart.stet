@@ -16,6 +16,7 @@ pub view LoadChart(lane: Lane, today: Date) {
       }
     </div>
     <figcaption>
+      <span>"Each bar is the three days that end on its date."</span>
       <span><i class="own"></i>"Accepted that day"</span>
       <span><i></i>"Carried from the two days before"</span>
     </figcaption>

@@ -6,7 +6,7 @@ import ../../src/board
 import ../../src/inbox
 import ./calendar_view { CalendarView }
 import ./inbox_views { Proposals, RecentChanges }
-import ./kind_icon { KindIcon }
+import ./job_parts { KindLabel }
 import ./layout { Shell }
 import ./limit_form { LimitForm }
 import ./time_off { DayOffButton, TimeOffDialog }
@@ -64,7 +64,7 @@ view FirstLimit() {
     </p>
     <ul class="list">
       for kind in Kind.all {
-        <li><KindIcon kind={kind}/><div>{kind.label}</div>"{words.points(kind.rate)} an hour"</li>
+        <li><div><KindLabel kind={kind}/></div>"{words.points(kind.rate)} an hour"</li>
       }
     </ul>
     <p class="muted">"Managers can propose jobs to you once you've chosen."</p>

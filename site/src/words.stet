@@ -7,6 +7,9 @@ pub fn day(date: Date) -> Text {
   "{locale.date(date, :short_weekday)}, {locale.date(date, :month_and_day)}"
 }
 
+// As in "Thu, Mar 4, 2027".
+pub fn full_day(date: Date) -> Text { "{locale.date(date, :short_weekday)}, {locale.date(date)}" }
+
 // As in "Thu 4", where the month is plain from what's around it.
 pub fn short_day(date: Date) -> Text { "{locale.date(date, :short_weekday)} {date.day}" }
 
