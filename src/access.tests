@@ -1,13 +1,16 @@
+import calls { Edit, Seen }
 import server/access_test { Customer }
-import server/scenarios { anonymous }
+import server/scenarios { TestClient, anonymous }
 import server/two_worlds
 import ./account { joined, signed_in }
-import ./limits { set_limit }
-import ./main { march, play }
-import ./helpers { book, offer_job, seen_by }
-import ./people { invited }
 import ./answers
 import ./days_off
+import ./fit
+import ./helpers { book, chat, id_of, new_manager, new_performer, offer_job, seen_by }
+import ./limits { set_limit }
+import ./main { march, play }
+import ./people { invited }
+import ./proposals
 
 // This fails if a user can see or change what's another's, or use what's only for staff. It finds
 // each export by itself.
@@ -24,14 +27,59 @@ test "each route keeps users apart" with scenarios {
 test "only an admin can tell what a member's email address is" with scenarios {
   set_time_limit(5m)
   two_worlds.run(play, worlds => {
-    (admin, (bo, _)) = (signed_in("admin"), invited("bo", :manager))
+    (admin, bo, luna) = (signed_in("admin"), new_manager("bo"), new_performer("luna", 10))
     _ = worlds.secretly_either(
       owner: admin,
       outsiders: [bo, anonymous()],
       () => admin.post_call(Server.people.invite("Ann", "ann@example.com", :performer)),
       () => admin.post_call(Server.people.invite("Ann", "amy@example.com", :performer)),
     )
+
+    ask_about(bo, luna)
   })
+}
+
+test "nobody but its writer can tell what the note on a day off says" with scenarios {
+  set_time_limit(5m)
+  two_worlds.run(play, worlds => {
+    (mori, luna) = (new_manager("mori"), new_performer("luna", 10))
+    _ = worlds.secretly_either(
+      owner: luna,
+      outsiders: [mori, signed_in("admin"), new_performer("kai", 10)],
+      () => luna.post_call(Server.days_off.mark(march(4), march(4), "Throat clinic")),
+      () => luna.post_call(Server.days_off.mark(march(4), march(4), "An audition")),
+    )
+
+    ask_about(mori, luna)
+  })
+}
+
+test "a performer can't tell anything about another's work" with scenarios {
+  set_time_limit(5m)
+  two_worlds.run(play, worlds => {
+    (mori, luna, kai) = (new_manager("mori"), new_performer("luna", 10), new_performer("kai", 10))
+    _ = offer_job(mori, kai, 4, 6)
+    proposal = seen_by(luna, offer_job(mori, luna, 4, 6, title: "Secret debut"))
+    _ = worlds.secretly(owner: luna, outsiders: [kai, anonymous()], () => {
+      set_limit(luna, 7)
+      luna.send(Server.days_off.mark(march(5), march(5), ""))
+      luna.post_call(Server.answers.accept(proposal))
+    })
+
+    expect kai.send(Server.answers.accept(proposal)) fails e and e.kind is :not_found
+    id = copy proposal.value.id
+    expect kai.send(Server.fit.preview(id_of(luna), march(4), 2, id)) fails e
+      and e.kind is :forbidden
+    changing = Server.proposals.change(id, Seen.of(:proposed), Edit.of(chat(4, 6), chat(4, 1)))
+    expect kai.send(changing) fails e and e.kind is :forbidden
+  })
+}
+
+// Sends the calls whose arguments two_worlds can't make up.
+fn ask_about(manager: TestClient, performer: TestClient) {
+  _ = manager.send(Server.fit.preview(id_of(performer), march(4), 2, none))
+  id = manager.send(Server.proposals.propose(id_of(performer), chat(4, 2)))
+  _ = manager.send(Server.proposals.change(id, Seen.of(:proposed), Edit.of(chat(4, 2), chat(4, 3))))
 }
 
 const not_for_managers =
@@ -41,14 +89,15 @@ const not_for_managers =
 fn set_up_users(name: Str) -> Customer {
   (performer, signed_out, admin) = (joined(name), joined("old-{name}"), signed_in("admin"))
   expect signed_out.post("/_calls/sign_out", "").status() == 204
-  ((manager, _), (leaver, leaver_id)) =
-    (invited("manager-{name}", :manager), invited("left-{name}", :admin))
+  (manager, (leaver, leaver_id)) = (new_manager("manager-{name}"), invited("left-{name}", :admin))
   set_limit(performer, 12)
   performer.send(Server.days_off.mark(march(9), march(9), "{name} rests"))
   _ = offer_job(manager, performer, 4, 3, title: "{name} sings")
   _ = book(manager, performer, 6, 3, title: "{name} talks")
   declined_id = offer_job(manager, performer, 12, 3, title: "{name} plays")
   performer.send(Server.answers.decline(seen_by(performer, declined_id), none, "{name} is ill"))
+  canceled_id = offer_job(manager, performer, 14, 3, title: "{name} records")
+  manager.send(Server.proposals.cancel(seen_by(manager, canceled_id), ""))
   Customer {
     people: [performer],
     staff: [copy admin, copy manager],  // They may see every performer's work.
