@@ -5,6 +5,7 @@ pub view TimeZoneForm(zone: Str) {
   var search = ""
   live found = Server.agency.find_time_zones(@search)
 
+  // allow(unchecked-edit): The field starts blank, and the admin chooses a whole new value.
   <form
     class="stack zone-form"
     on.submit={
