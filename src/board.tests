@@ -76,6 +76,8 @@ test "the board shows each day's jobs and room" with test_tabs {
       == ["Mori", "Mori", "Sato", "Won't fit", "Proposed"]
     expect tab.texts(css("tbody td:nth-child(6) .job-title"))
       == ["Drama CD pickups", "Debut single vocals"]
+    tuesday = css("tbody tr:last-child td:nth-child(3) .meter > span")
+    expect tab.attribute(tuesday, "style") == "width: 85%;"  // 12 of 14
     expect not tab.has_text(css("body"), "Throat clinic")
 
     tab.click("Later")
@@ -121,9 +123,25 @@ test "a performer's chart has each three days' total, and marks those over the l
     expect tab.texts(css(".slot.over small")) == ["4", "5"]
     expect tab.attribute(css(".limit-line"), "style") == "bottom: 83%;"
     expect tab.attribute(css(".slot.today .bar"), "style") == "height: 16%;"
+    wednesday = css(".slot[aria-label='10 points in the three days to Wed, Mar 3'] .own")
+    expect tab.attribute(wednesday, "style") == "height: 80%;"
     expect tab.texts(css(".calendar li:nth-child(8) .job-title")) == ["Spring voice pack"]
     expect not tab.has_text(css("body"), "Throat clinic")
     tab.click("Later")
     expect tab.is_visible("Mar 29 – Apr 25, 2027")
+  })
+}
+
+test "work that's done stays in the calendar, and isn't marked as over a later limit"
+    with test_tabs {
+  play(() => {
+    agency = busy_week()
+    wait(24h * 4)
+    set_limit(agency.luna, 6)
+    tab = agency.luna.open_tab("/")
+    expect tab.texts(css(".day.past .job-title"))
+      == ["Monday morning chat", "City pop karaoke", "Horror game collab"]
+    expect tab.texts(css(".slot.over small")) == ["5"]
+    expect tab.texts(css(".room"))[..3] == ["Over by 6", "Day off", "No room"]
   })
 }

@@ -17,6 +17,14 @@ test "a preview leaves out the job that's being changed, and no other" {
   })
 }
 
+test "the nearest date is never one that has passed" {
+  play(() => {
+    (mori, luna) = (new_manager("mori"), new_performer("luna", 10))
+    _ = book(mori, luna, 3, 10)
+    expect mori.send(Server.fit.preview(id_of(luna), march(1), 1, none))?.nearest == march(6)
+  })
+}
+
 // ## Through the page
 
 fn verdict_in(tab: BrowserTab) -> Text { tab.texts(css(".verdict b, .verdict span")).join(" ") }
@@ -54,6 +62,8 @@ test "the preview explains a day off, a job that's too big and a day that has pa
     expect verdict_in(tab) == "Sat, Mar 6 is a day off. The nearest date that fits is Sun, Mar 7."
     tab.type("Date", "2027-03-05")
     expect verdict_in(tab) == "Fits, and reaches the limit."
+    expect tab.count(css(".stretch.over")) == 0
+    expect tab.attribute(css(".stretch:last-child"), "style") == "grid-column: 3 / span 3;"
     tab.type("Hours", "15")
     expect verdict_in(tab).ends_with("At 15 points, it's over the limit of 14 by itself.")
     tab.type("Date", "2027-02-28")

@@ -3,6 +3,7 @@ import server/scenarios { becomes_true, wait }
 import ./helpers { accept_job, book, new_manager, new_performer, offer_job, seen_by, stage_of }
 import ./main { march, play }
 import ./proposals
+import ./answers
 
 with scenarios, test_tabs
 
@@ -105,5 +106,18 @@ test "a job is accepted once, whatever the network does" {
     wait(45s)
     expect tab.count(css(".history li")) == 2 and buttons(tab) == ["Withdraw"]
     expect not tab.has_text(css("body"), "already accepted")
+  })
+}
+
+test "a date that has passed can't be asked for, and is no longer offered once it does" {
+  play(() => {
+    (mori, luna) = (new_manager("Mori"), new_performer("Luna", 10))
+    id = offer_job(mori, luna, 9, 3)
+    wait(24h)
+    expect luna.send(Server.answers.decline(seen_by(luna, id), march(1), "")) fails e
+      and e.message == "That day has passed."
+    luna.send(Server.answers.decline(seen_by(luna, id), march(2), ""))
+    wait(24h)
+    expect buttons(mori.open_tab("/jobs/{id}")) == ["Change", "Cancel job"]
   })
 }
