@@ -41,3 +41,7 @@ The record:
 - A performer who declines may ask for another date, and needn't give a reason. What they write there is seen by the managers.
 - A job that was declined, withdrawn from or never answered can be proposed again. One that was canceled can't.
 - A performer who is disabled or given another role leaves the board. Their jobs stay in the list.
+- A manager's board lists their own jobs that were turned down, don't fit or were never answered, until they're proposed again or canceled, or a week after their date.
+- A performer's schedule lists what managers have changed or canceled in the last week. No mail is sent about jobs.
+- The past is judged by the time zone as it's now set, so changing that can move "today" by a day.
+- Everyone can change their own name.
