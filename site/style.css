@@ -32,6 +32,7 @@ fieldset[name=code] { display: contents }
 
 /* The board's table is drawn by extra/data_table, so it's restyled from here. */
 .board table { table-layout: fixed; min-width: 62rem }
+@media (width >= 52rem) { .board :is(col, th):first-child { width: 11rem } }
 .board tbody td { height: 1px; padding: 0; border-inline-start: 1px solid var(--border); vertical-align: top }
 .board tbody td:first-child { border-inline-start: 0 }
 .board tbody tr:hover { --row-background: var(--card) }
@@ -39,7 +40,7 @@ fieldset[name=code] { display: contents }
 .board td.today { background: var(--today) }
 a.badge { text-decoration: none }
 .performer { display: flex; align-items: center; gap: .5rem; padding: .75rem; color: inherit; text-decoration: none; white-space: normal }
-.performer b { font-weight: 600; line-height: 1.2 }
+.performer b { font-weight: 600; line-height: 1.2; overflow-wrap: anywhere }
 .performer small { display: block; color: var(--muted-foreground) }
 .performer:hover b { color: var(--primary-text) }
 
