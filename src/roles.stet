@@ -14,6 +14,13 @@ pub fn is_performer(rank: Int) -> Bool { rank == Role.performer.rank() }
 pub fn is_manager(rank: Int) -> Bool { rank >= Role.manager.rank() }
 pub fn is_admin(rank: Int) -> Bool { rank >= Role.admin.rank() }
 
+// The rules and the mutations both go by those, so only this would notice a mistake in one.
+pub proof fn roles_are_told_apart(role: Role) {
+  claim is_performer(role.rank()) == (role == :performer)
+  claim is_manager(role.rank()) == (role != :performer)
+  claim is_admin(role.rank()) == (role == :admin)
+}
+
 pub fn with_rank(rank: Int) -> Role {
   if is_admin(rank) { :admin } else if is_manager(rank) { :manager } else { :performer }
 }
