@@ -14,6 +14,15 @@ import ./state { Note, State }
 
 // The room is worked out in the same transaction that takes it, so two jobs can't both get it.
 export mutation accept(user: User, edit db: State, edit tx: Tx, seen: Seen<Offer>) {
+  // The performer is booked for just what they read, to the last word of the brief.
+  claim if succeeds {
+    db.jobs.row(seen.value.id) is some(booked)
+      and (booked.performer_id, booked.status) == (user.id, :accepted)
+      and (booked.terms, booked.points) == (seen.value.terms, seen.value.points)
+  }
+
+  claim db.jobs.differs_only_at((old db).jobs, seen.value.id)
+
   open = calendar.open_days(db.time_zone, tx.now)
   proposal = job_as_seen(db, user, seen, :accept, open)
   check_room(fit.schedule_for(db, user, open, proposal), open, proposal)
@@ -59,6 +68,10 @@ export mutation withdraw(
 }
 
 fn job_as_seen(db: State, user: User, seen: Seen<Offer>, action: Action, open: OpenDays) -> Job {
+  claim if succeeds {
+    db.jobs.row(seen.value.id) == some(result) and jobs.shows(seen.value, seen.value.id, result)
+  }
+
   saved = access.job_to(db, user, seen.value.id, action, open.today)
   seen.check_unchanged(Offer(seen.value.id, saved))
   saved

@@ -3,7 +3,8 @@ import server/scenarios { anonymous, kill, start, wait }
 import ./account { signed_in }
 import ./days_off
 import ./helpers {
-  accept_job, book, chat, id_of, new_manager, new_performer, offer_job, seen_by, stage_of,
+  accept_job, book, chat, id_of, new_manager, new_performer, offer_job, rewrite, rewritten_chats,
+  seen_by, stage_of,
 }
 import ./limits { set_limit }
 import ./main { march, play }
@@ -82,6 +83,24 @@ test "a job that has changed since the performer read it isn't accepted" {
       Server.proposals.change(id, Seen.of(:proposed), calls.Edit.of(chat(4, 1), chat(4, 9)))
     )
     expect luna.send(Server.answers.accept(as_read)) fails e and e.code == "changed_elsewhere"
+  })
+}
+
+test "a change to any one term stops an answer to the job as it was, even at the same points" {
+  play(() => {
+    (mori, luna) = (new_manager("mori"), new_performer("luna", 99))
+    for terms in rewritten_chats() {
+      id = offer_job(mori, luna, 4, 2)
+      as_read = seen_by(luna, id)
+      rewrite(mori, id, terms)
+      for answering in [Server.answers.accept(as_read), Server.answers.decline(as_read, none, "")] {
+        expect luna.send(answering) fails e and e.code == "changed_elsewhere"
+      }
+
+      expect stage_of(luna, id) == :waiting
+      accept_job(luna, id)
+      expect seen_by(mori, id).value.terms == terms
+    }
   })
 }
 

@@ -1,5 +1,5 @@
 // What the scenes share.
-import calls { Seen }
+import calls { Edit, Seen }
 import server/scenarios { TestClient }
 import ./account
 import ./answers
@@ -22,6 +22,25 @@ pub fn id_of(person: TestClient) -> Text { person.send(Server.account.me()).id }
 // A chat stream scores a point an hour.
 pub fn chat(day: Int, points: Int, title: Str = "Chat") -> Terms {
   job.Terms { title, date: march(day), kind: :chat, hours: points, extra: 0, brief: "" }
+}
+
+// `chat(4, 2)` with each of its terms changed in turn. All but the last keep its 2 points.
+pub fn rewritten_chats() -> List<Terms> {
+  terms = chat(4, 2)
+  [
+    job.Terms { ..terms, title: "Sponsored chat" },
+    job.Terms { ..terms, brief: "Read the sponsor's script in a growl." },
+    job.Terms { ..terms, date: march(5) },
+    job.Terms { ..terms, kind: :gaming, hours: 1 },
+    job.Terms { ..terms, hours: 1, extra: 1 },
+    job.Terms { ..terms, hours: 9 },
+  ]
+}
+
+// Changes a job from how it now stands.
+pub fn rewrite(manager: TestClient, id: Str, terms: Terms) {
+  offer = manager.send(Server.jobs.one(id)).offer
+  _ = manager.send(Server.proposals.change(id, Seen.of(offer.status), Edit.of(offer.terms, terms)))
 }
 
 // Proposes a job on that day of March, and returns its id.

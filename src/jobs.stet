@@ -21,6 +21,14 @@ pub fn Offer.new(id: Str, saved: Job) -> Offer {
   Offer { id, terms: saved.terms, points: saved.points, status: saved.status }
 }
 
+// The claims go by this, and not by `Offer.new`, which could leave out the same part on both sides.
+pub spec fn shows(offer: Offer, id: Str, saved: Job) -> Bool {
+  offer.id == id
+    and offer.terms == saved.terms
+    and offer.points == saved.points
+    and offer.status == saved.status
+}
+
 // `actions` are those that this user may take. Only a job that waits for an answer has a `fit`.
 pub data JobCard {
   offer: Offer,
