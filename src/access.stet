@@ -89,24 +89,38 @@ pub fn job(db: State, user: User, id: Str) -> Job {
   fail calls.not_found("There's no such job.")
 }
 
-// A performer's jobs on those days, by id and in the order of their days.
-pub fn jobs_of(db: State, user: User, performer_id: Str, first: Int, last: Int) -> Map<Text, Job> {
+// A performer's jobs on those days, each with its id, in the order of their days.
+pub fn jobs_of(
+  db: State,
+  user: User,
+  performer_id: Str,
+  first: Int,
+  last: Int,
+) -> List<(Text, Job)> {
+  claim if succeeds {
+    (performer_id == user.id or user.role >= 1) and every (id, saved) in result {
+      db.jobs.row(id) == some(saved)
+        and saved.performer_id == performer_id
+        and first <= saved.day() <= last
+    }
+  }
+
   if not may_see_work_of(user, performer_id) { fail no_such_performer() }
   by_day = db.jobs.all_by(it => it.performer_and_day)
-  by_day.from((performer_id, first)).through((performer_id, last)).to_map()
+  by_day.from((performer_id, first)).through((performer_id, last)).to_list()
 }
 
 // The same for all the performers whom the user may see.
-pub fn visible_jobs(db: State, user: User, first: Int, last: Int) -> Map<Text, Job> {
+pub fn visible_jobs(db: State, user: User, first: Int, last: Int) -> List<(Text, Job)> {
   if not roles.is_manager(user.role) { return jobs_of(db, user, user.id, first, last) }
-  db.jobs.all_by(it => it.day).from(first).through(last).to_map()
+  db.jobs.all_by(it => it.day).from(first).through(last).to_list()
 }
 
 // The jobs that this manager proposed for `first` or later.
-pub fn jobs_managed_by(db: State, user: User, first: Int) -> Map<Text, Job> {
+pub fn jobs_managed_by(db: State, user: User, first: Int) -> List<(Text, Job)> {
   check_is_manager(user)
-  var found = db.jobs.all_by(it => it.day).from(first).to_map()
-  found.retain((_, saved) => saved.manager_id == user.id)
+  var found = db.jobs.all_by(it => it.day).from(first).to_list()
+  found.retain(((_, saved)) => saved.manager_id == user.id)
   found
 }
 

@@ -7,10 +7,18 @@ import ./state { State }
 
 // A performer's proposals, soonest first.
 export query waiting(user: User, db: State, now: Now) -> List<JobCard> {
+  claim if succeeds {
+    every card in result {
+      db.jobs.row(card.offer.id) is some(saved)
+        and (saved.performer_id, saved.status) == (user.id, :proposed)
+        and jobs.shows(card.offer, card.offer.id, saved)
+    }
+  }
+
   access.check_is_performer(user)
   open = calendar.open_days(db.time_zone, now)
   var cards = List<JobCard>()
-  for id, saved in access.jobs_of(db, user, user.id, open.today, Int.max_value()) {
+  for (id, saved) in access.jobs_of(db, user, user.id, open.today, Int.max_value()) {
     if saved.status == :proposed { cards.push(jobs.card(db, user, open, id, saved)) }
   }
 
@@ -44,7 +52,7 @@ const days_to_follow_up = 7
 export query follow_ups(user: User, db: State, now: Now) -> List<FollowUp> {
   open = calendar.open_days(db.time_zone, now)
   var found = List<FollowUp>()
-  for id, saved in access.jobs_managed_by(db, user, open.today - days_to_follow_up) {
+  for (id, saved) in access.jobs_managed_by(db, user, open.today - days_to_follow_up) {
     if saved.status is :accepted | :canceled { continue }
     card = jobs.card(db, user, open, id, saved)
     if card.fit?.verdict == :fits { continue }

@@ -36,7 +36,7 @@ export query find(
   today = calendar.today(db.time_zone, now)
   (first, last) = if period == :upcoming { (Int(today), Int.max_value()) } else { (0, today - 1) }
   var rows =
-    access.visible_jobs(db, user, first, last).map((id, saved) => row_of(db, id, saved, today))
+    access.visible_jobs(db, user, first, last).map(((id, saved)) => row_of(db, id, saved, today))
   (words, stages, kinds) =
     (query.search_words(), query.filter_values("stage"), query.filter_values("kind"))
   rows.retain(row => is_ticked(stages, row.stage.name) and is_ticked(kinds, row.kind.name))

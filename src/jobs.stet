@@ -18,6 +18,8 @@ pub type Action = job.Action
 pub data Offer { key id: Text, terms: Terms, points: Int, status: Status }
 
 pub fn Offer.new(id: Str, saved: Job) -> Offer {
+  claim shows(result, id, saved)
+
   Offer { id, terms: saved.terms, points: saved.points, status: saved.status }
 }
 
@@ -71,6 +73,10 @@ pub fn event(db: State, step: job.Step) -> Event {
 }
 
 export query one(user: User, db: State, now: Now, id: Text) -> JobCard {
+  claim if succeeds {
+    db.jobs.row(id) is some(saved) and shows(result.offer, id, saved)
+  }
+
   card(db, user, calendar.open_days(db.time_zone, now), id, access.job(db, user, id))
 }
 

@@ -1,6 +1,8 @@
 import test_tabs { BrowserTab, css }
 import server/scenarios { becomes_true, wait }
-import ./helpers { accept_job, book, new_manager, new_performer, offer_job, seen_by, stage_of }
+import ./helpers {
+  accept_job, book, chat, id_of, new_manager, new_performer, offer_job, rewrite, seen_by, stage_of,
+}
 import ./main { march, play }
 import ./proposals
 import ./answers
@@ -77,6 +79,45 @@ test "Accept is refused once if the job was moved while the performer looked awa
     tab.hide()
     mori.send(Server.proposals.move(seen_by(mori, id), march(9)))
     tab.show()
+    tab.click("Accept Chat")
+    expect tab.has_text(css("body"), "has changed since") and stage_of(luna, id) == :waiting
+    tab.click("Accept Chat")
+    expect stage_of(luna, id) == :accepted
+  })
+}
+
+test "a brief goes from the manager's form to the performer, and so does a change to it alone" {
+  play(() => {
+    (mori, luna) = (new_manager("Mori"), new_performer("Luna", 10))
+    (first, second) = ("Read the fan mail.", "Read the fan mail <b>in a growl</b> & scream.")
+    office = mori.open_tab("/propose?performer={id_of(luna)}")
+    office.type("Title", "Mailbag")
+    office.type("Brief (optional)", first)
+    office.click("Send proposal")
+    expect office.texts(css(".brief")) == [first]
+
+    tab = luna.open_tab("/")
+    expect tab.texts(css(".proposal .brief")) == [first]
+    tab.click("Accept Mailbag")
+    expect becomes_true(10s, () => office.texts(css(".badge")) == ["Accepted"])
+
+    office.click("Change Mailbag")
+    expect office.value("Brief (optional)") == first
+    office.type("Brief (optional)", second)
+    office.click("Propose again")
+    expect becomes_true(10s, () => tab.texts(css(".proposal .brief")) == [second])
+    tab.click(css(".proposal h3 a"))
+    expect tab.texts(css(".brief")) == [second] and buttons(tab) == ["Accept", "Decline"]
+  })
+}
+
+test "Accept is refused once if the brief was rewritten on the performer's open screen" {
+  play(() => {
+    (mori, luna) = (new_manager("Mori"), new_performer("Luna", 10))
+    id = offer_job(mori, luna, 4, 2)
+    tab = luna.open_tab(each("/", "/jobs/{id}"))
+    rewrite(mori, id, job.Terms { ..chat(4, 2), brief: "Growl." })
+    expect becomes_true(10s, () => tab.texts(css(".brief")) == ["Growl."])
     tab.click("Accept Chat")
     expect tab.has_text(css("body"), "has changed since") and stage_of(luna, id) == :waiting
     tab.click("Accept Chat")

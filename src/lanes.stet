@@ -65,7 +65,7 @@ pub fn Lane.new(db: State, user: User, performer_id: Str, span: Span) -> Lane {
     })
   }
 
-  for id, saved in access.jobs_of(db, user, performer_id, span.first, span.last) {
+  for (id, saved) in access.jobs_of(db, user, performer_id, span.first, span.last) {
     standing = standing_of(saved, schedule, span.today) else continue
     days[saved.day() - span.first].jobs.push(DayJob {
       id,

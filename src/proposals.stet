@@ -17,6 +17,11 @@ export mutation propose(
   performer_id: Text,
   terms: Terms,
 ) -> Text {
+  claim if succeeds {
+    db.jobs.row(result) is some(saved)
+      and (saved.performer_id, saved.terms, saved.status) == (performer_id, terms, :proposed)
+  }
+
   access.check_is_manager(user)
   check_can_be_asked(db, tx, performer_id, terms.date)
   id = tx.new_id()
@@ -36,6 +41,13 @@ export mutation change(
   seen_status: Seen<Status>,
   edited: Edit<Terms>,
 ) -> Terms {
+  claim if succeeds {
+    (old db).jobs.row(id) is some(was)
+      and was.status == seen_status.value
+      and result == edited.over(was.terms)
+      and is_asked_again(was, db.jobs.row(id), result)
+  }
+
   access.check_is_manager(user)
   saved = access.job_to(db, user, id, :change, calendar.today(db.time_zone, tx.now))
   seen_status.check_unchanged(saved.status)
@@ -45,6 +57,12 @@ export mutation change(
 }
 
 export mutation move(user: User, edit db: State, edit tx: Tx, seen: Seen<Offer>, date: Date) {
+  claim if succeeds {
+    (old db).jobs.row(seen.value.id) is some(was)
+      and jobs.shows(seen.value, seen.value.id, was)
+      and is_asked_again(was, db.jobs.row(seen.value.id), job.Terms { ..was.terms, date })
+  }
+
   access.check_is_manager(user)
   id = seen.value.id
   saved = access.job_to(db, user, id, :change, calendar.today(db.time_zone, tx.now))
@@ -53,12 +71,26 @@ export mutation move(user: User, edit db: State, edit tx: Tx, seen: Seen<Offer>,
 }
 
 export mutation cancel(user: User, edit db: State, edit tx: Tx, seen: Seen<Offer>, note: Note) {
+  claim if succeeds {
+    (old db).jobs.row(seen.value.id) is some(was)
+      and jobs.shows(seen.value, seen.value.id, was)
+      and db.jobs.row(seen.value.id)?.status == :canceled
+  }
+
   access.check_is_manager(user)
   id = seen.value.id
   saved = access.job_to(db, user, id, :cancel, calendar.today(db.time_zone, tx.now))
   seen.check_unchanged(Offer(id, saved))
   canceled = Job { ..saved, status: :canceled, asked_date: none }
   bookings.save(edit db, edit tx, id, canceled, :cancel, note: note)
+}
+
+// The job has these terms, and waits for an answer unless they're the very ones that were accepted.
+spec fn is_asked_again(was: Job, saved: Job?, terms: Terms) -> Bool {
+  is_agreed = was.status == :accepted and was.terms == terms
+  saved is some(job)
+    and job.terms == terms
+    and job.status == if is_agreed { :accepted } else { :proposed }
 }
 
 fn propose_again(edit db: State, edit tx: Tx, id: Str, saved: Job, terms: Terms) {

@@ -1,6 +1,10 @@
 import server/scenarios { kill, start, wait }
 import ./account { signed_in }
-import ./helpers { chat, id_of, new_manager, new_performer, offer_job, seen_by, stage_of }
+import ./helpers {
+  book, chat, id_of, new_manager, new_performer, offer_job, rewrite, rewritten_chats, seen_by,
+  stage_of,
+}
+import ./inbox
 import ./main { march, play }
 import ./people { invited }
 
@@ -72,6 +76,20 @@ test "only its manager or an admin changes or cancels a job, and canceling is fi
     expect mori.send(Server.jobs.history(id))
         .map(step => "{step.actor} {step.action.name} {step.points}")
       == ["mori propose 1", "mori change 2", "Admin cancel 2"]
+  })
+}
+
+test "a change to any one term of an accepted job makes it a proposal again, and frees its room" {
+  play(() => {
+    (mori, luna) = (new_manager("mori"), new_performer("luna", 10))
+    for terms in rewritten_chats() {
+      id = book(mori, luna, 4, 2)
+      rewrite(mori, id, terms)
+      cards = luna.send(Server.inbox.waiting())
+      card = cards.first_where(it => it.offer.id == id) else panic("it isn't waiting")
+      expect card.offer.terms == terms
+      expect card.fit is some(fit) and fit.days.all(day => day.booked == 0)
+    }
   })
 }
 
