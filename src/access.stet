@@ -50,14 +50,16 @@ pub fn schedule(
 ) -> Schedule {
   claim if succeeds {
     (performer_id == user.id or user.role >= 1)
+      and (result.first, result.last) == (first, last)
       and db.limits.row(performer_id) == some(result.limit)
       and every day in first - 2..last + 3 { has_saved_day(result, db, performer_id, day) }
   }
 
   if not may_see_work_of(user, performer_id) { fail no_such_performer() }
-  var found = Schedule { limit: db.limits.get(performer_id) else fail no_such_performer() }
+  limit = db.limits.get(performer_id) else fail no_such_performer()
+  var found = Schedule { first, last, limit }
   for day in first - 2..last + 3 {
-    invariant db.limits.row(performer_id) == some(found.limit)
+    invariant (found.first, found.last, found.limit) == (first, last, limit)
     invariant every earlier in first - 2..day { has_saved_day(found, db, performer_id, earlier) }
     invariant every later: Int {
       if later >= day {
@@ -83,7 +85,9 @@ fn no_such_performer() -> calls.CallError { calls.not_found("There's no such per
 
 // Another performer's job looks just like one that doesn't exist.
 pub fn job(db: State, user: User, id: Str) -> Job {
-  claim if succeeds { result.performer_id == user.id or user.role >= 1 }
+  claim if succeeds {
+    db.jobs.row(id) == some(result) and (result.performer_id == user.id or user.role >= 1)
+  }
 
   if db.jobs.get(id) is some(found) and may_see_work_of(user, found.performer_id) { return found }
   fail calls.not_found("There's no such job.")

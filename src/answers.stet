@@ -31,6 +31,9 @@ export mutation accept(user: User, edit db: State, edit tx: Tx, seen: Seen<Offer
 
 // The rules would all hold if every job were refused, so this claims exactly when one isn't.
 fn check_room(schedule: Schedule, open: OpenDays, proposal: Job) {
+  proved require schedule.covers(open.today)
+    and schedule.covers(open.last)
+    and schedule.covers(proposal.day())
   claim succeeds == schedule.fits(proposal.day(), proposal.points)
 
   if schedule.fits(proposal.day(), proposal.points) { return }

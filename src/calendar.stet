@@ -6,7 +6,7 @@ import tzdata
 pub const days_ahead = 365
 
 // The days on which jobs and days off can be put.
-pub data OpenDays { today: DayNumber, last: DayNumber }
+pub data OpenDays { today: DayNumber, last: DayNumber } where today <= last
 
 pub fn today(time_zone: Str, now: Moment) -> DayNumber {
   zone = tzdata.load(time_zone) else panic("a zone is checked before it's saved")
@@ -14,6 +14,8 @@ pub fn today(time_zone: Str, now: Moment) -> DayNumber {
 }
 
 pub fn open_days(time_zone: Str, now: Moment) -> OpenDays {
+  claim result.today == today(time_zone, now) and result.last == result.today + 365
+
   first = today(time_zone, now)
   OpenDays { today: first, last: first + days_ahead }
 }

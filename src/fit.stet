@@ -5,6 +5,7 @@ import ../share/scoring { Points }
 import ./access
 import ./calendar
 import ./calendar { OpenDays }
+import ./fit_spec
 import ./job { Job }
 import ./schedule { Schedule }
 import ./state { State }
@@ -27,9 +28,29 @@ pub data Fit {
   nearest: Date?,
 }
 
-// `schedule` has to have been read for all of the open days.
 pub fn Fit.new(schedule: Schedule, open: OpenDays, day: DayNumber, points: Points) -> Fit {
+  proved require schedule.covers(open.today) and schedule.covers(open.last) and schedule.covers(day)
   claim (result.verdict == :fits) == schedule.fits(day, points)
+  claim (result.verdict == :day_off) == schedule.days_off.has(day)
+  claim (result.date.day_number(), result.points, result.limit) == (day, points, schedule.limit)
+  claim result.days.size == 5 and every i in 0..5 {
+    result.days[i].date.day_number() == day - 2 + i
+      and result.days[i].booked == (schedule.booked.get(day - 2 + i) else 0)
+      and result.days[i].is_off == schedule.days_off.has(day - 2 + i)
+  }
+
+  claim result.stretches.size == 3 and every i in 0..3 {
+    result.stretches[i].first.day_number() == day - 2 + i
+      and result.stretches[i].last.day_number() == day + i
+      and result.stretches[i].total == schedule.total_with(day - 2 + i, day, points)
+  }
+
+  claim result.nearest.map(date => date.day_number())
+    == if result.verdict == :fits {
+      none
+    } else {
+      schedule.nearest_fit(day, points, open.today, open.last)
+    }
 
   verdict: Verdict = if schedule.fits(day, points) {
     :fits
@@ -57,6 +78,19 @@ pub fn Fit.new(schedule: Schedule, open: OpenDays, day: DayNumber, points: Point
 }
 
 pub fn of_job(db: State, user: User, open: OpenDays, proposal: Job) -> Fit {
+  proved require proposal.day() >= open.today and open.last == open.today + 365
+  claim if succeeds {
+    fit_spec.is_told_truly(
+      result,
+      db,
+      proposal.performer_id,
+      none,
+      open.today,
+      proposal.day(),
+      proposal.points,
+    )
+  }
+
   Fit(schedule_for(db, user, open, proposal), open, proposal.day(), proposal.points)
 }
 
@@ -106,6 +140,15 @@ export query preview(
   points: Points,
   replaced_id: Text?,
 ) -> Fit? {
+  spec left_out = if replaced_id is some(id) { db.jobs.row(id) } else { none }
+  claim if succeeds {
+    today = calendar.today(db.time_zone, now)
+    (result is not none) == (today <= date.day_number() <= today + 365)
+      and if result is some(shown) {
+        fit_spec.is_told_truly(shown, db, performer_id, left_out, today, date.day_number(), points)
+      }
+  }
+
   access.check_is_manager(user)
   open = calendar.open_days(db.time_zone, now)
   if not open.has(date) { return none }
@@ -116,6 +159,15 @@ export query preview(
       schedule.booked[replaced.day()] =
         schedule.booked_on(replaced.day()) - replaced.booked_points()
     }
+  }
+
+  prove every day in open.today - 2..open.last + 3 {
+    (schedule.booked.get(day) else 0) == fit_spec.work_on(db, performer_id, left_out, day)
+      and schedule.days_off.has(day) == fit_spec.is_off(db, performer_id, day)
+  }
+
+  prove every day in open.today..=open.last {
+    schedule.fits(day, points) == fit_spec.has_room(db, performer_id, left_out, day, points)
   }
 
   Fit(schedule, open, date.day_number(), points)

@@ -1,9 +1,13 @@
 import test_tabs { BrowserTab, css }
 import server/scenarios { becomes_true }
-import ./helpers { book, id_of, new_manager, new_performer }
-import ./main { march, play }
+import ./account { signed_in }
+import ./agency
+import ./days_off
+import ./helpers { accept_job, book, id_of, new_manager, new_performer, offer_on }
+import ./main { ahead, march, play }
 import ./sample { busy_week }
 import ./board
+import ./jobs
 
 with scenarios
 
@@ -22,6 +26,52 @@ test "the nearest date is never one that has passed" {
     (mori, luna) = (new_manager("mori"), new_performer("luna", 10))
     _ = book(mori, luna, 3, 10)
     expect mori.send(Server.fit.preview(id_of(luna), march(1), 1, none))?.nearest == march(6)
+  })
+}
+
+test "work and days off count months ahead, in a preview, on a job and when it's accepted" {
+  play(() => {
+    (mori, luna) = (new_manager("mori"), new_performer("luna", 10))
+    accept_job(luna, offer_on(mori, luna, ahead(305), 7))  // December 31
+    luna.send(Server.days_off.mark(ahead(308), ahead(309), ""))
+    id = offer_on(mori, luna, ahead(307), 4)
+    shown = mori.send(Server.fit.preview(id_of(luna), ahead(307), 4, none)) else never
+    expect (shown.verdict, shown.nearest) == (:overloads, some(ahead(310)))
+    expect shown.stretches.map(stretch => "{stretch.first} {stretch.last} {stretch.total}")
+      == ["2027-12-31 2028-01-02 11", "2028-01-01 2028-01-03 4", "2028-01-02 2028-01-04 4"]
+    expect luna.send(Server.jobs.one(id)).fit == shown
+    expect accept_job(luna, id) fails e
+      and e.message
+        == "That would make 11 points from December 31 to January 2, and your limit is 10. The nearest day with room is January 5."
+  })
+}
+
+test "the search for a date goes to the last day of the year ahead, and no further" {
+  play(() => {
+    (mori, luna) = (new_manager("mori"), new_performer("luna", 10))
+    id = offer_on(mori, luna, ahead(3), 4)
+    previewing = Server.fit.preview(id_of(luna), ahead(3), 4, none)
+    luna.send(Server.days_off.mark(ahead(0), ahead(364), ""))
+    expect mori.send(previewing)?.nearest == ahead(365)
+    expect accept_job(luna, id) fails e and e.message.ends_with("room is February 29.")
+
+    accept_job(luna, offer_on(mori, luna, ahead(365), 7))
+    expect mori.send(previewing) is some(shown) and shown.nearest is none
+    expect accept_job(luna, id) fails e and e.message.ends_with("next year has room for it.")
+    expect offer_on(mori, luna, ahead(366), 1) fails e
+      and e.message == "Choose a day within a year from now."
+  })
+}
+
+test "a job that a new time zone puts over a year ahead is still held to the limit" {
+  play(() => {
+    (mori, luna) = (new_manager("mori"), new_performer("luna", 10))
+    (first, second) = (offer_on(mori, luna, ahead(365), 6), offer_on(mori, luna, ahead(365), 6))
+    signed_in("admin").send(Server.agency.set_time_zone("Pacific/Honolulu"))  // It's February 28.
+    accept_job(luna, first)
+    expect accept_job(luna, second) fails e
+      and e.message.starts_with("That would make 12 points")
+      and e.message.ends_with("room is February 26.")
   })
 }
 
@@ -71,6 +121,17 @@ test "the preview explains a day off, a job that's too big and a day that has pa
     tab.type("Title", "Too late")
     tab.click("Send proposal")
     expect tab.is_visible("That day has passed.") and tab.value("Title") == "Too late"
+  })
+}
+
+test "the preview offers a date that's months away, after a long break" with test_tabs {
+  play(() => {
+    (mori, luna) = (new_manager("Mori"), new_performer("Luna", 10))
+    luna.send(Server.days_off.mark(ahead(0), ahead(199), ""))
+    tab = mori.open_tab("/propose?performer={id_of(luna)}&date=2027-06-01")
+    expect verdict_in(tab) == "Tue, Jun 1 is a day off. The nearest date that fits is Fri, Sep 17."
+    tab.click("Use Fri, Sep 17")
+    expect tab.value("Date") == "2027-09-17" and verdict_in(tab) == "Fits, with 8 points to spare."
   })
 }
 

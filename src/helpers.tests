@@ -1,5 +1,6 @@
 // What the scenes share.
 import calls { Edit, Seen }
+import time { Date }
 import server/scenarios { TestClient }
 import ./account
 import ./answers
@@ -52,6 +53,11 @@ pub fn offer_job(
   title: Str = "Chat",
 ) -> Text {
   manager.send(Server.proposals.propose(id_of(performer), chat(day, points, title: title)))
+}
+
+// The same, for any date.
+pub fn offer_on(manager: TestClient, performer: TestClient, date: Date, points: Int) -> Text {
+  manager.send(Server.proposals.propose(id_of(performer), job.Terms { ..chat(1, points), date }))
 }
 
 pub fn accept_job(performer: TestClient, id: Str) {

@@ -6,6 +6,7 @@ import ./account
 import ./calendar
 import ./calendar { OpenDays }
 import ./fit { Fit }
+import ./fit_spec
 import ./job { Job, Status }
 import ./state { State }
 
@@ -44,6 +45,9 @@ pub data JobCard {
 }
 
 pub fn card(db: State, user: User, open: OpenDays, id: Str, saved: Job) -> JobCard {
+  proved require open.last == open.today + 365
+  claim if succeeds { is_card_of(result, db, open.today, id, saved) }
+
   stage = saved.stage(open.today)
   JobCard {
     offer: Offer(id, saved),
@@ -55,6 +59,14 @@ pub fn card(db: State, user: User, open: OpenDays, id: Str, saved: Job) -> JobCa
     actions: access.allowed_actions(user, saved, open.today),
     fit: if stage == :waiting { fit.of_job(db, user, open, saved) } else { none },
   }
+}
+
+pub spec fn is_card_of(shown: JobCard, db: State, today: Int, id: Str, saved: Job) -> Bool {
+  shows(shown.offer, id, saved)
+    and (shown.fit is not none) == (saved.status == :proposed and saved.day() >= today)
+    and if shown.fit is some(fit) {
+      fit_spec.is_told_truly(fit, db, saved.performer_id, none, today, saved.day(), saved.points)
+    }
 }
 
 pub data Event {
@@ -74,7 +86,8 @@ pub fn event(db: State, step: job.Step) -> Event {
 
 export query one(user: User, db: State, now: Now, id: Text) -> JobCard {
   claim if succeeds {
-    db.jobs.row(id) is some(saved) and shows(result.offer, id, saved)
+    db.jobs.row(id) is some(saved)
+      and is_card_of(result, db, calendar.today(db.time_zone, now), id, saved)
   }
 
   card(db, user, calendar.open_days(db.time_zone, now), id, access.job(db, user, id))

@@ -82,6 +82,8 @@ pub fn Lane.new(db: State, user: User, performer_id: Str, span: Span) -> Lane {
 
 // It's none for a job that isn't going to happen, which takes no place in a calendar.
 fn standing_of(saved: Job, schedule: Schedule, today: DayNumber) -> Standing? {
+  proved require schedule.covers(saved.day())
+
   match saved.stage(today) {
     :accepted | :done => :accepted
     :waiting => if schedule.fits(saved.day(), saved.points) { :waiting } else { :blocked }

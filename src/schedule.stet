@@ -4,8 +4,17 @@ import time { DayNumber }
 import ../share/scoring { Points }
 import ./state { Limit }
 
-// `booked` has the points of the accepted work on each day, from every manager.
-pub data Schedule { limit: Limit, booked: Map<Int, Size> = Map(), days_off: Set<Int> = Set() }
+// `booked` has the points of the accepted work on each day, from every manager. A schedule is only
+// read for the days from `first` to `last`, and any other day would look free.
+pub data Schedule {
+  first: DayNumber,
+  last: DayNumber,
+  limit: Limit,
+  booked: Map<Int, Size> = Map(),
+  days_off: Set<Int> = Set(),
+}
+
+pub spec fn Schedule.covers(self, day: Int) -> Bool { @first <= day <= @last }
 
 pub fn Schedule.booked_on(self, day: Int) -> Size { @booked.get(day) else 0 }
 
@@ -20,12 +29,14 @@ pub fn Schedule.fullest_around(self, day: DayNumber) -> Int {
 
 // The size of the largest job that could be accepted on this day.
 pub fn Schedule.room_on(self, day: DayNumber) -> Int {
+  proved require @covers(day)
   claim every points: Points { (points <= result) == @fits(day, points) }
 
   if @days_off.has(day) { 0 } else { max(0, @limit - @fullest_around(day)) }
 }
 
 pub fn Schedule.fits(self, day: DayNumber, points: Points) -> Bool {
+  proved require @covers(day)
   claim result
     == (not @days_off.has(day)
       and every first in day - 2..=day { @total_with(first, day, points) <= @limit })
@@ -42,7 +53,7 @@ pub fn Schedule.fits(self, day: DayNumber, points: Points) -> Bool {
 
 // What the stretch from `first` would come to if `points` were added on `day`. The claims go by
 // this, and share no arithmetic with the code.
-spec fn Schedule.total_with(self, first: Int, day: Int, points: Int) -> Int {
+pub spec fn Schedule.total_with(self, first: Int, day: Int, points: Int) -> Int {
   (@booked.get(first) else 0)
     + (@booked.get(first + 1) else 0)
     + (@booked.get(first + 2) else 0)
@@ -58,6 +69,7 @@ pub fn Schedule.nearest_fit(
   first: DayNumber,
   last: DayNumber,
 ) -> DayNumber? {
+  proved require @covers(first) and @covers(last)
   claim (result is none) == every day in first..=last { not @fits(day, points) }
   claim if result is some(found) {
     first <= found <= last and @fits(found, points) and every day in first..=last {

@@ -1,0 +1,100 @@
+// What people have to be told about a job's fit, in terms of the saved rows. Only claims use this.
+// It shares nothing with the code that reads a schedule and searches it, and has its own year.
+import ./fit { Fit }
+import ./job { Job }
+import ./state { State }
+
+// `replaced` is a job that doesn't count, since the new one would take its place.
+pub spec fn is_told_truly(
+  fit: Fit,
+  db: State,
+  performer_id: Str,
+  replaced: Job?,
+  today: Int,
+  day: Int,
+  points: Int,
+) -> Bool {
+  (fit.date.day_number(), fit.points) == (day, points)
+    and db.limits.row(performer_id) == some(fit.limit)
+    and (fit.verdict == :fits) == has_room(db, performer_id, replaced, day, points)
+    and (fit.verdict == :day_off) == is_off(db, performer_id, day)
+    and shows_days_around(fit, db, performer_id, replaced, day, points)
+    and if fit.verdict == :fits {
+      fit.nearest is none
+    } else {
+      offers_nearest(fit, db, performer_id, replaced, today, day, points)
+    }
+}
+
+pub spec fn has_room(db: State, performer_id: Str, replaced: Job?, day: Int, points: Int) -> Bool {
+  db.limits.row(performer_id) is some(limit)
+    and not is_off(db, performer_id, day)
+    and three_days_from(db, performer_id, replaced, day - 2) + points <= limit
+    and three_days_from(db, performer_id, replaced, day - 1) + points <= limit
+    and three_days_from(db, performer_id, replaced, day) + points <= limit
+}
+
+spec fn shows_days_around(
+  fit: Fit,
+  db: State,
+  performer_id: Str,
+  replaced: Job?,
+  day: Int,
+  points: Int,
+) -> Bool {
+  has_days = fit.days.size == 5 and every i in 0..5 {
+    fit.days[i].date.day_number() == day - 2 + i
+      and fit.days[i].booked == work_on(db, performer_id, replaced, day - 2 + i)
+      and fit.days[i].is_off == is_off(db, performer_id, day - 2 + i)
+  }
+
+  has_days and fit.stretches.size == 3 and every i in 0..3 {
+    fit.stretches[i].first.day_number() == day - 2 + i
+      and fit.stretches[i].last.day_number() == day + i
+      and fit.stretches[i].total
+        == three_days_from(db, performer_id, replaced, day - 2 + i) + points
+  }
+}
+
+// No day in the next year that has room is nearer than the one that's offered, or as near and
+// later.
+spec fn offers_nearest(
+  fit: Fit,
+  db: State,
+  performer_id: Str,
+  replaced: Job?,
+  today: Int,
+  day: Int,
+  points: Int,
+) -> Bool {
+  date = fit.nearest else return every other in today..=today + 365 {
+    not has_room(db, performer_id, replaced, other, points)
+  }
+
+  offered = date.day_number()
+  today <= offered <= today + 365
+    and has_room(db, performer_id, replaced, offered, points)
+    and every other in today..=today + 365 {
+      if has_room(db, performer_id, replaced, other, points) {
+        (offered - day).abs() < (other - day).abs()
+          or ((offered - day).abs() == (other - day).abs() and offered >= other)
+      }
+    }
+}
+
+pub spec fn is_off(db: State, performer_id: Str, day: Int) -> Bool {
+  db.days_off.row((performer_id, day)) is not none
+}
+
+pub spec fn three_days_from(db: State, performer_id: Str, replaced: Job?, first: Int) -> Int {
+  work_on(db, performer_id, replaced, first)
+    + work_on(db, performer_id, replaced, first + 1)
+    + work_on(db, performer_id, replaced, first + 2)
+}
+
+pub spec fn work_on(db: State, performer_id: Str, replaced: Job?, day: Int) -> Int {
+  total = db.booked.row((performer_id, day)) else return 0
+  job = replaced else return total
+  is_counted = job.status == :accepted and job.performer_id == performer_id and job.day() == day
+  if is_counted { total - job.points } else { total }
+}
