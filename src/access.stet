@@ -48,9 +48,10 @@ pub fn schedule(
   first: DayNumber,
   last: DayNumber,
 ) -> Schedule {
+  claim succeeds
+    == ((performer_id == user.id or user.role >= 1) and db.limits.row(performer_id) is not none)
   claim if succeeds {
-    (performer_id == user.id or user.role >= 1)
-      and (result.first, result.last) == (first, last)
+    (result.first, result.last) == (first, last)
       and db.limits.row(performer_id) == some(result.limit)
       and every day in first - 2..last + 3 { has_saved_day(result, db, performer_id, day) }
   }

@@ -7,13 +7,19 @@ import ./bookings
 import ./calendar
 import ./calendar { OpenDays }
 import ./fit { Fit }
-import ./job { Action, Job }
+import ./fit_spec
+import ./job { Action, Job, Status }
 import ./jobs { Offer }
-import ./schedule { Schedule }
 import ./state { Note, State }
 
 // The room is worked out in the same transaction that takes it, so two jobs can't both get it.
 export mutation accept(user: User, edit db: State, edit tx: Tx, seen: Seen<Offer>) {
+  // The rules would all hold if every job were refused, so this claims exactly when one isn't.
+  claim succeeds
+    == ((old db).jobs.row(seen.value.id) is some(was)
+      and may_answer(old db, user, old tx.now, seen.value, :proposed)
+      and fit_spec.has_room(old db, user.id, none, was.day(), was.points))
+
   // The performer is booked for just what they read, to the last word of the brief.
   claim if succeeds {
     db.jobs.row(seen.value.id) is some(booked)
@@ -25,17 +31,15 @@ export mutation accept(user: User, edit db: State, edit tx: Tx, seen: Seen<Offer
 
   open = calendar.open_days(db.time_zone, tx.now)
   proposal = job_as_seen(db, user, seen, :accept, open)
-  check_room(fit.schedule_for(db, user, open, proposal), open, proposal)
+  check_room(db, user, open, proposal)
   bookings.save(edit db, edit tx, seen.value.id, Job { ..proposal, status: :accepted }, :accept)
 }
 
-// The rules would all hold if every job were refused, so this claims exactly when one isn't.
-fn check_room(schedule: Schedule, open: OpenDays, proposal: Job) {
-  proved require schedule.covers(open.today)
-    and schedule.covers(open.last)
-    and schedule.covers(proposal.day())
-  claim succeeds == schedule.fits(proposal.day(), proposal.points)
+fn check_room(db: State, user: User, open: OpenDays, proposal: Job) {
+  proved require proposal.performer_id == user.id and proposal.day() >= open.today
+  claim succeeds == fit_spec.has_room(db, user.id, none, proposal.day(), proposal.points)
 
+  schedule = fit.schedule_for(db, user, open, proposal)
   if schedule.fits(proposal.day(), proposal.points) { return }
   fail calls.invalid(Fit(schedule, open, proposal.day(), proposal.points).refusal())
 }
@@ -48,6 +52,14 @@ export mutation decline(
   asked_date: Date?,
   note: Note,
 ) {
+  claim succeeds
+    == (may_answer(old db, user, old tx.now, seen.value, :proposed)
+      and may_ask_for(old db, old tx.now, asked_date))
+  claim if succeeds {
+    db.jobs.row(seen.value.id) is some(saved)
+      and (saved.status, saved.asked_date) == (:declined, asked_date)
+  }
+
   open = calendar.open_days(db.time_zone, tx.now)
   proposal = job_as_seen(db, user, seen, :decline, open)
   if asked_date is some(date) { open.check(date, "asked_date") }
@@ -63,6 +75,14 @@ export mutation withdraw(
   asked_date: Date?,
   note: Note,
 ) {
+  claim succeeds
+    == (may_answer(old db, user, old tx.now, seen.value, :accepted)
+      and may_ask_for(old db, old tx.now, asked_date))
+  claim if succeeds {
+    db.jobs.row(seen.value.id) is some(saved)
+      and (saved.status, saved.asked_date) == (:withdrawn, asked_date)
+  }
+
   open = calendar.open_days(db.time_zone, tx.now)
   accepted = job_as_seen(db, user, seen, :withdraw, open)
   if asked_date is some(date) { open.check(date, "asked_date") }
@@ -78,4 +98,17 @@ fn job_as_seen(db: State, user: User, seen: Seen<Offer>, action: Action, open: O
   saved = access.job_to(db, user, seen.value.id, action, open.today)
   seen.check_unchanged(Offer(seen.value.id, saved))
   saved
+}
+
+// The job is the performer's own, is still as they read it, and isn't in the past.
+spec fn may_answer(db: State, user: User, now: Moment, offer: Offer, status: Status) -> Bool {
+  db.jobs.row(offer.id) is some(saved)
+    and (saved.performer_id, saved.status, user.role) == (user.id, status, 0)
+    and jobs.shows(offer, offer.id, saved)
+    and saved.day() >= calendar.today(db.time_zone, now)
+}
+
+spec fn may_ask_for(db: State, now: Moment, asked_date: Date?) -> Bool {
+  date = asked_date else return true
+  0 <= date.day_number() - calendar.today(db.time_zone, now) <= 365
 }

@@ -5,6 +5,7 @@ import server/backend { Now, User }
 import server/private_rows { Private }
 import ./access
 import ./calendar
+import ./fit_spec { is_off }
 import ./state { DayOff, State }
 
 pub type Note = state.Note
@@ -12,6 +13,21 @@ pub type Note = state.Note
 // Marks every day from `first` to `last`. One that's already off keeps its note, unless there's a
 // new one.
 export mutation mark(user: User, edit db: State, now: Now, first: Date, last: Date, note: Note) {
+  spec today = calendar.today((old db).time_zone, now)
+  claim succeeds
+    == (user.role == 0
+      and today <= first.day_number() <= last.day_number() <= today + 365
+      and every day in first.day_number()..=last.day_number() {
+        ((old db).booked.row((user.id, day)) else 0) == 0
+      })
+
+  claim if succeeds {
+    every day: Int {
+      is_off(db, user.id, day)
+        == (is_off(old db, user.id, day) or first.day_number() <= day <= last.day_number())
+    }
+  }
+
   access.check_is_performer(user)
   open = calendar.open_days(db.time_zone, now)
   open.check(first, "first")
@@ -41,6 +57,14 @@ export mutation mark(user: User, edit db: State, now: Now, first: Date, last: Da
 }
 
 export mutation clear(user: User, edit db: State, now: Now, date: Date) {
+  claim succeeds
+    == (user.role == 0 and 0 <= date.day_number() - calendar.today((old db).time_zone, now) <= 365)
+  claim if succeeds {
+    every day: Int {
+      is_off(db, user.id, day) == (is_off(old db, user.id, day) and day != date.day_number())
+    }
+  }
+
   access.check_is_performer(user)
   calendar.open_days(db.time_zone, now).check(date, "date")
   db.days_off.remove((user.id, date.day_number()))

@@ -9,6 +9,11 @@ pub type Limit = state.Limit
 
 // An Edit keeps a form that was left open on one device from undoing a change made on another.
 export mutation set(user: User, edit db: State, change: Edit<Limit?>) -> Limit? {
+  // The limit that's saved is the one that was typed, even if it's below what's been accepted.
+  spec was = (old db).limits.row(user.id)
+  claim succeeds == (user.role == 0 and (change.over(was) catch _ { none }) is not none)
+  claim if succeeds { db.limits.row(user.id) == change.over(was) }
+
   access.check_is_performer(user)
   limit = change.over(db.limits.get(user.id)) else fail calls.invalid("Enter a number of points.")
   db.limits.put(user.id, limit)

@@ -17,6 +17,7 @@ export mutation propose(
   performer_id: Text,
   terms: Terms,
 ) -> Text {
+  claim succeeds == (user.role >= 1 and can_be_asked(old db, old tx, performer_id, terms.date))
   claim if succeeds {
     db.jobs.row(result) is some(saved)
       and (saved.performer_id, saved.terms, saved.status) == (performer_id, terms, :proposed)
@@ -41,9 +42,14 @@ export mutation change(
   seen_status: Seen<Status>,
   edited: Edit<Terms>,
 ) -> Terms {
+  claim succeeds
+    == ((old db).jobs.row(id) is some(was)
+      and was.status == seen_status.value
+      and may_change(old db, user, old tx.now, was)
+      and (some(edited.over(was.terms)) catch _ { none }) is some(wanted)
+      and can_be_asked(old db, old tx, was.performer_id, wanted.date))
   claim if succeeds {
     (old db).jobs.row(id) is some(was)
-      and was.status == seen_status.value
       and result == edited.over(was.terms)
       and is_asked_again(was, db.jobs.row(id), result)
   }
@@ -57,9 +63,13 @@ export mutation change(
 }
 
 export mutation move(user: User, edit db: State, edit tx: Tx, seen: Seen<Offer>, date: Date) {
+  claim succeeds
+    == ((old db).jobs.row(seen.value.id) is some(was)
+      and jobs.shows(seen.value, seen.value.id, was)
+      and may_change(old db, user, old tx.now, was)
+      and can_be_asked(old db, old tx, was.performer_id, date))
   claim if succeeds {
     (old db).jobs.row(seen.value.id) is some(was)
-      and jobs.shows(seen.value, seen.value.id, was)
       and is_asked_again(was, db.jobs.row(seen.value.id), job.Terms { ..was.terms, date })
   }
 
@@ -71,11 +81,11 @@ export mutation move(user: User, edit db: State, edit tx: Tx, seen: Seen<Offer>,
 }
 
 export mutation cancel(user: User, edit db: State, edit tx: Tx, seen: Seen<Offer>, note: Note) {
-  claim if succeeds {
-    (old db).jobs.row(seen.value.id) is some(was)
+  claim succeeds
+    == ((old db).jobs.row(seen.value.id) is some(was)
       and jobs.shows(seen.value, seen.value.id, was)
-      and db.jobs.row(seen.value.id)?.status == :canceled
-  }
+      and may_change(old db, user, old tx.now, was))
+  claim if succeeds { db.jobs.row(seen.value.id)?.status == :canceled }
 
   access.check_is_manager(user)
   id = seen.value.id
@@ -83,6 +93,22 @@ export mutation cancel(user: User, edit db: State, edit tx: Tx, seen: Seen<Offer
   seen.check_unchanged(Offer(id, saved))
   canceled = Job { ..saved, status: :canceled, asked_date: none }
   bookings.save(edit db, edit tx, id, canceled, :cancel, note: note)
+}
+
+// The user is the job's manager or an admin, and the job isn't canceled or done.
+spec fn may_change(db: State, user: User, now: Moment, saved: Job) -> Bool {
+  is_done = saved.status == :accepted and saved.day() < calendar.today(db.time_zone, now)
+  (user.role >= 5 or (user.role >= 1 and user.id == saved.manager_id))
+    and saved.status != :canceled
+    and not is_done
+}
+
+// The date is in the year ahead, and the performer is at the agency and has a limit.
+spec fn can_be_asked(db: State, tx: Tx, performer_id: Str, date: Date) -> Bool {
+  0 <= date.day_number() - calendar.today(db.time_zone, tx.now) <= 365
+    and tx.members.get(performer_id) is some(member)
+    and (member.role, member.disabled) == (0, false)
+    and db.limits.row(performer_id) is not none
 }
 
 // The job has these terms, and waits for an answer unless they're the very ones that were accepted.
