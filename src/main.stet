@@ -17,8 +17,12 @@ import ./people
 import ./routes
 import ./state { database }
 
-// Nothing else can look inside a private row.
-claim never uses private_rows.read_as except [access.day_off_note, access.open_step]
+// Nothing else can look inside a private row. The rules only answer whether a change is saved.
+claim never uses private_rows.read_as except [
+  access.day_off_note,
+  access.open_step,
+  state.State.rules,
+]
 
 fn main() {
   system.private_file_modes()  // so that this machine's other users can't read what it saves

@@ -1,8 +1,10 @@
 // What each rule in `State.rules` means. Each function looks at one change, from `before` to
 // `after`.
+import server/private_rows
+import server/private_rows { Private }
 import server/saved_state { Tx }
 import ./calendar
-import ./job { Job }
+import ./job { Action, Job, Status, Step }
 import ./roles
 import ./state { State }
 
@@ -87,13 +89,67 @@ pub fn past_is_fixed(before: State, after: State, tx: Tx) -> Bool {
 
 pub fn steps_are_recorded(before: State, after: State) -> Bool {
   after.history.all_old_rows(before.history, _ => false)
-    and after.jobs.all_changes(
-      before.jobs,
-      (id, _, _) => step_count(after, id) > step_count(before, id),
-    )
+    and after.jobs.all_changes(before.jobs, (_, _, changed) => {
+      changed is not some(job)
+        or after.history.count_under(job.performer_id)
+          > before.history.count_under(job.performer_id)
+    })
+}
+
+// This adds to the rule above when one change saves several of a performer's jobs.
+pub fn each_job_has_a_step(before: State, after: State) -> Bool {
+  after.jobs.all_changes(before.jobs, (id, _, _) => step_count(after, id) > step_count(before, id))
 }
 
 fn step_count(db: State, job_id: Str) -> Int { db.history.count_by(it => it.job, job_id) }
+
+// A row's owner decides who may read it.
+pub fn steps_are_private(before: State, after: State) -> Bool {
+  after.history.all_changes(before.history, (key, _, added) => {
+    added is not some(row)
+      or (row.owner == key.0
+        and step_in(row) is some(step)
+        and after.jobs.get(step.job_id) is some(job)
+        and job.performer_id == key.0)
+  })
+}
+
+pub fn steps_are_signed(before: State, after: State, tx: Tx) -> Bool {
+  after.history.all_changes(before.history, (_, _, added) => {
+    added is not some(row)
+      or (step_in(row) is some(step) and step.actor_id == tx.user_id and step.at == tx.now)
+  })
+}
+
+pub fn steps_have_terms(before: State, after: State) -> Bool {
+  after.history.all_changes(before.history, (_, _, added) => {
+    added is not some(row)
+      or (step_in(row) is some(step)
+        and after.jobs.get(step.job_id) is some(job)
+        and step.date == job.terms.date
+        and step.points == job.points)
+  })
+}
+
+pub fn steps_have_actions(before: State, after: State) -> Bool {
+  after.history.all_changes(before.history, (_, _, added) => {
+    added is not some(row)
+      or (step_in(row) is some(step)
+        and after.jobs.get(step.job_id) is some(job)
+        and job.status == status_after(step.action)
+        and (step.action == :propose) == (before.jobs.get(step.job_id) is none))
+  })
+}
+
+table status_after(action: Action) -> Status {
+  :propose or :change => :proposed
+  :accept             => :accepted
+  :decline            => :declined
+  :withdraw           => :withdrawn
+  :cancel             => :canceled
+}
+
+fn step_in(row: Private<Step>) -> Step? { copy try row.read(private_rows.read_as(row.owner)) }
 
 pub fn totals_add_up(before: State, after: State) -> Bool {
   after.jobs.totals_match(

@@ -84,7 +84,11 @@ pub State is saved_state.Stored {
     // A new table won't compile until it's listed here, as a reminder to give it a rule.
     State { time_zone: _, names: _, limits: _, days_off: _, jobs: _, booked: _, history: _ } = after
 
-    tx.guard_rule("only an admin sets someone else's name", rules.names_are_own(before, after, tx))
+    kept_names = tx.keeps_rule(
+      "only an admin sets someone else's name",
+      rules.names_are_own(before, after, tx),
+    )
+    proved require kept_names
 
     kept_limits = tx.keeps_rule(
       "only a performer changes their own limit",
@@ -134,7 +138,32 @@ pub State is saved_state.Stored {
     kept_past = tx.keeps_rule("the past isn't changed", rules.past_is_fixed(before, after, tx))
     proved require kept_past
 
-    tx.guard_rule("each step is recorded for good", rules.steps_are_recorded(before, after))
+    kept_steps =
+      tx.keeps_rule("each step is recorded for good", rules.steps_are_recorded(before, after))
+    proved require kept_steps
+
+    tx.guard_rule(
+      "each job that's changed gets a step of its own",
+      rules.each_job_has_a_step(before, after),
+    )
+
+    kept_owners = tx.keeps_rule(
+      "a step is private to its job's performer",
+      rules.steps_are_private(before, after),
+    )
+    proved require kept_owners
+
+    kept_actors =
+      tx.keeps_rule("a step says who took it, and when", rules.steps_are_signed(before, after, tx))
+    proved require kept_actors
+
+    kept_terms =
+      tx.keeps_rule("a step has its job's date and points", rules.steps_have_terms(before, after))
+    proved require kept_terms
+
+    kept_actions =
+      tx.keeps_rule("a step says what became of its job", rules.steps_have_actions(before, after))
+    proved require kept_actions
   }
 
   // These are true of all the rows, and a release tests them on the rows that it starts with.

@@ -2,7 +2,8 @@
 // would notice if a rule were weakened or removed.
 
 import time { Date }
-import ./job { Status, Terms }
+import server/private_rows
+import ./job { Action, Status, Terms }
 
 // Today is day 5. Luna has a limit of 10 and day 15 off. She has done one of Mori's jobs, accepted
 // another, and hasn't answered a third.
@@ -27,22 +28,47 @@ fn job_on(day: time.DayNumber, status: Status, points: Int = 4) -> Job {
   Job { performer_id: "luna", manager_id: "mori", terms, points, status }
 }
 
+const noon = Moment.epoch() + 24h * 5 + 12h
+
 // Saves a job with its totals and a step in its history, and without any of the mutations' checks.
 fn force(edit db: State, id: Str, job: Job) {
+  add_step(edit db, job.performer_id, step_to(db, id, job))
   if db.jobs.get(id) is some(was) { add_points(edit db, was, -was.booked_points()) }
   add_points(edit db, job, job.booked_points())
   db.jobs.put(id, job)
-  step = Step {
+}
+
+// A true step, but for its actor, which `broken_from` fills in.
+fn step_to(db: State, id: Str, job: Job) -> Step {
+  action: Action = match job.status {
+    :proposed => if db.jobs.has(id) { :change } else { :propose }
+    :accepted => :accept
+    :declined => :decline
+    :withdrawn => :withdraw
+    :canceled => :cancel
+  }
+
+  Step {
     job_id: id,
     actor_id: "",
-    at: Moment.epoch(),
-    action: :change,
+    at: noon,
+    action,
     date: job.terms.date,
     points: job.points,
     note: "",
   }
+}
 
-  db.history.insert(("luna", "{db.history.size()}"), Private("luna", step))
+fn add_step(edit db: State, performer_id: Str, step: Step) {
+  db.history.insert((performer_id, "{db.history.size()}"), Private(performer_id, step))
+}
+
+fn sign_new_steps(before: State, edit after: State, user_id: Str) {
+  for (key, row) in after.history.all().to_list() {
+    step = row.read(private_rows.read_as(row.owner)) else never
+    if before.history.has(key) or not step.actor_id.is_empty() { continue }
+    after.history.put(key, Private(row.owner, Step { ..step, actor_id: user_id }))
+  }
 }
 
 fn add_points(edit db: State, job: Job, points: Int) {
@@ -70,8 +96,9 @@ fn broken_by_accepting(day: time.DayNumber, points: Int) -> Text {
 
 fn broken_from(before: State, user_id: Str, make_edit: fn(edit State)) -> Text {
   var after = copy before
-  var tx = saved_state.fake_tx(user_id, Moment.epoch() + 24h * 5, role_of(user_id).rank())
+  var tx = saved_state.fake_tx(user_id, noon, role_of(user_id).rank())
   make_edit(edit after)
+  sign_new_steps(before, edit after, user_id)
   saved_state.run_rules(before, after, edit tx)
   if tx.broken_rule is some(rule) { "{rule.text()}" } else { "" }
 }
@@ -165,6 +192,45 @@ test "each step is recorded for good" {
   rule = "each step is recorded for good"
   expect broken_by("mori", db => db.jobs.put("open", job_on(20, :canceled))) == rule
   expect broken_by("admin", db => db.history.remove(("luna", "0"))) == rule
+}
+
+// The same, for Mori's canceling the open job, with a step that `falsify` has changed.
+fn broken_by_step(owner: Str, falsify: fn(edit Step)) -> Text {
+  broken_by("mori", db => {
+    canceled = job_on(20, :canceled)
+    var step = step_to(db, "open", canceled)
+    falsify(edit step)
+    db.history.insert(("luna", "new"), Private(owner, step))
+    db.jobs.put("open", canceled)
+  })
+}
+
+test "a step is never rewritten, and each job that's changed gets its own" {
+  rewritten = Private("luna", step_to(sample_state(), "open", job_on(20, :proposed)))
+  expect broken_by("admin", db => db.history.put(("luna", "2"), rewritten))
+    == "each step is recorded for good"
+  expect broken_by_step("luna", step => step.job_id = "accepted")
+    == "each job that's changed gets a step of its own"
+}
+
+test "a step is true, and is private to its job's performer" {
+  expect broken_by_step("luna", step => step.note = "Sorry") == ""
+  expect broken_by_step(each("mori", "kai"), _ => {}) == "a step is private to its job's performer"
+  expect broken_by(
+    "mori",
+    db => add_step(edit db, "kai", step_to(db, "open", job_on(20, :proposed))),
+  ) == "a step is private to its job's performer"
+  expect broken_by_step("luna", step => step.actor_id = "sato")
+    == "a step says who took it, and when"
+  expect broken_by_step("luna", step => step.at = noon - 1h) == "a step says who took it, and when"
+  expect broken_by_step("luna", step => step.points = 5) == "a step has its job's date and points"
+  expect broken_by_step("luna", step => step.date = Date.from_day_number(21))
+    == "a step has its job's date and points"
+  expect broken_by_step("luna", step => step.action = :decline)
+    == "a step says what became of its job"
+  first_step = step_to(State {}, "open", job_on(20, :proposed))
+  expect broken_by("mori", db => add_step(edit db, "luna", first_step))
+    == "a step says what became of its job"
 }
 
 test "a day's points are the sum of its accepted jobs" {
