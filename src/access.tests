@@ -1,6 +1,6 @@
 import calls { Edit, Seen }
 import server/access_test { Customer }
-import server/scenarios { TestClient, anonymous }
+import server/scenarios { TestClient, anonymous, as_user }
 import server/two_worlds
 import ./account { joined, signed_in }
 import ./answers
@@ -36,6 +36,8 @@ test "only an admin can tell what a member's email address is" with scenarios {
     )
 
     ask_about(bo, luna)
+    ann_id = admin.send(Server.people.list()).first_where(it => it.name == "Ann")?.id else never
+    preview_as([bo, anonymous()], ann_id, none)
   })
 }
 
@@ -43,14 +45,16 @@ test "nobody but its writer can tell what the note on a day off says" with scena
   set_time_limit(5m)
   two_worlds.run(play, worlds => {
     (mori, luna) = (new_manager("mori"), new_performer("luna", 10))
+    outsiders = [copy mori, signed_in("admin"), new_performer("kai", 10)]
     _ = worlds.secretly_either(
       owner: luna,
-      outsiders: [mori, signed_in("admin"), new_performer("kai", 10)],
+      outsiders: outsiders,
       () => luna.post_call(Server.days_off.mark(march(4), march(4), "Throat clinic")),
       () => luna.post_call(Server.days_off.mark(march(4), march(4), "An audition")),
     )
 
     ask_about(mori, luna)
+    preview_as(outsiders, id_of(luna), offer_job(mori, luna, 4, 1))
   })
 }
 
@@ -72,6 +76,7 @@ test "a performer can't tell anything about another's work" with scenarios {
       and e.kind is :forbidden
     changing = Server.proposals.change(id, Seen.of(:proposed), Edit.of(chat(4, 6), chat(4, 1)))
     expect kai.send(changing) fails e and e.kind is :forbidden
+    for performer in [luna, kai] { preview_as([kai, anonymous()], id_of(performer), id) }
   })
 }
 
@@ -82,22 +87,30 @@ fn ask_about(manager: TestClient, performer: TestClient) {
   _ = manager.send(Server.proposals.change(id, Seen.of(:proposed), Edit.of(chat(4, 2), chat(4, 3))))
 }
 
+// two_worlds can't try all of a preview's arguments together. These are the ones near the secrets.
+fn preview_as(outsiders: [TestClient], performer_id: Str, job_id: Text?) {
+  for outsider in outsiders {
+    for day in 3..=5 {
+      for (points, replaced_id) in [(2, none), (11, none), (2, copy job_id)] {
+        _ = outsider.post_call(Server.fit.preview(performer_id, march(day), points, replaced_id))
+      }
+    }
+  }
+}
+
 const not_for_managers =
   "/_calls/people/* /_calls/limits/* /_calls/days_off/* /_calls/agency/* /_calls/answers/*"
 
-// This is called for each of two performers, on one server.
+// This is called for each of two performers, on one server. A request that only works once is tried
+// first by each role that the set-up has finished with. So the manager proposes from a second
+// device, and the performer has given every answer before a job is canceled.
 fn set_up_users(name: Str) -> Customer {
-  (performer, signed_out, admin) = (joined(name), joined("old-{name}"), signed_in("admin"))
+  changed = joined(name).post_call(Server.account.change_password("a-password", "a-password"))
+  performer = as_user(name).with_login(changed)
+  (signed_out, admin) = (joined("old-{name}"), signed_in("admin"))
   expect signed_out.post("/_calls/sign_out", "").status() == 204
   (manager, (leaver, leaver_id)) = (new_manager("manager-{name}"), invited("left-{name}", :admin))
-  set_limit(performer, 12)
-  performer.send(Server.days_off.mark(march(9), march(9), "{name} rests"))
-  _ = offer_job(manager, performer, 4, 3, title: "{name} sings")
-  _ = book(manager, performer, 6, 3, title: "{name} talks")
-  declined_id = offer_job(manager, performer, 12, 3, title: "{name} plays")
-  performer.send(Server.answers.decline(seen_by(performer, declined_id), none, "{name} is ill"))
-  canceled_id = offer_job(manager, performer, 14, 3, title: "{name} records")
-  manager.send(Server.proposals.cancel(seen_by(manager, canceled_id), ""))
+  fill_schedule(second_device("manager-{name}"), performer, name)
   Customer {
     people: [performer],
     staff: [copy admin, copy manager],  // They may see every performer's work.
@@ -108,4 +121,25 @@ fn set_up_users(name: Str) -> Customer {
     refused: [(signed_out, "/_calls/account/me"), (manager, not_for_managers)],
     leavers: [(leaver, admin.new_call(Server.people.set_disabled(leaver_id, true)))],
   }
+}
+
+fn second_device(name: Str) -> TestClient {
+  signing_in = Server.account.sign_in("{name}@example.com", "a-password")
+  as_user("{name}-phone").with_login(anonymous().post_call(signing_in))
+}
+
+// Leaves a day off, and a job with each status.
+fn fill_schedule(manager: TestClient, performer: TestClient, name: Str) {
+  set_limit(performer, 12)
+  performer.send(Server.days_off.mark(march(9), march(9), "{name} rests"))
+  _ = offer_job(manager, performer, 4, 3, title: "{name} sings")
+  _ = book(manager, performer, 6, 3, title: "{name} talks")
+  declined_id = offer_job(manager, performer, 12, 3, title: "{name} plays")
+  performer.send(Server.answers.decline(seen_by(performer, declined_id), none, "{name} is ill"))
+  withdrawn_id = book(manager, performer, 16, 3, title: "{name} reads")
+  performer.send(
+    Server.answers.withdraw(seen_by(performer, withdrawn_id), none, "{name} is hoarse")
+  )
+  canceled_id = offer_job(manager, performer, 14, 3, title: "{name} records")
+  manager.send(Server.proposals.cancel(seen_by(manager, canceled_id), ""))
 }

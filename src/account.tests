@@ -70,6 +70,23 @@ test "signing in takes the right password, which its owner can change" with scen
   })
 }
 
+test "a new password takes the old one, and signs out the other devices" with scenarios {
+  play(() => {
+    (ann, phone) = (joined("ann"), signed_in("ann"))
+    expect phone.send(Server.account.change_password("a-wrong-one", "a-thief's-one")) fails e
+      and e.kind is :invalid
+    ann.send(Server.account.change_password("a-password", "another-password"))
+    expect phone.send(Server.account.me()) fails e and e.kind is :signed_out
+    works = ["a-password", "a-thief's-one", "another-password"].map(
+      password => anonymous()
+          .post_call(Server.account.sign_in("ann@example.com", password))
+          .status()
+        == 200
+    )
+    expect works == [false, false, true]
+  })
+}
+
 test "nobody joins without the code that was mailed to their address" with scenarios {
   play(() => {
     since = checkpoint()
