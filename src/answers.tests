@@ -148,12 +148,15 @@ test "yesterday's work still counts after a restart, and can't be taken back" {
   })
 }
 
-test "of five jobs that are accepted at once, only as many as fit are booked" {
+// Each generated `first` is run in another order of the server's tasks.
+test "of five jobs that are accepted at once, only as many as fit are booked" (first: u8) {
+  set_time_limit(2m)
   play(() => {
     (mori, luna) = (new_manager("mori"), new_performer("luna", 10))
     offers = [3, 4, 4, 5, 5].map(day => seen_by(luna, offer_job(mori, luna, day, 4)))
     simulate(only: [], () => {
-      replies = tasks.map_index(5, i => luna.post_call(Server.answers.accept(offers[i])))
+      replies =
+        tasks.map_index(5, i => luna.post_call(Server.answers.accept(offers[(i + first) % 5])))
       expect replies.count(reply => reply.status() == 200) == 2
     })
   })

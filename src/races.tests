@@ -1,0 +1,126 @@
+// Calls that arrive at once. Each generated input is also run in its own order of the server's
+// tasks, so this tries hundreds of orders where a fixed race gets a dozen.
+import calls { Edit, Seen }
+import tasks
+import server/scenarios { Reply, TestClient }
+import ./account { signed_in }
+import ./answers
+import ./board
+import ./days_off
+import ./helpers { accept_job, new_performer, offer_job, seen_by }
+import ./job { Status, Terms }
+import ./jobs { Offer }
+import ./limits
+import ./main { march, play }
+import ./proposals
+
+// They're all in one stretch, and the limit is 10. Only `booked` has been accepted.
+table Slot | day: Int | points: Int {
+  early    | 3        | 6
+  small    | 4        | 2
+  booked   | 4        | 3
+  late     | 5        | 6
+}
+
+// Each caller goes by the jobs as they were before the race.
+type Racer = accept(Slot) | rewrite(Slot) | cancel(Slot) | take_off(Slot) | withdraw | lower_limit
+
+data Standing { status: Status, is_rewritten: Bool = false }
+data Outcome { jobs: List<Standing>, is_off: List<Bool> = [false, false, false], limit: Int = 10 }
+
+const start = Outcome {
+  jobs: Slot.all.map(slot => Standing {
+    status: if slot == :booked { :accepted } else { :proposed },
+  }),
+}
+
+// Returns whether the call would succeed if it came next.
+fn Outcome.take_turn(edit self, racer: Racer) -> Bool {
+  match racer {
+    :accept(slot) => {
+      has_room = @accepted().sum(other => other.points) + slot.points <= @limit
+      slot != :booked
+        and has_room
+        and not @is_off[slot.day - 3]
+        and @move_on(slot, Standing { status: :accepted })
+    }
+    :rewrite(slot) => @move_on(slot, Standing { status: :proposed, is_rewritten: true })
+    :cancel(slot) => @move_on(slot, Standing { status: :canceled })
+    :withdraw => @move_on(:booked, Standing { status: :withdrawn })
+    :take_off(slot) => {
+      if @accepted().any(other => other.day == slot.day) { return false }
+      @is_off[slot.day - 3] = true
+      true
+    }
+    :lower_limit => replace(edit @limit, 5) == 10
+  }
+}
+
+fn Outcome.accepted(self) -> List<Slot> {
+  Slot.all.filter(slot => @jobs[Int(slot)].status == :accepted)
+}
+
+fn Outcome.move_on(edit self, slot: Slot, next: Standing) -> Bool {
+  if @jobs[Int(slot)] != start.jobs[Int(slot)] { return false }
+  @jobs[Int(slot)] = next
+  true
+}
+
+// Whether taking the calls one at a time, in some order, gives the same replies and the same end.
+fn explains(so_far: Outcome, left: [(Racer, Bool)], end: Outcome) -> Bool {
+  for i, (racer, has_succeeded) in left {
+    var next = copy so_far
+    if next.take_turn(racer) == has_succeeded and explains(next, left[..i] + left[i + 1..], end) {
+      return true
+    }
+  }
+
+  left.is_empty() and so_far == end
+}
+
+fn send(racer: Racer, boss: TestClient, luna: TestClient, seen: [Seen<Offer>]) -> Reply {
+  match racer {
+    :accept(slot) => luna.post_call(Server.answers.accept(seen[Int(slot)]))
+    :rewrite(slot) => {
+      offer = seen[Int(slot)].value
+      edited = Edit.of(offer.terms, Terms { ..offer.terms, brief: "Growl." })
+      boss.post_call(Server.proposals.change(offer.id, Seen.of(offer.status), edited))
+    }
+    :cancel(slot) => boss.post_call(Server.proposals.cancel(seen[Int(slot)], ""))
+    :withdraw => luna.post_call(Server.answers.withdraw(seen[Int(Slot.booked)], none, ""))
+    :take_off(slot) => luna.post_call(Server.days_off.mark(march(slot.day), march(slot.day), ""))
+    :lower_limit => luna.post_call(Server.limits.set(Edit.of(some(10), some(5))))
+  }
+}
+
+test "two acceptances and any three other calls at once end as if they had taken turns" (
+  first: Slot,
+  second: Slot,
+  others: [Racer; 3],
+) with scenarios {
+  set_time_limit(2m)
+  play(() => {
+    (boss, luna) = (signed_in("admin"), new_performer("luna", 10))
+    ids = Slot.all.map(slot => offer_job(boss, luna, slot.day, slot.points))
+    accept_job(luna, ids[Int(Slot.booked)])
+    seen = ids.map(id => seen_by(luna, id))
+    racers: [Racer] = [others[0], :accept(first), others[1], :accept(second), others[2]]
+    statuses =
+      simulate(only: [], () => tasks.map_index(5, i => send(racers[i], boss, luna, seen).status()))
+    expect statuses.all(status => status is 200 | 400 | 403 | 409)
+
+    offers = ids.map(id => seen_by(luna, id).value)
+    lane = luna.send(Server.board.own_weeks(0))?.lane else never
+    end = Outcome {
+      jobs: offers.map(offer => Standing {
+        status: offer.status,
+        is_rewritten: offer.terms.brief != "",
+      }),
+      is_off: lane.days[2..5].map(day => day.is_off),
+      limit: lane.limit,
+    }
+
+    expect explains(start, List.filled_by(5, i => (racers[i], statuses[i] == 200)), end)
+    expect lane.days[4].rolling == end.accepted().sum(slot => slot.points)
+  })
+}
