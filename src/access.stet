@@ -110,6 +110,16 @@ pub fn jobs_of(
     }
   }
 
+  claim if succeeds {
+    every id: Text {
+      if db.jobs.row(id) is some(saved)
+          and saved.performer_id == performer_id
+          and first <= saved.day() <= last {
+        result.any(found => found.0 == id)
+      }
+    }
+  }
+
   if not may_see_work_of(user, performer_id) { fail no_such_performer() }
   by_day = db.jobs.all_by(it => it.performer_and_day)
   by_day.from((performer_id, first)).through((performer_id, last)).to_list()
@@ -117,12 +127,18 @@ pub fn jobs_of(
 
 // The same for all the performers whom the user may see.
 pub fn visible_jobs(db: State, user: User, first: Int, last: Int) -> List<(Text, Job)> {
+  claim if succeeds {
+    every (_, saved) in result { saved.performer_id == user.id or user.role >= 1 }
+  }
+
   if not roles.is_manager(user.role) { return jobs_of(db, user, user.id, first, last) }
   db.jobs.all_by(it => it.day).from(first).through(last).to_list()
 }
 
 // The jobs that this manager proposed for `first` or later.
 pub fn jobs_managed_by(db: State, user: User, first: Int) -> List<(Text, Job)> {
+  claim succeeds == (user.role >= 1)
+
   check_is_manager(user)
   var found = db.jobs.all_by(it => it.day).from(first).to_list()
   found.retain(((_, saved)) => saved.manager_id == user.id)

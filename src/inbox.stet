@@ -15,10 +15,25 @@ export query waiting(user: User, db: State, now: Now) -> List<JobCard> {
     }
   }
 
+  claim if succeeds {
+    every id: Text {
+      if db.jobs.row(id) is some(saved)
+          and (saved.performer_id, saved.status) == (user.id, :proposed)
+          and saved.day() >= calendar.today(db.time_zone, now) {
+        result.any(card => card.offer.id == id)
+      }
+    }
+  }
+
   access.check_is_performer(user)
   open = calendar.open_days(db.time_zone, now)
   var cards = List<JobCard>()
-  for (id, saved) in access.jobs_of(db, user, user.id, open.today, Int.max_value()) {
+  upcoming = access.jobs_of(db, user, user.id, open.today, Int.max_value())
+  for at, (id, saved) in upcoming {
+    invariant every i in 0..at {
+      upcoming[i].1.status != :proposed or cards.any(card => card.offer.id == upcoming[i].0)
+    }
+
     if saved.status == :proposed { cards.push(jobs.card(db, user, open, id, saved)) }
   }
 

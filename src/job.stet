@@ -29,6 +29,12 @@ pub data Job {
 
 pub fn Job.day(self) -> DayNumber { @terms.date.day_number() }
 
+// The rules and the mutations both go by `day` and `points`, so they'd share a mistake in either.
+pub proof fn follows_its_terms(job: Job) {
+  claim Date.from_day_number(job.day()) == job.terms.date
+  claim job.terms.points() == job.terms.kind.rate * job.terms.hours + job.terms.extra
+}
+
 // What the job counts for against its performer's limit.
 pub fn Job.booked_points(self) -> Int {
   claim result == if @status == :accepted { @points } else { 0 }

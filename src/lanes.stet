@@ -2,9 +2,10 @@
 import fields
 import time { Date, DayNumber }
 import server/backend { User }
-import ../share/scoring { Kind }
+import ../share/scoring { Kind, Points }
 import ./access
 import ./account
+import ./fit_spec
 import ./job { Job }
 import ./schedule { Schedule }
 import ./state { State }
@@ -50,9 +51,22 @@ pub fn Span.new(today: DayNumber, offset: WeekOffset, weeks: Int) -> Span {
 pub type WeekOffset = Int where -2_600 <= it <= 2_600
 
 pub fn Lane.new(db: State, user: User, performer_id: Str, span: Span) -> Lane {
+  claim if succeeds {
+    (performer_id == user.id or user.role >= 1)
+      and db.limits.row(performer_id) == some(result.limit)
+      and every i in 0..result.days.size {
+        is_true_of(result.days[i], db, user, performer_id, span.first + i)
+      }
+  }
+
   schedule = access.schedule(db, user, performer_id, span.first, span.last)
   var days = List<Day>()
   for day in span.first..=span.last {
+    invariant days.size == day - span.first
+    invariant every i in 0..days.size {
+      is_true_of(days[i], db, user, performer_id, span.first + i)
+    }
+
     days.push(Day {
       date: Date.from_day_number(day),
       booked: schedule.booked_on(day),
@@ -66,6 +80,10 @@ pub fn Lane.new(db: State, user: User, performer_id: Str, span: Span) -> Lane {
   }
 
   for (id, saved) in access.jobs_of(db, user, performer_id, span.first, span.last) {
+    invariant every i in 0..days.size {
+      is_true_of(days[i], db, user, performer_id, span.first + i)
+    }
+
     standing = standing_of(saved, schedule, span.today) else continue
     days[saved.day() - span.first].jobs.push(DayJob {
       id,
@@ -78,6 +96,18 @@ pub fn Lane.new(db: State, user: User, performer_id: Str, span: Span) -> Lane {
   }
 
   Lane { id: performer_id, name: account.name_of(db, performer_id), limit: schedule.limit, days }
+}
+
+// A day's figures are those of the saved rows, and its note is only there for whoever wrote it.
+spec fn is_true_of(shown: Day, db: State, user: User, performer_id: Str, day: Int) -> Bool {
+  shown.date.day_number() == day
+    and shown.booked == fit_spec.work_on(db, performer_id, none, day)
+    and shown.rolling == fit_spec.three_days_from(db, performer_id, none, day - 2)
+    and shown.is_off == fit_spec.is_off(db, performer_id, day)
+    and (shown.note == "" or db.days_off.row((performer_id, day))?.owner == user.id)
+    and every points: Points {
+      (points <= shown.room) == fit_spec.has_room(db, performer_id, none, day, points)
+    }
 }
 
 // It's none for a job that isn't going to happen, which takes no place in a calendar.
