@@ -30,14 +30,14 @@ test "only an admin can tell what a member's email address is" with scenarios {
     (admin, bo, luna) = (signed_in("admin"), new_manager("bo"), new_performer("luna", 10))
     _ = worlds.secretly_either(
       owner: admin,
-      outsiders: [bo, anonymous()],
+      outsiders: [bo, luna, anonymous()],
       () => admin.post_call(Server.people.invite("Ann", "ann@example.com", :performer)),
       () => admin.post_call(Server.people.invite("Ann", "amy@example.com", :performer)),
     )
 
     ask_about(bo, luna)
     ann_id = admin.send(Server.people.list()).first_where(it => it.name == "Ann")?.id else never
-    preview_as([bo, anonymous()], ann_id, none)
+    preview_as([bo, luna, anonymous()], ann_id, none)
   })
 }
 
@@ -77,6 +77,24 @@ test "a performer can't tell anything about another's work" with scenarios {
     changing = Server.proposals.change(id, Seen.of(:proposed), Edit.of(chat(4, 6), chat(4, 1)))
     expect kai.send(changing) fails e and e.kind is :forbidden
     for performer in [luna, kai] { preview_as([kai, anonymous()], id_of(performer), id) }
+  })
+}
+
+test "a performer can't tell that another was offered a job, even by their own jobs' ids"
+    with scenarios {
+  set_time_limit(5m)
+  two_worlds.run(play, worlds => {
+    (mori, luna, kai) = (new_manager("mori"), new_performer("luna", 10), new_performer("kai", 10))
+    own_id = offer_job(mori, kai, 4, 6)
+    _ = worlds.secretly(owner: luna, outsiders: [kai, anonymous()], () => {
+      seen = seen_by(luna, offer_job(mori, luna, 4, 6, title: "Secret debut"))
+      luna.post_call(Server.answers.decline(seen, march(5), "I'm seeing a doctor"))
+    })
+
+    _ = book(mori, kai, 5, 4)
+    changing = Server.proposals.change(own_id, Seen.of(:proposed), Edit.of(chat(4, 6), chat(4, 1)))
+    expect kai.send(changing) fails e and e.kind is :forbidden
+    for performer in [luna, kai] { preview_as([kai, anonymous()], id_of(performer), own_id) }
   })
 }
 

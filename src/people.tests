@@ -62,3 +62,29 @@ test "an admin can disable another, even the first, but not themselves" with sce
     expect ann.send(Server.people.set_disabled(ann_id, true)) fails e and e.kind is :forbidden
   })
 }
+
+test "only an admin withdraws an invitation, and its link then lets nobody in" with scenarios {
+  play(() => {
+    (admin, (mori, _), (luna, _)) = (signed_in("admin"), invited("mori", :manager), invited("luna"))
+    since = checkpoint()
+    admin.send(Server.people.invite("Ann", "ann@example.com", :performer))
+    (code, withdrawing) = (mailed_code("ann", since), Server.people.withdraw(id_of(admin, "ann")))
+    for other in [mori, luna] {
+      expect other.send(withdrawing) fails e and e.kind is :forbidden
+    }
+
+    admin.send(withdrawing)
+    expect anonymous().send(Server.reset.set_password(code, "a-password")) fails e
+      and e.kind is :invalid
+    expect admin.send(Server.people.list()).size == 3
+  })
+}
+
+test "inviting a member again doesn't change their name or role" with scenarios {
+  play(() => {
+    (admin, (luna, _)) = (signed_in("admin"), invited("luna"))
+    _ = admin.post_call(Server.people.invite("Other", "luna@example.com", :manager))
+    me = luna.send(Server.account.me())
+    expect (me.name, me.role) == ("luna", :performer)
+  })
+}

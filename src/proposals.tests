@@ -1,5 +1,6 @@
 import server/scenarios { kill, start, wait }
 import ./account { signed_in }
+import ./answers
 import ./helpers {
   book, chat, id_of, new_manager, new_performer, offer_job, rewrite, rewritten_chats, seen_by,
   stage_of,
@@ -102,5 +103,18 @@ test "a proposal is saved once, even if it's sent again after a restart" {
     kill()
     start([])
     expect same_call.send(proposing) == id and stage_of(luna, id) == :waiting
+  })
+}
+
+test "a new role ends what the old one allowed, and the jobs stay" {
+  play(() => {
+    (admin, mori, luna) = (signed_in("admin"), new_manager("mori"), new_performer("luna", 10))
+    seen = seen_by(luna, offer_job(mori, luna, 4, 1))
+    admin.send(Server.people.set_role(id_of(mori), :performer))
+    admin.send(Server.people.set_role(id_of(luna), :manager))
+    expect mori.send(Server.jobs.one(seen.value.id)) fails e and e.kind is :not_found
+    expect mori.send(Server.proposals.cancel(seen, "")) fails e and e.kind is :forbidden
+    expect luna.send(Server.answers.accept(seen)) fails e and e.kind is :forbidden
+    expect stage_of(admin, seen.value.id) == :waiting
   })
 }
