@@ -13,7 +13,10 @@ import server/http
 import server/private_rows
 import server/saved_state
 import ./access
+import ./answers
+import ./bookings
 import ./people
+import ./proposals
 import ./routes
 import ./state { database }
 
@@ -22,6 +25,18 @@ claim never uses private_rows.read_as except [
   access.day_off_note,
   access.open_step,
   state.State.rules,
+]
+
+// The store's rules can't see what a person had read, so each of these has its own claims about
+// that. Give a new mutation such claims before it's listed here.
+claim never uses bookings.save except [
+  answers.accept,
+  answers.decline,
+  answers.withdraw,
+  proposals.propose,
+  proposals.change,
+  proposals.move,
+  proposals.cancel,
 ]
 
 fn main() {
