@@ -131,6 +131,16 @@ pub fn visible_jobs(db: State, user: User, first: Int, last: Int) -> List<(Text,
     every (_, saved) in result { saved.performer_id == user.id or user.role >= 1 }
   }
 
+  claim if succeeds {
+    every id: Text {
+      if db.jobs.row(id) is some(saved)
+          and (saved.performer_id == user.id or user.role >= 1)
+          and first <= saved.day() <= last {
+        result.any(found => found.0 == id)
+      }
+    }
+  }
+
   if not roles.is_manager(user.role) { return jobs_of(db, user, user.id, first, last) }
   db.jobs.all_by(it => it.day).from(first).through(last).to_list()
 }

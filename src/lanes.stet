@@ -54,6 +54,7 @@ pub fn Lane.new(db: State, user: User, performer_id: Str, span: Span) -> Lane {
   claim if succeeds {
     (performer_id == user.id or user.role >= 1)
       and db.limits.row(performer_id) == some(result.limit)
+      and result.days.size == max(0, span.last - span.first + 1)
       and every i in 0..result.days.size {
         is_true_of(result.days[i], db, user, performer_id, span.first + i)
       }
@@ -80,6 +81,7 @@ pub fn Lane.new(db: State, user: User, performer_id: Str, span: Span) -> Lane {
   }
 
   for (id, saved) in access.jobs_of(db, user, performer_id, span.first, span.last) {
+    invariant days.size == max(0, span.last - span.first + 1)
     invariant every i in 0..days.size {
       is_true_of(days[i], db, user, performer_id, span.first + i)
     }
@@ -103,6 +105,13 @@ spec fn is_true_of(shown: Day, db: State, user: User, performer_id: Str, day: In
   shown.date.day_number() == day
     and shown.booked == fit_spec.work_on(db, performer_id, none, day)
     and shown.rolling == fit_spec.three_days_from(db, performer_id, none, day - 2)
+    and shown.fullest == max(
+      shown.rolling,
+      max(
+        fit_spec.three_days_from(db, performer_id, none, day - 1),
+        fit_spec.three_days_from(db, performer_id, none, day),
+      ),
+    )
     and shown.is_off == fit_spec.is_off(db, performer_id, day)
     and (shown.note == "" or db.days_off.row((performer_id, day))?.owner == user.id)
     and every points: Points {
