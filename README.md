@@ -19,27 +19,43 @@ For every mutation, including any that's added later. These are also checked on 
 - Only a performer changes their own limit and days off, or answers their own jobs. A job is accepted only as it was proposed, and can't be edited while it stays accepted.
 - Only a manager or an admin proposes a job, and only its own manager or an admin changes or cancels it. Each proposal is scored by its kind, hours and extra points.
 - No job is deleted or handed to someone else, or changed once it's canceled.
-- No job is proposed or accepted for a day before today, and accepted work on such a day isn't changed. Working out today in the agency's time zone is only tested. Only an admin chooses that zone.
+- No job is proposed or accepted for a day before today, and accepted work on such a day isn't changed.
+- A change to a job adds to its performer's history, which is never edited. Each step has the true person, time, action, date and points, and belongs to the job's performer. Its note is only tested.
+- Only an admin chooses the time zone, or sets someone else's name.
 
-For the functions that decide:
-- The test for room passes a job exactly when its day isn't off and its three stretches stay within the limit, and a day's "Room for" is the largest job that passes. That a job which passes is then saved is only tested.
-- The search for a date finds the nearest one that fits in the range that it's given, if there is one. That it's given today to a year ahead is only tested.
+For the mutations that there are now. A new one needs claims of its own.
+- A performer is booked only for the title, brief, date, kind, hours, extra points and score that their Accept was sent with. That the page sends what it showed is only tested.
+- Accepting succeeds exactly when the job is the performer's own, is still waiting and unchanged, isn't past or on a day off, and has room. Declining, withdrawing, proposing, changing, moving, canceling, setting a limit and marking or clearing days off are each proved to succeed whenever they should, too.
+- A proposal or a change saves the terms that the manager sent. A change to any of them, even the brief alone, makes the job a proposal again, and saving it as it was keeps an acceptance.
+- The limit that's saved is the one that was sent, and the days that are marked or cleared are just those that were asked for.
+
+For what the server sends, when it doesn't refuse the query. That it answers those who may ask is only tested.
+- A job's screen and a performer's inbox get the job's terms as they're saved. The inbox has all of that performer's proposals for today or later, and no other job.
+- There, and in a manager's preview, the verdict, the five days and the three stretches agree with the saved totals and days off. A preview leaves out just the job that's being changed. For a job that doesn't fit, the date that's offered is the nearest that does, from today to 365 days ahead, and the later of two that are equally near. None is offered only if there is none.
+
+For the functions that the other queries are built from. That each query calls them rightly, and passes on nothing else, is only tested.
+- A row of the board or a calendar has each day's true points and three-day totals, and its "Room for" is the largest job that has room. It has a day off's note only for its writer. Which jobs it lists, and how they're marked, is only tested.
+- src/access.stet gives out a performer's schedule and jobs only to them, a manager or an admin.
+- A day off's note is opened only for its writer, and a job's history only for its performer, a manager or an admin. No other code can open either, apart from the store's rules, which send nothing.
 - With the same hours and extra points, each kind that's marked as singing scores more than each that isn't.
-- A day off's note is opened only for its writer, and a job's history only for its performer, a manager or an admin. No other code can open either. That no reply passes them on is only tested.
 
-The proofs take the word of Stet's store and accounts, as for who is calling.
+The proofs take the word of Stet's store and accounts, as for who is calling and that changes take turns, and of its test that an edit is up to date. They say nothing of a call that panics or whose write fails, and "today" in them is whatever src/calendar.stet works out.
 
 ## What's only tested
-- Everything on the page, and the wording of refusals.
-- That performers learn nothing of each other's work, and that only admins see addresses and manage accounts.
-- Screens that are out of date, acceptances that race, lost replies, crashes and restarts.
+- Everything on the page, including that a brief gets from the manager's form to the performer's screen.
+- Working out today in the agency's time zone.
+- The wording of refusals, with the stretch and the date that they name. A manager's list of jobs that need attention, a performer's news, and the searchable list of jobs.
+- That no reply tells a performer of another's work, anyone else of a day off's note, or anyone but an admin of an email address. Each is tested by playing a scene with and without the secret (src/access.tests). That doesn't cover how long a reply takes.
+- That only admins manage accounts, and that nobody joins without an invitation.
+- That calls which race end as if they had taken turns, in a few hundred orders (src/races.tests). Screens that are out of date, lost replies, crashes and restarts.
 - That the whole server agrees with a plain model of the brief, over random weeks (src/model.tests).
 
-Two rules are checked on every write, but not proved: each change to a job adds to a history that's never edited, and only an admin sets someone else's name.
+One rule is checked on every write, but not proved: if one change saves several of a performer's jobs, each gets a step of its own in the history.
 
 ## Finding your way
 - src/state.stet has the saved data and lists its rules, which src/rules.stet spells out. src/access.stet says who may see and do what.
 - src/schedule.stet has the arithmetic of the limit, and share/scoring.stet the points for each kind of work.
+- src/fit.stet works out what people are told about a job's fit, and src/fit_spec.stet says what that has to be.
 - src/proposals.stet is what managers do, and src/answers.stet what performers do.
 - site/ is the page, which starts in site/src/app.stet.
 

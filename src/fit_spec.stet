@@ -1,5 +1,5 @@
 // What people have to be told about a job's fit, in terms of the saved rows. Only claims use this.
-// It shares nothing with the code that reads a schedule and searches it, and has its own year.
+// It does its own sums, and not by schedule.stet, so that a mistake there can't get past it.
 import ./fit { Fit }
 import ./job { Job }
 import ./state { State }
