@@ -1,7 +1,10 @@
 import test_tabs
 import server/scenarios { wait }
 import ./account { signed_in }
+import ./answers
+import ./helpers { accept_job, book, new_manager, new_performer, offer_job, seen_by }
 import ./main { play }
+import ./proposals
 
 test "an admin chooses the time zone, and today follows it" with scenarios, test_tabs {
   play(() => {
@@ -13,5 +16,33 @@ test "an admin chooses the time zone, and today follows it" with scenarios, test
     expect tab.is_visible("For everyone here, a day begins at midnight in Pacific/Honolulu.")
     tab.click("Board")
     expect tab.is_visible("Sun 28 · Today")
+  })
+}
+
+test "a change of zone doesn't let yesterday's work be canceled to make room" with scenarios {
+  play(() => {
+    (admin, mori, luna) = (signed_in("admin"), new_manager("mori"), new_performer("luna", 10))
+    done = book(mori, luna, 1, 10)
+    wait(18h)  // It's March 2, but not yet in Los Angeles.
+    expect admin.send(Server.agency.set_time_zone("America/Los_Angeles")) fails e
+      and e.kind is :invalid
+    expect admin.send(Server.proposals.cancel(seen_by(admin, done), "")) fails e
+      and e.kind is :forbidden
+    expect accept_job(luna, offer_job(mori, luna, 2, 10)) fails e and e.kind is :invalid
+
+    wait(5h)
+    admin.send(Server.agency.set_time_zone("America/Los_Angeles"))
+  })
+}
+
+test "a change of zone doesn't keep a performer from withdrawing from today's work" with scenarios {
+  play(() => {
+    (admin, mori, luna) = (signed_in("admin"), new_manager("mori"), new_performer("luna", 10))
+    tonight = book(mori, luna, 1, 10)
+    wait(7h)  // It's March 2 in Tokyo.
+    moving = Server.agency.set_time_zone("Asia/Tokyo")
+    expect admin.send(moving) fails e and e.kind is :invalid
+    luna.send(Server.answers.withdraw(seen_by(luna, tonight), none, ""))
+    admin.send(moving)
   })
 }
