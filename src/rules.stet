@@ -87,6 +87,15 @@ pub fn past_is_fixed(before: State, after: State, tx: Tx) -> Bool {
   })
 }
 
+// The rule above goes by the time zone, so a change of that could get round it.
+pub fn only_time_finishes_work(before: State, after: State, tx: Tx) -> Bool {
+  if after.time_zone == before.time_zone { return true }
+  was_today = calendar.today(before.time_zone, tx.now)
+  today = calendar.today(after.time_zone, tx.now)
+  between = after.jobs.all_by(it => it.day).from(min(was_today, today)).before(max(was_today, today))
+  between.values().all(job => job.status != :accepted)
+}
+
 pub fn steps_are_recorded(before: State, after: State) -> Bool {
   after.history.all_old_rows(before.history, _ => false)
     and after.jobs.all_changes(before.jobs, (_, _, changed) => {

@@ -138,6 +138,12 @@ pub State is saved_state.Stored {
     kept_past = tx.keeps_rule("the past isn't changed", rules.past_is_fixed(before, after, tx))
     proved require kept_past
 
+    kept_done = tx.keeps_rule(
+      "a change of time zone doesn't change which work is done",
+      rules.only_time_finishes_work(before, after, tx),
+    )
+    proved require kept_done
+
     kept_steps =
       tx.keeps_rule("each step is recorded for good", rules.steps_are_recorded(before, after))
     proved require kept_steps

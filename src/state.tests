@@ -188,6 +188,23 @@ test "the past isn't changed" {
   expect broken_by_accepting(4, 1) == rule
 }
 
+test "a change of time zone doesn't change which work is done" {
+  // At noon in UTC, it's day 6 in Etc/GMT-14, which is 14 hours ahead.
+  for (day, status, is_allowed) in [
+    (5, Status.accepted, false),
+    (5, Status.proposed, true),
+    (6, Status.accepted, true),
+  ] {
+    for (zone, new_zone) in [("UTC", "Etc/GMT-14"), ("Etc/GMT-14", "UTC")] {
+      var before = sample_state()
+      before.time_zone = zone
+      force(edit before, "new", job_on(day, status))
+      expect broken_from(before, "admin", db => db.time_zone = new_zone)
+        == if is_allowed { "" } else { "a change of time zone doesn't change which work is done" }
+    }
+  }
+}
+
 test "each step is recorded for good" {
   rule = "each step is recorded for good"
   expect broken_by("mori", db => db.jobs.put("open", job_on(20, :canceled))) == rule
