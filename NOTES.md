@@ -29,7 +29,7 @@ The voice:
 - The date that's offered in place of one that doesn't fit is the nearest on which the job does fit, and is never in the past.
 
 The record:
-- No job is proposed or accepted for a day that has passed, and accepted work on such a day can't be changed. It still counts toward the days after it.
+- No job is proposed or accepted for a day that has passed, and accepted work on such a day can't be changed. It still counts toward the days after it. A change of time zone never changes which work is done.
 - No job is ever deleted or handed to someone else. Each step in it is recorded, and that record is never changed.
 
 ## Other rules that a user would notice
@@ -43,5 +43,5 @@ The record:
 - A performer who is disabled or given another role leaves the board. Their jobs stay in the list.
 - A manager's board lists their own jobs that were turned down, don't fit or were never answered, until they're proposed again or canceled, or a week after their date.
 - A performer's schedule lists what managers have changed or canceled in the last week. No mail is sent about jobs.
-- The past is judged by the time zone as it's now set, so changing that can move "today" by a day.
+- Changing the time zone can move "today". It's refused if anyone has accepted work on a day that this would reopen or cut short, so a busy agency has to change it at an hour when both zones have the same date.
 - Everyone can change their own name.

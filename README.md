@@ -21,7 +21,7 @@ For every mutation, including any that's added later. These are also checked on 
 - No job is deleted or handed to someone else, or changed once it's canceled.
 - No job is proposed or accepted for a day before today, and accepted work on such a day isn't changed.
 - A change to a job adds to its performer's history, which is never edited. Each step has the true person, time, action, date and points, and belongs to the job's performer. Its note is only tested.
-- Only an admin chooses the time zone, or sets someone else's name.
+- Only an admin chooses the time zone, or sets someone else's name. A change of zone doesn't change which accepted work is done.
 
 For the mutations that there are now. A new one needs claims of its own.
 - A performer is booked only for the title, brief, date, kind, hours, extra points and score that their Accept was sent with. That the page sends what it showed is only tested.

@@ -17,19 +17,46 @@ export query find_time_zones(_: Staff, search: Text) -> List<Text> {
 
 export mutation set_time_zone(_: Staff, edit db: State, now: Now, zone: Text) {
   // Work that's done stays done, and work that isn't can still be withdrawn from.
-  claim if succeeds {
-    db.time_zone == zone and every id: Text { is_done(db, now, id) == is_done(old db, now, id) }
-  }
+  claim succeeds
+    == (tzdata.load(zone) is not none and every id: Text {
+      is_done(old db, zone, now, id) == is_done(old db, (old db).time_zone, now, id)
+    })
+
+  claim if succeeds { db.time_zone == zone }
 
   if tzdata.load(zone) is none {
     fail calls.invalid("Choose a time zone from the list.", field: "zone")
   }
 
+  if has_work_between(db, calendar.today(db.time_zone, now), calendar.today(zone, now)) {
+    fail calls.invalid(
+      "It's another date there, which would change which jobs are done. Try again at an hour when both zones have the same date.",
+      field: "zone",
+    )
+  }
+
   db.time_zone = zone
 }
 
-spec fn is_done(db: State, now: Moment, id: Str) -> Bool {
+// Whether a job is accepted for a day that has passed by one of these dates, and not by the other.
+fn has_work_between(db: State, today: Int, other_today: Int) -> Bool {
+  claim result == any id: Text {
+    db.jobs.row(id) is some(saved)
+      and saved.status == :accepted
+      and (saved.day() < today) != (saved.day() < other_today)
+  }
+
+  (first, end) = (min(today, other_today), max(today, other_today))
+  between = db.jobs.all_by(it => it.day).from(first).before(end).to_list()
+  prove every (id, saved) in between {
+    db.jobs.row(id) == some(saved) and first <= saved.day() < end
+  }
+
+  between.any(((_, saved)) => saved.status == :accepted)
+}
+
+spec fn is_done(db: State, zone: Str, now: Moment, id: Str) -> Bool {
   db.jobs.row(id) is some(saved)
     and saved.status == :accepted
-    and saved.day() < calendar.today(db.time_zone, now)
+    and saved.day() < calendar.today(zone, now)
 }

@@ -92,8 +92,17 @@ pub fn only_time_finishes_work(before: State, after: State, tx: Tx) -> Bool {
   if after.time_zone == before.time_zone { return true }
   was_today = calendar.today(before.time_zone, tx.now)
   today = calendar.today(after.time_zone, tx.now)
-  between = after.jobs.all_by(it => it.day).from(min(was_today, today)).before(max(was_today, today))
-  between.values().all(job => job.status != :accepted)
+  has_no_work(after, min(was_today, today), max(was_today, today))
+}
+
+fn has_no_work(db: State, first: Int, end: Int) -> Bool {
+  claim result == every id: Text {
+    if db.jobs.row(id) is some(job) and first <= job.day() < end { job.status != :accepted }
+  }
+
+  jobs = db.jobs.all_by(it => it.day).from(first).before(end).to_list()
+  prove every (id, job) in jobs { db.jobs.row(id) == some(job) and first <= job.day() < end }
+  jobs.all(((_, job)) => job.status != :accepted)
 }
 
 pub fn steps_are_recorded(before: State, after: State) -> Bool {
