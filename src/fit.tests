@@ -1,5 +1,5 @@
 import test_tabs { BrowserTab, css }
-import server/scenarios { becomes_true }
+import server/scenarios { becomes_true, wait }
 import ./account { signed_in }
 import ./agency
 import ./days_off
@@ -145,5 +145,20 @@ test "the preview follows what another manager books meanwhile" with test_tabs {
       10s,
       () => verdict_in(tab).starts_with("Overloads Sat 20 – Mon 22 by 1 point."),
     )
+  })
+}
+
+test "one performer's verdict isn't left up for another while the server can't be reached"
+    with test_tabs {
+  play(() => {
+    agency = busy_week()
+    tab = agency.mori.open_tab("/propose?performer={id_of(agency.kai)}&date=2027-03-06")
+    expect verdict_in(tab) == "Fits, with 5 points to spare."
+    tab.set_network(:offline)
+    tab.type("Performer", "Luna")
+    wait(2m)
+    expect verdict_in(tab) == "Checking whether it fits…" and tab.count(css(".stretch")) == 0
+    tab.set_network(:ok)
+    expect becomes_true(30s, () => verdict_in(tab).starts_with("Sat, Mar 6 is a day off."))
   })
 }
