@@ -1,11 +1,12 @@
 import test_tabs { BrowserTab, css }
 import server/scenarios { becomes_true, wait }
+import ../share/scoring { Kind }
 import ./account { signed_in }
 import ./agency
 import ./days_off
 import ./helpers { accept_job, book, id_of, new_manager, new_performer, offer_on }
 import ./main { ahead, march, play }
-import ./sample { busy_week }
+import ./sample { Agency, busy_week }
 import ./board
 import ./jobs
 
@@ -160,5 +161,77 @@ test "one performer's verdict isn't left up for another while the server can't b
     expect verdict_in(tab) == "Checking whether it fits…" and tab.count(css(".stretch")) == 0
     tab.set_network(:ok)
     expect becomes_true(30s, () => verdict_in(tab).starts_with("Sat, Mar 6 is a day off."))
+  })
+}
+
+type FewHours = Int where 1 <= it <= 9
+type EarlyDay = Int where 1 <= it <= 9
+type FormEntry = other_performer | kind(Kind) | date(EarlyDay) | hours(FewHours) | extra(FewHours)
+
+// What a manager has entered in the form.
+data Entered {
+  is_luna: Bool = false,
+  kind: Kind = :chat,
+  day: Int = 6,
+  hours: Int = 2,
+  extra: Int = 0,
+}
+
+fn Entered.enter(edit self, tab: BrowserTab, entry: FormEntry) {
+  match entry {
+    :other_performer => {
+      @is_luna = not @is_luna
+      tab.type("Performer", if @is_luna { "Luna" } else { "Kai" })
+    }
+    :kind(kind) => {
+      @kind = kind
+      tab.click(kind.label)
+    }
+    :date(day) => {
+      @day = day
+      tab.type("Date", "{march(day)}")
+    }
+    :hours(hours) => {
+      @hours = hours
+      tab.type("Hours", "{hours}")
+    }
+    :extra(extra) => {
+      @extra = extra
+      tab.type("Extra points", "{extra}")
+    }
+  }
+}
+
+// The three stretches as the page should show them.
+fn Entered.stretches(self, agency: Agency) -> List<Text> {
+  performer_id = id_of(if @is_luna { agency.luna } else { agency.kai })
+  points = @kind.rate * @hours + @extra
+  fit = agency.mori.send(Server.fit.preview(performer_id, march(@day), points, none)) else never
+  fit.stretches.map(stretch => "{stretch.total} of {fit.limit}")
+}
+
+test "whatever the network does, a verdict is only shown for what's in the form" (
+  entries: [FormEntry; 4],
+  is_offline: Bool,
+) with test_tabs {
+  set_time_limit(2m)
+  play(() => {
+    agency = busy_week()
+    tab = agency.mori.open_tab("/propose?performer={id_of(agency.kai)}&date=2027-03-06")
+    tab.set_network(if is_offline { :offline } else { :late_request(3s) })
+    var entered = Entered {}
+    for entry in entries {
+      entered.enter(tab, entry)
+      shown = tab.texts(css(".stretch b"))
+      expect shown
+        == if verdict_in(tab) == "Checking whether it fits…" {
+          []
+        } else {
+          entered.stretches(agency)
+        }
+    }
+
+    tab.set_network(:ok)
+    expect becomes_true(30s, () => tab.texts(css(".stretch b")) == entered.stretches(agency))
   })
 }
