@@ -218,9 +218,10 @@ test "whatever the network does, a verdict is only shown for what's in the form"
   play(() => {
     agency = busy_week()
     tab = agency.mori.open_tab("/propose?performer={id_of(agency.kai)}&date=2027-03-06")
-    tab.set_network(if is_offline { :offline } else { :late_request(3s) })
+    if is_offline { tab.set_network(:offline) }
     var entered = Entered {}
     for entry in entries {
+      if not is_offline { tab.set_network(:late_reply(3s), only: "/fit/preview") }
       entered.enter(tab, entry)
       shown = tab.texts(css(".stretch b"))
       expect shown

@@ -5,6 +5,7 @@ p { margin: 0 }
   border-radius: var(--radius); background: color-mix(in oklab, var(--tone) 9%, var(--card)); color: var(--tone);
 }
 .verdict.fits { --tone: var(--fits) }
+.verdict.awaited { --tone: var(--muted-foreground) }
 .verdict p { display: grid; flex: 1 1 13rem }
 .verdict :global(.row) { color: var(--foreground) }
 .verdict :global(button:not(.primary)) { background: var(--card); color: var(--foreground); box-shadow: inset 0 0 0 1px var(--border) }

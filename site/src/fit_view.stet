@@ -3,17 +3,19 @@ import icons { Icon }
 import ../../src/fit { Fit, NearbyDay, Stretch }
 import ./words
 
-// `children` are any buttons to offer beside the words.
-pub view FitSummary(fit: Fit, children: view()) {
-  <div class="verdict" class.fits={fit.verdict == :fits}>
-    if fit.verdict == :fits {
-      <Icon name={icons.circle_check}/>
-    } else {
-      <Icon name={icons.triangle_alert}/>
+// `fit` is none while it's awaited. `children` are any buttons to offer beside the words.
+pub view FitSummary(fit: Fit?, children: view()) {
+  <div class="verdict" class.fits={fit?.verdict == :fits} class.awaited={fit is none}>
+    if fit?.verdict is some(verdict) {
+      <Icon name={if verdict == :fits { icons.circle_check } else { icons.triangle_alert }}/>
     }
     <p role="status">
-      <b>{headline(fit)}</b>
-      if fit.verdict != :fits { <span>{way_out(fit)}</span> }
+      if fit is some(known) {
+        <b>{headline(known)}</b>
+        if known.verdict != :fits { <span>{way_out(known)}</span> }
+      } else {
+        <b>"Checking whether it fits…"</b>
+      }
     </p>
     children()
   </div>

@@ -13,5 +13,7 @@
 
 .figures { display: grid; grid-template-columns: 1.7fr 1fr 1fr; gap: .75rem }
 .figures + small { margin-top: -.5rem }
+/* This holds the diagram's place while it's awaited, so that a phone's buttons don't jump. */
+.fit-preview { min-height: 19rem; align-content: start }
 .score { display: flex; align-items: baseline; gap: .5rem; color: var(--muted-foreground) }
 .score b { color: var(--foreground); font-size: 2.25rem; line-height: 1 }

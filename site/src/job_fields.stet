@@ -1,5 +1,4 @@
 // The parts of the form in which a manager writes a job.
-import calls
 import editing { Draft }
 import time
 import ../../share/scoring { Kind, Points }
@@ -72,22 +71,25 @@ view FitPreview(
   replaced_id: Text?,
   on.pick: time.Date,
 ) {
-  live latest = Server.fit.preview(performer_id, date, points, replaced_id)
-  live kept = calls.keep_previous(@latest)
+  // The last answer isn't kept while the next is awaited, since it would be about another job.
+  live answer = Server.fit.preview(performer_id, date, points, replaced_id)
+  live fit = @answer else none
 
-  <div class="stack" aria-busy={@kept.is_stale}>
-    if @kept.value is some(some(shown)) {
-      <FitSummary fit={shown}>
-        if shown.nearest is some(nearest) {
+  if @answer is some(none) {
+    <p class="muted">"Choose a date from today to a year ahead."</p>
+  } else {
+    <div class="stack fit-preview">
+      <FitSummary fit={@fit}>
+        if @fit?.nearest is some(nearest) {
           <button type="button" class="small" on.click={on.pick(nearest)}>
             "Use {words.day(nearest)}"
           </button>
         }
       </FitSummary>
-      <FitDiagram fit={shown}/>
-      <small class="muted">"This counts the work that's been accepted from every manager."</small>
-    } else if @kept.value is not none {
-      <p class="muted">"Choose a date from today to a year ahead."</p>
-    }
-  </div>
+      if @fit is some(shown) {
+        <FitDiagram fit={shown}/>
+        <small class="muted">"This counts the work that's been accepted from every manager."</small>
+      }
+    </div>
+  }
 }
