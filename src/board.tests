@@ -145,3 +145,9 @@ test "work that's done stays in the calendar, and isn't marked as over a later l
     expect tab.texts(css(".room"))[..3] == ["Over by 6", "Day off", "No room"]
   })
 }
+
+test "an address whose week is too far off shows this week" with test_tabs {
+  play(() => {
+    expect busy_week().mori.open_tab("/board?week=9999").is_visible("Mar 1 – Mar 7, 2027")
+  })
+}
