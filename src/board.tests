@@ -1,4 +1,4 @@
-import test_tabs { css }
+import test_tabs { BrowserTab, css }
 import server/scenarios { TestClient, becomes_true, wait }
 import ./account { signed_in }
 import ./days_off
@@ -150,4 +150,31 @@ test "an address whose week is too far off shows this week" with test_tabs {
   play(() => {
     expect busy_week().mori.open_tab("/board?week=9999").is_visible("Mar 1 – Mar 7, 2027")
   })
+}
+
+// This draws each number that an address can have, and tries the ends of the weeks' range too.
+test "every screen is drawn and can be stepped through, whatever numbers are in its address" (
+  drawn: Int,
+) with test_tabs {
+  set_time_limit(2m)
+  play(() => {
+    (mori, luna) = (new_manager("Mori"), new_performer("Luna", 10))
+    (office, home) = (mori.open_tab("/"), luna.open_tab("/"))
+    for number in [drawn, -2_600, 2_600] {
+      office.visit("/jobs?page={number}&page_size={number}")
+      expect office.is_visible("There are no jobs here yet.")
+      for button in ["Earlier", "Later"] {
+        expect days_after(office, "/board?week={number}", button) == 7
+        expect days_after(office, "/performers/{id_of(luna)}?week={number}", button) == 28
+        expect days_after(home, "/schedule?week={number}", button) == 28
+      }
+    }
+  })
+}
+
+// How many days are shown after going to the address and pressing the button, if it can be pressed.
+fn days_after(tab: BrowserTab, address: Str, button: Str) -> Int {
+  tab.visit(address)
+  if not tab.is_disabled(button) { tab.click(button) }
+  tab.count(css(".day"))
 }
