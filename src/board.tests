@@ -152,29 +152,26 @@ test "an address whose week is too far off shows this week" with test_tabs {
   })
 }
 
-// This draws each number that an address can have, and tries the ends of the weeks' range too.
-test "every screen is drawn and can be stepped through, whatever numbers are in its address" (
-  drawn: Int,
-) with test_tabs {
+test "every screen is drawn and can be stepped through, whatever numbers are in its address"
+    with test_tabs {
   set_time_limit(2m)
   play(() => {
     (mori, luna) = (new_manager("Mori"), new_performer("Luna", 10))
     (office, home) = (mori.open_tab("/"), luna.open_tab("/"))
-    for number in [drawn, -2_600, 2_600] {
-      office.visit("/jobs?page={number}&page_size={number}")
-      expect office.is_visible("There are no jobs here yet.")
-      for button in ["Earlier", "Later"] {
-        expect days_after(office, "/board?week={number}", button) == 7
-        expect days_after(office, "/performers/{id_of(luna)}?week={number}", button) == 28
-        expect days_after(home, "/schedule?week={number}", button) == 28
-      }
+    number = each(Int.min_value(), -2_601, -2_600, 0, 2_600, 2_601, Int.max_value())
+    office.visit("/jobs?page={number}&page_size={number}")
+    expect office.is_visible("There are no jobs here yet.")
+    for button in ["Earlier", "Later"] {
+      expect days_after(office, "/board?week={number}", button) == 7
+      expect days_after(office, "/performers/{id_of(luna)}?week={number}", button) == 28
+      expect days_after(home, "/schedule?week={number}", button) == 28
     }
   })
 }
 
-// How many days are shown after going to the address and pressing the button, if it can be pressed.
+// How many days are shown after going to the address and pressing the button.
 fn days_after(tab: BrowserTab, address: Str, button: Str) -> Int {
   tab.visit(address)
-  if not tab.is_disabled(button) { tab.click(button) }
+  tab.click(button)
   tab.count(css(".day"))
 }

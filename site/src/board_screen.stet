@@ -6,14 +6,14 @@ import time { Date }
 import extra/data_table
 import ../../src/board { Board }
 import ../../src/inbox
-import ../../src/lanes { Lane }
+import ../../src/lanes { Lane, WeekOffset }
 import ./day_cell { DayCell, Legend, ProposeLink }
 import ./inbox_views { FollowUps }
 import ./layout { Shell }
 import ./week_nav { WeekNav }
 import ./words
 
-view BoardScreen(edit week: Int = 0) at "/board" in Shell {
+view BoardScreen(edit week: WeekOffset = 0) at "/board" in Shell {
   live shown = await Server.board.week(@week)
   live follow_ups = await Server.inbox.follow_ups()
   live columns = columns_of(@shown)

@@ -1,13 +1,13 @@
 // Four weeks of one performer's days, as a chart and as a calendar.
 import ../../src/board { Calendar }
-import ../../src/lanes { Day }
+import ../../src/lanes { Day, WeekOffset }
 import ./day_cell { DayCell, Legend }
 import ./load_chart { LoadChart }
 import ./week_nav { WeekNav }
 import ./words
 
 // `corner` draws the button on each day that hasn't passed.
-pub view CalendarView(calendar: Calendar, edit week: Int, corner: view(Day)) {
+pub view CalendarView(calendar: Calendar, edit week: WeekOffset, corner: view(Day)) {
   live days = calendar.lane.days
 
   <section>

@@ -1,12 +1,13 @@
 // One performer's calendar, as a manager sees it.
 import ../../src/account
 import ../../src/board
+import ../../src/lanes { WeekOffset }
 import ./calendar_view { CalendarView }
 import ./day_cell { ProposeLink }
 import ./layout { Shell }
 import ./words
 
-view PerformerScreen(id: Text, edit week: Int = 0) at "/performers/{id}" in Shell {
+view PerformerScreen(id: Text, edit week: WeekOffset = 0) at "/performers/{id}" in Shell {
   live me = await Server.account.me()
   live shown = await Server.board.four_weeks(id, @week)
   live name = @shown.lane.name

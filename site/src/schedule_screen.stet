@@ -4,6 +4,7 @@ import time { Date }
 import ../../share/scoring { Kind }
 import ../../src/board
 import ../../src/inbox
+import ../../src/lanes { WeekOffset }
 import ./calendar_view { CalendarView }
 import ./inbox_views { Proposals, RecentChanges }
 import ./job_parts { KindLabel }
@@ -12,7 +13,7 @@ import ./limit_form { LimitForm }
 import ./time_off { DayOffButton, TimeOffDialog }
 import ./words
 
-view ScheduleScreen(edit week: Int = 0) at "/schedule" in Shell {
+view ScheduleScreen(edit week: WeekOffset = 0) at "/schedule" in Shell {
   live own = await Server.board.own_weeks(@week)
   live waiting = await Server.inbox.waiting()
   live news = await Server.inbox.news()
