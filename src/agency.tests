@@ -46,3 +46,10 @@ test "a change of zone doesn't keep a performer from withdrawing from today's wo
     admin.send(moving)
   })
 }
+
+test "a search for a zone that's far longer than any name is refused" with scenarios {
+  play(() => {
+    expect signed_in("admin").send(Server.agency.find_time_zones("é".repeat(20_000))) fails e
+      and e.kind is :invalid
+  })
+}

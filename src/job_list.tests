@@ -1,6 +1,6 @@
 import test_tabs { BrowserTab, css }
 import server/scenarios { wait }
-import ./helpers { new_manager }
+import ./helpers { new_manager, new_performer }
 import ./main { play }
 import ./sample { busy_week }
 
@@ -43,5 +43,19 @@ test "a manager searches, filters and sorts everyone's jobs" {
 test "an empty list says so" {
   play(() => {
     expect new_manager("Mori").open_tab("/jobs").is_visible("There are no jobs here yet.")
+  })
+}
+
+test "a search, filter or order that's far longer than any real one is refused" {
+  play(() => {
+    luna = new_performer("Luna", 10)
+    numbers = List.filled_by(20_000, i => "{i}")
+    query = each(
+      Query { search: numbers.join(" ") },
+      Query { filter: numbers.map(number => "stage:{number}").join(",") },
+      Query { sort: numbers.join(",") },
+    )
+
+    expect luna.send(Server.job_list.find(:upcoming, query)) fails e and e.kind is :invalid
   })
 }
