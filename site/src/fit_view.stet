@@ -4,7 +4,7 @@ import ../../src/fit { Fit, NearbyDay, Stretch }
 import ./words
 
 // `fit` is none while it's awaited. `children` are any buttons to offer beside the words.
-pub view FitSummary(fit: Fit?, children: view()) {
+pub view FitSummary(fit: read Fit?, children: view()) {
   <div class="verdict" class.fits={fit?.verdict == :fits} class.awaited={fit is none}>
     if fit?.verdict is some(verdict) {
       <Icon name={if verdict == :fits { icons.circle_check } else { icons.triangle_alert }}/>
