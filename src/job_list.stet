@@ -33,6 +33,10 @@ export query find(
   period: Period,
   query: Query,
 ) -> ServerPage<JobRow> {
+  claim before Query.search_words(asked) { asked.search.size <= 8_000 }
+  claim before Query.filter_values(asked, _) { asked.filter.size <= 8_000 }
+  claim before Query.order(asked, _) { asked.sort.size <= 8_000 }
+
   today = calendar.today(db.time_zone, now)
   (first, last) = if period == :upcoming { (Int(today), Int.max_value()) } else { (0, today - 1) }
   var rows =

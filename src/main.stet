@@ -4,6 +4,7 @@
 import cores
 import settings
 import system
+import extra/data_table { Query }
 import server/backend
 import server/built_page
 import server/compression
@@ -15,6 +16,7 @@ import server/saved_state
 import ./access
 import ./answers
 import ./bookings
+import ./job_list
 import ./people
 import ./proposals
 import ./routes
@@ -38,6 +40,12 @@ claim never uses bookings.save except [
   proposals.move,
   proposals.cancel,
 ]
+
+// Reading a table's query takes time that grows with the square of its length. So only a function
+// that claims to refuse a long one may read it.
+claim never uses Query.search_words except [job_list.find]
+claim never uses Query.filter_values except [job_list.find]
+claim never uses Query.order except [job_list.find]
 
 fn main() {
   system.private_file_modes()  // so that this machine's other users can't read what it saves
