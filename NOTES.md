@@ -44,4 +44,5 @@ The record:
 - A manager's board lists their own jobs that were turned down, don't fit or were never answered, until they're proposed again or canceled, or a week after their date.
 - A performer's schedule lists what managers have changed or canceled in the last week. No mail is sent about jobs.
 - Changing the time zone can move "today". It's refused if anyone has accepted work on a day that this would reopen or cut short, so a busy agency has to change it at an hour when both zones have the same date.
+- A search of over 8,000 bytes is refused.
 - Everyone can change their own name.

@@ -2,13 +2,14 @@
 import fields
 import text_search
 import time { Date }
-import extra/data_table { Query, ServerPage }
+import extra/data_table { Query, ServerPage, Sort }
 import server/backend { Now, User }
 import ../share/scoring { Kind }
 import ./access
 import ./account
 import ./calendar
 import ./job { Job, Stage }
+import ./searches
 import ./state { State }
 
 pub type Period = upcoming | past
@@ -33,24 +34,37 @@ export query find(
   period: Period,
   query: Query,
 ) -> ServerPage<JobRow> {
-  claim before Query.search_words(asked) { asked.search.size <= 8_000 }
-  claim before Query.filter_values(asked, _) { asked.filter.size <= 8_000 }
-  claim before Query.order(asked, _) { asked.sort.size <= 8_000 }
-
+  searches.check_is_short(query.search)
+  searches.check_is_short(query.filter)
+  searches.check_is_short(query.sort)
+  Wanted { words, stages, kinds, order } =
+    read_query(query, default_sort: if period == :upcoming { "date" } else { "-date" })
   today = calendar.today(db.time_zone, now)
   (first, last) = if period == :upcoming { (Int(today), Int.max_value()) } else { (0, today - 1) }
   var rows =
     access.visible_jobs(db, user, first, last).map(((id, saved)) => row_of(db, id, saved, today))
-  (words, stages, kinds) =
-    (query.search_words(), query.filter_values("stage"), query.filter_values("kind"))
   rows.retain(row => is_ticked(stages, row.stage.name) and is_ticked(kinds, row.kind.name))
-  rows.retain(row => words.all(word => mentions(row, word)))
+  if not words.is_empty() { rows.retain(row => mentions_all(row, words)) }
 
   // They come in the order of their dates.
-  order = query.order(if period == :upcoming { "date" } else { "-date" })
   if order.field == "points" { rows.sort_by(row => row.points) }
   if order.is_descending { rows.reverse() }
   query.page_of(rows)
+}
+
+data Wanted { words: List<Text>, stages: List<Text>, kinds: List<Text>, order: Sort }
+
+fn read_query(query: Query, default_sort: Str) -> Wanted {
+  proved require query.search.size <= 8_000
+    and query.filter.size <= 8_000
+    and query.sort.size <= 8_000
+
+  Wanted {
+    words: query.search_words(),
+    stages: query.filter_values("stage"),
+    kinds: query.filter_values("kind"),
+    order: query.order(default_sort),
+  }
 }
 
 fn row_of(db: State, id: Str, saved: Job, today: time.DayNumber) -> JobRow {
@@ -69,6 +83,8 @@ fn row_of(db: State, id: Str, saved: Job, today: time.DayNumber) -> JobRow {
 // A filter with nothing ticked lets everything through.
 fn is_ticked(ticked: [Text], name: Str) -> Bool { ticked.is_empty() or ticked.has(name) }
 
-fn mentions(row: JobRow, word: Str) -> Bool {
-  text_search.contains("{row.title} {row.performer} {row.manager}", word)
+// The words come folded, so the row is folded once, and not again for each of them.
+fn mentions_all(row: JobRow, words: [Text]) -> Bool {
+  text = text_search.fold("{row.title} {row.performer} {row.manager}")
+  words.all(word => text.contains(word))
 }

@@ -1,6 +1,6 @@
 import test_tabs { BrowserTab, css }
 import server/scenarios { wait }
-import ./helpers { new_manager, new_performer }
+import ./helpers { new_manager, new_performer, offer_job }
 import ./main { play }
 import ./sample { busy_week }
 
@@ -40,9 +40,28 @@ test "a manager searches, filters and sorts everyone's jobs" {
   })
 }
 
+test "a search ignores case and accents, and needs every word" {
+  play(() => {
+    (mori, luna) = (new_manager("Mori"), new_performer("Luna", 10))
+    _ = offer_job(mori, luna, 4, 1, title: "Café ASMR")
+    totals = ["CAFE asmr", "café mörï", "cafe sato"].map(
+      search => luna.send(Server.job_list.find(:upcoming, Query { search })).total
+    )
+    expect totals == [1, 1, 0]
+  })
+}
+
 test "an empty list says so" {
   play(() => {
     expect new_manager("Mori").open_tab("/jobs").is_visible("There are no jobs here yet.")
+  })
+}
+
+test "a search for the longest brief that there can be just finds nothing" {
+  play(() => {
+    found =
+      busy_week().mori.send(Server.job_list.find(:upcoming, Query { search: "🎤".repeat(2_000) }))
+    expect found.total == 0
   })
 }
 

@@ -42,10 +42,10 @@ claim never uses bookings.save except [
 ]
 
 // Reading a table's query takes time that grows with the square of its length. So only a function
-// that claims to refuse a long one may read it.
-claim never uses Query.search_words except [job_list.find]
-claim never uses Query.filter_values except [job_list.find]
-claim never uses Query.order except [job_list.find]
+// that's proved to be given a short one may read it.
+claim never uses Query.search_words except [job_list.read_query]
+claim never uses Query.filter_values except [job_list.read_query]
+claim never uses Query.order except [job_list.read_query]
 
 fn main() {
   system.private_file_modes()  // so that this machine's other users can't read what it saves
