@@ -1,0 +1,124 @@
+#!/usr/bin/env python3
+"""Fills the built server with more briefs than one request's memory could hold, and reads it."""
+import datetime
+import http.client
+import json
+import os
+import queue
+import quopri
+import re
+import socket
+import socketserver
+import subprocess
+import threading
+import time
+import uuid
+from concurrent.futures import ThreadPoolExecutor
+
+PORT = int(os.environ["PORT"])
+PASSWORD = "a-long-password"
+PERFORMERS, JOBS_EACH = 50, 720  # about two years of a job a day
+LONGEST_BRIEF = "🎤" * 2000
+
+mails = queue.Queue()
+
+
+class MailRelay(socketserver.StreamRequestHandler):
+    def handle(self):
+        self.wfile.write(b"220 ready\r\n")
+        for line in self.rfile:
+            if line.startswith(b"DATA"):
+                self.wfile.write(b"354 go on\r\n")
+                mails.put(quopri.decodestring(b"".join(iter(self.rfile.readline, b".\r\n"))).decode())
+            self.wfile.write(b"221 bye\r\n" if line.startswith(b"QUIT") else b"250 ok\r\n")
+
+
+class Client:
+    def __init__(self, cookie=""):
+        self.cookie = cookie
+        self.connection = http.client.HTTPConnection("127.0.0.1", PORT, timeout=60)
+
+    def call(self, export, **arguments):
+        headers = {
+            "content-type": "application/json",
+            "cookie": self.cookie,
+            "origin": f"http://127.0.0.1:{PORT}",
+            "idempotency-key": str(uuid.uuid4()),
+        }
+        body = json.dumps(arguments, ensure_ascii=False).encode()
+        self.connection.request("POST", f"/_calls/{export}", body, headers)
+        reply = self.connection.getresponse()
+        text = reply.read()
+        assert reply.status == 200, f"{export} got {reply.status}: {text.decode()}"
+        self.cookie = reply.getheader("set-cookie", self.cookie).split(";")[0]
+        return json.loads(text)
+
+
+def signed_in(name):
+    client = Client()
+    client.call("account/sign_in", email=f"{name}@example.com", password=PASSWORD)
+    return client
+
+
+def new_performer(admin, name):
+    admin.call("people/invite", name=name, email=f"{name}@example.com", role="performer")
+    code = re.search(r"/reset#(\S+)", mails.get(timeout=30)).group(1)
+    Client().call("reset/set_password", code=code, password=PASSWORD)
+    performer = signed_in(name)
+    performer.call("limits/set", change={"was": None, "now": 12})
+    return performer
+
+
+def fill_year(manager, performer):
+    me = performer.call("account/me")
+    for number in range(JOBS_EACH):
+        date = datetime.date.fromisoformat(me["today"]) + datetime.timedelta(2 + number // 2)
+        terms = dict(title="Chat", date=str(date), kind="chat", hours=1, extra=0, brief=LONGEST_BRIEF)
+        manager.call("proposals/propose", performer_id=me["id"], terms=terms)
+
+
+def jobs_found(client):
+    query = dict(search="chat", filter="", sort="-points", page=1, page_size=25)
+    return client.call("job_list/find", period="upcoming", query=query)["total"]
+
+
+def check_agency():
+    admin = signed_in("admin")
+    performers = [new_performer(admin, f"performer{number}") for number in range(PERFORMERS)]
+    with ThreadPoolExecutor(16) as pool:
+        list(pool.map(lambda performer: fill_year(Client(admin.cookie), performer), performers))
+
+    manager = Client(admin.cookie)
+    assert jobs_found(manager) == PERFORMERS * JOBS_EACH
+
+
+def wait_for_port():
+    for _ in range(300):
+        try:
+            return socket.create_connection(("127.0.0.1", PORT)).close()
+        except OSError:
+            time.sleep(0.1)
+
+
+def main():
+    relay = socketserver.ThreadingTCPServer(("127.0.0.1", 0), MailRelay)
+    relay.daemon_threads = True
+    threading.Thread(target=relay.serve_forever, daemon=True).start()
+    settings = {
+        "ADMIN_EMAIL": "admin@example.com",
+        "ADMIN_PASSWORD": PASSWORD,
+        "SMTP": f"127.0.0.1:{relay.server_address[1]}",
+        "MAIL_FROM": "app@example.com",
+        "SITE_URL": f"http://127.0.0.1:{PORT}",
+    }
+    with open("server.log", "w") as log:
+        server = subprocess.Popen([os.environ["PROGRAM"]], env=os.environ | settings, stderr=log)
+    try:
+        wait_for_port()
+        check_agency()
+    finally:
+        server.terminate()
+        server.wait()
+
+
+main()
