@@ -82,6 +82,10 @@ def jobs_found(client):
     return client.call("job_list/find", period="upcoming", query=query)["total"]
 
 
+def jobs_in(lanes):
+    return sum(len(day["jobs"]) for lane in lanes for day in lane["days"])
+
+
 def check_agency():
     admin = signed_in("admin")
     performers = [new_performer(admin, f"performer{number}") for number in range(PERFORMERS)]
@@ -89,7 +93,18 @@ def check_agency():
         list(pool.map(lambda performer: fill_year(Client(admin.cookie), performer), performers))
 
     manager = Client(admin.cookie)
+    performer = Client(performers[0].cookie)
+    performer_id = performer.call("account/me")["id"]
+
+    # Every query that reads more than one job has to answer, and with all that it should.
+    assert manager.call("inbox/follow_ups") == []
     assert jobs_found(manager) == PERFORMERS * JOBS_EACH
+    assert jobs_in(manager.call("board/week", offset=2)["lanes"]) == PERFORMERS * 14
+    assert jobs_in([manager.call("board/four_weeks", performer_id=performer_id, offset=2)["lane"]]) == 56
+    assert jobs_found(performer) == JOBS_EACH
+    assert jobs_in([performer.call("board/own_weeks", offset=2)["lane"]]) == 56
+    assert len(performer.call("inbox/waiting")) == JOBS_EACH
+    assert performer.call("inbox/news") == []
 
 
 def wait_for_port():
