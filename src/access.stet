@@ -125,34 +125,37 @@ pub fn jobs_of(
   by_day.from((performer_id, first)).through((performer_id, last)).to_list()
 }
 
-// The same for all the performers whom the user may see.
-pub fn visible_jobs(db: State, user: User, first: Int, last: Int) -> List<(Text, Job)> {
-  claim if succeeds {
-    every (_, saved) in result { saved.performer_id == user.id or user.role >= 1 }
+// The same for all the performers whom the user may see. It gives only the ids, since a whole
+// agency's briefs may not fit in a request's memory.
+pub fn visible_job_ids(db: State, user: User, first: Int, last: Int) -> List<Text> {
+  claim every id in result {
+    db.jobs.row(id) is some(saved) and (saved.performer_id == user.id or user.role >= 1)
   }
 
-  claim if succeeds {
-    every id: Text {
-      if db.jobs.row(id) is some(saved)
-          and (saved.performer_id == user.id or user.role >= 1)
-          and first <= saved.day() <= last {
-        result.any(found => found.0 == id)
-      }
+  claim every id: Text {
+    if db.jobs.row(id) is some(saved)
+        and (saved.performer_id == user.id or user.role >= 1)
+        and first <= saved.day() <= last {
+      result.has(id)
     }
   }
 
-  if not roles.is_manager(user.role) { return jobs_of(db, user, user.id, first, last) }
-  db.jobs.all_by(it => it.day).from(first).through(last).to_list()
+  if roles.is_manager(user.role) {
+    return db.jobs.all_by(it => it.day).from(first).through(last).keys()
+  }
+
+  by_day = db.jobs.all_by(it => it.performer_and_day)
+  by_day.from((user.id, first)).through((user.id, last)).keys()
 }
 
-// The jobs that this manager proposed for `first` or later.
-pub fn jobs_managed_by(db: State, user: User, first: Int) -> List<(Text, Job)> {
+// The ids of the jobs that this manager proposed for `first` or later.
+pub fn job_ids_managed_by(db: State, user: User, first: Int) -> List<Text> {
   claim succeeds == (user.role >= 1)
 
   check_is_manager(user)
-  var found = db.jobs.all_by(it => it.day).from(first).to_list()
-  found.retain(((_, saved)) => saved.manager_id == user.id)
-  found
+  var ids = visible_job_ids(db, user, first, Int.max_value())
+  ids.retain(id => db.jobs.get(id)?.manager_id == user.id)
+  ids
 }
 
 // Returns the job if `user` may do `action` to it now. Otherwise the page shows why they may not.

@@ -67,7 +67,8 @@ const days_to_follow_up = 7
 export query follow_ups(user: User, db: State, now: Now) -> List<FollowUp> {
   open = calendar.open_days(db.time_zone, now)
   var found = List<FollowUp>()
-  for (id, saved) in access.jobs_managed_by(db, user, open.today - days_to_follow_up) {
+  for id in access.job_ids_managed_by(db, user, open.today - days_to_follow_up) {
+    saved = access.job(db, user, id)
     if saved.status is :accepted | :canceled { continue }
     card = jobs.card(db, user, open, id, saved)
     if card.fit?.verdict == :fits { continue }

@@ -41,8 +41,8 @@ export query find(
     read_query(query, default_sort: if period == :upcoming { "date" } else { "-date" })
   today = calendar.today(db.time_zone, now)
   (first, last) = if period == :upcoming { (Int(today), Int.max_value()) } else { (0, today - 1) }
-  var rows =
-    access.visible_jobs(db, user, first, last).map(((id, saved)) => row_of(db, id, saved, today))
+  ids = access.visible_job_ids(db, user, first, last)
+  var rows = ids.map(id => row_of(db, id, access.job(db, user, id), today))
   rows.retain(row => is_ticked(stages, row.stage.name) and is_ticked(kinds, row.kind.name))
   if not words.is_empty() { rows.retain(row => mentions_all(row, words)) }
 
