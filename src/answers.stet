@@ -27,7 +27,7 @@ export mutation accept(user: User, edit db: State, edit tx: Tx, seen: Seen<Offer
       and (booked.terms, booked.points) == (seen.value.terms, seen.value.points)
   }
 
-  claim db.jobs.differs_only_at((old db).jobs, seen.value.id)
+  claim bookings.changes_only(seen.value.id, old db, db)
 
   open = calendar.open_days(db.time_zone, tx.now)
   proposal = job_as_seen(db, user, seen, :accept, open)
@@ -60,6 +60,8 @@ export mutation decline(
       and (saved.status, saved.asked_date) == (:declined, asked_date)
   }
 
+  claim bookings.changes_only(seen.value.id, old db, db)
+
   open = calendar.open_days(db.time_zone, tx.now)
   proposal = job_as_seen(db, user, seen, :decline, open)
   if asked_date is some(date) { open.check(date, "asked_date") }
@@ -82,6 +84,8 @@ export mutation withdraw(
     db.jobs.row(seen.value.id) is some(saved)
       and (saved.status, saved.asked_date) == (:withdrawn, asked_date)
   }
+
+  claim bookings.changes_only(seen.value.id, old db, db)
 
   open = calendar.open_days(db.time_zone, tx.now)
   accepted = job_as_seen(db, user, seen, :withdraw, open)

@@ -22,6 +22,14 @@ pub fn save(edit db: State, edit tx: Tx, id: Str, job: Job, action: Action, note
   db.history.insert((job.performer_id, tx.new_id()), Private(job.performer_id, step))
 }
 
+// The rules let a performer's call change anything of theirs, and an admin's any job. So each
+// mutation claims this too: no other job has changed, and nor has any limit or day off.
+pub spec fn changes_only(id: Str, before: State, after: State) -> Bool {
+  after.jobs.differs_only_at(before.jobs, id)
+    and identical(after.limits, before.limits)
+    and identical(after.days_off, before.days_off)
+}
+
 fn add_points(edit db: State, job: Job, points: Int) {
   if points == 0 { return }
   key = (job.performer_id, Int(job.day()))

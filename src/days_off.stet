@@ -28,6 +28,8 @@ export mutation mark(user: User, edit db: State, now: Now, first: Date, last: Da
     }
   }
 
+  claim identical(db.limits, (old db).limits) and identical(db.jobs, (old db).jobs)
+
   access.check_is_performer(user)
   open = calendar.open_days(db.time_zone, now)
   open.check(first, "first")
@@ -64,6 +66,8 @@ export mutation clear(user: User, edit db: State, now: Now, date: Date) {
       is_off(db, user.id, day) == (is_off(old db, user.id, day) and day != date.day_number())
     }
   }
+
+  claim identical(db.limits, (old db).limits) and identical(db.jobs, (old db).jobs)
 
   access.check_is_performer(user)
   calendar.open_days(db.time_zone, now).check(date, "date")

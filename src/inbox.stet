@@ -11,6 +11,7 @@ export query waiting(user: User, db: State, now: Now) -> List<JobCard> {
     every card in result {
       db.jobs.row(card.offer.id) is some(saved)
         and (saved.performer_id, saved.status) == (user.id, :proposed)
+        and saved.day() >= calendar.today(db.time_zone, now)
         and jobs.is_card_of(card, db, calendar.today(db.time_zone, now), card.offer.id, saved)
     }
   }

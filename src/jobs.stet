@@ -63,6 +63,8 @@ pub fn card(db: State, user: User, open: OpenDays, id: Str, saved: Job) -> JobCa
 
 pub spec fn is_card_of(shown: JobCard, db: State, today: Int, id: Str, saved: Job) -> Bool {
   shows(shown.offer, id, saved)
+    and shown.performer_id == saved.performer_id
+    and (shown.stage is :accepted | :done) == (saved.status == :accepted)
     and (shown.fit is not none) == (saved.status == :proposed and saved.day() >= today)
     and if shown.fit is some(fit) {
       fit_spec.is_told_truly(fit, db, saved.performer_id, none, today, saved.day(), saved.points)

@@ -21,6 +21,7 @@ export mutation propose(
   claim if succeeds {
     db.jobs.row(result) is some(saved)
       and (saved.performer_id, saved.terms, saved.status) == (performer_id, terms, :proposed)
+      and bookings.changes_only(result, old db, db)
   }
 
   access.check_is_manager(user)
@@ -54,6 +55,8 @@ export mutation change(
       and is_asked_again(was, db.jobs.row(id), result)
   }
 
+  claim bookings.changes_only(id, old db, db)
+
   access.check_is_manager(user)
   saved = access.job_to(db, user, id, :change, calendar.today(db.time_zone, tx.now))
   seen_status.check_unchanged(saved.status)
@@ -73,6 +76,8 @@ export mutation move(user: User, edit db: State, edit tx: Tx, seen: Seen<Offer>,
       and is_asked_again(was, db.jobs.row(seen.value.id), job.Terms { ..was.terms, date })
   }
 
+  claim bookings.changes_only(seen.value.id, old db, db)
+
   access.check_is_manager(user)
   id = seen.value.id
   saved = access.job_to(db, user, id, :change, calendar.today(db.time_zone, tx.now))
@@ -86,6 +91,8 @@ export mutation cancel(user: User, edit db: State, edit tx: Tx, seen: Seen<Offer
       and jobs.shows(seen.value, seen.value.id, was)
       and may_change(old db, user, old tx.now, was))
   claim if succeeds { db.jobs.row(seen.value.id)?.status == :canceled }
+  claim db.jobs.row(seen.value.id)?.terms == (old db).jobs.row(seen.value.id)?.terms
+  claim bookings.changes_only(seen.value.id, old db, db)
 
   access.check_is_manager(user)
   id = seen.value.id
