@@ -3,6 +3,11 @@
 ## Open questions
 The brief is silent on these. Each says what the app does today.
 
+- **May accepted work be changed or canceled on its own day?** Yes, until midnight, since a job has no time of day. So work that's already been sung can stop counting. If a manager so much as corrects the title that evening, and the performer doesn't accept again by midnight, the next two days show room that isn't there. The alternative is to keep counting a job's points once its day has begun, unless the performer says that it didn't happen.
+- **May two people have the same name?** Yes, and everyone can change their own. So a performer can take another's name, and a manager choosing between the two may send them the other's job and brief. A history shows each person's present name, too. The alternative is that only admins set names. Refusing a name that's taken would let a performer find out who's at the agency.
+- **What becomes of the jobs of someone who leaves?** Nothing. When a performer is disabled or given another role, their row leaves the board, and their jobs still say Accepted or Proposed in the list. No manager is told, and the jobs can only be canceled. When a manager leaves, their declined and unanswered jobs are on nobody's board. The alternative is to list these as needing attention, for the job's manager or else for the admins.
+- **Should the history keep the words that were accepted?** It keeps each step's date and points. Once a manager has changed the title or the brief, the earlier one is gone. The alternative is to save all the terms in each step.
+- **May a new note replace the notes on days that are already off?** Yes, with no warning, and clearing a day erases its note. Marking days with no note keeps theirs. The alternative is to keep every note unless that one day is marked again.
 - **May a performer lower their limit below what they've already accepted?** Yes, since a tired voice can't wait for a gap. The accepted jobs stand, the stretches that are now over the limit are marked for them and for the managers, and nothing more can be accepted there.
 - **May a performer take a day off on which they've accepted a job?** Only after withdrawing from the job, so that its manager finds out.
 - **Whose midnight starts a day?** The agency's. An admin chooses its time zone, which is UTC until then.
@@ -25,7 +30,7 @@ The voice:
 - Nobody accepts a job that takes any three days in a row over their limit, counting the accepted work from every manager. Reaching the limit exactly is allowed.
 - Nobody has an accepted job on a day off.
 - A performer is only ever booked for the job that they read and accepted. If a manager changes anything about it, it's a proposal again.
-- Singing scores more than talking for the same time.
+- Singing scores more than talking for the same time and the same extra points.
 - The date that's offered in place of one that doesn't fit is the nearest on which the job does fit, and is never in the past.
 
 The record:
@@ -40,9 +45,8 @@ The record:
 - If an earlier and a later date are equally near, the later one is offered, since it gives more notice.
 - A performer who declines may ask for another date, and needn't give a reason. What they write there is seen by the managers.
 - A job that was declined, withdrawn from or never answered can be proposed again. One that was canceled can't.
-- A performer who is disabled or given another role leaves the board. Their jobs stay in the list.
 - A manager's board lists their own jobs that were turned down, don't fit or were never answered, until they're proposed again or canceled, or a week after their date.
 - A performer's schedule lists what managers have changed or canceled in the last week. No mail is sent about jobs.
 - Changing the time zone can move "today". It's refused if anyone has accepted work on a day that this would reopen or cut short, so a busy agency has to change it at an hour when both zones have the same date.
+- While a manager's form waits for the server, it shows no verdict.
 - A search of over 8,000 bytes is refused.
-- Everyone can change their own name.

@@ -27,28 +27,32 @@ For the mutations that there are now. A new one needs claims of its own.
 - A performer is booked only for the title, brief, date, kind, hours, extra points and score that their Accept was sent with. That the page sends what it showed is only tested.
 - Accepting succeeds exactly when the job is the performer's own, is still waiting and unchanged, isn't past or on a day off, and has room. Declining, withdrawing, proposing, changing, moving, canceling, setting a limit and marking or clearing days off are each proved to succeed whenever they should, too.
 - A proposal or a change saves the terms that the manager sent. A change to any of them, even the brief alone, makes the job a proposal again, and saving it as it was keeps an acceptance.
-- The limit that's saved is the one that was sent, and the days that are marked or cleared are just those that were asked for.
+- The limit that's saved is the one that was sent, and the days that are marked or cleared are just those that were asked for. What's saved as their note is only tested.
+- Answering, proposing, changing, moving or canceling a job changes no other job, and no limit or day off. Canceling keeps its terms. Setting a limit changes no job or day off, and marking or clearing days changes no job or limit.
+- A time zone is refused only if there's no such zone, or if it would change which work is done.
 
 For what the server sends, when it doesn't refuse the query. That it answers those who may ask is only tested.
-- A job's screen and a performer's inbox get the job's terms as they're saved. The inbox has all of that performer's proposals for today or later, and no other job.
+- A job's screen and a performer's inbox get the job's terms as they're saved. Its status is Accepted or Done exactly when it's saved as accepted. The inbox has all of that performer's proposals for today or later, and no other job.
 - There, and in a manager's preview, the verdict, the five days and the three stretches agree with the saved totals and days off. A preview leaves out just the job that's being changed. For a job that doesn't fit, the date that's offered is the nearest that does, from today to 365 days ahead, and the later of two that are equally near. None is offered only if there is none.
 
 For the functions that the other queries are built from. That each query calls them rightly, and passes on nothing else, is only tested.
 - A row of the board or a calendar has each day's true points and three-day totals, and its "Room for" is the largest job that has room. It has a day off's note only for its writer. Which jobs it lists, and how they're marked, is only tested.
 - src/access.stet gives out a performer's schedule and jobs only to them, a manager or an admin.
-- A day off's note is opened only for its writer, and a job's history only for its performer, a manager or an admin. No other code can open either, apart from the store's rules, which send nothing.
+- A day off's note is opened only for its writer, and a job's history only for its performer, a manager or an admin. No other code can open either, apart from the store's rules, which send nothing, and its index, which takes just a step's job id.
+- The list of jobs only reads a search, a filter or an order of up to 8,000 bytes.
 - With the same hours and extra points, each kind that's marked as singing scores more than each that isn't.
 
 The proofs take the word of Stet's store and accounts, as for who is calling and that changes take turns, and of its test that an edit is up to date. They say nothing of a call that panics or whose write fails, and "today" in them is whatever src/calendar.stet works out.
 
 ## What's only tested
-- Everything on the page, including that a brief gets from the manager's form to the performer's screen.
+- Everything on the page, including that a brief gets from the manager's form to the performer's screen, and that the form's verdict is for what's now in it.
 - Working out today in the agency's time zone.
 - The wording of refusals, with the stretch and the date that they name. A manager's list of jobs that need attention, a performer's news, and the searchable list of jobs.
 - That no reply tells a performer of another's work, anyone else of a day off's note, or anyone but an admin of an email address. Each is tested by playing a scene with and without the secret (src/access.tests). That doesn't cover how long a reply takes.
 - That only admins manage accounts, and that nobody joins without an invitation.
 - That calls which race end as if they had taken turns, in a few hundred orders (src/races.tests). Screens that are out of date, lost replies, crashes and restarts.
 - That the whole server agrees with a plain model of the brief, over random weeks (src/model.tests).
+- That the built server answers each list of jobs with 36,000 of them saved, all with the longest brief (test/large_agency.py, which needs Python). There's no limit on how many calls one account may make.
 
 One rule is checked on every write, but not proved: if one change saves several of a performer's jobs, each gets a step of its own in the history.
 

@@ -165,7 +165,7 @@ pub fn job_to(db: State, user: User, id: Str, action: Action, today: DayNumber) 
   found
 }
 
-// The page offers just these, so it never shows a button that the server would refuse.
+// The page offers just these. A change may still be refused, as when the performer has left.
 pub fn allowed_actions(user: User, saved: Job, today: DayNumber) -> List<Action> {
   Action.all.filter(action => refusal(user, saved, action, today) is none)
 }
