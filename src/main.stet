@@ -46,6 +46,7 @@ claim never uses bookings.save except [
 claim never uses Query.search_words except [job_list.read_query]
 claim never uses Query.filter_values except [job_list.read_query]
 claim never uses Query.order except [job_list.read_query]
+claim never uses Query.orders except [job_list.read_query]
 
 fn main() {
   system.private_file_modes()  // so that this machine's other users can't read what it saves
