@@ -2,9 +2,21 @@
 import server/backend { Tx }
 import server/private_rows { Private }
 import ./job { Action, Job, Step }
+import ./rules
 import ./state { Note, State }
 
 pub fn save(edit db: State, edit tx: Tx, id: Str, job: Job, action: Action, note: Note = "") {
+  // The rules about the history are proved from this. Without it, they're at the prover's limit.
+  claim every key: (Text, Text) {
+    identical(db.history.row(key), (old db).history.row(key))
+      or (key.0 == job.performer_id
+        and db.history.row(key) is some(row)
+        and row.owner == key.0
+        and rules.step_in(row) is some(added)
+        and (added.job_id, added.action) == (id, action)
+        and (added.date, added.points) == (job.terms.date, job.points))
+  }
+
   if db.jobs.get(id) is some(previous) { add_points(edit db, previous, -previous.booked_points()) }
   add_points(edit db, job, job.booked_points())
   db.jobs.put(id, job)

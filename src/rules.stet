@@ -167,7 +167,7 @@ table status_after(action: Action) -> Status {
   :cancel             => :canceled
 }
 
-fn step_in(row: Private<Step>) -> Step? { copy try row.read(private_rows.read_as(row.owner)) }
+pub fn step_in(row: Private<Step>) -> Step? { copy try row.read(private_rows.read_as(row.owner)) }
 
 pub fn totals_add_up(before: State, after: State) -> Bool {
   after.jobs.totals_match(
