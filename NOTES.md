@@ -6,12 +6,7 @@ The brief is silent on these. Each says what the app does today.
 - **May accepted work be changed or canceled on its own day?** Yes, until midnight, since a job has no time of day. So work that's already been sung can stop counting. If a manager so much as corrects the title that evening, and the performer doesn't accept again by midnight, the next two days show room that isn't there. The alternative is to keep counting a job's points once its day has begun, unless the performer says that it didn't happen.
 - **May two people have the same name?** Yes, and everyone can change their own. So a performer can take another's name, and a manager choosing between the two may send them the other's job and brief. A history shows each person's present name, too. The alternative is that only admins set names. Refusing a name that's taken would let a performer find out who's at the agency.
 - **What becomes of the jobs of someone who leaves?** Nothing. When a performer is disabled or given another role, their row leaves the board, and their jobs still say Accepted or Proposed in the list. No manager is told, and the jobs can only be canceled. When a manager leaves, their declined and unanswered jobs are on nobody's board. The alternative is to list these as needing attention, for the job's manager or else for the admins.
-- **Should the history keep the words that were accepted?** It keeps each step's date and points. Once a manager has changed the title or the brief, the earlier one is gone. The alternative is to save all the terms in each step.
 - **May a new note replace the notes on days that are already off?** Yes, with no warning, and clearing a day erases its note. Marking days with no note keeps theirs. The alternative is to keep every note unless that one day is marked again.
-- **May a performer lower their limit below what they've already accepted?** Yes, since a tired voice can't wait for a gap. The accepted jobs stand, the stretches that are now over the limit are marked for them and for the managers, and nothing more can be accepted there.
-- **May a performer take a day off on which they've accepted a job?** Only after withdrawing from the job, so that its manager finds out.
-- **Whose midnight starts a day?** The agency's. An admin chooses its time zone, which is UTC until then.
-- **Who sets the scores?** Each kind of work has a fixed rate per hour, and the manager adds points for a job that's harder than usual. The rates are our guess, and are in share/scoring.stet.
 
 ## Rules that always hold
 Who may do what:
@@ -38,13 +33,18 @@ The record:
 - No job is ever deleted or handed to someone else. Each step in it is recorded, and that record is never changed.
 
 ## Other rules that a user would notice
+- A day starts at the agency's midnight. An admin chooses its time zone, which is UTC until then.
+- Each kind of work has a fixed rate per hour, in share/scoring.stet. The manager adds points for a job that's harder than usual.
 - There's no default limit. A performer isn't on the board, and can't be proposed a job, until they've chosen one. It may be 0, for complete rest.
+- A performer may lower their limit below what they've accepted. Those jobs stand, the stretches that are now over the limit are marked for them and for the managers, and nothing more can be accepted there.
+- To take off a day on which they've accepted a job, a performer first withdraws from it, so that its manager finds out.
 - A proposal holds no room. If two compete for the same room, the one that's accepted first gets it.
 - A manager may send a proposal that doesn't fit, since the performer may make room. Both are shown why it doesn't.
 - Jobs and days off can be from today to 365 days ahead, and the nearest date is looked for in that time.
 - If an earlier and a later date are equally near, the later one is offered, since it gives more notice.
 - A performer who declines may ask for another date, and needn't give a reason. What they write there is seen by the managers.
 - A job that was declined, withdrawn from or never answered can be proposed again. One that was canceled can't.
+- A job's history keeps each step's date and points, but not an earlier title or brief.
 - A manager's board lists their own jobs that were turned down, don't fit or were never answered, until they're proposed again or canceled, or a week after their date.
 - A performer's schedule lists what managers have changed or canceled in the last week. No mail is sent about jobs.
 - Changing the time zone can move "today". It's refused if anyone has accepted work on a day that this would reopen or cut short, so a busy agency has to change it at an hour when both zones have the same date.
