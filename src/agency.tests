@@ -3,7 +3,7 @@ import server/scenarios { wait }
 import ./account { signed_in }
 import ./answers
 import ./helpers { accept_job, book, new_manager, new_performer, offer_job, seen_by }
-import ./main { play }
+import ./main { march, play }
 import ./proposals
 
 test "an admin chooses the time zone, and today follows it" with scenarios, test_tabs {
@@ -43,6 +43,31 @@ test "a change of zone doesn't keep a performer from withdrawing from today's wo
     moving = Server.agency.set_time_zone("Asia/Tokyo")
     expect admin.send(moving) fails e and e.kind is :invalid
     luna.send(Server.answers.withdraw(seen_by(luna, tonight), none, ""))
+    admin.send(moving)
+  })
+}
+
+test "a change of zone doesn't put today's work back in the future" with scenarios {
+  play(() => {
+    (admin, mori, luna) = (signed_in("admin"), new_manager("mori"), new_performer("luna", 10))
+    _ = book(mori, luna, 2, 10)
+    wait(17h)  // It's 02:00 on March 2, and still March 1 in Los Angeles.
+    moving = Server.agency.set_time_zone("America/Los_Angeles")
+    expect admin.send(moving) fails e and e.kind is :invalid
+    wait(10h)
+    admin.send(moving)
+  })
+}
+
+test "a change of zone doesn't begin tomorrow's work early" with scenarios {
+  play(() => {
+    (admin, mori, luna) = (signed_in("admin"), new_manager("mori"), new_performer("luna", 10))
+    tomorrow = book(mori, luna, 2, 10)
+    wait(7h)  // It's March 2 in Tokyo.
+    moving = Server.agency.set_time_zone("Asia/Tokyo")
+    expect admin.send(moving) fails e and e.kind is :invalid
+    mori.send(Server.proposals.move(seen_by(mori, tomorrow), march(3)))
+    accept_job(luna, tomorrow)
     admin.send(moving)
   })
 }

@@ -1,5 +1,6 @@
 import test_tabs { BrowserTab, css }
 import server/scenarios { becomes_true, wait }
+import ./account { signed_in }
 import ./helpers {
   accept_job, book, chat, id_of, new_manager, new_performer, offer_job, rewrite, seen_by, stage_of,
 }
@@ -27,6 +28,27 @@ test "each person is offered just what they may do, as a job goes from proposed 
     wait(24h)
     later = each(mori, luna).open_tab(address)
     expect later.is_visible("Done") and buttons(later) == []
+  })
+}
+
+test "from the start of its day, an accepted job's screen offers only its performer's Withdraw" {
+  play(() => {
+    (mori, luna) = (new_manager("Mori"), new_performer("Luna", 10))
+    address: Text = "/jobs/{book(mori, luna, 2, 3)}"
+    notice = "This job's day has begun, so it can't be changed or canceled. If it's off, Luna has to withdraw before midnight."
+    wait(14h + 58m)
+    evening = mori.open_tab(address)
+    expect buttons(evening) == ["Change", "Cancel job"] and not evening.is_visible(notice)
+    evening.close()
+
+    wait(2m)
+    for boss in [mori, signed_in("admin")] {
+      office = boss.open_tab(address)
+      expect buttons(office) == [] and office.is_visible(notice)
+      expect office.texts(css(".badge")) == ["Accepted"]
+    }
+
+    expect buttons(luna.open_tab(address)) == ["Withdraw"]
   })
 }
 

@@ -2,12 +2,13 @@ import server/scenarios { kill, start, wait }
 import ./account { signed_in }
 import ./answers
 import ./helpers {
-  book, chat, id_of, new_manager, new_performer, offer_job, rewrite, rewritten_chats, seen_by,
-  stage_of,
+  accept_job, book, chat, id_of, new_manager, new_performer, offer_job, rewrite, rewritten_chats,
+  seen_by, stage_of,
 }
 import ./inbox
 import ./main { march, play }
 import ./people { invited }
+import ./sample
 
 with scenarios
 
@@ -91,6 +92,53 @@ test "a change to any one term of an accepted job makes it a proposal again, and
       expect card.offer.terms == terms
       expect card.fit is some(fit) and fit.days.all(day => day.booked == 0)
     }
+  })
+}
+
+test "nobody changes, moves or cancels accepted work on its own day, so it still counts" {
+  play(() => {
+    (mori, sato, luna) = (new_manager("Mori"), new_manager("Sato"), new_performer("Luna", 10))
+    sung = sample.offer(mori, luna, "Debut singel", 1, :song, 2)
+    accept_job(luna, sung)
+    wait(14h)  // It's 23:00.
+    seen = seen_by(mori, sung)
+    corrected = job.Terms { ..seen.value.terms, title: "Debut single" }
+    for boss in [mori, signed_in("admin")] {
+      expect rewrite(boss, sung, corrected) fails e and e.kind is :forbidden
+      expect boss.send(Server.proposals.move(seen, march(5))) fails e and e.kind is :forbidden
+      expect boss.send(Server.proposals.cancel(seen, "")) fails e and e.kind is :forbidden
+    }
+
+    expect stage_of(mori, sung) == :accepted
+    expect mori.send(Server.jobs.history(sung)).map(step => step.action) == [:propose, :accept]
+    expect accept_job(luna, offer_job(sato, luna, 2, 10)) fails e
+      and e.message.ends_with("The nearest day with room is March 4.")
+  })
+}
+
+test "a withdrawal on the day frees the room, and the job can then be canceled or moved" {
+  play(() => {
+    (mori, sato, luna) = (new_manager("Mori"), new_manager("Sato"), new_performer("Luna", 10))
+    (today, tomorrow) = (book(mori, luna, 1, 10), offer_job(sato, luna, 2, 10))
+    wait(14h + 30m)  // It's 23:30.
+    luna.send(Server.answers.withdraw(seen_by(luna, today), none, ""))
+    accept_job(luna, tomorrow)
+    seen = seen_by(mori, today)
+    mori.send(each(Server.proposals.cancel(seen, ""), Server.proposals.move(seen, march(5))))
+
+    rewrite(sato, tomorrow, chat(2, 10, title: "Late chat"))
+    expect stage_of(sato, tomorrow) == :waiting
+  })
+}
+
+test "a proposal for today that nobody has accepted can be changed and canceled" {
+  play(() => {
+    (mori, luna) = (new_manager("Mori"), new_performer("Luna", 10))
+    id = offer_job(mori, luna, 1, 2)
+    wait(14h + 30m)
+    rewrite(mori, id, chat(1, 3))
+    mori.send(Server.proposals.cancel(seen_by(mori, id), ""))
+    expect stage_of(mori, id) == :canceled
   })
 }
 
