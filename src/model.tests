@@ -79,8 +79,9 @@ fn Model.try_dropping(edit self, cast: Cast, pick: u8, by_manager: Bool) {
     cast.luna.post_call(Server.answers.withdraw(seen, none, ""))
   }
 
-  expect reply.status() == if booking.day < @today { 403 } else { 200 }
-  if booking.day >= @today { _ = @bookings.remove(at) }
+  is_allowed = if by_manager { booking.day > @today } else { booking.day >= @today }
+  expect reply.status() == if is_allowed { 200 } else { 403 }
+  if is_allowed { _ = @bookings.remove(at) }
 }
 
 fn Model.try_toggling(edit self, luna: TestClient, day: Int) {

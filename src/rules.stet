@@ -87,12 +87,22 @@ pub fn past_is_fixed(before: State, after: State, tx: Tx) -> Bool {
   })
 }
 
-// The rule above goes by the time zone, so a change of that could get round it.
-pub fn only_time_finishes_work(before: State, after: State, tx: Tx) -> Bool {
+// A job has no time of day, so only its performer knows whether today's has been sung.
+pub fn begun_work_counts(before: State, after: State, tx: Tx) -> Bool {
+  after.jobs.all_changes(before.jobs, (_, previous, changed) => {
+    was = previous else return true
+    today = calendar.today(before.time_zone, tx.now)
+    if was.status != :accepted or was.day() > today { return true }
+    changed?.status == :withdrawn and is_made_by(tx, was.performer_id) and was.day() == today
+  })
+}
+
+// The two rules above go by the time zone, so a change of that could get round them.
+pub fn only_time_begins_and_ends_work(before: State, after: State, tx: Tx) -> Bool {
   if after.time_zone == before.time_zone { return true }
   was_today = calendar.today(before.time_zone, tx.now)
   today = calendar.today(after.time_zone, tx.now)
-  has_no_work(after, min(was_today, today), max(was_today, today))
+  today == was_today or has_no_work(after, min(was_today, today), max(was_today, today) + 1)
 }
 
 fn has_no_work(db: State, first: Int, end: Int) -> Bool {

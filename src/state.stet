@@ -138,9 +138,15 @@ pub State is saved_state.Stored {
     kept_past = tx.keeps_rule("the past isn't changed", rules.past_is_fixed(before, after, tx))
     proved require kept_past
 
+    kept_begun = tx.keeps_rule(
+      "work that has begun only stops counting if its performer withdraws that day",
+      rules.begun_work_counts(before, after, tx),
+    )
+    proved require kept_begun
+
     kept_done = tx.keeps_rule(
-      "a change of time zone doesn't change which work is done",
-      rules.only_time_finishes_work(before, after, tx),
+      "a change of time zone doesn't change which work has begun or is done",
+      rules.only_time_begins_and_ends_work(before, after, tx),
     )
     proved require kept_done
 

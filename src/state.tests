@@ -188,19 +188,34 @@ test "the past isn't changed" {
   expect broken_by_accepting(4, 1) == rule
 }
 
-test "a change of time zone doesn't change which work is done" {
+test "work that has begun only stops counting if its performer withdraws that day" {
+  var before = sample_state()
+  force(edit before, "today", job_on(5, :accepted))
+  force(edit before, "tomorrow", job_on(6, :accepted))
+  (boss, status) = (each("mori", "admin"), each(Status.proposed, Status.canceled))
+  expect broken_from(before, "luna", db => force(edit db, "today", job_on(5, :withdrawn))) == ""
+  expect broken_from(before, boss, db => force(edit db, "tomorrow", job_on(6, status))) == ""
+  expect broken_from(before, boss, db => force(edit db, "today", job_on(each(5, 9), status)))
+    == "work that has begun only stops counting if its performer withdraws that day"
+}
+
+test "a change of time zone doesn't change which work has begun or is done" {
+  rule = "a change of time zone doesn't change which work has begun or is done"
+
   // At noon in UTC, it's day 6 in Etc/GMT-14, which is 14 hours ahead.
   for (day, status, is_allowed) in [
     (5, Status.accepted, false),
     (5, Status.proposed, true),
-    (6, Status.accepted, true),
+    (6, Status.accepted, false),
+    (6, Status.proposed, true),
+    (7, Status.accepted, true),
   ] {
     for (zone, new_zone) in [("UTC", "Etc/GMT-14"), ("Etc/GMT-14", "UTC")] {
       var before = sample_state()
       before.time_zone = zone
       force(edit before, "new", job_on(day, status))
       expect broken_from(before, "admin", db => db.time_zone = new_zone)
-        == if is_allowed { "" } else { "a change of time zone doesn't change which work is done" }
+        == if is_allowed { "" } else { rule }
     }
   }
 }
