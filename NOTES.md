@@ -3,7 +3,6 @@
 ## Open questions
 The brief is silent on these. Each says what the app does today.
 
-- **May accepted work be changed or canceled on its own day?** Yes, until midnight, since a job has no time of day. So work that's already been sung can stop counting. If a manager so much as corrects the title that evening, and the performer doesn't accept again by midnight, the next two days show room that isn't there. The alternative is to keep counting a job's points once its day has begun, unless the performer says that it didn't happen.
 - **May two people have the same name?** Yes, and everyone can change their own. So a performer can take another's name, and a manager choosing between the two may send them the other's job and brief. A history shows each person's present name, too. The alternative is that only admins set names. Refusing a name that's taken would let a performer find out who's at the agency.
 - **What becomes of the jobs of someone who leaves?** Nothing. When a performer is disabled or given another role, their row leaves the board, and their jobs still say Accepted or Proposed in the list. No manager is told, and the jobs can only be canceled. When a manager leaves, their declined and unanswered jobs are on nobody's board. The alternative is to list these as needing attention, for the job's manager or else for the admins.
 - **May a new note replace the notes on days that are already off?** Yes, with no warning, and clearing a day erases its note. Marking days with no note keeps theirs. The alternative is to keep every note unless that one day is marked again.
@@ -29,7 +28,9 @@ The voice:
 - The date that's offered in place of one that doesn't fit is the nearest on which the job does fit, and is never in the past.
 
 The record:
-- No job is proposed or accepted for a day that has passed, and accepted work on such a day can't be changed. It still counts toward the days after it. A change of time zone never changes which work is done.
+- No job is proposed or accepted for a day that has passed, and accepted work on such a day can't be changed. It still counts toward the days after it.
+- Once its day has begun, accepted work stops counting only if its own performer withdraws from it that day. No manager or admin can change, move or cancel it.
+- A change of time zone never changes which accepted work has begun or is done.
 - No job is ever deleted or handed to someone else. Each step in it is recorded, and that record is never changed.
 
 ## Other rules that a user would notice
@@ -47,6 +48,6 @@ The record:
 - A job's history keeps each step's date and points, but not an earlier title or brief.
 - A manager's board lists their own jobs that were turned down, don't fit or were never answered, until they're proposed again or canceled, or a week after their date.
 - A performer's schedule lists what managers have changed or canceled in the last week. No mail is sent about jobs.
-- Changing the time zone can move "today". It's refused if anyone has accepted work on a day that this would reopen or cut short, so a busy agency has to change it at an hour when both zones have the same date.
+- Changing the time zone can move "today". It's refused if anyone has accepted work on the old date, the new one or one between, so a busy agency has to change it at an hour when both zones have the same date.
 - While a manager's form waits for the server, it shows no verdict.
 - A search of over 8,000 bytes is refused.

@@ -175,6 +175,10 @@ fn refusal(user: User, saved: Job, action: Action, today: DayNumber) -> Str? {
   is_in_charge =
     roles.is_admin(user.role) or (user.id == saved.manager_id and roles.is_manager(user.role))
   if who_may(action, is_performer, is_in_charge) is some(reason) { return reason }
+  if action is :change | :cancel and saved.is_under_way(today) {
+    return "This job's day has begun. If it's off, its performer has to withdraw."
+  }
+
   when_they_may(action, saved.stage(today))
 }
 

@@ -18,10 +18,11 @@ export query find_time_zones(_: Staff, search: Text) -> List<Text> {
 }
 
 export mutation set_time_zone(_: Staff, edit db: State, now: Now, zone: Text) {
-  // Work that's done stays done, and work that isn't can still be withdrawn from.
+  // Work that has begun keeps counting, and work that isn't done can still be withdrawn from.
   claim succeeds
     == (tzdata.load(zone) is not none and every id: Text {
-      is_done(old db, zone, now, id) == is_done(old db, (old db).time_zone, now, id)
+      has_begun(old db, zone, now, id) == has_begun(old db, (old db).time_zone, now, id)
+        and is_done(old db, zone, now, id) == is_done(old db, (old db).time_zone, now, id)
     })
 
   claim if succeeds { db.time_zone == zone }
@@ -32,7 +33,7 @@ export mutation set_time_zone(_: Staff, edit db: State, now: Now, zone: Text) {
 
   if has_work_between(db, calendar.today(db.time_zone, now), calendar.today(zone, now)) {
     fail calls.invalid(
-      "It's another date there, which would change which jobs are done. Try again at an hour when both zones have the same date.",
+      "It's another date there, which would change which jobs have begun or are done. Try again at an hour when both zones have the same date.",
       field: "zone",
     )
   }
@@ -40,21 +41,29 @@ export mutation set_time_zone(_: Staff, edit db: State, now: Now, zone: Text) {
   db.time_zone = zone
 }
 
-// Whether a job is accepted for a day that has passed by one of these dates, and not by the other.
+// Whether a job is accepted for a day that has begun or passed by just one of these dates.
 fn has_work_between(db: State, today: Int, other_today: Int) -> Bool {
   claim result == any id: Text {
     db.jobs.row(id) is some(saved)
       and saved.status == :accepted
-      and (saved.day() < today) != (saved.day() < other_today)
+      and ((saved.day() <= today) != (saved.day() <= other_today)
+        or (saved.day() < today) != (saved.day() < other_today))
   }
 
-  (first, end) = (min(today, other_today), max(today, other_today))
-  between = db.jobs.all_by(it => it.day).from(first).before(end).to_list()
+  if today == other_today { return false }
+  (first, last) = (min(today, other_today), max(today, other_today))
+  between = db.jobs.all_by(it => it.day).from(first).through(last).to_list()
   prove every (id, saved) in between {
-    db.jobs.row(id) == some(saved) and first <= saved.day() < end
+    db.jobs.row(id) == some(saved) and first <= saved.day() <= last
   }
 
   between.any(((_, saved)) => saved.status == :accepted)
+}
+
+spec fn has_begun(db: State, zone: Str, now: Moment, id: Str) -> Bool {
+  db.jobs.row(id) is some(saved)
+    and saved.status == :accepted
+    and saved.day() <= calendar.today(zone, now)
 }
 
 spec fn is_done(db: State, zone: Str, now: Moment, id: Str) -> Bool {

@@ -50,6 +50,9 @@ pub type Stage = waiting | missed | accepted | done | declined | withdrawn | can
 
 pub fn Job.stage(self, today: DayNumber) -> Stage { stage_of(@status, has_passed: @day() < today) }
 
+// It's accepted for today, and so may have been sung already.
+pub fn Job.is_under_way(self, today: DayNumber) -> Bool { @status == :accepted and @day() == today }
+
 table stage_of(status: Status, has_passed: Bool) -> Stage {
   :proposed  | false => :waiting
   :proposed  | true  => :missed

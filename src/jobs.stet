@@ -39,6 +39,7 @@ pub data JobCard {
   performer: Text,
   manager: Text,
   stage: Stage,
+  is_under_way: Bool,
   asked_date: Date?,
   actions: List<Action>,
   fit: Fit?,
@@ -55,6 +56,7 @@ pub fn card(db: State, user: User, open: OpenDays, id: Str, saved: Job) -> JobCa
     performer: account.name_of(db, saved.performer_id),
     manager: account.name_of(db, saved.manager_id),
     stage,
+    is_under_way: saved.is_under_way(open.today),
     asked_date: if saved.asked_date is some(date) and open.has(date) { date } else { none },
     actions: access.allowed_actions(user, saved, open.today),
     fit: if stage == :waiting { fit.of_job(db, user, open, saved) } else { none },

@@ -112,7 +112,7 @@ test "a brief goes from the manager's form to the performer, and so does a chang
   play(() => {
     (mori, luna) = (new_manager("Mori"), new_performer("Luna", 10))
     (first, second) = ("Read the fan mail.", "Read the fan mail <b>in a growl</b> & scream.")
-    office = mori.open_tab("/propose?performer={id_of(luna)}")
+    office = mori.open_tab("/propose?performer={id_of(luna)}&date=2027-03-04")
     office.type("Title", "Mailbag")
     office.type("Brief (optional)", first)
     office.click("Send proposal")

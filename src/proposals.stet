@@ -102,12 +102,12 @@ export mutation cancel(user: User, edit db: State, edit tx: Tx, seen: Seen<Offer
   bookings.save(edit db, edit tx, id, canceled, :cancel, note: note)
 }
 
-// The user is the job's manager or an admin, and the job isn't canceled or done.
+// The user is the job's manager or an admin, and the job isn't canceled, under way or done.
 spec fn may_change(db: State, user: User, now: Moment, saved: Job) -> Bool {
-  is_done = saved.status == :accepted and saved.day() < calendar.today(db.time_zone, now)
+  has_begun = saved.status == :accepted and saved.day() <= calendar.today(db.time_zone, now)
   (user.role >= 5 or (user.role >= 1 and user.id == saved.manager_id))
     and saved.status != :canceled
-    and not is_done
+    and not has_begun
 }
 
 // The date is in the year ahead, and the performer is at the agency and has a limit.

@@ -29,6 +29,11 @@ view JobScreen(id: Text) at "/jobs/{id}" in Shell {
       if @card.asked_date is some(date) {
         <p class="alert warning">"{@card.performer} has asked for {words.day(date)} instead."</p>
       }
+      if @card.is_under_way {
+        <p class="muted">
+          "This job's day has begun, so it can't be changed or canceled. If it's off, {@card.performer} has to withdraw before midnight."
+        </p>
+      }
       <JobActions card={@card}/>
       <h2>"History"</h2>
       <ol class="history">
