@@ -111,6 +111,14 @@ test "a stranger can't join, and is mailed no code or link" with scenarios {
   })
 }
 
+test "a performer or a manager can't change their own name" with scenarios {
+  play(() => {
+    (_, (kai, _)) = (invited("Luna"), invited("Kai", each(Role.performer, Role.manager)))
+    _ = kai.post("/_calls/account/rename", `{"change":{"was":"Kai","now":"Luna"}}`)
+    expect kai.send(Server.account.me()).name == "Kai"
+  })
+}
+
 test "someone changes the name that others see" with scenarios, test_tabs {
   play(() => {
     ann = joined("ann")

@@ -1,5 +1,5 @@
 import test_tabs { open_tab }
-import server/scenarios { TestClient, anonymous, checkpoint }
+import server/scenarios { TestClient, anonymous, checkpoint, wait }
 import ./account { mailed_code, signed_in }
 import ./main { play }
 import ./people
@@ -86,5 +86,34 @@ test "inviting a member again doesn't change their name or role" with scenarios 
     _ = admin.post_call(Server.people.invite("Other", "luna@example.com", :manager))
     me = luna.send(Server.account.me())
     expect (me.name, me.role) == ("luna", :performer)
+  })
+}
+
+test "an invitation under another's name is refused, and adds and mails nobody" with scenarios {
+  play(() => {
+    (admin, _, (_, kai_id)) = (signed_in("admin"), invited("Luna"), invited("Kai"))
+    admin.send(Server.people.set_disabled(kai_id, true))
+    admin.send(Server.people.invite("Zoé", "zoe@example.com", :manager))
+    since = checkpoint()
+    for name in ["LUNA", " luna ", "Luna\u{3000}", "kai", "admin", "ZOÉ", "Zoe\u{301}"] {
+      expect admin.send(Server.people.invite(name, "new@example.com", :performer)) fails e
+        and e.message == "That name is taken."
+    }
+
+    wait(1m)
+    expect admin.send(Server.people.list()).size == 4
+    expect since.outgoing_calls("MAIL new@example.com").is_empty()
+  })
+}
+
+test "an address can be invited again under its own name" with scenarios {
+  play(() => {
+    admin = signed_in("admin")
+    admin.send(Server.people.invite("Ann", "ann@example.com", :performer))
+    wait(1m)
+    (name, since) = (each("Ann", "ANN"), checkpoint())
+    admin.send(Server.people.invite(name, "ann@example.com", :performer))
+    anonymous().send(Server.reset.set_password(mailed_code("ann", since), "a-password"))
+    expect signed_in("ann").send(Server.account.me()).name == name
   })
 }
