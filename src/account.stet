@@ -43,6 +43,8 @@ export mutation join(
   if not anyone_may_join { fail calls.forbidden("You need an invitation to join.") }
   account_mail.check_can_send()
   backend.sign_up_with_code(edit session, email, password, code, database, (draft, user) => {
+    // The proof that only admins set names sees just this transaction.
+    if not anyone_may_join { panic("joining is refused above") }
     draft.state.names.insert(user.id, name)
   })
 }

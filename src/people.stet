@@ -22,7 +22,10 @@ pub fn add_first_admin() {
     "ADMIN_PASSWORD",
     database,
     Role.admin.rank(),
-    (draft, admin) => { draft.state.names.insert(admin.id, "Admin") },
+    (draft, _) => {
+      if not roles.is_admin(draft.tx.role) { panic("the change is the new admin's own") }
+      draft.state.names.insert(draft.tx.user_id, "Admin")
+    },
   )
 }
 

@@ -1,5 +1,6 @@
 // What each rule in `State.rules` means. Each function looks at one change, from `before` to
 // `after`.
+import unicode
 import server/private_rows
 import server/private_rows { Private }
 import server/saved_state { Tx }
@@ -8,8 +9,31 @@ import ./job { Action, Job, Status, Step }
 import ./roles
 import ./state { State }
 
-pub fn names_are_own(before: State, after: State, tx: Tx) -> Bool {
-  roles.is_admin(tx.role) or after.names.all_changes(before.names, (id, _, _) => id == tx.user_id)
+pub fn admins_set_names(before: State, after: State, tx: Tx) -> Bool {
+  roles.is_admin(tx.role) or after.names.all_changes(before.names, (_, _, _) => false)
+}
+
+// Names that already match may stay. An admin who is added at a start is the only one to make their
+// own account, and that mustn't fail, since it's the way back in when no admin can sign in.
+pub fn new_names_are_free(before: State, after: State, tx: Tx) -> Bool {
+  after.names.all_changes(before.names, (id, previous, changed) => {
+    name = changed else return true
+    is_added_at_start = previous is none and id == tx.user_id
+    is_added_at_start or previous == name or is_only_one_named(after, id, name)
+  })
+}
+
+fn is_only_one_named(db: State, id: Str, name: Str) -> Bool {
+  claim result == every other_id: Text {
+    if db.names.row(other_id) is some(other) and unicode.name_key(other) == unicode.name_key(name) {
+      other_id == id
+    }
+  }
+
+  key = unicode.name_key(name)
+  names = db.names.all().to_list()
+  prove every (other_id, other) in names { db.names.row(other_id) == some(other) }
+  names.all(((other_id, other)) => other_id == id or unicode.name_key(other) != key)
 }
 
 pub fn limits_are_own(before: State, after: State, tx: Tx) -> Bool {

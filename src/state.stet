@@ -84,11 +84,15 @@ pub State is saved_state.Stored {
     // A new table won't compile until it's listed here, as a reminder to give it a rule.
     State { time_zone: _, names: _, limits: _, days_off: _, jobs: _, booked: _, history: _ } = after
 
-    kept_names = tx.keeps_rule(
-      "only an admin sets someone else's name",
-      rules.names_are_own(before, after, tx),
-    )
+    kept_names =
+      tx.keeps_rule("only an admin sets a name", rules.admins_set_names(before, after, tx))
     proved require kept_names
+
+    kept_apart = tx.keeps_rule(
+      "nobody is given a name that another account has",
+      rules.new_names_are_free(before, after, tx),
+    )
+    proved require kept_apart
 
     kept_limits = tx.keeps_rule(
       "only a performer changes their own limit",

@@ -103,10 +103,22 @@ fn broken_from(before: State, user_id: Str, make_edit: fn(edit State)) -> Text {
   if tx.broken_rule is some(rule) { "{rule.text()}" } else { "" }
 }
 
-test "only an admin sets someone else's name" {
-  expect broken_by(each("luna", "admin"), db => db.names.put("luna", "Luna")) == ""
-  expect broken_by(each("kai", "mori"), db => db.names.put("luna", "Luna"))
-    == "only an admin sets someone else's name"
+test "only an admin sets a name" {
+  expect broken_by("admin", db => db.names.put("luna", "Luna")) == ""
+  expect broken_by(each("luna", "kai", "mori"), db => db.names.put("luna", "Luna"))
+    == "only an admin sets a name"
+}
+
+test "nobody is given a name that another account has" {
+  var before = sample_state()
+  for (id, name) in [("admin", "Admin"), ("luna", "Luna"), ("kai", "Luna"), ("mori", "Mori")] {
+    before.names.put(id, name)
+  }
+
+  expect broken_from(before, "admin", db => db.names.put("mori", "MORI")) == ""
+  expect broken_from(before, "admin", db => db.names.put("kai", each("Luna", "Kai"))) == ""
+  expect broken_from(before, "admin", db => db.names.put(each("admin", "kai", "new"), " luna "))
+    == "nobody is given a name that another account has"
 }
 
 test "only a performer changes their own limit" {
