@@ -3,7 +3,6 @@
 ## Open questions
 The brief is silent on these. Each says what the app does today.
 
-- **May two people have the same name?** Yes, and everyone can change their own. So a performer can take another's name, and a manager choosing between the two may send them the other's job and brief. A history shows each person's present name, too. The alternative is that only admins set names. Refusing a name that's taken would let a performer find out who's at the agency.
 - **What becomes of the jobs of someone who leaves?** Nothing. When a performer is disabled or given another role, their row leaves the board, and their jobs still say Accepted or Proposed in the list. No manager is told, and the jobs can only be canceled. When a manager leaves, their declined and unanswered jobs are on nobody's board. The alternative is to list these as needing attention, for the job's manager or else for the admins.
 - **May a new note replace the notes on days that are already off?** Yes, with no warning, and clearing a day erases its note. Marking days with no note keeps theirs. The alternative is to keep every note unless that one day is marked again.
 
@@ -13,6 +12,7 @@ Who may do what:
 - Only the performer whom a job was proposed to can accept it, decline it or withdraw from it.
 - Only managers and admins propose jobs. Only the manager who proposed a job, or an admin, can change or cancel it.
 - Only admins invite people, give roles, disable accounts and choose the time zone. Nobody joins without an invitation.
+- Nobody but an admin sets a name.
 
 Who may see what:
 - A performer sees their own limit, days off and jobs, and nothing of another performer's.
@@ -34,6 +34,9 @@ The record:
 - No job is ever deleted or handed to someone else. Each step in it is recorded, and that record is never changed.
 
 ## Other rules that a user would notice
+- An admin can correct anyone's name under People, their own too. Everyone else's account shows their name, and says that an admin can change it. A job's history shows each person's present name.
+- A name that another account has, even a disabled one, is refused there and in an invitation, ignoring capitals and spaces at its ends. Names that already match stay until an admin changes one, and an address can be invited again under its own name.
+- An admin who is added by ADMIN_EMAIL is named Admin, even if another is.
 - A day starts at the agency's midnight. An admin chooses its time zone, which is UTC until then.
 - Each kind of work has a fixed rate per hour, in share/scoring.stet. The manager adds points for a job that's harder than usual.
 - There's no default limit. A performer isn't on the board, and can't be proposed a job, until they've chosen one. It may be 0, for complete rest.

@@ -22,7 +22,8 @@ For every mutation, including any that's added later. These are also checked on 
 - No job is proposed or accepted for a day before today, and accepted work on such a day isn't changed.
 - From the start of its day, the only change to an accepted job is its own performer's withdrawal that day.
 - A change to a job adds to its performer's history, which is never edited. Each step has the true person, time, action, date and points, and belongs to the job's performer. Its note is only tested.
-- Only an admin chooses the time zone, or sets someone else's name. A change of zone doesn't change which accepted work has begun or is done.
+- Only an admin sets a name. Nobody is given one that another account has, ignoring capitals and spaces at its ends, except that each admin who is added by ADMIN_EMAIL starts as Admin.
+- Only an admin chooses the time zone. A change of zone doesn't change which accepted work has begun or is done.
 
 For the mutations that there are now. A new one needs claims of its own.
 - A performer is booked only for the title, brief, date, kind, hours, extra points and score that their Accept was sent with. That the page sends what it showed is only tested.
@@ -30,6 +31,7 @@ For the mutations that there are now. A new one needs claims of its own.
 - A proposal or a change saves the terms that the manager sent. A change to any of them, even the brief alone, makes the job a proposal again, and saving it as it was keeps an acceptance.
 - The limit that's saved is the one that was sent, and the days that are marked or cleared are just those that were asked for. What's saved as their note is only tested.
 - Answering, proposing, changing, moving or canceling a job changes no other job, and no limit or day off. Canceling keeps its terms. Setting a limit changes no job or day off, and marking or clearing days changes no job or limit.
+- Renaming saves the name that was sent, for just that person. It's refused only if there's no such person, the name is taken, or someone else has just changed theirs.
 - A time zone is refused only if there's no such zone, or if it would change which accepted work has begun or is done.
 
 For what the server sends, when it doesn't refuse the query. That it answers those who may ask is only tested.

@@ -1,5 +1,5 @@
 // Joining, signing in, and a user's own account.
-import calls { Edit }
+import calls
 import time { Date }
 import server/backend { Now, Password, Session, User }
 import ../share/joining { anyone_may_join }
@@ -19,12 +19,6 @@ pub data Me { id: Text, name: Text, role: Role, today: Date }
 export query me(user: User, db: State, now: Now) -> Me {
   today = Date.from_day_number(calendar.today(db.time_zone, now))
   Me { id: user.id, name: name_of(db, user.id), role: roles.with_rank(user.role), today }
-}
-
-export mutation rename(user: User, edit db: State, change: Edit<UserName>) -> UserName {
-  name = change.over(db.names.get(user.id) else panic("every account has a name"))
-  db.names.put(user.id, name)
-  name
 }
 
 // The page calls this twice: the first call mails a code, and the second brings it. Without that, a

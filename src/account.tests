@@ -1,5 +1,6 @@
 // Scenes get their users from `joined`, `signed_in` and `join_by_form`, and from people.tests.
-import test_tabs { BrowserTab, open_tab }
+import calls { Edit }
+import test_tabs { BrowserTab, css, open_tab }
 import server/scenarios {
   Checkpoint, Reply, TestClient, anonymous, as_user, becomes_true, checkpoint, last_as_reply, wait,
 }
@@ -111,17 +112,22 @@ test "a stranger can't join, and is mailed no code or link" with scenarios {
   })
 }
 
-test "a performer or a manager can't change their own name" with scenarios {
+test "a performer or a manager can't change their own name, and is told who can"
+    with scenarios, test_tabs {
   play(() => {
-    (_, (kai, _)) = (invited("Luna"), invited("Kai", each(Role.performer, Role.manager)))
-    _ = kai.post("/_calls/account/rename", `{"change":{"was":"Kai","now":"Luna"}}`)
-    expect kai.send(Server.account.me()).name == "Kai"
+    (kai, id) = invited("Kai", each(Role.performer, Role.manager))
+    expect kai.send(Server.people.rename(id, Edit.of("Kai", "Luna"))) fails e
+      and e.kind is :forbidden
+    tab = kai.open_tab("/account")
+    expect tab.texts(css("div.card > *"))
+      == ["Others see you as Kai.", "An admin can change your name."]
+    expect not tab.is_visible("Save name")
   })
 }
 
-test "someone changes the name that others see" with scenarios, test_tabs {
+test "an admin changes the name that others see" with scenarios, test_tabs {
   play(() => {
-    ann = joined("ann")
+    (ann, _) = invited("ann", :admin)
     tab = ann.open_tab("/account")
     tab.type("The name that others see", "Hoshino Luna")
     tab.click("Save name")

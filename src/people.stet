@@ -1,9 +1,11 @@
-// What admins do to other people's accounts. They can demote or disable each other too, but nobody
-// can change their own account, so an admin is always left.
+// What admins do to people's accounts. They can demote or disable each other too, but nobody can
+// demote or disable themselves, so an admin is always left.
 //
 // Nothing here sets a password or an address, since whoever can do that can sign in as anyone, and
 // read what's private to them. People choose their own passwords, by a link that's mailed to them.
+import calls { Edit }
 import fields
+import unicode
 import server/backend { After, Staff, Tx }
 import server/members
 import server/password_reset
@@ -29,6 +31,7 @@ pub fn add_first_admin() {
   )
 }
 
+// `may_change` is whether this admin may change their role or disable them.
 pub data Person {
   key id: Text,
   name: Text,
@@ -67,7 +70,48 @@ Invitation is backend.Change {
   fn save(self, staff: Staff, edit db: State, edit tx: Tx) {
     member = password_reset.invite(edit tx, @email, members.as_staff(staff), database)
     members.set_role(edit tx, member.id, @role.rank(), members.as_staff(staff), database)
-    db.names.put(member.id, @name)
+    set_name(edit db, member.id, @name)
+  }
+}
+
+// An admin may correct anyone's name, including their own.
+export mutation rename(_: Staff, edit db: State, id: Text, change: Edit<UserName>) -> UserName {
+  claim succeeds
+    == ((old db).names.row(id) is some(was)
+      and (some(change.over(was)) catch _ { none }) is some(wanted)
+      and may_be_named(old db, id, wanted))
+  claim if succeeds {
+    (old db).names.row(id) is some(was) and db.names.row(id) == some(change.over(was))
+  }
+
+  claim db.names.differs_only_at((old db).names, id)
+
+  saved = db.names.get(id) else fail calls.not_found("There's no such person.")
+  name = change.over(saved)
+  set_name(edit db, id, name)
+  name
+}
+
+fn set_name(edit db: State, id: Str, name: UserName) {
+  claim succeeds == may_be_named(old db, id, name)
+
+  if db.names.get(id) == name { return }
+  key = unicode.name_key(name)
+  names = db.names.all().to_list()
+  prove every (other_id, other) in names { db.names.row(other_id) == some(other) }
+  if names.any(((other_id, other)) => other_id != id and unicode.name_key(other) == key) {
+    fail calls.invalid("That name is taken.", field: "name")
+  }
+
+  db.names.put(id, name)
+}
+
+// It's their name already, or nobody else's is the same but for capitals and spaces at its ends.
+spec fn may_be_named(db: State, id: Str, name: Str) -> Bool {
+  db.names.row(id) == name or every other_id: Text {
+    if other_id != id and db.names.row(other_id) is some(other) {
+      unicode.name_key(other) != unicode.name_key(name)
+    }
   }
 }
 

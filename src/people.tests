@@ -1,6 +1,9 @@
-import test_tabs { open_tab }
+import calls { Edit }
+import tasks
+import test_tabs { css, open_tab }
 import server/scenarios { TestClient, anonymous, checkpoint, wait }
 import ./account { mailed_code, signed_in }
+import ./helpers { book, new_manager, new_performer }
 import ./main { play }
 import ./people
 import ./reset
@@ -116,4 +119,80 @@ test "an address can be invited again under its own name" with scenarios {
     anonymous().send(Server.reset.set_password(mailed_code("ann", since), "a-password"))
     expect signed_in("ann").send(Server.account.me()).name == name
   })
+}
+
+test "an admin renames someone, though not to a name that's taken, and every screen follows"
+    with scenarios, test_tabs {
+  play(() => {
+    (mori, _, kai) = (new_manager("Mori"), new_performer("Luna", 10), new_performer("Kai", 10))
+    id = book(mori, kai, 4, 2)
+    office = signed_in("admin").open_tab("/people")
+    office.click("Change kai@example.com")
+    office.click("Change name")
+    expect office.value("The name that others see") == "Kai"
+    office.type("The name that others see", " luna ")
+    office.click("Save name")
+    expect office.has_text(css("dialog"), "That name is taken.")
+    expect kai.send(Server.account.me()).name == "Kai"
+    office.type("The name that others see", "Kai Aozora")
+    office.click("Save name")
+    expect office.count(css("dialog")) == 0
+
+    tab = mori.open_tab("/board")
+    expect tab.texts(css(".performer b")) == ["Kai Aozora", "Luna"]
+    tab.visit("/propose")
+    expect tab.texts(css("option")) == ["Choose a performer", "Kai Aozora", "Luna"]
+    tab.visit("/jobs/{id}")
+    expect tab.texts(css(".history p"))[1] == "Kai Aozora accepted it"
+  })
+}
+
+test "an admin's own row offers just a change of name" with scenarios, test_tabs {
+  play(() => {
+    office = signed_in("admin").open_tab("/people")
+    office.click("Change admin@example.com")
+    expect office.texts(css("[role=menuitem]")) == ["Change name"]
+    office.click("Change name")
+    office.type("The name that others see", "Ada")
+    office.click("Save name")
+    expect office.texts(css(".me .wide-only")) == ["Ada"]
+  })
+}
+
+test "a withdrawn invitation frees its name, and can't be renamed" with scenarios {
+  play(() => {
+    admin = signed_in("admin")
+    admin.send(Server.people.invite("Ann", "ann@example.com", :performer))
+    id = id_of(admin, "ann")
+    admin.send(Server.people.withdraw(id))
+    expect admin.send(Server.people.rename(id, Edit.of("Ann", "Amy"))) fails e
+      and e.kind is :not_found
+    admin.send(Server.people.invite("Ann", "amy@example.com", :performer))
+  })
+}
+
+test "of two renames and an invitation that want one name at once, just one gets it"
+    with scenarios {
+  play(() => {
+    (admin, (_, kai_id), (_, nia_id)) = (signed_in("admin"), invited("Kai"), invited("Nia"))
+    simulate(only: [], () => {
+      replies = tasks.map_index(3, i => match i {
+        0 => admin.post_call(Server.people.rename(kai_id, Edit.of("Kai", "Luna")))
+        1 => admin.post_call(Server.people.rename(nia_id, Edit.of("Nia", "LUNA")))
+        else => admin.post_call(Server.people.invite("luna", "luna@example.com", :performer))
+      })
+
+      expect replies.map(reply => reply.status()).sorted() == [200, 400, 400]
+    })
+  })
+}
+
+test "names that already match stay until one is changed" {
+  var db = State {}
+  for id in ["luna", "kai"] { db.names.put(id, "Luna") }
+  set_name(edit db, "kai", "Luna")
+  expect set_name(edit db, "kai", "LUNA") fails _
+  set_name(edit db, "kai", "Kai")
+  expect set_name(edit db, "kai", "Luna") fails _
+  expect db.names.all().values() == ["Kai", "Luna"]
 }

@@ -2,6 +2,7 @@
 import editing { Draft }
 import widgets/toasts
 import ../../src/account
+import ../../src/people
 import ./layout { Field, Shell }
 
 view AccountScreen() at "/account" in Shell {
@@ -13,12 +14,19 @@ view AccountScreen() at "/account" in Shell {
       <h1>"Your account"</h1>
       <button class="end" on.click={Server.sign_out("/")}>"Sign out"</button>
     </header>
-    <NameForm name={@me.name}/>
+    if @me.role is :admin {
+      <NameForm id={@me.id} name={@me.name}/>
+    } else {
+      <div class="card stack">
+        <p>"Others see you as " <b>{@me.name}</b> "."</p>
+        <small class="muted">"An admin can change your name."</small>
+      </div>
+    }
     <PasswordForm/>
   </div>
 }
 
-view NameForm(name: account.UserName) {
+view NameForm(id: Str, name: account.UserName) {
   var draft = Draft.of(name)
 
   <form
@@ -26,7 +34,7 @@ view NameForm(name: account.UserName) {
     edits={edit @draft}
     key={1}
     on.submit={
-      await Server.account.rename(form)
+      await Server.people.rename(id, form)
       toasts.show("Your name is saved.", kind: :success)
     }
   >

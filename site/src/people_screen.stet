@@ -1,10 +1,12 @@
 // The admins' screen. For anyone else its queries are refused, and they get the error page.
 import avatar { Avatar }
+import editing { Draft }
 import icons { Icon }
 import extra/data_table { DataTable }
 import widgets/dialog
 import widgets/menus
 import widgets/toasts
+import ../../src/account { UserName }
 import ../../src/agency
 import ../../src/people { Person }
 import ../../src/roles { Role }
@@ -22,6 +24,7 @@ view PeopleScreen() at "/people" in Shell {
   ]
   live table = data_table.table(@everyone, person => person.id, @columns, default_sort: "name")
   var is_inviting = false
+  var renaming_id: Text? = none
 
   <title>"People"</title>
   <header>
@@ -30,15 +33,22 @@ view PeopleScreen() at "/people" in Shell {
       <Icon name={icons.plus}/>"Invite someone"
     </button>
   </header>
-  <DataTable table={@table} label="People" cell={PersonCell}/>
+  <DataTable table={@table} label="People">
+    view cell(person, field) {
+      <PersonCell person={person} field={field} on.rename={@renaming_id = person.id}/>
+    }
+  </DataTable>
   <section>
     <h2>"The agency's day"</h2>
     <TimeZoneForm zone={@zone}/>
   </section>
   if @is_inviting { <InviteDialog on.close={@is_inviting = false}/> }
+  if @everyone.first_where(it => it.id == @renaming_id) is some(person) {
+    <RenameDialog id={person.id} name={person.name} on.close={@renaming_id = none}/>
+  }
 }
 
-view PersonCell(person: Person, field: Text) {
+view PersonCell(person: Person, field: Text, on.rename) {
   match field {
     "name" => <span class="row">
       <Avatar name={person.name}/>
@@ -48,7 +58,11 @@ view PersonCell(person: Person, field: Text) {
     </span>
     "email" => "{person.email}"
     "role" => "{role_label(person.role)}"
-    else => if person.may_change { <PersonMenu person={person}/> }
+    else => <menus.Menu class="ghost icon" aria-label="Change {person.email}">
+      view label() { <Icon name={icons.ellipsis}/> }
+      <menus.MenuItem on.click={on.rename()}>"Change name"</menus.MenuItem>
+      if person.may_change { <AccessItems person={person}/> }
+    </menus.Menu>
   }
 }
 
@@ -58,23 +72,43 @@ table role_label(role: Role) -> Str {
   :admin     => "Admin"
 }
 
-view PersonMenu(person: Person) {
-  <menus.Menu class="ghost icon" aria-label="Change {person.email}">
-    view label() { <Icon name={icons.ellipsis}/> }
-    for role in Role.all.filter(it => it != person.role) key role {
-      <menus.MenuItem on.click={await Server.people.set_role(person.id, role)}>
-        "Make {role.name}"
-      </menus.MenuItem>
-    }
-    <menus.MenuItem on.click={await Server.people.set_disabled(person.id, not person.is_disabled)}>
-      if person.is_disabled { "Enable" } else { "Disable" }
+view AccessItems(person: Person) {
+  for role in Role.all.filter(it => it != person.role) key role {
+    <menus.MenuItem on.click={await Server.people.set_role(person.id, role)}>
+      "Make {role.name}"
     </menus.MenuItem>
-    if person.is_invited {
-      <menus.MenuItem on.click={await Server.people.withdraw(person.id)}>
-        "Withdraw invitation"
-      </menus.MenuItem>
-    }
-  </menus.Menu>
+  }
+  <menus.MenuItem on.click={await Server.people.set_disabled(person.id, not person.is_disabled)}>
+    if person.is_disabled { "Enable" } else { "Disable" }
+  </menus.MenuItem>
+  if person.is_invited {
+    <menus.MenuItem on.click={await Server.people.withdraw(person.id)}>
+      "Withdraw invitation"
+    </menus.MenuItem>
+  }
+}
+
+view RenameDialog(id: Str, name: UserName, on.close) {
+  var draft = Draft.of(name)
+
+  <dialog.Dialog aria-label="Change a name" on.close={on.close()}>
+    <form
+      edits={edit @draft}
+      key={id}
+      on.submit={
+        await Server.people.rename(id, form)
+        toasts.show("The name is saved.", kind: :success)
+        await on.close()
+      }
+    >
+      <h2>"Change {name}'s name"</h2>
+      <Field label="The name that others see" value={edit @draft} required autocomplete="off"/>
+      <footer>
+        <button type="button" on.click={on.close()}>"Back"</button>
+        <button class="primary">"Save name"</button>
+      </footer>
+    </form>
+  </dialog.Dialog>
 }
 
 view InviteDialog(on.close) {
