@@ -1,9 +1,12 @@
 // What's waiting for each person.
 import server/backend { Now, User }
+import server/members { Members }
 import ./access
 import ./calendar
+import ./calendar { OpenDays }
+import ./job { Job }
 import ./jobs { Event, JobCard }
-import ./state { State }
+import ./state { database, State }
 
 // A performer's proposals, soonest first.
 export query waiting(user: User, db: State, now: Now) -> List<JobCard> {
@@ -65,8 +68,25 @@ pub data FollowUp { card: JobCard, note: Text }
 const days_to_follow_up = 7
 
 // A manager's own jobs that won't happen unless they do something, soonest first.
-export query follow_ups(user: User, db: State, now: Now) -> List<FollowUp> {
-  open = calendar.open_days(db.time_zone, now)
+export query follow_ups(user: User, now: Now) -> List<FollowUp> {
+  db = database.state()
+  follow_ups_for(db, database.members(), user, calendar.open_days(db.time_zone, now))
+}
+
+fn follow_ups_for(db: State, accounts: Members, user: User, open: OpenDays) -> List<FollowUp> {
+  proved require open.last == open.today + 365
+
+  // The harm to avoid: a job that isn't going to happen, and that nobody who can sign in is shown.
+  claim if succeeds {
+    every id: Text {
+      if db.jobs.row(id) is some(saved)
+          and is_responsible(accounts, user, saved)
+          and (is_stranded(accounts, saved, open.today) or has_fallen_through(saved, open.today)) {
+        result.any(item => item.card.offer.id == id)
+      }
+    }
+  }
+
   var found = List<FollowUp>()
   for id in access.job_ids_managed_by(db, user, open.today - days_to_follow_up) {
     saved = access.job(db, user, id)
@@ -77,4 +97,25 @@ export query follow_ups(user: User, db: State, now: Now) -> List<FollowUp> {
   }
 
   found
+}
+
+// That's its manager while they can sign in as one, and otherwise every admin.
+spec fn is_responsible(accounts: Members, user: User, saved: Job) -> Bool {
+  is_manager_here =
+    accounts.get(saved.manager_id) is some(manager) and not manager.disabled and manager.role >= 1
+  user.id == saved.manager_id or (user.role >= 5 and not is_manager_here)
+}
+
+// It's waiting or accepted, for today or later, and its performer has left.
+spec fn is_stranded(accounts: Members, saved: Job, today: Int) -> Bool {
+  is_performer_here = accounts.get(saved.performer_id) is some(performer)
+    and (performer.role, performer.disabled) == (0, false)
+  saved.status is :proposed | :accepted and saved.day() >= today and not is_performer_here
+}
+
+// It was turned down or never answered, and its date is at most a week ago.
+spec fn has_fallen_through(saved: Job, today: Int) -> Bool {
+  saved.day() >= today - 7
+    and (saved.status is :declined | :withdrawn
+      or (saved.status == :proposed and saved.day() < today))
 }
