@@ -3,7 +3,6 @@
 ## Open questions
 The brief is silent on these. Each says what the app does today.
 
-- **What becomes of the jobs of someone who leaves?** Nothing. When a performer is disabled or given another role, their row leaves the board, and their jobs still say Accepted or Proposed in the list. No manager is told, and the jobs can only be canceled. When a manager leaves, their declined and unanswered jobs are on nobody's board. The alternative is to list these as needing attention, for the job's manager or else for the admins.
 - **May a new note replace the notes on days that are already off?** Yes, with no warning, and clearing a day erases its note. Marking days with no note keeps theirs. The alternative is to keep every note unless that one day is marked again.
 
 ## Rules that always hold
@@ -33,6 +32,9 @@ The record:
 - A change of time zone never changes which accepted work has begun or is done.
 - No job is ever deleted or handed to someone else. Each step in it is recorded, and that record is never changed.
 
+People who leave:
+- Every waiting or accepted job for today or later whose performer has left is on the list of someone who can sign in. Someone has left while they're disabled, or while their role no longer lets them do their part in the job.
+
 ## Other rules that a user would notice
 - An admin can correct anyone's name under People, their own too. Everyone else's account shows their name, and says that an admin can change it. A job's history shows each person's present name.
 - A name that another account has, even a disabled one, is refused there and in an invitation, ignoring capitals and spaces at its ends. Names that already match stay until an admin changes one, and an address can be invited again under its own name.
@@ -49,7 +51,10 @@ The record:
 - A performer who declines may ask for another date, and needn't give a reason. What they write there is seen by the managers.
 - A job that was declined, withdrawn from or never answered can be proposed again. One that was canceled can't.
 - A job's history keeps each step's date and points, but not an earlier title or brief.
-- A manager's board lists their own jobs that were turned down, don't fit or were never answered, until they're proposed again or canceled, or a week after their date.
+- "Needs your attention", on a manager's board, lists their own jobs that were turned down, don't fit or were never answered, until they're proposed again or canceled, or a week after their date.
+- It also lists their waiting or accepted jobs for today or later whose performer has left, and says so. Those can only be canceled, and today's accepted ones can't be.
+- When a manager has left, every admin's list also has all that the manager's would have had, naming that manager. The list is soonest first, with each job once.
+- Leaving changes no job. If the person comes back, the lists are as if they had never left.
 - A performer's schedule lists what managers have changed or canceled in the last week. No mail is sent about jobs.
 - Changing the time zone can move "today". It's refused if anyone has accepted work on the old date, the new one or one between, so a busy agency has to change it at an hour when both zones have the same date.
 - While a manager's form waits for the server, it shows no verdict.

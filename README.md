@@ -40,6 +40,7 @@ For what the server sends, when it doesn't refuse the query. That it answers tho
 
 For the functions that the other queries are built from. That each query calls them rightly, and passes on nothing else, is only tested.
 - A row of the board or a calendar has each day's true points and three-day totals, and its "Room for" is the largest job that has room. It has a day off's note only for its writer. Which jobs it lists, and how they're marked, is only tested.
+- "Needs your attention" has exactly the jobs that were turned down, were never answered, don't fit, or are waiting or accepted for today or later with a performer who has left. It has them until a week after their date, for the job's manager, and for every admin while that manager has left. Its order, that no job is there twice, and its wording are only tested.
 - src/access.stet gives out a performer's schedule and jobs only to them, a manager or an admin.
 - A day off's note is opened only for its writer, and a job's history only for its performer, a manager or an admin. No other code can open either, apart from the store's rules, which send nothing, and its index, which takes just a step's job id.
 - The list of jobs only reads a search, a filter or an order of up to 8,000 bytes.
@@ -50,7 +51,7 @@ The proofs take the word of Stet's store and accounts, as for who is calling and
 ## What's only tested
 - Everything on the page, including that a brief gets from the manager's form to the performer's screen, and that the form's verdict is for what's now in it.
 - Working out today in the agency's time zone.
-- The wording of refusals, with the stretch and the date that they name. A manager's list of jobs that need attention, a performer's news, and the searchable list of jobs.
+- The wording of refusals, with the stretch and the date that they name. A performer's news, and the searchable list of jobs.
 - That no reply tells a performer of another's work, anyone else of a day off's note, or anyone but an admin of an email address. Each is tested by playing a scene with and without the secret (src/access.tests). That doesn't cover how long a reply takes.
 - That only admins manage accounts, and that nobody joins without an invitation.
 - That calls which race end as if they had taken turns, in a few hundred orders (src/races.tests). Screens that are out of date, lost replies, crashes and restarts.

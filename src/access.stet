@@ -27,6 +27,15 @@ fn may_see_work_of(user: User, performer_id: Str) -> Bool {
   user.id == performer_id or roles.is_manager(user.role)
 }
 
+// Someone has left while they're disabled, or while their role doesn't let them do their part.
+pub fn has_performer_left(accounts: members.Members, id: Str) -> Bool {
+  accounts.get(id) is not some(member) or not is_active_performer(member)
+}
+
+pub fn has_manager_left(accounts: members.Members, id: Str) -> Bool {
+  accounts.get(id) is not some(member) or member.disabled or not roles.is_manager(member.role)
+}
+
 // ## Schedules
 
 // The ids of the agency's performers, in the order of their names.
@@ -36,7 +45,7 @@ pub fn roster(db: State, accounts: members.Members, user: User) -> List<Text> {
   ids.sorted_by(id => account.name_of(db, id).lower_ascii())
 }
 
-pub fn is_active_performer(member: members.Member) -> Bool {
+fn is_active_performer(member: members.Member) -> Bool {
   roles.is_performer(member.role) and not member.disabled
 }
 
@@ -148,14 +157,43 @@ pub fn visible_job_ids(db: State, user: User, first: Int, last: Int) -> List<Tex
   by_day.from((user.id, first)).through((user.id, last)).keys()
 }
 
-// The ids of the jobs that this manager proposed for `first` or later.
-pub fn job_ids_managed_by(db: State, user: User, first: Int) -> List<Text> {
+// The ids of the jobs that this manager looks after, for `first` or later, in the order of their
+// days. Those are their own, and for an admin also those of every manager who has left.
+pub fn job_ids_managed_by(
+  db: State,
+  accounts: members.Members,
+  user: User,
+  first: Int,
+) -> List<Text> {
   claim succeeds == (user.role >= 1)
+  claim if succeeds {
+    every id in result {
+      db.jobs.row(id) is some(saved) and saved.day() >= first and looks_after(accounts, user, saved)
+    }
+  }
+
+  claim if succeeds {
+    every id: Text {
+      if db.jobs.row(id) is some(saved)
+          and saved.day() >= first
+          and looks_after(accounts, user, saved) {
+        result.has(id)
+      }
+    }
+  }
 
   check_is_manager(user)
-  var ids = visible_job_ids(db, user, first, Int.max_value())
-  ids.retain(id => db.jobs.get(id)?.manager_id == user.id)
-  ids
+  db.jobs.all_by(it => it.day).from(first).keys().filter(id => {
+    manager_id = db.jobs.get(id)?.manager_id else return false
+    manager_id == user.id or (roles.is_admin(user.role) and has_manager_left(accounts, manager_id))
+  })
+}
+
+// A job is its manager's to look after, and every admin's while its manager can't sign in as one.
+pub spec fn looks_after(accounts: members.Members, user: User, saved: Job) -> Bool {
+  is_manager_here =
+    accounts.get(saved.manager_id) is some(manager) and not manager.disabled and manager.role >= 1
+  user.id == saved.manager_id or (user.role >= 5 and not is_manager_here)
 }
 
 // Returns the job if `user` may do `action` to it now. Otherwise the page shows why they may not.

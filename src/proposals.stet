@@ -137,8 +137,7 @@ fn propose_again(edit db: State, edit tx: Tx, id: Str, saved: Job, terms: Terms)
 
 fn check_can_be_asked(db: State, tx: Tx, performer_id: Str, date: Date) {
   calendar.open_days(db.time_zone, tx.now).check(date, "date")
-  is_active = tx.members.get(performer_id) is some(member) and access.is_active_performer(member)
-  if not is_active {
+  if access.has_performer_left(tx.members, performer_id) {
     fail calls.invalid("That person isn't one of the agency's performers.")
   }
 

@@ -59,11 +59,21 @@ pub view FollowUps(items: [FollowUp]) {
           <div>
             <h3>
               <a href="/jobs/{item.card.offer.id}">{item.card.offer.terms.title}</a>
-              <small>" for {item.card.performer}"</small>
+              <small>
+                " for {item.card.performer}"
+                if item.has_manager_left { ", from {item.card.manager}, who has left" }
+              </small>
             </h3>
             <JobFacts card={item.card}/>
           </div>
-          if item.card.fit is some(fit) {
+          if item.is_stranded {
+            <p class="reply">
+              <b>"{item.card.performer} has left."</b>
+              if item.card.is_under_way {
+                <span>"Its day has begun, so it can't be canceled."</span>
+              }
+            </p>
+          } else if item.card.fit is some(fit) {
             <FitSummary fit={fit}/>
           } else {
             <p class="reply">

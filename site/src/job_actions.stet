@@ -16,7 +16,7 @@ pub view JobActions(card: JobCard) {
     if card.actions.has(:withdraw) { <Withdraw card={card}/> }
 
     // An answer starts these afresh, since the manager's next press is a reply to it.
-    if card.actions.has(:change) { <Manage key={card.offer.status} card={card}/> }
+    if card.actions.has(:cancel) { <Manage key={card.offer.status} card={card}/> }
   </div>
 }
 
@@ -89,12 +89,14 @@ view Manage(card: JobCard) {
   live title = card.offer.terms.title
   var is_canceling = false
 
-  if better_date(card) is some(date) {
-    <button class="primary" on.click={await Server.proposals.move(@decision.seen, date)}>
-      "Propose for {words.day(date)}"
-    </button>
+  if card.actions.has(:change) {
+    if better_date(card) is some(date) {
+      <button class="primary" on.click={await Server.proposals.move(@decision.seen, date)}>
+        "Propose for {words.day(date)}"
+      </button>
+    }
+    <a class="button" href="/jobs/{card.offer.id}/edit" aria-label="Change {@title}">"Change"</a>
   }
-  <a class="button" href="/jobs/{card.offer.id}/edit" aria-label="Change {@title}">"Change"</a>
   <button class="ghost" aria-label="Cancel {@title}" on.click={@is_canceling = true}>
     "Cancel job"
   </button>
