@@ -1,7 +1,9 @@
 import test_tabs { css }
-import server/scenarios { wait }
+import server/scenarios { TestClient, wait }
 import ./account { signed_in }
 import ./agency
+import ./board
+import ./helpers { new_performer }
 import ./main { march, play }
 import ./people { invited }
 import ./sample { busy_week }
@@ -45,6 +47,25 @@ test "a day passes at the agency's midnight" {
     expect luna.send(Server.days_off.clear(march(1))) fails e
       and e.message == "That day has passed."
   })
+}
+
+test "marking several days keeps their notes, and marking one alone replaces its note" {
+  play(() => {
+    luna = new_performer("Luna", 10)
+    luna.send(Server.days_off.mark(march(6), march(6), "Throat clinic"))
+    luna.send(Server.days_off.mark(march(7), march(7), each("", " ")))
+    luna.send(Server.days_off.mark(march(5), march(8), "Trip"))
+    expect notes_of(luna)[4..8] == ["Trip", "Throat clinic", "Trip", "Trip"]
+    luna.send(Server.days_off.mark(march(6), march(6), "Moved"))
+    luna.send(Server.days_off.mark(march(7), march(7), ""))
+    expect notes_of(luna)[4..8] == ["Trip", "Moved", "Trip", "Trip"]
+  })
+}
+
+// From March 1 on.
+fn notes_of(performer: TestClient) -> List<Text> {
+  shown = performer.send(Server.board.own_weeks(0)) else panic("they have a limit")
+  shown.lane.days.map(day => day.note)
 }
 
 // ## Through the page
