@@ -28,6 +28,21 @@ export mutation mark(user: User, edit db: State, now: Now, first: Date, last: Da
     }
   }
 
+  // The harm to avoid: losing a note, unless a new one was written for that very day.
+  claim if succeeds {
+    every day: Int {
+      note_on(old db, user, day).is_blank()
+        or note_on(db, user, day) == note_on(old db, user, day)
+        or (first.day_number() == day and last.day_number() == day and not note.is_blank())
+    }
+  }
+
+  claim if succeeds and not note.is_blank() {
+    every day in first.day_number()..=last.day_number() {
+      if first == last or note_on(old db, user, day).is_blank() { note_on(db, user, day) == note }
+    }
+  }
+
   claim identical(db.limits, (old db).limits) and identical(db.jobs, (old db).jobs)
 
   access.check_is_performer(user)
@@ -56,6 +71,10 @@ export mutation mark(user: User, edit db: State, now: Now, first: Date, last: Da
     if note.is_blank() and db.days_off.has((user.id, day)) { continue }
     db.days_off.put((user.id, day), Private(user.id, DayOff { note }))
   }
+}
+
+spec fn note_on(db: State, user: User, day: Int) -> Text {
+  access.day_off_note(db, user, user.id, day) else ""
 }
 
 export mutation clear(user: User, edit db: State, now: Now, date: Date) {
