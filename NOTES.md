@@ -1,9 +1,7 @@
 # Notes
 
 ## Open questions
-The brief is silent on these. Each says what the app does today.
-
-- **May a new note replace the notes on days that are already off?** Yes, with no warning, and clearing a day erases its note. Marking days with no note keeps theirs. The alternative is to keep every note unless that one day is marked again.
+There are none.
 
 ## Rules that always hold
 Who may do what:
@@ -44,6 +42,7 @@ People who leave:
 - There's no default limit. A performer isn't on the board, and can't be proposed a job, until they've chosen one. It may be 0, for complete rest.
 - A performer may lower their limit below what they've accepted. Those jobs stand, the stretches that are now over the limit are marked for them and for the managers, and nothing more can be accepted there.
 - To take off a day on which they've accepted a job, a performer first withdraws from it, so that its manager finds out.
+- Marking several days off keeps the notes that they have, and gives the new note to the rest. Marking one day alone with a note replaces its note, and clearing a day erases it.
 - A proposal holds no room. If two compete for the same room, the one that's accepted first gets it.
 - A manager may send a proposal that doesn't fit, since the performer may make room. Both are shown why it doesn't.
 - Jobs and days off can be from today to 365 days ahead, and the nearest date is looked for in that time.

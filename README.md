@@ -29,7 +29,8 @@ For the mutations that there are now. A new one needs claims of its own.
 - A performer is booked only for the title, brief, date, kind, hours, extra points and score that their Accept was sent with. That the page sends what it showed is only tested.
 - Accepting succeeds exactly when the job is the performer's own, is still waiting and unchanged, isn't past or on a day off, and has room. Declining, withdrawing, proposing, changing, moving, canceling, setting a limit and marking or clearing days off are each proved to succeed whenever they should, too.
 - A proposal or a change saves the terms that the manager sent. A change to any of them, even the brief alone, makes the job a proposal again, and saving it as it was keeps an acceptance.
-- The limit that's saved is the one that was sent, and the days that are marked or cleared are just those that were asked for. What's saved as their note is only tested.
+- The limit that's saved is the one that was sent, and the days that are marked or cleared are just those that were asked for.
+- Marking days off never loses a note, unless that day is marked alone with a new one. The new note goes to that day, or to each of several that had none. Clearing a day changes no other.
 - Answering, proposing, changing, moving or canceling a job changes no other job, and no limit or day off. Canceling keeps its terms. Setting a limit changes no job or day off, and marking or clearing days changes no job or limit.
 - Renaming saves the name that was sent, for just that person. It's refused only if there's no such person, the name is taken, or someone else has just changed theirs.
 - A time zone is refused only if there's no such zone, or if it would change which accepted work has begun or is done.

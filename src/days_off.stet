@@ -10,8 +10,8 @@ import ./state { DayOff, State }
 
 pub type Note = state.Note
 
-// Marks every day from `first` to `last`. One that's already off keeps its note, unless there's a
-// new one.
+// Marks every day from `first` to `last`. One that has a note keeps it, unless it's marked alone
+// with a new one.
 export mutation mark(user: User, edit db: State, now: Now, first: Date, last: Date, note: Note) {
   spec today = calendar.today((old db).time_zone, now)
   claim succeeds
@@ -61,6 +61,16 @@ export mutation mark(user: User, edit db: State, now: Now, first: Date, last: Da
           and (db.booked.row(key) else 0) == 0)
     }
 
+    invariant every later: Int {
+      if later >= day { note_on(db, user, later) == note_on(old db, user, later) }
+    }
+
+    invariant every done in first.day_number()..day {
+      if not note.is_blank() and (first == last or note_on(old db, user, done).is_blank()) {
+        note_on(db, user, done) == note
+      }
+    }
+
     if (db.booked.get((user.id, day)) else 0) > 0 {
       date = calendar.words_for(Date.from_day_number(day))
       fail calls.invalid(
@@ -68,12 +78,14 @@ export mutation mark(user: User, edit db: State, now: Now, first: Date, last: Da
       )
     }
 
-    if note.is_blank() and db.days_off.has((user.id, day)) { continue }
+    takes_note = not note.is_blank() and (first == last or note_on(db, user, day).is_blank())
+    if db.days_off.has((user.id, day)) and not takes_note { continue }
     db.days_off.put((user.id, day), Private(user.id, DayOff { note }))
+    prove note_on(db, user, day) == note
   }
 }
 
-spec fn note_on(db: State, user: User, day: Int) -> Text {
+fn note_on(db: State, user: User, day: Int) -> Text {
   access.day_off_note(db, user, user.id, day) else ""
 }
 
@@ -86,6 +98,7 @@ export mutation clear(user: User, edit db: State, now: Now, date: Date) {
     }
   }
 
+  claim db.days_off.differs_only_at((old db).days_off, (user.id, date.day_number()))
   claim identical(db.limits, (old db).limits) and identical(db.jobs, (old db).jobs)
 
   access.check_is_performer(user)
