@@ -102,6 +102,21 @@ test "an open board follows a lower limit, and offers nothing on days that have 
   })
 }
 
+test "the board and the calendars offer nothing on days more than 365 ahead" with test_tabs {
+  play(() => {
+    (mori, luna) = (new_manager("Mori"), new_performer("Luna", 10))
+    for (tab, button) in [
+      (mori.open_tab("/board?week=52"), "Propose to Luna on Tue, Feb 29"),
+      (mori.open_tab("/performers/{id_of(luna)}?week=52"), "Propose to Luna on Tue, Feb 29"),
+      (luna.open_tab("/schedule?week=52"), "Take Tue, Feb 29 off"),
+    ] {
+      // These are February 28 and 29, 2028.
+      expect tab.texts(css(".room")) == ["Room for 10", "Room for 10"]
+      expect tab.count(css(".day-foot :is(a, button)")) == 2 and tab.is_visible(button)
+    }
+  })
+}
+
 test "an empty board says what it's waiting for" with test_tabs {
   play(() => {
     _ = invited("Nia")
