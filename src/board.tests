@@ -2,7 +2,7 @@ import test_tabs { BrowserTab, css }
 import server/scenarios { TestClient, becomes_true, wait }
 import ./account { signed_in }
 import ./days_off
-import ./helpers { book, id_of, new_manager, new_performer, offer_job }
+import ./helpers { book, id_of, new_manager, new_performer, offer_job, offer_on }
 import ./main { march, play }
 import ./people { invited }
 import ./limits { set_limit }
@@ -113,6 +113,26 @@ test "the board and the calendars offer nothing on days more than 365 ahead" wit
       // These are February 28 and 29, 2028.
       expect tab.texts(css(".room")) == ["Room for 10", "Room for 10"]
       expect tab.count(css(".day-foot :is(a, button)")) == 2 and tab.is_visible(button)
+    }
+  })
+}
+
+test "a day shows its room and its button exactly when the forms would take it" (hours_later: u8)
+    with test_tabs {
+  set_time_limit(2m)
+  play(() => {
+    (mori, luna) = (new_manager("Mori"), new_performer("Luna", 10))
+    wait(1h * hours_later)
+    for week in [0, 52] {
+      tab = mori.open_tab("/board?week={week}")
+      for i, date in mori.send(Server.board.week(week)).dates {
+        is_taken = luna.post_call(Server.days_off.clear(date)).status() == 200
+        expect (offer_on(mori, luna, date, 1) catch _ { "" }).is_empty() != is_taken
+        foot = css("tbody td:nth-child({i + 2}) .day-foot > *")
+        expect tab.count(foot) == if is_taken { 2 } else { 0 }
+      }
+
+      tab.close()
     }
   })
 }
