@@ -45,7 +45,7 @@ People who leave:
 - Marking several days off keeps the notes that they have, and gives the new note to the rest. Marking one day alone with a note replaces its note, and clearing a day erases it.
 - A proposal holds no room. If two compete for the same room, the one that's accepted first gets it.
 - A manager may send a proposal that doesn't fit, since the performer may make room. Both are shown why it doesn't.
-- Jobs and days off can be from today to 365 days ahead, and the nearest date is looked for in that time.
+- Jobs and days off can be from today to 365 days ahead, and the nearest date is looked for in that time. On other days, the board and the calendars show no room and no button.
 - If an earlier and a later date are equally near, the later one is offered, since it gives more notice.
 - A performer who declines may ask for another date, and needn't give a reason. What they write there is seen by the managers.
 - A job that was declined, withdrawn from or never answered can be proposed again. One that was canceled can't.

@@ -40,7 +40,7 @@ For what the server sends, when it doesn't refuse the query. That it answers tho
 - There, and in a manager's preview, the verdict, the five days and the three stretches agree with the saved totals and days off. A preview leaves out just the job that's being changed. For a job that doesn't fit, the date that's offered is the nearest that does, from today to 365 days ahead, and the later of two that are equally near. None is offered only if there is none.
 
 For the functions that the other queries are built from. That each query calls them rightly, and passes on nothing else, is only tested.
-- A row of the board or a calendar has each day's true points and three-day totals, and its "Room for" is the largest job that has room. It has a day off's note only for its writer. Which jobs it lists, and how they're marked, is only tested.
+- A row of the board or a calendar has each day's true points and three-day totals, and its "Room for" is the largest job that has room. It has a day off's note only for its writer. Which jobs it lists, how they're marked, and which days show their room are only tested.
 - "Needs your attention" has exactly the jobs that were turned down, were never answered, don't fit, or are waiting or accepted for today or later with a performer who has left. It has them until a week after their date, for the job's manager, and for every admin while that manager has left. Its order, that no job is there twice, and its wording are only tested.
 - src/access.stet gives out a performer's schedule and jobs only to them, a manager or an admin.
 - A day off's note is opened only for its writer, and a job's history only for its performer, a manager or an admin. No other code can open either, apart from the store's rules, which send nothing, and its index, which takes just a step's job id.

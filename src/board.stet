@@ -13,10 +13,10 @@ pub data Board { today: Date, dates: List<Date>, lanes: List<Lane>, newcomers: L
 // A query that takes the State can't read the accounts, so this fetches both itself.
 export query week(user: User, now: Now, offset: WeekOffset) -> Board {
   db = database.state()
-  span = Span(calendar.today(db.time_zone, now), offset, 1)
+  span = Span(calendar.open_days(db.time_zone, now), offset, 1)
   ids = access.roster(db, database.members(), user)
   Board {
-    today: Date.from_day_number(span.today),
+    today: Date.from_day_number(span.open.today),
     dates: Date.from_day_number(span.first).through(Date.from_day_number(span.last)),
     lanes: ids.filter(id => db.limits.has(id)).map(id => Lane(db, user, id, span)),
     newcomers: ids.filter(id => not db.limits.has(id)).map(id => account.name_of(db, id)),
@@ -32,8 +32,11 @@ fn Calendar.new(
   performer_id: Str,
   offset: WeekOffset,
 ) -> Calendar {
-  span = Span(calendar.today(db.time_zone, now), offset, 4)
-  Calendar { today: Date.from_day_number(span.today), lane: Lane(db, user, performer_id, span) }
+  span = Span(calendar.open_days(db.time_zone, now), offset, 4)
+  Calendar {
+    today: Date.from_day_number(span.open.today),
+    lane: Lane(db, user, performer_id, span),
+  }
 }
 
 export query four_weeks(

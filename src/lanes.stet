@@ -5,6 +5,7 @@ import server/backend { User }
 import ../share/scoring { Kind, Points }
 import ./access
 import ./account
+import ./calendar { OpenDays }
 import ./fit_spec
 import ./job { Job }
 import ./schedule { Schedule }
@@ -23,13 +24,15 @@ pub data DayJob {
 }
 
 // `rolling` is the points in the stretch that ends on this day, and `fullest` those in the fullest
-// stretch that it's in. `note` is only for the performer's own eyes.
+// stretch that it's in. `note` is only for the performer's own eyes. A job or a day off can only be
+// put on a day that `is_open`.
 pub data Day {
   key date: Date,
   booked: Int,
   rolling: Int,
   fullest: Int,
   room: Int,
+  is_open: Bool,
   is_off: Bool,
   note: Text,
   jobs: List<DayJob>,
@@ -39,12 +42,12 @@ pub data Lane { key id: Text, name: Text, limit: Int, days: List<Day> }
 
 pub Lane is fields.Fields
 
-pub data Span { today: DayNumber, first: DayNumber, last: DayNumber }
+pub data Span { open: OpenDays, first: DayNumber, last: DayNumber }
 
 // Whole weeks, starting with the one that's `offset` weeks from now.
-pub fn Span.new(today: DayNumber, offset: WeekOffset, weeks: Int) -> Span {
-  first = Date.from_day_number(today).monday().day_number() + 7 * offset
-  Span { today, first, last: first + 7 * weeks - 1 }
+pub fn Span.new(open: OpenDays, offset: WeekOffset, weeks: Int) -> Span {
+  first = Date.from_day_number(open.today).monday().day_number() + 7 * offset
+  Span { open, first, last: first + 7 * weeks - 1 }
 }
 
 // About fifty years each way, which keeps every date that's shown a valid one.
@@ -74,6 +77,7 @@ pub fn Lane.new(db: State, user: User, performer_id: Str, span: Span) -> Lane {
       rolling: schedule.stretch_from(day - 2),
       fullest: schedule.fullest_around(day),
       room: schedule.room_on(day),
+      is_open: span.open.has(Date.from_day_number(day)),
       is_off: schedule.days_off.has(day),
       note: access.day_off_note(db, user, performer_id, day) else "",
       jobs: [],
@@ -86,7 +90,7 @@ pub fn Lane.new(db: State, user: User, performer_id: Str, span: Span) -> Lane {
       is_true_of(days[i], db, user, performer_id, span.first + i)
     }
 
-    standing = standing_of(saved, schedule, span.today) else continue
+    standing = standing_of(saved, schedule, span.open.today) else continue
     days[saved.day() - span.first].jobs.push(DayJob {
       id,
       title: saved.terms.title,

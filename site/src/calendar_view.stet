@@ -6,7 +6,7 @@ import ./load_chart { LoadChart }
 import ./week_nav { WeekNav }
 import ./words
 
-// `corner` draws the button on each day that hasn't passed.
+// `corner` draws the button on each day from today to a year ahead.
 pub view CalendarView(calendar: Calendar, edit week: WeekOffset, corner: view(Day)) {
   live days = calendar.lane.days
 

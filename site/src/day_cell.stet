@@ -7,18 +7,16 @@ import ./words
 
 // `children` is the button or link in its corner.
 pub view DayCell(day: Day, limit: Int, today: Date, children: view()) {
-  live is_past = day.date < today
-
-  <div class="day" class.off={day.is_off} class.past={@is_past}>
+  <div class="day" class.off={day.is_off} class.past={day.date < today}>
     for job in day.jobs { <JobChip job={job}/> }
     if not day.note.is_blank() { <p class="day-note">{day.note}</p> }
     <div class="day-foot">
       if day.is_off {
         <span class="room"><Icon name={icons.moon}/>"Day off"</span>
-      } else if not @is_past {
+      } else if day.is_open {
         <Room day={day} limit={limit}/>
       }
-      if not @is_past { children() }
+      if day.is_open { children() }
     </div>
   </div>
 }
