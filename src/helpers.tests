@@ -2,7 +2,7 @@
 import calls { Edit, Seen }
 import time { Date }
 import server/scenarios { TestClient }
-import ./account
+import ./account { signed_in }
 import ./answers
 import ./job
 import ./jobs { Offer, Terms }
@@ -19,6 +19,11 @@ pub fn new_performer(name: Str, limit: Int) -> TestClient {
 
 pub fn new_manager(name: Str) -> TestClient { invited(name, :manager).0 }
 pub fn id_of(person: TestClient) -> Text { person.send(Server.account.me()).id }
+
+pub fn rename(person: TestClient, name: Str) {
+  me = person.send(Server.account.me())
+  _ = signed_in("admin").send(Server.people.rename(me.id, Edit.of(me.name, name)))
+}
 
 // A chat stream scores a point an hour.
 pub fn chat(day: Int, points: Int, title: Str = "Chat") -> Terms {

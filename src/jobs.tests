@@ -2,7 +2,8 @@ import test_tabs { BrowserTab, css }
 import server/scenarios { becomes_true, wait }
 import ./account { signed_in }
 import ./helpers {
-  accept_job, book, chat, id_of, new_manager, new_performer, offer_job, rewrite, seen_by, stage_of,
+  accept_job, book, chat, id_of, new_manager, new_performer, offer_job, rename, rewrite, seen_by,
+  stage_of,
 }
 import ./main { march, play }
 import ./proposals
@@ -182,5 +183,16 @@ test "a date that has passed can't be asked for, and is no longer offered once i
     luna.send(Server.answers.decline(seen_by(luna, id), march(2), ""))
     wait(24h)
     expect buttons(mori.open_tab("/jobs/{id}")) == ["Change", "Cancel job"]
+  })
+}
+
+test "the longest name stays within a job's screen, on a desktop and on a phone" {
+  play(() => {
+    (mori, luna) = (new_manager("Mori"), new_performer("Luna", 10))
+    id = book(mori, luna, 1, 3)
+    rename(luna, "W".repeat(100))
+    tab = each(mori, luna).open_tab("/jobs/{id}")
+    tab.resize(each(1280, 390), 800)
+    expect not tab.overflows_horizontally(css("html, article"))
   })
 }
