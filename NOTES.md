@@ -36,6 +36,7 @@ People who leave:
 ## Other rules that a user would notice
 - An admin can correct anyone's name under People, their own too. Everyone else's account shows their name, and says that an admin can change it. A job's history shows each person's present name.
 - A name that another account has, even a disabled one, is refused there and in an invitation, ignoring capitals and spaces at its ends. Names that already match stay until an admin changes one, and an address can be invited again under its own name.
+- A long name wraps or is shortened wherever it's shown.
 - An admin who is added by ADMIN_EMAIL is named Admin, even if another is.
 - A day starts at the agency's midnight. An admin chooses its time zone, which is UTC until then.
 - Each kind of work has a fixed rate per hour, in share/scoring.stet. The manager adds points for a job that's harder than usual.

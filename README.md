@@ -50,7 +50,7 @@ For the functions that the other queries are built from. That each query calls t
 The proofs take the word of Stet's store and accounts, as for who is calling and that changes take turns, and of its test that an edit is up to date. They say nothing of a call that panics or whose write fails, and "today" in them is whatever src/calendar.stet works out.
 
 ## What's only tested
-- Everything on the page, including that a brief gets from the manager's form to the performer's screen, and that the form's verdict is for what's now in it.
+- Everything on the page, including that a brief gets from the manager's form to the performer's screen, that the form's verdict is for what's now in it, and that the longest names stay on the screen.
 - Working out today in the agency's time zone.
 - The wording of refusals, with the stretch and the date that they name. A performer's news, and the searchable list of jobs.
 - That no reply tells a performer of another's work, anyone else of a day off's note, or anyone but an admin of an email address. Each is tested by playing a scene with and without the secret (src/access.tests). That doesn't cover how long a reply takes.

@@ -14,6 +14,9 @@
   --resting: repeating-linear-gradient(135deg, var(--muted) 0 6px, transparent 6px 12px);
 }
 
+/* A name or a title may be one long word. */
+h1, h2, p, label { overflow-wrap: anywhere }
+
 main > section { border-top: 1px solid var(--border) }
 
 .sign-in { width: 100%; max-width: 24rem; margin-inline: auto }
@@ -29,8 +32,10 @@ main > .sign-in { margin-top: 8vh }
 fieldset[name=code] { display: contents }
 
 .me { display: flex; align-items: center; gap: .5rem; color: inherit; font-weight: 500; text-decoration: none }
+.me .wide-only { max-width: 10rem; overflow: hidden; text-overflow: ellipsis; white-space: nowrap }
 
-/* The board's table is drawn by extra/data_table, so it's restyled from here. */
+/* The tables are drawn by extra/data_table, so they're restyled from here. */
+td.name { min-width: 6rem; white-space: normal; overflow-wrap: anywhere }
 .board table { table-layout: fixed; min-width: 62rem }
 @media (width >= 52rem) { .board :is(col, th):first-child { width: 11rem } }
 .board tbody td { height: 1px; padding: 0; border-inline-start: 1px solid var(--border); vertical-align: top }

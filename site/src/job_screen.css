@@ -1,7 +1,7 @@
 .job-page { display: grid; grid-template-columns: minmax(0, 1.25fr) minmax(0, 1fr); align-items: start; gap: 2rem 2.5rem }
 @media (width < 52rem) { .job-page { grid-template-columns: minmax(0, 1fr) } }
 p { margin: 0 }
-h1, .brief, q { overflow-wrap: anywhere }
+q { overflow-wrap: anywhere }
 .brief { padding: .875rem 1rem; border-radius: var(--radius); background: var(--muted); white-space: pre-wrap }
 
 h2 { margin-top: 1rem; padding-top: 1rem; border-top: 1px solid var(--border) }

@@ -67,8 +67,8 @@ fn columns() -> List<data_table.Column> {
   [
     data_table.column("title", "Job", sortable: false, cell_class: "wrap"),
     data_table.column("date", "Date"),
-    data_table.column("performer", "Performer", sortable: false),
-    data_table.column("manager", "Manager", sortable: false),
+    data_table.column("performer", "Performer", sortable: false, cell_class: "name"),
+    data_table.column("manager", "Manager", sortable: false, cell_class: "name"),
     data_table.column("kind", "Kind", sortable: false, options: kinds),
     data_table.column("points", "Points"),
     data_table.column("stage", "Status", sortable: false, options: stages, cell_class: "card-top"),

@@ -17,7 +17,7 @@ view PeopleScreen() at "/people" in Shell {
   live everyone = await Server.people.list()
   live zone = await Server.agency.time_zone()
   live columns = [
-    data_table.column("name", "Name"),
+    data_table.column("name", "Name", cell_class: "name"),
     data_table.column("email", "Email"),
     data_table.column("role", "Role", filter: true),
     data_table.actions_column("Actions"),

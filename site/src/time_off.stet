@@ -49,7 +49,9 @@ pub view TimeOffDialog(date: Date, on.close) {
         autocomplete="off"
         data-never-store=""
       />
-      <p class="muted">"Managers see that you're off, but never your note. A day that has a note keeps it, unless you mark that day alone with a new one."</p>
+      <p class="muted">
+        "Managers see that you're off, but never your note. A day that has a note keeps it, unless you mark that day alone with a new one."
+      </p>
       <footer>
         <button type="button" on.click={on.close()}>"Back"</button>
         <button class="primary">"Mark as off"</button>
