@@ -32,7 +32,7 @@ For the mutations that there are now. A new one needs claims of its own.
 - The limit that's saved is the one that was sent, and the days that are marked or cleared are just those that were asked for.
 - Marking days off never loses a note, unless that day is marked alone with a new one. The new note goes to that day, or to each of several that had none. Clearing a day changes no other.
 - Answering, proposing, changing, moving or canceling a job changes no other job, and no limit or day off. Canceling keeps its terms. Setting a limit changes no job or day off, and marking or clearing days changes no job or limit.
-- Renaming saves the name that was sent, for just that person. It's refused only if there's no such person, the name is taken, or someone else has just changed theirs.
+- Renaming saves the name that was sent, for just that person. It's refused only if there's no such person, the name is taken, or their name has changed since the form was opened.
 - A time zone is refused only if there's no such zone, or if it would change which accepted work has begun or is done.
 
 For what the server sends, when it doesn't refuse the query. That it answers those who may ask is only tested.
@@ -57,7 +57,7 @@ The proofs take the word of Stet's store and accounts, as for who is calling and
 - That only admins manage accounts, and that nobody joins without an invitation.
 - That calls which race end as if they had taken turns, in a few hundred orders (src/races.tests). Screens that are out of date, lost replies, crashes and restarts.
 - That the whole server agrees with a plain model of the brief, over random weeks (src/model.tests).
-- That the built server answers each list of jobs with 36,000 of them saved, all with the longest brief (test/large_agency.py, which needs Python). There's no limit on how many calls one account may make.
+- That the built server answers each list of jobs with 36,000 of them saved, all with the longest brief (test/large_agency.py, which needs Python). "Needs your attention" is sent whole. It's tested with 7,200 such jobs on one person's list, and at about 15,000 it outgrows a request's memory, which takes their board with it. There's no limit on how many calls one account may make.
 
 One rule is checked on every write, but not proved: if one change saves several of a performer's jobs, each gets a step of its own in the history.
 

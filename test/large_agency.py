@@ -18,6 +18,7 @@ from concurrent.futures import ThreadPoolExecutor
 PORT = int(os.environ["PORT"])
 PASSWORD = "a-long-password"
 PERFORMERS, JOBS_EACH = 50, 720  # about two years of a job a day
+LEAVERS = 10
 LONGEST_BRIEF = "🎤" * 2000
 
 mails = queue.Queue()
@@ -105,6 +106,12 @@ def check_agency():
     assert jobs_in([performer.call("board/own_weeks", offset=2)["lane"]]) == 56
     assert len(performer.call("inbox/waiting")) == JOBS_EACH
     assert performer.call("inbox/news") == []
+
+    leavers = [person for person in manager.call("people/list") if person["role"] == "performer"][:LEAVERS]
+    for leaver in leavers:
+        manager.call("people/set_disabled", id=leaver["id"], is_disabled=True)
+    dates = [item["card"]["offer"]["terms"]["date"] for item in manager.call("inbox/follow_ups")]
+    assert len(dates) == LEAVERS * JOBS_EACH and dates == sorted(dates)
 
 
 def wait_for_port():
