@@ -37,6 +37,9 @@ fieldset[name=code] { display: contents }
 /* The tables are drawn by extra/data_table, so they're restyled from here. */
 td.name { min-width: 6rem; white-space: normal; overflow-wrap: anywhere }
 .board table { table-layout: fixed; min-width: 62rem }
+/* With the page's margins, the table needs 67rem to show the whole week. */
+.board-hint { display: none; align-items: center; justify-content: end; gap: .25rem; max-width: none; color: var(--primary-text); font-size: .8125rem; font-weight: 600 }
+@media (width < 67rem) { .board-hint { display: flex } }
 @media (width >= 52rem) { .board :is(col, th):first-child { width: 11rem } }
 .board tbody td { height: 1px; padding: 0; border-inline-start: 1px solid var(--border); vertical-align: top }
 .board tbody td:first-child { border-inline-start: 0 }

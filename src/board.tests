@@ -74,6 +74,7 @@ test "the board shows each day's jobs and room" with test_tabs {
     expect tab.texts(css("tbody tr:last-child .job-meta b")) == ["2", "8", "4", "5", "2"]
     expect tab.texts(css("tbody tr:last-child .job-meta span"))
       == ["Mori", "Mori", "Sato", "Won't fit", "Proposed"]
+    expect tab.texts(css("tbody tr:last-child .job-from")) == ["from Sato", "from Mori"]
     expect tab.texts(css("tbody td:nth-child(6) .job-title"))
       == ["Drama CD pickups", "Debut single vocals"]
     tuesday = css("tbody tr:last-child td:nth-child(3) .meter > span")
@@ -83,6 +84,17 @@ test "the board shows each day's jobs and room" with test_tabs {
     tab.click("Later")
     expect tab.is_visible("Mar 8 – Mar 14, 2027")
     expect tab.texts(css(".job-title")) == ["Spring voice pack"]
+  })
+}
+
+test "the board says that the week goes on whenever Sunday is off the screen" with test_tabs {
+  play(() => {
+    (tab, width) = (busy_week().mori.open_tab("/board"), each(390, 900, 1040, 1056, 1072, 1280))
+    tab.resize(width, 800)
+    (board, sunday) =
+      (tab.bounding_box(css(".board")), tab.bounding_box(css("thead th:last-child")))
+    expect tab.is_visible("The week goes on to Sun 7. Scroll sideways")
+      == (sunday.x + sunday.width > board.x + board.width)
   })
 }
 

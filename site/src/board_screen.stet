@@ -36,6 +36,12 @@ view BoardScreen(edit week: WeekOffset = 0) at "/board" in Shell {
   if @shown.lanes.size > 8 {
     <data_table.Search table={@table} label="Find a performer"/>
   }
+  if not @shown.lanes.is_empty() {
+    <p class="board-hint">
+      "The week goes on to {words.short_day(@shown.dates[6])}. Scroll sideways"
+      <Icon name={icons.arrow_right}/>
+    </p>
+  }
   <data_table.Table
     table={@table}
     label="Board"

@@ -22,7 +22,8 @@
 a.job-chip:hover { border: 1px solid var(--tone) }
 .job-title { font-weight: 550; overflow-wrap: anywhere }
 .job-meta { display: flex; align-items: center; gap: .25rem; min-width: 0; font-size: .75rem; color: var(--tone) }
-.job-meta > span { flex: 1; overflow: hidden; text-overflow: ellipsis; white-space: nowrap }
+.job-from { font-size: .75rem; color: var(--muted-foreground) }
+.job-meta > span, .job-from { flex: 1; overflow: hidden; text-overflow: ellipsis; white-space: nowrap }
 
 .legend { display: flex; flex-wrap: wrap; gap: .25rem 1.25rem; max-width: none; font-size: .8125rem; color: var(--muted-foreground) }
 .legend > span { display: flex; align-items: center; gap: .375rem }

@@ -52,6 +52,7 @@ view JobChip(job: DayJob) {
       </span>
       <b>"{job.points}"</b>
     </span>
+    if job.standing != :accepted { <span class="job-from">"from {job.manager}"</span> }
   </a>
 }
 
