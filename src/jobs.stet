@@ -8,7 +8,7 @@ import ./calendar { OpenDays }
 import ./fit { Fit }
 import ./fit_spec
 import ./job { Job, Status }
-import ./state { State }
+import ./state { database, State }
 
 pub type Terms = job.Terms
 pub type Stage = job.Stage
@@ -95,6 +95,12 @@ export query one(user: User, db: State, now: Now, id: Text) -> JobCard {
   }
 
   card(db, user, calendar.open_days(db.time_zone, now), id, access.job(db, user, id))
+}
+
+// `one` takes the State, so it can't read the accounts.
+export query has_performer_left(user: User, id: Text) -> Bool {
+  saved = access.job(database.state(), user, id)
+  access.has_performer_left(database.members(), saved.performer_id)
 }
 
 export query history(user: User, db: State, id: Text) -> List<Event> {

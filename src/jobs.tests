@@ -6,6 +6,7 @@ import ./helpers {
   stage_of,
 }
 import ./main { march, play }
+import ./people
 import ./proposals
 import ./answers
 
@@ -50,6 +51,35 @@ test "from the start of its day, an accepted job's screen offers only its perfor
     }
 
     expect buttons(luna.open_tab(address)) == ["Withdraw"]
+  })
+}
+
+test "a leaver's job says so, and offers no change and asks for no withdrawal until they're back" {
+  play(() => {
+    (admin, mori, kai) = (signed_in("admin"), new_manager("Mori"), new_performer("Kai", 10))
+    (today, accepted) = (book(mori, kai, 1, 2), book(mori, kai, 4, 2))
+    (too_large, declined) = (offer_job(mori, kai, 5, 9), offer_job(mori, kai, 9, 2))
+    kai.send(Server.answers.decline(seen_by(kai, declined), march(12), ""))
+    kai_id = id_of(kai)
+    (leaving, returning) = each(
+      (Server.people.set_disabled(kai_id, true), Server.people.set_disabled(kai_id, false)),
+      (Server.people.set_role(kai_id, :manager), Server.people.set_role(kai_id, :performer)),
+    )
+    admin.send(leaving)
+
+    tab = mori.open_tab("/jobs/{today}")
+    expect tab.is_visible("Kai has left. This job's day has begun, so it can't be canceled.")
+    expect buttons(tab) == [] and not tab.has_text(css("main"), "withdraw")
+    tab.visit("/jobs/{accepted}/edit")
+    expect tab.has_text(css("main"), "You can't change this job.")
+    for id in [too_large, declined, accepted] {
+      tab.visit("/jobs/{id}")
+      expect tab.is_visible("Kai has left.") and buttons(tab) == ["Cancel job"]
+    }
+
+    admin.send(returning)
+    expect becomes_true(10s, () => buttons(tab) == ["Change", "Cancel job"])
+    expect not tab.has_text(css("main"), "has left")
   })
 }
 

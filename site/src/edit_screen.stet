@@ -8,10 +8,11 @@ import ./layout { Shell }
 
 view EditScreen(id: Text) at "/jobs/{id}/edit" in Shell {
   live card = await Server.jobs.one(id)
+  live has_left = await Server.jobs.has_performer_left(id)
 
   <title>"Change a job"</title>
   <h1>"Change {@card.performer}'s job"</h1>
-  if @card.actions.has(:change) {
+  if @card.actions.has(:change) and not @has_left {
     <Editor card={@card}/>
   } else {
     <p>"You can't change this job. " <a href="/jobs/{id}">"See how it stands."</a></p>

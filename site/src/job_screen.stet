@@ -1,6 +1,6 @@
 // One job, with its history.
 import widgets/relative_time { RelativeTime }
-import ../../src/jobs { Event }
+import ../../src/jobs { Event, JobCard }
 import ./fit_view { FitDiagram, FitSummary }
 import ./job_actions { JobActions }
 import ./job_parts { JobFacts, StageBadge }
@@ -10,6 +10,7 @@ import ./words
 view JobScreen(id: Text) at "/jobs/{id}" in Shell {
   live card = await Server.jobs.one(id)
   live history = await Server.jobs.history(id)
+  live has_left = await Server.jobs.has_performer_left(id)
   live terms = @card.offer.terms
 
   <title>{@terms.title}</title>
@@ -29,12 +30,17 @@ view JobScreen(id: Text) at "/jobs/{id}" in Shell {
       if @card.asked_date is some(date) {
         <p class="alert warning">"{@card.performer} has asked for {words.day(date)} instead."</p>
       }
-      if @card.is_under_way {
+      if @has_left {
+        <p class="alert warning">
+          "{@card.performer} has left."
+          if @card.is_under_way { " This job's day has begun, so it can't be canceled." }
+        </p>
+      } else if @card.is_under_way {
         <p class="muted">
           "This job's day has begun, so it can't be changed or canceled. If it's off, {@card.performer} has to withdraw before midnight."
         </p>
       }
-      <JobActions card={@card}/>
+      <JobActions card={if @has_left { without_change(@card) } else { @card }}/>
       <h2>"History"</h2>
       <ol class="history">
         for i, event in @history key i { <HistoryRow event={event}/> }
@@ -44,6 +50,11 @@ view JobScreen(id: Text) at "/jobs/{id}" in Shell {
       <aside class="card stack"><FitSummary fit={fit}/><FitDiagram fit={fit}/></aside>
     }
   </div>
+}
+
+// Nothing can be proposed to someone who has left.
+fn without_change(card: JobCard) -> JobCard {
+  JobCard { ..card, actions: card.actions.filter(action => action != :change) }
 }
 
 view HistoryRow(event: Event) {
