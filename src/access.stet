@@ -15,7 +15,9 @@ import ./state { State }
 
 pub fn check_is_performer(user: User) {
   if not roles.is_performer(user.role) {
-    fail calls.forbidden("Only performers have a limit and days off, and each sets their own.")
+    fail calls.forbidden(
+      "Only performers have a limit, days off and own work, and each sets their own."
+    )
   }
 }
 
@@ -77,15 +79,19 @@ pub fn schedule(
       }
     }
 
-    if db.booked.get((performer_id, day)) is some(points) { found.booked[day] = points }
-    if db.days_off.has((performer_id, day)) { found.days_off.add(day) }
+    key = (performer_id, day)
+    points = (db.booked.get(key) else 0) + (db.own_points.get(key) else 0)
+    if points > 0 { found.booked[day] = points }
+    if db.days_off.has(key) { found.days_off.add(day) }
   }
 
   found
 }
 
 spec fn has_saved_day(found: Schedule, db: State, performer_id: Str, day: Int) -> Bool {
-  found.booked.get(day) == db.booked.row((performer_id, day))
+  (found.booked.get(day) else 0)
+      == (db.booked.row((performer_id, day)) else 0)
+        + (db.own_points.row((performer_id, day)) else 0)
     and found.days_off.has(day) == (db.days_off.row((performer_id, day)) is not none)
 }
 

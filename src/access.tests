@@ -6,7 +6,7 @@ import ./account { joined, signed_in }
 import ./answers
 import ./days_off
 import ./fit
-import ./helpers { book, chat, id_of, new_manager, new_performer, offer_job, seen_by }
+import ./helpers { add_own, book, chat, id_of, new_manager, new_performer, offer_job, seen_by }
 import ./limits { set_limit }
 import ./main { march, play }
 import ./people { invited }
@@ -116,8 +116,7 @@ fn preview_as(outsiders: [TestClient], performer_id: Str, job_id: Text?) {
   }
 }
 
-const not_for_managers =
-  "/_calls/people/* /_calls/limits/* /_calls/days_off/* /_calls/agency/* /_calls/answers/*"
+const not_for_managers = "/_calls/people/* /_calls/limits/* /_calls/days_off/* /_calls/agency/* /_calls/answers/* /_calls/own_work/*"
 
 // This is called for each of two performers, on one server. A request that only works once is tried
 // first by each role that the set-up has finished with. So the manager proposes from a second
@@ -146,10 +145,11 @@ fn second_device(name: Str) -> TestClient {
   as_user("{name}-phone").with_login(anonymous().post_call(signing_in))
 }
 
-// Leaves a day off, and a job with each status.
+// Leaves a day off, own work, and a job with each status.
 fn fill_schedule(manager: TestClient, performer: TestClient, name: Str) {
   set_limit(performer, 12)
   performer.send(Server.days_off.mark(march(9), march(9), "{name} rests"))
+  _ = add_own(performer, 1, 2, title: "{name} practices")
   _ = offer_job(manager, performer, 4, 3, title: "{name} sings")
   _ = book(manager, performer, 6, 3, title: "{name} talks")
   declined_id = offer_job(manager, performer, 12, 3, title: "{name} plays")

@@ -1,6 +1,7 @@
-// The one place where a job is saved, so that the totals and the history always follow it.
-import server/backend { Tx }
+// The one place where a job or own work is saved, so that the totals and the history always follow.
+import server/backend { Tx, User }
 import server/private_rows { Private }
+import ./entry { Entry }
 import ./job { Action, Job, Step }
 import ./rules
 import ./state { Note, State }
@@ -35,15 +36,22 @@ pub fn save(edit db: State, edit tx: Tx, id: Str, job: Job, action: Action, note
 }
 
 // The rules let a performer's call change anything of theirs, and an admin's any job. So each
-// mutation claims this too: no other job has changed, and nor has any limit or day off.
+// mutation claims this too: no other job has changed, and nor has any limit, day off or own work.
 pub spec fn changes_only(id: Str, before: State, after: State) -> Bool {
   after.jobs.differs_only_at(before.jobs, id)
     and identical(after.limits, before.limits)
     and identical(after.days_off, before.days_off)
+    and identical(after.own_work, before.own_work)
 }
 
 fn add_points(edit db: State, job: Job, points: Int) {
   if points == 0 { return }
   key = (job.performer_id, Int(job.day()))
   db.booked.put(key, (db.booked.get(key) else 0) + points)
+}
+
+pub fn add_entry(edit db: State, user: User, id: Str, entry: Entry) {
+  key = (user.id, Int(entry.day()))
+  db.own_points.put(key, (db.own_points.get(key) else 0) + entry.points)
+  db.own_work.insert(id, Private(user.id, entry))
 }

@@ -5,6 +5,9 @@ import tzdata
 
 pub const days_ahead = 365
 
+// Own work can be recorded, changed or removed for this many days after its date.
+pub const days_back = 2
+
 // The days on which jobs and days off can be put.
 pub data OpenDays { today: DayNumber, last: DayNumber } where today <= last
 

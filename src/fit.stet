@@ -115,7 +115,7 @@ fn stretch_with(schedule: Schedule, first: DayNumber, points: Points) -> Stretch
   }
 }
 
-// Says why a performer can't accept a job that doesn't fit.
+// Says why a performer can't accept a job, or plan own work, that doesn't fit.
 pub fn Fit.refusal(self) -> Text {
   worst = @stretches.max_by(stretch => stretch.total) else panic("there are three")
   reason: Text = if @verdict == :day_off {

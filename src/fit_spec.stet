@@ -93,8 +93,12 @@ pub spec fn three_days_from(db: State, performer_id: Str, replaced: Job?, first:
 }
 
 pub spec fn work_on(db: State, performer_id: Str, replaced: Job?, day: Int) -> Int {
-  total = db.booked.row((performer_id, day)) else return 0
+  total = (db.booked.row((performer_id, day)) else 0) + own_work_on(db, performer_id, day)
   job = replaced else return total
   is_counted = job.status == :accepted and job.performer_id == performer_id and job.day() == day
   if is_counted { total - job.points } else { total }
+}
+
+pub spec fn own_work_on(db: State, performer_id: Str, day: Int) -> Int {
+  db.own_points.row((performer_id, day)) else 0
 }

@@ -2,12 +2,15 @@
 import calls { Edit, Seen }
 import time { Date }
 import server/scenarios { TestClient }
+import ../share/scoring { Kind }
 import ./account { signed_in }
 import ./answers
+import ./entry { EntryTerms }
 import ./job
 import ./jobs { Offer, Terms }
 import ./limits { set_limit }
 import ./main { march }
+import ./own_work
 import ./people { invited }
 import ./proposals
 
@@ -87,3 +90,13 @@ pub fn seen_by(person: TestClient, id: Str) -> Seen<Offer> {
 }
 
 pub fn stage_of(person: TestClient, id: Str) -> job.Stage { person.send(Server.jobs.one(id)).stage }
+
+// Own work. Unless it's of another kind, it scores a point an hour.
+pub fn own(date: Date, hours: Int, kind: Kind = :chat, title: Str = "Practice") -> EntryTerms {
+  EntryTerms { title, date, kind, hours, extra: 0 }
+}
+
+// Adds own work on that day of March, and returns its id.
+pub fn add_own(performer: TestClient, day: Int, points: Int, title: Str = "Practice") -> Text {
+  performer.send(Server.own_work.add(own(march(day), points, title: title)))
+}

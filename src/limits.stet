@@ -14,6 +14,7 @@ export mutation set(user: User, edit db: State, change: Edit<Limit?>) -> Limit? 
   claim succeeds == (user.role == 0 and (change.over(was) catch _ { none }) is not none)
   claim if succeeds { db.limits.row(user.id) == change.over(was) }
   claim identical(db.days_off, (old db).days_off) and identical(db.jobs, (old db).jobs)
+  claim identical(db.own_work, (old db).own_work)
 
   access.check_is_performer(user)
   limit = change.over(db.limits.get(user.id)) else fail calls.invalid("Enter a number of points.")

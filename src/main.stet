@@ -27,6 +27,7 @@ claim never uses private_rows.read_as except [
   access.day_off_note,
   access.open_step,
   state.State.rules,
+  state.State.invariants,
 ]
 
 // The store's rules can't see what a person had read, so each of these has its own claims about

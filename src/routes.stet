@@ -13,6 +13,7 @@ import ./job_list
 import ./jobs
 import ./proposals
 import ./limits
+import ./own_work
 import ./people
 import ./reset
 import ./state { database }
@@ -36,6 +37,7 @@ pub fn add(edit router: backend.Router) {
   job_list.add_routes(edit router)
   jobs.add_routes(edit router)
   limits.add_routes(edit router)
+  own_work.add_routes(edit router)
   people.add_routes(edit router)
   proposals.add_routes(edit router)
   reset.add_routes(edit router)

@@ -5,6 +5,7 @@ import server/private_rows
 import server/private_rows { Private }
 import server/saved_state { Tx }
 import ./calendar
+import ./entry { Entry }
 import ./job { Action, Job, Status, Step }
 import ./roles
 import ./state { State }
@@ -50,18 +51,35 @@ pub fn days_off_are_own(before: State, after: State, tx: Tx) -> Bool {
 pub fn accepted_jobs_have_room(before: State, after: State) -> Bool {
   after.jobs.all_changes(before.jobs, (_, _, changed) => {
     job = changed else return true
-    if job.status != :accepted { return true }
-    limit = after.limits.get(job.performer_id) else return false
-    stretch_total(after, job.performer_id, job.day() - 2) <= limit
-      and stretch_total(after, job.performer_id, job.day() - 1) <= limit
-      and stretch_total(after, job.performer_id, job.day()) <= limit
+    job.status != :accepted or is_within_limit(after, job.performer_id, job.day())
   })
 }
 
+// Own work up to today may already have been sung, so it's counted whether or not it fits.
+pub fn planned_work_has_room(before: State, after: State, tx: Tx) -> Bool {
+  after.own_points.all_changes(before.own_points, (key, old_points, new_points) => {
+    (new_points else 0) <= (old_points else 0)
+      or key.1 <= calendar.today(before.time_zone, tx.now)
+      or (not after.days_off.has(key) and is_within_limit(after, key.0, key.1))
+  })
+}
+
+// Each of the three stretches that have this day in them is within the limit.
+fn is_within_limit(db: State, performer_id: Str, day: Int) -> Bool {
+  limit = db.limits.get(performer_id) else return false
+  stretch_total(db, performer_id, day - 2) <= limit
+    and stretch_total(db, performer_id, day - 1) <= limit
+    and stretch_total(db, performer_id, day) <= limit
+}
+
 fn stretch_total(db: State, performer_id: Str, first: Int) -> Int {
-  (db.booked.get((performer_id, first)) else 0)
-    + (db.booked.get((performer_id, first + 1)) else 0)
-    + (db.booked.get((performer_id, first + 2)) else 0)
+  day_total(db, performer_id, first)
+    + day_total(db, performer_id, first + 1)
+    + day_total(db, performer_id, first + 2)
+}
+
+fn day_total(db: State, performer_id: Str, day: Int) -> Int {
+  Int(db.booked.get((performer_id, day)) else 0) + (db.own_points.get((performer_id, day)) else 0)
 }
 
 // This also keeps an accepted job from being edited, since the edit would leave it accepted.
@@ -222,6 +240,42 @@ pub fn days_off_are_free(before: State, after: State) -> Bool {
     and after.days_off.all_changes(before.days_off, (key, _, day_off) => {
       day_off is none or (after.booked.get(key) else 0) == 0
     })
+}
+
+pub fn entries_are_own(before: State, after: State, tx: Tx) -> Bool {
+  after.own_work.all_changes(before.own_work, (_, previous, changed) => {
+    (previous is not some(was) or is_made_by(tx, was.owner))
+      and (changed is not some(row) or is_made_by(tx, row.owner))
+  })
+}
+
+pub fn entries_are_scored(before: State, after: State) -> Bool {
+  after.own_work.all_changes(before.own_work, (_, _, changed) => {
+    changed is not some(row) or entry_in(row).points == entry_in(row).terms.points()
+  })
+}
+
+pub fn old_entries_are_fixed(before: State, after: State, tx: Tx) -> Bool {
+  after.own_work.all_changes(before.own_work, (_, previous, changed) => {
+    earliest = calendar.today(before.time_zone, tx.now) - 2
+    (previous is not some(was) or entry_in(was).day() >= earliest)
+      and (changed is not some(row) or entry_in(row).day() >= earliest)
+  })
+}
+
+pub fn own_totals_add_up(before: State, after: State) -> Bool {
+  after.own_work.totals_match(
+    before.own_work,
+    key: row => (row.owner, Int(entry_in(row).day())),
+    amount: row => entry_in(row).points,
+    totals: after.own_points,
+    totals_before: before.own_points,
+    total: points => points,
+  )
+}
+
+pub fn entry_in(row: Private<Entry>) -> Entry {
+  copy (row.read(private_rows.read_as(row.owner)) else never)
 }
 
 fn is_made_by(tx: Tx, performer_id: Str) -> Bool {

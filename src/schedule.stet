@@ -4,8 +4,8 @@ import time { DayNumber }
 import ../share/scoring { Points }
 import ./state { Limit }
 
-// `booked` has the points of the accepted work on each day, from every manager. A schedule is only
-// read for the days from `first` to `last`, and any other day would look free.
+// `booked` has each day's points, of own work and of the accepted jobs from every manager. A
+// schedule is only read for the days from `first` to `last`, and any other day would look free.
 pub data Schedule {
   first: DayNumber,
   last: DayNumber,

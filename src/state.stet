@@ -3,6 +3,7 @@ import server/members
 import server/private_rows { Private }
 import server/saved_state
 import server/store
+import ./entry { Entry }
 import ./job { Job, Step }
 import ./roles { Role }
 import ./rules
@@ -58,6 +59,12 @@ pub type State {
   // someone's health, so each row is private to its performer and the managers.
   pub history: store.Table<(Text, Text), Private<Step>, store.InMemory, StepIndexes> =
     store.Table(),
+
+  // By id. Each row's owner is its performer, and nobody else can open it.
+  pub own_work: store.Table<Text, Private<Entry>> = store.Table(),
+
+  // The points of own work, by performer and day. This is all that managers may know of it.
+  pub own_points: store.Table<(Text, Int), Size> = store.Table(),
 }
 
 pub State is store.Tables
@@ -82,7 +89,17 @@ pub State is saved_state.Stored {
   // saved.
   fn rules(before: State, after: State, edit tx: saved_state.Tx) {
     // A new table won't compile until it's listed here, as a reminder to give it a rule.
-    State { time_zone: _, names: _, limits: _, days_off: _, jobs: _, booked: _, history: _ } = after
+    State {
+      time_zone: _,
+      names: _,
+      limits: _,
+      days_off: _,
+      jobs: _,
+      booked: _,
+      history: _,
+      own_work: _,
+      own_points: _,
+    } = after
 
     kept_names =
       tx.keeps_rule("only an admin sets a name", rules.admins_set_names(before, after, tx))
@@ -180,6 +197,28 @@ pub State is saved_state.Stored {
     kept_actions =
       tx.keeps_rule("a step says what became of its job", rules.steps_have_actions(before, after))
     proved require kept_actions
+
+    kept_own_work = tx.keeps_rule(
+      "only its performer adds, changes or removes own work",
+      rules.entries_are_own(before, after, tx),
+    )
+    proved require kept_own_work
+
+    kept_plans = tx.keeps_rule(
+      "own work is only added to a day after today if that day has room",
+      rules.planned_work_has_room(before, after, tx),
+    )
+    proved require kept_plans
+
+    kept_own_scores =
+      tx.keeps_rule("own work is scored by its terms", rules.entries_are_scored(before, after))
+    proved require kept_own_scores
+
+    kept_own_past = tx.keeps_rule(
+      "own work that's over two days past isn't changed",
+      rules.old_entries_are_fixed(before, after, tx),
+    )
+    proved require kept_own_past
   }
 
   // These are true of all the rows, and a release tests them on the rows that it starts with.
@@ -190,8 +229,16 @@ pub State is saved_state.Stored {
     )
     proved require kept_totals
 
-    kept_rest =
-      checks.keeps_rule("nobody works on a day off", rules.days_off_are_free(before, after))
+    kept_own_totals = checks.keeps_rule(
+      "a day's own points are the sum of its entries",
+      rules.own_totals_add_up(before, after),
+    )
+    proved require kept_own_totals
+
+    kept_rest = checks.keeps_rule(
+      "nobody has an accepted job on a day off",
+      rules.days_off_are_free(before, after),
+    )
     proved require kept_rest
   }
 }

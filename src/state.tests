@@ -3,6 +3,7 @@
 
 import time { Date }
 import server/private_rows
+import ./entry { EntryTerms }
 import ./job { Action, Status, Terms }
 
 // Today is day 5. Luna has a limit of 10 and day 15 off. She has done one of Mori's jobs, accepted
@@ -151,9 +152,10 @@ test "no job is accepted that takes three days in a row over the limit" {
     == "no job is accepted that takes three days in a row over the limit"
 }
 
-test "nobody works on a day off" {
-  expect broken_by_accepting(15, 1) == "nobody works on a day off"
-  expect broken_by("luna", db => take_off(edit db, 10)) == "nobody works on a day off"
+test "nobody has an accepted job on a day off" {
+  rule = "nobody has an accepted job on a day off"
+  expect broken_by_accepting(15, 1) == rule
+  expect broken_by("luna", db => take_off(edit db, 10)) == rule
 }
 
 test "only its performer answers a job, and only as it was proposed" {
@@ -280,4 +282,96 @@ test "a step is true, and is private to its job's performer" {
 test "a day's points are the sum of its accepted jobs" {
   expect broken_by("luna", db => db.booked.put(("luna", 10), 0))
     == "a day's points are the sum of its accepted jobs"
+}
+
+// ## Own work
+
+fn entry_on(day: time.DayNumber, points: Int) -> Entry {
+  date = Date.from_day_number(day)
+  Entry {
+    terms: EntryTerms { title: "Scales", date, kind: :chat, hours: points, extra: 0 },
+    points,
+  }
+}
+
+// Saves or removes an entry with its totals, and without any of the mutations' checks.
+fn force_entry(edit db: State, id: Str, entry: Entry?, owner: Str = "luna") {
+  if db.own_work.get(id) is some(row) {
+    was = rules.entry_in(row)
+    add_own_points(edit db, row.owner, was.day(), -was.points)
+    db.own_work.remove(id)
+  }
+
+  saved = entry else return
+  add_own_points(edit db, owner, saved.day(), saved.points)
+  db.own_work.put(id, Private(owner, saved))
+}
+
+fn add_own_points(edit db: State, owner: Str, day: Int, points: Int) {
+  db.own_points.put((owner, day), (db.own_points.get((owner, day)) else 0) + points)
+}
+
+// The rule that's broken when someone puts `entry` in place of Luna's entry `was`.
+fn broken_by_entry(user_id: Str, was: Entry?, entry: Entry?, owner: Str = "luna") -> Text {
+  var before = sample_state()
+  force_entry(edit before, "own", was)
+  broken_from(before, user_id, db => force_entry(edit db, "own", entry, owner: owner))
+}
+
+test "only its performer adds, changes or removes own work" {
+  rule = "only its performer adds, changes or removes own work"
+  (one, two) = (some(entry_on(5, 1)), some(entry_on(5, 2)))
+  changes: List<(Entry?, Entry?)> = [(none, one), (one, two), (two, none)]
+  for (was, entry) in changes {
+    expect broken_by_entry("luna", was, entry) == ""
+    for other in ["kai", "mori", "admin"] { expect broken_by_entry(other, was, entry) == rule }
+  }
+
+  expect broken_by_entry(each("luna", "kai"), one, one, owner: "kai") == rule
+  expect broken_by_entry("mori", none, one, owner: "mori") == rule
+}
+
+test "own work is only added to a day after today if that day has room" {
+  rule = "own work is only added to a day after today if that day has room"
+  for day in 8..=12 {
+    expect broken_by_entry("luna", none, entry_on(day, 4)) == ""
+    expect broken_by_entry("luna", none, entry_on(day, 5)) == rule
+  }
+
+  expect broken_by_entry("luna", none, entry_on(15, 1)) == rule
+  expect broken_by_entry("luna", none, entry_on(5, 20)) == ""
+  expect broken_by_entry("luna", none, entry_on(6, 7)) == rule
+  expect broken_by_entry("luna", entry_on(30, 20), entry_on(30, 19)) == ""
+  expect broken_by_entry("luna", entry_on(30, 20), entry_on(each(30, 31), 21)) == rule
+}
+
+test "own work counts against a job that's accepted" {
+  var before = sample_state()
+  force_entry(edit before, "own", entry_on(each(18, 20, 22), 7))
+  expect broken_from(before, "luna", db => force(edit db, "open", job_on(20, :accepted)))
+    == "no job is accepted that takes three days in a row over the limit"
+}
+
+test "own work is scored by its terms" {
+  expect broken_by_entry("luna", none, Entry { ..entry_on(30, 4), points: 1 })
+    == "own work is scored by its terms"
+}
+
+test "own work that's over two days past isn't changed" {
+  (late, old_one) = (some(entry_on(3, 1)), some(entry_on(2, 1)))
+  expect broken_by_entry("luna", none, late) == "" and broken_by_entry("luna", late, none) == ""
+  changes: List<(Entry?, Entry?)> = [
+    (none, old_one),
+    (old_one, none),
+    (old_one, late),
+    (late, old_one),
+  ]
+  for (was, entry) in changes {
+    expect broken_by_entry("luna", was, entry) == "own work that's over two days past isn't changed"
+  }
+}
+
+test "a day's own points are the sum of its entries" {
+  expect broken_by("luna", db => db.own_points.put(("luna", 5), 1))
+    == "a day's own points are the sum of its entries"
 }

@@ -1,0 +1,93 @@
+import server/scenarios { TestClient, wait }
+import ./account { signed_in }
+import ./agency
+import ./board
+import ./days_off
+import ./helpers {
+  accept_job, add_own, book, id_of, new_manager, new_performer, offer_job, own, stage_of,
+}
+import ./inbox
+import ./main { ahead, march, play }
+import ./people { invited }
+import ./sample { offer }
+import ./lanes
+
+with scenarios
+
+// From March 1 on.
+fn days_of(viewer: TestClient, performer: TestClient) -> List<lanes.Day> {
+  viewer.send(Server.board.four_weeks(id_of(performer), 0)).lane.days
+}
+
+test "own work takes room from jobs at once" {
+  play(() => {
+    (mori, luna) = (new_manager("Mori"), new_performer("Luna", 14))
+    _ = luna.send(Server.own_work.add(own(march(3), 2, kind: :karaoke)))
+    expect mori.send(Server.board.week(0)).lanes[0].days[..6].map(day => day.room)
+      == [6, 6, 6, 6, 6, 14]
+    expect mori.send(Server.fit.preview(id_of(luna), march(4), 10, none))?.nearest == march(6)
+
+    id = offer(mori, luna, "Single", 4, :song, 2)
+    expect mori.send(Server.inbox.follow_ups()).map(item => item.card.offer.id) == [id]
+    expect accept_job(luna, id) fails e
+      and e.message
+        == "That would make 18 points from March 2 to March 4, and your limit is 14. The nearest day with room is March 6."
+  })
+}
+
+test "own work is planned only where it fits, and from two days back to 365 ahead" {
+  play(() => {
+    (mori, luna) = (new_manager("Mori"), new_performer("Luna", 14))
+    _ = book(mori, luna, 10, 10)
+    luna.send(Server.days_off.mark(march(13), march(13), ""))
+    expect add_own(luna, 11, 8) fails e
+      and e.message
+        == "That would make 18 points from March 9 to March 11, and your limit is 14. The nearest day with room is March 14."
+    _ = add_own(luna, 11, 4)
+    expect add_own(luna, 13, 1) fails e
+      and e.message.starts_with("March 13 is one of your days off.")
+    expect luna.send(Server.own_work.add(own(ahead(-3), 1))) fails e
+      and e.message == "Own work can only be recorded up to two days late."
+    expect luna.send(Server.own_work.add(own(ahead(366), 1))) fails e
+      and e.message == "Choose a day within a year from now."
+    for days in [-2, 365] { _ = luna.send(Server.own_work.add(own(ahead(days), 1))) }
+    expect days_of(luna, luna)[9..13].map(day => day.booked) == [10, 4, 0, 0]
+  })
+}
+
+test "only a performer who has a limit can add own work" {
+  play(() => {
+    expect add_own(invited("Nia").0, each(1, 4), 1) fails e
+      and e.message == "Choose your limit first."
+    for boss in [new_manager("Mori"), signed_in("admin")] {
+      expect add_own(boss, 4, 1) fails e and e.kind is :forbidden
+    }
+  })
+}
+
+test "work up to today is recorded even over the limit or on a day off, and tomorrow's isn't" {
+  play(() => {
+    (mori, luna) = (new_manager("Mori"), new_performer("Luna", 14))
+    luna.send(Server.days_off.mark(march(1), march(1), "Rest"))
+    id = book(mori, luna, 2, 10)
+    for terms in [own(ahead(-1), 12), own(march(1), 1)] {
+      _ = luna.send(Server.own_work.add(terms))
+    }
+
+    days = days_of(luna, luna)
+    expect days[0].is_off and days[0].note == "Rest" and stage_of(luna, id) == :accepted
+    expect (days[1].rolling, days[2].room) == (23, 3)
+    expect add_own(luna, 2, 1) fails e and e.kind is :invalid
+    wait(24h)
+    _ = add_own(luna, 2, 1)
+  })
+}
+
+test "own work doesn't hold up a change of time zone" {
+  play(() => {
+    luna = new_performer("Luna", 14)
+    for day in [1, 2] { _ = add_own(luna, day, 2) }
+    wait(8h)  // It's March 2 in Tokyo.
+    signed_in("admin").send(Server.agency.set_time_zone("Asia/Tokyo"))
+  })
+}
