@@ -6,6 +6,7 @@
 :root {
   --talking: light-dark(#0e6f8a, #6fd0ea);
   --singing: light-dark(#b01777, #f79ad3);
+  --own-work: light-dark(#7a5a12, #e6c980);
   --fits: light-dark(#157347, #6ee7a8);
   --faded: color-mix(in oklab, var(--primary) 30%, var(--card));
   --full: light-dark(#d97706, #fbbf24);

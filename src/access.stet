@@ -6,6 +6,7 @@ import server/backend { User }
 import server/members
 import server/private_rows
 import ./account
+import ./entry { Entry }
 import ./job { Action, Job, Stage, Step }
 import ./roles
 import ./schedule { Schedule }
@@ -279,4 +280,33 @@ pub fn day_off_note(db: State, user: User, performer_id: Str, day: Int) -> Text?
 
   stored = try db.days_off.get((performer_id, day))
   stored.read(private_rows.read_as(user.id))?.note
+}
+
+// ## Own work
+
+// A performer's entries on those days, each with its id, in the order of their days. Anyone else
+// gets none.
+pub fn entries_of(
+  db: State,
+  user: User,
+  performer_id: Str,
+  first: Int,
+  last: Int,
+) -> List<(Text, Entry)> {
+  if user.id != performer_id { return [] }
+  by_day = db.own_work.all_by(it => it.performer_and_day)
+  ids = by_day.from((user.id, first)).through((user.id, last)).keys()
+  ids.map(id => (id, entry(db, user, id)))
+}
+
+// Someone else's entry looks just like one that doesn't exist.
+pub fn entry(db: State, user: User, id: Str) -> Entry {
+  if db.own_work.get(id) is some(row) and open_entry(user, row) is some(found) { return found }
+  fail calls.not_found("There's no such entry.")
+}
+
+pub fn open_entry(user: User, stored: private_rows.Private<Entry>) -> Entry? {
+  claim (result is not none) == (stored.owner == user.id)
+
+  copy try stored.read(private_rows.read_as(user.id))
 }

@@ -1,14 +1,15 @@
 import calls { Edit, Seen }
 import server/access_test { Customer }
-import server/scenarios { TestClient, anonymous, as_user }
+import server/scenarios { Reply, TestClient, anonymous, as_user }
 import server/two_worlds
 import ./account { joined, signed_in }
 import ./answers
 import ./days_off
 import ./fit
-import ./helpers { add_own, book, chat, id_of, new_manager, new_performer, offer_job, seen_by }
+import ./helpers { add_own, book, chat, id_of, new_manager, new_performer, offer_job, own, seen_by }
 import ./limits { set_limit }
 import ./main { march, play }
+import ./own_work
 import ./people { invited }
 import ./proposals
 
@@ -96,6 +97,45 @@ test "a performer can't tell that another was offered a job, even by their own j
     expect kai.send(changing) fails e and e.kind is :forbidden
     for performer in [luna, kai] { preview_as([kai, anonymous()], id_of(performer), own_id) }
   })
+}
+
+test "managers and admins can't tell two entries of own work from one with the same total"
+    with scenarios {
+  set_time_limit(5m)
+  two_worlds.run(play, worlds => {
+    (mori, luna) = (new_manager("mori"), new_performer("luna", 14))
+    outsiders = [copy mori, signed_in("admin")]
+    _ = worlds.secretly_either(
+      owner: luna,
+      outsiders: outsiders,
+      () => add_audition_and_therapy(luna),
+      () => luna.post_call(Server.own_work.add(own(march(3), 3, kind: :gaming))),
+    )
+
+    ask_about(mori, luna)
+    preview_as(outsiders, id_of(luna), offer_job(mori, luna, 4, 9))
+  })
+}
+
+test "a performer can't tell that another has own work" with scenarios {
+  set_time_limit(5m)
+  two_worlds.run(play, worlds => {
+    (mori, luna, kai) = (new_manager("mori"), new_performer("luna", 14), new_performer("kai", 10))
+    _ = worlds.secretly(
+      owner: luna,
+      outsiders: [kai, anonymous()],
+      () => add_audition_and_therapy(luna),
+    )
+    _ = add_own(kai, 3, 2)
+    ask_about(mori, kai)
+    for performer in [luna, kai] { preview_as([kai, anonymous()], id_of(performer), none) }
+  })
+}
+
+// They come to 6 points on March 3.
+fn add_audition_and_therapy(performer: TestClient) -> Reply {
+  _ = add_own(performer, 3, 1, title: "Voice therapy")
+  performer.post_call(Server.own_work.add(own(march(3), 1, kind: :song, title: "Audition")))
 }
 
 // Sends the calls whose arguments two_worlds can't make up.

@@ -2,8 +2,9 @@ import test_tabs { BrowserTab, css }
 import server/scenarios { TestClient, becomes_true, wait }
 import ./account { signed_in }
 import ./days_off
-import ./helpers { book, id_of, new_manager, new_performer, offer_job, offer_on }
-import ./main { march, play }
+import ./helpers { add_own, book, id_of, new_manager, new_performer, offer_job, offer_on, own }
+import ./main { ahead, march, play }
+import ./own_work
 import ./people { invited }
 import ./limits { set_limit }
 import ./sample { busy_week }
@@ -190,6 +191,45 @@ test "work that's done stays in the calendar, and isn't marked as over a later l
       == ["Monday morning chat", "City pop karaoke", "Horror game collab"]
     expect tab.texts(css(".slot.over small")) == ["5"]
     expect tab.texts(css(".room"))[..3] == ["Over by 6", "Day off", "No room"]
+  })
+}
+
+test "a performer sees each entry of own work, and managers see one item with the day's total"
+    with test_tabs {
+  play(() => {
+    (mori, luna) = (new_manager("Mori"), new_performer("Luna", 14))
+    _ = luna.send(Server.own_work.add(own(march(3), 1, kind: :song, title: "Audition")))
+    _ = (add_own(luna, 3, 1, title: "Voice therapy"), book(mori, luna, 3, 2, title: "Q&A"))
+    home = luna.open_tab("/")
+    expect home.texts(css(".calendar li:nth-child(3) .job-title"))
+      == ["Q&A", "Audition", "Voice therapy"]
+    expect home.texts(css(".day .is-own .job-meta > :is(span, b)"))
+      == ["Own work", "5", "Own work", "1"]
+    home.visit("/jobs")
+    expect home.count(css("tbody tr")) == 1
+
+    for boss in [mori, signed_in("admin")] {
+      for address in ["/board", "/performers/{id_of(luna)}"] {
+        office = boss.open_tab(address)
+        expect office.texts(css(".day .is-own .job-meta > *")) == ["Own work", "6"]
+        expect office.texts(css(".room"))[2] == "Room for 6"
+      }
+    }
+  })
+}
+
+test "recorded work that overloads a stretch marks it, for the performer and for managers"
+    with test_tabs {
+  play(() => {
+    (mori, luna) = (new_manager("Mori"), new_performer("Luna", 14))
+    luna.send(Server.days_off.mark(march(1), march(1), "Rest"))
+    _ = book(mori, luna, 2, 10)
+    _ = (luna.send(Server.own_work.add(own(ahead(-1), 12))), add_own(luna, 1, 1))
+    for tab in [luna.open_tab("/"), mori.open_tab("/performers/{id_of(luna)}")] {
+      expect tab.texts(css(".bar b")) == ["13", "23", "11", "10"]
+      expect tab.texts(css(".slot.over small")) == ["2"]
+      expect tab.texts(css(".room"))[..3] == ["Day off", "Over by 9", "Room for 3"]
+    }
   })
 }
 

@@ -23,12 +23,15 @@ pub data DayJob {
   standing: Standing,
 }
 
-// `rolling` is the points in the stretch that ends on this day, and `fullest` those in the fullest
-// stretch that it's in. `note` is only for the performer's own eyes. A job or a day off can only be
-// put on a day that `is_open`.
+pub data DayEntry { key id: Text, title: Text, kind: Kind, points: Int }
+
+// `booked` includes `own_points`. `rolling` is the points in the stretch that ends on this day, and
+// `fullest` those in the fullest stretch that it's in. `note` and `entries` are only for the
+// performer's own eyes. A job or a day off can only be put on a day that `is_open`.
 pub data Day {
   key date: Date,
   booked: Int,
+  own_points: Int,
   rolling: Int,
   fullest: Int,
   room: Int,
@@ -36,6 +39,7 @@ pub data Day {
   is_off: Bool,
   note: Text,
   jobs: List<DayJob>,
+  entries: List<DayEntry>,
 }
 
 pub data Lane { key id: Text, name: Text, limit: Int, days: List<Day> }
@@ -74,6 +78,7 @@ pub fn Lane.new(db: State, user: User, performer_id: Str, span: Span) -> Lane {
     days.push(Day {
       date: Date.from_day_number(day),
       booked: schedule.booked_on(day),
+      own_points: db.own_points.get((performer_id, day)) else 0,
       rolling: schedule.stretch_from(day - 2),
       fullest: schedule.fullest_around(day),
       room: schedule.room_on(day),
@@ -81,6 +86,7 @@ pub fn Lane.new(db: State, user: User, performer_id: Str, span: Span) -> Lane {
       is_off: schedule.days_off.has(day),
       note: access.day_off_note(db, user, performer_id, day) else "",
       jobs: [],
+      entries: entries_on(db, user, performer_id, day),
     })
   }
 
@@ -104,10 +110,22 @@ pub fn Lane.new(db: State, user: User, performer_id: Str, span: Span) -> Lane {
   Lane { id: performer_id, name: account.name_of(db, performer_id), limit: schedule.limit, days }
 }
 
-// A day's figures are those of the saved rows, and its note is only there for whoever wrote it.
+fn entries_on(db: State, user: User, performer_id: Str, day: Int) -> List<DayEntry> {
+  access.entries_of(db, user, performer_id, day, day).map(((id, saved)) => DayEntry {
+    id,
+    title: saved.terms.title,
+    kind: saved.terms.kind,
+    points: saved.points,
+  })
+}
+
+// A day's figures are those of the saved rows, and its note and its entries are only there for
+// whoever wrote them.
 spec fn is_true_of(shown: Day, db: State, user: User, performer_id: Str, day: Int) -> Bool {
   shown.date.day_number() == day
     and shown.booked == fit_spec.work_on(db, performer_id, none, day)
+    and shown.own_points == fit_spec.own_work_on(db, performer_id, day)
+    and (shown.entries.is_empty() or performer_id == user.id)
     and shown.rolling == fit_spec.three_days_from(db, performer_id, none, day - 2)
     and shown.fullest == max(
       shown.rolling,

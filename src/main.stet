@@ -25,6 +25,7 @@ import ./state { database }
 // Nothing else can look inside a private row. The rules only answer whether a change is saved.
 claim never uses private_rows.read_as except [
   access.day_off_note,
+  access.open_entry,
   access.open_step,
   state.State.rules,
   state.State.invariants,

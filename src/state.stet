@@ -37,6 +37,15 @@ pub StepIndexes is store.Indexes<(Text, Text), Private<Step>> {
   }
 }
 
+pub data EntryIndexes { performer_and_day: store.Index<(Text, Int)> }
+
+pub EntryIndexes is store.Indexes<Text, Private<Entry>> {
+  fn add_keys(edit self, _id: Text, row: Private<Entry>) {
+    day = row.read_for_index(@performer_and_day).day()
+    @performer_and_day.add((row.owner, day))
+  }
+}
+
 pub type State {
   // The agency's days begin at midnight in this zone.
   pub time_zone: Text = "UTC",
@@ -61,7 +70,7 @@ pub type State {
     store.Table(),
 
   // By id. Each row's owner is its performer, and nobody else can open it.
-  pub own_work: store.Table<Text, Private<Entry>> = store.Table(),
+  pub own_work: store.Table<Text, Private<Entry>, store.InMemory, EntryIndexes> = store.Table(),
 
   // The points of own work, by performer and day. This is all that managers may know of it.
   pub own_points: store.Table<(Text, Int), Size> = store.Table(),

@@ -17,6 +17,7 @@
   color: var(--foreground); font-size: .8125rem; line-height: 1.25; text-decoration: none;
 }
 .job-chip.singing { --tone: var(--singing) }
+.job-chip.is-own { --tone: var(--own-work) }
 .job-chip.is-blocked { --tone: var(--over) }
 .job-chip:is(.is-waiting, .is-blocked) { border: 1px dashed var(--tone); background: var(--card) }
 a.job-chip:hover { border: 1px solid var(--tone) }

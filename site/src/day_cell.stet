@@ -1,7 +1,7 @@
 // One day of one performer's, on the board or in their calendar.
 import icons { Icon }
 import time { Date }
-import ../../src/lanes { Day, DayJob }
+import ../../src/lanes { Day, DayEntry, DayJob }
 import ./kind_icon { KindIcon }
 import ./words
 
@@ -9,6 +9,14 @@ import ./words
 pub view DayCell(day: Day, limit: Int, today: Date, children: view()) {
   <div class="day" class.off={day.is_off} class.past={day.date < today}>
     for job in day.jobs { <JobChip job={job}/> }
+    for entry in day.entries { <EntryChip entry={entry}/> }
+    if day.entries.is_empty() and day.own_points > 0 {
+      <div class="job-chip is-own">
+        <span class="job-meta">
+          <span class="job-title">"Own work"</span><b>"{day.own_points}"</b>
+        </span>
+      </div>
+    }
     if not day.note.is_blank() { <p class="day-note">{day.note}</p> }
     <div class="day-foot">
       if day.is_off {
@@ -56,6 +64,17 @@ view JobChip(job: DayJob) {
   </a>
 }
 
+view EntryChip(entry: DayEntry) {
+  <div class="job-chip is-own">
+    <span class="job-title">{entry.title}</span>
+    <span class="job-meta">
+      <KindIcon kind={entry.kind}/>
+      <span>"Own work"</span>
+      <b>"{entry.points}"</b>
+    </span>
+  </div>
+}
+
 pub view ProposeLink(performer_id: Str, performer: Str, date: Date) {
   <a
     class="button ghost icon small"
@@ -71,6 +90,7 @@ pub view Legend() {
   <p class="legend">
     <span><i class="job-chip is-accepted"></i>"Talking"</span>
     <span><i class="job-chip is-accepted singing"></i>"Singing"</span>
+    <span><i class="job-chip is-own"></i>"Own work"</span>
     <span><i class="job-chip is-waiting"></i>"Proposed, and not counted yet"</span>
     <span>"“Room for 4” means that a job of up to 4 points fits that day."</span>
   </p>

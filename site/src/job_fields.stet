@@ -88,7 +88,9 @@ view FitPreview(
       </FitSummary>
       if @fit is some(shown) {
         <FitDiagram fit={shown}/>
-        <small class="muted">"This counts the work that's been accepted from every manager."</small>
+        <small class="muted">
+          "This counts own work, and the jobs accepted from every manager."
+        </small>
       }
     </div>
   }

@@ -17,7 +17,7 @@ pub view LoadChart(lane: Lane, today: Date) {
     </div>
     <figcaption>
       <span>"Each bar is the three days that end on its date."</span>
-      <span><i class="own"></i>"Accepted that day"</span>
+      <span><i class="own"></i>"Accepted jobs and own work that day"</span>
       <span><i></i>"Carried from the two days before"</span>
     </figcaption>
   </figure>
