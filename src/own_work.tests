@@ -1,4 +1,5 @@
-import server/scenarios { TestClient, wait }
+import test_tabs { BrowserTab, css }
+import server/scenarios { TestClient, becomes_true, wait }
 import ./account { signed_in }
 import ./agency
 import ./board
@@ -89,5 +90,88 @@ test "own work doesn't hold up a change of time zone" {
     for day in [1, 2] { _ = add_own(luna, day, 2) }
     wait(8h)  // It's March 2 in Tokyo.
     signed_in("admin").send(Server.agency.set_time_zone("Asia/Tokyo"))
+  })
+}
+
+// ## Through the page
+
+fn verdict_in(tab: BrowserTab) -> List<Text> { tab.texts(css(".verdict p > *")) }
+
+// Opens the form from the top of the schedule, and fills it in.
+fn write_entry(tab: BrowserTab, title: Str, kind: Str, hours: Int, date: Str) {
+  tab.click("Add own work")
+  tab.type("Title", title)
+  tab.click(kind)
+  tab.type("Hours", "{hours}")
+  tab.type("Date", date)
+}
+
+test "the form shows the verdict and the nearest date as it's filled in" with test_tabs {
+  play(() => {
+    (mori, luna) = (new_manager("Mori"), new_performer("Luna", 14))
+    _ = book(mori, luna, 10, 10)
+    luna.send(Server.days_off.mark(march(13), march(13), ""))
+    tab = luna.open_tab("/")
+    write_entry(tab, "Anime songs", "Singing stream", 2, "2027-03-11")
+    expect tab.texts(css(".score b")) == ["8"]
+    expect verdict_in(tab)
+      == ["Overloads Tue 9 – Thu 11 by 4 points.", "The nearest date that fits is Sun, Mar 14."]
+    tab.click("Save")
+    expect tab.has_text(css("form"), "That would make 18 points")
+    for date in ["2027-02-26", "2028-03-01"] {
+      tab.type("Date", date)
+      expect tab.is_visible("Choose a date from two days ago to a year ahead.")
+    }
+
+    tab.type("Date", "2027-03-13")
+    expect verdict_in(tab)[0] == "Sat, Mar 13 is a day off."
+    tab.click("Use Sun, Mar 14")
+    expect verdict_in(tab) == ["Fits, with 6 points to spare."]
+    tab.click("Save")
+    expect tab.texts(css(".calendar li:nth-child(14) .is-own .job-title")) == ["Anime songs"]
+  })
+}
+
+test "for work that may have been sung, the form only warns" with test_tabs {
+  play(() => {
+    (mori, luna) = (new_manager("Mori"), new_performer("Luna", 14))
+    luna.send(Server.days_off.mark(march(1), march(1), "Rest"))
+    _ = book(mori, luna, 2, 10)
+    (tab, leeway) =
+      (luna.open_tab("/"), "You can still save it, since it may have been sung already.")
+    write_entry(tab, "Karaoke", "Singing stream", 3, "2027-02-28")
+    expect verdict_in(tab) == ["Overloads Sun 28 – Tue 2 by 8 points.", leeway]
+    expect tab.count(css(".verdict button")) == 0
+    tab.click("Save")
+    write_entry(tab, "Thank-yous", "Chat stream", 1, "2027-03-01")
+    expect verdict_in(tab) == ["Mon, Mar 1 is a day off.", leeway]
+    tab.click("Save")
+    expect tab.texts(css(".day.off :is(.job-title, .day-note)")) == ["Thank-yous", "Rest"]
+    expect tab.texts(css(".slot.over .bar b")) == ["23"]
+  })
+}
+
+test "the form's verdict isn't left up for other hours while the server can't be reached"
+    with test_tabs {
+  play(() => {
+    tab = new_performer("Luna", 14).open_tab("/own-work")
+    expect verdict_in(tab) == ["Fits, with 12 points to spare."]
+    tab.set_network(:offline)
+    tab.type("Hours", "14")
+    expect verdict_in(tab) == ["Checking whether it fits…"]
+    tab.set_network(:ok)
+    expect becomes_true(30s, () => verdict_in(tab) == ["Fits, and reaches the limit."])
+  })
+}
+
+test "an entry is added once, whatever the network does" with test_tabs {
+  play(() => {
+    luna = new_performer("Luna", 14)
+    tab = luna.open_tab("/")
+    write_entry(tab, "Scales", "Chat stream", 3, "2027-03-04")
+    tab.set_network(each(:lost_request(1), :lost_reply(1), :repeat(5s)))
+    tab.click("Save")
+    wait(45s)
+    expect days_of(luna, luna)[3].own_points == 3
   })
 }

@@ -9,6 +9,7 @@ import ./edit_screen
 import ./home_screen
 import ./job_screen
 import ./jobs_screen
+import ./new_entry_screen
 import ./people_screen
 import ./performer_screen
 import ./propose_screen

@@ -3,8 +3,9 @@ import icons { Icon }
 import ../../src/fit { Fit, NearbyDay, Stretch }
 import ./words
 
-// `fit` is none while it's awaited. `children` are any buttons to offer beside the words.
-pub view FitSummary(fit: read Fit?, children: view()) {
+// `fit` is none while it's awaited. `leeway` says why the work may be saved even if it doesn't fit.
+// `children` are any buttons to offer beside the words.
+pub view FitSummary(fit: read Fit?, leeway: Text? = none, children: view()) {
   <div class="verdict" class.fits={fit?.verdict == :fits} class.awaited={fit is none}>
     if fit?.verdict is some(verdict) {
       <Icon name={if verdict == :fits { icons.circle_check } else { icons.triangle_alert }}/>
@@ -12,7 +13,7 @@ pub view FitSummary(fit: read Fit?, children: view()) {
     <p role="status">
       if fit is some(known) {
         <b>{headline(known)}</b>
-        if known.verdict != :fits { <span>{way_out(known)}</span> }
+        if known.verdict != :fits { <span>{leeway else way_out(known)}</span> }
       } else {
         <b>"Checking whether it fits…"</b>
       }

@@ -26,6 +26,7 @@ view ScheduleScreen(edit week: WeekOffset = 0) at "/schedule" in Shell {
       <button on.click={@time_off_from = calendar.today}>
         <Icon name={icons.moon}/>"Take time off"
       </button>
+      <a class="button" href="/own-work"><Icon name={icons.plus}/>"Add own work"</a>
     </header>
     <div class="desk">
       <Proposals cards={@waiting}/>

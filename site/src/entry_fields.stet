@@ -1,0 +1,58 @@
+// The parts of the form in which a performer writes their own work.
+import editing { Draft }
+import time { Date }
+import ../../share/scoring { Points }
+import ../../src/own_work { Leeway, Terms }
+import ./job_fields { EffortFields, FitDetails, Score }
+import ./layout { Field }
+
+pub view EntryFields(edit draft: Draft<Terms>) {
+  <p class="muted">
+    "Managers see each day's total of own work, but never its titles, kinds or hours."
+  </p>
+  <Field label="Title" value={edit @draft.title} required autocomplete="off"/>
+  <EffortFields
+    kind={edit @draft.kind}
+    date={edit @draft.date}
+    hours={edit @draft.hours}
+    extra={edit @draft.extra}
+  />
+}
+
+// The entry's score and how it would fit, which follow the form as it's filled in.
+pub view EntryPreview(edit draft: Draft<Terms>) {
+  live points = points_of(@draft)
+
+  <aside class="card stack" aria-label="Effort">
+    if @points is some(points) { <Score points={points}/> }
+    if @points is some(points) and @draft.date.value() is some(date) {
+      <EntryFit date={date} points={points} on.pick={@draft.date.set(value)}/>
+    } else {
+      <p class="muted">"Choose a date and the hours, to see whether it fits."</p>
+    }
+  </aside>
+}
+
+fn points_of(draft: Draft<Terms>) -> Points? {
+  scoring.points(try draft.kind.value(), try draft.hours.value(), try draft.extra.value())
+}
+
+view EntryFit(date: Date, points: Points, on.pick: Date) {
+  // The last answer isn't kept while the next is awaited, since it would be about another entry.
+  live answer = Server.own_work.preview(date, points)
+  live preview = @answer else none
+
+  if @answer is some(none) {
+    <p class="muted">"Choose a date from two days ago to a year ahead."</p>
+  } else {
+    <FitDetails
+      fit={@preview?.fit}
+      leeway={@preview?.leeway.map(leeway => words_for(leeway))}
+      on.pick={on.pick(value)}
+    />
+  }
+}
+
+table words_for(leeway: Leeway) -> Text {
+  :may_be_sung => "You can still save it, since it may have been sung already."
+}
