@@ -6,6 +6,7 @@ import server/backend { User }
 import server/members
 import server/private_rows
 import ./account
+import ./calendar
 import ./entry { Entry }
 import ./job { Action, Job, Stage, Step }
 import ./roles
@@ -303,6 +304,22 @@ pub fn entries_of(
 pub fn entry(db: State, user: User, id: Str) -> Entry {
   if db.own_work.get(id) is some(row) and open_entry(user, row) is some(found) { return found }
   fail calls.not_found("There's no such entry.")
+}
+
+// Returns the entry if `user` may change or remove it now.
+pub fn entry_to_change(db: State, user: User, id: Str, today: DayNumber) -> Entry {
+  check_is_performer(user)
+  found = entry(db, user, id)
+  if not may_change_entry(user, found, today) {
+    fail calls.forbidden("This entry is over two days past, so it can't be changed or removed.")
+  }
+
+  found
+}
+
+// `own` is one of the user's own entries.
+pub fn may_change_entry(user: User, own: Entry, today: DayNumber) -> Bool {
+  roles.is_performer(user.role) and own.day() >= today - calendar.days_back
 }
 
 pub fn open_entry(user: User, stored: private_rows.Private<Entry>) -> Entry? {

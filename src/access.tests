@@ -6,7 +6,10 @@ import ./account { joined, signed_in }
 import ./answers
 import ./days_off
 import ./fit
-import ./helpers { add_own, book, chat, id_of, new_manager, new_performer, offer_job, own, seen_by }
+import ./helpers {
+  add_own, change_own, seen_entry, book, chat, id_of, new_manager, new_performer, offer_job, own,
+  seen_by,
+}
 import ./limits { set_limit }
 import ./main { march, play }
 import ./own_work
@@ -189,7 +192,9 @@ fn second_device(name: Str) -> TestClient {
 fn fill_schedule(manager: TestClient, performer: TestClient, name: Str) {
   set_limit(performer, 12)
   performer.send(Server.days_off.mark(march(9), march(9), "{name} rests"))
-  _ = add_own(performer, 1, 2, title: "{name} practices")
+  entry_id = add_own(performer, 1, 2, title: "{name} practices")
+  change_own(performer, entry_id, own(march(1), 1, title: "{name} hums"))
+  performer.send(Server.own_work.remove(seen_entry(performer, add_own(performer, 20, 1))))
   _ = offer_job(manager, performer, 4, 3, title: "{name} sings")
   _ = book(manager, performer, 6, 3, title: "{name} talks")
   declined_id = offer_job(manager, performer, 12, 3, title: "{name} plays")

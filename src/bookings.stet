@@ -1,6 +1,7 @@
 // The one place where a job or own work is saved, so that the totals and the history always follow.
 import server/backend { Tx, User }
 import server/private_rows { Private }
+import ./access
 import ./entry { Entry }
 import ./job { Action, Job, Step }
 import ./rules
@@ -54,4 +55,11 @@ pub fn add_entry(edit db: State, user: User, id: Str, entry: Entry) {
   key = (user.id, Int(entry.day()))
   db.own_points.put(key, (db.own_points.get(key) else 0) + entry.points)
   db.own_work.insert(id, Private(user.id, entry))
+}
+
+pub fn remove_entry(edit db: State, user: User, id: Str) {
+  entry = access.entry(db, user, id)
+  key = (user.id, Int(entry.day()))
+  db.own_points.put(key, (db.own_points.get(key) else 0) - entry.points)
+  db.own_work.remove(id)
 }

@@ -155,9 +155,8 @@ export query preview(
   var schedule = access.schedule(db, user, performer_id, open.today, open.last)
   if replaced_id is some(id) {
     replaced = access.job(db, user, id)
-    if replaced.performer_id == performer_id and schedule.booked.has(replaced.day()) {
-      schedule.booked[replaced.day()] =
-        schedule.booked_on(replaced.day()) - replaced.booked_points()
+    if replaced.performer_id == performer_id {
+      schedule.leave_out(replaced.day(), replaced.booked_points())
     }
   }
 

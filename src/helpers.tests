@@ -100,3 +100,13 @@ pub fn own(date: Date, hours: Int, kind: Kind = :chat, title: Str = "Practice") 
 pub fn add_own(performer: TestClient, day: Int, points: Int, title: Str = "Practice") -> Text {
   performer.send(Server.own_work.add(own(march(day), points, title: title)))
 }
+
+pub fn seen_entry(performer: TestClient, id: Str) -> Seen<own_work.EntryCard> {
+  Seen.of(performer.send(Server.own_work.one(id)))
+}
+
+// Changes an entry from how it now stands.
+pub fn change_own(performer: TestClient, id: Str, terms: EntryTerms) {
+  saved = seen_entry(performer, id).value
+  _ = performer.send(Server.own_work.change(id, Edit.of(saved.terms, terms)))
+}

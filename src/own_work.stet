@@ -1,6 +1,6 @@
 // The streams and practice that a performer schedules for themselves. As with limits, no export
 // takes a performer's id.
-import calls
+import calls { Edit, Seen }
 import time { Date, DayNumber }
 import server/backend { Now, Tx, User }
 import ../share/scoring { Points }
@@ -17,7 +17,7 @@ pub type Terms = EntryTerms
 // Returns the new entry's id.
 export mutation add(user: User, edit db: State, edit tx: Tx, terms: Terms) -> Text {
   check_may_add(db, user)
-  check_may_save(db, user, calendar.open_days(db.time_zone, tx.now), terms)
+  check_may_save(db, user, calendar.open_days(db.time_zone, tx.now), terms, replaced: none)
   id = tx.new_id()
   bookings.add_entry(edit db, user, id, Entry { terms, points: terms.points() })
   id
@@ -28,40 +28,107 @@ fn check_may_add(db: State, user: User) {
   if not db.limits.has(user.id) { fail calls.invalid("Choose your limit first.") }
 }
 
+// ## Changing an entry
+
+// The page sends this back in place of an id, so that an entry isn't removed if it has been changed
+// on another device.
+pub data EntryCard { key id: Text, terms: Terms, points: Int, may_change: Bool }
+
+fn EntryCard.new(user: User, today: DayNumber, id: Str, saved: Entry) -> EntryCard {
+  may_change = access.may_change_entry(user, saved, today)
+  EntryCard { id, terms: saved.terms, points: saved.points, may_change }
+}
+
+export query one(user: User, db: State, now: Now, id: Text) -> EntryCard {
+  EntryCard(user, calendar.today(db.time_zone, now), id, access.entry(db, user, id))
+}
+
+export mutation change(
+  user: User,
+  edit db: State,
+  now: Now,
+  id: Text,
+  edited: Edit<Terms>,
+) -> Terms {
+  open = calendar.open_days(db.time_zone, now)
+  saved = access.entry_to_change(db, user, id, open.today)
+  terms = edited.over(saved.terms)
+  check_may_save(db, user, open, terms, replaced: saved)
+  bookings.remove_entry(edit db, user, id)
+  bookings.add_entry(edit db, user, id, Entry { ..saved, terms, points: terms.points() })
+  terms
+}
+
+export mutation remove(user: User, edit db: State, now: Now, seen: Seen<EntryCard>) {
+  _ = entry_as_seen(db, user, calendar.today(db.time_zone, now), seen)
+  bookings.remove_entry(edit db, user, seen.value.id)
+}
+
+fn entry_as_seen(db: State, user: User, today: DayNumber, seen: Seen<EntryCard>) -> Entry {
+  saved = access.entry_to_change(db, user, seen.value.id, today)
+  seen.check_unchanged(EntryCard(user, today, seen.value.id, saved))
+  saved
+}
+
 // ## Judging an entry
 
-// Why an entry may be saved whether or not it fits. Work that has been sung tires the voice
-// either way.
-pub type Leeway = | may_be_sung
+// Why an entry may be saved whether or not it fits. Work that has been sung tires the voice either
+// way, and a change that keeps the date and adds no points makes nothing worse.
+pub type Leeway = may_be_sung | adds_nothing
 
 pub data Preview { fit: Fit, leeway: Leeway? }
 
-// For an entry that a performer is still writing. It's none for a date on which none can be put.
-export query preview(user: User, db: State, now: Now, date: Date, points: Points) -> Preview? {
+// For an entry that a performer is still writing, in place of `replaced_id` if they're changing
+// one. It's none for a date on which it can't be put.
+export query preview(
+  user: User,
+  db: State,
+  now: Now,
+  date: Date,
+  points: Points,
+  replaced_id: Text?,
+) -> Preview? {
   check_may_add(db, user)
   (open, day) = (calendar.open_days(db.time_zone, now), date.day_number())
-  leeway = leeway_for(open, day)
+  replaced = if replaced_id is some(id) {
+    access.entry_to_change(db, user, id, open.today)
+  } else {
+    none
+  }
+
+  leeway = leeway_for(open, day, points, replaced)
   if leeway is none and not open.has(date) { return none }
-  Preview { fit: fit_on(db, user, open, day, points), leeway }
+  Preview { fit: fit_on(db, user, open, day, points, replaced), leeway }
 }
 
-fn check_may_save(db: State, user: User, open: OpenDays, terms: Terms) {
-  day = terms.date.day_number()
-  if leeway_for(open, day) is not none { return }
+fn check_may_save(db: State, user: User, open: OpenDays, terms: Terms, replaced: Entry?) {
+  (day, points) = (terms.date.day_number(), terms.points())
+  if leeway_for(open, day, points, replaced) is not none { return }
   if day < open.today {
     fail calls.invalid("Own work can only be recorded up to two days late.", field: "date")
   }
 
   open.check(terms.date, "date")
-  fit = fit_on(db, user, open, day, terms.points())
+  fit = fit_on(db, user, open, day, points, replaced)
   if fit.verdict != :fits { fail calls.invalid(fit.refusal()) }
 }
 
-fn leeway_for(open: OpenDays, day: Int) -> Leeway? {
-  if open.today - calendar.days_back <= day <= open.today { :may_be_sung } else { none }
+fn leeway_for(open: OpenDays, day: Int, points: Points, replaced: Entry?) -> Leeway? {
+  if open.today - calendar.days_back <= day <= open.today { return :may_be_sung }
+  if replaced is some(was) and was.day() == day and points <= was.points { return :adds_nothing }
+  none
 }
 
-fn fit_on(db: State, user: User, open: OpenDays, day: DayNumber, points: Points) -> Fit {
-  schedule = access.schedule(db, user, user.id, min(day, open.today), max(day, open.last))
+// How these points would fit once `replaced` had gone.
+fn fit_on(
+  db: State,
+  user: User,
+  open: OpenDays,
+  day: DayNumber,
+  points: Points,
+  replaced: Entry?,
+) -> Fit {
+  var schedule = access.schedule(db, user, user.id, min(day, open.today), max(day, open.last))
+  if replaced is some(was) { schedule.leave_out(was.day(), was.points) }
   Fit(schedule, open, day, points)
 }

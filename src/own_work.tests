@@ -5,9 +5,11 @@ import ./agency
 import ./board
 import ./days_off
 import ./helpers {
-  accept_job, add_own, book, id_of, new_manager, new_performer, offer_job, own, stage_of,
+  accept_job, add_own, book, change_own, id_of, new_manager, new_performer, own, seen_entry,
+  stage_of,
 }
 import ./inbox
+import ./limits { set_limit }
 import ./main { ahead, march, play }
 import ./people { invited }
 import ./sample { offer }
@@ -20,10 +22,10 @@ fn days_of(viewer: TestClient, performer: TestClient) -> List<lanes.Day> {
   viewer.send(Server.board.four_weeks(id_of(performer), 0)).lane.days
 }
 
-test "own work takes room from jobs at once" {
+test "own work takes room from jobs at once, and gives it back when it's removed" {
   play(() => {
     (mori, luna) = (new_manager("Mori"), new_performer("Luna", 14))
-    _ = luna.send(Server.own_work.add(own(march(3), 2, kind: :karaoke)))
+    stream = luna.send(Server.own_work.add(own(march(3), 2, kind: :karaoke)))
     expect mori.send(Server.board.week(0)).lanes[0].days[..6].map(day => day.room)
       == [6, 6, 6, 6, 6, 14]
     expect mori.send(Server.fit.preview(id_of(luna), march(4), 10, none))?.nearest == march(6)
@@ -33,6 +35,10 @@ test "own work takes room from jobs at once" {
     expect accept_job(luna, id) fails e
       and e.message
         == "That would make 18 points from March 2 to March 4, and your limit is 14. The nearest day with room is March 6."
+
+    luna.send(Server.own_work.remove(seen_entry(luna, stream)))
+    expect mori.send(Server.inbox.follow_ups()).is_empty()
+    accept_job(luna, id)
   })
 }
 
@@ -90,6 +96,82 @@ test "own work doesn't hold up a change of time zone" {
     for day in [1, 2] { _ = add_own(luna, day, 2) }
     wait(8h)  // It's March 2 in Tokyo.
     signed_in("admin").send(Server.agency.set_time_zone("Asia/Tokyo"))
+  })
+}
+
+// ## Changing
+
+fn singing(day: Int, hours: Int, title: Str = "Karaoke") -> Terms {
+  own(march(day), hours, kind: :karaoke, title: title)
+}
+
+test "a change is judged without the old entry, and one that adds nothing is always allowed" {
+  play(() => {
+    luna = new_performer("Luna", 14)
+    id = luna.send(Server.own_work.add(singing(5, 3)))
+    change_own(luna, id, singing(6, 3))
+    set_limit(luna, 5)
+    change_own(luna, id, singing(6, 3, title: "Ballads"))
+    change_own(luna, id, singing(6, 2, title: "Ballads"))
+    for terms in [singing(6, 3), singing(20, 2)] {
+      expect change_own(luna, id, terms) fails e and e.message.starts_with("That would make")
+    }
+
+    expect seen_entry(luna, id).value.terms == singing(6, 2, title: "Ballads")
+    expect days_of(luna, luna)[4..6].map(day => day.own_points) == [0, 8]
+
+    wait(24h * 7 + 14h)  // It's 23:00 on March 8.
+    change_own(luna, id, singing(6, 3))
+    expect change_own(luna, id, singing(5, 3)) fails e and e.kind is :invalid
+    wait(1h)
+    expect change_own(luna, id, each(singing(6, 2), singing(9, 1))) fails e and e.kind is :forbidden
+    expect luna.send(Server.own_work.remove(seen_entry(luna, id))) fails e and e.kind is :forbidden
+    expect seen_entry(luna, id).value.points == 12
+  })
+}
+
+test "an entry that a change of time zone has put on a day off or over a year ahead can be cut" {
+  play(() => {
+    (admin, luna) = (signed_in("admin"), new_performer("Luna", 14))
+    admin.send(Server.agency.set_time_zone("Asia/Tokyo"))
+    wait(8h)  // It's March 2 in Tokyo.
+    luna.send(Server.days_off.mark(march(2), march(2), ""))
+    date = each(march(2), ahead(366))
+    id = luna.send(Server.own_work.add(own(date, 3)))
+    admin.send(Server.agency.set_time_zone("UTC"))
+    expect luna.send(Server.own_work.preview(date, 2, id))?.leeway == :adds_nothing
+    change_own(luna, id, own(date, 2))
+    expect change_own(luna, id, own(date, 3)) fails e and e.kind is :invalid
+    luna.send(Server.own_work.remove(seen_entry(luna, id)))
+  })
+}
+
+test "nobody else can read, change or remove an entry, even knowing all about it" {
+  play(() => {
+    luna = new_performer("Luna", 14)
+    id = add_own(luna, 3, 2)
+    (seen, edited) = (seen_entry(luna, id), Edit.of(own(march(3), 2), own(march(3), 1)))
+    for (other, status) in [
+      (new_performer("Kai", 10), 404), (new_manager("Mori"), 403), (signed_in("admin"), 403),
+    ] {
+      expect other.post_call(Server.own_work.one(id)).status() == 404
+      expect other.post_call(Server.own_work.preview(march(3), 2, id)).status() == status
+      expect other.post_call(Server.own_work.change(id, edited)).status() == status
+      expect other.post_call(Server.own_work.remove(seen)).status() == status
+    }
+
+    expect seen_entry(luna, id).value == seen.value
+  })
+}
+
+test "an entry that was changed on another device isn't overwritten or removed unseen" {
+  play(() => {
+    luna = new_performer("Luna", 14)
+    id = add_own(luna, 3, 2)
+    (seen, edited) = (seen_entry(luna, id), Edit.of(own(march(3), 2), own(march(3), 1)))
+    change_own(luna, id, own(march(4), 2))
+    expect luna.send(Server.own_work.change(id, edited)) fails e and e.code == "changed_elsewhere"
+    expect luna.send(Server.own_work.remove(seen)) fails e and e.code == "changed_elsewhere"
   })
 }
 

@@ -18,6 +18,11 @@ pub spec fn Schedule.covers(self, day: Int) -> Bool { @first <= day <= @last }
 
 pub fn Schedule.booked_on(self, day: Int) -> Size { @booked.get(day) else 0 }
 
+// For work that's to be replaced. It does nothing if that day wasn't read.
+pub fn Schedule.leave_out(edit self, day: Int, points: Int) {
+  if @first - 2 <= day <= @last + 2 { @booked[day] = @booked_on(day) - points }
+}
+
 pub fn Schedule.stretch_from(self, first: Int) -> Int {
   @booked_on(first) + @booked_on(first + 1) + @booked_on(first + 2)
 }

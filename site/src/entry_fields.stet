@@ -39,7 +39,7 @@ fn points_of(draft: Draft<Terms>) -> Points? {
 
 view EntryFit(date: Date, points: Points, on.pick: Date) {
   // The last answer isn't kept while the next is awaited, since it would be about another entry.
-  live answer = Server.own_work.preview(date, points)
+  live answer = Server.own_work.preview(date, points, none)
   live preview = @answer else none
 
   if @answer is some(none) {
@@ -54,5 +54,6 @@ view EntryFit(date: Date, points: Points, on.pick: Date) {
 }
 
 table words_for(leeway: Leeway) -> Text {
-  :may_be_sung => "You can still save it, since it may have been sung already."
+  :may_be_sung  => "You can still save it, since it may have been sung already."
+  :adds_nothing => "You can still save it, since it adds no points to that day."
 }
