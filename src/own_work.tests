@@ -257,3 +257,67 @@ test "an entry is added once, whatever the network does" with test_tabs {
     expect days_of(luna, luna)[3].own_points == 3
   })
 }
+
+test "a stream keeps a job from fitting, until its performer removes it from their calendar"
+    with test_tabs {
+  play(() => {
+    (mori, luna) = (new_manager("Mori"), new_performer("Luna", 14))
+    (home, office) = (luna.open_tab("/"), mori.open_tab("/"))
+    write_entry(home, "Anime songs", "Singing stream", 2, "2027-03-03")
+    home.click("Save")
+    expect becomes_true(
+      10s,
+      () => office.texts(css(".room"))[..6] == List.filled(5, Text("Room for 6")) + ["Room for 14"],
+    )
+
+    _ = offer(mori, luna, "Single", 4, :song, 2)
+    for tab in [home, office] {
+      expect becomes_true(
+        10s,
+        () => verdict_in(tab)
+          == ["Overloads Tue 2 – Thu 4 by 4 points.", "The nearest date that fits is Sat, Mar 6."],
+      )
+    }
+
+    expect office.is_visible("Needs your attention") and not home.is_visible("Accept Single")
+    home.click(css("a.is-own"))
+    home.click("Remove")
+    home.click("Remove it")
+    expect home.count(css(".day .is-own")) == 0
+    expect becomes_true(10s, () => not office.is_visible("Needs your attention"))
+    home.click("Accept Single")
+    expect home.texts(css(".day .is-accepted .job-title")) == ["Single"]
+  })
+}
+
+test "an entry is changed from the calendar, and can only be read once it's over two days past"
+    with test_tabs {
+  play(() => {
+    luna = new_performer("Luna", 14)
+    id = luna.send(Server.own_work.add(singing(5, 3)))
+    tab = luna.open_tab("/")
+    tab.click(css("a.is-own"))
+    tab.type("Date", "2027-03-06")
+    expect verdict_in(tab) == ["Fits, with 2 points to spare."]
+    tab.click("Save")
+    expect tab.texts(css(".calendar li:nth-child(6) .job-title")) == ["Karaoke"]
+
+    set_limit(luna, 5)
+    tab.visit("/own-work/{id}")
+    tab.type("Title", "Ballads")
+    tab.type("Hours", "2")
+    expect verdict_in(tab) == [
+      "Overloads Thu 4 – Sat 6 by 3 points.",
+      "You can still save it, since it adds no points to that day.",
+    ]
+    tab.click("Save")
+    tab.close()
+
+    wait(24h * 8)
+    later = luna.open_tab("/schedule?week=-1")
+    later.click(css("a.is-own"))
+    expect later.texts(css("main h1, main .row > *"))
+      == ["Ballads", "Singing stream", "Sat, Mar 6, 2027", "2 hours", "8 points"]
+    expect later.count(css("main button")) == 0
+  })
+}

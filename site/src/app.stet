@@ -6,6 +6,7 @@ import ./layout { Layout }
 import ./account_screen
 import ./board_screen
 import ./edit_screen
+import ./entry_screen
 import ./home_screen
 import ./job_screen
 import ./jobs_screen

@@ -65,14 +65,14 @@ view JobChip(job: DayJob) {
 }
 
 view EntryChip(entry: DayEntry) {
-  <div class="job-chip is-own">
+  <a class="job-chip is-own" href="/own-work/{entry.id}">
     <span class="job-title">{entry.title}</span>
     <span class="job-meta">
       <KindIcon kind={entry.kind}/>
       <span>"Own work"</span>
       <b>"{entry.points}"</b>
     </span>
-  </div>
+  </a>
 }
 
 pub view ProposeLink(performer_id: Str, performer: Str, date: Date) {

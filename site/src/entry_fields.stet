@@ -20,13 +20,18 @@ pub view EntryFields(edit draft: Draft<Terms>) {
 }
 
 // The entry's score and how it would fit, which follow the form as it's filled in.
-pub view EntryPreview(edit draft: Draft<Terms>) {
+pub view EntryPreview(edit draft: Draft<Terms>, replaced_id: Text? = none) {
   live points = points_of(@draft)
 
   <aside class="card stack" aria-label="Effort">
     if @points is some(points) { <Score points={points}/> }
     if @points is some(points) and @draft.date.value() is some(date) {
-      <EntryFit date={date} points={points} on.pick={@draft.date.set(value)}/>
+      <EntryFit
+        date={date}
+        points={points}
+        replaced_id={replaced_id}
+        on.pick={@draft.date.set(value)}
+      />
     } else {
       <p class="muted">"Choose a date and the hours, to see whether it fits."</p>
     }
@@ -37,9 +42,9 @@ fn points_of(draft: Draft<Terms>) -> Points? {
   scoring.points(try draft.kind.value(), try draft.hours.value(), try draft.extra.value())
 }
 
-view EntryFit(date: Date, points: Points, on.pick: Date) {
+view EntryFit(date: Date, points: Points, replaced_id: Text?, on.pick: Date) {
   // The last answer isn't kept while the next is awaited, since it would be about another entry.
-  live answer = Server.own_work.preview(date, points, none)
+  live answer = Server.own_work.preview(date, points, replaced_id)
   live preview = @answer else none
 
   if @answer is some(none) {
