@@ -300,6 +300,13 @@ pub fn entries_of(
   ids.map(id => (id, entry(db, user, id)))
 }
 
+// The ids of the entries in the same series as `own`, which is the user's, that have a later date.
+pub fn later_in_series(db: State, user: User, own: Entry) -> List<Text> {
+  series_id = own.series_id else return []
+  ids = db.own_work.all_with_key(it => it.performer_and_series, (user.id, series_id)).keys()
+  ids.filter(id => entry(db, user, id).day() > own.day())
+}
+
 // Someone else's entry looks just like one that doesn't exist.
 pub fn entry(db: State, user: User, id: Str) -> Entry {
   if db.own_work.get(id) is some(row) and open_entry(user, row) is some(found) { return found }

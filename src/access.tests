@@ -120,6 +120,27 @@ test "managers and admins can't tell two entries of own work from one with the s
   })
 }
 
+test "managers and admins can't tell a weekly series from entries that were added one by one"
+    with scenarios {
+  set_time_limit(5m)
+  two_worlds.run(play, worlds => {
+    (mori, luna) = (new_manager("mori"), new_performer("luna", 14))
+    outsiders = [copy mori, signed_in("admin")]
+    _ = worlds.secretly_either(
+      owner: luna,
+      outsiders: outsiders,
+      () => {
+        _ = add_own(luna, 10, 2)
+        luna.post_call(Server.own_work.add(own(march(3), 2)))
+      },
+      () => luna.post_call(Server.own_work.add_weekly(own(march(3), 2), march(10))),
+    )
+
+    ask_about(mori, luna)
+    preview_as(outsiders, id_of(luna), offer_job(mori, luna, 4, 13))
+  })
+}
+
 test "a performer can't tell that another has own work" with scenarios {
   set_time_limit(5m)
   two_worlds.run(play, worlds => {
@@ -148,13 +169,17 @@ fn ask_about(manager: TestClient, performer: TestClient) {
   _ = manager.send(Server.proposals.change(id, Seen.of(:proposed), Edit.of(chat(4, 2), chat(4, 3))))
 }
 
-// two_worlds can't try all of a preview's arguments together. These are the ones near the secrets.
+// two_worlds can't try all of a preview's or a series' arguments together. These are the ones near
+// the secrets.
 fn preview_as(outsiders: [TestClient], performer_id: Str, job_id: Text?) {
   for outsider in outsiders {
     for day in 3..=5 {
       for (points, replaced_id) in [(2, none), (11, none), (2, copy job_id)] {
         _ = outsider.post_call(Server.fit.preview(performer_id, march(day), points, replaced_id))
       }
+
+      _ = outsider.post_call(Server.own_work.preview_weekly(march(day), march(12), 2))
+      _ = outsider.post_call(Server.own_work.add_weekly(own(march(day), 2), march(12)))
     }
   }
 }
@@ -190,11 +215,14 @@ fn second_device(name: Str) -> TestClient {
 
 // Leaves a day off, own work, and a job with each status.
 fn fill_schedule(manager: TestClient, performer: TestClient, name: Str) {
-  set_limit(performer, 12)
+  set_limit(performer, 999)
   performer.send(Server.days_off.mark(march(9), march(9), "{name} rests"))
   entry_id = add_own(performer, 1, 2, title: "{name} practices")
   change_own(performer, entry_id, own(march(1), 1, title: "{name} hums"))
   performer.send(Server.own_work.remove(seen_entry(performer, add_own(performer, 20, 1))))
+  _ = performer.send(
+    Server.own_work.add_weekly(own(march(21), 1, title: "{name} trains"), march(28))
+  )
   _ = offer_job(manager, performer, 4, 3, title: "{name} sings")
   _ = book(manager, performer, 6, 3, title: "{name} talks")
   declined_id = offer_job(manager, performer, 12, 3, title: "{name} plays")

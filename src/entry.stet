@@ -8,8 +8,9 @@ pub data EntryTerms { title: Title, date: Date, kind: Kind, hours: Hours, extra:
 
 pub fn EntryTerms.points(self) -> Points { scoring.points(@kind, @hours, @extra) }
 
-// `points` is saved so that a change to the rates can't alter a day's total.
-pub data Entry { terms: EntryTerms, points: Points }
+// `points` is saved so that a change to the rates can't alter a day's total. The entries that were
+// added by one weekly repeat share a `series_id`, even once they're changed.
+pub data Entry { terms: EntryTerms, points: Points, series_id: Text? = none }
 
 pub fn Entry.day(self) -> DayNumber { @terms.date.day_number() }
 

@@ -28,15 +28,92 @@ fn check_may_add(db: State, user: User) {
   if not db.limits.has(user.id) { fail calls.invalid("Choose your limit first.") }
 }
 
+// ## Repeating weekly
+
+// Adds an entry on each date that fits, and returns every date's verdict.
+export mutation add_weekly(
+  user: User,
+  edit db: State,
+  edit tx: Tx,
+  terms: Terms,
+  until: Date,
+) -> List<Fit> {
+  check_may_add(db, user)
+  open = calendar.open_days(db.time_zone, tx.now)
+  check_may_repeat(open, terms.date, until)
+  points = terms.points()
+  fits = weekly_fits(db, user, open, terms.date, until, points)
+  if fits.all(fit => fit.verdict != :fits) {
+    fail calls.invalid("None of those dates fits, so nothing was saved.")
+  }
+
+  // They're a week apart, so no stretch has two of them, and none takes another's room.
+  series_id = tx.new_id()
+  for fit in fits {
+    if fit.verdict != :fits { continue }
+    entry = Entry { terms: EntryTerms { ..terms, date: fit.date }, points, series_id }
+    bookings.add_entry(edit db, user, tx.new_id(), entry)
+  }
+
+  fits
+}
+
+// The verdicts that `add_weekly` would go by now. There are none if it would refuse these dates.
+export query preview_weekly(
+  user: User,
+  db: State,
+  now: Now,
+  first: Date,
+  until: Date,
+  points: Points,
+) -> List<Fit> {
+  check_may_add(db, user)
+  open = calendar.open_days(db.time_zone, now)
+  check_may_repeat(open, first, until) catch _ { return [] }
+  weekly_fits(db, user, open, first, until, points)
+}
+
+fn check_may_repeat(open: OpenDays, first: Date, until: Date) {
+  if first.day_number() <= open.today {
+    fail calls.invalid("Only work for tomorrow or later can repeat.", field: "date")
+  }
+
+  open.check(first, "date")
+  if until < first {
+    fail calls.invalid("This can't be before the first date.", field: "until")
+  }
+
+  open.check(until, "until")
+}
+
+fn weekly_fits(
+  db: State,
+  user: User,
+  open: OpenDays,
+  first: Date,
+  until: Date,
+  points: Points,
+) -> List<Fit> {
+  schedule = access.schedule(db, user, user.id, open.today, open.last)
+  count = (until.day_number() - first.day_number()) / 7 + 1
+  List.filled_by(count, week => Fit(schedule, open, first.day_number() + 7 * week, points))
+}
+
 // ## Changing an entry
 
 // The page sends this back in place of an id, so that an entry isn't removed if it has been changed
 // on another device.
-pub data EntryCard { key id: Text, terms: Terms, points: Int, may_change: Bool }
+pub data EntryCard { key id: Text, terms: Terms, points: Int, is_weekly: Bool, may_change: Bool }
 
 fn EntryCard.new(user: User, today: DayNumber, id: Str, saved: Entry) -> EntryCard {
   may_change = access.may_change_entry(user, saved, today)
-  EntryCard { id, terms: saved.terms, points: saved.points, may_change }
+  EntryCard {
+    id,
+    terms: saved.terms,
+    points: saved.points,
+    is_weekly: saved.series_id is not none,
+    may_change,
+  }
 }
 
 export query one(user: User, db: State, now: Now, id: Text) -> EntryCard {
@@ -61,6 +138,12 @@ export mutation change(
 
 export mutation remove(user: User, edit db: State, now: Now, seen: Seen<EntryCard>) {
   _ = entry_as_seen(db, user, calendar.today(db.time_zone, now), seen)
+  bookings.remove_entry(edit db, user, seen.value.id)
+}
+
+export mutation remove_with_later(user: User, edit db: State, now: Now, seen: Seen<EntryCard>) {
+  saved = entry_as_seen(db, user, calendar.today(db.time_zone, now), seen)
+  for id in access.later_in_series(db, user, saved) { bookings.remove_entry(edit db, user, id) }
   bookings.remove_entry(edit db, user, seen.value.id)
 }
 

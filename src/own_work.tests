@@ -158,6 +158,7 @@ test "nobody else can read, change or remove an entry, even knowing all about it
       expect other.post_call(Server.own_work.preview(march(3), 2, id)).status() == status
       expect other.post_call(Server.own_work.change(id, edited)).status() == status
       expect other.post_call(Server.own_work.remove(seen)).status() == status
+      expect other.post_call(Server.own_work.remove_with_later(seen)).status() == status
     }
 
     expect seen_entry(luna, id).value == seen.value
@@ -171,7 +172,94 @@ test "an entry that was changed on another device isn't overwritten or removed u
     (seen, edited) = (seen_entry(luna, id), Edit.of(own(march(3), 2), own(march(3), 1)))
     change_own(luna, id, own(march(4), 2))
     expect luna.send(Server.own_work.change(id, edited)) fails e and e.code == "changed_elsewhere"
-    expect luna.send(Server.own_work.remove(seen)) fails e and e.code == "changed_elsewhere"
+    for removing in [Server.own_work.remove(seen), Server.own_work.remove_with_later(seen)] {
+      expect luna.send(removing) fails e and e.code == "changed_elsewhere"
+    }
+  })
+}
+
+// ## Weekly
+
+// Each entry from March 1 to March 2028, with its date.
+fn entries_of(performer: TestClient) -> List<(Date, lanes.DayEntry)> {
+  range_of_weeks = List.filled_by(14, i => 4 * i)
+  range_of_weeks.flat_map(week => {
+    shown = performer.send(Server.board.own_weeks(week)) else panic("they have a limit")
+    shown.lane.days.flat_map(day => day.entries.map(entry => (day.date, copy entry)))
+  })
+}
+
+fn dates_of(performer: TestClient) -> List<Date> { entries_of(performer).map(entry => entry.0) }
+
+test "a weekly entry is saved on the dates that fit, and the rest are named with their reasons" {
+  play(() => {
+    (mori, luna) = (new_manager("Mori"), new_performer("Luna", 14))
+    luna.send(Server.days_off.mark(march(11), march(11), ""))
+    _ = book(mori, luna, 19, 10)
+    listed = luna.send(Server.own_work.preview_weekly(march(4), march(31), 8))
+    expect listed.map(fit => (fit.date.day, fit.verdict))
+      == [(4, :fits), (11, :day_off), (18, :overloads), (25, :fits)]
+    expect luna.send(Server.own_work.add_weekly(own(march(11), 8), march(24))) fails e
+      and e.message == "None of those dates fits, so nothing was saved."
+    expect luna.send(Server.own_work.add_weekly(own(march(4), 8), march(31))) == listed
+    expect dates_of(luna) == [march(4), march(25)]
+
+    // The first date may be one that's skipped, and the last may be the chosen date itself.
+    _ = luna.send(Server.own_work.add_weekly(own(march(11), 1), march(18)))
+    expect dates_of(luna) == [march(4), march(18), march(25)]
+  })
+}
+
+test "a series starts tomorrow or later, and ends within 365 days" {
+  play(() => {
+    luna = new_performer("Luna", 14)
+    for (first, until, message) in [
+      (0, 7, "Only work for tomorrow or later can repeat."),
+      (-1, 7, "Only work for tomorrow or later can repeat."),
+      (3, 2, "This can't be before the first date."),
+      (3, 366, "Choose a day within a year from now."),
+      (366, 366, "Choose a day within a year from now."),
+    ] {
+      expect luna.send(Server.own_work.add_weekly(own(ahead(first), 1), ahead(until))) fails e
+        and e.message == message
+      expect luna.send(Server.own_work.preview_weekly(ahead(first), ahead(until), 1)).is_empty()
+    }
+
+    expect dates_of(luna).is_empty()
+    for other in [invited("Nia").0, new_manager("Mori")] {
+      expect other.send(Server.own_work.add_weekly(own(march(4), 1), march(31))) fails _
+    }
+  })
+}
+
+test "one entry of a year's series is changed alone, and removed with the later ones" {
+  play(() => {
+    kai = new_performer("Kai", 10)
+    _ = kai.send(Server.own_work.add_weekly(own(march(2), 2), ahead(365)))
+    ids = entries_of(kai).map(entry => copy entry.1.id)
+    expect dates_of(kai) == List.filled_by(53, week => ahead(1 + 7 * week))
+    change_own(kai, ids[3], own(march(23), 3))
+    expect entries_of(kai).map(entry => entry.1.points)
+      == List.filled_by(53, week => if week == 3 { 3 } else { 2 })
+    kai.send(Server.own_work.remove_with_later(seen_entry(kai, ids[2])))
+    expect dates_of(kai) == [march(2), march(9)]
+  })
+}
+
+test "later ones are those of the same series that now have a later date" {
+  play(() => {
+    kai = new_performer("Kai", 10)
+    _ = kai.send(Server.own_work.add_weekly(own(march(2), 1), march(30)))
+    ids = entries_of(kai).map(entry => copy entry.1.id)
+    _ = kai.send(Server.own_work.add_weekly(own(march(20), 1), march(27)))
+    alone = add_own(kai, 18, 1)
+    for (at, day) in [(0, 17), (3, 16), (4, 15)] { change_own(kai, ids[at], own(march(day), 1)) }
+    _ = add_own(kai, 19, 1)
+    kai.send(Server.own_work.remove_with_later(seen_entry(kai, ids[2])))
+    expect dates_of(kai).map(date => date.day) == [9, 15, 16, 18, 19, 20, 27]
+    kai.send(Server.own_work.remove_with_later(seen_entry(kai, alone)))
+    kai.send(Server.own_work.remove(seen_entry(kai, ids[1])))
+    expect dates_of(kai).map(date => date.day) == [15, 16, 19, 20, 27]
   })
 }
 

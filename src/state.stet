@@ -37,12 +37,16 @@ pub StepIndexes is store.Indexes<(Text, Text), Private<Step>> {
   }
 }
 
-pub data EntryIndexes { performer_and_day: store.Index<(Text, Int)> }
+pub data EntryIndexes {
+  performer_and_day: store.Index<(Text, Int)>,
+  performer_and_series: store.Index<(Text, Text)>,
+}
 
 pub EntryIndexes is store.Indexes<Text, Private<Entry>> {
   fn add_keys(edit self, _id: Text, row: Private<Entry>) {
-    day = row.read_for_index(@performer_and_day).day()
-    @performer_and_day.add((row.owner, day))
+    entry = copy row.read_for_index(@performer_and_day)
+    @performer_and_day.add((row.owner, entry.day()))
+    if entry.series_id is some(series_id) { @performer_and_series.add((row.owner, series_id)) }
   }
 }
 
