@@ -369,6 +369,7 @@ test "a stream keeps a job from fitting, until its performer removes it from the
 
     expect office.is_visible("Needs your attention") and not home.is_visible("Accept Single")
     home.click(css("a.is-own"))
+    expect not home.is_visible("Remove this and later ones")
     home.click("Remove")
     home.click("Remove it")
     expect home.count(css(".day .is-own")) == 0
@@ -407,5 +408,68 @@ test "an entry is changed from the calendar, and can only be read once it's over
     expect later.texts(css("main h1, main .row > *"))
       == ["Ballads", "Singing stream", "Sat, Mar 6, 2027", "2 hours", "8 points"]
     expect later.count(css("main button")) == 0
+  })
+}
+
+fn listed_in(tab: BrowserTab) -> List<Text> { tab.texts(css(".fit-list li > *")) }
+
+test "the form lists a series' dates, and then says which were skipped when it was saved"
+    with test_tabs {
+  play(() => {
+    (mori, luna) = (new_manager("Mori"), new_performer("Luna", 14))
+    luna.send(Server.days_off.mark(march(11), march(11), ""))
+    _ = book(mori, luna, 19, 10)
+    tab = luna.open_tab("/")
+    write_entry(tab, "Anime songs", "Singing stream", 2, "2027-03-04")
+    tab.type("Repeat weekly until (optional)", "2027-03-03")
+    expect tab.has_text(css("aside"), "To repeat, start tomorrow or later")
+    tab.click("Save")
+    expect tab.texts(css(".field-error")) == ["This can't be before the first date."]
+
+    tab.type("Repeat weekly until (optional)", "2027-03-31")
+    skipped: List<Text> = [
+      "Thu, Mar 11, 2027",
+      "It's a day off.",
+      "Thu, Mar 18, 2027",
+      "Overloads Wed 17 – Fri 19 by 4 points.",
+    ]
+    fits = "Fits, with 6 points to spare."
+    expect tab.is_visible("2 of 4 dates will be saved.")
+    expect listed_in(tab) == ["Thu, Mar 4, 2027", fits] + skipped + ["Thu, Mar 25, 2027", fits]
+    tab.click("Save")
+    expect tab.is_visible("2 of 4 dates saved") and listed_in(tab) == skipped
+    tab.click("Back to your schedule")
+    expect tab.texts(css(".calendar li:has(.is-own) .date")) == ["Thu, Mar 4", "Thu, Mar 25"]
+  })
+}
+
+test "a date that stops fitting while a series is on its way is skipped" with test_tabs {
+  play(() => {
+    luna = new_performer("Luna", 14)
+    tab = luna.open_tab("/")
+    write_entry(tab, "Scales", "Chat stream", 2, "2027-03-04")
+    tab.type("Repeat weekly until (optional)", "2027-03-11")
+    expect tab.is_visible("2 of 2 dates will be saved.")
+    tab.set_network(:late_request(2s))
+    tab.click("Save")
+    luna.send(Server.days_off.mark(march(4), march(4), ""))
+    expect becomes_true(10s, () => tab.is_visible("1 of 2 dates saved"))
+    expect listed_in(tab) == ["Thu, Mar 4, 2027", "It's a day off."]
+      and dates_of(luna) == [march(11)]
+  })
+}
+
+test "a series is added, and ended from one of its entries" with test_tabs {
+  play(() => {
+    kai = new_performer("Kai", 10)
+    tab = kai.open_tab("/")
+    write_entry(tab, "Scales", "Chat stream", 2, "2027-03-02")
+    tab.type("Repeat weekly until (optional)", "2028-02-29")
+    expect tab.count(css(".fit-list li")) == 53
+    tab.click("Save")
+    tab.click(css(".calendar li:nth-child(16) a"))
+    tab.click("Remove this and later ones")
+    tab.click("Remove them")
+    expect tab.count(css(".day .is-own")) == 2 and dates_of(kai) == [march(2), march(9)]
   })
 }

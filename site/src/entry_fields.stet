@@ -3,6 +3,7 @@ import editing { Draft }
 import time { Date }
 import ../../share/scoring { Points }
 import ../../src/own_work { Leeway, Terms }
+import ./fit_view { FitList }
 import ./job_fields { EffortFields, FitDetails, Score }
 import ./layout { Field }
 
@@ -19,19 +20,24 @@ pub view EntryFields(edit draft: Draft<Terms>) {
   />
 }
 
-// The entry's score and how it would fit, which follow the form as it's filled in.
-pub view EntryPreview(edit draft: Draft<Terms>, replaced_id: Text? = none) {
+// The entry's score and how it would fit, which follow the form as it's filled in. `until`
+// is given for one that repeats weekly.
+pub view EntryPreview(edit draft: Draft<Terms>, replaced_id: Text? = none, until: Date? = none) {
   live points = points_of(@draft)
 
   <aside class="card stack" aria-label="Effort">
     if @points is some(points) { <Score points={points}/> }
     if @points is some(points) and @draft.date.value() is some(date) {
-      <EntryFit
-        date={date}
-        points={points}
-        replaced_id={replaced_id}
-        on.pick={@draft.date.set(value)}
-      />
+      if until is some(last) {
+        <WeeklyFits first={date} until={last} points={points}/>
+      } else {
+        <EntryFit
+          date={date}
+          points={points}
+          replaced_id={replaced_id}
+          on.pick={@draft.date.set(value)}
+        />
+      }
     } else {
       <p class="muted">"Choose a date and the hours, to see whether it fits."</p>
     }
@@ -40,6 +46,22 @@ pub view EntryPreview(edit draft: Draft<Terms>, replaced_id: Text? = none) {
 
 fn points_of(draft: Draft<Terms>) -> Points? {
   scoring.points(try draft.kind.value(), try draft.hours.value(), try draft.extra.value())
+}
+
+view WeeklyFits(first: Date, until: Date, points: Points) {
+  live answer = Server.own_work.preview_weekly(first, until, points)
+
+  if @answer is not some(fits) {
+    <p class="muted">"Checking which dates fit…"</p>
+  } else if fits.is_empty() {
+    <p class="muted">
+      "To repeat, start tomorrow or later, and end between then and a year from now."
+    </p>
+  } else {
+    count = fits.count(fit => fit.verdict == :fits)
+    <p role="status"><b>"{count} of {fits.size.with_noun("date", "dates")} will be saved."</b></p>
+    <FitList fits={fits}/>
+  }
 }
 
 view EntryFit(date: Date, points: Points, replaced_id: Text?, on.pick: Date) {

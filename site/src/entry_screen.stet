@@ -71,6 +71,26 @@ view Editor(card: EntryCard) {
       >
         "Remove"
       </button>
+      if card.is_weekly {
+        <button
+          type="button"
+          class="ghost"
+          on.click={
+            detail: Text = "This also removes every entry of its series after {words.day(card.terms.date)}, even those that you've changed."
+            if await dialog.confirm(
+              "Remove “{card.terms.title}” and later ones?",
+              detail: detail,
+              accept: "Remove them",
+              is_destructive: true,
+            ) {
+              await Server.own_work.remove_with_later(@decision.seen)
+              leave("They're removed.")
+            }
+          }
+        >
+          "Remove this and later ones"
+        </button>
+      }
     </div>
   </form>
 }

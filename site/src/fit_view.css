@@ -12,6 +12,11 @@ p { margin: 0 }
 .verdict b { font-weight: 600 }
 .verdict p > span { color: var(--foreground) }
 
+.fit-list { display: grid; gap: .375rem; margin: 0; padding: 0; list-style: none }
+.fit-list li { display: flex; flex-wrap: wrap; justify-content: space-between; gap: 0 .75rem; margin: 0; color: var(--over) }
+.fit-list .fits { color: var(--fits) }
+.fit-list b { color: var(--foreground); font-weight: 600 }
+
 .fit-diagram { display: grid; grid-template-columns: repeat(5, minmax(0, 1fr)); gap: .25rem }
 .fit-day { display: grid; justify-items: center; gap: .125rem; padding: .375rem 0; border-radius: .5rem; color: var(--muted-foreground) }
 .fit-day b { font-size: .875rem; font-weight: 600; white-space: nowrap }

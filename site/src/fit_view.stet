@@ -22,6 +22,20 @@ pub view FitSummary(fit: read Fit?, leeway: Text? = none, children: view()) {
   </div>
 }
 
+// Several dates, each with its verdict.
+pub view FitList(fits: [Fit]) {
+  <ul class="fit-list">
+    for fit in fits key fit.date {
+      <li class.fits={fit.verdict == :fits}>
+        <b>{words.full_day(fit.date)}</b>
+        <span>
+          {if fit.verdict == :day_off { "It's a day off." } else { headline(fit) }}
+        </span>
+      </li>
+    }
+  </ul>
+}
+
 fn headline(fit: Fit) -> Text {
   fullest = fit.stretches.max_by(stretch => stretch.total) else panic("there are three")
   match fit.verdict {
