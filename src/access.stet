@@ -295,9 +295,12 @@ pub fn entries_of(
   last: Int,
 ) -> List<(Text, Entry)> {
   if user.id != performer_id { return [] }
+  own_entry_ids(db, user, first, last).map(id => (id, entry(db, user, id)))
+}
+
+pub fn own_entry_ids(db: State, user: User, first: Int, last: Int) -> List<Text> {
   by_day = db.own_work.all_by(it => it.performer_and_day)
-  ids = by_day.from((user.id, first)).through((user.id, last)).keys()
-  ids.map(id => (id, entry(db, user, id)))
+  by_day.from((user.id, first)).through((user.id, last)).keys()
 }
 
 // The ids of the entries in the same series as `own`, which is the user's, that have a later date.

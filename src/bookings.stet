@@ -63,3 +63,7 @@ pub fn remove_entry(edit db: State, user: User, id: Str) {
   db.own_points.put(key, (db.own_points.get(key) else 0) - entry.points)
   db.own_work.remove(id)
 }
+
+pub fn remove_entries(edit db: State, user: User, ids: [Text]) {
+  for id in ids { remove_entry(edit db, user, id) }
+}

@@ -4,6 +4,7 @@ import time { Date }
 import server/backend { Now, User }
 import server/private_rows { Private }
 import ./access
+import ./bookings
 import ./calendar
 import ./fit_spec { is_off }
 import ./state { DayOff, State }
@@ -11,8 +12,16 @@ import ./state { DayOff, State }
 pub type Note = state.Note
 
 // Marks every day from `first` to `last`. One that has a note keeps it, unless it's marked alone
-// with a new one.
-export mutation mark(user: User, edit db: State, now: Now, first: Date, last: Date, note: Note) {
+// with a new one. Today's own work may have been sung, so it stays, and isn't in the way.
+export mutation mark(
+  user: User,
+  edit db: State,
+  now: Now,
+  first: Date,
+  last: Date,
+  note: Note,
+  removes_own_work: Bool = false,
+) {
   spec today = calendar.today((old db).time_zone, now)
   claim succeeds
     == (user.role == 0
@@ -53,6 +62,12 @@ export mutation mark(user: User, edit db: State, now: Now, first: Date, last: Da
     fail calls.invalid("The last day can't be before the first.", field: "last")
   }
 
+  if removes_own_work {
+    planned =
+      access.own_entry_ids(db, user, max(first.day_number(), open.today + 1), last.day_number())
+    bookings.remove_entries(edit db, user, planned)
+  }
+
   for day in first.day_number()..=last.day_number() {
     invariant every key: (Text, Int) {
       identical(db.days_off.row(key), (old db).days_off.row(key))
@@ -76,6 +91,15 @@ export mutation mark(user: User, edit db: State, now: Now, first: Date, last: Da
       fail calls.invalid(
         "You've accepted a job on {date}. Withdraw from it first, so that its manager knows."
       )
+    }
+
+    if day > open.today and (db.own_points.get((user.id, day)) else 0) > 0 {
+      if removes_own_work {
+        panic("a day's total is the sum of its entries, which are gone")
+      }
+
+      date = calendar.words_for(Date.from_day_number(day))
+      fail calls.invalid("You have own work on {date}. Move it, or tick the box to remove it.")
     }
 
     takes_note = not note.is_blank() and (first == last or note_on(db, user, day).is_blank())

@@ -3,7 +3,7 @@ import server/scenarios { TestClient, wait }
 import ./account { signed_in }
 import ./agency
 import ./board
-import ./helpers { new_performer }
+import ./helpers { add_own, book, new_manager, new_performer }
 import ./main { march, play }
 import ./people { invited }
 import ./sample { busy_week }
@@ -68,6 +68,43 @@ fn notes_of(performer: TestClient) -> List<Text> {
   shown.lane.days.map(day => day.note)
 }
 
+// ## Own work
+
+// The days in March that are off, and those that have own work, once for each entry.
+fn off_and_own(performer: TestClient) -> (List<Int>, List<Int>) {
+  days = performer.send(Server.board.own_weeks(0))?.lane.days else panic("they have a limit")
+  (
+    days.filter(day => day.is_off).map(day => day.date.day),
+    days.flat_map(day => day.entries.map(_ => day.date.day)),
+  )
+}
+
+test "own work after today keeps days from being marked, unless it's removed with them" {
+  play(() => {
+    (luna, kai) = (new_performer("Luna", 14), new_performer("Kai", 10))
+    for day in [9, 5, 4, 4, 1] { _ = add_own(luna, day, 2) }
+    _ = add_own(kai, 4, 2)
+    expect luna.send(Server.days_off.mark(march(1), march(7), "")) fails e
+      and e.message == "You have own work on March 4. Move it, or tick the box to remove it."
+    expect off_and_own(luna) == ([], [1, 4, 4, 5, 9])
+    luna.send(Server.days_off.mark(march(1), march(1), "", removes_own_work: each(false, true)))
+    luna.send(Server.days_off.mark(march(1), march(7), "", removes_own_work: true))
+    expect off_and_own(luna) == ([1, 2, 3, 4, 5, 6, 7], [1, 9])
+    expect off_and_own(kai) == ([], [4])
+  })
+}
+
+test "an accepted job keeps days from being marked, and then no own work is removed" {
+  play(() => {
+    luna = new_performer("Luna", 14)
+    for day in [1, 4, 5, 9] { _ = add_own(luna, day, 2) }
+    _ = book(new_manager("Mori"), luna, 6, 2)
+    expect luna.send(Server.days_off.mark(march(1), march(7), "", removes_own_work: true)) fails e
+      and e.message.starts_with("You've accepted a job on March 6.")
+    expect off_and_own(luna) == ([], [1, 4, 5, 9])
+  })
+}
+
 // ## Through the page
 
 test "a performer marks a break, is told of a job in the way, and clears a day" with test_tabs {
@@ -86,5 +123,23 @@ test "a performer marks a break, is told of a job in the way, and clears a day" 
     tab.click("Mark as off")
     expect tab.texts(css(".slot.off small")) == ["6", "9", "11", "20"]
     expect tab.texts(css(".day.off .day-note")) == ["Throat clinic", "Trip", "Trip"]
+  })
+}
+
+test "a performer is told of own work in the way, and ticks the box to remove it" with test_tabs {
+  play(() => {
+    luna = new_performer("Luna", 14)
+    for day in [1, 4, 5, 9] { _ = add_own(luna, day, 2) }
+    tab = luna.open_tab("/")
+    tab.click("Take Mon, Mar 1 off")
+    tab.type("Last day (if it's more than one)", "2027-03-07")
+    tab.click("Mark as off")
+    expect tab.has_text(css("dialog"), "You have own work on March 4.")
+    tab.click("Remove my own work on these days")
+    tab.click("Mark as off")
+    expect tab.texts(css(".slot.off small")) == ["1", "2", "3", "4", "5", "6", "7"]
+    expect tab.texts(css(".calendar li:has(.is-own) .date")) == ["Mon, Mar 1", "Tue, Mar 9"]
+    tab.click("Take Tue, Mar 9 off")
+    expect not tab.is_checked("Remove my own work on these days")
   })
 }

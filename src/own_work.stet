@@ -143,7 +143,8 @@ export mutation remove(user: User, edit db: State, now: Now, seen: Seen<EntryCar
 
 export mutation remove_with_later(user: User, edit db: State, now: Now, seen: Seen<EntryCard>) {
   saved = entry_as_seen(db, user, calendar.today(db.time_zone, now), seen)
-  for id in access.later_in_series(db, user, saved) { bookings.remove_entry(edit db, user, id) }
+  later = access.later_in_series(db, user, saved)
+  bookings.remove_entries(edit db, user, later)
   bookings.remove_entry(edit db, user, seen.value.id)
 }
 

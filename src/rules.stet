@@ -64,6 +64,15 @@ pub fn planned_work_has_room(before: State, after: State, tx: Tx) -> Bool {
   })
 }
 
+// The rule above could be got round by planning the work first.
+pub fn new_days_off_have_no_plans(before: State, after: State, tx: Tx) -> Bool {
+  after.days_off.all_changes(before.days_off, (key, _, day_off) => {
+    day_off is none
+      or key.1 <= calendar.today(before.time_zone, tx.now)
+      or (after.own_points.get(key) else 0) == 0
+  })
+}
+
 // Each of the three stretches that have this day in them is within the limit.
 fn is_within_limit(db: State, performer_id: Str, day: Int) -> Bool {
   limit = db.limits.get(performer_id) else return false

@@ -223,6 +223,12 @@ pub State is saved_state.Stored {
     )
     proved require kept_plans
 
+    kept_breaks = tx.keeps_rule(
+      "a day after today isn't marked off while it has own work",
+      rules.new_days_off_have_no_plans(before, after, tx),
+    )
+    proved require kept_breaks
+
     kept_own_scores =
       tx.keeps_rule("own work is scored by its terms", rules.entries_are_scored(before, after))
     proved require kept_own_scores

@@ -345,6 +345,14 @@ test "own work is only added to a day after today if that day has room" {
   expect broken_by_entry("luna", entry_on(30, 20), entry_on(each(30, 31), 21)) == rule
 }
 
+test "a day after today isn't marked off while it has own work" {
+  var before = sample_state()
+  for day in [5, 6] { force_entry(edit before, "own {day}", entry_on(day, 1)) }
+  expect broken_from(before, "luna", db => take_off(edit db, each(5, 7))) == ""
+  expect broken_from(before, "luna", db => take_off(edit db, 6))
+    == "a day after today isn't marked off while it has own work"
+}
+
 test "own work counts against a job that's accepted" {
   var before = sample_state()
   force_entry(edit before, "own", entry_on(each(18, 20, 22), 7))

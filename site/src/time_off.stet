@@ -7,7 +7,7 @@ import ../../src/lanes { Day }
 import ./layout { Field }
 import ./words
 
-// A day with accepted work has no button, since the job has to be withdrawn from first.
+// A day with an accepted job has no button, since the job has to be withdrawn from first.
 pub view DayOffButton(day: Day, on.mark) {
   if day.is_off {
     <button
@@ -18,7 +18,7 @@ pub view DayOffButton(day: Day, on.mark) {
     >
       <Icon name={icons.x}/>
     </button>
-  } else if day.booked == 0 {
+  } else if day.booked == day.own_points {
     <button
       class="ghost icon small"
       aria-label="Take {words.day(day.date)} off"
@@ -31,10 +31,10 @@ pub view DayOffButton(day: Day, on.mark) {
 }
 
 pub view TimeOffDialog(date: Date, on.close) {
-  action mark(first: Date, last: Date?, note: days_off.Note) {
+  action mark(first: Date, last: Date?, note: days_off.Note, removes_own_work: Bool) {
     skip if running
 
-    await Server.days_off.mark(first, last else first, note)
+    await Server.days_off.mark(first, last else first, note, removes_own_work: removes_own_work)
     await on.close()
   }
 
@@ -52,6 +52,9 @@ pub view TimeOffDialog(date: Date, on.close) {
       <p class="muted">
         "Managers see that you're off, but never your note. A day that has a note keeps it, unless you mark that day alone with a new one."
       </p>
+      <label>
+        <input name="removes_own_work" type="checkbox"/> "Remove my own work on these days"
+      </label>
       <footer>
         <button type="button" on.click={on.close()}>"Back"</button>
         <button class="primary">"Mark as off"</button>
