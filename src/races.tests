@@ -7,11 +7,12 @@ import ./account { signed_in }
 import ./answers
 import ./board
 import ./days_off
-import ./helpers { accept_job, new_performer, offer_job, seen_by }
+import ./helpers { accept_job, new_performer, offer_job, own, seen_by, stage_of }
 import ./job { Status, Terms }
 import ./jobs { Offer }
 import ./limits
 import ./main { march, play }
+import ./own_work
 import ./proposals
 
 // They're all in one stretch, and the limit is 10. Only `booked` has been accepted.
@@ -23,10 +24,24 @@ table Slot | day: Int | points: Int {
 }
 
 // Each caller goes by the jobs as they were before the race.
-type Racer = accept(Slot) | rewrite(Slot) | cancel(Slot) | take_off(Slot) | withdraw | lower_limit
+type Racer =
+  | accept(Slot)
+  | rewrite(Slot)
+  | cancel(Slot)
+  | take_off(Slot)
+  | withdraw
+  | lower_limit
+  | add_own(Slot)
+  | take_off_over_own(Slot)
 
 data Standing { status: Status, is_rewritten: Bool = false }
-data Outcome { jobs: List<Standing>, is_off: List<Bool> = [false, false, false], limit: Int = 10 }
+
+data Outcome {
+  jobs: List<Standing>,
+  is_off: List<Bool> = [false, false, false],
+  own_points: List<Int> = [0, 0, 0],
+  limit: Int = 10,
+}
 
 const start = Outcome {
   jobs: Slot.all.map(slot => Standing {
@@ -38,22 +53,31 @@ const start = Outcome {
 fn Outcome.take_turn(edit self, racer: Racer) -> Bool {
   match racer {
     :accept(slot) => {
-      has_room = @accepted().sum(other => other.points) + slot.points <= @limit
-      slot != :booked
-        and has_room
-        and not @is_off[slot.day - 3]
-        and @move_on(slot, Standing { status: :accepted })
+      slot != :booked and @has_room(slot) and @move_on(slot, Standing { status: :accepted })
+    }
+    :add_own(slot) => {
+      if not @has_room(slot) { return false }
+      @own_points[slot.day - 3] += slot.points
+      true
     }
     :rewrite(slot) => @move_on(slot, Standing { status: :proposed, is_rewritten: true })
     :cancel(slot) => @move_on(slot, Standing { status: :canceled })
     :withdraw => @move_on(:booked, Standing { status: :withdrawn })
-    :take_off(slot) => {
+    :take_off(slot) if @own_points[slot.day - 3] > 0 => false
+    :take_off(slot) | :take_off_over_own(slot) => {
       if @accepted().any(other => other.day == slot.day) { return false }
+      @own_points[slot.day - 3] = 0
       @is_off[slot.day - 3] = true
       true
     }
     :lower_limit => replace(edit @limit, 5) == 10
   }
+}
+
+fn Outcome.total(self) -> Int { @accepted().sum(slot => slot.points) + @own_points.sum() }
+
+fn Outcome.has_room(self, slot: Slot) -> Bool {
+  @total() + slot.points <= @limit and not @is_off[slot.day - 3]
 }
 
 fn Outcome.accepted(self) -> List<Slot> {
@@ -89,6 +113,10 @@ fn send(racer: Racer, boss: TestClient, luna: TestClient, seen: [Seen<Offer>]) -
     :cancel(slot) => boss.post_call(Server.proposals.cancel(seen[Int(slot)], ""))
     :withdraw => luna.post_call(Server.answers.withdraw(seen[Int(Slot.booked)], none, ""))
     :take_off(slot) => luna.post_call(Server.days_off.mark(march(slot.day), march(slot.day), ""))
+    :take_off_over_own(slot) => luna.post_call(
+      Server.days_off.mark(march(slot.day), march(slot.day), "", removes_own_work: true)
+    )
+    :add_own(slot) => luna.post_call(Server.own_work.add(own(march(slot.day), slot.points)))
     :lower_limit => luna.post_call(Server.limits.set(Edit.of(some(10), some(5))))
   }
 }
@@ -117,10 +145,31 @@ test "two acceptances and any three other calls at once end as if they had taken
         is_rewritten: offer.terms.brief != "",
       }),
       is_off: lane.days[2..5].map(day => day.is_off),
+      own_points: lane.days[2..5].map(day => day.own_points),
       limit: lane.limit,
     }
 
     expect explains(start, List.filled_by(5, i => (racers[i], statuses[i] == 200)), end)
-    expect lane.days[4].rolling == end.accepted().sum(slot => slot.points)
+    expect lane.days[4].rolling == end.total()
+  })
+}
+
+test "of own work and an Accept that want the same room, exactly one succeeds" with scenarios {
+  set_time_limit(2m)
+  play(() => {
+    kai = new_performer("Kai", 10)
+    id = offer_job(signed_in("admin"), kai, 5, 8)
+    (seen, own_at) = (seen_by(kai, id), each(0, 1))
+    statuses = simulate(only: [], () => tasks.map_index(2, i => {
+      if i == own_at {
+        kai.post_call(Server.own_work.add(own(march(4), 8))).status()
+      } else {
+        kai.post_call(Server.answers.accept(seen)).status()
+      }
+    }))
+
+    expect statuses.sorted() == [200, 400]
+    expect (stage_of(kai, id) == :accepted) == (statuses[own_at] == 400)
+    expect kai.send(Server.board.own_weeks(0))?.lane.days[4].rolling == 8
   })
 }
