@@ -1,5 +1,8 @@
 #!/usr/bin/env python3
-"""Fills the built server with more briefs than one request's memory could hold, and reads it."""
+"""Fills the built server with more briefs than one request's memory could hold, and reads it.
+
+Then one performer fills a year with as many entries of own work as the highest limit allows.
+"""
 import datetime
 import http.client
 import json
@@ -20,6 +23,8 @@ PASSWORD = "a-long-password"
 PERFORMERS, JOBS_EACH = 50, 720  # about two years of a job a day
 LEAVERS = 10
 LONGEST_BRIEF = "🎤" * 2000
+LONGEST_TITLE = "🎤" * 80
+ENTRIES_A_DAY = 333  # at a point each, under a limit of 999
 
 mails = queue.Queue()
 
@@ -114,6 +119,43 @@ def check_agency():
     assert len(dates) == LEAVERS * JOBS_EACH and dates == sorted(dates)
 
 
+def check_own_work():
+    admin = signed_in("admin")
+    performer = new_performer(admin, "busiest")
+    performer.call("limits/set", change={"was": 12, "now": 999})
+    me = performer.call("account/me")
+
+    # It starts the day after tomorrow, so that passing midnight changes nothing.
+    def ahead(days):
+        return str(datetime.date.fromisoformat(me["today"]) + datetime.timedelta(days))
+
+    def add_series(first):
+        client = Client(performer.cookie)
+        terms = dict(title=LONGEST_TITLE, date=ahead(first), kind="chat", hours=1, extra=0)
+        for _ in range(ENTRIES_A_DAY):
+            fits = client.call("own_work/add_weekly", terms=terms, until=ahead(365))
+            assert [fit["verdict"] for fit in fits] == ["fits"] * 52
+
+    def days_seen_by(client):
+        return Client(client.cookie).call("board/four_weeks", performer_id=me["id"], offset=2)["lane"]["days"]
+
+    with ThreadPoolExecutor(7) as pool:
+        list(pool.map(add_series, range(2, 9)))
+
+    performer = Client(performer.cookie)
+    days = days_seen_by(performer)
+    assert [len(day["entries"]) for day in days] == [ENTRIES_A_DAY] * 28
+    assert [(day["own_points"], day["entries"]) for day in days_seen_by(admin)] == [(ENTRIES_A_DAY, [])] * 28
+    fits = performer.call("own_work/preview_weekly", first=ahead(2), until=ahead(365), points=1)
+    assert [fit["verdict"] for fit in fits] == ["overloads"] * 52
+
+    card = performer.call("own_work/one", id=days[0]["entries"][0]["id"])
+    performer.call("own_work/remove_with_later", seen=card)
+    assert sum(day["own_points"] for day in days_seen_by(admin)) == ENTRIES_A_DAY * 28 - 4
+    performer.call("days_off/mark", first=ahead(2), last=ahead(365), note="", removes_own_work=True)
+    assert [(day["is_off"], day["entries"]) for day in days_seen_by(performer)] == [(True, [])] * 28
+
+
 def wait_for_port():
     for _ in range(300):
         try:
@@ -138,6 +180,7 @@ def main():
     try:
         wait_for_port()
         check_agency()
+        check_own_work()
     finally:
         server.terminate()
         server.wait()

@@ -13,6 +13,8 @@ p { margin: 0 }
 .verdict p > span { color: var(--foreground) }
 
 .fit-list { display: grid; gap: .375rem; margin: 0; padding: 0; list-style: none }
+/* In a form, a year of dates would push the buttons out of sight. */
+:global(form) .fit-list { max-height: 22rem; overflow-y: auto }
 .fit-list li { display: flex; flex-wrap: wrap; justify-content: space-between; gap: 0 .75rem; margin: 0; color: var(--over) }
 .fit-list .fits { color: var(--fits) }
 .fit-list b { color: var(--foreground); font-weight: 600 }
