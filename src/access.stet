@@ -10,6 +10,7 @@ import ./calendar
 import ./entry { Entry }
 import ./job { Action, Job, Stage, Step }
 import ./roles
+import ./rules
 import ./schedule { Schedule }
 import ./state { State }
 
@@ -72,6 +73,10 @@ pub fn schedule(
   if not may_see_work_of(user, performer_id) { fail no_such_performer() }
   limit = db.limits.get(performer_id) else fail no_such_performer()
   var found = Schedule { first, last, limit }
+
+  // One walk is quicker than asking for each of a year's days.
+  own_days = db.own_points.all().from((performer_id, first - 2)).through((performer_id, last + 2))
+  own_points = own_days.to_map()
   for day in first - 2..last + 3 {
     invariant (found.first, found.last, found.limit) == (first, last, limit)
     invariant every earlier in first - 2..day { has_saved_day(found, db, performer_id, earlier) }
@@ -82,7 +87,7 @@ pub fn schedule(
     }
 
     key = (performer_id, day)
-    points = (db.booked.get(key) else 0) + (db.own_points.get(key) else 0)
+    points = (db.booked.get(key) else 0) + (own_points.get(key) else 0)
     if points > 0 { found.booked[day] = points }
     if db.days_off.has(key) { found.days_off.add(day) }
   }
@@ -285,35 +290,82 @@ pub fn day_off_note(db: State, user: User, performer_id: Str, day: Int) -> Text?
 
 // ## Own work
 
-// A performer's entries on those days, each with its id, in the order of their days. Anyone else
-// gets none.
-pub fn entries_of(
-  db: State,
-  user: User,
-  performer_id: Str,
-  first: Int,
-  last: Int,
-) -> List<(Text, Entry)> {
+// A performer's entries on that day, each with its id, oldest first. Anyone else gets none.
+pub fn entries_on(db: State, user: User, performer_id: Str, day: Int) -> List<(Text, Entry)> {
   if user.id != performer_id { return [] }
-  own_entry_ids(db, user, first, last).map(id => (id, entry(db, user, id)))
+  own_ids_on(db, user, day).map(id => (id, entry(db, user, id)))
 }
 
+// The ids of the user's own entries on the days from `first` to `last`.
 pub fn own_entry_ids(db: State, user: User, first: Int, last: Int) -> List<Text> {
-  by_day = db.own_work.all_by(it => it.performer_and_day)
-  by_day.from((user.id, first)).through((user.id, last)).keys()
+  claim every id: Text {
+    result.has(id) == (own_entry(db, user, id) is some(saved) and first <= saved.day() <= last)
+  }
+
+  var ids = List<Text>()
+  for day in first..=last {
+    invariant every id: Text {
+      ids.has(id) == (own_entry(db, user, id) is some(saved) and first <= saved.day() < day)
+    }
+
+    ids.append(own_ids_on(db, user, day))
+  }
+
+  ids
+}
+
+fn own_ids_on(db: State, user: User, day: Int) -> List<Text> {
+  claim every id in result {
+    own_entry(db, user, id) is some(saved) and saved.day() == day
+  }
+
+  claim every id: Text {
+    if own_entry(db, user, id) is some(saved) and saved.day() == day { result.has(id) }
+  }
+
+  db.own_work.all_with_key(it => it.performer_and_day, (user.id, day)).keys()
 }
 
 // The ids of the entries in the same series as `own`, which is the user's, that have a later date.
 pub fn later_in_series(db: State, user: User, own: Entry) -> List<Text> {
+  claim every id in result {
+    own_entry(db, user, id) is some(saved) and follows(saved, own)
+  }
+
+  claim every id: Text {
+    if own_entry(db, user, id) is some(saved) and follows(saved, own) { result.has(id) }
+  }
+
   series_id = own.series_id else return []
   ids = db.own_work.all_with_key(it => it.performer_and_series, (user.id, series_id)).keys()
-  ids.filter(id => entry(db, user, id).day() > own.day())
+  prove every id in ids {
+    own_entry(db, user, id) is some(saved) and saved.series_id == series_id
+  }
+
+  ids.filter(id => find_entry(db, user, id) is some(found) and found.day() > own.day())
+}
+
+pub spec fn follows(later: Entry, earlier: Entry) -> Bool {
+  earlier.series_id is not none
+    and later.series_id == earlier.series_id
+    and later.day() > earlier.day()
 }
 
 // Someone else's entry looks just like one that doesn't exist.
 pub fn entry(db: State, user: User, id: Str) -> Entry {
-  if db.own_work.get(id) is some(row) and open_entry(user, row) is some(found) { return found }
-  fail calls.not_found("There's no such entry.")
+  find_entry(db, user, id) else fail calls.not_found("There's no such entry.")
+}
+
+fn find_entry(db: State, user: User, id: Str) -> Entry? {
+  claim result == own_entry(db, user, id)
+
+  open_entry(user, try db.own_work.get(id))
+}
+
+// The entry that has this id, if it's the user's.
+pub spec fn own_entry(db: State, user: User, id: Str) -> Entry? {
+  row = try db.own_work.row(id)
+  if row.owner == user.id { rules.entry_in(row) } else { none }
 }
 
 // Returns the entry if `user` may change or remove it now.

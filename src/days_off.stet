@@ -28,6 +28,7 @@ export mutation mark(
       and today <= first.day_number() <= last.day_number() <= today + 365
       and every day in first.day_number()..=last.day_number() {
         ((old db).booked.row((user.id, day)) else 0) == 0
+          and (removes_own_work or day == today or fit_spec.own_work_on(old db, user.id, day) == 0)
       })
 
   claim if succeeds {
@@ -52,6 +53,17 @@ export mutation mark(
     }
   }
 
+  // Own work is only removed if the box is ticked, and then just from the marked days after today.
+  claim if succeeds {
+    every id: Text {
+      goes = removes_own_work
+        and access.own_entry(old db, user, id) is some(saved)
+        and saved.day() > today
+        and first.day_number() <= saved.day() <= last.day_number()
+      identical(db.own_work.row(id), if goes { none } else { (old db).own_work.row(id) })
+    }
+  }
+
   claim identical(db.limits, (old db).limits) and identical(db.jobs, (old db).jobs)
 
   access.check_is_performer(user)
@@ -73,7 +85,8 @@ export mutation mark(
       identical(db.days_off.row(key), (old db).days_off.row(key))
         or (key.0 == user.id
           and db.days_off.row(key)?.owner == user.id
-          and (db.booked.row(key) else 0) == 0)
+          and (db.booked.row(key) else 0) == 0
+          and (key.1 == today or (db.own_points.row(key) else 0) == 0))
     }
 
     invariant every later: Int {
@@ -124,6 +137,7 @@ export mutation clear(user: User, edit db: State, now: Now, date: Date) {
 
   claim db.days_off.differs_only_at((old db).days_off, (user.id, date.day_number()))
   claim identical(db.limits, (old db).limits) and identical(db.jobs, (old db).jobs)
+  claim identical(db.own_work, (old db).own_work)
 
   access.check_is_performer(user)
   calendar.open_days(db.time_zone, now).check(date, "date")

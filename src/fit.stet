@@ -91,7 +91,13 @@ pub fn of_job(db: State, user: User, open: OpenDays, proposal: Job) -> Fit {
     )
   }
 
-  Fit(schedule_for(db, user, open, proposal), open, proposal.day(), proposal.points)
+  schedule = schedule_for(db, user, open, proposal)
+  prove every day in open.today..=open.last {
+    schedule.fits(day, proposal.points)
+      == fit_spec.has_room(db, proposal.performer_id, none, day, proposal.points)
+  }
+
+  Fit(schedule, open, proposal.day(), proposal.points)
 }
 
 // A job's day is only past the last open one if the time zone has changed.
@@ -140,7 +146,12 @@ export query preview(
   points: Points,
   replaced_id: Text?,
 ) -> Fit? {
-  spec left_out = if replaced_id is some(id) { db.jobs.row(id) } else { none }
+  spec left_out = if replaced_id is some(id) {
+    fit_spec.replaced_job(performer_id, db.jobs.row(id))
+  } else {
+    none
+  }
+
   claim if succeeds {
     today = calendar.today(db.time_zone, now)
     (result is not none) == (today <= date.day_number() <= today + 365)

@@ -1,15 +1,30 @@
-// What people have to be told about a job's fit, in terms of the saved rows. Only claims use this.
-// It does its own sums, and not by schedule.stet, so that a mistake there can't get past it.
+// What people have to be told about how a job or own work fits, in terms of the saved rows. Only
+// claims use this. It does its own sums, and not by schedule.stet, so that a mistake there can't
+// get past it.
+import ./entry { Entry }
 import ./fit { Fit }
 import ./job { Job }
 import ./state { State }
 
-// `replaced` is a job that doesn't count, since the new one would take its place.
+// Work that doesn't count, since the new work would take its place.
+pub spec data Replaced { day: Int, points: Int }
+
+pub spec fn replaced_job(performer_id: Str, saved: Job?) -> Replaced? {
+  job = try saved
+  if job.status != :accepted or job.performer_id != performer_id { return none }
+  Replaced { day: job.day(), points: job.points }
+}
+
+pub spec fn replaced_entry(saved: Entry?) -> Replaced? {
+  entry = try saved
+  Replaced { day: entry.day(), points: entry.points }
+}
+
 pub spec fn is_told_truly(
   fit: Fit,
   db: State,
   performer_id: Str,
-  replaced: Job?,
+  replaced: Replaced?,
   today: Int,
   day: Int,
   points: Int,
@@ -26,7 +41,13 @@ pub spec fn is_told_truly(
     }
 }
 
-pub spec fn has_room(db: State, performer_id: Str, replaced: Job?, day: Int, points: Int) -> Bool {
+pub spec fn has_room(
+  db: State,
+  performer_id: Str,
+  replaced: Replaced?,
+  day: Int,
+  points: Int,
+) -> Bool {
   db.limits.row(performer_id) is some(limit)
     and not is_off(db, performer_id, day)
     and three_days_from(db, performer_id, replaced, day - 2) + points <= limit
@@ -38,7 +59,7 @@ spec fn shows_days_around(
   fit: Fit,
   db: State,
   performer_id: Str,
-  replaced: Job?,
+  replaced: Replaced?,
   day: Int,
   points: Int,
 ) -> Bool {
@@ -62,7 +83,7 @@ spec fn offers_nearest(
   fit: Fit,
   db: State,
   performer_id: Str,
-  replaced: Job?,
+  replaced: Replaced?,
   today: Int,
   day: Int,
   points: Int,
@@ -86,17 +107,15 @@ pub spec fn is_off(db: State, performer_id: Str, day: Int) -> Bool {
   db.days_off.row((performer_id, day)) is not none
 }
 
-pub spec fn three_days_from(db: State, performer_id: Str, replaced: Job?, first: Int) -> Int {
+pub spec fn three_days_from(db: State, performer_id: Str, replaced: Replaced?, first: Int) -> Int {
   work_on(db, performer_id, replaced, first)
     + work_on(db, performer_id, replaced, first + 1)
     + work_on(db, performer_id, replaced, first + 2)
 }
 
-pub spec fn work_on(db: State, performer_id: Str, replaced: Job?, day: Int) -> Int {
+pub spec fn work_on(db: State, performer_id: Str, replaced: Replaced?, day: Int) -> Int {
   total = (db.booked.row((performer_id, day)) else 0) + own_work_on(db, performer_id, day)
-  job = replaced else return total
-  is_counted = job.status == :accepted and job.performer_id == performer_id and job.day() == day
-  if is_counted { total - job.points } else { total }
+  if replaced is some(work) and work.day == day { total - work.points } else { total }
 }
 
 pub spec fn own_work_on(db: State, performer_id: Str, day: Int) -> Int {

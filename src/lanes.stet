@@ -111,7 +111,7 @@ pub fn Lane.new(db: State, user: User, performer_id: Str, span: Span) -> Lane {
 }
 
 fn entries_on(db: State, user: User, performer_id: Str, day: Int) -> List<DayEntry> {
-  access.entries_of(db, user, performer_id, day, day).map(((id, saved)) => DayEntry {
+  access.entries_on(db, user, performer_id, day).map(((id, saved)) => DayEntry {
     id,
     title: saved.terms.title,
     kind: saved.terms.kind,

@@ -260,31 +260,41 @@ pub fn entries_are_own(before: State, after: State, tx: Tx) -> Bool {
 
 pub fn entries_are_scored(before: State, after: State) -> Bool {
   after.own_work.all_changes(before.own_work, (_, _, changed) => {
-    changed is not some(row) or entry_in(row).points == entry_in(row).terms.points()
+    changed is not some(row)
+      or (entry_in(row) is some(saved) and saved.points == saved.terms.points())
   })
 }
 
 pub fn old_entries_are_fixed(before: State, after: State, tx: Tx) -> Bool {
   after.own_work.all_changes(before.own_work, (_, previous, changed) => {
     earliest = calendar.today(before.time_zone, tx.now) - 2
-    (previous is not some(was) or entry_in(was).day() >= earliest)
-      and (changed is not some(row) or entry_in(row).day() >= earliest)
+    (previous is not some(was) or day_of(was) >= earliest)
+      and (changed is not some(row) or day_of(row) >= earliest)
   })
 }
 
 pub fn own_totals_add_up(before: State, after: State) -> Bool {
   after.own_work.totals_match(
     before.own_work,
-    key: row => (row.owner, Int(entry_in(row).day())),
-    amount: row => entry_in(row).points,
+    key: row => total_key(row),
+    amount: row => points_of(row),
     totals: after.own_points,
     totals_before: before.own_points,
     total: points => points,
   )
 }
 
-pub fn entry_in(row: Private<Entry>) -> Entry {
-  copy (row.read(private_rows.read_as(row.owner)) else never)
+pub fn entry_in(row: Private<Entry>) -> Entry? {
+  copy try row.read(private_rows.read_as(row.owner))
+}
+
+pub fn total_key(row: Private<Entry>) -> (Text, Int) { (row.owner, day_of(row)) }
+
+// Neither read can fail, but a proof about totals can't follow a function that panics or copies.
+fn day_of(row: Private<Entry>) -> Int { row.read(private_rows.read_as(row.owner))?.day() else 0 }
+
+pub fn points_of(row: Private<Entry>) -> Int {
+  row.read(private_rows.read_as(row.owner))?.points else 0
 }
 
 fn is_made_by(tx: Tx, performer_id: Str) -> Bool {

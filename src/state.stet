@@ -44,9 +44,11 @@ pub data EntryIndexes {
 
 pub EntryIndexes is store.Indexes<Text, Private<Entry>> {
   fn add_keys(edit self, _id: Text, row: Private<Entry>) {
-    entry = copy row.read_for_index(@performer_and_day)
-    @performer_and_day.add((row.owner, entry.day()))
-    if entry.series_id is some(series_id) { @performer_and_series.add((row.owner, series_id)) }
+    day = row.read_for_index(@performer_and_day).day()
+    @performer_and_day.add((row.owner, day))
+    if row.read_for_index(@performer_and_series).series_id is some(series_id) {
+      @performer_and_series.add((row.owner, series_id))
+    }
   }
 }
 

@@ -297,7 +297,7 @@ fn entry_on(day: time.DayNumber, points: Int) -> Entry {
 // Saves or removes an entry with its totals, and without any of the mutations' checks.
 fn force_entry(edit db: State, id: Str, entry: Entry?, owner: Str = "luna") {
   if db.own_work.get(id) is some(row) {
-    was = rules.entry_in(row)
+    was = rules.entry_in(row) else never
     add_own_points(edit db, row.owner, was.day(), -was.points)
     db.own_work.remove(id)
   }

@@ -53,7 +53,8 @@ pub view TimeOffDialog(date: Date, on.close) {
         "Managers see that you're off, but never your note. A day that has a note keeps it, unless you mark that day alone with a new one."
       </p>
       <label>
-        <input name="removes_own_work" type="checkbox" data-never-store=""/> "Remove my own work on these days"
+        <input name="removes_own_work" type="checkbox" data-never-store=""/>
+        "Remove my own work on these days"
       </label>
       <footer>
         <button type="button" on.click={on.close()}>"Back"</button>
