@@ -3,7 +3,7 @@ import test_tabs { BrowserTab, css }
 import server/scenarios
 import ./account { signed_in }
 import ./answers
-import ./helpers { book, id_of, new_manager, new_performer, offer_job, rename, seen_by }
+import ./helpers { add_own, book, id_of, new_manager, new_performer, offer_job, rename, seen_by }
 import ./main { march, play }
 import ./people { invited }
 import ./proposals
@@ -28,26 +28,38 @@ test "the longest names stay within every screen and dialog, on a desktop and on
     (declined, canceled) = (offer_job(mori, luna, 5, 2), offer_job(mori, luna, 6, 2))
     luna.send(Server.answers.decline(seen_by(luna, declined), march(9), ""))
     mori.send(Server.proposals.cancel(seen_by(mori, canceled), ""))
-    _ = (offer_job(mori, luna, 7, 2), book(sato, kai, 3, 2))
+    (_, stranded) = (offer_job(mori, luna, 7, 2), book(sato, kai, 3, 2))
+    entry = add_own(luna, 2, 1, title: "W".repeat(80))
     for i, person in [admin, mori, sato, luna, kai, nia] { rename(person, "{"W".repeat(99)}{i}") }
     for leaver in [sato, kai] { admin.send(Server.people.set_disabled(id_of(leaver), true)) }
 
     (office, home, width) = (admin.open_tab("/"), luna.open_tab("/"), each(1280, 900, 390))
     for tab in [office, home] { tab.resize(width, 800) }
     for address in [
-      "/board", "/jobs", "/people", "/account", "/performers/{id_of(luna)}",
-      "/propose?performer={id_of(luna)}", "/jobs/{today}", "/jobs/{declined}", "/jobs/{later}/edit",
+      "/board",
+      "/jobs",
+      "/people",
+      "/account",
+      "/performers/{id_of(luna)}",
+      "/propose?performer={id_of(luna)}",
+      "/jobs/{today}",
+      "/jobs/{declined}",
+      "/jobs/{later}/edit",
+      "/jobs/{stranded}",
     ] {
       office.visit(address)
       expect (address, fits(office)) == (address, true)
     }
 
-    for address in ["/schedule", "/jobs", "/account", "/jobs/{later}"] {
+    for address in ["/schedule", "/own-work/{entry}", "/jobs", "/account", "/jobs/{later}"] {
       home.visit(address)
       expect (address, fits(home)) == (address, true)
     }
 
     home.click("Withdraw")
+    expect fits(home)
+    home.visit("/own-work/{entry}")
+    home.click("Remove")
     expect fits(home)
     office.visit("/jobs/{later}")
     office.click("Cancel Chat")

@@ -35,6 +35,12 @@ export mutation add(user: User, edit db: State, edit tx: Tx, terms: Terms) -> Te
   id
 }
 
+// The date that a new entry's form starts with. Someone who can't add one is told why instead.
+export query default_date(user: User, db: State, now: Now) -> Date {
+  check_may_add(db, user)
+  Date.from_day_number(calendar.today(db.time_zone, now))
+}
+
 fn check_may_add(db: State, user: User) {
   access.check_is_performer(user)
   if not db.limits.has(user.id) { fail calls.invalid("Choose your limit first.") }

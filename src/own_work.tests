@@ -473,3 +473,28 @@ test "a series is added, and ended from one of its entries" with test_tabs {
     expect tab.count(css(".day .is-own")) == 2 and dates_of(kai) == [march(2), march(9)]
   })
 }
+
+test "someone who can't add own work is told why, in place of the form" with test_tabs {
+  play(() => {
+    newcomer = invited("Nia").0.open_tab("/")
+    expect not newcomer.is_visible("Add own work")
+    newcomer.visit("/own-work")
+    expect newcomer.texts(css("h1")) == ["Choose your limit first."]
+    expect new_manager("Mori").open_tab("/own-work").has_text(css("h1"), "Only performers")
+  })
+}
+
+test "a performer who becomes a manager can read their entries, but not change them"
+    with test_tabs {
+  play(() => {
+    luna = new_performer("Luna", 14)
+    id = add_own(luna, 3, 2)
+    signed_in("admin").send(Server.people.set_role(id_of(luna), :manager))
+    manager = signed_in("Luna")
+    expect manager.open_tab("/own-work/{id}")
+      .is_visible("This own work can no longer be changed or removed.")
+    expect change_own(manager, id, own(march(3), 1)) fails e and e.kind is :forbidden
+    expect manager.send(Server.own_work.remove(seen_entry(manager, id))) fails e
+      and e.kind is :forbidden
+  })
+}

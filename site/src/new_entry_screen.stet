@@ -3,7 +3,6 @@ import editing { Draft }
 import router
 import time { Date }
 import widgets/toasts
-import ../../src/account
 import ../../src/fit { Fit }
 import ../../src/own_work { Terms }
 import ./entry_fields { EntryFields, EntryPreview }
@@ -11,7 +10,7 @@ import ./fit_view { FitList }
 import ./layout { Field, Shell }
 
 view NewEntryScreen() at "/own-work" in Shell {
-  live me = await Server.account.me()
+  live today = await Server.own_work.default_date()
   var series: List<Fit>? = none
 
   <title>"Add own work"</title>
@@ -19,7 +18,7 @@ view NewEntryScreen() at "/own-work" in Shell {
     <SeriesSaved fits={fits}/>
   } else {
     <h1>"Add own work"</h1>
-    <NewEntryForm today={@me.today} on.skip={@series = value}/>
+    <NewEntryForm today={@today} on.skip={@series = value}/>
   }
 }
 
