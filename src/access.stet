@@ -342,6 +342,10 @@ pub fn later_in_series(db: State, user: User, own: Entry) -> List<Text> {
     own_entry(db, user, id) is some(saved) and saved.series_id == series_id
   }
 
+  prove every id: Text {
+    if own_entry(db, user, id) is some(saved) and saved.series_id == series_id { ids.has(id) }
+  }
+
   ids.filter(id => find_entry(db, user, id) is some(found) and found.day() > own.day())
 }
 
