@@ -1,6 +1,6 @@
 # Room for the Voice
 
-An assignment board for a virtual performer agency. Each performer chooses how many effort points their voice can take in any three days in a row, and marks their days off. Managers propose streams, songs and recordings, and see as they type which stretch a job would overload and the nearest date on which it fits. Only the performer can accept, and only what fits, counting the work from every manager.
+An assignment board for a virtual performer agency. Each performer chooses how many effort points their voice can take in any three days in a row, and marks their days off. Managers propose streams, songs and recordings, and see as they type which stretch a job would overload and the nearest date on which it fits. Only the performer can accept, and only what fits, counting the work from every manager. Performers add their own streams and practice too, once or weekly. That counts just the same, and managers see only each day's total.
 
 NOTES.md has the rules, and the questions that the brief left open.
 
@@ -14,8 +14,10 @@ Open the address that it prints, and sign in. Under People, choose the agency's 
 
 ## What's proved
 For every mutation, including any that's added later. These are also checked on every write.
-- No job is accepted that leaves one of its three-day stretches over the performer's limit. The daily totals that this goes by are the sums of the accepted jobs, whoever proposed them.
-- Nobody has accepted work on a day off.
+- No job is accepted that leaves one of its three-day stretches over the performer's limit, counting their own work. The daily totals that this goes by are the sums of the accepted jobs, whoever proposed them, and of the entries of own work.
+- Nobody has an accepted job on a day off.
+- A day after today gains no points of own work if it's off, or if one of its stretches would then be over the limit. Nor is it marked off while it has own work.
+- Only its performer adds, changes or removes own work, and not once its date is over two days past. Each entry is scored by its kind, hours and extra points.
 - Only a performer changes their own limit and days off, or answers their own jobs. A job is accepted only as it was proposed, and can't be edited while it stays accepted.
 - Only a manager or an admin proposes a job, and only its own manager or an admin changes or cancels it. Each proposal is scored by its kind, hours and extra points.
 - No job is deleted or handed to someone else, or changed once it's canceled.
@@ -29,21 +31,25 @@ For the mutations that there are now. A new one needs claims of its own.
 - A performer is booked only for the title, brief, date, kind, hours, extra points and score that their Accept was sent with. That the page sends what it showed is only tested.
 - Accepting succeeds exactly when the job is the performer's own, is still waiting and unchanged, isn't past or on a day off, and has room. Declining, withdrawing, proposing, changing, moving, canceling, setting a limit and marking or clearing days off are each proved to succeed whenever they should, too.
 - A proposal or a change saves the terms that the manager sent. A change to any of them, even the brief alone, makes the job a proposal again, and saving it as it was keeps an acceptance.
+- Adding own work succeeds exactly when the performer has a limit, and its date is today or one of the two days before, or is up to 365 days ahead and has room. Changing an entry is judged the same way without the old one, and also succeeds if it keeps the date and adds no points. Each saves the terms that were sent, and changes no other entry. Removing one succeeds whenever it should, and removes just that one.
+- A weekly series is refused only if its dates are out of range, none of them has room, or the caller isn't a performer with a limit. Each date gets a true verdict, and the entry's points are added on just the dates that fit. "Remove this and later ones" removes just that entry and those of its series with a later date. That a series' entries are saved as one series is only tested.
+- Marking days off removes own work only if the box is ticked, and then just the performer's entries on those days after today.
 - The limit that's saved is the one that was sent, and the days that are marked or cleared are just those that were asked for.
 - Marking days off never loses a note, unless that day is marked alone with a new one. The new note goes to that day, or to each of several that had none. Clearing a day changes no other.
-- Answering, proposing, changing, moving or canceling a job changes no other job, and no limit or day off. Canceling keeps its terms. Setting a limit changes no job or day off, and marking or clearing days changes no job or limit.
+- Answering, proposing, changing, moving or canceling a job changes no other job, and no limit, day off or own work. Canceling keeps its terms. Setting a limit changes no job, day off or own work. Marking or clearing days changes no job or limit, and clearing changes no own work. Adding, changing or removing own work changes no job, limit or day off.
 - Renaming saves the name that was sent, for just that person. It's refused only if there's no such person, the name is taken, or their name has changed since the form was opened.
 - A time zone is refused only if there's no such zone, or if it would change which accepted work has begun or is done.
 
 For what the server sends, when it doesn't refuse the query. That it answers those who may ask is only tested.
 - A job's screen and a performer's inbox get the job's terms as they're saved. Its status is Accepted or Done exactly when it's saved as accepted. The inbox has all of that performer's proposals for today or later, and no other job.
 - There, and in a manager's preview, the verdict, the five days and the three stretches agree with the saved totals and days off. A preview leaves out just the job that's being changed. For a job that doesn't fit, the date that's offered is the nearest that does, from today to 365 days ahead, and the later of two that are equally near. None is offered only if there is none.
+- The same goes for the preview of own work, which leaves out just the entry that's being changed, and for each date of a series. It says that an entry needs no room exactly when saving it wouldn't.
 
 For the functions that the other queries are built from. That each query calls them rightly, and passes on nothing else, is only tested.
-- A row of the board or a calendar has each day's true points and three-day totals, and its "Room for" is the largest job that has room. It has a day off's note only for its writer. Which jobs it lists, how they're marked, and which days show their room are only tested.
+- A row of the board or a calendar has each day's true points and three-day totals, and its "Room for" is the largest job that has room. It has each day's true total of own work, but entries and a day off's note only for their writer. Which jobs and entries it lists, how they're marked, and which days show their room are only tested.
 - "Needs your attention" has exactly the jobs that were turned down, were never answered, don't fit, or are waiting or accepted for today or later with a performer who has left. It has them until a week after their date, for the job's manager, and for every admin while that manager has left. Its order, that no job is there twice, and its wording are only tested.
 - src/access.stet gives out a performer's schedule and jobs only to them, a manager or an admin.
-- A day off's note is opened only for its writer, and a job's history only for its performer, a manager or an admin. No other code can open either, apart from the store's rules, which send nothing, and its index, which takes just a step's job id.
+- A day off's note and an entry of own work are opened only for their writer, and a job's history only for its performer, a manager or an admin. No other code can open them, apart from the store's rules, which send nothing, and its indexes, which take just a step's job id and an entry's day and series.
 - The list of jobs only reads a search, a filter or an order of up to 8,000 bytes.
 - With the same hours and extra points, each kind that's marked as singing scores more than each that isn't.
 
@@ -52,12 +58,12 @@ The proofs take the word of Stet's store and accounts, as for who is calling and
 ## What's only tested
 - Everything on the page, including that a brief gets from the manager's form to the performer's screen, that the form's verdict is for what's now in it, and that the longest names stay on the screen.
 - Working out today in the agency's time zone.
-- The wording of refusals, with the stretch and the date that they name. A performer's news, and the searchable list of jobs.
-- That no reply tells a performer of another's work, anyone else of a day off's note, or anyone but an admin of an email address. Each is tested by playing a scene with and without the secret (src/access.tests). That doesn't cover how long a reply takes.
+- The wording of refusals, with the stretch and the date that they name. That a job's screen knows when its performer has left. A performer's news, and the searchable list of jobs.
+- That no reply tells a performer of another's work, anyone else of a day off's note, a manager or an admin of more than each day's total of own work, or anyone but an admin of an email address. Each is tested by playing a scene with and without the secret (src/access.tests). That doesn't cover how long a reply takes.
 - That only admins manage accounts, and that nobody joins without an invitation.
 - That calls which race end as if they had taken turns, in a few hundred orders (src/races.tests). Screens that are out of date, lost replies, crashes and restarts.
 - That the whole server agrees with a plain model of the brief, over random weeks (src/model.tests).
-- That the built server answers each list of jobs with 36,000 of them saved, all with the longest brief (test/large_agency.py, which needs Python). "Needs your attention" is sent whole. It's tested with 7,200 such jobs on one person's list, and at about 15,000 it outgrows a request's memory, which takes their board with it. There's no limit on how many calls one account may make.
+- That the built server answers each list of jobs with 36,000 of them saved, all with the longest brief (test/large_agency.py, which needs Python). "Needs your attention" is sent whole. It's tested with 7,200 such jobs on one person's list, and at about 15,000 it outgrows a request's memory, which takes their board with it. The script also fills a year with 121,212 entries of own work, which is about all that the highest limit allows, and marks it off in one call. That takes about 3 seconds, and other saves wait for it. There's no limit on how many calls one account may make, or on the entries that it records for today and the two days before.
 
 One rule is checked on every write, but not proved: if one change saves several of a performer's jobs, each gets a step of its own in the history.
 
@@ -65,10 +71,10 @@ One rule is checked on every write, but not proved: if one change saves several 
 - src/state.stet has the saved data and lists its rules, which src/rules.stet spells out. src/access.stet says who may see and do what.
 - src/schedule.stet has the arithmetic of the limit, and share/scoring.stet the points for each kind of work.
 - src/fit.stet works out what people are told about a job's fit, and src/fit_spec.stet says what that has to be.
-- src/proposals.stet is what managers do, and src/answers.stet what performers do.
+- src/proposals.stet is what managers do, and src/answers.stet what performers do. src/own_work.stet is their own work, which src/entry.stet describes as it's saved.
 - site/ is the page, which starts in site/src/app.stet.
 
-The board and the lists of jobs and people are extra/data_table, and the dialogs, menus, tabs, toasts, tooltips and time zone picker are Stet's widgets. The four-week calendar is a plain grid, since its cells are days and it has no records to sort. The board doesn't use extra/sortable: a day's jobs have no order, and moving one undoes an acceptance, which a slip of a drag shouldn't do. Stet has no part for charts here, so those are drawn by hand.
+The board and the lists of jobs and people are extra/data_table, and the dialogs, menus, tabs, toasts, tooltips and time zone picker are Stet's widgets. The four-week calendar is a plain grid, since its cells are days and it has no records to sort. On a phone the board scrolls sideways, and says so. It doesn't use the table's cards, since managers compare performers down a day's column. The board doesn't use extra/sortable: a day's jobs have no order, and moving one undoes an acceptance, which a slip of a drag shouldn't do. Stet has no part for charts here, so those are drawn by hand.
 
 ## Putting it online
 Stet's pages are experimental.
