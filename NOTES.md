@@ -1,7 +1,7 @@
 # Notes
 
 ## Open questions
-There are none.
+- Which proposals should "Accept all that fit" take when each fits alone, but together they'd go over the limit? The ticket says that it accepts them, but the limit outranks that. For now it takes them as they're listed, soonest first, and the rest go on waiting. So an earlier small job can take the room of a later large one.
 
 ## Rules that always hold
 Who may do what:
@@ -24,6 +24,7 @@ The voice:
 - No points of own work are added to a day after today, if that day is off or one of its stretches would then be over the limit, counting the same work.
 - Nobody has an accepted job on a day off.
 - A performer is only ever booked for the job that they read and accepted. If a manager changes anything about it, it's a proposal again.
+- "Accept all that fit" never declines anything, and changes no limit, day off, own work or other performer's job. Its message gives the true number and points of the jobs that the press accepted.
 - Singing scores more than talking for the same time and the same extra points.
 - The date that's offered in place of one that doesn't fit is the nearest on which the job does fit, and is never in the past.
 
@@ -66,11 +67,18 @@ People who leave:
 - While a form for a job or for own work waits for the server, it shows no verdict.
 - A search of over 8,000 bytes is refused.
 
+"Accept all that fit":
+- A performer has this button beside "Waiting for your answer" while two or more of the proposals there fit. Managers and admins have none, and their call is refused.
+- It's for the proposals that the screen showed as fitting, from any manager, and today's too. Any other goes on waiting and gains no step, even if it has arrived or come to fit since.
+- They're accepted soonest first, and on one day in the order that they were first proposed. Each becomes an ordinary accepted job, with its own Accept in its history.
+- The message is as in "Accepted 3 jobs, 12 points." If any had no room by its turn, or its day had been marked off, it goes on waiting too, and the message adds how many those are.
+- If one of them has been changed, canceled or answered since the screen showed it, or its day has passed, nothing is accepted. The performer is told, and can press again. The next press is stopped in the same way when someone else changes which proposals an open screen shows as fitting.
+
 Own work, which is the streams and practice that a performer schedules for themselves:
 - A performer who has a limit adds it from the top of their schedule. An entry has a title, date, kind, hours and extra points, bounded and scored as a job's are. It has no manager or history, and isn't in the list of jobs.
 - It counts at once wherever accepted points do.
 - From tomorrow to 365 days ahead, it's refused on a day off or if it overloads a stretch. The form shows the verdict and the nearest date, which is looked for from today on, as a job's is.
-- For today and the two days before, it's saved even over the limit or on a day off. The form only warns, and offers no other date. The day stays off, accepted jobs stand, and stretches are marked as when a limit is lowered. Earlier dates are refused.
+- For today and the two days before, it's saved even over the limit or on a day off, with no cap on its entries or points. The form only warns, and offers no other date. The day stays off, accepted jobs stand, and stretches are marked as when a limit is lowered. Earlier dates are refused.
 - A change is judged as a new entry, without the old one. One that keeps the date and adds no points is always allowed.
 - A new entry for tomorrow or later can repeat weekly until a chosen date, which can't be before the first or over 365 days ahead. Saving adds the dates that fit then, even if the first doesn't, and says which were skipped and why. If none fits, it's refused.
 - An entry stays in its series when it's changed. "Remove this and later ones" goes by the dates that the entries now have, so one that was moved to this date or an earlier one stays.
