@@ -24,6 +24,10 @@ pub fn check_is_performer(user: User) {
   }
 }
 
+pub fn check_may_answer(user: User) {
+  if not roles.is_performer(user.role) { fail calls.forbidden("Only performers answer jobs.") }
+}
+
 pub fn check_is_manager(user: User) {
   if not roles.is_manager(user.role) { fail calls.forbidden("That's only for managers.") }
 }

@@ -8,7 +8,7 @@ import ./days_off
 import ./fit
 import ./helpers {
   add_own, change_own, seen_entry, book, chat, id_of, new_manager, new_performer, offer_job, own,
-  seen_by,
+  seen_by, seen_together,
 }
 import ./limits { set_limit }
 import ./main { march, play }
@@ -68,6 +68,7 @@ test "a performer can't tell anything about another's work" with scenarios {
     (mori, luna, kai) = (new_manager("mori"), new_performer("luna", 10), new_performer("kai", 10))
     _ = offer_job(mori, kai, 4, 6)
     proposal = seen_by(luna, offer_job(mori, luna, 4, 6, title: "Secret debut"))
+    listed = seen_together(luna, [proposal.value.id])
     _ = worlds.secretly(owner: luna, outsiders: [kai, anonymous()], () => {
       set_limit(luna, 7)
       luna.send(Server.days_off.mark(march(5), march(5), ""))
@@ -75,6 +76,7 @@ test "a performer can't tell anything about another's work" with scenarios {
     })
 
     expect kai.send(Server.answers.accept(proposal)) fails e and e.kind is :not_found
+    expect kai.send(Server.answers.accept_all(listed)) fails e and e.kind is :not_found
     id = copy proposal.value.id
     expect kai.send(Server.fit.preview(id_of(luna), march(4), 2, id)) fails e
       and e.kind is :forbidden
@@ -99,6 +101,8 @@ test "a performer can't tell that another was offered a job, even by their own j
     changing = Server.proposals.change(own_id, Seen.of(:proposed), Edit.of(chat(4, 6), chat(4, 1)))
     expect kai.send(changing) fails e and e.kind is :forbidden
     for performer in [luna, kai] { preview_as([kai, anonymous()], id_of(performer), own_id) }
+    accepting = Server.answers.accept_all(seen_together(kai, [own_id]))
+    for outsider in [kai, anonymous()] { _ = outsider.post_call(accepting) }
   })
 }
 
@@ -225,6 +229,8 @@ fn fill_schedule(manager: TestClient, performer: TestClient, name: Str) {
   )
   _ = offer_job(manager, performer, 4, 3, title: "{name} sings")
   _ = book(manager, performer, 6, 3, title: "{name} talks")
+  together = [17, 18].map(day => offer_job(manager, performer, day, 3, title: "{name} duets"))
+  _ = performer.send(Server.answers.accept_all(seen_together(performer, together)))
   declined_id = offer_job(manager, performer, 12, 3, title: "{name} plays")
   performer.send(Server.answers.decline(seen_by(performer, declined_id), none, "{name} is ill"))
   withdrawn_id = book(manager, performer, 16, 3, title: "{name} reads")

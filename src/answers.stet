@@ -1,6 +1,6 @@
 // What performers do with the jobs that are proposed to them.
 import calls { Seen }
-import time { Date }
+import time { Date, DayNumber }
 import server/backend { Tx, User }
 import ./access
 import ./bookings
@@ -9,7 +9,7 @@ import ./calendar { OpenDays }
 import ./fit { Fit }
 import ./fit_spec
 import ./job { Action, Job, Status }
-import ./jobs { Offer }
+import ./jobs { Offer, Revision }
 import ./state { Note, State }
 
 // The room is worked out in the same transaction that takes it, so two jobs can't both get it.
@@ -42,6 +42,40 @@ fn check_room(db: State, user: User, open: OpenDays, proposal: Job) {
   schedule = fit.schedule_for(db, user, open, proposal)
   if schedule.fits(proposal.day(), proposal.points) { return }
   fail calls.invalid(Fit(schedule, open, proposal.day(), proposal.points).refusal())
+}
+
+pub data Tally { jobs: Int = 0, points: Int = 0 }
+
+// Accepts the proposals that the performer was shown as fitting, in the order given. They may not
+// fit together, so one that has no room by its turn goes on waiting. Returns what was accepted.
+export mutation accept_all(
+  user: User,
+  edit db: State,
+  edit tx: Tx,
+  seen: Seen<List<Revision>>,
+) -> Tally {
+  access.check_may_answer(user)
+  today = calendar.today(db.time_zone, tx.now)
+  seen.check_unchanged(
+    seen.value.filter(shown => is_still_waiting(db, user, today, shown)),
+    message: "Your proposals have changed, so none was accepted. Look them over, and try again.",
+  )
+
+  var tally = Tally {}
+  for shown in seen.value {
+    proposal = access.job(db, user, shown.id)
+    if proposal.status != :proposed { continue }  // It was listed twice.
+    day = proposal.day()
+    if not access.schedule(db, user, user.id, day, day).fits(day, proposal.points) { continue }
+    bookings.save(edit db, edit tx, shown.id, Job { ..proposal, status: :accepted }, :accept)
+    tally = Tally { jobs: tally.jobs + 1, points: tally.points + proposal.points }
+  }
+
+  tally
+}
+
+fn is_still_waiting(db: State, user: User, today: DayNumber, shown: Revision) -> Bool {
+  access.job(db, user, shown.id).stage(today) == :waiting and Revision(db, shown.id) == shown
 }
 
 export mutation decline(

@@ -7,7 +7,7 @@ import ./account { signed_in }
 import ./answers
 import ./entry { EntryTerms }
 import ./job
-import ./jobs { Offer, Terms }
+import ./jobs { Offer, Revision, Terms }
 import ./limits { set_limit }
 import ./main { march }
 import ./own_work
@@ -70,6 +70,11 @@ pub fn offer_on(manager: TestClient, performer: TestClient, date: Date, points: 
 
 pub fn accept_job(performer: TestClient, id: Str) {
   performer.send(Server.answers.accept(seen_by(performer, id)))
+}
+
+// Those jobs as they now stand, for accepting them all at once.
+pub fn seen_together(person: TestClient, ids: [Text]) -> Seen<List<Revision>> {
+  Seen.of(ids.map(id => person.send(Server.jobs.one(id)).revision))
 }
 
 // Proposes a job and accepts it.

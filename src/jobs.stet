@@ -32,9 +32,18 @@ pub spec fn shows(offer: Offer, id: Str, saved: Job) -> Bool {
     and offer.status == saved.status
 }
 
+// Stands for an Offer where many are sent back at once, since their briefs could outgrow a request.
+// Every change to a job adds a step to its history, so a job with as many steps hasn't changed.
+pub data Revision { id: Text, steps: Int }
+
+pub fn Revision.new(db: State, id: Str) -> Revision {
+  Revision { id, steps: db.history.count_by(it => it.job, id) }
+}
+
 // `actions` are those that this user may take. Only a job that waits for an answer has a `fit`.
 pub data JobCard {
   offer: Offer,
+  revision: Revision,
   performer_id: Text,
   performer: Text,
   manager: Text,
@@ -52,6 +61,7 @@ pub fn card(db: State, user: User, open: OpenDays, id: Str, saved: Job) -> JobCa
   stage = saved.stage(open.today)
   JobCard {
     offer: Offer(id, saved),
+    revision: Revision(db, id),
     performer_id: saved.performer_id,
     performer: account.name_of(db, saved.performer_id),
     manager: account.name_of(db, saved.manager_id),

@@ -35,6 +35,7 @@ claim never uses private_rows.read_as except [
 // that. Give a new mutation such claims before it's listed here.
 claim never uses bookings.save except [
   answers.accept,
+  answers.accept_all,
   answers.decline,
   answers.withdraw,
   proposals.propose,
