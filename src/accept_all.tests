@@ -1,21 +1,24 @@
 // "Accept all that fit".
 import calls { Seen }
-import server/scenarios { TestClient, anonymous, wait }
+import test_tabs { BrowserTab, css }
+import server/scenarios { TestClient, anonymous, becomes_true, wait }
 import ./account { signed_in }
 import ./answers { Tally }
 import ./days_off
 import ./helpers {
-  accept_job, add_own, book, chat, id_of, new_manager, new_performer, offer_job, rewrite,
+  accept_job, add_own, book, chat, id_of, new_manager, new_performer, offer_job, offer_on, rewrite,
   rewritten_chats, seen_by, seen_together, stage_of,
 }
 import ./job { Action, Stage }
 import ./jobs { Revision }
 import ./limits { set_limit }
-import ./main { march, play }
+import ./main { ahead, march, play }
 import ./proposals
+import ./sample { offer }
 import ./inbox
+import ./board
 
-with scenarios
+with scenarios, test_tabs
 
 fn accept_together(performer: TestClient, ids: [Text]) -> Tally {
   performer.send(Server.answers.accept_all(seen_together(performer, ids)))
@@ -136,5 +139,215 @@ test "they're accepted once, and counted truly, even if the server crashes or it
     _ = simulate(() => same_call.post_call(accepting))
     expect same_call.send(accepting) == Tally { jobs: 2, points: 7 }
     for id in ids { expect steps_of(luna, id) == [:propose, :accept] }
+  })
+}
+
+// ## The button
+
+const button = "Accept all that fit"
+
+fn titles_waiting(tab: BrowserTab) -> List<Text> { tab.texts(css(".proposal h3 a")) }
+
+test "one press accepts every manager's proposals, today's too, and each is then an ordinary job" {
+  play(() => {
+    (mori, sato, luna) = (new_manager("Mori"), new_manager("Sato"), new_performer("Luna", 14))
+    ids = [
+      offer(mori, luna, "Chat", 1, :chat, 2),
+      offer(mori, luna, "Songs", 10, :karaoke, 2),
+      offer(sato, luna, "Games", 11, :gaming, 1),
+    ]
+    tab = luna.open_tab("/")
+    tab.click(button)
+    expect tab.is_visible("Accepted 3 jobs, 12 points.")
+    expect tab.has_text(css("main"), "Nothing is waiting.") and not tab.is_visible(button)
+    for id in ids {
+      expect mori.send(Server.jobs.history(id))[1..].map(event => (event.actor, event.action))
+        == [("Luna", :accept)]
+    }
+
+    office = mori.open_tab("/board")
+    office.click("Later")
+    expect office.texts(css(".room"))[2] == "Room for 4"
+    tab.visit("/jobs/{ids[1]}")
+    tab.click("Withdraw")
+    tab.click("Withdraw from job")
+    expect stages_of(luna, ids) == [:accepted, :withdrawn, :accepted]
+  })
+}
+
+test "proposals that are shown on a day off or as not fitting go on waiting" {
+  play(() => {
+    (mori, luna) = (new_manager("Mori"), new_performer("Luna", 14))
+    luna.send(Server.days_off.mark(march(6), march(6), ""))
+    _ = add_own(luna, 16, 10)
+    ids = [(2, 4), (6, 4), (17, 8), (25, 5)].map(
+      ((day, points)) => offer_job(mori, luna, day, points, title: "March {day}")
+    )
+    tab = luna.open_tab("/")
+    tab.click(button)
+    expect tab.is_visible("Accepted 2 jobs, 9 points.") and not tab.is_visible(button)
+    expect titles_waiting(tab) == ["March 6", "March 17"]
+    expect steps_of(luna, ids[1]) == [:propose] and steps_of(luna, ids[2]) == [:propose]
+    expect titles_waiting(mori.open_tab("/board")) == ["March 6", "March 17"]
+    days = luna.send(Server.board.own_weeks(0))?.lane.days else never
+    expect days[5].is_off and days[15].own_points == 10
+  })
+}
+
+test "the button appears once two fit, and is in sight beside its heading on a phone too" {
+  play(() => {
+    (mori, luna) = (new_manager("Mori"), new_performer("Luna", 14))
+    luna.send(Server.days_off.mark(march(6), march(6), ""))
+    _ = (offer_job(mori, luna, 6, 4), offer_job(mori, luna, 20, 4))
+    (tab, width) = (luna.open_tab("/"), each(1280, 390))
+    tab.resize(width, 800)
+    expect not tab.is_visible(button)
+    tab.click("Clear the day off on Sat, Mar 6")
+    tab.scroll_by(css("html"), 0, -5000)
+    (box, heading) = (tab.bounding_box(button), tab.bounding_box(css(".heading h2")))
+    expect box.x >= heading.x + heading.width and box.x + box.width <= F64(width)
+    expect 0 <= box.y <= heading.y and box.y + box.height <= 800
+    tab.click(button)
+    expect tab.is_visible("Accepted 2 jobs, 8 points.")
+  })
+}
+
+test "a press leaves declined and canceled jobs alone, and another performer's" {
+  play(() => {
+    (mori, luna, kai) = (new_manager("Mori"), new_performer("Luna", 14), new_performer("Kai", 10))
+    (declined, canceled) = (offer_job(mori, luna, 3, 3), offer_job(mori, luna, 8, 3))
+    luna.send(Server.answers.decline(seen_by(luna, declined), none, ""))
+    mori.send(Server.proposals.cancel(seen_by(mori, canceled), ""))
+    hers = [15, 22].map(day => offer_job(mori, luna, day, 3))
+    his = [15, 22].map(day => offer_job(mori, kai, day, 3))
+    for boss in [mori, signed_in("admin")] {
+      expect accept_together(boss, hers) fails e and e.kind is :forbidden
+      office = boss.open_tab("/")
+      for address in ["/board", "/performers/{id_of(luna)}", "/schedule"] {
+        office.visit(address)
+        expect not office.is_visible(button)
+      }
+    }
+
+    tab = luna.open_tab("/")
+    tab.click(button)
+    expect tab.is_visible("Accepted 2 jobs, 6 points.")
+    expect stages_of(mori, hers + [declined, canceled] + his)
+      == [:accepted, :accepted, :declined, :canceled, :waiting, :waiting]
+  })
+}
+
+test "a year of Tuesdays is accepted once, and counted truly, even if the reply is lost" {
+  set_time_limit(2m)
+  play(() => {
+    (mori, luna) = (new_manager("Mori"), new_performer("Luna", 14))
+    ids = List.filled_by(52, week => offer_on(mori, luna, ahead(1 + 7 * week), 2))
+    tab = luna.open_tab("/")
+    tab.set_network(each(:ok, :lost_reply(1)), only: "accept_all")
+    tab.click(button)
+    expect becomes_true(20s, () => tab.is_visible("Accepted 52 jobs, 104 points."))
+    for id in ids { expect steps_of(luna, id) == [:propose, :accept] }
+  })
+}
+
+test "the soonest get the room, or on one day the first proposed, and the message counts the rest" {
+  play(() => {
+    (mori, luna) = (new_manager("Mori"), new_performer("Luna", 14))
+    for (day, points, title) in [(5, 9, "Later"), (4, 8, "Sooner"), (4, 7, "Same day")] {
+      _ = offer_job(mori, luna, day, points, title: title)
+    }
+
+    tab = luna.open_tab("/")
+    tab.click(button)
+    expect tab.is_visible(
+      "Accepted 1 job, 8 points. 2 others no longer fit, and are still waiting."
+    )
+    expect titles_waiting(tab) == ["Same day", "Later"] and not tab.is_visible(button)
+
+    _ = (offer_job(mori, luna, 20, 1), offer_job(mori, luna, 21, 14))
+    tab.reload()
+    tab.click(button)
+    expect tab.is_visible("Accepted 1 job, 1 point. 1 other no longer fits, and is still waiting.")
+  })
+}
+
+test "a press is stopped if a manager has changed or added a proposal on the open screen" {
+  play(() => {
+    (mori, luna) = (new_manager("Mori"), new_performer("Luna", 14))
+    ids = [offer_job(mori, luna, 4, 2), offer_job(mori, luna, 11, 2)]
+    (tab, is_added) = (luna.open_tab("/"), each(false, true))
+    if is_added {
+      _ = offer_job(mori, luna, 18, 3, title: "Growling")
+    } else {
+      rewrite(mori, ids[1], chat(11, 5, title: "Growling"))
+    }
+
+    expect becomes_true(10s, () => tab.is_visible("Growling"))
+    tab.click(button)
+    expect stages_of(luna, ids) == [:waiting, :waiting]
+    tab.click(button)
+    expect tab.is_visible("Accepted {if is_added { 3 } else { 2 }} jobs, 7 points.")
+  })
+}
+
+test "a press that arrives late takes no proposal that has come, or come to fit, since" {
+  play(() => {
+    (mori, luna) = (new_manager("Mori"), new_performer("Luna", 14))
+    _ = (offer_job(mori, luna, 4, 2), offer_job(mori, luna, 11, 2))
+    (in_the_way, crowded) = (book(mori, luna, 18, 9), offer_job(mori, luna, 19, 9))
+    tab = luna.open_tab("/")
+    tab.set_network(:late_request(2s), only: "accept_all")
+    tab.click(button)
+    mori.send(Server.proposals.cancel(seen_by(mori, in_the_way), ""))
+    unread = offer_job(mori, luna, 25, 2)
+    wait(3s)
+    expect tab.is_visible("Accepted 2 jobs, 4 points.")
+    expect stages_of(luna, [crowded, unread]) == [:waiting, :waiting]
+  })
+}
+
+test "a press is refused if midnight passes one's day on the way, and the next takes the rest" {
+  play(() => {
+    (mori, luna) = (new_manager("Mori"), new_performer("Luna", 14))
+    ids = [1, 4, 11].map(day => offer_job(mori, luna, day, 2))
+    wait(15h - 2s)
+    tab = luna.open_tab("/")
+    tab.set_network(:late_request(2s), only: "accept_all")
+    tab.click(button)
+    wait(3s)
+    expect tab.has_text(css("body"), "Your proposals have changed, so none was accepted.")
+    expect stages_of(luna, ids) == [:missed, :waiting, :waiting]
+    tab.click(button)
+    expect tab.is_visible("Accepted 2 jobs, 4 points.")
+  })
+}
+
+test "a new proposal doesn't stop a card's own Accept" {
+  play(() => {
+    (mori, luna) = (new_manager("Mori"), new_performer("Luna", 14))
+    ids = [4, 11].map(day => offer_job(mori, luna, day, 2, title: "March {day}"))
+    tab = luna.open_tab("/")
+    _ = offer_job(mori, luna, 18, 2, title: "March 18")
+    expect becomes_true(10s, () => tab.is_visible("Accept March 18"))
+    tab.click("Accept March 11")
+    expect stages_of(luna, ids) == [:waiting, :accepted]
+  })
+}
+
+test "answering one card first doesn't stop a press for the rest" {
+  play(() => {
+    (mori, luna) = (new_manager("Mori"), new_performer("Luna", 14))
+    for day in [4, 11, 18] { _ = offer_job(mori, luna, day, 2, title: "March {day}") }
+    tab = luna.open_tab("/")
+    if each(true, false) {
+      tab.click("Accept March 11")
+    } else {
+      tab.click("Decline March 11")
+      tab.click("Decline job")
+    }
+
+    expect titles_waiting(tab) == ["March 4", "March 18"]
+    tab.click(button)
+    expect tab.is_visible("Accepted 2 jobs, 4 points.")
   })
 }

@@ -1,4 +1,6 @@
 p { margin: 0 }
+.heading { justify-content: space-between }
+.heading h2 { margin: 0 }
 .proposal { display: flex; flex-direction: column; gap: .75rem; overflow-wrap: anywhere }
 .proposal > :global(*) { margin: 0 }
 .proposal h3 { margin-bottom: .125rem; font-size: 1.0625rem }

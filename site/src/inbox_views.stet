@@ -1,5 +1,8 @@
 // What's waiting for a performer's answer, or for a manager's next step.
+import calls
 import widgets/relative_time { RelativeTime }
+import widgets/toasts
+import ../../src/answers
 import ../../src/inbox { FollowUp, News }
 import ../../src/jobs { JobCard }
 import ./fit_view { FitSummary }
@@ -8,8 +11,30 @@ import ./job_parts { JobFacts }
 import ./words
 
 pub view Proposals(cards: [JobCard]) {
+  live fitting = cards.filter(card => card.fit?.verdict == :fits).map(card => card.revision)
+  live decision = calls.deciding_on(@fitting)
+
+  fn accept_all() {
+    sent = @fitting.size
+    accepted = await Server.answers.accept_all(@decision.seen)
+    message: Text =
+      "Accepted {accepted.jobs.with_noun("job", "jobs")}, {words.points(accepted.points)}."
+    if accepted.jobs == sent {
+      toasts.show(message, kind: :success)
+    } else {
+      left = sent - accepted.jobs
+      others = left.with_noun("other no longer fits, and is", "others no longer fit, and are")
+      toasts.show("{message} {others} still waiting.", kind: :warning, duration: 10s)
+    }
+  }
+
   <div class="stack">
-    <h2>"Waiting for your answer"</h2>
+    <div class="row heading">
+      <h2>"Waiting for your answer"</h2>
+      if @fitting.size >= 2 {
+        <button on.click={await accept_all()}>"Accept all that fit"</button>
+      }
+    </div>
     if cards.is_empty() {
       <p class="empty">"Nothing is waiting. New proposals will appear here."</p>
     }
