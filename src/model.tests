@@ -1,5 +1,6 @@
 // Random weeks at an agency, played against the server and against a slow, plain model of the
 // brief. The model keeps no totals, and shares no code with the server.
+import calls { Seen }
 import server/scenarios { TestClient, wait }
 import ./answers
 import ./board
@@ -8,6 +9,7 @@ import ./helpers {
   accept_job, add_own, change_own, id_of, new_manager, new_performer, offer_job, own, seen_by,
   seen_entry,
 }
+import ./inbox
 import ./limits { set_limit }
 import ./main { march, play }
 import ./own_work
@@ -19,6 +21,8 @@ type Effort = Int where 1 <= it <= 9
 
 type Move =
   | book(day: Day, points: Effort, by_sato: Bool)
+  | propose(day: Day, points: Effort)
+  | accept_all
   | withdraw(pick: u8)
   | cancel(pick: u8)
   | toggle_day_off(day: Day, removes_own_work: Bool)
@@ -37,6 +41,7 @@ data Model {
   today: Int = 1,
   limit: Int = 8,
   bookings: List<Booking> = [],
+  proposals: List<Booking> = [],  // These are unanswered, in the order that they were sent.
   own_work: List<OwnWork> = [],
   days_off: List<Int> = [],
 }
@@ -77,7 +82,32 @@ fn Model.try_booking(edit self, cast: Cast, day: Int, points: Int, by_sato: Bool
     expect accept_job(cast.luna, id) fails e and e.kind is :invalid
     expect cast.luna.send(Server.jobs.one(id)).fit?.nearest
       == @nearest(day, points).map(it => march(it))
+    @proposals.push(Booking { id, day, points, by_sato })
   }
+}
+
+fn Model.try_proposing(edit self, cast: Cast, day: Int, points: Int) {
+  if day < @today { return }
+  id = offer_job(cast.mori, cast.luna, day, points)
+  @proposals.push(Booking { id, day, points, by_sato: false })
+}
+
+// It's as if she had pressed Accept on each that was shown as fitting, from the top.
+fn Model.try_accepting_all(edit self, luna: TestClient) {
+  shown = @proposals.filter(it => @fits(it.day, it.points)).sorted_by(it => it.day)
+  var accepted = List<Booking>()
+  for proposal in shown {
+    if not @fits(proposal.day, proposal.points) { continue }
+    @bookings.push(proposal)
+    accepted.push(proposal)
+  }
+
+  @proposals.retain(it => not accepted.has(it))
+  cards = luna.send(Server.inbox.waiting()).filter(card => card.fit?.verdict == :fits)
+  tally = luna.send(Server.answers.accept_all(Seen.of(cards.map(card => card.revision))))
+  expect (tally.jobs, tally.points) == (accepted.size, accepted.sum(it => it.points))
+  expect luna.send(Server.inbox.waiting()).map(card => card.offer.id)
+    == @proposals.filter(it => it.day >= @today).sorted_by(it => it.day).map(it => it.id)
 }
 
 fn Model.try_dropping(edit self, cast: Cast, pick: u8, by_manager: Bool) {
@@ -182,6 +212,8 @@ fn Model.try_removing(edit self, luna: TestClient, pick: u8, with_later: Bool) {
 fn Model.make(edit self, cast: Cast, move: Move) {
   match move {
     :book(day, points, by_sato) => @try_booking(cast, day, points, by_sato)
+    :propose(day, points) => @try_proposing(cast, day, points)
+    :accept_all => @try_accepting_all(cast.luna)
     :withdraw(pick) => @try_dropping(cast, pick, by_manager: false)
     :cancel(pick) => @try_dropping(cast, pick, by_manager: true)
     :toggle_day_off(day, removes_own_work) => @try_toggling(cast.luna, day, removes_own_work)

@@ -7,9 +7,9 @@ import ./account { signed_in }
 import ./answers
 import ./board
 import ./days_off
-import ./helpers { accept_job, new_performer, offer_job, own, seen_by, stage_of }
+import ./helpers { accept_job, new_performer, offer_job, own, seen_by, seen_together, stage_of }
 import ./job { Status, Terms }
-import ./jobs { Offer }
+import ./jobs { JobCard }
 import ./limits
 import ./main { march, play }
 import ./own_work
@@ -26,6 +26,7 @@ table Slot | day: Int | points: Int {
 // Each caller goes by the jobs as they were before the race.
 type Racer =
   | accept(Slot)
+  | accept_all(Slot, Slot)
   | rewrite(Slot)
   | cancel(Slot)
   | take_off(Slot)
@@ -54,6 +55,11 @@ fn Outcome.take_turn(edit self, racer: Racer) -> Bool {
   match racer {
     :accept(slot) => {
       slot != :booked and @has_room(slot) and @move_on(slot, Standing { status: :accepted })
+    }
+    :accept_all(first, second) => {
+      if [first, second].any(slot => slot == :booked or @has_moved_on(slot)) { return false }
+      for slot in [first, second] { _ = @take_turn(:accept(slot)) }
+      true
     }
     :add_own(slot) => {
       if not @has_room(slot) { return false }
@@ -84,8 +90,10 @@ fn Outcome.accepted(self) -> List<Slot> {
   Slot.all.filter(slot => @jobs[Int(slot)].status == :accepted)
 }
 
+fn Outcome.has_moved_on(self, slot: Slot) -> Bool { @jobs[Int(slot)] != start.jobs[Int(slot)] }
+
 fn Outcome.move_on(edit self, slot: Slot, next: Standing) -> Bool {
-  if @jobs[Int(slot)] != start.jobs[Int(slot)] { return false }
+  if @has_moved_on(slot) { return false }
   @jobs[Int(slot)] = next
   true
 }
@@ -102,9 +110,14 @@ fn explains(so_far: Outcome, left: [(Racer, Bool)], end: Outcome) -> Bool {
   left.is_empty() and so_far == end
 }
 
-fn send(racer: Racer, boss: TestClient, luna: TestClient, seen: [Seen<Offer>]) -> Reply {
+fn send(racer: Racer, boss: TestClient, luna: TestClient, cards: [JobCard]) -> Reply {
+  seen = cards.map(card => Seen.of(card.offer))
   match racer {
     :accept(slot) => luna.post_call(Server.answers.accept(seen[Int(slot)]))
+    :accept_all(first, second) => {
+      listed = [first, second].map(slot => cards[Int(slot)].revision)
+      luna.post_call(Server.answers.accept_all(Seen.of(listed)))
+    }
     :rewrite(slot) => {
       offer = seen[Int(slot)].value
       edited = Edit.of(offer.terms, Terms { ..offer.terms, brief: "Growl." })
@@ -131,10 +144,10 @@ test "two acceptances and any three other calls at once end as if they had taken
     (boss, luna) = (signed_in("admin"), new_performer("luna", 10))
     ids = Slot.all.map(slot => offer_job(boss, luna, slot.day, slot.points))
     accept_job(luna, ids[Int(Slot.booked)])
-    seen = ids.map(id => seen_by(luna, id))
+    cards = ids.map(id => luna.send(Server.jobs.one(id)))
     racers: [Racer] = [others[0], :accept(first), others[1], :accept(second), others[2]]
     statuses =
-      simulate(only: [], () => tasks.map_index(5, i => send(racers[i], boss, luna, seen).status()))
+      simulate(only: [], () => tasks.map_index(5, i => send(racers[i], boss, luna, cards).status()))
     expect statuses.all(status => status is 200 | 400 | 403 | 409)
 
     offers = ids.map(id => seen_by(luna, id).value)
@@ -171,5 +184,18 @@ test "of own work and an Accept that want the same room, exactly one succeeds" w
     expect statuses.sorted() == [200, 400]
     expect (stage_of(kai, id) == :accepted) == (statuses[own_at] == 400)
     expect kai.send(Server.board.own_weeks(0))?.lane.days[4].rolling == 8
+  })
+}
+
+test "of two presses of Accept all at once, one accepts the jobs and the other is refused"
+    with scenarios {
+  set_time_limit(2m)
+  play(() => {
+    kai = new_performer("Kai", 10)
+    ids = [3, 4, 5].map(day => offer_job(signed_in("admin"), kai, day, 4))
+    accepting = Server.answers.accept_all(seen_together(kai, ids))
+    replies = simulate(only: [], () => tasks.map_index(2, _ => kai.post_call(accepting)))
+    expect replies.map(reply => reply.status()).sorted() == [200, 400]
+    expect ids.map(id => kai.send(Server.jobs.history(id)).size) == [2, 2, 1]
   })
 }
