@@ -1,7 +1,8 @@
 #!/usr/bin/env python3
 """Fills the built server with more briefs than one request's memory could hold, and reads it.
 
-Then one performer fills a year with as many entries of own work as the highest limit allows.
+Then one performer accepts a year of such jobs in one call, and another fills a year with as many
+entries of own work as the highest limit allows.
 """
 import datetime
 import http.client
@@ -119,6 +120,16 @@ def check_agency():
     assert len(dates) == LEAVERS * JOBS_EACH and dates == sorted(dates)
 
 
+def check_accept_all():
+    admin = signed_in("admin")
+    performer = new_performer(admin, "eager")
+    fill_year(admin, performer)
+    cards = performer.call("inbox/waiting")
+    accepted = performer.call("answers/accept_all", seen=[card["revision"] for card in cards])
+    assert accepted == {"jobs": JOBS_EACH, "points": JOBS_EACH}
+    assert performer.call("inbox/waiting") == []
+
+
 def check_own_work():
     admin = signed_in("admin")
     performer = new_performer(admin, "busiest")
@@ -180,6 +191,7 @@ def main():
     try:
         wait_for_port()
         check_agency()
+        check_accept_all()
         check_own_work()
     finally:
         server.terminate()
