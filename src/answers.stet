@@ -1,6 +1,6 @@
 // What performers do with the jobs that are proposed to them.
 import calls { Seen }
-import time { Date, DayNumber }
+import time { Date }
 import server/backend { Tx, User }
 import ./access
 import ./bookings
@@ -54,19 +54,39 @@ export mutation accept_all(
   edit tx: Tx,
   seen: Seen<List<Revision>>,
 ) -> Tally {
-  access.check_may_answer(user)
-  today = calendar.today(db.time_zone, tx.now)
-  seen.check_unchanged(
-    seen.value.filter(shown => is_still_waiting(db, user, today, shown)),
-    message: "Your proposals have changed, so none was accepted. Look them over, and try again.",
-  )
+  spec are_as_read = every shown in seen.value { is_as_read(old db, user, old tx.now, shown) }
+  claim if succeeds { user.role == 0 and are_as_read }
+  claim if user.role == 0 and are_as_read and db.limits.row(user.id) is not none { succeeds }
 
+  // The harm to avoid: a job that's declined, or someone else's, or accepted without being read.
+  claim accepts_only(seen.value, user, old db, db)
+
+  // The rules would all hold if none were accepted, so this claims that none with room is left.
+  claim if succeeds {
+    every shown in seen.value { is_settled(db, user, shown.id) }
+  }
+
+  claim if succeeds { is_tally_of(result, old db, db) }
+  claim bookings.keeps_totals(old db, db)
+  claim identical(db.limits, (old db).limits)
+    and identical(db.days_off, (old db).days_off)
+    and identical(db.own_work, (old db).own_work)
+
+  access.check_may_answer(user)
+  check_as_read(db, user, tx.now, seen)
   var tally = Tally {}
-  for shown in seen.value {
+  for at, shown in seen.value {
+    invariant (tx.user_id, tx.role, tx.now) == (old tx.user_id, old tx.role, old tx.now)
+    invariant bookings.keeps_totals(old db, db)
+    invariant accepts_only(seen.value, user, old db, db)
+    invariant every i in 0..at { is_settled(db, user, seen.value[i].id) }
+    invariant is_tally_of(tally, old db, db)
+    invariant bookings.keeps_room(user.id, old db, db)
+    invariant bookings.records_accepts(user.id, old tx, old db, db)
+
     proposal = access.job(db, user, shown.id)
     if proposal.status != :proposed { continue }  // It was listed twice.
-    day = proposal.day()
-    if not access.schedule(db, user, user.id, day, day).fits(day, proposal.points) { continue }
+    if not has_room(db, user, proposal) { continue }
     bookings.save(edit db, edit tx, shown.id, Job { ..proposal, status: :accepted }, :accept)
     tally = Tally { jobs: tally.jobs + 1, points: tally.points + proposal.points }
   }
@@ -74,8 +94,54 @@ export mutation accept_all(
   tally
 }
 
-fn is_still_waiting(db: State, user: User, today: DayNumber, shown: Revision) -> Bool {
-  access.job(db, user, shown.id).stage(today) == :waiting and Revision(db, shown.id) == shown
+fn check_as_read(db: State, user: User, now: Moment, seen: Seen<List<Revision>>) {
+  proved require user.role == 0
+  claim succeeds == every shown in seen.value { is_as_read(db, user, now, shown) }
+
+  today = calendar.today(db.time_zone, now)
+  for at, shown in seen.value {
+    invariant every i in 0..at { is_as_read(db, user, now, seen.value[i]) }
+
+    if access.job(db, user, shown.id).stage(today) != :waiting or Revision(db, shown.id) != shown {
+      message = "Your proposals have changed, so none was accepted. Look them over, and try again."
+      fail calls.invalid(message).with_code("changed_elsewhere")
+    }
+  }
+}
+
+// This reads five days, where `check_room` reads a year so that it can offer another date.
+fn has_room(db: State, user: User, proposal: Job) -> Bool {
+  claim succeeds == (db.limits.row(user.id) is not none)
+  claim if succeeds {
+    result == fit_spec.has_room(db, user.id, none, proposal.day(), proposal.points)
+  }
+
+  day = proposal.day()
+  access.schedule(db, user, user.id, day, day).fits(day, proposal.points)
+}
+
+// Each job is left alone, or else it's a listed proposal of the user's, and has only been accepted.
+spec fn accepts_only(listed: [Revision], user: User, before: State, after: State) -> Bool {
+  every id: Text {
+    identical(after.jobs.row(id), before.jobs.row(id))
+      or (listed.any(shown => shown.id == id)
+        and before.jobs.row(id) is some(was)
+        and (was.performer_id, was.status) == (user.id, :proposed)
+        and identical(after.jobs.row(id), some(Job { ..was, status: :accepted })))
+  }
+}
+
+spec fn is_settled(db: State, user: User, id: Str) -> Bool {
+  db.jobs.row(id) is some(saved)
+    and (saved.status == :accepted
+      or not fit_spec.has_room(db, user.id, none, saved.day(), saved.points))
+}
+
+// It's how many more jobs are accepted, and how many more points.
+spec fn is_tally_of(tally: Tally, before: State, after: State) -> Bool {
+  tally.jobs
+      == after.jobs.sum_change(before.jobs, job => if job.status == :accepted { 1 } else { 0 })
+    and tally.points == after.jobs.sum_change(before.jobs, job => job.booked_points())
 }
 
 export mutation decline(
@@ -143,6 +209,14 @@ spec fn may_answer(db: State, user: User, now: Moment, offer: Offer, status: Sta
   db.jobs.row(offer.id) is some(saved)
     and (saved.performer_id, saved.status, user.role) == (user.id, status, 0)
     and jobs.shows(offer, offer.id, saved)
+    and saved.day() >= calendar.today(db.time_zone, now)
+}
+
+// The same for a proposal that's known by the length of its history.
+spec fn is_as_read(db: State, user: User, now: Moment, shown: Revision) -> Bool {
+  db.jobs.row(shown.id) is some(saved)
+    and (saved.performer_id, saved.status) == (user.id, :proposed)
+    and jobs.is_current(shown, db)
     and saved.day() >= calendar.today(db.time_zone, now)
 }
 

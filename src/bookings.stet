@@ -20,6 +20,8 @@ pub fn save(edit db: State, edit tx: Tx, id: Str, job: Job, action: Action, note
         and (added.date, added.points) == (job.terms.date, job.points))
   }
 
+  claim keeps_totals(old db, db)
+
   if db.jobs.get(id) is some(previous) { add_points(edit db, previous, -previous.booked_points()) }
   add_points(edit db, job, job.booked_points())
   db.jobs.put(id, job)
@@ -113,4 +115,53 @@ pub spec fn changes_only_own_work(before: State, after: State) -> Bool {
   identical(after.jobs, before.jobs)
     and identical(after.limits, before.limits)
     and identical(after.days_off, before.days_off)
+}
+
+// ## Accepting several jobs
+// Where a loop does that, the store's rules are proved from these three.
+
+// Each day's total has moved by as much as its jobs.
+pub spec fn keeps_totals(before: State, after: State) -> Bool {
+  after.booked.has_same_origin(before.booked) and every key: (Text, Int) {
+    after.jobs.sum_change(before.jobs, job => if rules.booked_key(job) == key {
+      job.booked_points()
+    } else {
+      0
+    }) == (after.booked.row(key) else 0) - (before.booked.row(key) else 0)
+  }
+}
+
+// No job that has changed is in a stretch that's over the limit, and no day off has gained points.
+pub spec fn keeps_room(performer_id: Str, before: State, after: State) -> Bool {
+  spares_days_off = every key: (Text, Int) {
+    identical(after.booked.row(key), before.booked.row(key)) or after.days_off.row(key) is none
+  }
+
+  spares_days_off and every id: Text {
+    identical(after.jobs.row(id), before.jobs.row(id))
+      or (after.jobs.row(id) is some(job)
+        and fit_spec.has_room(after, performer_id, none, job.day(), 0))
+  }
+}
+
+// The history has grown if any job has changed, and only by true Accepts.
+pub spec fn records_accepts(performer_id: Str, tx: Tx, before: State, after: State) -> Bool {
+  gained =
+    after.history.count_in(:under(performer_id)) - before.history.count_in(:under(performer_id))
+  has_grown = gained >= 0 and every id: Text {
+    identical(after.jobs.row(id), before.jobs.row(id)) or gained > 0
+  }
+
+  has_grown and every key: (Text, Text) {
+    identical(after.history.row(key), before.history.row(key))
+      or (before.history.row(key) is none
+        and after.history.row(key) is some(row)
+        and (key.0, row.owner) == (performer_id, performer_id)
+        and rules.step_in(row) is some(step)
+        and (step.actor_id, step.at, step.action) == (tx.user_id, tx.now, :accept)
+        and before.jobs.row(step.job_id) is not none
+        and after.jobs.row(step.job_id) is some(job)
+        and (job.performer_id, job.status) == (performer_id, :accepted)
+        and (step.date, step.points) == (job.terms.date, job.points))
+  }
 }

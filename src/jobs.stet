@@ -37,7 +37,13 @@ pub spec fn shows(offer: Offer, id: Str, saved: Job) -> Bool {
 pub data Revision { id: Text, steps: Int }
 
 pub fn Revision.new(db: State, id: Str) -> Revision {
+  claim result.id == id and is_current(result, db)
+
   Revision { id, steps: db.history.count_by(it => it.job, id) }
+}
+
+pub spec fn is_current(revision: Revision, db: State) -> Bool {
+  revision.steps == db.history.count_by(it => it.job, revision.id)
 }
 
 // `actions` are those that this user may take. Only a job that waits for an answer has a `fit`.
@@ -75,6 +81,8 @@ pub fn card(db: State, user: User, open: OpenDays, id: Str, saved: Job) -> JobCa
 
 pub spec fn is_card_of(shown: JobCard, db: State, today: Int, id: Str, saved: Job) -> Bool {
   shows(shown.offer, id, saved)
+    and shown.revision.id == id
+    and is_current(shown.revision, db)
     and shown.performer_id == saved.performer_id
     and (shown.stage is :accepted | :done) == (saved.status == :accepted)
     and (shown.fit is not none) == (saved.status == :proposed and saved.day() >= today)

@@ -233,13 +233,15 @@ pub fn step_in(row: Private<Step>) -> Step? { copy try row.read(private_rows.rea
 pub fn totals_add_up(before: State, after: State) -> Bool {
   after.jobs.totals_match(
     before.jobs,
-    key: job => (job.performer_id, Int(job.day())),
+    key: job => booked_key(job),
     amount: job => job.booked_points(),
     totals: after.booked,
     totals_before: before.booked,
     total: points => points,
   )
 }
+
+pub fn booked_key(job: Job) -> (Text, Int) { (job.performer_id, Int(job.day())) }
 
 // This can be broken from either side, by booking work or by taking the day off.
 pub fn days_off_are_free(before: State, after: State) -> Bool {
