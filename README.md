@@ -1,6 +1,6 @@
 # Room for the Voice
 
-An assignment board for a virtual performer agency. Each performer chooses how many effort points their voice can take in any three days in a row, and marks their days off. Managers propose streams, songs and recordings, and see as they type which stretch a job would overload and the nearest date on which it fits. Only the performer can accept, and only what fits, counting the work from every manager. Performers add their own streams and practice too, once or weekly. That counts just the same, and managers see only each day's total.
+An assignment board for a virtual performer agency. Each performer chooses how many effort points their voice can take in any three days in a row, and marks their days off. Managers propose streams, songs and recordings, and see as they type which stretch a job would overload and the nearest date on which it fits. Only the performer can accept, and only what fits, counting the work from every manager. One press accepts all the proposals that fit. Performers add their own streams and practice too, once or weekly. That counts just the same, and managers see only each day's total.
 
 NOTES.md has the rules, and the questions that the brief left open.
 
@@ -28,20 +28,22 @@ For every mutation, including any that's added later. These are also checked on 
 - Only an admin chooses the time zone. A change of zone doesn't change which accepted work has begun or is done.
 
 For the mutations that there are now. A new one needs claims of its own.
-- A performer is booked only for the title, brief, date, kind, hours, extra points and score that their Accept was sent with. That the page sends what it showed is only tested.
+- A job's own Accept books a performer only for the title, brief, date, kind, hours, extra points and score that it was sent with. That the page sends what it showed is only tested.
 - Accepting succeeds exactly when the job is the performer's own, is still waiting and unchanged, isn't past or on a day off, and has room. Declining, withdrawing, proposing, changing, moving, canceling, setting a limit and marking or clearing days off are each proved to succeed whenever they should, too.
+- "Accept all that fit" succeeds only for a performer, and only if each job that it was sent is their own, is waiting, isn't past, and has as many steps in its history as were sent. If so, and they have a limit, it does succeed. That a job with as many steps is unchanged follows from the rule that each change gets a step of its own, which is only checked on every write.
+- It only accepts, and only those jobs. It changes none of their terms, no other job, and no limit, day off or own work. Any of them that it leaves waiting is on a day off or has no room. The number and the points that it returns are those of the jobs that it accepted. Which of two that compete gets the room, that the page sends just those it showed as fitting, and the message are only tested.
 - A proposal or a change saves the terms that the manager sent. A change to any of them, even the brief alone, makes the job a proposal again, and saving it as it was keeps an acceptance.
 - Adding own work succeeds exactly when the performer has a limit, and its date is today or one of the two days before, or is up to 365 days ahead and has room. Changing an entry is judged the same way without the old one, and also succeeds if it keeps the date and adds no points. Each saves the terms that were sent, and changes no other entry. Removing one succeeds whenever it should, and removes just that one.
 - A weekly series is refused only if its dates are out of range, none of them has room, or the caller isn't a performer with a limit. Each date gets a true verdict, and the entry's points are added on just the dates that fit. "Remove this and later ones" removes just that entry and those of its series with a later date. That a series' entries are saved as one series is only tested.
 - Marking days off removes own work only if the box is ticked, and then just the performer's entries on those days after today.
 - The limit that's saved is the one that was sent, and the days that are marked or cleared are just those that were asked for.
 - Marking days off never loses a note, unless that day is marked alone with a new one. The new note goes to that day, or to each of several that had none. Clearing a day changes no other.
-- Answering, proposing, changing, moving or canceling a job changes no other job, and no limit, day off or own work. Canceling keeps its terms. Setting a limit changes no job, day off or own work. Marking or clearing days changes no job or limit, and clearing changes no own work. Adding, changing or removing own work changes no job, limit or day off.
+- Answering, proposing, changing, moving or canceling one job changes no other job, and no limit, day off or own work. Canceling keeps its terms. Setting a limit changes no job, day off or own work. Marking or clearing days changes no job or limit, and clearing changes no own work. Adding, changing or removing own work changes no job, limit or day off.
 - Renaming saves the name that was sent, for just that person. It's refused only if there's no such person, the name is taken, or their name has changed since the form was opened.
 - A time zone is refused only if there's no such zone, or if it would change which accepted work has begun or is done.
 
 For what the server sends, when it doesn't refuse the query. That it answers those who may ask is only tested.
-- A job's screen and a performer's inbox get the job's terms as they're saved. Its status is Accepted or Done exactly when it's saved as accepted. The inbox has all of that performer's proposals for today or later, and no other job.
+- A job's screen and a performer's inbox get the job's terms as they're saved, and the true number of steps in its history. Its status is Accepted or Done exactly when it's saved as accepted. The inbox has all of that performer's proposals for today or later, and no other job.
 - There, and in a manager's preview, the verdict, the five days and the three stretches agree with the saved totals and days off. A preview leaves out just the job that's being changed. For a job that doesn't fit, the date that's offered is the nearest that does, from today to 365 days ahead, and the later of two that are equally near. None is offered only if there is none.
 - The same goes for the preview of own work, which leaves out just the entry that's being changed, and for each date of a series. It says that an entry needs no room exactly when saving it wouldn't.
 
@@ -63,9 +65,9 @@ The proofs take the word of Stet's store and accounts, as for who is calling and
 - That only admins manage accounts, and that nobody joins without an invitation.
 - That calls which race end as if they had taken turns, in a few hundred orders (src/races.tests). Screens that are out of date, lost replies, crashes and restarts.
 - That the whole server agrees with a plain model of the brief, over random weeks (src/model.tests).
-- That the built server answers each list of jobs with 36,000 of them saved, all with the longest brief (test/large_agency.py, which needs Python). "Needs your attention" is sent whole. It's tested with 7,200 such jobs on one person's list, and at about 15,000 it outgrows a request's memory, which takes their board with it. The script also fills a year with 121,212 entries of own work, which is about all that the highest limit allows, and marks it off in one call. That takes about 3 seconds, and other saves wait for it. There's no limit on how many calls one account may make, or on the entries that it records for today and the two days before.
+- That the built server answers each list of jobs with 36,000 of them saved, all with the longest brief (test/large_agency.py, which needs Python). "Needs your attention" is sent whole. It's tested with 7,200 such jobs on one person's list, and at about 15,000 it outgrows a request's memory, which takes their board with it. The script accepts 720 such jobs in one call. Measured by hand, 30,000 jobs take 1.2 seconds, and a call for over about 37,000 is refused as too large. The script also fills a year with 121,212 entries of own work, which is about all that the highest limit allows, and marks it off in one call. That takes about 3 seconds, and other saves wait for it. The only limit on one account's calls is Stet's own, of 100,000 recent saves. There's no cap on the entries that it records for today and the two days before.
 
-One rule is checked on every write, but not proved: if one change saves several of a performer's jobs, each gets a step of its own in the history.
+One rule is checked on every write, but not proved: if one change saves several of a performer's jobs, as "Accept all that fit" does, each gets a step of its own in the history.
 
 ## Finding your way
 - src/state.stet has the saved data and lists its rules, which src/rules.stet spells out. src/access.stet says who may see and do what.
