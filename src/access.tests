@@ -41,6 +41,7 @@ test "only an admin can tell what a member's email address is" with scenarios {
 
     ask_about(bo, luna)
     ann_id = admin.send(Server.people.list()).first_where(it => it.name == "Ann")?.id else never
+    answer_as([bo, luna, anonymous()], bo, offer_job(bo, luna, 4, 1))
     preview_as([bo, luna, anonymous()], ann_id, none)
   })
 }
@@ -110,7 +111,7 @@ test "managers and admins can't tell two entries of own work from one with the s
     with scenarios {
   set_time_limit(5m)
   two_worlds.run(play, worlds => {
-    (mori, luna) = (new_manager("mori"), new_performer("luna", 14))
+    (mori, luna) = (renewed(new_manager("mori"), "mori"), new_performer("luna", 14))
     outsiders = [copy mori, signed_in("admin")]
     _ = worlds.secretly_either(
       owner: luna,
@@ -120,7 +121,9 @@ test "managers and admins can't tell two entries of own work from one with the s
     )
 
     ask_about(mori, luna)
-    preview_as(outsiders, id_of(luna), offer_job(mori, luna, 4, 9))
+    id = offer_job(mori, luna, 4, 9)
+    answer_as(outsiders, mori, id)
+    preview_as(outsiders, id_of(luna), id)
   })
 }
 
@@ -128,7 +131,7 @@ test "managers and admins can't tell a weekly series from entries that were adde
     with scenarios {
   set_time_limit(5m)
   two_worlds.run(play, worlds => {
-    (mori, luna) = (new_manager("mori"), new_performer("luna", 14))
+    (mori, luna) = (renewed(new_manager("mori"), "mori"), new_performer("luna", 14))
     outsiders = [copy mori, signed_in("admin")]
     _ = worlds.secretly_either(
       owner: luna,
@@ -141,7 +144,9 @@ test "managers and admins can't tell a weekly series from entries that were adde
     )
 
     ask_about(mori, luna)
-    preview_as(outsiders, id_of(luna), offer_job(mori, luna, 4, 13))
+    id = offer_job(mori, luna, 4, 13)
+    answer_as(outsiders, mori, id)
+    preview_as(outsiders, id_of(luna), id)
   })
 }
 
@@ -156,6 +161,7 @@ test "a performer can't tell that another has own work" with scenarios {
     )
     _ = add_own(kai, 3, 2)
     ask_about(mori, kai)
+    answer_as([kai, anonymous()], mori, offer_job(mori, kai, 4, 1))
     for performer in [luna, kai] { preview_as([kai, anonymous()], id_of(performer), none) }
   })
 }
@@ -186,6 +192,20 @@ fn preview_as(outsiders: [TestClient], performer_id: Str, job_id: Text?) {
       _ = outsider.post_call(Server.own_work.add_weekly(own(march(day), 2), march(12)))
     }
   }
+}
+
+// An answer has to agree with how its job stands, and two_worlds doesn't always find one that does.
+fn answer_as(outsiders: [TestClient], manager: TestClient, id: Str) {
+  for outsider in outsiders {
+    _ = outsider.post_call(Server.answers.accept(seen_by(manager, id)))
+    _ = outsider.post_call(Server.answers.withdraw(seen_by(manager, id), none, ""))
+  }
+}
+
+// Shows two_worlds how a password is changed, which starts a new session.
+fn renewed(person: TestClient, name: Str) -> TestClient {
+  changing = Server.account.change_password("a-password", "a-password")
+  as_user(name).with_login(person.post_call(changing))
 }
 
 const not_for_managers = "/_calls/people/* /_calls/limits/* /_calls/days_off/* /_calls/agency/* /_calls/answers/* /_calls/own_work/*"
