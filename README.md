@@ -13,49 +13,75 @@ Open the address that it prints, and sign in. Under People, choose the agency's 
     stet prove     # the claims
 
 ## What's proved
-For every mutation, including any that's added later. These are also checked on every write.
-- No job is accepted that leaves one of its three-day stretches over the performer's limit, counting their own work. The daily totals that this goes by are the sums of the accepted jobs, whoever proposed them, and of the entries of own work.
+The proofs are about the server. Nothing on the page is proved, such as that it sends what it showed. A *stretch* is any three days in a row, and a job's *terms* are its title, brief, date, kind, hours and extra points.
+
+### Whatever is saved
+These hold for every kind of save, including any that's added later. They're also checked on every write.
+- No job is accepted that leaves one of its stretches over the performer's limit. That counts their own work, and the jobs accepted from every manager.
 - Nobody has an accepted job on a day off.
 - A day after today gains no points of own work if it's off, or if one of its stretches would then be over the limit. Nor is it marked off while it has own work.
-- Only its performer adds, changes or removes own work, and not once its date is over two days past. Each entry is scored by its kind, hours and extra points.
+- Only its performer adds, changes or removes own work, and not once its date is over two days past.
 - Only a performer changes their own limit and days off, or answers their own jobs. A job is accepted only as it was proposed, and can't be edited while it stays accepted.
-- Only a manager or an admin proposes a job, and only its own manager or an admin changes or cancels it. Each proposal is scored by its kind, hours and extra points.
+- Only a manager or an admin proposes a job, and only its own manager or an admin changes or cancels it.
+- Each proposal and each entry of own work is scored by its kind, hours and extra points.
 - No job is deleted or handed to someone else, or changed once it's canceled.
 - No job is proposed or accepted for a day before today, and accepted work on such a day isn't changed.
 - From the start of its day, the only change to an accepted job is its own performer's withdrawal that day.
-- A change to a job adds to its performer's history, which is never edited. Each step has the true person, time, action, date and points, and belongs to the job's performer. Its note is only tested.
-- Only an admin sets a name. Nobody is given one that another account has, ignoring capitals and spaces at its ends, except that each admin who is added by ADMIN_EMAIL starts as Admin.
+- A step in a job's history is never edited or removed. It names who saved it and when, and agrees with the job's status, date and points at that time. That every change to a job gets a step of its own is checked on every write, but not proved. A step's note, and that no extra step is added, are only tested.
+- Only an admin sets a name. Nobody is given one that another account has, ignoring capitals and spaces at its ends. The exception is an admin who is added by ADMIN_EMAIL, who starts as Admin.
 - Only an admin chooses the time zone. A change of zone doesn't change which accepted work has begun or is done.
 
-For the mutations that there are now. A new one needs claims of its own.
-- A job's own Accept books a performer only for the title, brief, date, kind, hours, extra points and score that it was sent with. That the page sends what it showed is only tested.
-- Accepting succeeds exactly when the job is the performer's own, is still waiting and unchanged, isn't past or on a day off, and has room. Declining, withdrawing, proposing, changing, moving, canceling, setting a limit and marking or clearing days off are each proved to succeed whenever they should, too.
-- "Accept all that fit" succeeds only for a performer, and only if each job that it was sent is their own, is waiting, isn't past, and has as many steps in its history as were sent. If so, and they have a limit, it does succeed. That a job with as many steps is unchanged follows from the rule that each change gets a step of its own, which is only checked on every write.
-- It only accepts, and only those jobs. It changes none of their terms, no other job, and no limit, day off or own work. Any of them that it leaves waiting is on a day off or has no room. The number and the points that it returns are those of the jobs that it accepted. Which of two that compete gets the room, that the page sends just those it showed as fitting, and the message are only tested.
-- A proposal or a change saves the terms that the manager sent. A change to any of them, even the brief alone, makes the job a proposal again, and saving it as it was keeps an acceptance.
-- Adding own work succeeds exactly when the performer has a limit, and its date is today or one of the two days before, or is up to 365 days ahead and has room. Changing an entry is judged the same way without the old one, and also succeeds if it keeps the date and adds no points. Each saves the terms that were sent, and changes no other entry. Removing one succeeds whenever it should, and removes just that one.
-- A weekly series is refused only if its dates are out of range, none of them has room, or the caller isn't a performer with a limit. Each date gets a true verdict, and the entry's points are added on just the dates that fit. "Remove this and later ones" removes just that entry and those of its series with a later date. That a series' entries are saved as one series is only tested.
-- Marking days off removes own work only if the box is ticked, and then just the performer's entries on those days after today.
-- The limit that's saved is the one that was sent, and the days that are marked or cleared are just those that were asked for.
-- Marking days off never loses a note, unless that day is marked alone with a new one. The new note goes to that day, or to each of several that had none. Clearing a day changes no other.
-- Answering, proposing, changing, moving or canceling one job changes no other job, and no limit, day off or own work. Canceling keeps its terms. Setting a limit changes no job, day off or own work. Marking or clearing days changes no job or limit, and clearing changes no own work. Adding, changing or removing own work changes no job, limit or day off.
+### What each action does
+These hold for the actions that there are now. A new one needs claims of its own.
+
+Jobs:
+- Accept succeeds exactly when the job is the performer's own, is still waiting and unchanged, isn't past or on a day off, and has room. It books them only for the terms and the score that were sent with the press.
+- Declining, withdrawing, proposing, changing, moving and canceling each succeed whenever they should.
+- A proposal or a change saves the terms that the manager sent. A change to any of them, even the brief alone, makes the job a proposal again. Saving it as it was keeps an acceptance, and canceling keeps its terms.
+- None of these changes another job, a limit, a day off or own work.
+- With the same hours and extra points, each kind that's marked as singing scores more than each that isn't.
+
+"Accept all that fit", to which the page sends a list of jobs:
+- It succeeds only for a performer, and only if every job on the list is their own, is waiting, isn't past, and has gained no step in its history since it was shown. If so, and they have a limit, it does succeed. That a job with no new step hasn't changed is only checked on every write.
+- All that it does is accept jobs on the list. It changes none of their terms, no other job, and no limit, day off or own work.
+- A job on the list goes on waiting only if it's on a day off or has no room. Which of two that compete gets the room is only tested.
+- The number and the points that it reports to the page are those of the jobs that it accepted.
+
+Own work:
+- Adding an entry succeeds exactly when the performer has a limit, and its date is today or one of the two days before, or is up to 365 days ahead and has room.
+- A change is judged the same way, without the old entry. It also succeeds if it keeps the date and adds no points.
+- Each saves what was sent, and changes no other entry. Removing an entry succeeds whenever it should, and removes just that one.
+- A weekly series is refused only if its dates are out of range, none of them has room, or the caller isn't a performer with a limit. Each date gets a true verdict, and the points are added on just the dates that fit.
+- "Remove this and later ones" removes just that entry, and those of its series with a later date. That a series' entries are saved as one series is only tested.
+- None of these changes a job, a limit or a day off.
+
+Limits and days off:
+- Setting a limit, and marking or clearing days off, each succeed whenever they should. The limit that's saved is the one that was sent, and the days that are marked or cleared are just those that were asked for.
+- Marking days off never loses a note, unless that day is marked alone with a new one. When several are marked, the new note goes to each that had none. Clearing a day changes no other.
+- Marking days off removes own work only if the box is ticked, and then just the performer's entries on those days after today. Clearing a day removes none.
+- Setting a limit changes no job, day off or own work. Marking or clearing days changes no job or limit.
+
+Names and the time zone:
 - Renaming saves the name that was sent, for just that person. It's refused only if there's no such person, the name is taken, or their name has changed since the form was opened.
 - A time zone is refused only if there's no such zone, or if it would change which accepted work has begun or is done.
 
-For what the server sends, when it doesn't refuse the query. That it answers those who may ask is only tested.
-- A job's screen and a performer's inbox get the job's terms as they're saved, and the true number of steps in its history. Its status is Accepted or Done exactly when it's saved as accepted. The inbox has all of that performer's proposals for today or later, and no other job.
-- There, and in a manager's preview, the verdict, the five days and the three stretches agree with the saved totals and days off. A preview leaves out just the job that's being changed. For a job that doesn't fit, the date that's offered is the nearest that does, from today to 365 days ahead, and the later of two that are equally near. None is offered only if there is none.
-- The same goes for the preview of own work, which leaves out just the entry that's being changed, and for each date of a series. It says that an entry needs no room exactly when saving it wouldn't.
+### What people are shown
+These hold whenever the server answers. That it does answer those who may ask, and the names that it puts on jobs and rows, are only tested.
+- A job's screen and "Waiting for your answer" get the job's terms as they're saved. It's shown as Accepted or Done exactly when it's saved as accepted.
+- "Waiting for your answer" has all of that performer's proposals for today or later, and no other job.
+- Whether work fits, and the five days and three stretches around it, agree with what's saved. That's so for a proposal, and in the forms for a job, for own work and for a series. A form leaves out just the work that's being changed.
+- For work that doesn't fit, the date that's offered is the nearest that does, from today to 365 days ahead, and the later of two that are equally near. None is offered only if there is none.
+- The form for own work is told exactly when an entry can be saved whether or not it fits.
 
-For the functions that the other queries are built from. That each query calls them rightly, and passes on nothing else, is only tested.
-- A row of the board or a calendar has each day's true points and three-day totals, and its "Room for" is the largest job that has room. It has each day's true total of own work, but entries and a day off's note only for their writer. Which jobs and entries it lists, how they're marked, and which days show their room are only tested.
-- "Needs your attention" has exactly the jobs that were turned down, were never answered, don't fit, or are waiting or accepted for today or later with a performer who has left. It has them until a week after their date, for the job's manager, and for every admin while that manager has left. Its order, that no job is there twice, and its wording are only tested.
-- src/access.stet gives out a performer's schedule and jobs only to them, a manager or an admin.
-- A day off's note and an entry of own work are opened only for their writer, and a job's history only for its performer, a manager or an admin. No other code can open them, apart from the store's rules, which send nothing, and its indexes, which take just a step's job id and an entry's day and series.
-- The list of jobs only reads a search, a filter or an order of up to 8,000 bytes.
-- With the same hours and extra points, each kind that's marked as singing scores more than each that isn't.
+The rest are proved of the functions that the server builds its answers from. That it calls them rightly, and sends nothing else, is only tested.
+- A row of the board or a calendar has each day's true points, total of own work and three-day totals. Its "Room for" is the largest job that has room. Which jobs and entries it lists, how they're marked, and which days show their room are only tested.
+- "Needs your attention" has exactly the jobs that were turned down or never answered, the proposals that don't fit, and the waiting or accepted jobs for today or later whose performer has left. An accepted job isn't listed for being over the limit. It has them until a week after their date, for the job's manager, and for every admin while that manager has left. Its order, and that no job is there twice, are only tested.
+- A performer's schedule, jobs and their histories are given out only to them, a manager or an admin.
+- A day off's note and an entry of own work are opened only for their writer. That doesn't cover how many entries a day has, or which of them repeat. It's only tested that managers aren't told those.
+- The list of jobs never reads a search, a filter or an order of over 8,000 bytes.
 
-The proofs take the word of Stet's store and accounts, as for who is calling and that changes take turns, and of its test that an edit is up to date. They say nothing of a call that panics or whose write fails, and "today" in them is whatever src/calendar.stet works out.
+### What the proofs take on trust
+They take the word of Stet's store and accounts, as for who is calling, that saves take turns, and that an edit is up to date. They say nothing of a call that panics or whose write fails, and "today" in them is whatever src/calendar.stet works out.
 
 ## What's only tested
 - Everything on the page, including that a brief gets from the manager's form to the performer's screen, that the form's verdict is for what's now in it, and that the longest names stay on the screen.
@@ -66,8 +92,6 @@ The proofs take the word of Stet's store and accounts, as for who is calling and
 - That calls which race end as if they had taken turns, in a few hundred orders (src/races.tests). Screens that are out of date, lost replies, crashes and restarts.
 - That the whole server agrees with a plain model of the brief, over random weeks (src/model.tests).
 - That the built server answers each list of jobs with 36,000 of them saved, all with the longest brief (test/large_agency.py, which needs Python). "Needs your attention" is sent whole. It's tested with 7,200 such jobs on one person's list, and at about 15,000 it outgrows a request's memory, which takes their board with it. The script accepts 720 such jobs in one call. Measured by hand, 30,000 jobs take 1.2 seconds, and a call for over about 37,000 is refused as too large. The script also fills a year with 121,212 entries of own work, which is about all that the highest limit allows, and marks it off in one call. That takes about 3 seconds, and other saves wait for it. The only limit on one account's calls is Stet's own, of 100,000 recent saves. There's no cap on the entries that it records for today and the two days before.
-
-One rule is checked on every write, but not proved: if one change saves several of a performer's jobs, as "Accept all that fit" does, each gets a step of its own in the history.
 
 ## Finding your way
 - src/state.stet has the saved data and lists its rules, which src/rules.stet spells out. src/access.stet says who may see and do what.
