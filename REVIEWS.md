@@ -37,3 +37,43 @@ I planted four slips, and `stet prove` passed with all of them. README.md now sa
 - A new query told an admin how many entries of own work a performer has on a day.
 - "Needs your attention" refused every manager.
 - A job's card named the wrong person as its manager.
+
+## January 9, 2027, second review
+I looked where the review above didn't, and found three bugs, all on the page. In two, a performer answers a job that a manager has just changed, with no warning. The limit held throughout, and I found no lost data and no leak. The code hasn't changed since that review, so its two bugs stand.
+
+### What I tried
+- **The built server:** data from the release before own work, upgraded after a kill, and then going back to that release. Each data file cut short or removed, the folder reached through a link, and a second server on it. Invitations that are repeated, disabled or sent while the mail relay is down, odd addresses and zones, and 50 performers with 6,000 proposals and 16 open screens.
+- **Chromium:** a change that arrives just before a press, a manager and an admin editing one job, and saving a job with odd text as it was. A demotion or the end of a session under an open screen or dialog, two people on one browser, and ten tabs. Reload and Back in a form, searching, sorting and paging the jobs, five other languages and device zones, and dark mode.
+- **Scenes:** sending a form again after two minutes of lost replies, a late change of role, and an entry that becomes fixed while its form is open.
+- **Not tried:** out/backup and the Dockerfile, since `stet deploy docker` needs a tool that wasn't installed.
+
+### Bugs
+I saw these in Chromium, on the built server. It's January 9, 2027. Luna is a performer with a limit of 14 and has her schedule open, and Mori is a manager.
+
+**1. A change that swaps Accept and "Ask for…" doesn't stop her press, so she gives the opposite answer.**
+- **Input.** The screen is 1,280 pixels wide. Luna has own work of 8 points on January 12.
+  - (a) Mori has proposed 8 points for January 13, which doesn't fit. She points at the right end of "Ask for Fri, Jan 15". Mori changes the job to 14 points on January 29, with a new brief, and she clicks 0.3 seconds later.
+  - (b) Mori has proposed 2 points for January 13, which fits. She points at Accept. Mori changes it to 8 points, and she clicks 0.3 seconds later.
+- **Right answer.** Nothing is saved, and she's told that the job has changed, as she is if Mori changes (b) to 4 points. NOTES.md says that a performer "is only ever booked for the job that they read and accepted".
+- **What it did.** The other button had taken the place under her pointer. In (a) she was booked for the 14 points and the new brief. In (b) the job was declined, with no message, and she can't undo that. Both happen after 1.5 seconds too. At 390 pixels, the click in (b) missed the new button.
+
+**2. "Accept all that fit" takes a rewritten job with no warning, if the job didn't fit or the button wasn't there when it was rewritten.** Unlike bug 1 of the review above, this needs no slow save or close timing.
+- **Input.** Mori has proposed 2 points for January 13, with the brief "Quiet chat". While her screen is open, he changes it to 12 points and "Scream".
+  - (a) January 13 is a day off, and she has two other proposals of 2 points that fit. After his change, she clears the day off in her calendar, and presses "Accept all that fit".
+  - (b) It's her only proposal, and it fits. After his change, Mori proposes 2 points for January 21. The button appears, and she presses it.
+- **Right answer.** That press accepts nothing, and she's told of the change. That's what the card's own Accept does in (a), and what this button does if the day wasn't off. The rule is the one in bug 1. For (b), NOTES.md also says that the next press is stopped "when someone else changes which proposals an open screen shows as fitting".
+- **What it did.** It said "Accepted 3 jobs, 16 points" in (a), and "Accepted 2 jobs, 14 points" in (b). The card had the new terms by then, but nothing stopped the press.
+
+**3. The time zone search finds nothing if there's a space at either end.** This one is small.
+- **Input.** Under People, an admin types "Tokyo " or "New York ", as a phone's keyboard does when it completes a word.
+- **Right answer.** Asia/Tokyo or America/New_York. The field says "Find a city, such as Tokyo".
+- **What it did.** It said "No matches".
+
+### For the owner to decide
+I saw each of these.
+1. **"Ask for Sat, Mar 6" declines the job in one press, and doesn't say so.** There's no question or message, and the card just goes. If she then makes room on the first date, she can't accept until the manager proposes it again.
+2. **Searching the zones for "GMT+9" or "+9" offers only Etc/GMT+9, which is nine hours *behind* UTC.** That's the zone's standard name, but it's 18 hours from Tokyo. When I chose it at 08:33 UTC on January 9, the agency's today became January 8. The screen never shows the time in the chosen zone.
+3. **The diagram of five days gives no figure for own work on a day off.** With 12 points recorded on today's day off, a job of 4 for tomorrow shows "0", "Off" and "+4" over "16 of 14". The total is right, and the day has a bar.
+4. **Inviting an address that's still invited replaces its name and role, with no warning.** Inviting it again is the only way to resend an invitation, and that form starts at Performer. So an invited admin became a performer, and an invitation for Cy to Bo's address took Bo off the list.
+5. **A limit that was typed but never saved looks saved after a reload.** Luna types 6 over her 14, and reloads. "Your limit" shows 6 with no notice, while 14 still applies, as only the chart below says.
+6. **The date that's offered has no year.** With every day off from January 9, 2027 to January 8, 2028, a job for "Sun, Jan 10" is offered "Sun, Jan 9". That's in 2028, but reads as the day before.
