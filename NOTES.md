@@ -1,7 +1,7 @@
 # Notes
 
 ## Open questions
-- Which proposals should "Accept all that fit" take when each fits alone, but together they'd go over the limit? The ticket says that it accepts them, but the limit outranks that. For now it takes them as they're listed, soonest first, and the rest go on waiting. So an earlier small job can take the room of a later large one.
+None.
 
 ## Rules that always hold
 Who may do what:
@@ -70,7 +70,7 @@ People who leave:
 "Accept all that fit":
 - A performer has this button beside "Waiting for your answer" while two or more of the proposals there fit. Managers and admins have none, and their call is refused.
 - It's for the proposals that the screen showed as fitting, from any manager, and today's too. Any other goes on waiting and gains no step, even if it has arrived or come to fit since.
-- They're accepted soonest first, and on one day in the order that they were first proposed. Each becomes an ordinary accepted job, with its own Accept in its history.
+- They're accepted soonest first, and on one day in the order that they were first proposed. So an earlier small job can take the room of a later large one, and a performer who wants the large one accepts it alone first. Each becomes an ordinary accepted job, with its own Accept in its history.
 - The message is as in "Accepted 3 jobs, 12 points." If any had no room by its turn, or its day had been marked off, it goes on waiting too, and the message adds how many those are.
 - If one of them has been changed, canceled or answered since the screen showed it, or its day has passed, nothing is accepted. The performer is told, and can press again. The next press is stopped in the same way when someone else changes which proposals an open screen shows as fitting.
 
