@@ -1,8 +1,11 @@
 // Answers to a proposal that a manager changes while the performer's screen shows it.
 import test_tabs { BrowserTab, css }
 import server/scenarios { TestClient, becomes_true, wait }
-import ./helpers { add_own, book, chat, new_manager, new_performer, offer_job, rewrite, stage_of }
-import ./job { Action }
+import ./answers
+import ./helpers {
+  add_own, book, chat, new_manager, new_performer, offer_job, rewrite, seen_by, stage_of,
+}
+import ./job { Action, Stage }
 import ./jobs
 import ./main { march, play }
 
@@ -71,5 +74,145 @@ test "a double click on a changed job's Accept is one press, and is stopped" {
     expect becomes_true(10s, () => tab.is_visible("12 points"))
     tab.double_click("Accept Chat")
     expect stage_of(luna, id) == :waiting and is_told(tab)
+  })
+}
+
+test "an answer to a job as it was is refused, even if the job has since been changed back" {
+  play(() => {
+    (mori, luna) = (new_manager("Mori"), new_performer("Luna", 14))
+    id = offer_job(mori, luna, 5, 2)
+    as_read = seen_by(luna, id)
+    for points in [8, 2] { rewrite(mori, id, chat(5, points)) }
+    for answering in [Server.answers.accept(as_read), Server.answers.decline(as_read, none, "")] {
+      expect luna.send(answering) fails e and e.code == "changed_elsewhere"
+    }
+  })
+}
+
+// ## Random sessions
+// Luna has a week for each job, with own work of 8 points on the day before it. So at 8 points a
+// job doesn't fit, and she's offered another date.
+
+type Week = Int where 0 <= it <= 2
+type Score = Int where it == 2 or it == 4 or it == 8
+
+// A manager's change is drawn before her next move, or it may not be, or it comes while a save of
+// hers is on its way.
+type Timing = drawn | sudden | during_her_save
+
+type Move =
+  | change(week: Week, points: Score, timing: Timing)
+  | change_and_change_back(week: Week, timing: Timing)
+  | press_first_button(week: Week)
+  | press_decline(week: Week)
+  | toggle_day_off(week: Week)
+  | look_away
+  | follow_link(week: Week)
+
+// `is_changed` says that a manager changed it on her screen, and that no press was stopped since.
+data Watched { id: Text, points: Int = 2, stage: Stage = :waiting, is_changed: Bool = false }
+
+// `opened` is the week whose job's own screen she's on, or none on her schedule.
+data Session {
+  mori: TestClient,
+  luna: TestClient,
+  tab: BrowserTab,
+  jobs: List<Watched>,
+  opened: Week? = none,
+}
+
+fn day_in(week: Int) -> Int { 5 + 7 * week }
+
+// Whether her screen has buttons for that job.
+fn Session.shows(self, week: Week) -> Bool {
+  stage = @jobs[week].stage
+  if @opened is none { stage == :waiting } else { @opened == week and stage != :declined }
+}
+
+fn Session.button(self, week: Week, position: Str) -> Text {
+  card: Text = if @opened is none { ":has(a[href='/jobs/{@jobs[week].id}'])" } else { "" }
+  css("article{card} .row > button:{position}-of-type")
+}
+
+fn Session.change(edit self, week: Week, scores: [Int], timing: Timing) {
+  is_saving = timing == :during_her_save and @opened is none
+  if is_saving {
+    @tab.set_network(:late_request(1s), only: "limits/set")
+    @tab.click("Save limit")
+  }
+
+  for points in scores {
+    rewrite(@mori, @jobs[week].id, chat(day_in(week), points))
+    if points == @jobs[week].points and @jobs[week].stage != :declined { continue }
+    if @shows(week) { @jobs[week].is_changed = true }
+    is_appearing = @jobs[week].stage != :waiting
+    (@jobs[week].points, @jobs[week].stage) = (points, :waiting)
+    if timing == :drawn or is_appearing { wait(3s) }
+  }
+
+  if is_saving { wait(3s) }
+}
+
+fn Session.answer(edit self, week: Week, is_by_dialog: Bool) {
+  if not @shows(week) or @jobs[week].stage != :waiting { return }
+  button = @button(week, if is_by_dialog { "last" } else { "first" })
+  label = copy @tab.texts(button)[0]
+  @tab.click(button)
+  if label == "Decline" { @tab.click("Decline job") }
+
+  edit watched = @jobs[week]
+  expect is_told(@tab) == watched.is_changed
+  if watched.is_changed {
+    watched.is_changed = false
+    if label == "Decline" { @tab.click("Back") }
+  } else {
+    watched.stage = if label == "Accept" { :accepted } else { :declined }
+  }
+}
+
+fn Session.make(edit self, move: Move) {
+  match move {
+    :change(week, points, timing) => @change(week, [points], timing)
+    :change_and_change_back(week, timing) => @change(week, [7, @jobs[week].points], timing)
+    :press_first_button(week) => @answer(week, is_by_dialog: false)
+    :press_decline(week) => @answer(week, is_by_dialog: true)
+    :toggle_day_off(week) => {
+      if @opened is not none or @jobs[week].stage == :accepted { return }
+      wait(3s)
+      @tab.click(css(".calendar li:nth-child({day_in(week)}) .day-foot button"))
+      if @tab.is_visible("Mark as off") { @tab.click("Mark as off") }
+    }
+    :look_away => {
+      wait(3s)
+      @tab.hide()
+      wait(11m)
+      @tab.show()
+    }
+    :follow_link(week) => {
+      wait(3s)
+      if @opened is not none {
+        @tab.click("My schedule")
+        @opened = none
+      } else if @shows(week) {
+        @tab.click(css(".proposal a[href='/jobs/{@jobs[week].id}']"))
+        @opened = week
+      }
+    }
+  }
+}
+
+test "a press is stopped once, and she's told, just when a manager has changed what it answers" (
+  moves: [Move; 20],
+) {
+  set_time_limit(5m)
+  play(() => {
+    (mori, luna) = (new_manager("Mori"), new_performer("Luna", 14))
+    for week in 0..3 { _ = add_own(luna, day_in(week) - 1, 8) }
+    jobs = List.filled_by(3, week => Watched { id: offer_job(mori, luna, day_in(week), 2) })
+    var session = Session { mori, luna, tab: luna.open_tab("/"), jobs }
+    for move in moves {
+      session.make(move)
+      for watched in session.jobs { expect stage_of(luna, watched.id) == watched.stage }
+    }
   })
 }
