@@ -24,6 +24,7 @@ The voice:
 - No points of own work are added to a day after today, if that day is off or one of its stretches would then be over the limit, counting the same work.
 - Nobody has an accepted job on a day off.
 - A performer is only ever booked for the job that they read and accepted. If a manager changes anything about it, it's a proposal again.
+- If a manager changes a proposal while a performer's screen shows it, no button accepts or declines it until a press has been stopped and the performer has been told.
 - "Accept all that fit" never declines anything, and changes no limit, day off, own work or other performer's job. Its message gives the true number and points of the jobs that the press accepted.
 - Singing scores more than talking for the same time and the same extra points.
 - The date that's offered in place of one that doesn't fit is the nearest on which the job does fit, and is never in the past.
@@ -54,6 +55,7 @@ People who leave:
 - A manager may send a proposal that doesn't fit, since the performer may make room. Both are shown why it doesn't.
 - Jobs and days off can be from today to 365 days ahead, and the nearest date is looked for in that time. On other days, the board and the calendars show no room and no button.
 - If an earlier and a later date are equally near, the later one is offered, since it gives more notice.
+- A manager's change stops one answer to that job, and the next goes through if nothing more has changed. It does so however long ago it was made, even if it was undone, and after a link to another screen, but not after a reload. So does a change to an accepted job on its own screen. What the performer does stops no press, and nor does a proposal that has only just appeared, or another job's change.
 - A performer who declines may ask for another date, and needn't give a reason. What they write there is seen by the managers.
 - A job that was declined, withdrawn from or never answered can be proposed again. One that was canceled can't.
 - A job's history keeps each step's date and points, but not an earlier title or brief.

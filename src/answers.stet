@@ -200,7 +200,7 @@ fn job_as_seen(db: State, user: User, seen: Seen<Offer>, action: Action, open: O
   }
 
   saved = access.job_to(db, user, seen.value.id, action, open.today)
-  seen.check_unchanged(Offer(seen.value.id, saved))
+  seen.check_unchanged(Offer(seen.value.id, saved, Revision(db, seen.value.id).steps))
   saved
 }
 
@@ -209,6 +209,7 @@ spec fn may_answer(db: State, user: User, now: Moment, offer: Offer, status: Sta
   db.jobs.row(offer.id) is some(saved)
     and (saved.performer_id, saved.status, user.role) == (user.id, status, 0)
     and jobs.shows(offer, offer.id, saved)
+    and offer.steps == db.history.count_by(it => it.job, offer.id)
     and saved.day() >= calendar.today(db.time_zone, now)
 }
 

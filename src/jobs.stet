@@ -15,13 +15,14 @@ pub type Stage = job.Stage
 pub type Action = job.Action
 
 // All that a decision about a job depends on. The page sends this back in place of an id, and the
-// mutation refuses if any of it has changed since the person saw it.
-pub data Offer { key id: Text, terms: Terms, points: Int, status: Status }
+// mutation refuses if any of it has changed since the person saw it. `steps` is as in a Revision,
+// and lets a performer's answer be refused even if the job has been changed back.
+pub data Offer { key id: Text, terms: Terms, points: Int, status: Status, steps: Int }
 
-pub fn Offer.new(id: Str, saved: Job) -> Offer {
-  claim shows(result, id, saved)
+pub fn Offer.new(id: Str, saved: Job, steps: Int) -> Offer {
+  claim shows(result, id, saved) and result.steps == steps
 
-  Offer { id, terms: saved.terms, points: saved.points, status: saved.status }
+  Offer { id, terms: saved.terms, points: saved.points, status: saved.status, steps }
 }
 
 // The claims go by this, and not by `Offer.new`, which could leave out the same part on both sides.
@@ -65,9 +66,10 @@ pub fn card(db: State, user: User, open: OpenDays, id: Str, saved: Job) -> JobCa
   claim if succeeds { is_card_of(result, db, open.today, id, saved) }
 
   stage = saved.stage(open.today)
+  revision = Revision(db, id)
   JobCard {
-    offer: Offer(id, saved),
-    revision: Revision(db, id),
+    offer: Offer(id, saved, revision.steps),
+    revision,
     performer_id: saved.performer_id,
     performer: account.name_of(db, saved.performer_id),
     manager: account.name_of(db, saved.manager_id),
@@ -83,6 +85,7 @@ pub spec fn is_card_of(shown: JobCard, db: State, today: Int, id: Str, saved: Jo
   shows(shown.offer, id, saved)
     and shown.revision.id == id
     and is_current(shown.revision, db)
+    and shown.offer.steps == shown.revision.steps
     and shown.performer_id == saved.performer_id
     and (shown.stage is :accepted | :done) == (saved.status == :accepted)
     and (shown.fit is not none) == (saved.status == :proposed and saved.day() >= today)

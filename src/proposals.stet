@@ -81,7 +81,7 @@ export mutation move(user: User, edit db: State, edit tx: Tx, seen: Seen<Offer>,
   access.check_is_manager(user)
   id = seen.value.id
   saved = access.job_to(db, user, id, :change, calendar.today(db.time_zone, tx.now))
-  seen.check_unchanged(Offer(id, saved))
+  check_unchanged(seen, saved)
   propose_again(edit db, edit tx, id, saved, job.Terms { ..saved.terms, date })
 }
 
@@ -97,9 +97,14 @@ export mutation cancel(user: User, edit db: State, edit tx: Tx, seen: Seen<Offer
   access.check_is_manager(user)
   id = seen.value.id
   saved = access.job_to(db, user, id, :cancel, calendar.today(db.time_zone, tx.now))
-  seen.check_unchanged(Offer(id, saved))
+  check_unchanged(seen, saved)
   canceled = Job { ..saved, status: :canceled, asked_date: none }
   bookings.save(edit db, edit tx, id, canceled, :cancel, note: note)
+}
+
+// A manager acts on the job as it stands, however many steps it took to get there.
+fn check_unchanged(seen: Seen<Offer>, saved: Job) {
+  seen.check_unchanged(Offer(seen.value.id, saved, seen.value.steps))
 }
 
 // The user is the job's manager or an admin, and the job isn't canceled, under way or done.

@@ -2,6 +2,7 @@
 // import that file here.
 import calls { CallError }
 import site
+import ../../src/answers
 import ./layout { Layout }
 import ./account_screen
 import ./board_screen
@@ -14,9 +15,19 @@ import ./new_entry_screen
 import ./people_screen
 import ./performer_screen
 import ./propose_screen
+import ./reading
 import ./reset_screens
 import ./schedule_screen
 import ./sign_in { SignInForm }
+
+// No button answers a proposal but through the code that knows whether she has read it.
+claim before Server.answers.accept(seen) {
+  any reading.as_read(_) returned card { seen.value == card.offer }
+}
+
+claim before Server.answers.decline(seen, _, _) {
+  any reading.as_read(_) returned card { seen.value == card.offer }
+}
 
 // The page's settings, which an ordinary app leaves as they are.
 const config = site.Config {}

@@ -8,9 +8,11 @@ import ../../src/answers
 import ../../src/jobs { JobCard }
 import ../../src/proposals
 import ./layout { Field }
+import ./reading
 import ./words
 
 pub view JobActions(card: JobCard) {
+  <reading.NoticeChanges key={card.offer.id} card={card}/>
   <div class="row">
     if card.actions.has(:accept) { <Answer card={card}/> }
     if card.actions.has(:withdraw) { <Withdraw card={card}/> }
@@ -21,7 +23,6 @@ pub view JobActions(card: JobCard) {
 }
 
 view Answer(card: JobCard) {
-  live decision = calls.deciding_on(card.offer)
   live title = card.offer.terms.title
   var is_declining = false
 
@@ -31,21 +32,20 @@ view Answer(card: JobCard) {
       aria-label="Accept {@title}"
       on.click={
         message: Text = "You've accepted “{@title}”."
-        await Server.answers.accept(@decision.seen)
+        await reading.accept(card)
         toasts.show(message, kind: :success)
       }
     >
       "Accept"
     </button>
   } else if card.fit?.nearest is some(date) {
-    <button on.click={await Server.answers.decline(@decision.seen, date, "")}>
-      "Ask for {words.day(date)}"
-    </button>
+    <button on.click={await reading.decline(card, date, "")}>"Ask for {words.day(date)}"</button>
   }
   <button aria-label="Decline {@title}" on.click={@is_declining = true}>"Decline"</button>
   if @is_declining {
     <dialog.Dialog aria-label="Decline this job" on.close={@is_declining = false}>
-      <form on.submit={await Server.answers.decline(@decision.seen, form)}>
+      // allow(unchecked-edit): The fields start blank, and `reading` sends the job as it was read.
+      <form on.submit={await reading.decline(card, form)}>
         <h2>"Decline “{@title}”?"</h2>
         <ReplyFields manager={card.manager}/>
         <footer>
