@@ -2,6 +2,8 @@
 import test_tabs { BrowserTab, css }
 import server/scenarios { TestClient, becomes_true, wait }
 import ./answers
+import ./days_off
+import ./inbox
 import ./helpers {
   add_own, book, chat, new_manager, new_performer, offer_job, rewrite, seen_by, stage_of,
 }
@@ -86,6 +88,68 @@ test "an answer to a job as it was is refused, even if the job has since been ch
     for answering in [Server.answers.accept(as_read), Server.answers.decline(as_read, none, "")] {
       expect luna.send(answering) fails e and e.code == "changed_elsewhere"
     }
+  })
+}
+
+// ## "Accept all that fit"
+
+const accept_all = "Accept all that fit"
+
+fn is_told_of_all(tab: BrowserTab) -> Bool {
+  tab.has_text(css("body"), "Your proposals have changed, so none was accepted.")
+}
+
+fn expect_to_be_stopped(luna: TestClient, tab: BrowserTab) {
+  waiting = luna.send(Server.inbox.waiting())
+  tab.click(accept_all)
+  expect luna.send(Server.inbox.waiting()) == waiting and is_told_of_all(tab)
+}
+
+test "clearing a day off stops Accept all only if that day's job was changed meanwhile" {
+  play(() => {
+    (mori, luna) = (new_manager("Mori"), new_performer("Luna", 14))
+    luna.send(Server.days_off.mark(march(5), march(5), ""))
+    ids = [5, 11, 18].map(day => offer_job(mori, luna, day, 2))
+    (tab, is_changed) = (luna.open_tab("/"), each(true, false))
+    if is_changed { rewrite(mori, ids[0], chat(5, 12)) }
+    wait(3s)
+    tab.click("Clear the day off on Fri, Mar 5")
+    if is_changed { expect_to_be_stopped(luna, tab) }
+    tab.click(accept_all)
+    expect tab.is_visible("Accepted 3 jobs, {if is_changed { 16 } else { 6 }} points.")
+  })
+}
+
+test "Accept all is stopped once by a change that was made before the button appeared" {
+  play(() => {
+    (mori, luna) = (new_manager("Mori"), new_performer("Luna", 14))
+    id = offer_job(mori, luna, 5, 2)
+    tab = luna.open_tab("/")
+    rewrite(mori, id, chat(5, 12))
+    expect becomes_true(10s, () => tab.is_visible("12 points"))
+    _ = offer_job(mori, luna, 13, 2)
+    expect becomes_true(10s, () => tab.is_visible(accept_all))
+    expect_to_be_stopped(luna, tab)
+    tab.click(accept_all)
+    expect tab.is_visible("Accepted 2 jobs, 14 points.")
+  })
+}
+
+test "Accept all is stopped once by a change or a new proposal that came during her own Accept" {
+  play(() => {
+    (mori, luna) = (new_manager("Mori"), new_performer("Luna", 14))
+    ids = [4, 11, 18].map(day => offer_job(mori, luna, day, 2, title: "March {day}"))
+    (tab, is_added) = (luna.open_tab("/"), each(false, true))
+    tab.set_network(each(:late_request(1s), :late_reply(1s)), only: "accept")
+    tab.click("Accept March 4")
+    if is_added { _ = offer_job(mori, luna, 25, 12) } else { rewrite(mori, ids[1], chat(11, 12)) }
+    wait(3s)
+    expect stage_of(luna, ids[0]) == :accepted
+    expect_to_be_stopped(luna, tab)
+    tab.click(accept_all)
+    expect tab.is_visible(
+      if is_added { "Accepted 3 jobs, 16 points." } else { "Accepted 2 jobs, 14 points." }
+    )
   })
 }
 
