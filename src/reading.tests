@@ -9,6 +9,7 @@ import ./helpers {
 }
 import ./job { Action, Stage }
 import ./jobs
+import ./proposals
 import ./main { march, play }
 
 with scenarios, test_tabs
@@ -157,7 +158,7 @@ test "Accept all is stopped once by a change or a new proposal that came during 
 // Luna has a week for each job, with own work of 8 points on the day before it. So at 8 points a
 // job doesn't fit, and she's offered another date.
 
-type Week = Int where 0 <= it <= 2
+type Week = Int where 0 <= it <= 3
 type Score = Int where it == 2 or it == 4 or it == 8
 
 // A manager's change is drawn before her next move, or it may not be, or it comes while a save of
@@ -167,30 +168,46 @@ type Timing = drawn | sudden | during_her_save
 type Move =
   | change(week: Week, points: Score, timing: Timing)
   | change_and_change_back(week: Week, timing: Timing)
+  | propose(points: Score, timing: Timing)
+  | cancel(week: Week)
+  | press_all(is_repeated: Bool)
   | press_first_button(week: Week)
   | press_decline(week: Week)
   | toggle_day_off(week: Week)
   | look_away
   | follow_link(week: Week)
 
-// `is_changed` says that a manager changed it on her screen, and that no press was stopped since.
-data Watched { id: Text, points: Int = 2, stage: Stage = :waiting, is_changed: Bool = false }
+// `is_changed` says that a manager changed it on her screen, and `is_new` that it appeared there.
+// Each lasts until it has stopped a press.
+data Watched {
+  id: Text,
+  points: Int = 2,
+  stage: Stage = :waiting,
+  is_changed: Bool = false,
+  is_new: Bool = false,
+}
 
-// `opened` is the week whose job's own screen she's on, or none on her schedule.
+// `opened` is the week whose job's own screen she's on, or none on her schedule. `is_disturbed`
+// says that a manager has done something since she came there, or since Accept all was stopped.
 data Session {
   mori: TestClient,
   luna: TestClient,
   tab: BrowserTab,
   jobs: List<Watched>,
   opened: Week? = none,
+  is_disturbed: Bool = false,
 }
 
 fn day_in(week: Int) -> Int { 5 + 7 * week }
 
 // Whether her screen has buttons for that job.
 fn Session.shows(self, week: Week) -> Bool {
-  stage = @jobs[week].stage
-  if @opened is none { stage == :waiting } else { @opened == week and stage != :declined }
+  stage = @jobs.get(week)?.stage else return false
+  if @opened is none {
+    stage == :waiting
+  } else {
+    @opened == week and stage is :waiting | :accepted
+  }
 }
 
 fn Session.button(self, week: Week, position: Str) -> Text {
@@ -198,23 +215,52 @@ fn Session.button(self, week: Week, position: Str) -> Text {
   css("article{card} .row > button:{position}-of-type")
 }
 
-fn Session.change(edit self, week: Week, scores: [Int], timing: Timing) {
-  is_saving = timing == :during_her_save and @opened is none
-  if is_saving {
-    @tab.set_network(:late_request(1s), only: "limits/set")
-    @tab.click("Save limit")
-  }
+fn Session.begin_save(self, timing: Timing) {
+  if timing != :during_her_save or @opened is not none { return }
+  @tab.set_network(:late_request(1s), only: "limits/set")
+  @tab.click("Save limit")
+}
 
+fn Session.can_change(self, week: Week) -> Bool {
+  week < @jobs.size and @jobs[week].stage != :canceled
+}
+
+fn Session.change(edit self, week: Week, scores: [Int], timing: Timing) {
+  @begin_save(timing)
   for points in scores {
     rewrite(@mori, @jobs[week].id, chat(day_in(week), points))
     if points == @jobs[week].points and @jobs[week].stage != :declined { continue }
     if @shows(week) { @jobs[week].is_changed = true }
     is_appearing = @jobs[week].stage != :waiting
-    (@jobs[week].points, @jobs[week].stage) = (points, :waiting)
+    if is_appearing { @jobs[week].is_new = true }
+    (@jobs[week].points, @jobs[week].stage, @is_disturbed) = (points, :waiting, true)
     if timing == :drawn or is_appearing { wait(3s) }
   }
 
-  if is_saving { wait(3s) }
+  if timing == :during_her_save { wait(3s) }
+}
+
+fn Session.shown_as_fitting(self) -> List<Int> {
+  List
+    .filled_by(@jobs.size, week => week)
+    .filter(week => @shows(week) and @tab.texts(@button(week, "first")) == ["Accept"])
+}
+
+fn Session.press_all(edit self) {
+  if not @tab.is_visible(accept_all) { return }
+  fitting = @shown_as_fitting()
+  is_unread = fitting.any(week => @jobs[week].is_changed or @jobs[week].is_new)
+  @tab.click(accept_all)
+  if is_told_of_all(@tab) {
+    expect is_unread or @is_disturbed
+    @is_disturbed = false
+    for week in @shown_as_fitting() {
+      (@jobs[week].is_changed, @jobs[week].is_new) = (false, false)
+    }
+  } else {
+    expect not is_unread
+    for week in fitting { @jobs[week].stage = :accepted }
+  }
 }
 
 fn Session.answer(edit self, week: Week, is_by_dialog: Bool) {
@@ -236,12 +282,32 @@ fn Session.answer(edit self, week: Week, is_by_dialog: Bool) {
 
 fn Session.make(edit self, move: Move) {
   match move {
-    :change(week, points, timing) => @change(week, [points], timing)
-    :change_and_change_back(week, timing) => @change(week, [7, @jobs[week].points], timing)
+    :change(week, points, timing) => if @can_change(week) { @change(week, [points], timing) }
+    :change_and_change_back(week, timing) => {
+      if @can_change(week) { @change(week, [7, @jobs[week].points], timing) }
+    }
+    :propose(points, timing) => {
+      if @jobs.size == 4 { return }
+      @begin_save(timing)
+      id = offer_job(@mori, @luna, day_in(@jobs.size), points)
+      @jobs.push(Watched { id, points, is_new: true })
+      @is_disturbed = true
+      wait(3s)
+    }
+    :cancel(week) => {
+      if not @can_change(week) { return }
+      @mori.send(Server.proposals.cancel(seen_by(@mori, @jobs[week].id), ""))
+      (@jobs[week].stage, @is_disturbed) = (:canceled, true)
+      wait(3s)
+    }
+    :press_all(is_repeated) => {
+      @press_all()
+      if is_repeated { @press_all() }
+    }
     :press_first_button(week) => @answer(week, is_by_dialog: false)
     :press_decline(week) => @answer(week, is_by_dialog: true)
     :toggle_day_off(week) => {
-      if @opened is not none or @jobs[week].stage == :accepted { return }
+      if @opened is not none or @jobs.get(week)?.stage == :accepted { return }
       wait(3s)
       @tab.click(css(".calendar li:nth-child({day_in(week)}) .day-foot button"))
       if @tab.is_visible("Mark as off") { @tab.click("Mark as off") }
@@ -256,7 +322,8 @@ fn Session.make(edit self, move: Move) {
       wait(3s)
       if @opened is not none {
         @tab.click("My schedule")
-        @opened = none
+        (@opened, @is_disturbed) = (none, false)
+        for edit watched in @jobs { watched.is_new = false }
       } else if @shows(week) {
         @tab.click(css(".proposal a[href='/jobs/{@jobs[week].id}']"))
         @opened = week
@@ -266,13 +333,15 @@ fn Session.make(edit self, move: Move) {
 }
 
 test "a press is stopped once, and she's told, just when a manager has changed what it answers" (
+  at_first: Week,
   moves: [Move; 20],
 ) {
   set_time_limit(5m)
   play(() => {
     (mori, luna) = (new_manager("Mori"), new_performer("Luna", 14))
-    for week in 0..3 { _ = add_own(luna, day_in(week) - 1, 8) }
-    jobs = List.filled_by(3, week => Watched { id: offer_job(mori, luna, day_in(week), 2) })
+    for week in 0..4 { _ = add_own(luna, day_in(week) - 1, 8) }
+    jobs =
+      List.filled_by(at_first + 1, week => Watched { id: offer_job(mori, luna, day_in(week), 2) })
     var session = Session { mori, luna, tab: luna.open_tab("/"), jobs }
     for move in moves {
       session.make(move)
