@@ -74,7 +74,9 @@ People who leave:
 - It's for the proposals that the screen showed as fitting, from any manager, and today's too. Any other goes on waiting and gains no step, even if it has arrived or come to fit since.
 - They're accepted soonest first, and on one day in the order that they were first proposed. So an earlier small job can take the room of a later large one, and a performer who wants the large one accepts it alone first. Each becomes an ordinary accepted job, with its own Accept in its history.
 - The message is as in "Accepted 3 jobs, 12 points." If any had no room by its turn, or its day had been marked off, it goes on waiting too, and the message adds how many those are.
-- If one of them has been changed, canceled or answered since the screen showed it, or its day has passed, nothing is accepted. The performer is told, and can press again. The next press is stopped in the same way when someone else changes which proposals an open screen shows as fitting.
+- If one of them has been changed, canceled or answered since the screen showed it, or its day has passed, nothing is accepted. The performer is told, and can press again.
+- A press is stopped once in the same way if any that it would accept was changed on the open screen, or has appeared there. That's so whether or not it fitted then or the button was there, and even during a save of the performer's own. The stop counts as telling them of each proposal that fits, and so does a stopped press of that job's own button.
+- It's also stopped once if someone else changes in any other way which proposals fit, as by canceling a job, unless that brought the button or came during the performer's own save.
 
 Own work, which is the streams and practice that a performer schedules for themselves:
 - A performer who has a limit adds it from the top of their schedule. An entry has a title, date, kind, hours and extra points, bounded and scored as a job's are. It has no manager or history, and isn't in the list of jobs.

@@ -2,6 +2,7 @@
 import calls { Seen }
 import time { Date }
 import server/backend { Tx, User }
+import ../share/refusals
 import ./access
 import ./bookings
 import ./calendar
@@ -103,8 +104,7 @@ fn check_as_read(db: State, user: User, now: Moment, seen: Seen<List<Revision>>)
     invariant every i in 0..at { is_as_read(db, user, now, seen.value[i]) }
 
     if access.job(db, user, shown.id).stage(today) != :waiting or Revision(db, shown.id) != shown {
-      message = "Your proposals have changed, so none was accepted. Look them over, and try again."
-      fail calls.invalid(message).with_code("changed_elsewhere")
+      fail refusals.proposals_changed()
     }
   }
 }

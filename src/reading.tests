@@ -154,6 +154,56 @@ test "Accept all is stopped once by a change or a new proposal that came during 
   })
 }
 
+test "a change stops one press, and the next goes through even if it's of the other button" {
+  play(() => {
+    (mori, luna) = (new_manager("Mori"), new_performer("Luna", 14))
+    ids = [4, 11].map(day => offer_job(mori, luna, day, 2, title: "March {day}"))
+    tab = luna.open_tab("/")
+    rewrite(mori, ids[1], chat(11, 12))
+    expect becomes_true(10s, () => tab.is_visible("12 points"))
+    (first, second) = each((accept_all, "Accept Chat"), ("Accept Chat", accept_all))
+    tab.double_click(first)
+    expect ids.all(id => stage_of(luna, id) == :waiting)
+    tab.click(second)
+    expect stage_of(luna, ids[1]) == :accepted
+  })
+}
+
+test "a press that never got through has told her nothing, so the next is still stopped" {
+  play(() => {
+    (mori, luna) = (new_manager("Mori"), new_performer("Luna", 14))
+    ids = [4, 11].map(day => offer_job(mori, luna, day, 2, title: "March {day}"))
+    (tab, button) = (luna.open_tab("/"), each(accept_all, "Accept Chat"))
+    rewrite(mori, ids[1], chat(11, 12))
+    expect becomes_true(10s, () => tab.is_visible("12 points"))
+    tab.set_network(:offline)
+    tab.click(button)
+    wait(1m)
+    tab.set_network(:ok)
+    wait(1m)
+    tab.click(button)
+    expect stage_of(luna, ids[1]) == :waiting and (is_told(tab) or is_told_of_all(tab))
+    tab.click(button)
+    expect stage_of(luna, ids[1]) == :accepted
+  })
+}
+
+test "Accept all is stopped once if a manager cancels a proposal, or a job that was in one's way" {
+  play(() => {
+    (mori, luna) = (new_manager("Mori"), new_performer("Luna", 14))
+    in_the_way = book(mori, luna, 25, 13)
+    ids = [4, 11, 18, 26].map(day => offer_job(mori, luna, day, 2))
+    tab = luna.open_tab("/")
+    (canceled, message) =
+      each((ids[0], "Accepted 2 jobs, 4 points."), (in_the_way, "Accepted 4 jobs, 8 points."))
+    mori.send(Server.proposals.cancel(seen_by(mori, canceled), ""))
+    wait(3s)
+    expect_to_be_stopped(luna, tab)
+    tab.click(accept_all)
+    expect tab.is_visible(message)
+  })
+}
+
 // ## Random sessions
 // Luna has a week for each job, with own work of 8 points on the day before it. So at 8 points a
 // job doesn't fit, and she's offered another date.

@@ -20,13 +20,13 @@ import ./reset_screens
 import ./schedule_screen
 import ./sign_in { SignInForm }
 
-// No button answers a proposal but through the code that knows whether she has read it.
+// Any button that accepts or declines one job sends it as the performer last read it.
 claim before Server.answers.accept(seen) {
-  any reading.as_read(_) returned card { seen.value == card.offer }
+  any reading.answering.as_read(_) returned card { seen.value == card.offer }
 }
 
 claim before Server.answers.decline(seen, _, _) {
-  any reading.as_read(_) returned card { seen.value == card.offer }
+  any reading.answering.as_read(_) returned card { seen.value == card.offer }
 }
 
 // The page's settings, which an ordinary app leaves as they are.

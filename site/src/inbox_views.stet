@@ -1,22 +1,20 @@
 // What's waiting for a performer's answer, or for a manager's next step.
-import calls
 import widgets/relative_time { RelativeTime }
 import widgets/toasts
-import ../../src/answers
 import ../../src/inbox { FollowUp, News }
 import ../../src/jobs { JobCard }
 import ./fit_view { FitSummary }
 import ./job_actions { JobActions }
 import ./job_parts { JobFacts }
+import ./reading
 import ./words
 
 pub view Proposals(cards: [JobCard]) {
-  live fitting = cards.filter(card => card.fit?.verdict == :fits).map(card => card.revision)
-  live decision = calls.deciding_on(@fitting)
+  live answering = reading.answering(cards)
 
   fn accept_all() {
-    sent = @fitting.size
-    accepted = await Server.answers.accept_all(@decision.seen)
+    sent = @answering.fitting.size
+    accepted = await @answering.accept_all()
     message: Text =
       "Accepted {accepted.jobs.with_noun("job", "jobs")}, {words.points(accepted.points)}."
     if accepted.jobs == sent {
@@ -31,19 +29,19 @@ pub view Proposals(cards: [JobCard]) {
   <div class="stack">
     <div class="row heading">
       <h2>"Waiting for your answer"</h2>
-      if @fitting.size >= 2 {
+      if @answering.fitting.size >= 2 {
         <button on.click={await accept_all()}>"Accept all that fit"</button>
       }
     </div>
     if cards.is_empty() {
       <p class="empty">"Nothing is waiting. New proposals will appear here."</p>
     }
-    for card in cards key card.offer.id { <Proposal card={card}/> }
+    for card in cards key card.offer.id { <Proposal card={card} answering={@answering}/> }
   </div>
 }
 
 // The brief is shown whole, since accepting agrees to it.
-view Proposal(card: JobCard) {
+view Proposal(card: JobCard, answering: reading.answering) {
   live terms = card.offer.terms
 
   <article class="card proposal">
@@ -55,7 +53,7 @@ view Proposal(card: JobCard) {
     </div>
     if not @terms.brief.is_blank() { <p class="brief">{@terms.brief}</p> }
     if card.fit is some(fit) {
-      <FitSummary fit={fit}><JobActions card={card}/></FitSummary>
+      <FitSummary fit={fit}><JobActions card={card} answering={answering}/></FitSummary>
     }
   </article>
 }

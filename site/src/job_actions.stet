@@ -11,10 +11,10 @@ import ./layout { Field }
 import ./reading
 import ./words
 
-pub view JobActions(card: JobCard) {
-  <reading.NoticeChanges key={card.offer.id} card={card}/>
+// A screen that only managers see needs no `answering`.
+pub view JobActions(card: JobCard, answering: reading.answering? = none) {
   <div class="row">
-    if card.actions.has(:accept) { <Answer card={card}/> }
+    if card.actions.has(:accept) and answering is some(it) { <Answer card={card} answering={it}/> }
     if card.actions.has(:withdraw) { <Withdraw card={card}/> }
 
     // An answer starts these afresh, since the manager's next press is a reply to it.
@@ -22,7 +22,7 @@ pub view JobActions(card: JobCard) {
   </div>
 }
 
-view Answer(card: JobCard) {
+view Answer(card: JobCard, answering: reading.answering) {
   live title = card.offer.terms.title
   var is_declining = false
 
@@ -32,20 +32,20 @@ view Answer(card: JobCard) {
       aria-label="Accept {@title}"
       on.click={
         message: Text = "You've accepted “{@title}”."
-        await reading.accept(card)
+        await answering.accept(card)
         toasts.show(message, kind: :success)
       }
     >
       "Accept"
     </button>
   } else if card.fit?.nearest is some(date) {
-    <button on.click={await reading.decline(card, date, "")}>"Ask for {words.day(date)}"</button>
+    <button on.click={await answering.decline(card, date, "")}>"Ask for {words.day(date)}"</button>
   }
   <button aria-label="Decline {@title}" on.click={@is_declining = true}>"Decline"</button>
   if @is_declining {
     <dialog.Dialog aria-label="Decline this job" on.close={@is_declining = false}>
-      // allow(unchecked-edit): The fields start blank, and `reading` sends the job as it was read.
-      <form on.submit={await reading.decline(card, form)}>
+      // allow(unchecked-edit): The fields start blank, and `answering` sends the job as it was read.
+      <form on.submit={await answering.decline(card, form)}>
         <h2>"Decline “{@title}”?"</h2>
         <ReplyFields manager={card.manager}/>
         <footer>

@@ -5,6 +5,7 @@ import ./fit_view { FitDiagram, FitSummary }
 import ./job_actions { JobActions }
 import ./job_parts { JobFacts, StageBadge }
 import ./layout { Shell }
+import ./reading
 import ./words
 
 view JobScreen(id: Text) at "/jobs/{id}" in Shell {
@@ -12,6 +13,7 @@ view JobScreen(id: Text) at "/jobs/{id}" in Shell {
   live history = await Server.jobs.history(id)
   live has_left = await Server.jobs.has_performer_left(id)
   live terms = @card.offer.terms
+  live answering = reading.answering([@card])
 
   <title>{@terms.title}</title>
   <div class="job-page">
@@ -40,7 +42,10 @@ view JobScreen(id: Text) at "/jobs/{id}" in Shell {
           "This job's day has begun, so it can't be changed or canceled. If it's off, {@card.performer} has to withdraw before midnight."
         </p>
       }
-      <JobActions card={if @has_left { without_change(@card) } else { @card }}/>
+      <JobActions
+        card={if @has_left { without_change(@card) } else { @card }}
+        answering={@answering}
+      />
       <h2>"History"</h2>
       <ol class="history">
         for i, event in @history key i { <HistoryRow event={event}/> }

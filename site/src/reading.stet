@@ -5,50 +5,90 @@
 // change that came during one of their own saves, and one that's over ten minutes old.
 import calls { CallError, Seen }
 import time { Date }
-import ../../src/answers
+import ../../share/refusals
+import ../../src/answers { Tally }
 import ../../src/days_off { Note }
-import ../../src/jobs { JobCard, Offer }
+import ../../src/jobs { JobCard, Offer, Revision }
 
 // The jobs whose changes they haven't been told of, by id. These last from one screen to the next.
 var before_change = Map<Text, JobCard>()
 
-// Draw this wherever the job can be answered. Only a manager's step leaves a job waiting.
-pub view NoticeChanges(card: JobCard) {
-  var last = card
+// Follows the jobs that a screen shows, and answers them.
+pub helper answering(cards: [JobCard]) {
+  var shown = by_id(cards)
+  var appeared = Set<Text>()
+  pub live fitting = cards.filter(card => fits(card))
 
+  // Only a manager's step leaves a job waiting.
   task follow {
-    restart on card
+    restart on cards
 
-    had_buttons = @last.actions.has(:accept) or @last.actions.has(:withdraw)
-    if had_buttons and card.stage == :waiting and card.revision != @last.revision {
-      @before_change[card.offer.id] = @last
+    for card in cards {
+      was = @shown.get(card.offer.id) else {
+        @appeared.add(card.offer.id)
+        continue
+      }
+
+      had_buttons = was.actions.has(:accept) or was.actions.has(:withdraw)
+      if had_buttons and card.stage == :waiting and card.revision != was.revision {
+        @before_change[card.offer.id] = was
+      }
     }
 
-    @last = card
+    @shown = by_id(cards)
+  }
+
+  // This catches what else can change the list, such as a job that's canceled. It comes after
+  // `follow`, so that it isn't given a change which that is about to hide.
+  live decision = calls.deciding_on(@fitting.map(card => revision_read(card)))
+
+  pub fn as_read(card: JobCard) -> JobCard { @before_change.get(card.offer.id) else card }
+
+  // allow(unchecked-edit): `as_read` undoes what a refresh has changed.
+  fn seen_offer(card: JobCard) -> Seen<Offer> { Seen.of(as_read(card).offer) }
+
+  // Every job has a step, so the server refuses one of which none was read.
+  fn revision_read(card: JobCard) -> Revision {
+    id = card.offer.id
+    if @appeared.has(id) { Revision { id, steps: 0 } } else { as_read(card).revision }
+  }
+
+  pub fn accept(card: JobCard) {
+    await Server.answers.accept(seen_offer(card)) catch error {
+      if await is_about_change(error) { note_telling(card.offer.id) }
+      fail error
+    }
+  }
+
+  pub fn decline(card: JobCard, asked_date: Date?, note: Note) {
+    await Server.answers.decline(seen_offer(card), asked_date, note) catch error {
+      if await is_about_change(error) { note_telling(card.offer.id) }
+      fail error
+    }
+  }
+
+  pub fn accept_all() -> Tally {
+    await Server.answers.accept_all(@decision.seen) catch error {
+      if not await is_about_change(error) { fail error }
+      for id, card in @shown {
+        if fits(card) { note_telling(id) }
+      }
+
+      fail refusals.proposals_changed()
+    }
+  }
+
+  fn note_telling(id: Str) {
+    _ = @before_change.swap_remove(id)
+    _ = @appeared.swap_remove(id)
   }
 }
 
-pub fn as_read(card: JobCard) -> JobCard { @before_change.get(card.offer.id) else card }
-
-// allow(unchecked-edit): `as_read` undoes what a refresh has changed.
-fn seen_offer(card: JobCard) -> Seen<Offer> { Seen.of(as_read(card).offer) }
-
-pub fn accept(card: JobCard) {
-  await Server.answers.accept(seen_offer(card)) catch error {
-    await note_refusal(error, card)
-    fail error
-  }
+// A refusal may bring the change with it, so this waits until `follow` has seen that.
+fn is_about_change(error: CallError) -> Bool {
+  await next_draw()
+  error.code == "changed_elsewhere"
 }
 
-pub fn decline(card: JobCard, asked_date: Date?, note: Note) {
-  await Server.answers.decline(seen_offer(card), asked_date, note) catch error {
-    await note_refusal(error, card)
-    fail error
-  }
-}
-
-fn note_refusal(error: CallError, card: JobCard) {
-  if error.code != "changed_elsewhere" { return }
-  await next_draw()  // The refusal may have brought the change with it.
-  _ = @before_change.swap_remove(card.offer.id)
-}
+fn fits(card: JobCard) -> Bool { card.fit?.verdict == :fits }
+fn by_id(cards: [JobCard]) -> Map<Text, JobCard> { Map.of(cards, card => (card.offer.id, card)) }
