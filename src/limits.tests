@@ -1,7 +1,8 @@
-import test_tabs
+import test_tabs { BrowserTab, css }
 import server/scenarios { TestClient, anonymous }
 import ./account { signed_in }
 import ./board
+import ./helpers { new_manager, new_performer }
 import ./main { play }
 import ./people { invited }
 
@@ -62,5 +63,35 @@ test "a performer chooses their limit on the page, and is told of a mistake"
     tab.type("Points in any three days", "8")
     tab.click("Save limit")
     expect limit_of(luna) == 8 and tab.is_visible("Limit 8")
+  })
+}
+
+// ## A limit that isn't saved
+
+const box = "Points in any three days"
+
+fn warnings(tab: BrowserTab) -> List<Text> { tab.texts(css(".card .alert")) }
+
+test "a limit that's typed says that it isn't saved, after a reload too, until it is"
+    with scenarios, test_tabs {
+  play(() => {
+    (mori, luna) = (new_manager("Mori"), new_performer("Luna", 14))
+    tab = luna.open_tab("/")
+    expect warnings(tab) == []
+    tab.type(box, "6")
+    expect warnings(tab) == ["Not saved. Your limit is still 14."]
+    tab.reload()
+    expect tab.value(box) == "6" and warnings(tab) == ["Not saved. Your limit is still 14."]
+    tab.click("Save limit")
+    expect warnings(tab) == [] and mori.open_tab("/board").is_visible("Limit 6")
+  })
+}
+
+test "a first limit that's typed says just that it isn't saved" with scenarios, test_tabs {
+  play(() => {
+    tab = invited("Luna").0.open_tab("/")
+    expect warnings(tab) == []
+    tab.type(box, each("6", "0", "1000"))
+    expect warnings(tab) == ["Not saved."]
   })
 }
