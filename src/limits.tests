@@ -1,5 +1,5 @@
 import test_tabs { BrowserTab, css }
-import server/scenarios { TestClient, anonymous }
+import server/scenarios { TestClient, anonymous, wait }
 import ./account { signed_in }
 import ./board
 import ./helpers { new_manager, new_performer }
@@ -94,4 +94,72 @@ test "a first limit that's typed says just that it isn't saved" with scenarios, 
     tab.type(box, each("6", "0", "1000"))
     expect warnings(tab) == ["Not saved."]
   })
+}
+
+type Typing = blank | six | fourteen | padded_fourteen | too_high | fraction
+
+table typed_text(typing: Typing) -> Str {
+  :blank           => ""
+  :six             => "6"
+  :fourteen        => "14"
+  :padded_fourteen => "014"
+  :too_high        => "1000"
+  :fraction        => "6.5"
+}
+
+type Step =
+  | enter(Typing)
+  | save
+  | save_offline
+  | save_elsewhere(is_six: Bool)
+  | reload
+  | leave_and_go_back
+  | leave_and_return
+
+test "the box has the saved limit, or else the card says so and gives that" (
+  has_limit: Bool,
+  steps: [Step; 8],
+) with scenarios, test_tabs {
+  set_time_limit(2m)
+  play(() => {
+    (luna, _) = invited("Luna")
+    if has_limit { set_limit(luna, 14) }
+    tab = luna.open_tab("/")
+    for step in steps {
+      take_step(luna, tab, step)
+      shown = tab.value(box)
+      expected: List<Text> = if limit_of(luna) is some(saved) {
+        if shown.to_int() == saved { [] } else { ["Not saved. Your limit is still {saved}."] }
+      } else {
+        if shown.is_empty() { [] } else { ["Not saved."] }
+      }
+
+      expect warnings(tab) == expected
+    }
+  })
+}
+
+fn take_step(luna: TestClient, tab: BrowserTab, step: Step) {
+  match step {
+    :enter(typing) => tab.type(box, typed_text(typing))
+    :save => tab.click("Save limit")
+    :save_offline => {
+      tab.set_network(:offline)
+      tab.click("Save limit")
+      wait(40s)
+      tab.set_network(:ok)
+    }
+    :save_elsewhere(is_six) => set_limit(luna, if is_six { 6 } else { 9 })
+    :reload => tab.reload()
+    :leave_and_go_back => {
+      tab.click("Jobs")
+      tab.back()
+    }
+    :leave_and_return => {
+      tab.click("Jobs")
+      tab.click("My schedule")
+    }
+  }
+
+  wait(3s)
 }
