@@ -26,6 +26,7 @@ The voice:
 - A performer is only ever booked for the job that they read and accepted. If a manager changes anything about it, it's a proposal again.
 - If a manager changes a proposal while a performer's screen shows it, no button accepts or declines it until a press has been stopped and the performer has been told.
 - "Accept all that fit" never declines anything, and changes no limit, day off, own work or other performer's job. Its message gives the true number and points of the jobs that the press accepted.
+- A limit that isn't saved never looks as if it were.
 - Singing scores more than talking for the same time and the same extra points.
 - The date that's offered in place of one that doesn't fit is the nearest on which the job does fit, and is never in the past.
 
@@ -47,6 +48,7 @@ People who leave:
 - A day starts at the agency's midnight. An admin chooses its time zone, which is UTC until then.
 - Each kind of work has a fixed rate per hour, in share/scoring.stet. The manager adds points for a job that's harder than usual.
 - There's no default limit. A performer isn't on the board, and can't be proposed a job, until they've chosen one. It may be 0, for complete rest.
+- While the box for a limit differs from what's saved, its card says "Not saved. Your limit is still 14.", with their own number, or just "Not saved." if they have none yet. A reload keeps what was typed, with that notice.
 - A performer may lower their limit below what they've accepted. Those jobs stand, the stretches that are now over the limit are marked for them and for the managers, and nothing more can be accepted there.
 - To take off a day on which they've accepted a job, a performer first withdraws from it, so that its manager finds out.
 - Marking several days off keeps the notes that they have, and gives the new note to the rest. Marking one day alone with a note replaces its note, and clearing a day erases it.
