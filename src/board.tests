@@ -150,6 +150,31 @@ test "a day shows its room and its button exactly when the forms would take it" 
   })
 }
 
+const search_box = "Find a performer"
+const nine: List<Text> = ["Ann", "Ben", "Cy", "Dee", "Eve", "Flo", "Gus", "Hal", "Ivy"]
+
+fn names_on(tab: BrowserTab) -> List<Text> { tab.texts(css(".performer b")) }
+
+test "a search stays in sight when the board has become too small to offer one" with test_tabs {
+  play(() => {
+    (mori, performers) = (new_manager("Mori"), nine.map(name => new_performer(name, 10)))
+    tab = mori.open_tab("/board")
+    tab.type(search_box, "Ben")
+    signed_in("admin").send(Server.people.set_disabled(id_of(performers[8]), true))
+    wait(3s)
+    expect tab.is_visible(search_box) and tab.value(search_box) == "Ben"
+    expect names_on(tab) == ["Ben"]
+    tab.type(search_box, "")
+    wait(1s)
+    expect names_on(tab) == nine[..8]
+
+    // It doesn't go from under his fingers, but a board of eight doesn't begin with one.
+    expect tab.is_focused(search_box)
+    tab.reload()
+    expect not tab.is_visible(search_box) and names_on(tab) == nine[..8]
+  })
+}
+
 test "an empty board says what it's waiting for" with test_tabs {
   play(() => {
     _ = invited("Nia")
