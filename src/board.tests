@@ -175,6 +175,52 @@ test "a search stays in sight when the board has become too small to offer one" 
   })
 }
 
+table Searched | typed: Str {
+  nothing      | ""
+  one          | "Ben"
+  several      | "e"
+  spaced       | " Ben "
+  nobody       | "Zed"
+}
+
+type BoardStep = search(Searched) | come_or_go(pick: u8) | later | reload | leave_and_go_back
+
+test "the board hides a performer only by a search that's in sight" (steps: [BoardStep; 8])
+    with test_tabs {
+  set_time_limit(2m)
+  play(() => {
+    (admin, ids) = (signed_in("admin"), nine.map(name => id_of(new_performer(name, 10))))
+    tab = admin.open_tab("/board")
+    var is_here = [true; 9]
+    for step in steps {
+      match step {
+        :search(searched) => if tab.is_visible(search_box) { tab.type(search_box, searched.typed) }
+        :come_or_go(pick) => {
+          admin.send(Server.people.set_disabled(ids[pick % 3], is_here[pick % 3]))
+          is_here[pick % 3] = not is_here[pick % 3]
+        }
+        :later => tab.click("Later")
+        :reload => tab.reload()
+        :leave_and_go_back => {
+          tab.click("Jobs")
+          tab.back()
+        }
+      }
+
+      wait(3s)
+      typed: Text = if tab.is_visible(search_box) { tab.value(search_box) } else { "" }
+      var expected = List<Text>()
+      for i, name in nine {
+        if is_here[i] and name.lower_ascii().contains(typed.trim().lower_ascii()) {
+          expected.push(name)
+        }
+      }
+
+      expect names_on(tab) == expected
+    }
+  })
+}
+
 test "an empty board says what it's waiting for" with test_tabs {
   play(() => {
     _ = invited("Nia")
