@@ -18,6 +18,7 @@ Who may see what:
 - The note on a day off is seen only by the performer who wrote it.
 - Managers and admins learn nothing of own work but each day's total, and other performers learn nothing at all.
 - Only admins see email addresses, since a performer's may give away who is behind the character.
+- The board never filters by a search that can't be seen and cleared.
 
 The voice:
 - Nobody accepts a job that takes any three days in a row over their limit, counting their own work and the accepted work from every manager. Reaching the limit exactly is allowed.
@@ -53,6 +54,7 @@ People who leave:
 - To take off a day on which they've accepted a job, a performer first withdraws from it, so that its manager finds out.
 - Marking several days off keeps the notes that they have, and gives the new note to the rest. Marking one day alone with a note replaces its note, and clearing a day erases it.
 - On the board and the calendars, a waiting proposal names its manager, whether or not it fits. If the board is too wide for the screen, it says that the week goes on.
+- The board offers "Find a performer" when it has more than eight. Once it's been used, the box stays until they leave that screen, however few there then are.
 - A proposal holds no room. If two compete for the same room, the one that's accepted first gets it.
 - A manager may send a proposal that doesn't fit, since the performer may make room. Both are shown why it doesn't.
 - Jobs and days off can be from today to 365 days ahead, and the nearest date is looked for in that time. On other days, the board and the calendars show no room and no button.

@@ -18,6 +18,14 @@ view BoardScreen(edit week: WeekOffset = 0) at "/board" in Shell {
   live follow_ups = await Server.inbox.follow_ups()
   live columns = columns_of(@shown)
   live table = data_table.table(@shown.lanes, lane => lane.id, @columns, default_sort: "name")
+  var has_searched = false
+
+  // The box then stays, so that it's there to clear, and doesn't go as its last letter is deleted.
+  task keep_search {
+    run while not @table.shown_query.search.is_empty()
+
+    @has_searched = true
+  }
 
   <title>"Board"</title>
   <header>
@@ -33,7 +41,7 @@ view BoardScreen(edit week: WeekOffset = 0) at "/board" in Shell {
     <WeekNav offset={edit @week} step={1}/>
     <a class="button primary" href="/propose"><Icon name={icons.plus}/>"Propose a job"</a>
   </header>
-  if @shown.lanes.size > 8 {
+  if @shown.lanes.size > 8 or @has_searched {
     <data_table.Search table={@table} label="Find a performer"/>
   }
   if not @shown.lanes.is_empty() {
