@@ -1,4 +1,4 @@
-import test_tabs
+import test_tabs { css }
 import server/scenarios { wait }
 import ./account { signed_in }
 import ./answers
@@ -76,5 +76,21 @@ test "a search for a zone that's far longer than any name is refused" with scena
   play(() => {
     expect signed_in("admin").send(Server.agency.find_time_zones("é".repeat(20_000))) fails e
       and e.kind is :invalid
+  })
+}
+
+test "a search for a zone ignores spaces at its ends" with scenarios, test_tabs {
+  play(() => {
+    tab = signed_in("admin").open_tab("/people")
+    for (typed, zone) in [
+      ("Tokyo ", "Asia/Tokyo"),
+      (" Tokyo", "Asia/Tokyo"),
+      ("New York ", "America/New_York"),
+      ("Tokyo\u{3000}", "Asia/Tokyo"),  // A Japanese keyboard's space is wider.
+    ] {
+      tab.type("Time zone", typed)
+      wait(1s)
+      expect tab.texts(css("[role=option]")) == [zone]
+    }
   })
 }
