@@ -71,7 +71,7 @@ People who leave:
 - A performer's schedule lists what managers have changed or canceled in the last week. No mail is sent about jobs.
 - Changing the time zone can move "today". It's refused if anyone has an accepted job on the old date, the new one or one between, so a busy agency has to change it at an hour when both zones have the same date. Own work never holds it up.
 - While a form for a job or for own work waits for the server, it shows no verdict.
-- A search of over 8,000 bytes is refused.
+- A search ignores spaces at its ends. One of over 8,000 bytes is refused.
 
 "Accept all that fit":
 - A performer has this button beside "Waiting for your answer" while two or more of the proposals there fit. Managers and admins have none, and their call is refused.

@@ -2,6 +2,7 @@
 import calls
 import text_search
 import tzdata
+import unicode
 import server/backend { Now, Staff }
 import ./calendar
 import ./searches
@@ -11,7 +12,7 @@ export query time_zone(_: Staff, db: State) -> Text { db.time_zone }
 
 export query find_time_zones(_: Staff, search: Text) -> List<Text> {
   searches.check_is_short(search)
-  words = search.replace(" ", "_")  // so that "New York" finds America/New_York
+  words = unicode.trim(search).replace(" ", "_")  // so that "New York" finds America/New_York
   var found = tzdata.names().filter(name => text_search.contains(name, words))
   found.truncate(50)
   found
