@@ -13,7 +13,7 @@ Open the address that it prints, and sign in. Under People, choose the agency's 
     stet prove     # the claims
 
 ## What's proved
-The proofs are about the server. Nothing on the page is proved, such as that it sends what it showed. A *stretch* is any three days in a row, and a job's *terms* are its title, brief, date, kind, hours and extra points.
+The proofs are about the server, but for one: every button that accepts or declines a single job gets what it sends from the page's record of what the performer has read. That this record is right is only tested, as is the rest of the page. A *stretch* is any three days in a row, and a job's *terms* are its title, brief, date, kind, hours and extra points.
 
 ### Whatever is saved
 These hold for every kind of save, including any that's added later. They're also checked on every write.
@@ -35,8 +35,8 @@ These hold for every kind of save, including any that's added later. They're als
 These hold for the actions that there are now. A new one needs claims of its own.
 
 Jobs:
-- Accept succeeds exactly when the job is the performer's own, is still waiting and unchanged, isn't past or on a day off, and has room. It books them only for the terms and the score that were sent with the press.
-- Declining, withdrawing, proposing, changing, moving and canceling each succeed whenever they should.
+- Accept succeeds exactly when the job is the performer's own, is still waiting, has the terms that were sent and no step in its history since, isn't past or on a day off, and has room. It books them only for the terms and the score that were sent with the press.
+- Declining, withdrawing, proposing, changing, moving and canceling each succeed whenever they should. Declining and withdrawing are refused, as Accept is, if the job has gained a step since it was read.
 - A proposal or a change saves the terms that the manager sent. A change to any of them, even the brief alone, makes the job a proposal again. Saving it as it was keeps an acceptance, and canceling keeps its terms.
 - None of these changes another job, a limit, a day off or own work.
 - With the same hours and extra points, each kind that's marked as singing scores more than each that isn't.
@@ -84,7 +84,8 @@ The rest are proved of the functions that the server builds its answers from. Th
 They take the word of Stet's store and accounts, as for who is calling, that saves take turns, and that an edit is up to date. They say nothing of a call that panics or whose write fails, and "today" in them is whatever src/calendar.stet works out.
 
 ## What's only tested
-- Everything on the page, including that a brief gets from the manager's form to the performer's screen, that the form's verdict is for what's now in it, and that the longest names stay on the screen.
+- The page, including that a brief gets from the manager's form to the performer's screen, that the form's verdict is for what's now in it, and that the longest names stay on the screen.
+- That a manager's change stops a performer's next press, and that nothing they do themselves does (src/reading.tests). That a limit which isn't saved says so, and that the board hides nobody by a search that's out of sight. Each is played over random sessions.
 - Working out today in the agency's time zone.
 - The wording of refusals, with the stretch and the date that they name. That a job's screen knows when its performer has left. A performer's news, and the searchable list of jobs.
 - That no reply tells a performer of another's work, anyone else of a day off's note, a manager or an admin of more than each day's total of own work, or anyone but an admin of an email address. Each is tested by playing a scene with and without the secret (src/access.tests). That doesn't cover how long a reply takes.
@@ -98,7 +99,7 @@ They take the word of Stet's store and accounts, as for who is calling, that sav
 - src/schedule.stet has the arithmetic of the limit, and share/scoring.stet the points for each kind of work.
 - src/fit.stet works out what people are told about a job's fit, and src/fit_spec.stet says what that has to be.
 - src/proposals.stet is what managers do, and src/answers.stet what performers do. src/own_work.stet is their own work, which src/entry.stet describes as it's saved.
-- site/ is the page, which starts in site/src/app.stet.
+- site/ is the page, which starts in site/src/app.stet. site/src/reading.stet keeps track of what a performer has read, and sends their answers.
 
 The board and the lists of jobs and people are extra/data_table, and the dialogs, menus, tabs, toasts, tooltips and time zone picker are Stet's widgets. The four-week calendar is a plain grid, since its cells are days and it has no records to sort. On a phone the board scrolls sideways, and says so. It doesn't use the table's cards, since managers compare performers down a day's column. The board doesn't use extra/sortable: a day's jobs have no order, and moving one undoes an acceptance, which a slip of a drag shouldn't do. Stet has no part for charts here, so those are drawn by hand.
 
