@@ -59,7 +59,7 @@ People who leave:
 - A manager may send a proposal that doesn't fit, since the performer may make room. Both are shown why it doesn't.
 - Jobs and days off can be from today to 365 days ahead, and the nearest date is looked for in that time. On other days, the board and the calendars show no room and no button.
 - If an earlier and a later date are equally near, the later one is offered, since it gives more notice.
-- A manager's change stops one answer to that job, and the next goes through if nothing more has changed. It does so however long ago it was made, even if it was undone, and after a link to another screen, but not after a reload. So does a change to an accepted job on its own screen. What the performer does stops no press, and nor does a proposal that has only just appeared, or another job's change.
+- A manager's change stops one answer to that job, and the next goes through if nothing more has changed. It does so however long ago it was made, even if it was undone, and after a link to another screen, but not after a reload. So does a change to an accepted job on its own screen. What the performer does in that tab stops no press, and nor does a proposal that has only just appeared, or another job's change.
 - A performer who declines may ask for another date, and needn't give a reason. What they write there is seen by the managers.
 - A job that was declined, withdrawn from or never answered can be proposed again. One that was canceled can't.
 - A job's history keeps each step's date and points, but not an earlier title or brief.
@@ -80,7 +80,7 @@ People who leave:
 - The message is as in "Accepted 3 jobs, 12 points." If any had no room by its turn, or its day had been marked off, it goes on waiting too, and the message adds how many those are.
 - If one of them has been changed, canceled or answered since the screen showed it, or its day has passed, nothing is accepted. The performer is told, and can press again.
 - A press is stopped once in the same way if any that it would accept was changed on the open screen, or has appeared there. That's so whether or not it fitted then or the button was there, and even during a save of the performer's own. The stop counts as telling them of each proposal that fits, and so does a stopped press of that job's own button.
-- It's also stopped once if someone else changes in any other way which proposals fit, as by canceling a job, unless that brought the button or came during the performer's own save.
+- It's also stopped once if anything outside that tab changes in another way which proposals fit, as canceling a job can, unless that brought the button or came during the performer's own save.
 
 Own work, which is the streams and practice that a performer schedules for themselves:
 - A performer who has a limit adds it from the top of their schedule. An entry has a title, date, kind, hours and extra points, bounded and scored as a job's are. It has no manager or history, and isn't in the list of jobs.

@@ -85,7 +85,7 @@ They take the word of Stet's store and accounts, as for who is calling, that sav
 
 ## What's only tested
 - The page, including that a brief gets from the manager's form to the performer's screen, that the form's verdict is for what's now in it, and that the longest names stay on the screen.
-- That a manager's change stops a performer's next press, and that nothing they do themselves does (src/reading.tests). That a limit which isn't saved says so, and that the board hides nobody by a search that's out of sight. Each is played over random sessions.
+- That a manager's change stops a performer's next press, and that nothing they do in that tab does (src/reading.tests). That a limit which isn't saved says so, and that the board hides nobody by a search that's out of sight. Each is played over random sessions.
 - Working out today in the agency's time zone.
 - The wording of refusals, with the stretch and the date that they name. That a job's screen knows when its performer has left. A performer's news, and the searchable list of jobs.
 - That no reply tells a performer of another's work, anyone else of a day off's note, a manager or an admin of more than each day's total of own work, or anyone but an admin of an email address. Each is tested by playing a scene with and without the secret (src/access.tests). That doesn't cover how long a reply takes.

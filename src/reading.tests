@@ -68,6 +68,27 @@ test "an Accept that a change has put in the place of Withdraw is stopped once" 
   })
 }
 
+test "the form for declining keeps what she typed through a mistake and a stopped press" {
+  play(() => {
+    (mori, luna) = (new_manager("Mori"), new_performer("Luna", 14))
+    id = offer_job(mori, luna, 5, 2)
+    tab = luna.open_tab("/")
+    tab.click("Decline Chat")
+    tab.type("Note for the managers (optional)", "I'm hoarse")
+    tab.type("Ask for another date (optional)", "2027-02-09")
+    tab.click("Decline job")
+    expect tab.texts(css("dialog .field-error")) == ["That day has passed."]
+    tab.type("Ask for another date (optional)", "2027-03-09")
+    rewrite(mori, id, chat(5, 3))
+    wait(3s)
+    tab.click("Decline job")
+    expect stage_of(luna, id) == :waiting and tab.has_text(css("dialog"), "has changed since")
+    tab.click("Decline job")
+    expect mori.open_tab("/").texts(css(".reply > *"))
+      == ["Luna declined, and asked for Tue, Mar 9.", "I'm hoarse"]
+  })
+}
+
 test "a double click on a changed job's Accept is one press, and is stopped" {
   play(() => {
     (mori, luna) = (new_manager("Mori"), new_performer("Luna", 14))
