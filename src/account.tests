@@ -112,6 +112,18 @@ test "a stranger can't join, and is mailed no code or link" with scenarios {
   })
 }
 
+test "a visitor can only sign in, and is told to ask for an invitation" with scenarios, test_tabs {
+  play(() => {
+    tab = open_tab("/")
+    expect tab.is_visible("New here? Ask your agency's admin for an invitation.")
+    expect tab.texts(css("button")) == ["Sign in"]
+    expect anonymous()
+        .send(Server.account.join("Ann", "ann@example.com", "a-password", none)) fails e
+      and e.kind is :forbidden
+      and e.message == "You need an invitation to join."
+  })
+}
+
 test "a performer or a manager can't change their own name, and is told who can"
     with scenarios, test_tabs {
   play(() => {

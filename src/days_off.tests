@@ -3,7 +3,7 @@ import server/scenarios { TestClient, wait }
 import ./account { signed_in }
 import ./agency
 import ./board
-import ./helpers { add_own, book, new_manager, new_performer }
+import ./helpers { add_own, book, new_manager, new_performer, offer_job }
 import ./main { march, play }
 import ./people { invited }
 import ./sample { busy_week }
@@ -123,6 +123,16 @@ test "a performer marks a break, is told of a job in the way, and clears a day" 
     tab.click("Mark as off")
     expect tab.texts(css(".slot.off small")) == ["6", "9", "11", "20"]
     expect tab.texts(css(".day.off .day-note")) == ["Throat clinic", "Trip", "Trip"]
+  })
+}
+
+test "an accepted job takes away a day's button, and own work and a proposal don't" with test_tabs {
+  play(() => {
+    (mori, luna) = (new_manager("Mori"), new_performer("Luna", 14))
+    _ = (book(mori, luna, 4, 8), add_own(luna, 4, 3))
+    _ = (offer_job(mori, luna, 10, 2), add_own(luna, 10, 3))
+    tab = luna.open_tab("/")
+    expect not tab.is_visible("Take Thu, Mar 4 off") and tab.is_visible("Take Wed, Mar 10 off")
   })
 }
 

@@ -4,7 +4,7 @@ import ../share/scoring { Kind }
 import ./account { signed_in }
 import ./agency
 import ./days_off
-import ./helpers { accept_job, book, id_of, new_manager, new_performer, offer_on }
+import ./helpers { accept_job, add_own, book, id_of, new_manager, new_performer, offer_on }
 import ./main { ahead, march, play }
 import ./sample { Agency, busy_week }
 import ./board
@@ -19,6 +19,16 @@ test "a preview leaves out the job that's being changed, and no other" {
     (replaced, total) = each((some(copy own), 7), (some(copy kais), 13), (none, 13))
     shown = mori.send(Server.fit.preview(id_of(luna), march(5), 6, replaced)) else never
     expect shown.stretches.map(stretch => stretch.total) == [total, total, 6]
+  })
+}
+
+test "a preview is refused for an unknown performer before it is for an unknown job" {
+  play(() => {
+    (mori, luna) = (new_manager("Mori"), new_performer("Luna", 14))
+    expect mori.send(Server.fit.preview("nobody", march(5), 2, "nothing")) fails e
+      and e.message == "There's no such performer."
+    expect mori.send(Server.fit.preview(id_of(luna), march(5), 2, "nothing")) fails e
+      and e.message == "There's no such job."
   })
 }
 
@@ -122,6 +132,36 @@ test "the preview explains a day off, a job that's too big and a day that has pa
     tab.type("Title", "Too late")
     tab.click("Send proposal")
     expect tab.is_visible("That day has passed.") and tab.value("Title") == "Too late"
+  })
+}
+
+test "each form leaves out the work that it changes, and counts the other kind" with test_tabs {
+  play(() => {
+    (mori, luna) = (new_manager("Mori"), new_performer("Luna", 14))
+    (job_id, entry_id) = (book(mori, luna, 4, 8), add_own(luna, 4, 3))
+    for (tab, sum) in [
+      (mori.open_tab("/jobs/{job_id}/edit"), "3 + 8"),
+      (luna.open_tab("/own-work/{entry_id}"), "8 + 3"),
+    ] {
+      expect tab.texts(css(".fit-day b")) == ["0", "0", sum, "0", "0"]
+      expect tab.is_visible("Fits, with 3 points to spare.")
+    }
+  })
+}
+
+test "a new form gives its score once it has hours, and says what its verdict still needs"
+    with test_tabs {
+  play(() => {
+    (mori, luna) = (new_manager("Mori"), new_performer("Luna", 14))
+    home = luna.open_tab("/own-work")
+    home.type("Hours", "1")
+    expect home.texts(css(".score")) == ["1 effort point"]
+    home.type("Hours", "")
+    expect home.texts(css("aside > *")) == ["Choose a date and the hours, to see whether it fits."]
+    expect mori.open_tab("/propose").texts(css("aside > *")) == [
+      "2 effort points",
+      "Choose a performer, a date and the hours, to see whether the job fits.",
+    ]
   })
 }
 

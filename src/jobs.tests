@@ -124,6 +124,36 @@ test "a manager changes an accepted job, which doesn't count against itself, and
   })
 }
 
+test "a manager's press is stopped once by a change that was undone while they looked away" {
+  play(() => {
+    (admin, mori, luna) = (signed_in("admin"), new_manager("Mori"), new_performer("Luna", 14))
+    id = offer_job(mori, luna, 5, 2)
+    tab = mori.open_tab("/jobs/{id}")
+    tab.hide()
+    wait(2m)
+    for points in [8, 2] { rewrite(admin, id, chat(5, points)) }
+    tab.show()
+    wait(3s)
+    tab.click("Cancel Chat")
+    tab.click("Cancel it")
+    expect stage_of(mori, id) == :waiting and tab.has_text(css("dialog"), "has changed since")
+    tab.click("Cancel it")
+    expect stage_of(mori, id) == :canceled
+  })
+}
+
+test "a job's screen gives its facts, and says how many of its points are extra" {
+  play(() => {
+    (mori, luna) = (new_manager("Mori"), new_performer("Luna", 14))
+    terms = job.Terms { ..chat(5, 2), kind: :karaoke, extra: 3 }
+    id = mori.send(Server.proposals.propose(id_of(luna), terms))
+    tab = each(mori, luna).open_tab("/jobs/{id}")
+    expect tab.texts(css(".facts > *"))
+      == ["Singing stream", "Fri, Mar 5, 2027", "2 hours", "11 points"]
+    expect tab.has_text(css("article"), "The score includes 3 points for extra effort.")
+  })
+}
+
 test "Accept is refused once if the job was moved while the performer looked away" {
   play(() => {
     (mori, luna) = (new_manager("Mori"), new_performer("Luna", 10))

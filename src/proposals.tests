@@ -81,6 +81,27 @@ test "only its manager or an admin changes or cancels a job, and canceling is fi
   })
 }
 
+test "a manager's call is refused while the job differs from what they read, and no longer" {
+  play(() => {
+    (admin, mori, luna) = (signed_in("admin"), new_manager("Mori"), new_performer("Luna", 14))
+    id = offer_job(mori, luna, 5, 2)
+    as_read = seen_by(mori, id)
+    (canceling, moving) =
+      (Server.proposals.cancel(as_read, ""), Server.proposals.move(as_read, march(9)))
+    rewrite(admin, id, chat(5, 8))
+    for call in [canceling, moving] {
+      expect mori.send(call) fails e and e.code == "changed_elsewhere"
+    }
+
+    rewrite(admin, id, chat(5, 2))
+    is_canceled = each(true, false)
+    mori.send(if is_canceled { canceling } else { moving })
+    card = mori.send(Server.jobs.one(id))
+    expect card.stage == if is_canceled { :canceled } else { :waiting }
+    expect card.offer.terms == chat(if is_canceled { 5 } else { 9 }, 2)
+  })
+}
+
 test "a change to any one term of an accepted job makes it a proposal again, and frees its room" {
   play(() => {
     (mori, luna) = (new_manager("mori"), new_performer("luna", 10))

@@ -5,7 +5,8 @@ import ./answers
 import ./days_off
 import ./inbox
 import ./helpers {
-  add_own, book, chat, new_manager, new_performer, offer_job, rewrite, seen_by, stage_of,
+  accept_job, add_own, book, chat, new_manager, new_performer, offer_job, rewrite, seen_by,
+  stage_of,
 }
 import ./job { Action, Stage }
 import ./jobs
@@ -110,6 +111,35 @@ test "an answer to a job as it was is refused, even if the job has since been ch
     for answering in [Server.answers.accept(as_read), Server.answers.decline(as_read, none, "")] {
       expect luna.send(answering) fails e and e.code == "changed_elsewhere"
     }
+  })
+}
+
+test "a withdrawal from a job as it was first read is refused, though it's accepted again" {
+  play(() => {
+    (mori, luna) = (new_manager("Mori"), new_performer("Luna", 14))
+    id = book(mori, luna, 5, 2)
+    as_read = seen_by(luna, id)
+    for points in [8, 2] { rewrite(mori, id, chat(5, points)) }
+    accept_job(luna, id)
+    expect luna.send(Server.answers.withdraw(as_read, none, "")) fails e
+      and e.code == "changed_elsewhere"
+    expect stage_of(luna, id) == :accepted
+    luna.send(Server.answers.withdraw(seen_by(luna, id), none, ""))
+    expect stage_of(luna, id) == :withdrawn
+  })
+}
+
+test "a change stops no press after a reload" {
+  play(() => {
+    (mori, luna) = (new_manager("Mori"), new_performer("Luna", 14))
+    id = offer_job(mori, luna, 5, 2)
+    tab = luna.open_tab("/")
+    rewrite(mori, id, chat(5, 12))
+    expect becomes_true(10s, () => tab.is_visible("12 points"))
+    tab.reload()
+    tab.click("Accept Chat")
+    card = luna.send(Server.jobs.one(id))
+    expect (card.stage, card.offer.points) == (:accepted, 12) and not is_told(tab)
   })
 }
 
