@@ -3,25 +3,25 @@ import calls { Seen }
 import test_tabs { BrowserTab, css }
 import server/scenarios { TestClient, anonymous, becomes_true, wait }
 import ./account { signed_in }
-import ./answers { Tally }
+import ./answers { ListedJob, Tally }
 import ./days_off
 import ./helpers {
-  accept_job, add_own, book, chat, id_of, new_manager, new_performer, offer_job, offer_on, rewrite,
-  rewritten_chats, seen_by, seen_together, stage_of,
+  accept_job, add_own, book, chat, id_of, new_manager, new_performer, offer_job, offer_on, read_by,
+  read_together, rewrite, rewritten_chats, shown_to, stage_of,
 }
 import ./job { Action, Stage }
-import ./jobs { Revision }
 import ./limits { set_limit }
 import ./main { ahead, march, play }
 import ./proposals
 import ./sample { offer }
 import ./inbox
 import ./board
+import ./jobs
 
 with scenarios, test_tabs
 
 fn accept_together(performer: TestClient, ids: [Text]) -> Tally {
-  performer.send(Server.answers.accept_all(seen_together(performer, ids)))
+  performer.send(Server.answers.accept_all(read_together(performer, ids)))
 }
 
 fn stages_of(person: TestClient, ids: [Text]) -> List<Stage> { ids.map(id => stage_of(person, id)) }
@@ -52,7 +52,7 @@ test "one that has lost its room or its day since it was shown goes on waiting" 
     ids = [(3, 2), (10, 9), (17, 3), (24, 5)].map(
       ((day, points)) => offer_job(mori, luna, day, points)
     )
-    as_read = seen_together(luna, ids)
+    as_read = read_together(luna, ids)
     luna.send(Server.days_off.mark(march(3), march(3), ""))
     set_limit(luna, 8)
     _ = add_own(luna, 19, 6)
@@ -66,7 +66,7 @@ test "nothing is accepted if any one term of any of them has changed since it wa
     (mori, luna) = (new_manager("Mori"), new_performer("Luna", 99))
     for terms in rewritten_chats() {
       ids = [offer_job(mori, luna, 2, 1), offer_job(mori, luna, 4, 2)]
-      as_read = seen_together(luna, ids)
+      as_read = read_together(luna, ids)
       rewrite(mori, ids[1], terms)
       expect luna.send(Server.answers.accept_all(as_read)) fails e and e.code == "changed_elsewhere"
       expect stages_of(luna, ids) == [:waiting, :waiting]
@@ -81,19 +81,30 @@ test "nothing is accepted if one of them is no longer waiting, even when it's re
   play(() => {
     (mori, luna) = (new_manager("Mori"), new_performer("Luna", 14))
     (later, first) = (offer_job(mori, luna, 9, 2), offer_job(mori, luna, 1, 2))
-    as_read = seen_together(luna, [later, first])
+    as_read = read_together(luna, [later, first])
     match each(Mishap.canceled, :declined, :accepted, :day_passed) {
-      :canceled => mori.send(Server.proposals.cancel(seen_by(mori, first), ""))
-      :declined => luna.send(Server.answers.decline(seen_by(luna, first), none, ""))
+      :canceled => mori.send(Server.proposals.cancel(shown_to(mori, first), ""))
+      :declined => luna.send(Server.answers.decline(read_by(luna, first), none, ""))
       :accepted => accept_job(luna, first)
       :day_passed => wait(24h)
     }
 
-    for seen in [as_read, seen_together(luna, [later, first])] {
+    for seen in [as_read, read_together(luna, [later, first])] {
       expect luna.send(Server.answers.accept_all(seen)) fails e and e.code == "changed_elsewhere"
     }
 
     expect stage_of(luna, later) == :waiting
+  })
+}
+
+test "nothing is accepted if one of them is listed as unread" {
+  play(() => {
+    (mori, luna) = (new_manager("Mori"), new_performer("Luna", 14))
+    ids = [4, 11].map(day => offer_job(mori, luna, day, 2))
+    listed = read_together(luna, ids[..1]).value + [ListedJob { id: ids[1], steps: none }]
+    expect luna.send(Server.answers.accept_all(Seen.of(listed))) fails e
+      and e.code == "changed_elsewhere"
+    expect stages_of(luna, ids) == [:waiting, :waiting]
   })
 }
 
@@ -112,7 +123,7 @@ test "only their performer accepts them all, and another's job looks like one th
     (mori, luna, kai) = (new_manager("Mori"), new_performer("Luna", 14), new_performer("Kai", 10))
     (hers, his) = (offer_job(mori, luna, 4, 2), offer_job(mori, kai, 4, 2))
     for ids in [List<Text>(), [hers]] {
-      accepting = Server.answers.accept_all(seen_together(luna, ids))
+      accepting = Server.answers.accept_all(read_together(luna, ids))
       for boss in [mori, signed_in("admin")] {
         expect boss.send(accepting) fails e and e.kind is :forbidden
       }
@@ -120,8 +131,8 @@ test "only their performer accepts them all, and another's job looks like one th
       expect anonymous().send(accepting) fails e and e.kind is :signed_out
     }
 
-    made_up: List<Revision> = [Revision { id: "none", steps: 1 }]
-    for seen in [seen_together(mori, [his, hers]), Seen.of(made_up)] {
+    made_up: List<ListedJob> = [ListedJob { id: "none", steps: 1 }]
+    for seen in [read_together(mori, [his, hers]), Seen.of(made_up)] {
       expect kai.send(Server.answers.accept_all(seen)) fails e
         and e.message == "There's no such job."
     }
@@ -134,7 +145,7 @@ test "they're accepted once, and counted truly, even if the server crashes or it
   play(() => {
     (mori, luna) = (new_manager("Mori"), new_performer("Luna", 14))
     ids = [offer_job(mori, luna, 4, 4), offer_job(mori, luna, 5, 3)]
-    accepting = Server.answers.accept_all(seen_together(luna, ids))
+    accepting = Server.answers.accept_all(read_together(luna, ids))
     same_call = luna.with_header("idempotency-key", "k1")
     _ = simulate(() => same_call.post_call(accepting))
     expect same_call.send(accepting) == Tally { jobs: 2, points: 7 }
@@ -216,8 +227,8 @@ test "a press leaves declined and canceled jobs alone, and another performer's" 
   play(() => {
     (mori, luna, kai) = (new_manager("Mori"), new_performer("Luna", 14), new_performer("Kai", 10))
     (declined, canceled) = (offer_job(mori, luna, 3, 3), offer_job(mori, luna, 8, 3))
-    luna.send(Server.answers.decline(seen_by(luna, declined), none, ""))
-    mori.send(Server.proposals.cancel(seen_by(mori, canceled), ""))
+    luna.send(Server.answers.decline(read_by(luna, declined), none, ""))
+    mori.send(Server.proposals.cancel(shown_to(mori, canceled), ""))
     hers = [15, 22].map(day => offer_job(mori, luna, day, 3))
     his = [15, 22].map(day => offer_job(mori, kai, day, 3))
     for boss in [mori, signed_in("admin")] {
@@ -298,7 +309,7 @@ test "a press that arrives late takes no proposal that has come, or come to fit,
     tab = luna.open_tab("/")
     tab.set_network(:late_request(2s), only: "accept_all")
     tab.click(button)
-    mori.send(Server.proposals.cancel(seen_by(mori, in_the_way), ""))
+    mori.send(Server.proposals.cancel(shown_to(mori, in_the_way), ""))
     unread = offer_job(mori, luna, 25, 2)
     wait(3s)
     expect tab.is_visible("Accepted 2 jobs, 4 points.")

@@ -7,8 +7,8 @@ import ./answers
 import ./days_off
 import ./fit
 import ./helpers {
-  add_own, change_own, seen_entry, book, chat, id_of, new_manager, new_performer, offer_job, own,
-  seen_by, seen_together,
+  add_own, book, card_of, change_own, chat, id_of, new_manager, new_performer, offer_job, own,
+  read_by, read_together, seen_entry, shown_to,
 }
 import ./limits { set_limit }
 import ./main { march, play }
@@ -59,7 +59,9 @@ test "nobody but its writer can tell what the note on a day off says" with scena
     )
 
     ask_about(mori, luna)
-    preview_as(outsiders, id_of(luna), offer_job(mori, luna, 4, 1))
+    id = offer_job(mori, luna, 4, 1)
+    answer_as(outsiders, mori, id)
+    preview_as(outsiders, id_of(luna), id)
   })
 }
 
@@ -68,8 +70,8 @@ test "a performer can't tell anything about another's work" with scenarios {
   two_worlds.run(play, worlds => {
     (mori, luna, kai) = (new_manager("mori"), new_performer("luna", 10), new_performer("kai", 10))
     _ = offer_job(mori, kai, 4, 6)
-    proposal = seen_by(luna, offer_job(mori, luna, 4, 6, title: "Secret debut"))
-    listed = seen_together(luna, [proposal.value.id])
+    proposal = read_by(luna, offer_job(mori, luna, 4, 6, title: "Secret debut"))
+    listed = read_together(luna, [proposal.value.offer.id])
     _ = worlds.secretly(owner: luna, outsiders: [kai, anonymous()], () => {
       set_limit(luna, 7)
       luna.send(Server.days_off.mark(march(5), march(5), ""))
@@ -78,12 +80,13 @@ test "a performer can't tell anything about another's work" with scenarios {
 
     expect kai.send(Server.answers.accept(proposal)) fails e and e.kind is :not_found
     expect kai.send(Server.answers.accept_all(listed)) fails e and e.kind is :not_found
-    id = copy proposal.value.id
+    id = copy proposal.value.offer.id
     expect kai.send(Server.fit.preview(id_of(luna), march(4), 2, id)) fails e
       and e.kind is :forbidden
     changing = Server.proposals.change(id, Seen.of(:proposed), Edit.of(chat(4, 6), chat(4, 1)))
     expect kai.send(changing) fails e and e.kind is :forbidden
     for performer in [luna, kai] { preview_as([kai, anonymous()], id_of(performer), id) }
+    answer_as([kai, anonymous()], mori, offer_job(mori, kai, 5, 1))
   })
 }
 
@@ -94,7 +97,7 @@ test "a performer can't tell that another was offered a job, even by their own j
     (mori, luna, kai) = (new_manager("mori"), new_performer("luna", 10), new_performer("kai", 10))
     own_id = offer_job(mori, kai, 4, 6)
     _ = worlds.secretly(owner: luna, outsiders: [kai, anonymous()], () => {
-      seen = seen_by(luna, offer_job(mori, luna, 4, 6, title: "Secret debut"))
+      seen = read_by(luna, offer_job(mori, luna, 4, 6, title: "Secret debut"))
       luna.post_call(Server.answers.decline(seen, march(5), "I'm seeing a doctor"))
     })
 
@@ -102,7 +105,7 @@ test "a performer can't tell that another was offered a job, even by their own j
     changing = Server.proposals.change(own_id, Seen.of(:proposed), Edit.of(chat(4, 6), chat(4, 1)))
     expect kai.send(changing) fails e and e.kind is :forbidden
     for performer in [luna, kai] { preview_as([kai, anonymous()], id_of(performer), own_id) }
-    accepting = Server.answers.accept_all(seen_together(kai, [own_id]))
+    accepting = Server.answers.accept_all(read_together(kai, [own_id]))
     for outsider in [kai, anonymous()] { _ = outsider.post_call(accepting) }
   })
 }
@@ -195,10 +198,16 @@ fn preview_as(outsiders: [TestClient], performer_id: Str, job_id: Text?) {
 }
 
 // An answer has to agree with how its job stands, and two_worlds doesn't always find one that does.
+// The job's own performer would use it up, so the last two answers each get a copy of it.
 fn answer_as(outsiders: [TestClient], manager: TestClient, id: Str) {
+  card = card_of(manager, id)
+  proposing = Server.proposals.propose(card.performer_id, card.offer.terms)
+  (to_decline, to_list) = (manager.send(proposing), manager.send(proposing))
   for outsider in outsiders {
-    _ = outsider.post_call(Server.answers.accept(seen_by(manager, id)))
-    _ = outsider.post_call(Server.answers.withdraw(seen_by(manager, id), none, ""))
+    _ = outsider.post_call(Server.answers.accept(read_by(manager, id)))
+    _ = outsider.post_call(Server.answers.withdraw(read_by(manager, id), none, ""))
+    _ = outsider.post_call(Server.answers.decline(read_by(manager, to_decline), none, ""))
+    _ = outsider.post_call(Server.answers.accept_all(read_together(manager, [to_list])))
   }
 }
 
@@ -247,16 +256,17 @@ fn fill_schedule(manager: TestClient, performer: TestClient, name: Str) {
   _ = performer.send(
     Server.own_work.add_weekly(own(march(21), 1, title: "{name} trains"), march(28))
   )
-  _ = offer_job(manager, performer, 4, 3, title: "{name} sings")
+  moved_id = offer_job(manager, performer, 3, 3, title: "{name} sings")
+  manager.send(Server.proposals.move(shown_to(manager, moved_id), march(4)))
   _ = book(manager, performer, 6, 3, title: "{name} talks")
   together = [17, 18].map(day => offer_job(manager, performer, day, 3, title: "{name} duets"))
-  _ = performer.send(Server.answers.accept_all(seen_together(performer, together)))
+  _ = performer.send(Server.answers.accept_all(read_together(performer, together)))
   declined_id = offer_job(manager, performer, 12, 3, title: "{name} plays")
-  performer.send(Server.answers.decline(seen_by(performer, declined_id), none, "{name} is ill"))
+  performer.send(Server.answers.decline(read_by(performer, declined_id), none, "{name} is ill"))
   withdrawn_id = book(manager, performer, 16, 3, title: "{name} reads")
   performer.send(
-    Server.answers.withdraw(seen_by(performer, withdrawn_id), none, "{name} is hoarse")
+    Server.answers.withdraw(read_by(performer, withdrawn_id), none, "{name} is hoarse")
   )
   canceled_id = offer_job(manager, performer, 14, 3, title: "{name} records")
-  manager.send(Server.proposals.cancel(seen_by(manager, canceled_id), ""))
+  manager.send(Server.proposals.cancel(shown_to(manager, canceled_id), ""))
 }

@@ -2,7 +2,7 @@ import test_tabs { css }
 import server/scenarios { wait }
 import ./account { signed_in }
 import ./answers
-import ./helpers { accept_job, book, new_manager, new_performer, offer_job, seen_by }
+import ./helpers { accept_job, book, new_manager, new_performer, offer_job, read_by, shown_to }
 import ./main { march, play }
 import ./proposals
 
@@ -26,7 +26,7 @@ test "a change of zone doesn't let yesterday's work be canceled to make room" wi
     wait(18h)  // It's March 2, but not yet in Los Angeles.
     expect admin.send(Server.agency.set_time_zone("America/Los_Angeles")) fails e
       and e.kind is :invalid
-    expect admin.send(Server.proposals.cancel(seen_by(admin, done), "")) fails e
+    expect admin.send(Server.proposals.cancel(shown_to(admin, done), "")) fails e
       and e.kind is :forbidden
     expect accept_job(luna, offer_job(mori, luna, 2, 10)) fails e and e.kind is :invalid
 
@@ -42,7 +42,7 @@ test "a change of zone doesn't keep a performer from withdrawing from today's wo
     wait(7h)  // It's March 2 in Tokyo.
     moving = Server.agency.set_time_zone("Asia/Tokyo")
     expect admin.send(moving) fails e and e.kind is :invalid
-    luna.send(Server.answers.withdraw(seen_by(luna, tonight), none, ""))
+    luna.send(Server.answers.withdraw(read_by(luna, tonight), none, ""))
     admin.send(moving)
   })
 }
@@ -66,7 +66,7 @@ test "a change of zone doesn't begin tomorrow's work early" with scenarios {
     wait(7h)  // It's March 2 in Tokyo.
     moving = Server.agency.set_time_zone("Asia/Tokyo")
     expect admin.send(moving) fails e and e.kind is :invalid
-    mori.send(Server.proposals.move(seen_by(mori, tomorrow), march(3)))
+    mori.send(Server.proposals.move(shown_to(mori, tomorrow), march(3)))
     accept_job(luna, tomorrow)
     admin.send(moving)
   })

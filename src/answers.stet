@@ -10,30 +10,37 @@ import ./calendar { OpenDays }
 import ./fit { Fit }
 import ./fit_spec
 import ./job { Action, Job, Status }
-import ./jobs { Offer, Revision }
+import ./jobs { Offer }
 import ./state { Note, State }
 
+// A job as its performer read it, with the number of steps that its history then had. An answer is
+// refused if there's been another since, even if the job has been changed back.
+pub data Reading { offer: Offer, steps: Int }
+
 // The room is worked out in the same transaction that takes it, so two jobs can't both get it.
-export mutation accept(user: User, edit db: State, edit tx: Tx, seen: Seen<Offer>) {
+export mutation accept(user: User, edit db: State, edit tx: Tx, seen: Seen<Reading>) {
+  spec offer = seen.value.offer
+
   // The rules would all hold if every job were refused, so this claims exactly when one isn't.
   claim succeeds
-    == ((old db).jobs.row(seen.value.id) is some(was)
+    == ((old db).jobs.row(offer.id) is some(was)
       and may_answer(old db, user, old tx.now, seen.value, :proposed)
       and fit_spec.has_room(old db, user.id, none, was.day(), was.points))
 
   // The performer is booked for just what they read, to the last word of the brief.
   claim if succeeds {
-    db.jobs.row(seen.value.id) is some(booked)
+    db.jobs.row(offer.id) is some(booked)
       and (booked.performer_id, booked.status) == (user.id, :accepted)
-      and (booked.terms, booked.points) == (seen.value.terms, seen.value.points)
+      and (booked.terms, booked.points) == (offer.terms, offer.points)
   }
 
-  claim bookings.changes_only(seen.value.id, old db, db)
+  claim bookings.changes_only(offer.id, old db, db)
 
   open = calendar.open_days(db.time_zone, tx.now)
-  proposal = job_as_seen(db, user, seen, :accept, open)
+  proposal = job_as_read(db, user, seen, :accept, open)
   check_room(db, user, open, proposal)
-  bookings.save(edit db, edit tx, seen.value.id, Job { ..proposal, status: :accepted }, :accept)
+  accepted = Job { ..proposal, status: :accepted }
+  bookings.save(edit db, edit tx, seen.value.offer.id, accepted, :accept)
 }
 
 fn check_room(db: State, user: User, open: OpenDays, proposal: Job) {
@@ -45,6 +52,10 @@ fn check_room(db: State, user: User, open: OpenDays, proposal: Job) {
   fail calls.invalid(Fit(schedule, open, proposal.day(), proposal.points).refusal())
 }
 
+// One of many jobs that are sent back at once. It has no Offer, since their briefs could outgrow a
+// request. `steps` is as in a Reading, or none if the performer hasn't read the job at all.
+pub data ListedJob { id: Text, steps: Int? }
+
 pub data Tally { jobs: Int = 0, points: Int = 0 }
 
 // Accepts the proposals that the performer was shown as fitting, in the order given. They may not
@@ -53,7 +64,7 @@ export mutation accept_all(
   user: User,
   edit db: State,
   edit tx: Tx,
-  seen: Seen<List<Revision>>,
+  seen: Seen<List<ListedJob>>,
 ) -> Tally {
   spec are_as_read = every shown in seen.value { is_as_read(old db, user, old tx.now, shown) }
   claim if succeeds { user.role == 0 and are_as_read }
@@ -95,7 +106,7 @@ export mutation accept_all(
   tally
 }
 
-fn check_as_read(db: State, user: User, now: Moment, seen: Seen<List<Revision>>) {
+fn check_as_read(db: State, user: User, now: Moment, seen: Seen<List<ListedJob>>) {
   proved require user.role == 0
   claim succeeds == every shown in seen.value { is_as_read(db, user, now, shown) }
 
@@ -103,7 +114,8 @@ fn check_as_read(db: State, user: User, now: Moment, seen: Seen<List<Revision>>)
   for at, shown in seen.value {
     invariant every i in 0..at { is_as_read(db, user, now, seen.value[i]) }
 
-    if access.job(db, user, shown.id).stage(today) != :waiting or Revision(db, shown.id) != shown {
+    is_waiting = access.job(db, user, shown.id).stage(today) == :waiting
+    if not is_waiting or shown.steps != jobs.step_count(db, shown.id) {
       fail refusals.proposals_changed()
     }
   }
@@ -121,7 +133,7 @@ fn has_room(db: State, user: User, proposal: Job) -> Bool {
 }
 
 // Each job is left alone, or else it's a listed proposal of the user's, and has only been accepted.
-spec fn accepts_only(listed: [Revision], user: User, before: State, after: State) -> Bool {
+spec fn accepts_only(listed: [ListedJob], user: User, before: State, after: State) -> Bool {
   every id: Text {
     identical(after.jobs.row(id), before.jobs.row(id))
       or (listed.any(shown => shown.id == id)
@@ -148,76 +160,81 @@ export mutation decline(
   user: User,
   edit db: State,
   edit tx: Tx,
-  seen: Seen<Offer>,
+  seen: Seen<Reading>,
   asked_date: Date?,
   note: Note,
 ) {
+  spec offer = seen.value.offer
   claim succeeds
     == (may_answer(old db, user, old tx.now, seen.value, :proposed)
       and may_ask_for(old db, old tx.now, asked_date))
   claim if succeeds {
-    db.jobs.row(seen.value.id) is some(saved)
+    db.jobs.row(offer.id) is some(saved)
       and (saved.status, saved.asked_date) == (:declined, asked_date)
   }
 
-  claim bookings.changes_only(seen.value.id, old db, db)
+  claim bookings.changes_only(offer.id, old db, db)
 
   open = calendar.open_days(db.time_zone, tx.now)
-  proposal = job_as_seen(db, user, seen, :decline, open)
+  proposal = job_as_read(db, user, seen, :decline, open)
   if asked_date is some(date) { open.check(date, "asked_date") }
   declined = Job { ..proposal, status: :declined, asked_date }
-  bookings.save(edit db, edit tx, seen.value.id, declined, :decline, note: note)
+  bookings.save(edit db, edit tx, seen.value.offer.id, declined, :decline, note: note)
 }
 
 export mutation withdraw(
   user: User,
   edit db: State,
   edit tx: Tx,
-  seen: Seen<Offer>,
+  seen: Seen<Reading>,
   asked_date: Date?,
   note: Note,
 ) {
+  spec offer = seen.value.offer
   claim succeeds
     == (may_answer(old db, user, old tx.now, seen.value, :accepted)
       and may_ask_for(old db, old tx.now, asked_date))
   claim if succeeds {
-    db.jobs.row(seen.value.id) is some(saved)
+    db.jobs.row(offer.id) is some(saved)
       and (saved.status, saved.asked_date) == (:withdrawn, asked_date)
   }
 
-  claim bookings.changes_only(seen.value.id, old db, db)
+  claim bookings.changes_only(offer.id, old db, db)
 
   open = calendar.open_days(db.time_zone, tx.now)
-  accepted = job_as_seen(db, user, seen, :withdraw, open)
+  accepted = job_as_read(db, user, seen, :withdraw, open)
   if asked_date is some(date) { open.check(date, "asked_date") }
   withdrawn = Job { ..accepted, status: :withdrawn, asked_date }
-  bookings.save(edit db, edit tx, seen.value.id, withdrawn, :withdraw, note: note)
+  bookings.save(edit db, edit tx, seen.value.offer.id, withdrawn, :withdraw, note: note)
 }
 
-fn job_as_seen(db: State, user: User, seen: Seen<Offer>, action: Action, open: OpenDays) -> Job {
+fn job_as_read(db: State, user: User, seen: Seen<Reading>, action: Action, open: OpenDays) -> Job {
+  spec offer = seen.value.offer
   claim if succeeds {
-    db.jobs.row(seen.value.id) == some(result) and jobs.shows(seen.value, seen.value.id, result)
+    db.jobs.row(offer.id) == some(result) and jobs.shows(offer, offer.id, result)
   }
 
-  saved = access.job_to(db, user, seen.value.id, action, open.today)
-  seen.check_unchanged(Offer(seen.value.id, saved, Revision(db, seen.value.id).steps))
+  id = seen.value.offer.id
+  saved = access.job_to(db, user, id, action, open.today)
+  seen.check_unchanged(Reading { offer: Offer(id, saved), steps: jobs.step_count(db, id) })
   saved
 }
 
 // The job is the performer's own, is still as they read it, and isn't in the past.
-spec fn may_answer(db: State, user: User, now: Moment, offer: Offer, status: Status) -> Bool {
-  db.jobs.row(offer.id) is some(saved)
+spec fn may_answer(db: State, user: User, now: Moment, reading: Reading, status: Status) -> Bool {
+  id = reading.offer.id
+  db.jobs.row(id) is some(saved)
     and (saved.performer_id, saved.status, user.role) == (user.id, status, 0)
-    and jobs.shows(offer, offer.id, saved)
-    and offer.steps == db.history.count_by(it => it.job, offer.id)
+    and jobs.shows(reading.offer, id, saved)
+    and reading.steps == db.history.count_by(it => it.job, id)
     and saved.day() >= calendar.today(db.time_zone, now)
 }
 
 // The same for a proposal that's known by the length of its history.
-spec fn is_as_read(db: State, user: User, now: Moment, shown: Revision) -> Bool {
+spec fn is_as_read(db: State, user: User, now: Moment, shown: ListedJob) -> Bool {
   db.jobs.row(shown.id) is some(saved)
     and (saved.performer_id, saved.status) == (user.id, :proposed)
-    and jobs.is_current(shown, db)
+    and shown.steps == db.history.count_by(it => it.job, shown.id)
     and saved.day() >= calendar.today(db.time_zone, now)
 }
 

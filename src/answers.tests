@@ -3,8 +3,8 @@ import server/scenarios { anonymous, kill, start, wait }
 import ./account { signed_in }
 import ./days_off
 import ./helpers {
-  accept_job, book, chat, id_of, new_manager, new_performer, offer_job, rewrite, rewritten_chats,
-  seen_by, stage_of,
+  accept_job, book, card_of, chat, id_of, new_manager, new_performer, offer_job, read_by, rewrite,
+  rewritten_chats, shown_to, stage_of,
 }
 import ./limits { set_limit }
 import ./main { march, play }
@@ -46,7 +46,7 @@ test "a day with accepted work is only taken off after withdrawing, and none of 
     expect luna.send(marking) fails e and e.message.starts_with("You've accepted a job on March 4.")
     other_id = book(mori, luna, 3, 1)
     for job_id in [id, other_id] {
-      luna.send(Server.answers.withdraw(seen_by(luna, job_id), none, ""))
+      luna.send(Server.answers.withdraw(read_by(luna, job_id), none, ""))
     }
 
     luna.send(marking)
@@ -57,7 +57,7 @@ test "only its performer answers a job" {
   play(() => {
     (mori, luna, kai) = (new_manager("mori"), new_performer("luna", 10), new_performer("kai", 10))
     (open, taken) =
-      (seen_by(luna, offer_job(mori, luna, 4, 1)), seen_by(luna, book(mori, luna, 5, 1)))
+      (read_by(luna, offer_job(mori, luna, 4, 1)), read_by(luna, book(mori, luna, 5, 1)))
     answering = each(
       Server.answers.accept(open),
       Server.answers.decline(open, none, ""),
@@ -78,7 +78,7 @@ test "a job that has changed since the performer read it isn't accepted" {
   play(() => {
     (mori, luna) = (new_manager("mori"), new_performer("luna", 10))
     id = offer_job(mori, luna, 4, 1)
-    as_read = seen_by(luna, id)
+    as_read = read_by(luna, id)
     _ = mori.send(
       Server.proposals.change(id, Seen.of(:proposed), calls.Edit.of(chat(4, 1), chat(4, 9)))
     )
@@ -91,7 +91,7 @@ test "a change to any one term stops an answer to the job as it was, even at the
     (mori, luna) = (new_manager("mori"), new_performer("luna", 99))
     for terms in rewritten_chats() {
       id = offer_job(mori, luna, 4, 2)
-      as_read = seen_by(luna, id)
+      as_read = read_by(luna, id)
       rewrite(mori, id, terms)
       for answering in [Server.answers.accept(as_read), Server.answers.decline(as_read, none, "")] {
         expect luna.send(answering) fails e and e.code == "changed_elsewhere"
@@ -99,7 +99,7 @@ test "a change to any one term stops an answer to the job as it was, even at the
 
       expect stage_of(luna, id) == :waiting
       accept_job(luna, id)
-      expect seen_by(mori, id).value.terms == terms
+      expect card_of(mori, id).offer.terms == terms
     }
   })
 }
@@ -111,7 +111,7 @@ test "changing an accepted job frees its room and asks again, unless nothing cha
     longer = calls.Edit.of(chat(4, 10), chat(4, 11))
     expect mori.send(Server.proposals.change(id, Seen.of(:proposed), longer)) fails e
       and e.code == "changed_elsewhere"
-    mori.send(Server.proposals.move(seen_by(mori, id), march(4)))
+    mori.send(Server.proposals.move(shown_to(mori, id), march(4)))
     expect stage_of(luna, id) == :accepted
     _ = mori.send(Server.proposals.change(id, Seen.of(:accepted), longer))
     expect accept_job(luna, id) fails e
@@ -141,9 +141,9 @@ test "yesterday's work still counts after a restart, and can't be taken back" {
     expect accept_job(luna, offer_job(mori, luna, 3, 3)) fails e
       and e.message.contains("11 points from March 1 to March 3")
     expect accept_job(luna, missed) fails e and e.message.starts_with("This job's day has passed.")
-    expect luna.send(Server.answers.withdraw(seen_by(luna, done), none, "")) fails e
+    expect luna.send(Server.answers.withdraw(read_by(luna, done), none, "")) fails e
       and e.message == "This job's day has passed, so it can't be changed."
-    expect mori.send(Server.proposals.cancel(seen_by(mori, done), "")) fails e
+    expect mori.send(Server.proposals.cancel(shown_to(mori, done), "")) fails e
       and e.kind is :forbidden
   })
 }
@@ -153,7 +153,7 @@ test "of five jobs that are accepted at once, only as many as fit are booked" (f
   set_time_limit(2m)
   play(() => {
     (mori, luna) = (new_manager("mori"), new_performer("luna", 10))
-    offers = [3, 4, 4, 5, 5].map(day => seen_by(luna, offer_job(mori, luna, day, 4)))
+    offers = [3, 4, 4, 5, 5].map(day => read_by(luna, offer_job(mori, luna, day, 4)))
     simulate(only: [], () => {
       replies =
         tasks.map_index(5, i => luna.post_call(Server.answers.accept(offers[(i + first) % 5])))
@@ -165,7 +165,7 @@ test "of five jobs that are accepted at once, only as many as fit are booked" (f
 test "an acceptance counts once, even if the server crashes or its disk fails" {
   play(() => {
     (mori, luna) = (new_manager("mori"), new_performer("luna", 10))
-    accepting = Server.answers.accept(seen_by(luna, offer_job(mori, luna, 4, 4)))
+    accepting = Server.answers.accept(read_by(luna, offer_job(mori, luna, 4, 4)))
     same_call = luna.with_header("idempotency-key", "k1")
     _ = simulate(() => same_call.post_call(accepting))
     same_call.send(accepting)

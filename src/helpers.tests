@@ -4,15 +4,15 @@ import time { Date }
 import server/scenarios { TestClient }
 import ../share/scoring { Kind }
 import ./account { signed_in }
-import ./answers
+import ./answers { ListedJob, Reading }
 import ./entry { EntryTerms }
 import ./job
-import ./jobs { Offer, Revision, Terms }
+import ./jobs { JobCard, Terms }
 import ./limits { set_limit }
 import ./main { march }
 import ./own_work
 import ./people { invited }
-import ./proposals
+import ./proposals { ShownOffer }
 
 pub fn new_performer(name: Str, limit: Int) -> TestClient {
   (performer, _) = invited(name)
@@ -69,12 +69,7 @@ pub fn offer_on(manager: TestClient, performer: TestClient, date: Date, points: 
 }
 
 pub fn accept_job(performer: TestClient, id: Str) {
-  performer.send(Server.answers.accept(seen_by(performer, id)))
-}
-
-// Those jobs as they now stand, for accepting them all at once.
-pub fn seen_together(person: TestClient, ids: [Text]) -> Seen<List<Revision>> {
-  Seen.of(ids.map(id => person.send(Server.jobs.one(id)).revision))
+  performer.send(Server.answers.accept(read_by(performer, id)))
 }
 
 // Proposes a job and accepts it.
@@ -90,8 +85,22 @@ pub fn book(
   id
 }
 
-pub fn seen_by(person: TestClient, id: Str) -> Seen<Offer> {
-  Seen.of(person.send(Server.jobs.one(id)).offer)
+pub fn card_of(person: TestClient, id: Str) -> JobCard { person.send(Server.jobs.one(id)) }
+
+// The job as it now stands, for a performer's answer.
+pub fn read_by(person: TestClient, id: Str) -> Seen<Reading> {
+  card = card_of(person, id)
+  Seen.of(Reading { offer: card.offer, steps: card.steps })
+}
+
+// The same for several jobs, to accept them all at once.
+pub fn read_together(person: TestClient, ids: [Text]) -> Seen<List<ListedJob>> {
+  Seen.of(ids.map(id => ListedJob { id, steps: card_of(person, id).steps }))
+}
+
+// The job as it now stands, for a manager's move or cancel.
+pub fn shown_to(person: TestClient, id: Str) -> Seen<ShownOffer> {
+  Seen.of(ShownOffer { offer: card_of(person, id).offer })
 }
 
 pub fn stage_of(person: TestClient, id: Str) -> job.Stage { person.send(Server.jobs.one(id)).stage }

@@ -2,7 +2,7 @@ import test_tabs { css }
 import server/scenarios { TestClient, becomes_true, wait }
 import ./account { signed_in }
 import ./answers
-import ./helpers { book, id_of, new_manager, new_performer, offer_job, seen_by, stage_of }
+import ./helpers { book, id_of, new_manager, new_performer, offer_job, read_by, shown_to, stage_of }
 import ./main { march, play }
 import ./people { invited }
 import ./proposals
@@ -44,9 +44,9 @@ test "a performer is told for a week of what managers have changed or canceled" 
     (mori, luna, kai) = (new_manager("Mori"), new_performer("Luna", 10), new_performer("Kai", 10))
     (moved, canceled) =
       (book(mori, luna, 20, 2, title: "Q&A"), book(mori, luna, 21, 2, title: "Collab"))
-    mori.send(Server.proposals.move(seen_by(mori, moved), march(22)))
+    mori.send(Server.proposals.move(shown_to(mori, moved), march(22)))
     wait(48h)
-    mori.send(Server.proposals.cancel(seen_by(mori, canceled), ""))
+    mori.send(Server.proposals.cancel(shown_to(mori, canceled), ""))
     tab = luna.open_tab("/")
     expect tab.texts(css(".news a, .news p")) == [
       "Collab",
@@ -140,7 +140,7 @@ test "every admin gets the list of a manager who has left, among their own jobs"
     )
     admin.send(leaving)
     admin.send(Server.people.set_disabled(kai_id, true))
-    luna.send(Server.answers.withdraw(seen_by(luna, fifth), none, ""))
+    luna.send(Server.answers.withdraw(read_by(luna, fifth), none, ""))
 
     third: List<Text> = ["Third for Kai, from Sato, who has left", "Kai has left."]
     fourth: List<Text> = ["Fourth for Luna", "Overloads Tue 2 – Thu 4 by 1 point."]

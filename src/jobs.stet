@@ -14,15 +14,14 @@ pub type Terms = job.Terms
 pub type Stage = job.Stage
 pub type Action = job.Action
 
-// All that a decision about a job depends on. The page sends this back in place of an id, and the
-// mutation refuses if any of it has changed since the person saw it. `steps` is as in a Revision,
-// and lets a performer's answer be refused even if the job has been changed back.
-pub data Offer { key id: Text, terms: Terms, points: Int, status: Status, steps: Int }
+// A job as it stands, whatever its history. The page sends this back in place of an id, and a
+// mutation refuses if the job now differs. answers.Reading holds a performer to the history too.
+pub data Offer { key id: Text, terms: Terms, points: Int, status: Status }
 
-pub fn Offer.new(id: Str, saved: Job, steps: Int) -> Offer {
-  claim shows(result, id, saved) and result.steps == steps
+pub fn Offer.new(id: Str, saved: Job) -> Offer {
+  claim shows(result, id, saved)
 
-  Offer { id, terms: saved.terms, points: saved.points, status: saved.status, steps }
+  Offer { id, terms: saved.terms, points: saved.points, status: saved.status }
 }
 
 // The claims go by this, and not by `Offer.new`, which could leave out the same part on both sides.
@@ -33,24 +32,14 @@ pub spec fn shows(offer: Offer, id: Str, saved: Job) -> Bool {
     and offer.status == saved.status
 }
 
-// Stands for an Offer where many are sent back at once, since their briefs could outgrow a request.
 // Every change to a job adds a step to its history, so a job with as many steps hasn't changed.
-pub data Revision { id: Text, steps: Int }
+pub fn step_count(db: State, id: Str) -> Int { db.history.count_by(it => it.job, id) }
 
-pub fn Revision.new(db: State, id: Str) -> Revision {
-  claim result.id == id and is_current(result, db)
-
-  Revision { id, steps: db.history.count_by(it => it.job, id) }
-}
-
-pub spec fn is_current(revision: Revision, db: State) -> Bool {
-  revision.steps == db.history.count_by(it => it.job, revision.id)
-}
-
-// `actions` are those that this user may take. Only a job that waits for an answer has a `fit`.
+// `steps` is the length of the job's history, and `actions` are those that this user may take. Only
+// a job that waits for an answer has a `fit`.
 pub data JobCard {
   offer: Offer,
-  revision: Revision,
+  steps: Int,
   performer_id: Text,
   performer: Text,
   manager: Text,
@@ -66,10 +55,9 @@ pub fn card(db: State, user: User, open: OpenDays, id: Str, saved: Job) -> JobCa
   claim if succeeds { is_card_of(result, db, open.today, id, saved) }
 
   stage = saved.stage(open.today)
-  revision = Revision(db, id)
   JobCard {
-    offer: Offer(id, saved, revision.steps),
-    revision,
+    offer: Offer(id, saved),
+    steps: step_count(db, id),
     performer_id: saved.performer_id,
     performer: account.name_of(db, saved.performer_id),
     manager: account.name_of(db, saved.manager_id),
@@ -83,9 +71,7 @@ pub fn card(db: State, user: User, open: OpenDays, id: Str, saved: Job) -> JobCa
 
 pub spec fn is_card_of(shown: JobCard, db: State, today: Int, id: Str, saved: Job) -> Bool {
   shows(shown.offer, id, saved)
-    and shown.revision.id == id
-    and is_current(shown.revision, db)
-    and shown.offer.steps == shown.revision.steps
+    and shown.steps == db.history.count_by(it => it.job, id)
     and shown.performer_id == saved.performer_id
     and (shown.stage is :accepted | :done) == (saved.status == :accepted)
     and (shown.fit is not none) == (saved.status == :proposed and saved.day() >= today)

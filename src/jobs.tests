@@ -2,8 +2,8 @@ import test_tabs { BrowserTab, css }
 import server/scenarios { becomes_true, wait }
 import ./account { signed_in }
 import ./helpers {
-  accept_job, book, chat, id_of, new_manager, new_performer, offer_job, rename, rewrite, seen_by,
-  stage_of,
+  accept_job, book, chat, id_of, new_manager, new_performer, offer_job, read_by, rename, rewrite,
+  shown_to, stage_of,
 }
 import ./main { march, play }
 import ./people
@@ -59,7 +59,7 @@ test "a leaver's job says so, and offers no change and asks for no withdrawal un
     (admin, mori, kai) = (signed_in("admin"), new_manager("Mori"), new_performer("Kai", 10))
     (today, accepted) = (book(mori, kai, 1, 2), book(mori, kai, 4, 2))
     (too_large, declined) = (offer_job(mori, kai, 5, 9), offer_job(mori, kai, 9, 2))
-    kai.send(Server.answers.decline(seen_by(kai, declined), march(12), ""))
+    kai.send(Server.answers.decline(read_by(kai, declined), march(12), ""))
     kai_id = id_of(kai)
     (leaving, returning) = each(
       (Server.people.set_disabled(kai_id, true), Server.people.set_disabled(kai_id, false)),
@@ -160,7 +160,7 @@ test "Accept is refused once if the job was moved while the performer looked awa
     id = offer_job(mori, luna, 4, 3)
     tab = luna.open_tab("/jobs/{id}")
     tab.hide()
-    mori.send(Server.proposals.move(seen_by(mori, id), march(9)))
+    mori.send(Server.proposals.move(shown_to(mori, id), march(9)))
     tab.show()
     tab.click("Accept Chat")
     expect tab.has_text(css("body"), "has changed since") and stage_of(luna, id) == :waiting
@@ -238,9 +238,9 @@ test "a date that has passed can't be asked for, and is no longer offered once i
     (mori, luna) = (new_manager("Mori"), new_performer("Luna", 10))
     id = offer_job(mori, luna, 9, 3)
     wait(24h)
-    expect luna.send(Server.answers.decline(seen_by(luna, id), march(1), "")) fails e
+    expect luna.send(Server.answers.decline(read_by(luna, id), march(1), "")) fails e
       and e.message == "That day has passed."
-    luna.send(Server.answers.decline(seen_by(luna, id), march(2), ""))
+    luna.send(Server.answers.decline(read_by(luna, id), march(2), ""))
     wait(24h)
     expect buttons(mori.open_tab("/jobs/{id}")) == ["Change", "Cancel job"]
   })

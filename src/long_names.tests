@@ -3,7 +3,9 @@ import test_tabs { BrowserTab, css }
 import server/scenarios
 import ./account { signed_in }
 import ./answers
-import ./helpers { add_own, book, id_of, new_manager, new_performer, offer_job, rename, seen_by }
+import ./helpers {
+  add_own, book, id_of, new_manager, new_performer, offer_job, read_by, rename, shown_to,
+}
 import ./main { march, play }
 import ./people { invited }
 import ./proposals
@@ -26,8 +28,8 @@ test "the longest names stay within every screen and dialog, on a desktop and on
     (luna, kai, (nia, _)) = (new_performer("Luna", 10), new_performer("Kai", 10), invited("Nia"))
     (today, later) = (book(mori, luna, 1, 2), book(mori, luna, 4, 2))
     (declined, canceled) = (offer_job(mori, luna, 5, 2), offer_job(mori, luna, 6, 2))
-    luna.send(Server.answers.decline(seen_by(luna, declined), march(9), ""))
-    mori.send(Server.proposals.cancel(seen_by(mori, canceled), ""))
+    luna.send(Server.answers.decline(read_by(luna, declined), march(9), ""))
+    mori.send(Server.proposals.cancel(shown_to(mori, canceled), ""))
     (_, stranded) = (offer_job(mori, luna, 7, 2), book(sato, kai, 3, 2))
     entry = add_own(luna, 2, 1, title: "W".repeat(80))
     for i, person in [admin, mori, sato, luna, kai, nia] { rename(person, "{"W".repeat(99)}{i}") }

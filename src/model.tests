@@ -1,13 +1,12 @@
 // Random weeks at an agency, played against the server and against a slow, plain model of the
 // brief. The model keeps no totals, and shares no code with the server.
-import calls { Seen }
 import server/scenarios { TestClient, wait }
 import ./answers
 import ./board
 import ./days_off
 import ./helpers {
-  accept_job, add_own, change_own, id_of, new_manager, new_performer, offer_job, own, seen_by,
-  seen_entry,
+  accept_job, add_own, change_own, id_of, new_manager, new_performer, offer_job, own, read_by,
+  read_together, seen_entry, shown_to,
 }
 import ./inbox
 import ./limits { set_limit }
@@ -104,7 +103,8 @@ fn Model.try_accepting_all(edit self, luna: TestClient) {
 
   @proposals.retain(it => not accepted.has(it))
   cards = luna.send(Server.inbox.waiting()).filter(card => card.fit?.verdict == :fits)
-  tally = luna.send(Server.answers.accept_all(Seen.of(cards.map(card => card.revision))))
+  tally =
+    luna.send(Server.answers.accept_all(read_together(luna, cards.map(card => card.offer.id))))
   expect (tally.jobs, tally.points) == (accepted.size, accepted.sum(it => it.points))
   expect luna.send(Server.inbox.waiting()).map(card => card.offer.id)
     == @proposals.filter(it => it.day >= @today).sorted_by(it => it.day).map(it => it.id)
@@ -114,12 +114,11 @@ fn Model.try_dropping(edit self, cast: Cast, pick: u8, by_manager: Bool) {
   if @bookings.is_empty() { return }
   at = Int(pick) % @bookings.size
   booking = copy @bookings[at]
-  seen = seen_by(cast.luna, booking.id)
   manager = if booking.by_sato { cast.sato } else { cast.mori }
   reply = if by_manager {
-    manager.post_call(Server.proposals.cancel(seen, ""))
+    manager.post_call(Server.proposals.cancel(shown_to(manager, booking.id), ""))
   } else {
-    cast.luna.post_call(Server.answers.withdraw(seen, none, ""))
+    cast.luna.post_call(Server.answers.withdraw(read_by(cast.luna, booking.id), none, ""))
   }
 
   is_allowed = if by_manager { booking.day > @today } else { booking.day >= @today }

@@ -1,5 +1,6 @@
 // What managers do. A proposal needn't fit, since it books nothing until it's accepted.
 import calls { Edit, Seen }
+import json { Json }
 import time { Date }
 import server/backend { Tx, User }
 import ./access
@@ -65,46 +66,59 @@ export mutation change(
   terms
 }
 
-export mutation move(user: User, edit db: State, edit tx: Tx, seen: Seen<Offer>, date: Date) {
+// A manager is held to the offer alone, however many steps the job took to get there. `page_steps`
+// is never sent, and only lets their page stop one press after a change that was undone.
+pub data ShownOffer { offer: Offer, page_steps: Int? = none }
+
+pub ShownOffer is Json { skip page_steps }
+
+export mutation move(user: User, edit db: State, edit tx: Tx, seen: Seen<ShownOffer>, date: Date) {
+  spec offer = seen.value.offer
   claim succeeds
-    == ((old db).jobs.row(seen.value.id) is some(was)
-      and jobs.shows(seen.value, seen.value.id, was)
+    == ((old db).jobs.row(offer.id) is some(was)
+      and jobs.shows(offer, offer.id, was)
       and may_change(old db, user, old tx.now, was)
       and can_be_asked(old db, old tx, was.performer_id, date))
   claim if succeeds {
-    (old db).jobs.row(seen.value.id) is some(was)
-      and is_asked_again(was, db.jobs.row(seen.value.id), job.Terms { ..was.terms, date })
+    (old db).jobs.row(offer.id) is some(was)
+      and is_asked_again(was, db.jobs.row(offer.id), job.Terms { ..was.terms, date })
   }
 
-  claim bookings.changes_only(seen.value.id, old db, db)
+  claim bookings.changes_only(offer.id, old db, db)
 
   access.check_is_manager(user)
-  id = seen.value.id
+  id = seen.value.offer.id
   saved = access.job_to(db, user, id, :change, calendar.today(db.time_zone, tx.now))
-  check_unchanged(seen, saved)
+  check_unchanged(seen.value.offer, saved)
   propose_again(edit db, edit tx, id, saved, job.Terms { ..saved.terms, date })
 }
 
-export mutation cancel(user: User, edit db: State, edit tx: Tx, seen: Seen<Offer>, note: Note) {
+export mutation cancel(
+  user: User,
+  edit db: State,
+  edit tx: Tx,
+  seen: Seen<ShownOffer>,
+  note: Note,
+) {
+  spec offer = seen.value.offer
   claim succeeds
-    == ((old db).jobs.row(seen.value.id) is some(was)
-      and jobs.shows(seen.value, seen.value.id, was)
+    == ((old db).jobs.row(offer.id) is some(was)
+      and jobs.shows(offer, offer.id, was)
       and may_change(old db, user, old tx.now, was))
-  claim if succeeds { db.jobs.row(seen.value.id)?.status == :canceled }
-  claim db.jobs.row(seen.value.id)?.terms == (old db).jobs.row(seen.value.id)?.terms
-  claim bookings.changes_only(seen.value.id, old db, db)
+  claim if succeeds { db.jobs.row(offer.id)?.status == :canceled }
+  claim db.jobs.row(offer.id)?.terms == (old db).jobs.row(offer.id)?.terms
+  claim bookings.changes_only(offer.id, old db, db)
 
   access.check_is_manager(user)
-  id = seen.value.id
+  id = seen.value.offer.id
   saved = access.job_to(db, user, id, :cancel, calendar.today(db.time_zone, tx.now))
-  check_unchanged(seen, saved)
+  check_unchanged(seen.value.offer, saved)
   canceled = Job { ..saved, status: :canceled, asked_date: none }
   bookings.save(edit db, edit tx, id, canceled, :cancel, note: note)
 }
 
-// A manager acts on the job as it stands, however many steps it took to get there.
-fn check_unchanged(seen: Seen<Offer>, saved: Job) {
-  seen.check_unchanged(Offer(seen.value.id, saved, seen.value.steps))
+fn check_unchanged(shown: Offer, saved: Job) {
+  Seen.of(shown).check_unchanged(Offer(shown.id, saved))
 }
 
 // The user is the job's manager or an admin, and the job isn't canceled, under way or done.

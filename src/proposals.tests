@@ -2,8 +2,8 @@ import server/scenarios { kill, start, wait }
 import ./account { signed_in }
 import ./answers
 import ./helpers {
-  accept_job, book, chat, id_of, new_manager, new_performer, offer_job, rewrite, rewritten_chats,
-  seen_by, stage_of,
+  accept_job, book, chat, id_of, new_manager, new_performer, offer_job, read_by, rewrite,
+  rewritten_chats, shown_to, stage_of,
 }
 import ./inbox
 import ./main { march, play }
@@ -50,9 +50,9 @@ test "a job can't be proposed for a day that has passed, or moved to one" {
     wait(48h)
     expect stage_of(mori, id) == :missed
     expect offer_job(mori, luna, 2, 1) fails e and e.message == "That day has passed."
-    expect mori.send(Server.proposals.move(seen_by(mori, id), march(2))) fails e
+    expect mori.send(Server.proposals.move(shown_to(mori, id), march(2))) fails e
       and e.message == "That day has passed."
-    mori.send(Server.proposals.move(seen_by(mori, id), march(3)))
+    mori.send(Server.proposals.move(shown_to(mori, id), march(3)))
     expect stage_of(mori, id) == :waiting
   })
 }
@@ -61,7 +61,7 @@ test "only its manager or an admin changes or cancels a job, and canceling is fi
   play(() => {
     (mori, sato, luna) = (new_manager("mori"), new_manager("sato"), new_performer("luna", 10))
     id = offer_job(mori, luna, 4, 1)
-    seen = seen_by(mori, id)
+    seen = shown_to(mori, id)
     changing = Server.proposals.change(id, Seen.of(:proposed), Edit.of(chat(4, 1), chat(4, 2)))
     for other in [sato, luna] {
       expect other.send(changing) fails e and e.kind is :forbidden
@@ -72,8 +72,8 @@ test "only its manager or an admin changes or cancels a job, and canceling is fi
     _ = mori.send(changing)
     admin = signed_in("admin")
     expect admin.send(Server.proposals.cancel(seen, "")) fails e and e.code == "changed_elsewhere"
-    admin.send(Server.proposals.cancel(seen_by(admin, id), "The sponsor left"))
-    expect mori.send(Server.proposals.move(seen_by(mori, id), march(5))) fails e
+    admin.send(Server.proposals.cancel(shown_to(admin, id), "The sponsor left"))
+    expect mori.send(Server.proposals.move(shown_to(mori, id), march(5))) fails e
       and e.message == "This job has been canceled."
     expect mori.send(Server.jobs.history(id))
         .map(step => "{step.actor} {step.action.name} {step.points}")
@@ -85,7 +85,7 @@ test "a manager's call is refused while the job differs from what they read, and
   play(() => {
     (admin, mori, luna) = (signed_in("admin"), new_manager("Mori"), new_performer("Luna", 14))
     id = offer_job(mori, luna, 5, 2)
-    as_read = seen_by(mori, id)
+    as_read = shown_to(mori, id)
     (canceling, moving) =
       (Server.proposals.cancel(as_read, ""), Server.proposals.move(as_read, march(9)))
     rewrite(admin, id, chat(5, 8))
@@ -122,8 +122,8 @@ test "nobody changes, moves or cancels accepted work on its own day, so it still
     sung = sample.offer(mori, luna, "Debut singel", 1, :song, 2)
     accept_job(luna, sung)
     wait(14h)  // It's 23:00.
-    seen = seen_by(mori, sung)
-    corrected = job.Terms { ..seen.value.terms, title: "Debut single" }
+    seen = shown_to(mori, sung)
+    corrected = job.Terms { ..seen.value.offer.terms, title: "Debut single" }
     for boss in [mori, signed_in("admin")] {
       expect rewrite(boss, sung, corrected) fails e and e.kind is :forbidden
       expect boss.send(Server.proposals.move(seen, march(5))) fails e and e.kind is :forbidden
@@ -142,9 +142,9 @@ test "a withdrawal on the day frees the room, and the job can then be canceled o
     (mori, sato, luna) = (new_manager("Mori"), new_manager("Sato"), new_performer("Luna", 10))
     (today, tomorrow) = (book(mori, luna, 1, 10), offer_job(sato, luna, 2, 10))
     wait(14h + 30m)  // It's 23:30.
-    luna.send(Server.answers.withdraw(seen_by(luna, today), none, ""))
+    luna.send(Server.answers.withdraw(read_by(luna, today), none, ""))
     accept_job(luna, tomorrow)
-    seen = seen_by(mori, today)
+    seen = shown_to(mori, today)
     mori.send(each(Server.proposals.cancel(seen, ""), Server.proposals.move(seen, march(5))))
 
     rewrite(sato, tomorrow, chat(2, 10, title: "Late chat"))
@@ -158,7 +158,7 @@ test "a proposal for today that nobody has accepted can be changed and canceled"
     id = offer_job(mori, luna, 1, 2)
     wait(14h + 30m)
     rewrite(mori, id, chat(1, 3))
-    mori.send(Server.proposals.cancel(seen_by(mori, id), ""))
+    mori.send(Server.proposals.cancel(shown_to(mori, id), ""))
     expect stage_of(mori, id) == :canceled
   })
 }
@@ -178,12 +178,13 @@ test "a proposal is saved once, even if it's sent again after a restart" {
 test "a new role ends what the old one allowed, and the jobs stay" {
   play(() => {
     (admin, mori, luna) = (signed_in("admin"), new_manager("mori"), new_performer("luna", 10))
-    seen = seen_by(luna, offer_job(mori, luna, 4, 1))
+    id = offer_job(mori, luna, 4, 1)
+    (shown, as_read) = (shown_to(mori, id), read_by(luna, id))
     admin.send(Server.people.set_role(id_of(mori), :performer))
     admin.send(Server.people.set_role(id_of(luna), :manager))
-    expect mori.send(Server.jobs.one(seen.value.id)) fails e and e.kind is :not_found
-    expect mori.send(Server.proposals.cancel(seen, "")) fails e and e.kind is :forbidden
-    expect luna.send(Server.answers.accept(seen)) fails e and e.kind is :forbidden
-    expect stage_of(admin, seen.value.id) == :waiting
+    expect mori.send(Server.jobs.one(id)) fails e and e.kind is :not_found
+    expect mori.send(Server.proposals.cancel(shown, "")) fails e and e.kind is :forbidden
+    expect luna.send(Server.answers.accept(as_read)) fails e and e.kind is :forbidden
+    expect stage_of(admin, id) == :waiting
   })
 }

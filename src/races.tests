@@ -4,16 +4,18 @@ import calls { Edit, Seen }
 import tasks
 import server/scenarios { Reply, TestClient }
 import ./account { signed_in }
-import ./answers
+import ./answers { ListedJob, Reading }
 import ./board
 import ./days_off
-import ./helpers { accept_job, new_performer, offer_job, own, seen_by, seen_together, stage_of }
+import ./helpers {
+  accept_job, card_of, new_performer, offer_job, own, read_by, read_together, stage_of,
+}
 import ./job { Status, Terms }
 import ./jobs { JobCard }
 import ./limits
 import ./main { march, play }
 import ./own_work
-import ./proposals
+import ./proposals { ShownOffer }
 
 // They're all in one stretch, and the limit is 10. Only `booked` has been accepted.
 table Slot | day: Int | points: Int {
@@ -111,19 +113,26 @@ fn explains(so_far: Outcome, left: [(Racer, Bool)], end: Outcome) -> Bool {
 }
 
 fn send(racer: Racer, boss: TestClient, luna: TestClient, cards: [JobCard]) -> Reply {
-  seen = cards.map(card => Seen.of(card.offer))
+  seen = cards.map(card => Seen.of(Reading { offer: card.offer, steps: card.steps }))
   match racer {
     :accept(slot) => luna.post_call(Server.answers.accept(seen[Int(slot)]))
     :accept_all(first, second) => {
-      listed = [first, second].map(slot => cards[Int(slot)].revision)
+      listed = [first, second].map(slot => ListedJob {
+        id: cards[Int(slot)].offer.id,
+        steps: cards[Int(slot)].steps,
+      })
+
       luna.post_call(Server.answers.accept_all(Seen.of(listed)))
     }
     :rewrite(slot) => {
-      offer = seen[Int(slot)].value
+      offer = cards[Int(slot)].offer
       edited = Edit.of(offer.terms, Terms { ..offer.terms, brief: "Growl." })
       boss.post_call(Server.proposals.change(offer.id, Seen.of(offer.status), edited))
     }
-    :cancel(slot) => boss.post_call(Server.proposals.cancel(seen[Int(slot)], ""))
+    :cancel(slot) => {
+      shown = Seen.of(ShownOffer { offer: cards[Int(slot)].offer })
+      boss.post_call(Server.proposals.cancel(shown, ""))
+    }
     :withdraw => luna.post_call(Server.answers.withdraw(seen[Int(Slot.booked)], none, ""))
     :take_off(slot) => luna.post_call(Server.days_off.mark(march(slot.day), march(slot.day), ""))
     :take_off_over_own(slot) => luna.post_call(
@@ -150,7 +159,7 @@ test "two acceptances and any three other calls at once end as if they had taken
       simulate(only: [], () => tasks.map_index(5, i => send(racers[i], boss, luna, cards).status()))
     expect statuses.all(status => status is 200 | 400 | 403 | 409)
 
-    offers = ids.map(id => seen_by(luna, id).value)
+    offers = ids.map(id => card_of(luna, id).offer)
     lane = luna.send(Server.board.own_weeks(0))?.lane else never
     end = Outcome {
       jobs: offers.map(offer => Standing {
@@ -172,7 +181,7 @@ test "of own work and an Accept that want the same room, exactly one succeeds" w
   play(() => {
     kai = new_performer("Kai", 10)
     id = offer_job(signed_in("admin"), kai, 5, 8)
-    (seen, own_at) = (seen_by(kai, id), each(0, 1))
+    (seen, own_at) = (read_by(kai, id), each(0, 1))
     statuses = simulate(only: [], () => tasks.map_index(2, i => {
       if i == own_at {
         kai.post_call(Server.own_work.add(own(march(4), 8))).status()
@@ -193,7 +202,7 @@ test "of two presses of Accept all at once, one accepts the jobs and the other i
   play(() => {
     kai = new_performer("Kai", 10)
     ids = [3, 4, 5].map(day => offer_job(signed_in("admin"), kai, day, 4))
-    accepting = Server.answers.accept_all(seen_together(kai, ids))
+    accepting = Server.answers.accept_all(read_together(kai, ids))
     replies = simulate(only: [], () => tasks.map_index(2, _ => kai.post_call(accepting)))
     expect replies.map(reply => reply.status()).sorted() == [200, 400]
     expect ids.map(id => kai.send(Server.jobs.history(id)).size) == [2, 2, 1]

@@ -5,8 +5,8 @@ import ./answers
 import ./days_off
 import ./inbox
 import ./helpers {
-  accept_job, add_own, book, chat, new_manager, new_performer, offer_job, rewrite, seen_by,
-  stage_of,
+  accept_job, add_own, book, chat, new_manager, new_performer, offer_job, read_by, rewrite,
+  shown_to, stage_of,
 }
 import ./job { Action, Stage }
 import ./jobs
@@ -106,7 +106,7 @@ test "an answer to a job as it was is refused, even if the job has since been ch
   play(() => {
     (mori, luna) = (new_manager("Mori"), new_performer("Luna", 14))
     id = offer_job(mori, luna, 5, 2)
-    as_read = seen_by(luna, id)
+    as_read = read_by(luna, id)
     for points in [8, 2] { rewrite(mori, id, chat(5, points)) }
     for answering in [Server.answers.accept(as_read), Server.answers.decline(as_read, none, "")] {
       expect luna.send(answering) fails e and e.code == "changed_elsewhere"
@@ -118,13 +118,13 @@ test "a withdrawal from a job as it was first read is refused, though it's accep
   play(() => {
     (mori, luna) = (new_manager("Mori"), new_performer("Luna", 14))
     id = book(mori, luna, 5, 2)
-    as_read = seen_by(luna, id)
+    as_read = read_by(luna, id)
     for points in [8, 2] { rewrite(mori, id, chat(5, points)) }
     accept_job(luna, id)
     expect luna.send(Server.answers.withdraw(as_read, none, "")) fails e
       and e.code == "changed_elsewhere"
     expect stage_of(luna, id) == :accepted
-    luna.send(Server.answers.withdraw(seen_by(luna, id), none, ""))
+    luna.send(Server.answers.withdraw(read_by(luna, id), none, ""))
     expect stage_of(luna, id) == :withdrawn
   })
 }
@@ -247,7 +247,7 @@ test "Accept all is stopped once if a manager cancels a proposal, or a job that 
     tab = luna.open_tab("/")
     (canceled, message) =
       each((ids[0], "Accepted 2 jobs, 4 points."), (in_the_way, "Accepted 4 jobs, 8 points."))
-    mori.send(Server.proposals.cancel(seen_by(mori, canceled), ""))
+    mori.send(Server.proposals.cancel(shown_to(mori, canceled), ""))
     wait(3s)
     expect_to_be_stopped(luna, tab)
     tab.click(accept_all)
@@ -397,7 +397,7 @@ fn Session.make(edit self, move: Move) {
     }
     :cancel(week) => {
       if not @can_change(week) { return }
-      @mori.send(Server.proposals.cancel(seen_by(@mori, @jobs[week].id), ""))
+      @mori.send(Server.proposals.cancel(shown_to(@mori, @jobs[week].id), ""))
       (@jobs[week].stage, @is_disturbed) = (:canceled, true)
       wait(3s)
     }

@@ -124,8 +124,8 @@ def check_accept_all():
     admin = signed_in("admin")
     performer = new_performer(admin, "eager")
     fill_year(admin, performer)
-    cards = performer.call("inbox/waiting")
-    accepted = performer.call("answers/accept_all", seen=[card["revision"] for card in cards])
+    listed = [dict(id=card["offer"]["id"], steps=card["steps"]) for card in performer.call("inbox/waiting")]
+    accepted = performer.call("answers/accept_all", seen=listed)
     assert accepted == {"jobs": JOBS_EACH, "points": JOBS_EACH}
     assert performer.call("inbox/waiting") == []
 

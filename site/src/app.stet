@@ -22,11 +22,15 @@ import ./sign_in { SignInForm }
 
 // Any button that accepts or declines one job sends it as the performer last read it.
 claim before Server.answers.accept(seen) {
-  any reading.answering.as_read(_) returned card { seen.value == card.offer }
+  any reading.answering.as_read(_) returned card {
+    (seen.value.offer, seen.value.steps) == (card.offer, card.steps)
+  }
 }
 
 claim before Server.answers.decline(seen, _, _) {
-  any reading.answering.as_read(_) returned card { seen.value == card.offer }
+  any reading.answering.as_read(_) returned card {
+    (seen.value.offer, seen.value.steps) == (card.offer, card.steps)
+  }
 }
 
 // The page's settings, which an ordinary app leaves as they are.

@@ -6,7 +6,7 @@ import widgets/dialog
 import widgets/toasts
 import ../../src/answers
 import ../../src/jobs { JobCard }
-import ../../src/proposals
+import ../../src/proposals { ShownOffer }
 import ./layout { Field }
 import ./reading
 import ./words
@@ -58,7 +58,7 @@ view Answer(card: JobCard, answering: reading.answering) {
 }
 
 view Withdraw(card: JobCard) {
-  live decision = calls.deciding_on(card.offer)
+  live decision = calls.deciding_on(reading.of_card(card))
   var is_asking = false
 
   <button on.click={@is_asking = true}>"Withdraw"</button>
@@ -85,7 +85,7 @@ view ReplyFields(manager: Str) {
 }
 
 view Manage(card: JobCard) {
-  live decision = calls.deciding_on(card.offer)
+  live decision = calls.deciding_on(ShownOffer { offer: card.offer, page_steps: card.steps })
   live title = card.offer.terms.title
   var is_canceling = false
 

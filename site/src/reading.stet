@@ -6,9 +6,9 @@
 import calls { CallError, Seen }
 import time { Date }
 import ../../share/refusals
-import ../../src/answers { Tally }
+import ../../src/answers { ListedJob, Reading, Tally }
 import ../../src/days_off { Note }
-import ../../src/jobs { JobCard, Offer, Revision }
+import ../../src/jobs { JobCard }
 
 // The jobs whose changes they haven't been told of, by id. These last from one screen to the next.
 var before_change = Map<Text, JobCard>()
@@ -30,7 +30,7 @@ pub helper answering(cards: [JobCard]) {
       }
 
       had_buttons = was.actions.has(:accept) or was.actions.has(:withdraw)
-      if had_buttons and card.stage == :waiting and card.revision != was.revision {
+      if had_buttons and card.stage == :waiting and card.steps != was.steps {
         @before_change[card.offer.id] = was
       }
     }
@@ -40,28 +40,27 @@ pub helper answering(cards: [JobCard]) {
 
   // This catches what else can change the list, such as a job that's canceled. It comes after
   // `follow`, so that it isn't given a change which that is about to hide.
-  live decision = calls.deciding_on(@fitting.map(card => revision_read(card)))
+  live decision = calls.deciding_on(@fitting.map(card => listed(card)))
 
   pub fn as_read(card: JobCard) -> JobCard { @before_change.get(card.offer.id) else card }
 
   // allow(unchecked-edit): `as_read` undoes what a refresh has changed.
-  fn seen_offer(card: JobCard) -> Seen<Offer> { Seen.of(as_read(card).offer) }
+  fn seen(card: JobCard) -> Seen<Reading> { Seen.of(of_card(as_read(card))) }
 
-  // Every job has a step, so the server refuses one of which none was read.
-  fn revision_read(card: JobCard) -> Revision {
+  fn listed(card: JobCard) -> ListedJob {
     id = card.offer.id
-    if @appeared.has(id) { Revision { id, steps: 0 } } else { as_read(card).revision }
+    ListedJob { id, steps: if @appeared.has(id) { none } else { as_read(card).steps } }
   }
 
   pub fn accept(card: JobCard) {
-    await Server.answers.accept(seen_offer(card)) catch error {
+    await Server.answers.accept(seen(card)) catch error {
       if await is_about_change(error) { note_telling(card.offer.id) }
       fail error
     }
   }
 
   pub fn decline(card: JobCard, asked_date: Date?, note: Note) {
-    await Server.answers.decline(seen_offer(card), asked_date, note) catch error {
+    await Server.answers.decline(seen(card), asked_date, note) catch error {
       if await is_about_change(error) { note_telling(card.offer.id) }
       fail error
     }
@@ -83,6 +82,8 @@ pub helper answering(cards: [JobCard]) {
     _ = @appeared.swap_remove(id)
   }
 }
+
+pub fn of_card(card: JobCard) -> Reading { Reading { offer: card.offer, steps: card.steps } }
 
 // A refusal may bring the change with it, so this waits until `follow` has seen that.
 fn is_about_change(error: CallError) -> Bool {
