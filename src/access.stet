@@ -79,20 +79,18 @@ pub fn schedule(
   var found = Schedule { first, last, limit }
 
   // One walk is quicker than asking for each of a year's days.
-  own_days = db.own_points.all().from((performer_id, first - 2)).through((performer_id, last + 2))
-  own_points = own_days.to_map()
+  own_rows = db.own_points.all().from((performer_id, first - 2)).through((performer_id, last + 2))
+  own_points = own_rows.to_map()
   for day in first - 2..last + 3 {
     invariant (found.first, found.last, found.limit) == (first, last, limit)
     invariant every earlier in first - 2..day { has_saved_day(found, db, performer_id, earlier) }
     invariant every later: Int {
-      if later >= day {
-        not found.booked.has(later) and not found.days_off.has(later)
-      }
+      if later >= day { not found.loads.has(later) and not found.days_off.has(later) }
     }
 
     key = (performer_id, day)
     points = (db.booked.get(key) else 0) + (own_points.get(key) else 0)
-    if points > 0 { found.booked[day] = points }
+    if points > 0 { found.loads[day] = points }
     if db.days_off.has(key) { found.days_off.add(day) }
   }
 
@@ -100,7 +98,7 @@ pub fn schedule(
 }
 
 spec fn has_saved_day(found: Schedule, db: State, performer_id: Str, day: Int) -> Bool {
-  (found.booked.get(day) else 0)
+  (found.loads.get(day) else 0)
       == (db.booked.row((performer_id, day)) else 0)
         + (db.own_points.row((performer_id, day)) else 0)
     and found.days_off.has(day) == (db.days_off.row((performer_id, day)) is not none)
@@ -266,7 +264,7 @@ pub fn steps_of(db: State, user: User, job_id: Str) -> List<Step> {
 }
 
 // The steps in all of the user's own jobs, newest first.
-pub fn own_steps_since(db: State, user: User, since: Moment) -> List<Step> {
+pub fn steps_since(db: State, user: User, since: Moment) -> List<Step> {
   var steps = List<Step>()
   for row in db.history.all().under(user.id).reversed() {
     step = open_step(user, row.value()) else continue

@@ -95,17 +95,17 @@ test "a performer can't tell that another was offered a job, even by their own j
   set_time_limit(5m)
   two_worlds.run(play, worlds => {
     (mori, luna, kai) = (new_manager("mori"), new_performer("luna", 10), new_performer("kai", 10))
-    own_id = offer_job(mori, kai, 4, 6)
+    kais_id = offer_job(mori, kai, 4, 6)
     _ = worlds.secretly(owner: luna, outsiders: [kai, anonymous()], () => {
       seen = read_by(luna, offer_job(mori, luna, 4, 6, title: "Secret debut"))
       luna.post_call(Server.answers.decline(seen, march(5), "I'm seeing a doctor"))
     })
 
     _ = book(mori, kai, 5, 4)
-    changing = Server.proposals.change(own_id, Seen.of(:proposed), Edit.of(chat(4, 6), chat(4, 1)))
+    changing = Server.proposals.change(kais_id, Seen.of(:proposed), Edit.of(chat(4, 6), chat(4, 1)))
     expect kai.send(changing) fails e and e.kind is :forbidden
-    for performer in [luna, kai] { preview_as([kai, anonymous()], id_of(performer), own_id) }
-    accepting = Server.answers.accept_all(read_together(kai, [own_id]))
+    for performer in [luna, kai] { preview_as([kai, anonymous()], id_of(performer), kais_id) }
+    accepting = Server.answers.accept_all(read_together(kai, [kais_id]))
     for outsider in [kai, anonymous()] { _ = outsider.post_call(accepting) }
   })
 }

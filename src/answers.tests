@@ -170,6 +170,6 @@ test "an acceptance counts once, even if the server crashes or its disk fails" {
     _ = simulate(() => same_call.post_call(accepting))
     same_call.send(accepting)
     fit = mori.send(Server.fit.preview(id_of(luna), march(4), 1, none)) else never
-    expect fit.days.map(day => day.booked) == [0, 0, 4, 0, 0]
+    expect fit.days.map(day => day.load) == [0, 0, 4, 0, 0]
   })
 }

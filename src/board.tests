@@ -22,7 +22,7 @@ test "a week's figures count work from just outside it" {
     _ = offer_job(mori, luna, 11, 5)
     days = mori.send(Server.board.week(1)).lanes[0].days
     expect days[0].date == march(8)
-    expect days.map(day => day.booked) == [0, 0, 3, 0, 0, 0, 0]
+    expect days.map(day => day.load) == [0, 0, 3, 0, 0, 0, 0]
     expect days.map(day => day.rolling) == [6, 6, 3, 3, 3, 0, 0]
     expect days.map(day => day.room) == [4, 4, 7, 7, 7, 2, 2]
   })
@@ -242,7 +242,7 @@ test "a performer's chart has each three days' total, and marks those over the l
     expect tab.texts(css(".slot.over small")) == ["4", "5"]
     expect tab.attribute(css(".limit-line"), "style") == "bottom: 83%;"
     expect tab.attribute(css(".slot.today .bar"), "style") == "height: 16%;"
-    wednesday = css(".slot[aria-label='10 points in the three days to Wed, Mar 3'] .own")
+    wednesday = css(".slot[aria-label='10 points in the three days to Wed, Mar 3'] .load")
     expect tab.attribute(wednesday, "style") == "height: 80%;"
     expect tab.texts(css(".calendar li:nth-child(8) .job-title")) == ["Spring voice pack"]
     expect not tab.has_text(css("body"), "Throat clinic")

@@ -10,8 +10,8 @@ import ./job { Job }
 import ./schedule { Schedule }
 import ./state { State }
 
-// `booked` leaves the job out, and `total` counts it.
-pub data NearbyDay { date: Date, booked: Int, is_off: Bool }
+// `load` leaves the job out, and `total` counts it.
+pub data NearbyDay { date: Date, load: Int, is_off: Bool }
 pub data Stretch { first: Date, last: Date, total: Int }
 
 pub type Verdict = fits | day_off | overloads
@@ -35,7 +35,7 @@ pub fn Fit.new(schedule: Schedule, open: OpenDays, day: DayNumber, points: Point
   claim (result.date.day_number(), result.points, result.limit) == (day, points, schedule.limit)
   claim result.days.size == 5 and every i in 0..5 {
     result.days[i].date.day_number() == day - 2 + i
-      and result.days[i].booked == (schedule.booked.get(day - 2 + i) else 0)
+      and result.days[i].load == (schedule.loads.get(day - 2 + i) else 0)
       and result.days[i].is_off == schedule.days_off.has(day - 2 + i)
   }
 
@@ -108,7 +108,7 @@ pub fn schedule_for(db: State, user: User, open: OpenDays, proposal: Job) -> Sch
 fn nearby_day(schedule: Schedule, day: DayNumber) -> NearbyDay {
   NearbyDay {
     date: Date.from_day_number(day),
-    booked: schedule.booked_on(day),
+    load: schedule.load_on(day),
     is_off: schedule.days_off.has(day),
   }
 }
@@ -172,7 +172,7 @@ export query preview(
   }
 
   prove every day in open.today - 2..open.last + 3 {
-    (schedule.booked.get(day) else 0) == fit_spec.work_on(db, performer_id, left_out, day)
+    (schedule.loads.get(day) else 0) == fit_spec.load_on(db, performer_id, left_out, day)
       and schedule.days_off.has(day) == fit_spec.is_off(db, performer_id, day)
   }
 

@@ -15,8 +15,8 @@ with scenarios
 test "a preview leaves out the job that's being changed, and no other" {
   play(() => {
     (mori, luna, kai) = (new_manager("mori"), new_performer("luna", 10), new_performer("kai", 10))
-    (own, _, kais) = (book(mori, luna, 4, 6), book(mori, luna, 4, 1), book(mori, kai, 4, 6))
-    (replaced, total) = each((some(copy own), 7), (some(copy kais), 13), (none, 13))
+    (lunas, _, kais) = (book(mori, luna, 4, 6), book(mori, luna, 4, 1), book(mori, kai, 4, 6))
+    (replaced, total) = each((some(copy lunas), 7), (some(copy kais), 13), (none, 13))
     shown = mori.send(Server.fit.preview(id_of(luna), march(5), 6, replaced)) else never
     expect shown.stretches.map(stretch => stretch.total) == [total, total, 6]
   })

@@ -65,7 +65,7 @@ spec fn shows_days_around(
 ) -> Bool {
   has_days = fit.days.size == 5 and every i in 0..5 {
     fit.days[i].date.day_number() == day - 2 + i
-      and fit.days[i].booked == work_on(db, performer_id, replaced, day - 2 + i)
+      and fit.days[i].load == load_on(db, performer_id, replaced, day - 2 + i)
       and fit.days[i].is_off == is_off(db, performer_id, day - 2 + i)
   }
 
@@ -108,12 +108,12 @@ pub spec fn is_off(db: State, performer_id: Str, day: Int) -> Bool {
 }
 
 pub spec fn three_days_from(db: State, performer_id: Str, replaced: Replaced?, first: Int) -> Int {
-  work_on(db, performer_id, replaced, first)
-    + work_on(db, performer_id, replaced, first + 1)
-    + work_on(db, performer_id, replaced, first + 2)
+  load_on(db, performer_id, replaced, first)
+    + load_on(db, performer_id, replaced, first + 1)
+    + load_on(db, performer_id, replaced, first + 2)
 }
 
-pub spec fn work_on(db: State, performer_id: Str, replaced: Replaced?, day: Int) -> Int {
+pub spec fn load_on(db: State, performer_id: Str, replaced: Replaced?, day: Int) -> Int {
   total = (db.booked.row((performer_id, day)) else 0) + own_work_on(db, performer_id, day)
   if replaced is some(work) and work.day == day { total - work.points } else { total }
 }

@@ -54,7 +54,7 @@ const news_lasts = 24h * 7
 export query news(user: User, db: State, now: Now) -> List<News> {
   access.check_is_performer(user)
   var found = List<News>()
-  for step in access.own_steps_since(db, user, now - news_lasts) {
+  for step in access.steps_since(db, user, now - news_lasts) {
     if step.action is not (:change | :cancel) { continue }
     title = access.job(db, user, step.job_id).terms.title
     found.push(News { title, event: jobs.event(db, step) })

@@ -18,15 +18,15 @@ test "each person is offered just what they may do, as a job goes from proposed 
   play(() => {
     (mori, sato, luna) = (new_manager("Mori"), new_manager("Sato"), new_performer("Luna", 10))
     address: Text = "/jobs/{offer_job(mori, luna, 1, 3)}"
-    (own, other, tab) = (mori.open_tab(address), sato.open_tab(address), luna.open_tab(address))
-    expect buttons(own) == ["Change", "Cancel job"] and buttons(other) == []
+    (office, other, tab) = (mori.open_tab(address), sato.open_tab(address), luna.open_tab(address))
+    expect buttons(office) == ["Change", "Cancel job"] and buttons(other) == []
     expect buttons(tab) == ["Accept", "Decline"]
     expect tab.texts(css(".facts > *"))
       == ["Chat stream", "Mon, Mar 1, 2027", "3 hours", "3 points"]
     tab.click("Accept Chat")
     expect buttons(tab) == ["Withdraw"]
 
-    for open in [own, other, tab] { open.close() }
+    for open in [office, other, tab] { open.close() }
     wait(24h)
     later = each(mori, luna).open_tab(address)
     expect later.is_visible("Done") and buttons(later) == []

@@ -25,12 +25,13 @@ pub data DayJob {
 
 pub data DayEntry { key id: Text, title: Text, kind: Kind, points: Int }
 
-// `booked` includes `own_points`. `rolling` is the points in the stretch that ends on this day, and
-// `fullest` those in the fullest stretch that it's in. `note` and `entries` are only for the
-// performer's own eyes. A job or a day off can only be put on a day that `is_open`.
+// `load` is `own_points` and the accepted jobs' points. `rolling` is the points in the stretch that
+// ends on this day, and `fullest` those in the fullest stretch that it's in. `note` and `entries`
+// are only for the performer's own eyes. A job or a day off can only be put on a day that
+// `is_open`.
 pub data Day {
   key date: Date,
-  booked: Int,
+  load: Int,
   own_points: Int,
   rolling: Int,
   fullest: Int,
@@ -77,7 +78,7 @@ pub fn Lane.new(db: State, user: User, performer_id: Str, span: Span) -> Lane {
 
     days.push(Day {
       date: Date.from_day_number(day),
-      booked: schedule.booked_on(day),
+      load: schedule.load_on(day),
       own_points: db.own_points.get((performer_id, day)) else 0,
       rolling: schedule.stretch_from(day - 2),
       fullest: schedule.fullest_around(day),
@@ -123,7 +124,7 @@ fn entries_on(db: State, user: User, performer_id: Str, day: Int) -> List<DayEnt
 // whoever wrote them.
 spec fn is_true_of(shown: Day, db: State, user: User, performer_id: Str, day: Int) -> Bool {
   shown.date.day_number() == day
-    and shown.booked == fit_spec.work_on(db, performer_id, none, day)
+    and shown.load == fit_spec.load_on(db, performer_id, none, day)
     and shown.own_points == fit_spec.own_work_on(db, performer_id, day)
     and (shown.entries.is_empty() or performer_id == user.id)
     and shown.rolling == fit_spec.three_days_from(db, performer_id, none, day - 2)

@@ -413,7 +413,7 @@ fn fit_on(
   var schedule = access.schedule(db, user, user.id, min(day, open.today), max(day, open.last))
   if replaced is some(was) { schedule.leave_out(was.day(), was.points) }
   prove every other in schedule.first - 2..schedule.last + 3 {
-    (schedule.booked.get(other) else 0) == fit_spec.work_on(db, user.id, left_out, other)
+    (schedule.loads.get(other) else 0) == fit_spec.load_on(db, user.id, left_out, other)
       and schedule.days_off.has(other) == fit_spec.is_off(db, user.id, other)
   }
 

@@ -58,7 +58,7 @@ test "own work is planned only where it fits, and from two days back to 365 ahea
     expect luna.send(Server.own_work.add(own(ahead(366), 1))) fails e
       and e.message == "Choose a day within a year from now."
     for days in [-2, 365] { _ = luna.send(Server.own_work.add(own(ahead(days), 1))) }
-    expect days_of(luna, luna)[9..13].map(day => day.booked) == [10, 4, 0, 0]
+    expect days_of(luna, luna)[9..13].map(day => day.load) == [10, 4, 0, 0]
   })
 }
 

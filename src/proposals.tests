@@ -111,7 +111,7 @@ test "a change to any one term of an accepted job makes it a proposal again, and
       cards = luna.send(Server.inbox.waiting())
       card = cards.first_where(it => it.offer.id == id) else panic("it isn't waiting")
       expect card.offer.terms == terms
-      expect card.fit is some(fit) and fit.days.all(day => day.booked == 0)
+      expect card.fit is some(fit) and fit.days.all(day => day.load == 0)
     }
   })
 }

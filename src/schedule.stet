@@ -1,30 +1,30 @@
 // The arithmetic of the rolling limit, for one performer. A *stretch* is three days in a row, so
-// each day is in three of them.
+// each day is in three of them. A day's *load* is all the points that count against the limit: its
+// own work, and the accepted jobs from every manager.
 import time { DayNumber }
 import ../share/scoring { Points }
 import ./state { Limit }
 
-// `booked` has each day's points, of own work and of the accepted jobs from every manager. A
-// schedule is only read for the days from `first` to `last`, and any other day would look free.
+// A schedule is only read for the days from `first` to `last`, and any other day would look free.
 pub data Schedule {
   first: DayNumber,
   last: DayNumber,
   limit: Limit,
-  booked: Map<Int, Size> = Map(),
+  loads: Map<Int, Size> = Map(),
   days_off: Set<Int> = Set(),
 }
 
 pub spec fn Schedule.covers(self, day: Int) -> Bool { @first <= day <= @last }
 
-pub fn Schedule.booked_on(self, day: Int) -> Size { @booked.get(day) else 0 }
+pub fn Schedule.load_on(self, day: Int) -> Size { @loads.get(day) else 0 }
 
 // For work that's to be replaced. It does nothing if that day wasn't read.
 pub fn Schedule.leave_out(edit self, day: Int, points: Int) {
-  if @first - 2 <= day <= @last + 2 { @booked[day] = @booked_on(day) - points }
+  if @first - 2 <= day <= @last + 2 { @loads[day] = @load_on(day) - points }
 }
 
 pub fn Schedule.stretch_from(self, first: Int) -> Int {
-  @booked_on(first) + @booked_on(first + 1) + @booked_on(first + 2)
+  @load_on(first) + @load_on(first + 1) + @load_on(first + 2)
 }
 
 // The points in the fullest of the stretches that have this day in them.
@@ -59,9 +59,9 @@ pub fn Schedule.fits(self, day: DayNumber, points: Points) -> Bool {
 // What the stretch from `first` would come to if `points` were added on `day`. The claims go by
 // this, and share no arithmetic with the code.
 pub spec fn Schedule.total_with(self, first: Int, day: Int, points: Int) -> Int {
-  (@booked.get(first) else 0)
-    + (@booked.get(first + 1) else 0)
-    + (@booked.get(first + 2) else 0)
+  (@loads.get(first) else 0)
+    + (@loads.get(first + 1) else 0)
+    + (@loads.get(first + 2) else 0)
     + (if first <= day <= first + 2 { points } else { 0 })
 }
 

@@ -1,7 +1,7 @@
-// `days` has the points that are booked on day 0, day 1 and so on.
+// `days` has the load on day 0, day 1 and so on.
 fn schedule_of(limit: Limit, days: [Size], days_off: [Int] = []) -> Schedule {
   var schedule = Schedule { first: 0, last: 365, limit, days_off: Set.of(days_off) }
-  for day, points in days { schedule.booked[day] = points }
+  for day, points in days { schedule.loads[day] = points }
   schedule
 }
 

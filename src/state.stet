@@ -67,7 +67,7 @@ pub type State {
 
   pub jobs: store.Table<Text, Job, store.InMemory, JobIndexes> = store.Table(),  // by id
 
-  // The points of the accepted jobs, by performer and day.
+  // The points of the accepted jobs, by performer and day. With `own_points`, that's a day's load.
   pub booked: store.Table<(Text, Int), Size> = store.Table(),
 
   // By performer, and then in the order that the steps were taken. A note here may be about

@@ -86,19 +86,19 @@ pub view FitDiagram(fit: Fit) {
 view DayColumn(day: NearbyDay, added: Int, tallest: Int) {
   <div class="fit-day" class.chosen={added > 0} class.off={day.is_off}>
     <b>
-      if added > 0 and day.booked > 0 {
-        "{day.booked} + {added}"
+      if added > 0 and day.load > 0 {
+        "{day.load} + {added}"
       } else if added > 0 {
         "+{added}"
       } else if day.is_off {
         "Off"
       } else {
-        "{day.booked}"
+        "{day.load}"
       }
     </b>
     <div class="bars">
       <i class="added" style.height="{words.percent(added, tallest)}%"></i>
-      <i style.height="{words.percent(day.booked, tallest)}%"></i>
+      <i style.height="{words.percent(day.load, tallest)}%"></i>
     </div>
     <small>{words.short_day(day.date)}</small>
   </div>

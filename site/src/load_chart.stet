@@ -17,7 +17,7 @@ pub view LoadChart(lane: Lane, today: Date) {
     </div>
     <figcaption>
       <span>"Each bar is the three days that end on its date."</span>
-      <span><i class="own"></i>"Accepted jobs and own work that day"</span>
+      <span><i class="load"></i>"Accepted jobs and own work that day"</span>
       <span><i></i>"Carried from the two days before"</span>
     </figcaption>
   </figure>
@@ -38,7 +38,7 @@ view Bar(day: Day, limit: Int, tallest: Int, today: Date) {
   >
     <div class="bar" style.height="{words.percent(day.rolling, tallest)}%">
       if day.rolling > 0 { <b>"{day.rolling}"</b> }
-      <i class="own" style.height="{words.percent(day.booked, day.rolling)}%"></i>
+      <i class="load" style.height="{words.percent(day.load, day.rolling)}%"></i>
     </div>
     <small>"{day.date.day}"</small>
   </div>

@@ -14,13 +14,13 @@ import ./time_off { DayOffButton, TimeOffDialog }
 import ./words
 
 view ScheduleScreen(edit week: WeekOffset = 0) at "/schedule" in Shell {
-  live own = await Server.board.own_weeks(@week)
+  live weeks = await Server.board.own_weeks(@week)
   live waiting = await Server.inbox.waiting()
   live news = await Server.inbox.news()
   var time_off_from: Date? = none
 
   <title>"Your schedule"</title>
-  if @own is some(calendar) {
+  if @weeks is some(calendar) {
     <header>
       <h1>"Your schedule"</h1>
       <button on.click={@time_off_from = calendar.today}>

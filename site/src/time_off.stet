@@ -18,7 +18,7 @@ pub view DayOffButton(day: Day, on.mark) {
     >
       <Icon name={icons.x}/>
     </button>
-  } else if day.booked == day.own_points {
+  } else if day.jobs.all(job => job.standing != :accepted) {
     <button
       class="ghost icon small"
       aria-label="Take {words.day(day.date)} off"
