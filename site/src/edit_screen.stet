@@ -3,7 +3,7 @@ import editing { Draft }
 import router
 import ../../src/jobs { JobCard }
 import ../../src/proposals
-import ./job_fields { JobFields, Preview }
+import ./job_fields { JobFields, JobPreview }
 import ./layout { Shell }
 
 view EditScreen(id: Text) at "/jobs/{id}/edit" in Shell {
@@ -39,7 +39,7 @@ view Editor(card: JobCard) {
     }
   >
     <div class="stack"><JobFields draft={edit @draft}/></div>
-    <Preview draft={edit @draft} performer_id={card.performer_id} replaced_id={@id}/>
+    <JobPreview draft={edit @draft} performer_id={card.performer_id} replaced_id={@id}/>
     <div class="row">
       <button class="primary">"Propose again"</button>
       <button type="button" on.click={router.return_to("/jobs/{@id}")}>"Back"</button>

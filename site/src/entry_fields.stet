@@ -3,8 +3,8 @@ import editing { Draft }
 import time { Date }
 import ../../share/scoring { Points }
 import ../../src/own_work { Leeway, Terms }
+import ./effort_form { EffortFields, EffortPreview, FitAnswer }
 import ./fit_view { FitList }
-import ./job_fields { EffortFields, FitDetails, Score }
 import ./layout { Field }
 
 pub view EntryFields(edit draft: Draft<Terms>) {
@@ -20,14 +20,14 @@ pub view EntryFields(edit draft: Draft<Terms>) {
   />
 }
 
-// The entry's score and how it would fit, which follow the form as it's filled in. `until`
-// is given for one that repeats weekly.
+// `until` is given for an entry that repeats weekly.
 pub view EntryPreview(edit draft: Draft<Terms>, replaced_id: Text? = none, until: Date? = none) {
-  live points = points_of(@draft)
-
-  <aside class="card stack" aria-label="Effort">
-    if @points is some(points) { <Score points={points}/> }
-    if @points is some(points) and @draft.date.value() is some(date) {
+  <EffortPreview
+    points={effort_form.points_of(@draft.kind, @draft.hours, @draft.extra)}
+    date={@draft.date.value()}
+    prompt="Choose a date and the hours, to see whether it fits."
+  >
+    view verdict(date, points) {
       if until is some(last) {
         <WeeklyFits first={date} until={last} points={points}/>
       } else {
@@ -38,14 +38,8 @@ pub view EntryPreview(edit draft: Draft<Terms>, replaced_id: Text? = none, until
           on.pick={@draft.date.set(value)}
         />
       }
-    } else {
-      <p class="muted">"Choose a date and the hours, to see whether it fits."</p>
     }
-  </aside>
-}
-
-fn points_of(draft: Draft<Terms>) -> Points? {
-  scoring.points(try draft.kind.value(), try draft.hours.value(), try draft.extra.value())
+  </EffortPreview>
 }
 
 view WeeklyFits(first: Date, until: Date, points: Points) {
@@ -65,19 +59,15 @@ view WeeklyFits(first: Date, until: Date, points: Points) {
 }
 
 view EntryFit(date: Date, points: Points, replaced_id: Text?, on.pick: Date) {
-  // The last answer isn't kept while the next is awaited, since it would be about another entry.
   live answer = Server.own_work.preview(date, points, replaced_id)
-  live preview = @answer else none
+  live leeway = (@answer else none)?.leeway
 
-  if @answer is some(none) {
-    <p class="muted">"Choose a date from two days ago to a year ahead."</p>
-  } else {
-    <FitDetails
-      fit={@preview?.fit}
-      leeway={@preview?.leeway.map(leeway => words_for(leeway))}
-      on.pick={on.pick(value)}
-    />
-  }
+  <FitAnswer
+    answer={@answer.map(preview => preview?.fit)}
+    earliest="two days ago"
+    leeway={@leeway.map(reason => words_for(reason))}
+    on.pick={on.pick(value)}
+  />
 }
 
 table words_for(leeway: Leeway) -> Text {

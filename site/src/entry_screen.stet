@@ -6,7 +6,7 @@ import widgets/dialog
 import widgets/toasts
 import ../../src/own_work { EntryCard }
 import ./entry_fields { EntryFields, EntryPreview }
-import ./job_parts { KindLabel }
+import ./job_parts { WorkFacts }
 import ./layout { Shell }
 import ./words
 
@@ -22,10 +22,7 @@ view EntryScreen(id: Text) at "/own-work/{id}" in Shell {
   } else {
     <h1>{@terms.title}</h1>
     <p class="row">
-      <KindLabel kind={@terms.kind}/>
-      <span>{words.full_day(@terms.date)}</span>
-      <span>{@terms.hours.with_noun("hour", "hours")}</span>
-      <b>{words.points(@card.points)}</b>
+      <WorkFacts kind={@terms.kind} date={@terms.date} hours={@terms.hours} points={@card.points}/>
     </p>
     <p class="muted">"This own work can no longer be changed or removed."</p>
   }

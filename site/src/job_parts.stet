@@ -1,4 +1,5 @@
 // The pieces that show a job, wherever it appears.
+import time { Date }
 import ../../share/scoring { Kind }
 import ../../src/job { Stage }
 import ../../src/jobs { Event, JobCard }
@@ -30,15 +31,24 @@ pub view KindLabel(kind: Kind) {
   <span class="kind" class.singing={kind.is_singing}><KindIcon kind={kind}/>{kind.label}</span>
 }
 
-// A job's kind, date, length and points, on one line.
+// The kind, date, length and points of a job or of own work, to go on one line.
+pub view WorkFacts(kind: Kind, date: Date, hours: Int, points: Int) {
+  <KindLabel kind={kind}/>
+  <span>{words.full_day(date)}</span>
+  <span>{hours.with_noun("hour", "hours")}</span>
+  <b>{words.points(points)}</b>
+}
+
 pub view JobFacts(card: JobCard) {
   live terms = card.offer.terms
 
   <p class="facts">
-    <KindLabel kind={@terms.kind}/>
-    <span>{words.full_day(@terms.date)}</span>
-    <span>{@terms.hours.with_noun("hour", "hours")}</span>
-    <b>{words.points(card.offer.points)}</b>
+    <WorkFacts
+      kind={@terms.kind}
+      date={@terms.date}
+      hours={@terms.hours}
+      points={card.offer.points}
+    />
   </p>
 }
 

@@ -6,7 +6,7 @@ import ../../src/account
 import ../../src/board
 import ../../src/jobs { Terms }
 import ../../src/proposals
-import ./job_fields { JobFields, Preview }
+import ./job_fields { JobFields, JobPreview }
 import ./layout { Shell }
 
 view ProposeScreen(edit performer: Text = "", date: Date? = none) at "/propose" in Shell {
@@ -42,7 +42,7 @@ view ProposeScreen(edit performer: Text = "", date: Date? = none) at "/propose" 
       </label>
       <JobFields draft={edit @draft}/>
     </div>
-    <Preview draft={edit @draft} performer_id={@chosen_id}/>
+    <JobPreview draft={edit @draft} performer_id={@chosen_id}/>
     <div class="row">
       <button class="primary">"Send proposal"</button>
       <button type="button" on.click={router.return_to("/board")}>"Cancel"</button>
