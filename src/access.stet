@@ -12,7 +12,7 @@ import ./job { Action, Job, Stage, Step }
 import ./roles
 import ./rules
 import ./schedule { Schedule }
-import ./state { State }
+import ./state { Limit, State }
 
 // ## Roles
 
@@ -58,6 +58,12 @@ fn is_active_performer(member: members.Member) -> Bool {
   roles.is_performer(member.role) and not member.disabled
 }
 
+// A performer whom the user may not see, or who has no limit yet, looks as if they didn't exist.
+pub fn limit_of(db: State, user: User, performer_id: Str) -> Limit {
+  if not may_see_work_of(user, performer_id) { fail no_such_performer() }
+  db.limits.get(performer_id) else fail no_such_performer()
+}
+
 // Reads all that bears on the days from `first` to `last`, which takes in two more on each side.
 pub fn schedule(
   db: State,
@@ -74,8 +80,7 @@ pub fn schedule(
       and every day in first - 2..last + 3 { has_saved_day(result, db, performer_id, day) }
   }
 
-  if not may_see_work_of(user, performer_id) { fail no_such_performer() }
-  limit = db.limits.get(performer_id) else fail no_such_performer()
+  limit = limit_of(db, user, performer_id)
   var found = Schedule { first, last, limit }
 
   // One walk is quicker than asking for each of a year's days.

@@ -7,7 +7,7 @@ import ./access
 import ./bookings
 import ./calendar
 import ./calendar { OpenDays }
-import ./fit { Fit }
+import ./fit
 import ./fit_spec
 import ./job { Action, Job, Status }
 import ./jobs { Offer }
@@ -44,12 +44,11 @@ export mutation accept(user: User, edit db: State, edit tx: Tx, seen: Seen<Readi
 }
 
 fn check_room(db: State, user: User, open: OpenDays, proposal: Job) {
-  proved require proposal.performer_id == user.id and proposal.day() >= open.today
+  proved require proposal.performer_id == user.id and open.last == open.today + 365
   claim succeeds == fit_spec.has_room(db, user.id, none, proposal.day(), proposal.points)
 
-  schedule = fit.schedule_for(db, user, open, proposal)
-  if schedule.fits(proposal.day(), proposal.points) { return }
-  fail calls.invalid(Fit(schedule, open, proposal.day(), proposal.points).refusal())
+  judged = fit.of_job(db, user, open, proposal)
+  if judged.verdict != :fits { fail calls.invalid(judged.refusal()) }
 }
 
 // One of many jobs that are sent back at once. It has no Offer, since their briefs could outgrow a

@@ -1,4 +1,4 @@
-// Whether a job fits, which stretches it would overload, and the nearest date on which it wouldn't.
+// Whether work fits, which stretches it would overload, and the nearest date on which it wouldn't.
 import time { Date, DayNumber }
 import server/backend { Now, User }
 import ../share/scoring { Points }
@@ -28,7 +28,7 @@ pub data Fit {
   nearest: Date?,
 }
 
-pub fn Fit.new(schedule: Schedule, open: OpenDays, day: DayNumber, points: Points) -> Fit {
+fn Fit.new(schedule: Schedule, open: OpenDays, day: DayNumber, points: Points) -> Fit {
   proved require schedule.covers(open.today) and schedule.covers(open.last) and schedule.covers(day)
   claim (result.verdict == :fits) == schedule.fits(day, points)
   claim (result.verdict == :day_off) == schedule.days_off.has(day)
@@ -77,32 +77,51 @@ pub fn Fit.new(schedule: Schedule, open: OpenDays, day: DayNumber, points: Point
   }
 }
 
-pub fn of_job(db: State, user: User, open: OpenDays, proposal: Job) -> Fit {
-  proved require proposal.day() >= open.today and open.last == open.today + 365
+// The job or the entry that's being changed, whose points are free again.
+pub data OldWork { day: Int, points: Int }
+
+// How a job or own work would fit the performer's saved days, once `replaced` had gone.
+pub fn of_work(
+  db: State,
+  user: User,
+  open: OpenDays,
+  performer_id: Str,
+  day: DayNumber,
+  points: Points,
+  replaced: OldWork? = none,
+) -> Fit {
+  proved require open.last == open.today + 365
+  spec left_out = if replaced is some(was) {
+    fit_spec.Replaced { day: was.day, points: was.points }
+  } else {
+    none
+  }
+
+  claim succeeds
+    == ((performer_id == user.id or user.role >= 1) and db.limits.row(performer_id) is not none)
   claim if succeeds {
-    fit_spec.is_told_truly(
-      result,
-      db,
-      proposal.performer_id,
-      none,
-      open.today,
-      proposal.day(),
-      proposal.points,
-    )
+    fit_spec.is_told_truly(result, db, performer_id, left_out, open.today, day, points)
   }
 
-  schedule = schedule_for(db, user, open, proposal)
-  prove every day in open.today..=open.last {
-    schedule.fits(day, proposal.points)
-      == fit_spec.has_room(db, proposal.performer_id, none, day, proposal.points)
+  // Own work may be for a day that has passed, and a new time zone may put any work past the last.
+  var schedule = access.schedule(db, user, performer_id, min(day, open.today), max(day, open.last))
+  if replaced is some(was) { schedule.leave_out(was.day, was.points) }
+  prove every other in schedule.first - 2..schedule.last + 3 {
+    (schedule.loads.get(other) else 0) == fit_spec.load_on(db, performer_id, left_out, other)
+      and schedule.days_off.has(other) == fit_spec.is_off(db, performer_id, other)
   }
 
-  Fit(schedule, open, proposal.day(), proposal.points)
+  prove every other in schedule.first..=schedule.last {
+    schedule.fits(other, points) == fit_spec.has_room(db, performer_id, left_out, other, points)
+  }
+
+  Fit(schedule, open, day, points)
 }
 
-// A job's day is only past the last open one if the time zone has changed.
-pub fn schedule_for(db: State, user: User, open: OpenDays, proposal: Job) -> Schedule {
-  access.schedule(db, user, proposal.performer_id, open.today, max(open.last, proposal.day()))
+pub fn of_job(db: State, user: User, open: OpenDays, proposal: Job) -> Fit {
+  proved require open.last == open.today + 365
+
+  of_work(db, user, open, proposal.performer_id, proposal.day(), proposal.points)
 }
 
 fn nearby_day(schedule: Schedule, day: DayNumber) -> NearbyDay {
@@ -163,22 +182,17 @@ export query preview(
   access.check_is_manager(user)
   open = calendar.open_days(db.time_zone, now)
   if not open.has(date) { return none }
-  var schedule = access.schedule(db, user, performer_id, open.today, open.last)
-  if replaced_id is some(id) {
-    replaced = access.job(db, user, id)
-    if replaced.performer_id == performer_id {
-      schedule.leave_out(replaced.day(), replaced.booked_points())
-    }
+  _ = access.limit_of(db, user, performer_id)  // An unknown performer is refused before a job is.
+  replaced = if replaced_id is some(id) {
+    old_work_in(access.job(db, user, id), performer_id)
+  } else {
+    none
   }
 
-  prove every day in open.today - 2..open.last + 3 {
-    (schedule.loads.get(day) else 0) == fit_spec.load_on(db, performer_id, left_out, day)
-      and schedule.days_off.has(day) == fit_spec.is_off(db, performer_id, day)
-  }
+  of_work(db, user, open, performer_id, date.day_number(), points, replaced: replaced)
+}
 
-  prove every day in open.today..=open.last {
-    schedule.fits(day, points) == fit_spec.has_room(db, performer_id, left_out, day, points)
-  }
-
-  Fit(schedule, open, date.day_number(), points)
+fn old_work_in(saved: Job, performer_id: Str) -> OldWork? {
+  if saved.performer_id != performer_id or saved.status != :accepted { return none }
+  OldWork { day: saved.day(), points: saved.points }
 }

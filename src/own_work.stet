@@ -9,7 +9,7 @@ import ./bookings
 import ./calendar
 import ./calendar { OpenDays }
 import ./entry { Entry, EntryTerms }
-import ./fit { Fit }
+import ./fit { Fit, OldWork }
 import ./fit_spec
 import ./state { State }
 
@@ -404,22 +404,7 @@ fn fit_on(
   replaced: Entry?,
 ) -> Fit {
   proved require open.last == open.today + 365
-  spec left_out = fit_spec.replaced_entry(replaced)
-  claim succeeds == (db.limits.row(user.id) is not none)
-  claim if succeeds {
-    fit_spec.is_told_truly(result, db, user.id, left_out, open.today, day, points)
-  }
 
-  var schedule = access.schedule(db, user, user.id, min(day, open.today), max(day, open.last))
-  if replaced is some(was) { schedule.leave_out(was.day(), was.points) }
-  prove every other in schedule.first - 2..schedule.last + 3 {
-    (schedule.loads.get(other) else 0) == fit_spec.load_on(db, user.id, left_out, other)
-      and schedule.days_off.has(other) == fit_spec.is_off(db, user.id, other)
-  }
-
-  prove every other in schedule.first..=schedule.last {
-    schedule.fits(other, points) == fit_spec.has_room(db, user.id, left_out, other, points)
-  }
-
-  Fit(schedule, open, day, points)
+  old_work = replaced.map(was => OldWork { day: was.day(), points: was.points })
+  fit.of_work(db, user, open, user.id, day, points, replaced: old_work)
 }
