@@ -30,7 +30,6 @@ main > .sign-in { margin-top: 8vh }
 .sign-in-again[open] { display: grid; gap: 1rem }
 .sign-in-again > .row { order: -1 }
 .sign-in-again::backdrop { background: var(--background) }
-fieldset[name=code] { display: contents }
 
 .me { display: flex; align-items: center; gap: .5rem; color: inherit; font-weight: 500; text-decoration: none }
 .me .wide-only { max-width: 10rem; overflow: hidden; text-overflow: ellipsis; white-space: nowrap }

@@ -2,7 +2,7 @@ import calls { Edit, Seen }
 import server/access_test { Customer }
 import server/scenarios { Reply, TestClient, anonymous, as_user }
 import server/two_worlds
-import ./account { joined, signed_in }
+import ./account { signed_in }
 import ./answers
 import ./days_off
 import ./fit
@@ -223,9 +223,9 @@ const not_for_managers = "/_calls/people/* /_calls/limits/* /_calls/days_off/* /
 // first by each role that the set-up has finished with. So the manager proposes from a second
 // device, and the performer has given every answer before a job is canceled.
 fn set_up_users(name: Str) -> Customer {
-  changed = joined(name).post_call(Server.account.change_password("a-password", "a-password"))
+  changed = invited(name).0.post_call(Server.account.change_password("a-password", "a-password"))
   performer = as_user(name).with_login(changed)
-  (signed_out, admin) = (joined("old-{name}"), signed_in("admin"))
+  (signed_out, admin) = (invited("old-{name}").0, signed_in("admin"))
   expect signed_out.post("/_calls/sign_out", "").status() == 204
   (manager, (leaver, leaver_id)) = (new_manager("manager-{name}"), invited("left-{name}", :admin))
   fill_schedule(second_device("manager-{name}"), performer, name)

@@ -1,9 +1,7 @@
-// Joining, signing in, and a user's own account.
+// Signing in, and a user's own account.
 import calls
 import time { Date }
 import server/backend { Now, Password, Session, User }
-import ../share/joining { anyone_may_join }
-import ./account_mail
 import ./calendar
 import ./roles
 import ./roles { Role }
@@ -21,12 +19,10 @@ export query me(user: User, db: State, now: Now) -> Me {
   Me { id: user.id, name: name_of(db, user.id), role: roles.with_rank(user.role), today }
 }
 
-// The page calls this twice: the first call mails a code, and the second brings it. Without that, a
-// stranger could take someone's address, and be given their records by staff who go by it. The
-// function that's passed last runs in the transaction that adds the user. It can refuse them or
-// save rows.
+// People only come by an invitation, from people.stet, and this tells a stranger so. It takes what
+// they'd send, since a call with unknown fields would only be told that it's invalid.
 export mutation join(
-  edit session: Session,
+  edit _session: Session,
   name: UserName,
   email: Text,
   password: Password,
@@ -34,13 +30,8 @@ export mutation join(
 ) by anyone {
   safe to repeat
 
-  if not anyone_may_join { fail calls.forbidden("You need an invitation to join.") }
-  account_mail.check_can_send()
-  backend.sign_up_with_code(edit session, email, password, code, database, (draft, user) => {
-    // The proof that only admins set names sees just this transaction.
-    if not anyone_may_join { panic("joining is refused above") }
-    draft.state.names.insert(user.id, name)
-  })
+  _ = (name, email, password, code)
+  fail calls.forbidden("You need an invitation to join.")
 }
 
 export mutation sign_in(edit session: Session, email: Text, password: Password) by anyone {
