@@ -2,33 +2,19 @@
 import calls { Seen }
 import test_tabs { BrowserTab, css }
 import server/scenarios { TestClient, anonymous, becomes_true, wait }
-import ./account { signed_in }
 import ./answers { ListedJob, Tally }
 import ./days_off
 import ./helpers {
-  accept_job, add_own, book, chat, id_of, new_manager, new_performer, offer_job, offer_on, read_by,
-  read_together, rewrite, rewritten_chats, shown_to, stage_of,
+  accept_job, accept_together, add_own, book, chat, days_of, id_of, march, new_manager,
+  new_performer, offer_job, read_by, read_together, rewrite, rewritten_chats, set_limit, shown_to,
+  signed_in, stage_of, stages_of, steps_of,
 }
-import ./job { Action, Stage }
-import ./limits { set_limit }
-import ./main { ahead, march, play }
-import ./proposals
-import ./sample { offer }
 import ./inbox
-import ./board
 import ./jobs
+import ./main { play }
+import ./proposals
 
 with scenarios, test_tabs
-
-fn accept_together(performer: TestClient, ids: [Text]) -> Tally {
-  performer.send(Server.answers.accept_all(read_together(performer, ids)))
-}
-
-fn stages_of(person: TestClient, ids: [Text]) -> List<Stage> { ids.map(id => stage_of(person, id)) }
-
-fn steps_of(person: TestClient, id: Str) -> List<Action> {
-  person.send(Server.jobs.history(id)).map(event => event.action)
-}
 
 // ## The call
 
@@ -163,9 +149,9 @@ test "one press accepts every manager's proposals, today's too, and each is then
   play(() => {
     (mori, sato, luna) = (new_manager("Mori"), new_manager("Sato"), new_performer("Luna", 14))
     ids = [
-      offer(mori, luna, "Chat", 1, :chat, 2),
-      offer(mori, luna, "Songs", 10, :karaoke, 2),
-      offer(sato, luna, "Games", 11, :gaming, 1),
+      offer_job(mori, luna, 1, 2),
+      offer_job(mori, luna, 10, 2, kind: :karaoke, title: "Songs"),
+      offer_job(sato, luna, 11, 1, kind: :gaming, title: "Games"),
     ]
     tab = luna.open_tab("/")
     tab.click(button)
@@ -200,7 +186,7 @@ test "proposals that are shown on a day off or as not fitting go on waiting" {
     expect titles_waiting(tab) == ["March 6", "March 17"]
     expect steps_of(luna, ids[1]) == [:propose] and steps_of(luna, ids[2]) == [:propose]
     expect titles_waiting(mori.open_tab("/board")) == ["March 6", "March 17"]
-    days = luna.send(Server.board.own_weeks(0))?.lane.days else never
+    days = days_of(luna)
     expect days[5].is_off and days[15].own_points == 10
   })
 }
@@ -252,7 +238,7 @@ test "a year of Tuesdays is accepted once, and counted truly, even if the reply 
   set_time_limit(2m)
   play(() => {
     (mori, luna) = (new_manager("Mori"), new_performer("Luna", 14))
-    ids = List.filled_by(52, week => offer_on(mori, luna, ahead(1 + 7 * week), 2))
+    ids = List.filled_by(52, week => offer_job(mori, luna, 2 + 7 * week, 2))
     tab = luna.open_tab("/")
     tab.set_network(each(:ok, :lost_reply(1)), only: "accept_all")
     tab.click(button)

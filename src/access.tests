@@ -2,18 +2,16 @@ import calls { Edit, Seen }
 import server/access_test { Customer }
 import server/scenarios { Reply, TestClient, anonymous, as_user }
 import server/two_worlds
-import ./account { signed_in }
 import ./answers
 import ./days_off
 import ./fit
 import ./helpers {
-  add_own, book, card_of, change_own, chat, id_of, new_manager, new_performer, offer_job, own,
-  read_by, read_together, seen_entry, shown_to,
+  add_own, book, card_of, change_own, chat, id_of, invited, march, new_manager, new_performer,
+  offer_job, own, read_by, read_together, seen_entry, set_limit, shown_to, signed_in,
 }
-import ./limits { set_limit }
-import ./main { march, play }
+import ./main { play }
 import ./own_work
-import ./people { invited }
+import ./people
 import ./proposals
 
 // This fails if a user can see or change what's another's, or use what's only for staff. It finds

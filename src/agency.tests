@@ -1,9 +1,10 @@
 import test_tabs { css }
 import server/scenarios { wait }
-import ./account { signed_in }
 import ./answers
-import ./helpers { accept_job, book, new_manager, new_performer, offer_job, read_by, shown_to }
-import ./main { march, play }
+import ./helpers {
+  accept_job, book, march, new_manager, new_performer, offer_job, read_by, shown_to, signed_in,
+}
+import ./main { play }
 import ./proposals
 
 test "an admin chooses the time zone, and today follows it" with scenarios, test_tabs {

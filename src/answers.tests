@@ -1,13 +1,11 @@
 import tasks
 import server/scenarios { anonymous, kill, start, wait }
-import ./account { signed_in }
 import ./days_off
 import ./helpers {
-  accept_job, book, card_of, chat, id_of, new_manager, new_performer, offer_job, read_by, rewrite,
-  rewritten_chats, shown_to, stage_of,
+  accept_job, book, card_of, chat, id_of, march, new_manager, new_performer, offer_job, read_by,
+  rewrite, rewritten_chats, set_limit, shown_to, signed_in, stage_of,
 }
-import ./limits { set_limit }
-import ./main { march, play }
+import ./main { play }
 import ./proposals
 
 with scenarios

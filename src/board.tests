@@ -1,19 +1,16 @@
 import test_tabs { BrowserTab, css }
 import server/scenarios { TestClient, becomes_true, wait }
-import ./account { signed_in }
 import ./days_off
-import ./helpers { add_own, book, id_of, new_manager, new_performer, offer_job, offer_on, own }
-import ./main { ahead, march, play }
+import ./helpers {
+  add_own, ahead, book, day_of, days_seen_by, id_of, invited, march, new_manager, new_performer,
+  offer_job, own, set_limit, signed_in,
+}
+import ./main { play }
 import ./own_work
-import ./people { invited }
-import ./limits { set_limit }
+import ./people
 import ./sample { busy_week }
 
 with scenarios
-
-fn days_of(viewer: TestClient, performer: TestClient) -> List<lanes.Day> {
-  viewer.send(Server.board.four_weeks(id_of(performer), 0)).lane.days
-}
 
 test "a week's figures count work from just outside it" {
   play(() => {
@@ -40,7 +37,7 @@ test "the board has the performers who are here, by name, and only managers see 
     expect mori.send(Server.board.performers()).map(one => one.name) == ["kai", "Luna"]
     expect luna.send(Server.board.week(0)) fails e and e.kind is :forbidden
     expect luna.send(Server.board.performers()) fails e and e.kind is :forbidden
-    expect days_of(kai, luna) fails e and e.kind is :not_found
+    expect days_seen_by(kai, luna) fails e and e.kind is :not_found
   })
 }
 
@@ -49,10 +46,10 @@ test "a manager sees that a day is off, and only the performer sees why" {
     (mori, luna) = (new_manager("mori"), new_performer("luna", 10))
     luna.send(Server.days_off.mark(march(3), march(3), "Throat clinic"))
     luna.send(Server.days_off.mark(march(2), march(4), ""))
-    expect days_of(luna, luna)[..5].map(day => day.is_off) == [false, true, true, true, false]
-    expect days_of(luna, luna)[2].note == "Throat clinic"
+    expect days_seen_by(luna, luna)[..5].map(day => day.is_off) == [false, true, true, true, false]
+    expect days_seen_by(luna, luna)[2].note == "Throat clinic"
     for boss in [mori, signed_in("admin")] {
-      day = copy days_of(boss, luna)[2]
+      day = copy days_seen_by(boss, luna)[2]
       expect day.is_off and day.note == ""
     }
   })
@@ -140,7 +137,7 @@ test "a day shows its room and its button exactly when the forms would take it" 
       tab = mori.open_tab("/board?week={week}")
       for i, date in mori.send(Server.board.week(week)).dates {
         is_taken = luna.post_call(Server.days_off.clear(date)).status() == 200
-        expect (offer_on(mori, luna, date, 1) catch _ { "" }).is_empty() != is_taken
+        expect (offer_job(mori, luna, day_of(date), 1) catch _ { "" }).is_empty() != is_taken
         foot = css("tbody td:nth-child({i + 2}) .day-foot > *")
         expect tab.count(foot) == if is_taken { 2 } else { 0 }
       }

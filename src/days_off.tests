@@ -1,11 +1,10 @@
 import test_tabs { css }
 import server/scenarios { TestClient, wait }
-import ./account { signed_in }
 import ./agency
-import ./board
-import ./helpers { add_own, book, new_manager, new_performer, offer_job }
-import ./main { march, play }
-import ./people { invited }
+import ./helpers {
+  add_own, book, days_of, invited, march, new_manager, new_performer, offer_job, signed_in,
+}
+import ./main { play }
 import ./sample { busy_week }
 
 with scenarios
@@ -63,16 +62,13 @@ test "marking several days keeps their notes, and marking one alone replaces its
 }
 
 // From March 1 on.
-fn notes_of(performer: TestClient) -> List<Text> {
-  shown = performer.send(Server.board.own_weeks(0)) else panic("they have a limit")
-  shown.lane.days.map(day => day.note)
-}
+fn notes_of(performer: TestClient) -> List<Text> { days_of(performer).map(day => day.note) }
 
 // ## Own work
 
 // The days in March that are off, and those that have own work, once for each entry.
 fn off_and_own(performer: TestClient) -> (List<Int>, List<Int>) {
-  days = performer.send(Server.board.own_weeks(0))?.lane.days else panic("they have a limit")
+  days = days_of(performer)
   (
     days.filter(day => day.is_off).map(day => day.date.day),
     days.flat_map(day => day.entries.map(_ => day.date.day)),

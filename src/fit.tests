@@ -1,14 +1,15 @@
 import test_tabs { BrowserTab, css }
 import server/scenarios { becomes_true, wait }
 import ../share/scoring { Kind }
-import ./account { signed_in }
 import ./agency
-import ./days_off
-import ./helpers { accept_job, add_own, book, id_of, new_manager, new_performer, offer_on }
-import ./main { ahead, march, play }
-import ./sample { Agency, busy_week }
 import ./board
-import ./jobs
+import ./days_off
+import ./helpers {
+  accept_job, add_own, ahead, book, card_of, day_of, id_of, march, new_manager, new_performer,
+  offer_job, signed_in, verdict_in,
+}
+import ./main { play }
+import ./sample { Agency, busy_week }
 
 with scenarios
 
@@ -43,14 +44,14 @@ test "the nearest date is never one that has passed" {
 test "work and days off count months ahead, in a preview, on a job and when it's accepted" {
   play(() => {
     (mori, luna) = (new_manager("mori"), new_performer("luna", 10))
-    accept_job(luna, offer_on(mori, luna, ahead(305), 7))  // December 31
+    _ = book(mori, luna, day_of(ahead(305)), 7)  // December 31
     luna.send(Server.days_off.mark(ahead(308), ahead(309), ""))
-    id = offer_on(mori, luna, ahead(307), 4)
+    id = offer_job(mori, luna, day_of(ahead(307)), 4)
     shown = mori.send(Server.fit.preview(id_of(luna), ahead(307), 4, none)) else never
     expect (shown.verdict, shown.nearest) == (:overloads, some(ahead(310)))
     expect shown.stretches.map(stretch => "{stretch.first} {stretch.last} {stretch.total}")
       == ["2027-12-31 2028-01-02 11", "2028-01-01 2028-01-03 4", "2028-01-02 2028-01-04 4"]
-    expect luna.send(Server.jobs.one(id)).fit == shown
+    expect card_of(luna, id).fit == shown
     expect accept_job(luna, id) fails e
       and e.message
         == "That would make 11 points from December 31 to January 2, and your limit is 10. The nearest day with room is January 5."
@@ -60,16 +61,16 @@ test "work and days off count months ahead, in a preview, on a job and when it's
 test "the search for a date goes to the last day of the year ahead, and no further" {
   play(() => {
     (mori, luna) = (new_manager("mori"), new_performer("luna", 10))
-    id = offer_on(mori, luna, ahead(3), 4)
-    previewing = Server.fit.preview(id_of(luna), ahead(3), 4, none)
+    id = offer_job(mori, luna, 4, 4)
+    previewing = Server.fit.preview(id_of(luna), march(4), 4, none)
     luna.send(Server.days_off.mark(ahead(0), ahead(364), ""))
     expect mori.send(previewing)?.nearest == ahead(365)
     expect accept_job(luna, id) fails e and e.message.ends_with("room is February 29.")
 
-    accept_job(luna, offer_on(mori, luna, ahead(365), 7))
+    _ = book(mori, luna, day_of(ahead(365)), 7)
     expect mori.send(previewing) is some(shown) and shown.nearest is none
     expect accept_job(luna, id) fails e and e.message.ends_with("next year has room for it.")
-    expect offer_on(mori, luna, ahead(366), 1) fails e
+    expect offer_job(mori, luna, day_of(ahead(366)), 1) fails e
       and e.message == "Choose a day within a year from now."
   })
 }
@@ -77,7 +78,8 @@ test "the search for a date goes to the last day of the year ahead, and no furth
 test "a job that a new time zone puts over a year ahead is still held to the limit" {
   play(() => {
     (mori, luna) = (new_manager("mori"), new_performer("luna", 10))
-    (first, second) = (offer_on(mori, luna, ahead(365), 6), offer_on(mori, luna, ahead(365), 6))
+    (first, second) =
+      (offer_job(mori, luna, day_of(ahead(365)), 6), offer_job(mori, luna, day_of(ahead(365)), 6))
     signed_in("admin").send(Server.agency.set_time_zone("Pacific/Honolulu"))  // It's February 28.
     accept_job(luna, first)
     expect accept_job(luna, second) fails e
@@ -87,8 +89,6 @@ test "a job that a new time zone puts over a year ahead is still held to the lim
 }
 
 // ## Through the page
-
-fn verdict_in(tab: BrowserTab) -> Text { tab.texts(css(".verdict b, .verdict span")).join(" ") }
 
 test "a manager sees which stretch is overloaded, and takes the nearest date" with test_tabs {
   play(() => {
@@ -101,13 +101,13 @@ test "a manager sees which stretch is overloaded, and takes the nearest date" wi
     tab.type("Extra points", "1")
     expect tab.texts(css(".score b")) == ["5"]
     expect verdict_in(tab)
-      == "Overloads Tue 2 – Thu 4 by 3 points. The nearest date that fits is Sun, Mar 7."
+      == ["Overloads Tue 2 – Thu 4 by 3 points.", "The nearest date that fits is Sun, Mar 7."]
     expect tab.texts(css(".fit-day b")) == ["0", "8", "4 + 5", "0", "Off"]
     expect tab.texts(css(".stretch b")) == ["17 of 14", "17 of 14", "9 of 14"]
     expect tab.texts(css(".stretch.over span")) == ["Tue 2 – Thu 4", "Wed 3 – Fri 5"]
 
     tab.click("Use Sun, Mar 7")
-    expect verdict_in(tab) == "Fits, with 3 points to spare."
+    expect verdict_in(tab) == ["Fits, with 3 points to spare."]
     tab.click("Send proposal")
     sunday = copy agency.mori.send(Server.board.week(0)).lanes[1].days[6]
     expect sunday.jobs.any(job => (job.title, job.points) == ("Anime songs", 5))
@@ -120,13 +120,14 @@ test "the preview explains a day off, a job that's too big and a day that has pa
     tab = busy_week().mori.open_tab("/propose")
     tab.type("Performer", "Luna")
     tab.type("Date", "2027-03-06")
-    expect verdict_in(tab) == "Sat, Mar 6 is a day off. The nearest date that fits is Sun, Mar 7."
+    expect verdict_in(tab)
+      == ["Sat, Mar 6 is a day off.", "The nearest date that fits is Sun, Mar 7."]
     tab.type("Date", "2027-03-05")
-    expect verdict_in(tab) == "Fits, and reaches the limit."
+    expect verdict_in(tab) == ["Fits, and reaches the limit."]
     expect tab.count(css(".stretch.over")) == 0
     expect tab.attribute(css(".stretch:last-child"), "style") == "grid-column: 3 / span 3;"
     tab.type("Hours", "15")
-    expect verdict_in(tab).ends_with("At 15 points, it's over the limit of 14 by itself.")
+    expect verdict_in(tab).last() == "At 15 points, it's over the limit of 14 by itself."
     tab.type("Date", "2027-02-28")
     expect tab.is_visible("Choose a date from today to a year ahead.")
     tab.type("Title", "Too late")
@@ -170,9 +171,11 @@ test "the preview offers a date that's months away, after a long break" with tes
     (mori, luna) = (new_manager("Mori"), new_performer("Luna", 10))
     luna.send(Server.days_off.mark(ahead(0), ahead(199), ""))
     tab = mori.open_tab("/propose?performer={id_of(luna)}&date=2027-06-01")
-    expect verdict_in(tab) == "Tue, Jun 1 is a day off. The nearest date that fits is Fri, Sep 17."
+    expect verdict_in(tab)
+      == ["Tue, Jun 1 is a day off.", "The nearest date that fits is Fri, Sep 17."]
     tab.click("Use Fri, Sep 17")
-    expect tab.value("Date") == "2027-09-17" and verdict_in(tab) == "Fits, with 8 points to spare."
+    expect tab.value("Date") == "2027-09-17"
+      and verdict_in(tab) == ["Fits, with 8 points to spare."]
   })
 }
 
@@ -180,11 +183,11 @@ test "the preview follows what another manager books meanwhile" with test_tabs {
   play(() => {
     agency = busy_week()
     tab = agency.mori.open_tab("/propose?performer={id_of(agency.kai)}&date=2027-03-20")
-    expect verdict_in(tab) == "Fits, with 8 points to spare."
+    expect verdict_in(tab) == ["Fits, with 8 points to spare."]
     _ = book(agency.sato, agency.kai, 22, 9)
     expect becomes_true(
       10s,
-      () => verdict_in(tab).starts_with("Overloads Sat 20 – Mon 22 by 1 point."),
+      () => verdict_in(tab).first() == "Overloads Sat 20 – Mon 22 by 1 point.",
     )
   })
 }
@@ -194,13 +197,13 @@ test "one performer's verdict isn't left up for another while the server can't b
   play(() => {
     agency = busy_week()
     tab = agency.mori.open_tab("/propose?performer={id_of(agency.kai)}&date=2027-03-06")
-    expect verdict_in(tab) == "Fits, with 5 points to spare."
+    expect verdict_in(tab) == ["Fits, with 5 points to spare."]
     tab.set_network(:offline)
     tab.type("Performer", "Luna")
     wait(2m)
-    expect verdict_in(tab) == "Checking whether it fits…" and tab.count(css(".stretch")) == 0
+    expect verdict_in(tab) == ["Checking whether it fits…"] and tab.count(css(".stretch")) == 0
     tab.set_network(:ok)
-    expect becomes_true(30s, () => verdict_in(tab).starts_with("Sat, Mar 6 is a day off."))
+    expect becomes_true(30s, () => verdict_in(tab).first() == "Sat, Mar 6 is a day off.")
   })
 }
 
@@ -265,7 +268,7 @@ test "whatever the network does, a verdict is only shown for what's in the form"
       entered.enter(tab, entry)
       shown = tab.texts(css(".stretch b"))
       expect shown
-        == if verdict_in(tab) == "Checking whether it fits…" {
+        == if verdict_in(tab) == ["Checking whether it fits…"] {
           []
         } else {
           entered.stretches(agency)

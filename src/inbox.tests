@@ -1,10 +1,12 @@
 import test_tabs { css }
 import server/scenarios { TestClient, becomes_true, wait }
-import ./account { signed_in }
 import ./answers
-import ./helpers { book, id_of, new_manager, new_performer, offer_job, read_by, shown_to, stage_of }
-import ./main { march, play }
-import ./people { invited }
+import ./helpers {
+  book, id_of, invited, march, new_manager, new_performer, offer_job, read_by, shown_to, signed_in,
+  stage_of,
+}
+import ./main { play }
+import ./people
 import ./proposals
 import ./sample { busy_week }
 

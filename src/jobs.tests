@@ -1,14 +1,13 @@
 import test_tabs { BrowserTab, css }
 import server/scenarios { becomes_true, wait }
-import ./account { signed_in }
+import ./answers
 import ./helpers {
-  accept_job, book, chat, id_of, new_manager, new_performer, offer_job, read_by, rename, rewrite,
-  shown_to, stage_of,
+  accept_job, book, chat, id_of, march, new_manager, new_performer, offer_job, read_by, rename,
+  rewrite, shown_to, signed_in, stage_of,
 }
-import ./main { march, play }
+import ./main { play }
 import ./people
 import ./proposals
-import ./answers
 
 with scenarios, test_tabs
 

@@ -1,19 +1,7 @@
 import test_tabs { BrowserTab, css }
 import server/scenarios { TestClient, anonymous, wait }
-import ./account { signed_in }
-import ./board
-import ./helpers { new_manager, new_performer }
+import ./helpers { invited, limit_of, new_manager, new_performer, set_limit, signed_in }
 import ./main { play }
-import ./people { invited }
-
-fn limit_of(performer: TestClient) -> Limit? {
-  performer.send(Server.board.own_weeks(0))?.lane.limit
-}
-
-pub fn set_limit(performer: TestClient, limit: Limit) {
-  was = limit_of(performer)
-  _ = performer.send(Server.limits.set(Edit.of(was, some(limit))))
-}
 
 test "each performer has a limit of their own, and none until they choose it" with scenarios {
   play(() => {

@@ -1,13 +1,13 @@
 // Every screen that shows a name, in a real browser, with names as wide as they can be.
 import test_tabs { BrowserTab, css }
 import server/scenarios
-import ./account { signed_in }
 import ./answers
 import ./helpers {
-  add_own, book, id_of, new_manager, new_performer, offer_job, read_by, rename, shown_to,
+  add_own, book, id_of, invited, march, new_manager, new_performer, offer_job, read_by, rename,
+  shown_to, signed_in,
 }
-import ./main { march, play }
-import ./people { invited }
+import ./main { play }
+import ./people
 import ./proposals
 
 with scenarios, test_tabs

@@ -1,5 +1,4 @@
 // Scenes run the real main on a simulated network, disk and clock.
-import time
 import server/scenarios
 import ./sample { busy_week }  // so that stet eval has it
 
@@ -15,9 +14,3 @@ pub fn play(scene: fn()) {
 
   scenarios.run(main, settings: settings, scene)
 }
-
-// Every scene starts on Monday, March 1, 2027, just after 09:00 UTC.
-pub fn march(day: Int) -> time.Date { time.Date.of(2027, 3, day) else panic("it's not in March") }
-
-// That many days after a scene's first. The last that's open then is 365, or February 29, 2028.
-pub fn ahead(days: Int) -> time.Date { march(1).plus_days(days) else panic("that's too far") }

@@ -2,18 +2,15 @@
 // brief. The model keeps no totals, and shares no code with the server.
 import server/scenarios { TestClient, wait }
 import ./answers
-import ./board
 import ./days_off
 import ./helpers {
-  accept_job, add_own, change_own, id_of, new_manager, new_performer, offer_job, own, read_by,
-  read_together, seen_entry, shown_to,
+  accept_job, add_own, card_of, change_own, days_of, days_seen_by, march, new_manager,
+  new_performer, offer_job, own, read_by, read_together, seen_entry, set_limit, shown_to,
 }
 import ./inbox
-import ./limits { set_limit }
-import ./main { march, play }
+import ./main { play }
 import ./own_work
 import ./proposals
-import ./jobs
 
 type Day = Int where 1 <= it <= 9
 type Effort = Int where 1 <= it <= 9
@@ -79,8 +76,7 @@ fn Model.try_booking(edit self, cast: Cast, day: Int, points: Int, by_sato: Bool
     @bookings.push(Booking { id, day, points, by_sato })
   } else {
     expect accept_job(cast.luna, id) fails e and e.kind is :invalid
-    expect cast.luna.send(Server.jobs.one(id)).fit?.nearest
-      == @nearest(day, points).map(it => march(it))
+    expect card_of(cast.luna, id).fit?.nearest == @nearest(day, points).map(it => march(it))
     @proposals.push(Booking { id, day, points, by_sato })
   }
 }
@@ -163,7 +159,7 @@ fn Model.try_repeating(edit self, luna: TestClient, first: Int, points: Int) {
   adding = Server.own_work.add_weekly(own(march(first), points), march(16))
   expect luna.post_call(adding).status() == if is_allowed { 200 } else { 400 }
   if not is_allowed { return }
-  shown = luna.send(Server.board.own_weeks(0))?.lane.days else panic("she has a limit")
+  shown = days_of(luna)
   ids = days.map(
     day => shown[day - 1].entries.first_where(it => @own_work.all(known => known.id != it.id))?.id
       else panic("it wasn't saved")
@@ -245,7 +241,7 @@ test "acceptances, own work, nearest dates and each day's room match the model" 
     var model = Model {}
     for move in moves { model.make(cast, move) }
 
-    days = cast.mori.send(Server.board.four_weeks(id_of(cast.luna), 0)).lane.days
+    days = days_seen_by(cast.mori, cast.luna)
     for day in model.today..=12 {
       room = List.filled_by(12, i => i + 1).count(points => model.fits(day, points))
       expect days[day - 1].room == room

@@ -1,26 +1,18 @@
 import test_tabs { BrowserTab, css }
 import server/scenarios { TestClient, becomes_true, wait }
-import ./account { signed_in }
 import ./agency
 import ./board
 import ./days_off
 import ./helpers {
-  accept_job, add_own, book, change_own, id_of, new_manager, new_performer, own, seen_entry,
-  stage_of,
+  accept_job, add_own, ahead, book, change_own, days_of, id_of, invited, march, new_manager,
+  new_performer, offer_job, own, seen_entry, set_limit, signed_in, stage_of, verdict_in,
 }
 import ./inbox
-import ./limits { set_limit }
-import ./main { ahead, march, play }
-import ./people { invited }
-import ./sample { offer }
 import ./lanes
+import ./main { play }
+import ./people
 
 with scenarios
-
-// From March 1 on.
-fn days_of(viewer: TestClient, performer: TestClient) -> List<lanes.Day> {
-  viewer.send(Server.board.four_weeks(id_of(performer), 0)).lane.days
-}
 
 test "own work takes room from jobs at once, and gives it back when it's removed" {
   play(() => {
@@ -30,7 +22,7 @@ test "own work takes room from jobs at once, and gives it back when it's removed
       == [6, 6, 6, 6, 6, 14]
     expect mori.send(Server.fit.preview(id_of(luna), march(4), 10, none))?.nearest == march(6)
 
-    id = offer(mori, luna, "Single", 4, :song, 2)
+    id = offer_job(mori, luna, 4, 2, kind: :song, title: "Single")
     expect mori.send(Server.inbox.follow_ups()).map(item => item.card.offer.id) == [id]
     expect accept_job(luna, id) fails e
       and e.message
@@ -58,7 +50,7 @@ test "own work is planned only where it fits, and from two days back to 365 ahea
     expect luna.send(Server.own_work.add(own(ahead(366), 1))) fails e
       and e.message == "Choose a day within a year from now."
     for days in [-2, 365] { _ = luna.send(Server.own_work.add(own(ahead(days), 1))) }
-    expect days_of(luna, luna)[9..13].map(day => day.load) == [10, 4, 0, 0]
+    expect days_of(luna)[9..13].map(day => day.load) == [10, 4, 0, 0]
   })
 }
 
@@ -81,7 +73,7 @@ test "work up to today is recorded even over the limit or on a day off, and tomo
       _ = luna.send(Server.own_work.add(terms))
     }
 
-    days = days_of(luna, luna)
+    days = days_of(luna)
     expect days[0].is_off and days[0].note == "Rest" and stage_of(luna, id) == :accepted
     expect (days[1].rolling, days[2].room) == (23, 3)
     expect add_own(luna, 2, 1) fails e and e.kind is :invalid
@@ -118,7 +110,7 @@ test "a change is judged without the old entry, and one that adds nothing is alw
     }
 
     expect seen_entry(luna, id).value.terms == singing(6, 2, title: "Ballads")
-    expect days_of(luna, luna)[4..6].map(day => day.own_points) == [0, 8]
+    expect days_of(luna)[4..6].map(day => day.own_points) == [0, 8]
 
     wait(24h * 7 + 14h)  // It's 23:00 on March 8.
     change_own(luna, id, singing(6, 3))
@@ -182,11 +174,8 @@ test "an entry that was changed on another device isn't overwritten or removed u
 
 // Each entry from March 1 to March 2028, with its date.
 fn entries_of(performer: TestClient) -> List<(Date, lanes.DayEntry)> {
-  range_of_weeks = List.filled_by(14, i => 4 * i)
-  range_of_weeks.flat_map(week => {
-    shown = performer.send(Server.board.own_weeks(week)) else panic("they have a limit")
-    shown.lane.days.flat_map(day => day.entries.map(entry => (day.date, copy entry)))
-  })
+  days = List.filled_by(14, i => 4 * i).flat_map(week => days_of(performer, week: week))
+  days.flat_map(day => day.entries.map(entry => (day.date, copy entry)))
 }
 
 fn dates_of(performer: TestClient) -> List<Date> { entries_of(performer).map(entry => entry.0) }
@@ -265,8 +254,6 @@ test "later ones are those of the same series that now have a later date" {
 
 // ## Through the page
 
-fn verdict_in(tab: BrowserTab) -> List<Text> { tab.texts(css(".verdict p > *")) }
-
 // Opens the form from the top of the schedule, and fills it in.
 fn write_entry(tab: BrowserTab, title: Str, kind: Str, hours: Int, date: Str) {
   tab.click("Add own work")
@@ -342,7 +329,7 @@ test "an entry is added once, whatever the network does" with test_tabs {
     tab.set_network(each(:lost_request(1), :lost_reply(1), :repeat(5s)))
     tab.click("Save")
     wait(45s)
-    expect days_of(luna, luna)[3].own_points == 3
+    expect days_of(luna)[3].own_points == 3
   })
 }
 
@@ -358,7 +345,7 @@ test "a stream keeps a job from fitting, until its performer removes it from the
       () => office.texts(css(".room"))[..6] == List.filled(5, Text("Room for 6")) + ["Room for 14"],
     )
 
-    _ = offer(mori, luna, "Single", 4, :song, 2)
+    _ = offer_job(mori, luna, 4, 2, kind: :song, title: "Single")
     for tab in [home, office] {
       expect becomes_true(
         10s,

@@ -2,25 +2,10 @@ import calls { Edit }
 import tasks
 import test_tabs { css, open_tab }
 import server/scenarios { TestClient, anonymous, checkpoint, wait }
-import ./account { mailed_code, signed_in }
-import ./helpers { book, new_manager, new_performer }
+import ./helpers { book, invited, listed_id, mailed_code, new_manager, new_performer, signed_in }
 import ./main { play }
 import ./people
 import ./reset
-import ./roles { Role }
-
-// Returns someone whom the admin has invited, and their account's id.
-pub fn invited(name: Str, role: Role = :performer) -> (TestClient, Text) {
-  (admin, since) = (signed_in("admin"), checkpoint())
-  admin.send(Server.people.invite(name, "{name.lower_ascii()}@example.com", role))
-  anonymous().send(Server.reset.set_password(mailed_code(name, since), "a-password"))
-  (signed_in(name), id_of(admin, name.lower_ascii()))
-}
-
-fn id_of(staff: TestClient, name: Str) -> Text {
-  everyone = staff.send(Server.people.list())
-  copy (everyone.first_where(it => it.email == "{name}@example.com") else panic("not listed")).id
-}
 
 test "an admin invites someone as an admin, demotes them, and disables them"
     with scenarios, test_tabs {
@@ -60,7 +45,7 @@ test "a manager can't invite anyone, give a role or disable an account" with sce
 test "an admin can disable another, even the first, but not themselves" with scenarios {
   play(() => {
     ((ann, ann_id), first) = (invited("ann", :admin), signed_in("admin"))
-    ann.send(Server.people.set_disabled(id_of(ann, "admin"), true))
+    ann.send(Server.people.set_disabled(listed_id(ann, "admin"), true))
     expect first.send(Server.people.list()) fails e and e.kind is :signed_out
     expect ann.send(Server.people.set_disabled(ann_id, true)) fails e and e.kind is :forbidden
   })
@@ -71,7 +56,8 @@ test "only an admin withdraws an invitation, and its link then lets nobody in" w
     (admin, (mori, _), (luna, _)) = (signed_in("admin"), invited("mori", :manager), invited("luna"))
     since = checkpoint()
     admin.send(Server.people.invite("Ann", "ann@example.com", :performer))
-    (code, withdrawing) = (mailed_code("ann", since), Server.people.withdraw(id_of(admin, "ann")))
+    (code, withdrawing) =
+      (mailed_code("ann", since), Server.people.withdraw(listed_id(admin, "ann")))
     for other in [mori, luna] {
       expect other.send(withdrawing) fails e and e.kind is :forbidden
     }
@@ -163,7 +149,7 @@ test "a withdrawn invitation frees its name, and can't be renamed" with scenario
   play(() => {
     admin = signed_in("admin")
     admin.send(Server.people.invite("Ann", "ann@example.com", :performer))
-    id = id_of(admin, "ann")
+    id = listed_id(admin, "ann")
     admin.send(Server.people.withdraw(id))
     expect admin.send(Server.people.rename(id, Edit.of("Ann", "Amy"))) fails e
       and e.kind is :not_found

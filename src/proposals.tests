@@ -1,14 +1,12 @@
 import server/scenarios { kill, start, wait }
-import ./account { signed_in }
 import ./answers
 import ./helpers {
-  accept_job, book, chat, id_of, new_manager, new_performer, offer_job, read_by, rewrite,
-  rewritten_chats, shown_to, stage_of,
+  accept_job, book, card_of, chat, id_of, invited, march, new_manager, new_performer, offer_job,
+  read_by, rewrite, rewritten_chats, shown_to, signed_in, stage_of, steps_of,
 }
 import ./inbox
-import ./main { march, play }
-import ./people { invited }
-import ./sample
+import ./main { play }
+import ./people
 
 with scenarios
 
@@ -18,12 +16,12 @@ test "the server scores a proposal, and its performer and every manager can see 
     terms = job.Terms { ..chat(4, 2), kind: :karaoke, extra: 3 }
     id = mori.send(Server.proposals.propose(id_of(luna), terms))
     for person in [luna, sato] {
-      shown = person.send(Server.jobs.one(id))
+      shown = card_of(person, id)
       expect (shown.offer.points, shown.manager, shown.stage) == (11, "mori", :waiting)
     }
 
     kai = new_performer("kai", 10)
-    expect kai.send(Server.jobs.one(id)) fails e and e.kind is :not_found
+    expect card_of(kai, id) fails e and e.kind is :not_found
     expect kai.send(Server.jobs.history(id)) fails e and e.kind is :not_found
   })
 }
@@ -96,7 +94,7 @@ test "a manager's call is refused while the job differs from what they read, and
     rewrite(admin, id, chat(5, 2))
     is_canceled = each(true, false)
     mori.send(if is_canceled { canceling } else { moving })
-    card = mori.send(Server.jobs.one(id))
+    card = card_of(mori, id)
     expect card.stage == if is_canceled { :canceled } else { :waiting }
     expect card.offer.terms == chat(if is_canceled { 5 } else { 9 }, 2)
   })
@@ -119,7 +117,7 @@ test "a change to any one term of an accepted job makes it a proposal again, and
 test "nobody changes, moves or cancels accepted work on its own day, so it still counts" {
   play(() => {
     (mori, sato, luna) = (new_manager("Mori"), new_manager("Sato"), new_performer("Luna", 10))
-    sung = sample.offer(mori, luna, "Debut singel", 1, :song, 2)
+    sung = offer_job(mori, luna, 1, 2, kind: :song, title: "Debut singel")
     accept_job(luna, sung)
     wait(14h)  // It's 23:00.
     seen = shown_to(mori, sung)
@@ -131,7 +129,7 @@ test "nobody changes, moves or cancels accepted work on its own day, so it still
     }
 
     expect stage_of(mori, sung) == :accepted
-    expect mori.send(Server.jobs.history(sung)).map(step => step.action) == [:propose, :accept]
+    expect steps_of(mori, sung) == [:propose, :accept]
     expect accept_job(luna, offer_job(sato, luna, 2, 10)) fails e
       and e.message.ends_with("The nearest day with room is March 4.")
   })
@@ -182,7 +180,7 @@ test "a new role ends what the old one allowed, and the jobs stay" {
     (shown, as_read) = (shown_to(mori, id), read_by(luna, id))
     admin.send(Server.people.set_role(id_of(mori), :performer))
     admin.send(Server.people.set_role(id_of(luna), :manager))
-    expect mori.send(Server.jobs.one(id)) fails e and e.kind is :not_found
+    expect card_of(mori, id) fails e and e.kind is :not_found
     expect mori.send(Server.proposals.cancel(shown, "")) fails e and e.kind is :forbidden
     expect luna.send(Server.answers.accept(as_read)) fails e and e.kind is :forbidden
     expect stage_of(admin, id) == :waiting

@@ -3,17 +3,16 @@
 import calls { Edit, Seen }
 import tasks
 import server/scenarios { Reply, TestClient }
-import ./account { signed_in }
 import ./answers { ListedJob, Reading }
-import ./board
 import ./days_off
 import ./helpers {
-  accept_job, card_of, new_performer, offer_job, own, read_by, read_together, stage_of,
+  accept_job, card_of, days_of, limit_of, march, new_performer, offer_job, own, read_by,
+  read_together, signed_in, stage_of,
 }
 import ./job { Status, Terms }
 import ./jobs { JobCard }
 import ./limits
-import ./main { march, play }
+import ./main { play }
 import ./own_work
 import ./proposals { ShownOffer }
 
@@ -153,26 +152,26 @@ test "two acceptances and any three other calls at once end as if they had taken
     (boss, luna) = (signed_in("admin"), new_performer("luna", 10))
     ids = Slot.all.map(slot => offer_job(boss, luna, slot.day, slot.points))
     accept_job(luna, ids[Int(Slot.booked)])
-    cards = ids.map(id => luna.send(Server.jobs.one(id)))
+    cards = ids.map(id => card_of(luna, id))
     racers: [Racer] = [others[0], :accept(first), others[1], :accept(second), others[2]]
     statuses =
       simulate(only: [], () => tasks.map_index(5, i => send(racers[i], boss, luna, cards).status()))
     expect statuses.all(status => status is 200 | 400 | 403 | 409)
 
     offers = ids.map(id => card_of(luna, id).offer)
-    lane = luna.send(Server.board.own_weeks(0))?.lane else never
+    days = days_of(luna)
     end = Outcome {
       jobs: offers.map(offer => Standing {
         status: offer.status,
         is_rewritten: offer.terms.brief != "",
       }),
-      is_off: lane.days[2..5].map(day => day.is_off),
-      own_points: lane.days[2..5].map(day => day.own_points),
-      limit: lane.limit,
+      is_off: days[2..5].map(day => day.is_off),
+      own_points: days[2..5].map(day => day.own_points),
+      limit: limit_of(luna) else never,
     }
 
     expect explains(start, List.filled_by(5, i => (racers[i], statuses[i] == 200)), end)
-    expect lane.days[4].rolling == end.total()
+    expect days[4].rolling == end.total()
   })
 }
 
@@ -192,7 +191,7 @@ test "of own work and an Accept that want the same room, exactly one succeeds" w
 
     expect statuses.sorted() == [200, 400]
     expect (stage_of(kai, id) == :accepted) == (statuses[own_at] == 400)
-    expect kai.send(Server.board.own_weeks(0))?.lane.days[4].rolling == 8
+    expect days_of(kai)[4].rolling == 8
   })
 }
 

@@ -3,21 +3,16 @@ import test_tabs { BrowserTab, css }
 import server/scenarios { TestClient, becomes_true, wait }
 import ./answers
 import ./days_off
-import ./inbox
 import ./helpers {
-  accept_job, add_own, book, chat, new_manager, new_performer, offer_job, read_by, rewrite,
-  shown_to, stage_of,
+  accept_job, add_own, book, card_of, chat, march, new_manager, new_performer, offer_job, read_by,
+  rewrite, shown_to, stage_of, steps_of,
 }
+import ./inbox
 import ./job { Action, Stage }
-import ./jobs
+import ./main { play }
 import ./proposals
-import ./main { march, play }
 
 with scenarios, test_tabs
-
-fn steps_of(person: TestClient, id: Str) -> List<Action> {
-  person.send(Server.jobs.history(id)).map(event => event.action)
-}
 
 fn is_told(tab: BrowserTab) -> Bool { tab.has_text(css("body"), "has changed since") }
 
@@ -50,7 +45,7 @@ test "an Ask for that a change has put in the place of Accept is stopped once" {
     tab.click("Ask for Sun, Mar 7")
     expect steps_of(luna, id) == [:propose, :change] and is_told(tab)
     tab.click("Ask for Sun, Mar 7")
-    card = luna.send(Server.jobs.one(id))
+    card = card_of(luna, id)
     expect card.stage == :declined and card.asked_date == march(7)
   })
 }
@@ -138,7 +133,7 @@ test "a change stops no press after a reload" {
     expect becomes_true(10s, () => tab.is_visible("12 points"))
     tab.reload()
     tab.click("Accept Chat")
-    card = luna.send(Server.jobs.one(id))
+    card = card_of(luna, id)
     expect (card.stage, card.offer.points) == (:accepted, 12) and not is_told(tab)
   })
 }

@@ -1,11 +1,7 @@
 // A small agency in a busy week, for the page's tests and for screenshots.
 import server/scenarios { TestClient }
-import ../share/scoring { Kind }
 import ./days_off
-import ./helpers { accept_job, id_of, new_manager, new_performer }
-import ./job { Terms }
-import ./main { march }
-import ./proposals
+import ./helpers { book, march, new_manager, new_performer, offer_job }
 
 pub data Agency { mori: TestClient, sato: TestClient, luna: TestClient, kai: TestClient }
 
@@ -20,26 +16,14 @@ pub fn busy_week() -> Agency {
   (mori, sato) = (new_manager("Mori"), new_manager("Sato"))
   (luna, kai) = (new_performer("Luna", 14), new_performer("Kai", 10))
   luna.send(Server.days_off.mark(march(6), march(6), "Throat clinic"))
-  accept_job(luna, offer(mori, luna, "Monday morning chat", 1, :chat, 2))
-  accept_job(luna, offer(mori, luna, "City pop karaoke", 3, :karaoke, 2))
-  accept_job(luna, offer(sato, luna, "Horror game collab", 4, :gaming, 2))
-  accept_job(luna, offer(sato, luna, "Spring voice pack", 8, :voice_work, 2))
-  accept_job(kai, offer(mori, kai, "Ranked ladder", 2, :gaming, 3))
-  accept_job(kai, offer(sato, kai, "Drama CD pickups", 5, :voice_work, 1))
-  _ = offer(sato, luna, "Debut single vocals", 5, :song, 1)
-  _ = offer(mori, luna, "Members' Q&A", 7, :chat, 2)
-  _ = offer(mori, kai, "Acoustic night", 7, :karaoke, 1)
+  _ = book(mori, luna, 1, 2, title: "Monday morning chat")
+  _ = book(mori, luna, 3, 2, kind: :karaoke, title: "City pop karaoke")
+  _ = book(sato, luna, 4, 2, kind: :gaming, title: "Horror game collab")
+  _ = book(sato, luna, 8, 2, kind: :voice_work, title: "Spring voice pack")
+  _ = book(mori, kai, 2, 3, kind: :gaming, title: "Ranked ladder")
+  _ = book(sato, kai, 5, 1, kind: :voice_work, title: "Drama CD pickups")
+  _ = offer_job(sato, luna, 5, 1, kind: :song, title: "Debut single vocals")
+  _ = offer_job(mori, luna, 7, 2, title: "Members' Q&A")
+  _ = offer_job(mori, kai, 7, 1, kind: :karaoke, title: "Acoustic night")
   Agency { mori, sato, luna, kai }
-}
-
-pub fn offer(
-  manager: TestClient,
-  performer: TestClient,
-  title: Str,
-  day: Int,
-  kind: Kind,
-  hours: Int,
-) -> Text {
-  terms = Terms { title, date: march(day), kind, hours, extra: 0, brief: "" }
-  manager.send(Server.proposals.propose(id_of(performer), terms))
 }
