@@ -1,13 +1,12 @@
-// "Accept all that fit".
+// "Accept all that fit". What it does about a job that has changed is in reading.tests.
 import calls { Seen }
 import test_tabs { BrowserTab, css }
 import server/scenarios { TestClient, anonymous, becomes_true, wait }
 import ./answers { ListedJob, Tally }
 import ./days_off
 import ./helpers {
-  accept_job, accept_together, add_own, book, chat, days_of, id_of, march, new_manager,
-  new_performer, offer_job, read_by, read_together, rewrite, rewritten_chats, set_limit, shown_to,
-  signed_in, stage_of, stages_of, steps_of,
+  accept_together, add_own, book, days_of, id_of, march, new_manager, new_performer, offer_job,
+  read_by, read_together, set_limit, shown_to, signed_in, stages_of, steps_of,
 }
 import ./inbox
 import ./jobs
@@ -44,53 +43,6 @@ test "one that has lost its room or its day since it was shown goes on waiting" 
     _ = add_own(luna, 19, 6)
     expect luna.send(Server.answers.accept_all(as_read)) == Tally { jobs: 1, points: 5 }
     expect stages_of(luna, ids) == [:waiting, :waiting, :waiting, :accepted]
-  })
-}
-
-test "nothing is accepted if any one term of any of them has changed since it was read" {
-  play(() => {
-    (mori, luna) = (new_manager("Mori"), new_performer("Luna", 99))
-    for terms in rewritten_chats() {
-      ids = [offer_job(mori, luna, 2, 1), offer_job(mori, luna, 4, 2)]
-      as_read = read_together(luna, ids)
-      rewrite(mori, ids[1], terms)
-      expect luna.send(Server.answers.accept_all(as_read)) fails e and e.code == "changed_elsewhere"
-      expect stages_of(luna, ids) == [:waiting, :waiting]
-      expect accept_together(luna, ids) == Tally { jobs: 2, points: 1 + terms.points() }
-    }
-  })
-}
-
-type Mishap = canceled | declined | accepted | day_passed
-
-test "nothing is accepted if one of them is no longer waiting, even when it's read again" {
-  play(() => {
-    (mori, luna) = (new_manager("Mori"), new_performer("Luna", 14))
-    (later, first) = (offer_job(mori, luna, 9, 2), offer_job(mori, luna, 1, 2))
-    as_read = read_together(luna, [later, first])
-    match each(Mishap.canceled, :declined, :accepted, :day_passed) {
-      :canceled => mori.send(Server.proposals.cancel(shown_to(mori, first), ""))
-      :declined => luna.send(Server.answers.decline(read_by(luna, first), none, ""))
-      :accepted => accept_job(luna, first)
-      :day_passed => wait(24h)
-    }
-
-    for seen in [as_read, read_together(luna, [later, first])] {
-      expect luna.send(Server.answers.accept_all(seen)) fails e and e.code == "changed_elsewhere"
-    }
-
-    expect stage_of(luna, later) == :waiting
-  })
-}
-
-test "nothing is accepted if one of them is listed as unread" {
-  play(() => {
-    (mori, luna) = (new_manager("Mori"), new_performer("Luna", 14))
-    ids = [4, 11].map(day => offer_job(mori, luna, day, 2))
-    listed = read_together(luna, ids[..1]).value + [ListedJob { id: ids[1], steps: none }]
-    expect luna.send(Server.answers.accept_all(Seen.of(listed))) fails e
-      and e.code == "changed_elsewhere"
-    expect stages_of(luna, ids) == [:waiting, :waiting]
   })
 }
 
@@ -268,25 +220,6 @@ test "the soonest get the room, or on one day the first proposed, and the messag
   })
 }
 
-test "a press is stopped if a manager has changed or added a proposal on the open screen" {
-  play(() => {
-    (mori, luna) = (new_manager("Mori"), new_performer("Luna", 14))
-    ids = [offer_job(mori, luna, 4, 2), offer_job(mori, luna, 11, 2)]
-    (tab, is_added) = (luna.open_tab("/"), each(false, true))
-    if is_added {
-      _ = offer_job(mori, luna, 18, 3, title: "Growling")
-    } else {
-      rewrite(mori, ids[1], chat(11, 5, title: "Growling"))
-    }
-
-    expect becomes_true(10s, () => tab.is_visible("Growling"))
-    tab.click(button)
-    expect stages_of(luna, ids) == [:waiting, :waiting]
-    tab.click(button)
-    expect tab.is_visible("Accepted {if is_added { 3 } else { 2 }} jobs, 7 points.")
-  })
-}
-
 test "a press that arrives late takes no proposal that has come, or come to fit, since" {
   play(() => {
     (mori, luna) = (new_manager("Mori"), new_performer("Luna", 14))
@@ -314,36 +247,6 @@ test "a press is refused if midnight passes one's day on the way, and the next t
     wait(3s)
     expect tab.has_text(css("body"), "Your proposals have changed, so none was accepted.")
     expect stages_of(luna, ids) == [:missed, :waiting, :waiting]
-    tab.click(button)
-    expect tab.is_visible("Accepted 2 jobs, 4 points.")
-  })
-}
-
-test "a new proposal doesn't stop a card's own Accept" {
-  play(() => {
-    (mori, luna) = (new_manager("Mori"), new_performer("Luna", 14))
-    ids = [4, 11].map(day => offer_job(mori, luna, day, 2, title: "March {day}"))
-    tab = luna.open_tab("/")
-    _ = offer_job(mori, luna, 18, 2, title: "March 18")
-    expect becomes_true(10s, () => tab.is_visible("Accept March 18"))
-    tab.click("Accept March 11")
-    expect stages_of(luna, ids) == [:waiting, :accepted]
-  })
-}
-
-test "answering one card first doesn't stop a press for the rest" {
-  play(() => {
-    (mori, luna) = (new_manager("Mori"), new_performer("Luna", 14))
-    for day in [4, 11, 18] { _ = offer_job(mori, luna, day, 2, title: "March {day}") }
-    tab = luna.open_tab("/")
-    if each(true, false) {
-      tab.click("Accept March 11")
-    } else {
-      tab.click("Decline March 11")
-      tab.click("Decline job")
-    }
-
-    expect titles_waiting(tab) == ["March 4", "March 18"]
     tab.click(button)
     expect tab.is_visible("Accepted 2 jobs, 4 points.")
   })

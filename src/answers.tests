@@ -2,8 +2,8 @@ import tasks
 import server/scenarios { anonymous, kill, start, wait }
 import ./days_off
 import ./helpers {
-  accept_job, book, card_of, chat, id_of, march, new_manager, new_performer, offer_job, read_by,
-  rewrite, rewritten_chats, set_limit, shown_to, signed_in, stage_of,
+  accept_job, book, chat, id_of, march, new_manager, new_performer, offer_job, read_by, set_limit,
+  shown_to, signed_in, stage_of,
 }
 import ./main { play }
 import ./proposals
@@ -69,36 +69,6 @@ test "only its performer answers a job" {
     expect kai.send(answering) fails e and e.kind is :not_found
     expect anonymous().send(answering) fails e and e.kind is :signed_out
     luna.send(answering)
-  })
-}
-
-test "a job that has changed since the performer read it isn't accepted" {
-  play(() => {
-    (mori, luna) = (new_manager("mori"), new_performer("luna", 10))
-    id = offer_job(mori, luna, 4, 1)
-    as_read = read_by(luna, id)
-    _ = mori.send(
-      Server.proposals.change(id, Seen.of(:proposed), calls.Edit.of(chat(4, 1), chat(4, 9)))
-    )
-    expect luna.send(Server.answers.accept(as_read)) fails e and e.code == "changed_elsewhere"
-  })
-}
-
-test "a change to any one term stops an answer to the job as it was, even at the same points" {
-  play(() => {
-    (mori, luna) = (new_manager("mori"), new_performer("luna", 99))
-    for terms in rewritten_chats() {
-      id = offer_job(mori, luna, 4, 2)
-      as_read = read_by(luna, id)
-      rewrite(mori, id, terms)
-      for answering in [Server.answers.accept(as_read), Server.answers.decline(as_read, none, "")] {
-        expect luna.send(answering) fails e and e.code == "changed_elsewhere"
-      }
-
-      expect stage_of(luna, id) == :waiting
-      accept_job(luna, id)
-      expect card_of(mori, id).offer.terms == terms
-    }
   })
 }
 

@@ -3,7 +3,7 @@ import server/scenarios { becomes_true, wait }
 import ./answers
 import ./helpers {
   accept_job, book, chat, id_of, march, new_manager, new_performer, offer_job, read_by, rename,
-  rewrite, shown_to, signed_in, stage_of,
+  rewrite, signed_in, stage_of,
 }
 import ./main { play }
 import ./people
@@ -153,21 +153,6 @@ test "a job's screen gives its facts, and says how many of its points are extra"
   })
 }
 
-test "Accept is refused once if the job was moved while the performer looked away" {
-  play(() => {
-    (mori, luna) = (new_manager("Mori"), new_performer("Luna", 10))
-    id = offer_job(mori, luna, 4, 3)
-    tab = luna.open_tab("/jobs/{id}")
-    tab.hide()
-    mori.send(Server.proposals.move(shown_to(mori, id), march(9)))
-    tab.show()
-    tab.click("Accept Chat")
-    expect tab.has_text(css("body"), "has changed since") and stage_of(luna, id) == :waiting
-    tab.click("Accept Chat")
-    expect stage_of(luna, id) == :accepted
-  })
-}
-
 test "a brief goes from the manager's form to the performer, and so does a change to it alone" {
   play(() => {
     (mori, luna) = (new_manager("Mori"), new_performer("Luna", 10))
@@ -190,20 +175,6 @@ test "a brief goes from the manager's form to the performer, and so does a chang
     expect becomes_true(10s, () => tab.texts(css(".proposal .brief")) == [second])
     tab.click(css(".proposal h3 a"))
     expect tab.texts(css(".brief")) == [second] and buttons(tab) == ["Accept", "Decline"]
-  })
-}
-
-test "Accept is refused once if the brief was rewritten on the performer's open screen" {
-  play(() => {
-    (mori, luna) = (new_manager("Mori"), new_performer("Luna", 10))
-    id = offer_job(mori, luna, 4, 2)
-    tab = luna.open_tab(each("/", "/jobs/{id}"))
-    rewrite(mori, id, job.Terms { ..chat(4, 2), brief: "Growl." })
-    expect becomes_true(10s, () => tab.texts(css(".brief")) == ["Growl."])
-    tab.click("Accept Chat")
-    expect tab.has_text(css("body"), "has changed since") and stage_of(luna, id) == :waiting
-    tab.click("Accept Chat")
-    expect stage_of(luna, id) == :accepted
   })
 }
 

@@ -1,11 +1,13 @@
-// Answers to a proposal that a manager changes while the performer's screen shows it.
+// A performer's answers to a job that has changed since they read it.
+import calls { Seen }
 import test_tabs { BrowserTab, css }
 import server/scenarios { TestClient, becomes_true, wait }
-import ./answers
+import ./answers { ListedJob, Tally }
 import ./days_off
 import ./helpers {
-  accept_job, add_own, book, card_of, chat, march, new_manager, new_performer, offer_job, read_by,
-  rewrite, shown_to, stage_of, steps_of,
+  accept_job, accept_together, add_own, book, card_of, chat, march, new_manager, new_performer,
+  offer_job, read_by, read_together, rewrite, rewritten_chats, shown_to, stage_of, stages_of,
+  steps_of,
 }
 import ./inbox
 import ./job { Action, Stage }
@@ -14,9 +16,132 @@ import ./proposals
 
 with scenarios, test_tabs
 
-fn is_told(tab: BrowserTab) -> Bool { tab.has_text(css("body"), "has changed since") }
+// ## The calls
+
+test "a change to any one term stops an answer to the job as it was, even at the same points" {
+  play(() => {
+    (mori, luna) = (new_manager("mori"), new_performer("luna", 99))
+    for terms in rewritten_chats() {
+      id = offer_job(mori, luna, 4, 2)
+      as_read = read_by(luna, id)
+      rewrite(mori, id, terms)
+      for answering in [Server.answers.accept(as_read), Server.answers.decline(as_read, none, "")] {
+        expect luna.send(answering) fails e and e.code == "changed_elsewhere"
+      }
+
+      expect stage_of(luna, id) == :waiting
+      accept_job(luna, id)
+      expect card_of(mori, id).offer.terms == terms
+    }
+  })
+}
+
+test "an answer to a job as it was is refused, even if the job has since been changed back" {
+  play(() => {
+    (mori, luna) = (new_manager("Mori"), new_performer("Luna", 14))
+    id = offer_job(mori, luna, 5, 2)
+    as_read = read_by(luna, id)
+    for points in [8, 2] { rewrite(mori, id, chat(5, points)) }
+    for answering in [Server.answers.accept(as_read), Server.answers.decline(as_read, none, "")] {
+      expect luna.send(answering) fails e and e.code == "changed_elsewhere"
+    }
+  })
+}
+
+test "a withdrawal from a job as it was first read is refused, though it's accepted again" {
+  play(() => {
+    (mori, luna) = (new_manager("Mori"), new_performer("Luna", 14))
+    id = book(mori, luna, 5, 2)
+    as_read = read_by(luna, id)
+    for points in [8, 2] { rewrite(mori, id, chat(5, points)) }
+    accept_job(luna, id)
+    expect luna.send(Server.answers.withdraw(as_read, none, "")) fails e
+      and e.code == "changed_elsewhere"
+    expect stage_of(luna, id) == :accepted
+    luna.send(Server.answers.withdraw(read_by(luna, id), none, ""))
+    expect stage_of(luna, id) == :withdrawn
+  })
+}
+
+test "nothing is accepted if any one term of any of them has changed since it was read" {
+  play(() => {
+    (mori, luna) = (new_manager("Mori"), new_performer("Luna", 99))
+    for terms in rewritten_chats() {
+      ids = [offer_job(mori, luna, 2, 1), offer_job(mori, luna, 4, 2)]
+      as_read = read_together(luna, ids)
+      rewrite(mori, ids[1], terms)
+      expect luna.send(Server.answers.accept_all(as_read)) fails e and e.code == "changed_elsewhere"
+      expect stages_of(luna, ids) == [:waiting, :waiting]
+      expect accept_together(luna, ids) == Tally { jobs: 2, points: 1 + terms.points() }
+    }
+  })
+}
+
+type Mishap = canceled | declined | accepted | day_passed
+
+test "nothing is accepted if one of them is no longer waiting, even when it's read again" {
+  play(() => {
+    (mori, luna) = (new_manager("Mori"), new_performer("Luna", 14))
+    (later, first) = (offer_job(mori, luna, 9, 2), offer_job(mori, luna, 1, 2))
+    as_read = read_together(luna, [later, first])
+    match each(Mishap.canceled, :declined, :accepted, :day_passed) {
+      :canceled => mori.send(Server.proposals.cancel(shown_to(mori, first), ""))
+      :declined => luna.send(Server.answers.decline(read_by(luna, first), none, ""))
+      :accepted => accept_job(luna, first)
+      :day_passed => wait(24h)
+    }
+
+    for seen in [as_read, read_together(luna, [later, first])] {
+      expect luna.send(Server.answers.accept_all(seen)) fails e and e.code == "changed_elsewhere"
+    }
+
+    expect stage_of(luna, later) == :waiting
+  })
+}
+
+test "nothing is accepted if one of them is listed as unread" {
+  play(() => {
+    (mori, luna) = (new_manager("Mori"), new_performer("Luna", 14))
+    ids = [4, 11].map(day => offer_job(mori, luna, day, 2))
+    listed = read_together(luna, ids[..1]).value + [ListedJob { id: ids[1], steps: none }]
+    expect luna.send(Server.answers.accept_all(Seen.of(listed))) fails e
+      and e.code == "changed_elsewhere"
+    expect stages_of(luna, ids) == [:waiting, :waiting]
+  })
+}
 
 // ## One job's buttons
+
+fn is_told(tab: BrowserTab) -> Bool { tab.has_text(css("body"), "has changed since") }
+
+test "Accept is refused once if the job was moved while the performer looked away" {
+  play(() => {
+    (mori, luna) = (new_manager("Mori"), new_performer("Luna", 10))
+    id = offer_job(mori, luna, 4, 3)
+    tab = luna.open_tab("/jobs/{id}")
+    tab.hide()
+    mori.send(Server.proposals.move(shown_to(mori, id), march(9)))
+    tab.show()
+    tab.click("Accept Chat")
+    expect is_told(tab) and stage_of(luna, id) == :waiting
+    tab.click("Accept Chat")
+    expect stage_of(luna, id) == :accepted
+  })
+}
+
+test "Accept is refused once if the brief was rewritten on the performer's open screen" {
+  play(() => {
+    (mori, luna) = (new_manager("Mori"), new_performer("Luna", 10))
+    id = offer_job(mori, luna, 4, 2)
+    tab = luna.open_tab(each("/", "/jobs/{id}"))
+    rewrite(mori, id, job.Terms { ..chat(4, 2), brief: "Growl." })
+    expect becomes_true(10s, () => tab.texts(css(".brief")) == ["Growl."])
+    tab.click("Accept Chat")
+    expect is_told(tab) and stage_of(luna, id) == :waiting
+    tab.click("Accept Chat")
+    expect stage_of(luna, id) == :accepted
+  })
+}
 
 test "an Accept that a change has put in the place of Ask for is stopped once" {
   play(() => {
@@ -97,33 +222,6 @@ test "a double click on a changed job's Accept is one press, and is stopped" {
   })
 }
 
-test "an answer to a job as it was is refused, even if the job has since been changed back" {
-  play(() => {
-    (mori, luna) = (new_manager("Mori"), new_performer("Luna", 14))
-    id = offer_job(mori, luna, 5, 2)
-    as_read = read_by(luna, id)
-    for points in [8, 2] { rewrite(mori, id, chat(5, points)) }
-    for answering in [Server.answers.accept(as_read), Server.answers.decline(as_read, none, "")] {
-      expect luna.send(answering) fails e and e.code == "changed_elsewhere"
-    }
-  })
-}
-
-test "a withdrawal from a job as it was first read is refused, though it's accepted again" {
-  play(() => {
-    (mori, luna) = (new_manager("Mori"), new_performer("Luna", 14))
-    id = book(mori, luna, 5, 2)
-    as_read = read_by(luna, id)
-    for points in [8, 2] { rewrite(mori, id, chat(5, points)) }
-    accept_job(luna, id)
-    expect luna.send(Server.answers.withdraw(as_read, none, "")) fails e
-      and e.code == "changed_elsewhere"
-    expect stage_of(luna, id) == :accepted
-    luna.send(Server.answers.withdraw(read_by(luna, id), none, ""))
-    expect stage_of(luna, id) == :withdrawn
-  })
-}
-
 test "a change stops no press after a reload" {
   play(() => {
     (mori, luna) = (new_manager("Mori"), new_performer("Luna", 14))
@@ -135,6 +233,18 @@ test "a change stops no press after a reload" {
     tab.click("Accept Chat")
     card = card_of(luna, id)
     expect (card.stage, card.offer.points) == (:accepted, 12) and not is_told(tab)
+  })
+}
+
+test "a new proposal doesn't stop a card's own Accept" {
+  play(() => {
+    (mori, luna) = (new_manager("Mori"), new_performer("Luna", 14))
+    ids = [4, 11].map(day => offer_job(mori, luna, day, 2, title: "March {day}"))
+    tab = luna.open_tab("/")
+    _ = offer_job(mori, luna, 18, 2, title: "March 18")
+    expect becomes_true(10s, () => tab.is_visible("Accept March 18"))
+    tab.click("Accept March 11")
+    expect stages_of(luna, ids) == [:waiting, :accepted]
   })
 }
 
@@ -150,6 +260,43 @@ fn expect_to_be_stopped(luna: TestClient, tab: BrowserTab) {
   waiting = luna.send(Server.inbox.waiting())
   tab.click(accept_all)
   expect luna.send(Server.inbox.waiting()) == waiting and is_told_of_all(tab)
+}
+
+test "Accept all is stopped if a manager has changed or added a proposal on the open screen" {
+  play(() => {
+    (mori, luna) = (new_manager("Mori"), new_performer("Luna", 14))
+    ids = [offer_job(mori, luna, 4, 2), offer_job(mori, luna, 11, 2)]
+    (tab, is_added) = (luna.open_tab("/"), each(false, true))
+    if is_added {
+      _ = offer_job(mori, luna, 18, 3, title: "Growling")
+    } else {
+      rewrite(mori, ids[1], chat(11, 5, title: "Growling"))
+    }
+
+    expect becomes_true(10s, () => tab.is_visible("Growling"))
+    tab.click(accept_all)
+    expect stages_of(luna, ids) == [:waiting, :waiting]
+    tab.click(accept_all)
+    expect tab.is_visible("Accepted {if is_added { 3 } else { 2 }} jobs, 7 points.")
+  })
+}
+
+test "answering one card first doesn't stop Accept all for the rest" {
+  play(() => {
+    (mori, luna) = (new_manager("Mori"), new_performer("Luna", 14))
+    for day in [4, 11, 18] { _ = offer_job(mori, luna, day, 2, title: "March {day}") }
+    tab = luna.open_tab("/")
+    if each(true, false) {
+      tab.click("Accept March 11")
+    } else {
+      tab.click("Decline March 11")
+      tab.click("Decline job")
+    }
+
+    expect tab.texts(css(".proposal h3 a")) == ["March 4", "March 18"]
+    tab.click(accept_all)
+    expect tab.is_visible("Accepted 2 jobs, 4 points.")
+  })
 }
 
 test "clearing a day off stops Accept all only if that day's job was changed meanwhile" {
