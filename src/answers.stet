@@ -3,6 +3,9 @@ import calls { Seen }
 import time { Date }
 import server/backend { Tx, User }
 import ../share/refusals
+import ./accept_all_spec {
+  accepts_only, is_as_read, is_settled, is_tally_of, keeps_room, records_accepts,
+}
 import ./access
 import ./bookings
 import ./calendar
@@ -40,7 +43,7 @@ export mutation accept(user: User, edit db: State, edit tx: Tx, seen: Seen<Readi
   proposal = job_as_read(db, user, seen, :accept, open)
   check_room(db, user, open, proposal)
   accepted = Job { ..proposal, status: :accepted }
-  bookings.save(edit db, edit tx, seen.value.offer.id, accepted, :accept)
+  bookings.save_job(edit db, edit tx, seen.value.offer.id, accepted, :accept)
 }
 
 fn check_room(db: State, user: User, open: OpenDays, proposal: Job) {
@@ -92,13 +95,13 @@ export mutation accept_all(
     invariant accepts_only(seen.value, user, old db, db)
     invariant every i in 0..at { is_settled(db, user, seen.value[i].id) }
     invariant is_tally_of(tally, old db, db)
-    invariant bookings.keeps_room(user.id, old db, db)
-    invariant bookings.records_accepts(user.id, old tx, old db, db)
+    invariant keeps_room(user.id, old db, db)
+    invariant records_accepts(user.id, old tx, old db, db)
 
     proposal = access.job(db, user, shown.id)
     if proposal.status != :proposed { continue }  // It was listed twice.
     if not has_room(db, user, proposal) { continue }
-    bookings.save(edit db, edit tx, shown.id, Job { ..proposal, status: :accepted }, :accept)
+    bookings.save_job(edit db, edit tx, shown.id, Job { ..proposal, status: :accepted }, :accept)
     tally = Tally { jobs: tally.jobs + 1, points: tally.points + proposal.points }
   }
 
@@ -131,30 +134,6 @@ fn has_room(db: State, user: User, proposal: Job) -> Bool {
   access.schedule(db, user, user.id, day, day).fits(day, proposal.points)
 }
 
-// Each job is left alone, or else it's a listed proposal of the user's, and has only been accepted.
-spec fn accepts_only(listed: [ListedJob], user: User, before: State, after: State) -> Bool {
-  every id: Text {
-    identical(after.jobs.row(id), before.jobs.row(id))
-      or (listed.any(shown => shown.id == id)
-        and before.jobs.row(id) is some(was)
-        and (was.performer_id, was.status) == (user.id, :proposed)
-        and identical(after.jobs.row(id), some(Job { ..was, status: :accepted })))
-  }
-}
-
-spec fn is_settled(db: State, user: User, id: Str) -> Bool {
-  db.jobs.row(id) is some(saved)
-    and (saved.status == :accepted
-      or not fit_spec.has_room(db, user.id, none, saved.day(), saved.points))
-}
-
-// It's how many more jobs are accepted, and how many more points.
-spec fn is_tally_of(tally: Tally, before: State, after: State) -> Bool {
-  tally.jobs
-      == after.jobs.sum_change(before.jobs, job => if job.status == :accepted { 1 } else { 0 })
-    and tally.points == after.jobs.sum_change(before.jobs, job => job.booked_points())
-}
-
 export mutation decline(
   user: User,
   edit db: State,
@@ -178,7 +157,7 @@ export mutation decline(
   proposal = job_as_read(db, user, seen, :decline, open)
   if asked_date is some(date) { open.check(date, "asked_date") }
   declined = Job { ..proposal, status: :declined, asked_date }
-  bookings.save(edit db, edit tx, seen.value.offer.id, declined, :decline, note: note)
+  bookings.save_job(edit db, edit tx, seen.value.offer.id, declined, :decline, note: note)
 }
 
 export mutation withdraw(
@@ -204,7 +183,7 @@ export mutation withdraw(
   accepted = job_as_read(db, user, seen, :withdraw, open)
   if asked_date is some(date) { open.check(date, "asked_date") }
   withdrawn = Job { ..accepted, status: :withdrawn, asked_date }
-  bookings.save(edit db, edit tx, seen.value.offer.id, withdrawn, :withdraw, note: note)
+  bookings.save_job(edit db, edit tx, seen.value.offer.id, withdrawn, :withdraw, note: note)
 }
 
 fn job_as_read(db: State, user: User, seen: Seen<Reading>, action: Action, open: OpenDays) -> Job {
@@ -226,14 +205,6 @@ spec fn may_answer(db: State, user: User, now: Moment, reading: Reading, status:
     and (saved.performer_id, saved.status, user.role) == (user.id, status, 0)
     and jobs.shows(reading.offer, id, saved)
     and reading.steps == db.history.count_by(it => it.job, id)
-    and saved.day() >= calendar.today(db.time_zone, now)
-}
-
-// The same for a proposal that's known by the length of its history.
-spec fn is_as_read(db: State, user: User, now: Moment, shown: ListedJob) -> Bool {
-  db.jobs.row(shown.id) is some(saved)
-    and (saved.performer_id, saved.status) == (user.id, :proposed)
-    and shown.steps == db.history.count_by(it => it.job, shown.id)
     and saved.day() >= calendar.today(db.time_zone, now)
 }
 

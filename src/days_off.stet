@@ -4,8 +4,8 @@ import time { Date }
 import server/backend { Now, User }
 import server/private_rows { Private }
 import ./access
-import ./bookings
 import ./calendar
+import ./entries
 import ./fit_spec { is_off }
 import ./state { DayOff, State }
 
@@ -77,7 +77,7 @@ export mutation mark(
   if removes_own_work {
     planned =
       access.own_entry_ids(db, user, max(first.day_number(), open.today + 1), last.day_number())
-    bookings.remove_entries(edit db, user, planned)
+    entries.remove_all(edit db, user, planned)
   }
 
   for day in first.day_number()..=last.day_number() {

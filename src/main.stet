@@ -33,7 +33,7 @@ claim never uses private_rows.read_as except [
 
 // The store's rules can't see what a person had read, so each of these has its own claims about
 // that. Give a new mutation such claims before it's listed here.
-claim never uses bookings.save except [
+claim never uses bookings.save_job except [
   answers.accept,
   answers.accept_all,
   answers.decline,

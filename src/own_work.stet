@@ -5,9 +5,9 @@ import time { Date, DayNumber }
 import server/backend { Now, Tx, User }
 import ../share/scoring { Points }
 import ./access
-import ./bookings
 import ./calendar
 import ./calendar { OpenDays }
+import ./entries
 import ./entry { Entry, EntryTerms }
 import ./fit { Fit, OldWork }
 import ./fit_spec
@@ -26,12 +26,12 @@ export mutation add(user: User, edit db: State, edit tx: Tx, terms: Terms) -> Te
       and db.own_work.differs_only_at((old db).own_work, result)
   }
 
-  claim bookings.changes_only_own_work(old db, db)
+  claim entries.changes_nothing_else(old db, db)
 
   check_may_add(db, user)
   check_may_save(db, user, calendar.open_days(db.time_zone, tx.now), terms, replaced: none)
   id = tx.new_id()
-  bookings.add_entry(edit db, user, id, Entry { terms, points: terms.points() })
+  entries.add(edit db, user, id, Entry { terms, points: terms.points() })
   id
 }
 
@@ -89,13 +89,13 @@ export mutation add_weekly(
     }
   }
 
-  claim bookings.keeps_own_totals(old db, db)
+  claim entries.keeps_totals(old db, db)
   claim every id: Text {
     identical(db.own_work.row(id), (old db).own_work.row(id))
       or ((old db).own_work.row(id) is none and is_repeat_of(access.own_entry(db, user, id), terms))
   }
 
-  claim bookings.changes_only_own_work(old db, db)
+  claim entries.changes_nothing_else(old db, db)
 
   check_may_add(db, user)
   open = calendar.open_days(db.time_zone, tx.now)
@@ -109,7 +109,7 @@ export mutation add_weekly(
   // They're a week apart, so no stretch has two of them, and none takes another's room.
   series_id = tx.new_id()
   for at, fit in fits {
-    invariant bookings.keeps_own_totals(old db, db)
+    invariant entries.keeps_totals(old db, db)
     invariant every key: (Text, Int) {
       (db.own_points.row(key) else 0)
         == ((old db).own_points.row(key) else 0)
@@ -124,7 +124,7 @@ export mutation add_weekly(
 
     if fit.verdict != :fits { continue }
     entry = Entry { terms: EntryTerms { ..terms, date: fit.date }, points, series_id }
-    bookings.add_entry(edit db, user, tx.new_id(), entry)
+    entries.add(edit db, user, tx.new_id(), entry)
   }
 
   fits
@@ -254,14 +254,14 @@ export mutation change(
   }
 
   claim db.own_work.differs_only_at((old db).own_work, id)
-  claim bookings.changes_only_own_work(old db, db)
+  claim entries.changes_nothing_else(old db, db)
 
   open = calendar.open_days(db.time_zone, now)
   saved = access.entry_to_change(db, user, id, open.today)
   terms = edited.over(saved.terms)
   check_may_save(db, user, open, terms, replaced: saved)
-  bookings.remove_entry(edit db, user, id)
-  bookings.add_entry(edit db, user, id, Entry { ..saved, terms, points: terms.points() })
+  entries.remove(edit db, user, id)
+  entries.add(edit db, user, id, Entry { ..saved, terms, points: terms.points() })
   terms
 }
 
@@ -269,10 +269,10 @@ export mutation remove(user: User, edit db: State, now: Now, seen: Seen<EntryCar
   claim succeeds == may_remove(old db, user, now, seen.value)
   claim if succeeds { db.own_work.row(seen.value.id) is none }
   claim db.own_work.differs_only_at((old db).own_work, seen.value.id)
-  claim bookings.changes_only_own_work(old db, db)
+  claim entries.changes_nothing_else(old db, db)
 
   _ = entry_as_seen(db, user, calendar.today(db.time_zone, now), seen)
-  bookings.remove_entry(edit db, user, seen.value.id)
+  entries.remove(edit db, user, seen.value.id)
 }
 
 export mutation remove_with_later(user: User, edit db: State, now: Now, seen: Seen<EntryCard>) {
@@ -285,12 +285,12 @@ export mutation remove_with_later(user: User, edit db: State, now: Now, seen: Se
     }
   }
 
-  claim bookings.changes_only_own_work(old db, db) and bookings.keeps_own_totals(old db, db)
+  claim entries.changes_nothing_else(old db, db) and entries.keeps_totals(old db, db)
 
   saved = entry_as_seen(db, user, calendar.today(db.time_zone, now), seen)
   later = access.later_in_series(db, user, saved)
-  bookings.remove_entries(edit db, user, later)
-  bookings.remove_entry(edit db, user, seen.value.id)
+  entries.remove_all(edit db, user, later)
+  entries.remove(edit db, user, seen.value.id)
 }
 
 fn entry_as_seen(db: State, user: User, today: DayNumber, seen: Seen<EntryCard>) -> Entry {

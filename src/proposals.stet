@@ -30,7 +30,7 @@ export mutation propose(
   id = tx.new_id()
   if db.jobs.has(id) { panic("a new id is never in use") }
   proposal = Job { performer_id, manager_id: user.id, terms, points: terms.points() }
-  bookings.save(edit db, edit tx, id, proposal, :propose)
+  bookings.save_job(edit db, edit tx, id, proposal, :propose)
   id
 }
 
@@ -114,7 +114,7 @@ export mutation cancel(
   saved = access.job_to(db, user, id, :cancel, calendar.today(db.time_zone, tx.now))
   check_unchanged(seen.value.offer, saved)
   canceled = Job { ..saved, status: :canceled, asked_date: none }
-  bookings.save(edit db, edit tx, id, canceled, :cancel, note: note)
+  bookings.save_job(edit db, edit tx, id, canceled, :cancel, note: note)
 }
 
 fn check_unchanged(shown: Offer, saved: Job) {
@@ -151,7 +151,7 @@ fn propose_again(edit db: State, edit tx: Tx, id: Str, saved: Job, terms: Terms)
   // Saving the form as it was mustn't undo an acceptance.
   if terms == saved.terms and saved.status is :proposed | :accepted { return }
   proposal = Job { ..saved, terms, points: terms.points(), status: :proposed, asked_date: none }
-  bookings.save(edit db, edit tx, id, proposal, :change)
+  bookings.save_job(edit db, edit tx, id, proposal, :change)
 }
 
 fn check_can_be_asked(db: State, tx: Tx, performer_id: Str, date: Date) {
