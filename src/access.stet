@@ -11,7 +11,6 @@ import ./entry { Entry }
 import ./job { Action, Job, Stage, Step }
 import ./roles
 import ./rules
-import ./schedule { Schedule }
 import ./state { Limit, State }
 
 // ## Roles
@@ -45,7 +44,7 @@ pub fn has_manager_left(accounts: members.Members, id: Str) -> Bool {
   accounts.get(id) is not some(member) or member.disabled or not roles.is_manager(member.role)
 }
 
-// ## Schedules
+// ## Performers
 
 // The ids of the agency's performers, in the order of their names.
 pub fn roster(db: State, accounts: members.Members, user: User) -> List<Text> {
@@ -62,51 +61,6 @@ fn is_active_performer(member: members.Member) -> Bool {
 pub fn limit_of(db: State, user: User, performer_id: Str) -> Limit {
   if not may_see_work_of(user, performer_id) { fail no_such_performer() }
   db.limits.get(performer_id) else fail no_such_performer()
-}
-
-// Reads all that bears on the days from `first` to `last`, which takes in two more on each side.
-pub fn schedule(
-  db: State,
-  user: User,
-  performer_id: Str,
-  first: DayNumber,
-  last: DayNumber,
-) -> Schedule {
-  claim succeeds
-    == ((performer_id == user.id or user.role >= 1) and db.limits.row(performer_id) is not none)
-  claim if succeeds {
-    (result.first, result.last) == (first, last)
-      and db.limits.row(performer_id) == some(result.limit)
-      and every day in first - 2..last + 3 { has_saved_day(result, db, performer_id, day) }
-  }
-
-  limit = limit_of(db, user, performer_id)
-  var found = Schedule { first, last, limit }
-
-  // One walk is quicker than asking for each of a year's days.
-  own_rows = db.own_points.all().from((performer_id, first - 2)).through((performer_id, last + 2))
-  own_points = own_rows.to_map()
-  for day in first - 2..last + 3 {
-    invariant (found.first, found.last, found.limit) == (first, last, limit)
-    invariant every earlier in first - 2..day { has_saved_day(found, db, performer_id, earlier) }
-    invariant every later: Int {
-      if later >= day { not found.loads.has(later) and not found.days_off.has(later) }
-    }
-
-    key = (performer_id, day)
-    points = (db.booked.get(key) else 0) + (own_points.get(key) else 0)
-    if points > 0 { found.loads[day] = points }
-    if db.days_off.has(key) { found.days_off.add(day) }
-  }
-
-  found
-}
-
-spec fn has_saved_day(found: Schedule, db: State, performer_id: Str, day: Int) -> Bool {
-  (found.loads.get(day) else 0)
-      == (db.booked.row((performer_id, day)) else 0)
-        + (db.own_points.row((performer_id, day)) else 0)
-    and found.days_off.has(day) == (db.days_off.row((performer_id, day)) is not none)
 }
 
 fn no_such_performer() -> calls.CallError { calls.not_found("There's no such performer.") }
@@ -300,28 +254,11 @@ pub fn day_off_note(db: State, user: User, performer_id: Str, day: Int) -> Text?
 // A performer's entries on that day, each with its id, oldest first. Anyone else gets none.
 pub fn entries_on(db: State, user: User, performer_id: Str, day: Int) -> List<(Text, Entry)> {
   if user.id != performer_id { return [] }
-  own_ids_on(db, user, day).map(id => (id, entry(db, user, id)))
+  entry_ids_on(db, user, day).map(id => (id, entry(db, user, id)))
 }
 
-// The ids of the user's own entries on the days from `first` to `last`.
-pub fn own_entry_ids(db: State, user: User, first: Int, last: Int) -> List<Text> {
-  claim every id: Text {
-    result.has(id) == (own_entry(db, user, id) is some(saved) and first <= saved.day() <= last)
-  }
-
-  var ids = List<Text>()
-  for day in first..=last {
-    invariant every id: Text {
-      ids.has(id) == (own_entry(db, user, id) is some(saved) and first <= saved.day() < day)
-    }
-
-    ids.append(own_ids_on(db, user, day))
-  }
-
-  ids
-}
-
-fn own_ids_on(db: State, user: User, day: Int) -> List<Text> {
+// The ids of the user's own entries on that day.
+pub fn entry_ids_on(db: State, user: User, day: Int) -> List<Text> {
   claim every id in result {
     own_entry(db, user, id) is some(saved) and saved.day() == day
   }
@@ -333,33 +270,17 @@ fn own_ids_on(db: State, user: User, day: Int) -> List<Text> {
   db.own_work.all_with_key(it => it.performer_and_day, (user.id, day)).keys()
 }
 
-// The ids of the entries in the same series as `own`, which is the user's, that have a later date.
-pub fn later_in_series(db: State, user: User, own: Entry) -> List<Text> {
+// The ids of the user's own entries in that series.
+pub fn entry_ids_in_series(db: State, user: User, series_id: Text) -> List<Text> {
   claim every id in result {
-    own_entry(db, user, id) is some(saved) and follows(saved, own)
-  }
-
-  claim every id: Text {
-    if own_entry(db, user, id) is some(saved) and follows(saved, own) { result.has(id) }
-  }
-
-  series_id = own.series_id else return []
-  ids = db.own_work.all_with_key(it => it.performer_and_series, (user.id, series_id)).keys()
-  prove every id in ids {
     own_entry(db, user, id) is some(saved) and saved.series_id == series_id
   }
 
-  prove every id: Text {
-    if own_entry(db, user, id) is some(saved) and saved.series_id == series_id { ids.has(id) }
+  claim every id: Text {
+    if own_entry(db, user, id) is some(saved) and saved.series_id == series_id { result.has(id) }
   }
 
-  ids.filter(id => find_entry(db, user, id) is some(found) and found.day() > own.day())
-}
-
-pub spec fn follows(later: Entry, earlier: Entry) -> Bool {
-  earlier.series_id is not none
-    and later.series_id == earlier.series_id
-    and later.day() > earlier.day()
+  db.own_work.all_with_key(it => it.performer_and_series, (user.id, series_id)).keys()
 }
 
 // Someone else's entry looks just like one that doesn't exist.
@@ -367,7 +288,7 @@ pub fn entry(db: State, user: User, id: Str) -> Entry {
   find_entry(db, user, id) else fail calls.not_found("There's no such entry.")
 }
 
-fn find_entry(db: State, user: User, id: Str) -> Entry? {
+pub fn find_entry(db: State, user: User, id: Str) -> Entry? {
   claim result == own_entry(db, user, id)
 
   open_entry(user, try db.own_work.get(id))

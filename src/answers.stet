@@ -14,6 +14,7 @@ import ./fit
 import ./fit_spec
 import ./job { Action, Job, Status }
 import ./jobs { Offer }
+import ./loads
 import ./state { Note, State }
 
 // A job as its performer read it, with the number of steps that its history then had. An answer is
@@ -131,7 +132,7 @@ fn has_room(db: State, user: User, proposal: Job) -> Bool {
   }
 
   day = proposal.day()
-  access.schedule(db, user, user.id, day, day).fits(day, proposal.points)
+  loads.schedule_of(db, user, user.id, day, day).fits(day, proposal.points)
 }
 
 export mutation decline(

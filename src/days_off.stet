@@ -76,7 +76,7 @@ export mutation mark(
 
   if removes_own_work {
     planned =
-      access.own_entry_ids(db, user, max(first.day_number(), open.today + 1), last.day_number())
+      entries.ids_between(db, user, max(first.day_number(), open.today + 1), last.day_number())
     entries.remove_all(edit db, user, planned)
   }
 

@@ -69,3 +69,46 @@ pub spec fn changes_nothing_else(before: State, after: State) -> Bool {
     and identical(after.limits, before.limits)
     and identical(after.days_off, before.days_off)
 }
+
+// ## Finding those that are removed together
+
+// The ids of the user's own entries on the days from `first` to `last`.
+pub fn ids_between(db: State, user: User, first: Int, last: Int) -> List<Text> {
+  claim every id: Text {
+    result.has(id)
+      == (access.own_entry(db, user, id) is some(saved) and first <= saved.day() <= last)
+  }
+
+  var ids = List<Text>()
+  for day in first..=last {
+    invariant every id: Text {
+      ids.has(id) == (access.own_entry(db, user, id) is some(saved) and first <= saved.day() < day)
+    }
+
+    ids.append(access.entry_ids_on(db, user, day))
+  }
+
+  ids
+}
+
+// The ids of the entries in the same series as `chosen`, which is the user's, that have a later
+// date.
+pub fn later_in_series(db: State, user: User, chosen: Entry) -> List<Text> {
+  claim every id in result {
+    access.own_entry(db, user, id) is some(saved) and follows(saved, chosen)
+  }
+
+  claim every id: Text {
+    if access.own_entry(db, user, id) is some(saved) and follows(saved, chosen) { result.has(id) }
+  }
+
+  series_id = chosen.series_id else return []
+  ids = access.entry_ids_in_series(db, user, series_id)
+  ids.filter(id => access.find_entry(db, user, id) is some(found) and found.day() > chosen.day())
+}
+
+pub spec fn follows(later: Entry, earlier: Entry) -> Bool {
+  earlier.series_id is not none
+    and later.series_id == earlier.series_id
+    and later.day() > earlier.day()
+}

@@ -7,6 +7,7 @@ import ./calendar
 import ./calendar { OpenDays }
 import ./fit_spec
 import ./job { Job }
+import ./loads
 import ./schedule { Schedule }
 import ./state { State }
 
@@ -104,7 +105,8 @@ pub fn of_work(
   }
 
   // Own work may be for a day that has passed, and a new time zone may put any work past the last.
-  var schedule = access.schedule(db, user, performer_id, min(day, open.today), max(day, open.last))
+  var schedule =
+    loads.schedule_of(db, user, performer_id, min(day, open.today), max(day, open.last))
   if replaced is some(was) { schedule.leave_out(was.day, was.points) }
   prove every other in schedule.first - 2..schedule.last + 3 {
     (schedule.loads.get(other) else 0) == fit_spec.load_on(db, performer_id, left_out, other)

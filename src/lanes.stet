@@ -8,6 +8,7 @@ import ./account
 import ./calendar { OpenDays }
 import ./fit_spec
 import ./job { Job }
+import ./loads
 import ./schedule { Schedule }
 import ./state { State }
 
@@ -68,7 +69,7 @@ pub fn Lane.new(db: State, user: User, performer_id: Str, span: Span) -> Lane {
       }
   }
 
-  schedule = access.schedule(db, user, performer_id, span.first, span.last)
+  schedule = loads.schedule_of(db, user, performer_id, span.first, span.last)
   var days = List<Day>()
   for day in span.first..=span.last {
     invariant days.size == day - span.first

@@ -280,7 +280,7 @@ export mutation remove_with_later(user: User, edit db: State, now: Now, seen: Se
   claim if succeeds {
     access.own_entry(old db, user, seen.value.id) is some(chosen) and every id: Text {
       goes = id == seen.value.id
-        or (access.own_entry(old db, user, id) is some(other) and access.follows(other, chosen))
+        or (access.own_entry(old db, user, id) is some(other) and entries.follows(other, chosen))
       identical(db.own_work.row(id), if goes { none } else { (old db).own_work.row(id) })
     }
   }
@@ -288,7 +288,7 @@ export mutation remove_with_later(user: User, edit db: State, now: Now, seen: Se
   claim entries.changes_nothing_else(old db, db) and entries.keeps_totals(old db, db)
 
   saved = entry_as_seen(db, user, calendar.today(db.time_zone, now), seen)
-  later = access.later_in_series(db, user, saved)
+  later = entries.later_in_series(db, user, saved)
   entries.remove_all(edit db, user, later)
   entries.remove(edit db, user, seen.value.id)
 }
