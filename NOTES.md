@@ -66,7 +66,7 @@ Own work:
 People:
 - A name that another account has, even a disabled one, is refused in an invitation or a renaming, ignoring capitals and spaces at its ends. The exception is an admin who is added by ADMIN_EMAIL, who is always named Admin. Every screen, a job's history too, shows a person's present name, wrapped or shortened if it's long.
 - Someone has left while they're disabled, or while their role doesn't let them do their part in a job. That changes no job, and if they come back, the lists are as if they had never left.
-- A leaver's waiting and accepted jobs for today or later are under "Needs your attention", and can only be canceled, unless they've begun. Those cards and each job's screen say that the performer has left. If it's a manager who has left, every admin gets their list, with that manager named.
+- Once a performer has left, their waiting and accepted jobs for today or later are under "Needs your attention", and can only be canceled, unless they've begun. Those cards and each job's screen say so. If it's a manager who has left, every admin gets their list, with that manager named.
 - A performer who is given another role can still read their own work, but can't change it.
 
 Screens:

@@ -1,105 +1,73 @@
 # Room for the Voice
 
-An assignment board for a virtual performer agency. Each performer chooses how many effort points their voice can take in any three days in a row, and marks their days off. Managers propose streams, songs and recordings, and see as they type which stretch a job would overload and the nearest date on which it fits. Only the performer can accept, and only what fits, counting the work from every manager. One press accepts all the proposals that fit. Performers add their own streams and practice too, once or weekly. That counts just the same, and managers see only each day's total.
+This is an assignment board for an agency of virtual performers. Several managers may hand one performer work at once, and the board keeps them from wearing out that performer's voice between them.
 
-NOTES.md has the rules, and the questions that the brief left open.
+Each performer chooses how many effort points they can take in any three days in a row, which is called a *stretch*, and marks their days off. Managers propose dated jobs, and see which stretch a job would overload and the nearest date on which it would fit. Only the performer can accept a job, and only if it fits. Performers also add their own streams and practice, called *own work*. It counts just the same, but managers see only each day's total.
 
-## Starting it
+An hour scores 1 point for a chat stream, 2 for a game stream, 3 for a voice recording, 4 for a singing stream, 5 for a song recording and 6 for a live concert. A manager can add extra points for a job that's harder than usual. NOTES.md has the rest of the rules.
+
+## Trying it
+You need Stet, and Node 22.15 or later. Start the server with an admin's account:
+
     ADMIN_EMAIL=you@example.com ADMIN_PASSWORD=choose-a-long-one stet run
 
-Open the address that it prints, and sign in. Under People, choose the agency's time zone and invite the performers and managers. `stet run` prints each invitation's link in place of mailing it. The server also starts with no settings, but then has no admin to invite anyone. It needs Node 22.15 or later.
+An admin can do all that a manager can, so this example needs just one more person. Its dates are in March 2027. If it's later than March 1 of that year, use next week's Wednesday and Thursday, and the points will be the same.
 
-    stet test      # the rules, and scenes that drive the real page and server
-    stet prove     # the claims
+1. Open http://127.0.0.1:8080, and sign in with that address and password. Under People, press "Invite someone", and invite Luna, at luna@example.com, as a performer. A real agency also chooses its time zone on that screen.
+2. The server prints her invitation's link in place of mailing it. Open the link in a private window, set a password, and sign in as Luna. Enter a limit of 14, and press "Save limit".
+3. As the admin, go to Board and press "Propose a job". Choose Luna, the title "Karaoke", "Singing stream" and Wednesday, March 3, and leave the hours at 2. The form shows 8 effort points, and says "Fits, with 6 points to spare." Press "Send proposal".
+4. The proposal appears on Luna's schedule. Press Accept there.
+5. As the admin, propose "Single" in the same way, as a "Song recording" on Thursday, March 4. That's 10 points, so the three stretches around it come to 18, 18 and 10 of her 14. The form says "Overloads Tue 2 – Thu 4 by 4 points. The nearest date that fits is Sat, Mar 6." Send it anyway.
+6. Luna has no Accept for this one. Press "Ask for Sat, Mar 6" in her window, and then "Propose for Sat, Mar 6" in the admin's.
+7. Luna's proposal now says "Fits, with 4 points to spare." Press Accept. Both jobs are on her calendar, and Saturday has "Room for 4".
+
+`stet test` runs the tests, which include this example, and `stet prove` proves the claims.
 
 ## What's proved
-The proofs are about the server, but for one: every button that accepts or declines a single job gets what it sends from the page's record of what the performer has read. That this record is right is only tested, as is the rest of the page. A *stretch* is any three days in a row, and a job's *terms* are its title, brief, date, kind, hours and extra points.
+The brief's own rules are proved of the server, for every input.
+- **Only a performer changes their own limit and days off, or accepts their own jobs.**
+- **No job is accepted on a day off, or if it takes any stretch over the limit.** That counts own work, and the jobs accepted from every manager.
+- **A proposal that fits can be accepted,** so long as it's for today or later and hasn't changed since its performer read it. They're booked for just the terms and points that their page sent back.
+- **The stretches that are shown for a proposal have their true totals.** If it doesn't fit, the date that's offered is the nearest that does, from today to 365 days ahead. None is offered only if there is none.
+- **Singing scores more than talking,** for the same hours and extra points.
 
-### Whatever is saved
-These hold for every kind of save, including any that's added later. They're also checked on every write.
-- No job is accepted that leaves one of its stretches over the performer's limit. That counts their own work, and the jobs accepted from every manager.
-- Nobody has an accepted job on a day off.
-- A day after today gains no points of own work if it's off, or if one of its stretches would then be over the limit. Nor is it marked off while it has own work.
-- Only its performer adds, changes or removes own work, and not once its date is over two days past.
-- Only a performer changes their own limit and days off, or answers their own jobs. A job is accepted only as it was proposed, and can't be edited while it stays accepted.
-- Only a manager or an admin proposes a job, and only its own manager or an admin changes or cancels it.
-- Each proposal and each entry of own work is scored by its kind, hours and extra points.
-- No job is deleted or handed to someone else, or changed once it's canceled.
-- No job is proposed or accepted for a day before today, and accepted work on such a day isn't changed.
-- From the start of its day, the only change to an accepted job is its own performer's withdrawal that day.
-- A step in a job's history is never edited or removed. It names who saved it and when, and agrees with the job's status, date and points at that time. That every change to a job gets a step of its own is checked on every write, but not proved. A step's note, and that no extra step is added, are only tested.
-- Only an admin sets a name. Nobody is given one that another account has, ignoring capitals and spaces at its ends. The exception is an admin who is added by ADMIN_EMAIL, who starts as Admin.
-- Only an admin chooses the time zone. A change of zone doesn't change which accepted work has begun or is done.
+The first two hold for every kind of save, including any that's added later, and are checked on every write too. So do these:
+- Only managers and admins propose jobs, and only a job's manager or an admin changes or cancels it. A job can't be edited while it stays accepted.
+- No job is deleted, and no step in its history is altered. Once an accepted job's day has begun, only its performer's withdrawal that day can change it.
+- Only its performer changes own work, and none is added to a day after today that has no room for it.
+- Only an admin sets a name or the time zone.
 
-### What each action does
-These hold for the actions that there are now. A new one needs claims of its own.
+These are proved of the actions that there are now:
+- Each action on a job, own work, a limit or days off succeeds when it should, and leaves the other jobs, own work, limits and days off alone. The exception is that marking days off removes own work if its box is ticked.
+- "Accept all that fit" accepts only the proposals that the page listed, leaves none of them waiting that still has room, and counts them truly.
+- "Waiting for your answer" and "Needs your attention" have exactly the jobs that they should, and a row of the board has each day's true points and room.
+- A performer's schedule and jobs are looked up only for them, a manager or an admin. An entry of own work or a day off's note is opened only for its writer.
 
-Jobs:
-- Accept succeeds exactly when the job is the performer's own, is still waiting, has the terms that were sent and no step in its history since, isn't past or on a day off, and has room. It books them only for the terms and the score that were sent with the press.
-- Declining, withdrawing, proposing, changing, moving and canceling each succeed whenever they should. Declining and withdrawing are refused, as Accept is, if the job has gained a step since it was read.
-- A proposal or a change saves the terms that the manager sent. A change to any of them, even the brief alone, makes the job a proposal again. Saving it as it was keeps an acceptance, and canceling keeps its terms.
-- None of these changes another job, a limit, a day off or own work.
-- With the same hours and extra points, each kind that's marked as singing scores more than each that isn't.
-
-"Accept all that fit", to which the page sends a list of jobs:
-- It succeeds only for a performer, and only if every job on the list is their own, is waiting, isn't past, and has gained no step in its history since it was shown. If so, and they have a limit, it does succeed. That a job with no new step hasn't changed is only checked on every write.
-- All that it does is accept jobs on the list. It changes none of their terms, no other job, and no limit, day off or own work.
-- A job on the list goes on waiting only if it's on a day off or has no room. Which of two that compete gets the room is only tested.
-- The number and the points that it reports to the page are those of the jobs that it accepted.
-
-Own work:
-- Adding an entry succeeds exactly when the performer has a limit, and its date is today or one of the two days before, or is up to 365 days ahead and has room.
-- A change is judged the same way, without the old entry. It also succeeds if it keeps the date and adds no points.
-- Each saves what was sent, and changes no other entry. Removing an entry succeeds whenever it should, and removes just that one.
-- A weekly series is refused only if its dates are out of range, none of them has room, or the caller isn't a performer with a limit. Each date gets a true verdict, and the points are added on just the dates that fit.
-- "Remove this and later ones" removes just that entry, and those of its series with a later date. That a series' entries are saved as one series is only tested.
-- None of these changes a job, a limit or a day off.
-
-Limits and days off:
-- Setting a limit, and marking or clearing days off, each succeed whenever they should. The limit that's saved is the one that was sent, and the days that are marked or cleared are just those that were asked for.
-- Marking days off never loses a note, unless that day is marked alone with a new one. When several are marked, the new note goes to each that had none. Clearing a day changes no other.
-- Marking days off removes own work only if the box is ticked, and then just the performer's entries on those days after today. Clearing a day removes none.
-- Setting a limit changes no job, day off or own work. Marking or clearing days changes no job or limit.
-
-Names and the time zone:
-- Renaming saves the name that was sent, for just that person. It's refused only if there's no such person, the name is taken, or their name has changed since the form was opened.
-- A time zone is refused only if there's no such zone, or if it would change which accepted work has begun or is done.
-
-### What people are shown
-These hold whenever the server answers. That it does answer those who may ask, and the names that it puts on jobs and rows, are only tested.
-- A job's screen and "Waiting for your answer" get the job's terms as they're saved. It's shown as Accepted or Done exactly when it's saved as accepted.
-- "Waiting for your answer" has all of that performer's proposals for today or later, and no other job.
-- Whether work fits, and the five days and three stretches around it, agree with what's saved. That's so for a proposal, and in the forms for a job, for own work and for a series. A form leaves out just the work that's being changed.
-- For work that doesn't fit, the date that's offered is the nearest that does, from today to 365 days ahead, and the later of two that are equally near. None is offered only if there is none.
-- The form for own work is told exactly when an entry can be saved whether or not it fits.
-
-The rest are proved of the functions that the server builds its answers from. That it calls them rightly, and sends nothing else, is only tested.
-- A row of the board or a calendar has each day's true points, total of own work and three-day totals. Its "Room for" is the largest job that has room. Which jobs and entries it lists, how they're marked, and which days show their room are only tested.
-- "Needs your attention" has exactly the jobs that were turned down or never answered, the proposals that don't fit, and the waiting or accepted jobs for today or later whose performer has left. An accepted job isn't listed for being over the limit. It has them until a week after their date, for the job's manager, and for every admin while that manager has left. Its order, and that no job is there twice, are only tested.
-- A performer's schedule, jobs and their histories are given out only to them, a manager or an admin.
-- A day off's note and an entry of own work are opened only for their writer. That doesn't cover how many entries a day has, or which of them repeat. It's only tested that managers aren't told those.
-- The list of jobs never reads a search, a filter or an order of over 8,000 bytes.
-
-### What the proofs take on trust
-They take the word of Stet's store and accounts, as for who is calling, that saves take turns, and that an edit is up to date. They say nothing of a call that panics or whose write fails, and "today" in them is whatever src/calendar.stet works out.
+The last two are mostly proved of the functions that the server builds its replies from. That it calls those rightly, and sends nothing else, is only tested. All the proofs trust Stet's store and accounts, and say nothing of a call that panics or whose write fails. That each change to a job adds a step to its history is checked on every write, but isn't proved, and "Accept all that fit" relies on it to notice a change.
 
 ## What's only tested
-- The page, including that a brief gets from the manager's form to the performer's screen, that the form's verdict is for what's now in it, and that the longest names stay on the screen.
-- That a manager's change stops a performer's next press, and that nothing they do in that tab does (src/reading.tests). That a limit which isn't saved says so, and that the board hides nobody by a search that's out of sight. Each is played over random sessions.
-- Working out today in the agency's time zone.
-- The wording of refusals, with the stretch and the date that they name. That a job's screen knows when its performer has left. A performer's news, and the searchable list of jobs.
-- That no reply tells a performer of another's work, anyone else of a day off's note, a manager or an admin of more than each day's total of own work, or anyone but an admin of an email address. Each is tested by playing a scene with and without the secret (src/access.tests). That doesn't cover how long a reply takes.
-- That only admins manage accounts, and that nobody joins without an invitation.
-- That calls which race end as if they had taken turns, in a few hundred orders (src/races.tests). Screens that are out of date, lost replies, crashes and restarts.
-- That the whole server agrees with a plain model of the brief, over random weeks (src/model.tests).
-- That the built server answers each list of jobs with 36,000 of them saved, all with the longest brief (test/large_agency.py, which needs Python). "Needs your attention" is sent whole. It's tested with 7,200 such jobs on one person's list, and at about 15,000 it outgrows a request's memory, which takes their board with it. The script accepts 720 such jobs in one call. Measured by hand, 30,000 jobs take 1.2 seconds, and a call for over about 37,000 is refused as too large. The script also fills a year with 121,212 entries of own work, which is about all that the highest limit allows, and marks it off in one call. That takes about 3 seconds, and other saves wait for it. The only limit on one account's calls is Stet's own, of 100,000 recent saves. There's no cap on the entries that it records for today and the two days before.
+- The page is only tested, including that a manager's change stops a performer's next press. Its one proof is that a job's own buttons for accepting and declining send what the page has recorded as read.
+- Tests cover working out today in the agency's time zone, the wording of refusals, the order of lists, a performer's news, and which jobs a day on the board lists.
+- Tests check that only admins manage accounts, that nobody joins without an invitation, and that no reply gives away another's work, note or email address. They don't cover how long a reply takes.
+- Random weeks are compared with a plain model of the brief. Other tests make calls race, lose replies and crash the server.
+- test/large_agency.py, which needs Python, runs the built server with 36,000 jobs and 121,212 entries of own work.
+
+## Known limits
+- A performer who has left is still offered work on their calendar and their declined jobs, though it's then refused.
+- An accepted job that's now over the limit isn't under "Needs your attention".
+- "Ask for…" declines a job in one press, and clearing a day off erases its note in one.
+- Inviting an address that's still invited replaces its name and role. Two names can look alike.
+- Searching the time zones for "GMT+9" finds one that's behind UTC, and a change of zone can reopen own work that was too old to change.
+- The date that's offered has no year.
+- Very large lists fail. With the longest briefs, a list of about 15,000 jobs that need attention outgrows a request's memory, and takes that manager's board with it. "Accept all that fit" is refused for over about 37,000 jobs.
 
 ## Finding your way
+The server is in src/, and the page is in site/, where it starts in site/src/app.stet. AGENTS.md says what to keep to when you change them.
 - src/state.stet has the saved data and lists its rules, which src/rules.stet spells out. src/access.stet says who may see and do what.
-- src/schedule.stet has the arithmetic of the limit, and share/scoring.stet the points for each kind of work.
-- src/fit.stet works out what people are told about a job's fit, and src/fit_spec.stet says what that has to be.
-- src/proposals.stet is what managers do, and src/answers.stet what performers do. src/own_work.stet is their own work, which src/entry.stet describes as it's saved.
-- site/ is the page, which starts in site/src/app.stet. site/src/reading.stet keeps track of what a performer has read, and sends their answers.
+- A day's *load* is its accepted jobs, which are called *booked*, and its own work. src/loads.stet adds those up, src/schedule.stet has the arithmetic of the limit, and share/scoring.stet has the points.
+- src/fit.stet works out how a job or own work fits, and src/fit_spec.stet says what that has to be.
+- src/proposals.stet is what managers do with jobs, and src/answers.stet is what performers do. Both save by src/bookings.stet. src/own_work.stet is what performers do with own work, and saves by src/entries.stet.
+- site/src/reading.stet keeps track of what a performer has read, and sends their answers.
 
 The board and the lists of jobs and people are extra/data_table, and the dialogs, menus, tabs, toasts, tooltips and time zone picker are Stet's widgets. The four-week calendar is a plain grid, since its cells are days and it has no records to sort. On a phone the board scrolls sideways, and says so. It doesn't use the table's cards, since managers compare performers down a day's column. The board doesn't use extra/sortable: a day's jobs have no order, and moving one undoes an acceptance, which a slip of a drag shouldn't do. Stet has no part for charts here, so those are drawn by hand.
 
